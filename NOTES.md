@@ -1,0 +1,25 @@
+# Notes
+
+## Open questions
+SPEC.md is a brief, so these were decided without the owner. Check them against the staff agreement.
+
+- **What are "the agreement's priorities"?** Here the order spare staff, moves, overtime is fixed.
+  The priorities are an ordered list of preferences within each of those, such as "part-timers" and
+  then "the same station". People are equally eligible if they'd cover in the same way, by the same
+  number of moves, and meet the same priorities.
+- **May a chain of moves end in overtime?** Here it always ends with someone spare.
+- **May someone stay on straight after a shift?** Here that breaks their rest, unless the agreement
+  asks for no rest at all. There's no cap on hours in a week, since the brief names none.
+- **Does distance between stations matter?** No travel times come in, so any crew in the request may
+  lend to any other. Nobody leaves a seat until their backfill has arrived, so the only ambulance
+  that waits for someone on the road is the one that was short already.
+
+## Rules that must always hold
+1. No proposed move leaves another ambulance without a qualified crew.
+2. Nobody is offered work that breaks their rest before or after it, or is put in two places at once.
+3. Nobody is offered a seat that they aren't qualified for, or is called while sick, on leave or
+   after saying no.
+4. Spare staff come before moves, and moves before overtime. Among equally eligible people, the one
+   with the fewest overtime hours offered comes first, with seniority breaking ties.
+5. Nobody is passed over without a true reason: each person is either on the call list or on the
+   list of those skipped, once.
