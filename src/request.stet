@@ -1,0 +1,54 @@
+// What the staffing desk passes in.
+
+// From start up to, but not including, end.
+pub data Period { start: Moment, end: Moment }
+
+pub fn Period.overlaps(self, other: Period) -> Bool { @start < other.end and other.start < @end }
+pub fn Period.contains(self, other: Period) -> Bool { @start <= other.start and other.end <= @end }
+
+// A place on an ambulance for one person, who must have every qualification that it needs.
+pub data Seat {
+  needs: List<Text>,
+  holder: Text?,  // A person's id.
+}
+
+// One ambulance for one shift. It has a qualified crew when each of its seats is properly held.
+pub data Crew { id: Text, station: Text, shift: Period, seats: List<Seat> }
+
+pub data Person {
+  id: Text,
+  home_station: Text,
+  senior_since: Moment,  // Earlier is more senior.
+  qualifications: List<Text> = [],
+  groups: List<Text> = [],  // What the agreement's priorities may name, such as "part-time".
+  spare_shifts: List<Period> = [],  // On duty, with no seat.
+
+  // Recent and coming hours, apart from spare shifts and the seats in the request's crews.
+  other_work: List<Period> = [],
+  leave: List<Period> = [],
+
+  // All that was offered in the agreement's counting period, whether it was worked or not.
+  overtime_offers: List<Period> = [],
+}
+
+// A preference for people based at the station that needs them, or for the members of a group.
+pub type Priority = same_station | group(Text)
+
+pub data Agreement {
+  min_rest: Duration,               // Between any two periods of work.
+  max_moves: Int,                   // How many people one chain may take out of their seats.
+  priorities: List<Priority> = [],  // The most important comes first.
+}
+
+// The seat to cover. If it still has a holder, that's the person who is absent.
+pub data Vacancy {
+  crew: Text,
+  seat: Int,                  // A position in the crew's seats, from 0.
+  period: Period,             // All or part of the crew's shift.
+  declined: List<Text> = [],  // Those who have said no to this vacancy, or couldn't be reached.
+}
+
+pub data Request { vacancy: Vacancy, crews: List<Crew>, people: List<Person>, agreement: Agreement }
+
+// A seat, by its crew's position in the request and its own position in that crew.
+pub data Place { crew: Size, seat: Size }

@@ -1,0 +1,32 @@
+// Small requests for the tests to start from.
+
+import ./request { Agreement, Crew, Period, Person, Request, Seat, Vacancy }
+
+// Hours count from midnight on the day of the vacancy.
+pub fn hour(count: Int) -> Moment { Moment.from_seconds(1_799_280_000) + 1h * count }
+pub fn hours(start: Int, end: Int) -> Period { Period { start: hour(start), end: hour(end) } }
+pub fn day_shift() -> Period { hours(7, 19) }
+
+pub fn emt(id: Str) -> Person {
+  Person { id, home_station: "North", senior_since: hour(-10_000), qualifications: ["emt"] }
+}
+
+pub fn paramedic(id: Str) -> Person { Person { ..emt(id), qualifications: ["emt", "paramedic"] } }
+pub fn spare(person: Person) -> Person { Person { ..person, spare_shifts: [day_shift()] } }
+pub fn seat(need: Str, holder: Str) -> Seat { Seat { needs: [need], holder } }
+
+pub fn crew(id: Str, seats: [Seat]) -> Crew {
+  Crew { id, station: "South", shift: day_shift(), seats }
+}
+
+// Sam, the paramedic on M1, has called in sick. Sam and his partner Pat come last among the people,
+// and M1 comes last among the crews.
+pub fn sick_call(people: [Person], crews: [Crew] = []) -> Request {
+  m1 = Crew { ..crew("M1", [seat("paramedic", "Sam"), seat("emt", "Pat")]), station: "North" }
+  Request {
+    vacancy: Vacancy { crew: "M1", seat: 0, period: day_shift() },
+    crews: crews + [m1],
+    people: people + [paramedic("Sam"), emt("Pat")],
+    agreement: Agreement { min_rest: 11h, max_moves: 2 },
+  }
+}
