@@ -1,6 +1,6 @@
-// Works out whether a person is free to be asked at all, whatever the seat.
+// Works out whether a person is free to be asked, and whether they fit a seat.
 
-import ./request { Period, Place }
+import ./request { Period, Place, Request }
 import ./roster { Roster }
 
 // What a person would leave in order to help.
@@ -17,6 +17,9 @@ pub type Reason =
   | already_working(Period)
   | rest_before(Period)
   | rest_after(Period)
+  | on_leave(Period)
+  | unqualified(Text)
+  | no_backfill
 
 // Someone who is rested, and has no other claim on these hours. They're the rostered shift of
 // someone on duty, or else the vacancy's own.
@@ -85,4 +88,15 @@ fn check_rest(hours: Period, other: Period, min_rest: Duration) fails Reason {
   } else if other.start - hours.end < min_rest {
     fail :rest_after(other)
   }
+}
+
+// Says what, if anything, keeps a person from holding a seat for a period.
+pub fn obstacle(request: Request, person: Size, place: Place, period: Period) -> Reason? {
+  who = request.people[person]
+  if who.leave.first_where(leave => leave.overlaps(period)) is some(leave) {
+    return :on_leave(leave)
+  }
+
+  missing = try request.seat(place).needs.first_where(need => not who.qualifications.has(need))
+  :unqualified(missing)
 }

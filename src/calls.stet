@@ -1,0 +1,17 @@
+// What the desk gets back. People and crews are given by their positions in the request.
+
+import ./availability { Reason, Source }
+import ./request { Period, Place }
+
+// The ways to cover a shift, in the order that they're tried.
+pub type Way = spare | moves | overtime
+
+// One person takes one seat.
+pub data Step { person: Size, source: Source, to: Place, period: Period }
+
+// One way to cover the vacancy, in which this person takes the vacant seat.
+pub data Call { person: Size, way: Way, steps: List<Step> }
+
+pub data Skip { person: Size, reason: Reason }
+
+pub data CallList { calls: List<Call>, skipped: List<Skip> }
