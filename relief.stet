@@ -1,12 +1,12 @@
 // Ranks the ways to cover a vacant ambulance shift, and explains each person's place.
 
 import ./src/availability { Candidate, Reason, as_candidate, obstacle }
-import ./src/calls { Call, CallList, Skip, Step }
+import ./src/calls { Call, CallOrder, Skip, Step }
 import ./src/request { Request }
 import ./src/roster { Problem, Roster }
 
 // Returns whom to call, in order, and why each other person is skipped.
-export fn call_order(request: Request) -> CallList fails Problem {
+export fn call_order(request: Request) -> CallOrder fails Problem {
   roster = Roster(request)
   var calls = List<Call>(), skipped = List<Skip>()
   for person in 0..request.people.size {
@@ -19,7 +19,7 @@ export fn call_order(request: Request) -> CallList fails Problem {
   }
 
   calls.sort_by(call => Int(call.way))
-  CallList { calls, skipped }
+  CallOrder { calls, skipped }
 }
 
 fn call_for(roster: Roster, person: Size) -> Call fails Reason {

@@ -14,4 +14,4 @@ pub data Call { person: Size, way: Way, steps: List<Step> }
 
 pub data Skip { person: Size, reason: Reason }
 
-pub data CallList { calls: List<Call>, skipped: List<Skip> }
+pub data CallOrder { calls: List<Call>, skipped: List<Skip> }
