@@ -2,6 +2,7 @@
 
 import ./src/availability { Candidate, Reason, as_candidate, obstacle }
 import ./src/calls { Call, CallOrder, Skip, Step }
+import ./src/ranking { sort_calls }
 import ./src/request { Request }
 import ./src/roster { Problem, Roster }
 
@@ -18,7 +19,7 @@ export fn call_order(request: Request) -> CallOrder fails Problem {
     calls.push(call)
   }
 
-  calls.sort_by(call => Int(call.way))
+  sort_calls(edit calls, request, roster.vacant)
   CallOrder { calls, skipped }
 }
 

@@ -1,14 +1,5 @@
 import ./src/request { Person, Place }
-import ./src/samples { day_shift, emt, hours, paramedic, sick_call, spare }
-
-fn called(request: Request) -> List<Text> {
-  call_order(request).calls.map(call => request.people[call.person].id)
-}
-
-fn reason_for(request: Request, id: Str) -> Reason? {
-  list = call_order(request)
-  list.skipped.first_where(skip => request.people[skip.person].id == id)?.reason
-}
+import ./src/samples { day_shift, called, emt, hours, paramedic, reason_for, sick_call, spare }
 
 test "spare staff are called before anyone is offered overtime" {
   list = call_order(sick_call([paramedic("Ann"), spare(paramedic("Bob"))]))

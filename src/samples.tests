@@ -1,5 +1,7 @@
-// Small requests for the tests to start from.
+// Small requests for the tests to start from, and short ways to read the answers.
 
+import ../relief { call_order }
+import ./availability { Reason }
 import ./request { Agreement, Crew, Period, Person, Request, Seat, Vacancy }
 
 // Hours count from midnight on the day of the vacancy.
@@ -29,4 +31,19 @@ pub fn sick_call(people: [Person], crews: [Crew] = []) -> Request {
     people: people + [paramedic("Sam"), emt("Pat")],
     agreement: Agreement { min_rest: 11h, max_moves: 2 },
   }
+}
+
+pub fn offered(person: Person, count: Int) -> Person {
+  Person { ..person, overtime_offers: person.overtime_offers + [hours(-100, count - 100)] }
+}
+
+pub fn senior(person: Person) -> Person { Person { ..person, senior_since: hour(-90_000) } }
+
+pub fn called(request: Request) -> List<Text> {
+  call_order(request).calls.map(call => request.people[call.person].id)
+}
+
+pub fn reason_for(request: Request, id: Str) -> Reason? {
+  list = call_order(request)
+  list.skipped.first_where(skip => request.people[skip.person].id == id)?.reason
 }
