@@ -8,6 +8,8 @@ SPEC.md is a brief, so these were decided without the owner. Check them against 
   then "the same station". People are equally eligible if they'd cover in the same way, by the same
   number of moves, and meet the same priorities.
 - **May a chain of moves end in overtime?** Here it always ends with someone spare.
+- **May a crew that's already short lend someone?** Here it may not, since it would be left without a
+  qualified crew. So two half crews are never merged.
 - **May someone stay on straight after a shift?** Here that breaks their rest, unless the agreement
   asks for no rest at all. There's no cap on hours in a week, since the brief names none.
 - **Does distance between stations matter?** No travel times come in, so any crew in the request may
@@ -23,3 +25,18 @@ SPEC.md is a brief, so these were decided without the owner. Check them against 
    with the fewest overtime hours offered comes first, with seniority breaking ties.
 5. Nobody is passed over without a true reason: each person is either on the call list or on the
    list of those skipped, once.
+
+## Other rules
+- Someone on duty is only moved within their rostered hours, so a move never makes overtime.
+- A backfill holds the seat from the start of the vacancy to the end of that crew's shift, so the
+  ambulance never waits for its own member to come back.
+- The vacant crew's own members may change seats, which counts as a move.
+- Each person gets one chain: the shortest. Of those who could fill a seat in it, the one who ranks
+  first for that seat's station is chosen.
+- Someone who could take the vacant seat is never used as a backfill, as that would move more people
+  for nothing.
+- The rest of someone on duty is measured from their whole shift, even if the vacancy is shorter.
+- A shift that covers only part of the vacancy rules a person out. To split the cover, ask about
+  each part. Two shifts that meet aren't joined, so pass unbroken duty as one period.
+- Leave isn't work, so it needs no rest around it.
+- If seniority ties too, the lower id comes first.

@@ -1,7 +1,8 @@
 // Ranks the ways to cover a vacant ambulance shift, and explains each person's place.
 
-import ./src/availability { Candidate, Reason, as_candidate, obstacle }
-import ./src/calls { Call, CallOrder, Skip, Step }
+import ./src/availability { Candidate, Reason, Source, as_candidate, obstacle }
+import ./src/calls { Call, CallOrder, Skip, Way }
+import ./src/chains { Freed, can_lend, free_up }
 import ./src/ranking { sort_calls }
 import ./src/request { Request }
 import ./src/roster { Problem, Roster }
@@ -9,9 +10,10 @@ import ./src/roster { Problem, Roster }
 // Returns whom to call, in order, and why each other person is skipped.
 export fn call_order(request: Request) -> CallOrder fails Problem {
   roster = Roster(request)
+  freed = free_up(roster, all_candidates(roster))
   var calls = List<Call>(), skipped = List<Skip>()
   for person in 0..request.people.size {
-    call = call_for(roster, person) catch reason {
+    call = call_for(roster, freed, person) catch reason {
       skipped.push(Skip { person, reason })
       continue
     }
@@ -23,15 +25,29 @@ export fn call_order(request: Request) -> CallOrder fails Problem {
   CallOrder { calls, skipped }
 }
 
-fn call_for(roster: Roster, person: Size) -> Call fails Reason {
+fn all_candidates(roster: Roster) -> List<Candidate> {
+  var candidates = List<Candidate>()
+  for person in 0..roster.request.people.size {
+    candidate = as_candidate(roster, person) catch _ { continue }  // call_for reports why.
+    candidates.push(candidate)
+  }
+
+  candidates
+}
+
+fn call_for(roster: Roster, freed: Map<Size, Freed>, person: Size) -> Call fails Reason {
   candidate = as_candidate(roster, person)
   period = roster.request.vacancy.period
   if obstacle(roster.request, person, roster.vacant, period) is some(reason) { fail reason }
 
-  step = Step { person, source: candidate.source, to: roster.vacant, period }
-  match candidate.source {
-    :spare(_) => Call { person, way: :spare, steps: [step] }
-    :off_duty => Call { person, way: :overtime, steps: [step] }
-    :seat(_) => fail :no_backfill
-  }
+  if candidate.source is :seat(place) and not can_lend(roster, place) { fail :crew_short }
+
+  free = freed.get(person) else fail :no_backfill
+  Call { person, way: way_of(candidate.source), steps: free.sent_to(roster.vacant, period) }
+}
+
+table way_of(source: Source) -> Way {
+  :spare(_) => :spare
+  :seat(_)  => :moves
+  :off_duty => :overtime
 }

@@ -1,9 +1,11 @@
+import ./src/calls { Step }
 import ./src/request { Person, Place }
 import ./src/samples { day_shift, called, emt, hours, paramedic, reason_for, sick_call, spare }
 
 test "spare staff are called before anyone is offered overtime" {
   list = call_order(sick_call([paramedic("Ann"), spare(paramedic("Bob"))]))
   step = Step { person: 1, source: :spare(0), to: Place { crew: 0, seat: 0 }, period: day_shift() }
+
   expect list.calls == [
     Call { person: 1, way: :spare, steps: [step] },
     Call { person: 0, way: :overtime, steps: [Step { ..step, person: 0, source: :off_duty }] },

@@ -19,6 +19,7 @@ pub type Reason =
   | rest_after(Period)
   | on_leave(Period)
   | unqualified(Text)
+  | crew_short  // Another seat on their ambulance isn't properly held.
   | no_backfill
 
 // Someone who is rested, and has no other claim on these hours. They're the rostered shift of
@@ -99,4 +100,13 @@ pub fn obstacle(request: Request, person: Size, place: Place, period: Period) ->
 
   missing = try request.seat(place).needs.first_where(need => not who.qualifications.has(need))
   :unqualified(missing)
+}
+
+// Tests whether a seat's holder is qualified for it, and will be there for all of the period.
+pub fn is_properly_held(roster: Roster, place: Place, period: Period) -> Bool {
+  id = roster.request.seat(place).holder else return false
+  holder = roster.positions[id]
+  obstacle(roster.request, holder, place, period) is none and work_of(roster, holder).all(work => {
+    work.source == :seat(place) or not work.period.overlaps(period)
+  })
 }

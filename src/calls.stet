@@ -9,7 +9,8 @@ pub type Way = spare | moves | overtime
 // One person takes one seat.
 pub data Step { person: Size, source: Source, to: Place, period: Period }
 
-// One way to cover the vacancy, in which this person takes the vacant seat.
+// One way to cover the vacancy, in which this person takes the vacant seat. That's the last step.
+// Each earlier one fills the seat that the next one empties, so they're carried out in order.
 pub data Call { person: Size, way: Way, steps: List<Step> }
 
 pub data Skip { person: Size, reason: Reason }
