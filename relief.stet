@@ -3,6 +3,7 @@
 import ./src/availability { Candidate, Reason, Source, as_candidate, obstacle }
 import ./src/calls { Call, CallOrder, Skip, Way }
 import ./src/chains { Freed, can_lend, free_up }
+import ./src/explain { explain_all }
 import ./src/ranking { sort_calls }
 import ./src/request { Request }
 import ./src/roster { Problem, Roster }
@@ -22,7 +23,8 @@ export fn call_order(request: Request) -> CallOrder fails Problem {
   }
 
   sort_calls(edit calls, request, roster.vacant)
-  CallOrder { calls, skipped }
+  explanations = explain_all(roster, freed, calls, skipped)
+  CallOrder { calls, skipped, explanations }
 }
 
 fn all_candidates(roster: Roster) -> List<Candidate> {

@@ -15,4 +15,10 @@ pub data Call { person: Size, way: Way, steps: List<Step> }
 
 pub data Skip { person: Size, reason: Reason }
 
-pub data CallOrder { calls: List<Call>, skipped: List<Skip> }
+pub data CallOrder {
+  calls: List<Call>,
+  skipped: List<Skip>,
+
+  // Why each person is called where they are, or skipped, by their position.
+  explanations: List<Text>,
+}

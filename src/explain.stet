@@ -1,0 +1,185 @@
+// Puts each person's place into words. Times are given as lengths, since only the desk knows its
+// time zone.
+
+import ./availability { Reason, Source }
+import ./calls { Call, Skip, Step, Way }
+import ./chains { Freed, backfill_period, can_take }
+import ./ranking { rank_of }
+import ./request { Period, Place, Priority, Request }
+import ./roster { Roster }
+
+// Returns an explanation for each person, by their position.
+pub fn explain_all(
+  roster: Roster,
+  freed: Map<Size, Freed>,
+  calls: [Call],
+  skipped: [Skip],
+) -> List<Text> {
+  request = roster.request
+  var explanations = List.filled(request.people.size, Text())
+  for at, call in calls {
+    explanations[call.person] = "{how_covered(request, call)} {why_placed(roster, calls, at)}"
+  }
+
+  backfills = backfills_in(calls)
+  for skip in skipped {
+    var text = "{name(request, skip.person)} {why_skipped(request, skip.reason)}."
+    if freed.get(skip.person) is some(free)
+        and as_backfill(request, backfills, free) is some(more) {
+      text.add(" {more}")
+    }
+
+    explanations[skip.person] = text
+  }
+
+  explanations
+}
+
+fn name(request: Request, person: Size) -> Str { request.people[person].id }
+
+fn how_covered(request: Request, call: Call) -> Text {
+  who = name(request, call.person)
+  last = call.steps.size - 1
+  match call.steps[last].source {
+    :spare(_) => "{who} is spare, qualified and rested."
+    :off_duty => "{who} is off duty, qualified and rested, and can be offered overtime."
+    :seat(place) => {
+      earlier = call.steps[..last].map(step => describe_step(request, step)).join(", and then ")
+      "{who} can leave a seat on {request.crews[place.crew].id} once {earlier}."
+    }
+  }
+}
+
+fn describe_step(request: Request, step: Step) -> Text {
+  from = if step.source is :seat(place) { "from {request.crews[place.crew].id}" } else { "spare" }
+  "{name(request, step.person)} ({from}) takes a seat on {request.crews[step.to.crew].id}"
+}
+
+// Says why a call comes after the one before it.
+fn why_placed(roster: Roster, calls: [Call], at: Size) -> Text {
+  request = roster.request
+  call = calls[at]
+  if at == 0 {
+    offered = rank_of(request, call.person, roster.vacant).offered_micros
+    return "Comes first, having been offered {length(offered)} of overtime."
+  }
+
+  previous = calls[at - 1]
+  why = if previous.way != call.way {
+    "as {plural(previous.way)} come before {plural(call.way)}"
+  } else if previous.steps.size != call.steps.size {
+    fewer_moves
+  } else {
+    why_ahead(request, previous.person, call.person, roster.vacant)
+  }
+
+  "Comes after {name(request, previous.person)}, {why}."
+}
+
+const fewer_moves = "who can get there with fewer moves"
+
+table plural(way: Way) -> Str {
+  :spare    => "spare staff"
+  :moves    => "moves"
+  :overtime => "offers of overtime"
+}
+
+// Names the first thing that ranks one person ahead of another.
+fn why_ahead(request: Request, ahead: Size, behind: Size, place: Place) -> Text {
+  first = rank_of(request, ahead, place)
+  second = rank_of(request, behind, place)
+  for at, priority in request.agreement.priorities {
+    if first.misses[at] == second.misses[at] { continue }
+
+    return match priority {
+      :same_station => "who has priority for being based at {request.crews[place.crew].station}"
+      :group(group) => "who has priority for being in the group {group}"
+    }
+  }
+
+  offered = length(first.offered_micros)
+  if first.offered_micros != second.offered_micros {
+    "who has been offered less overtime ({offered} against {length(second.offered_micros)})"
+  } else if first.senior_since != second.senior_since {
+    "who has been offered the same overtime ({offered}) and is more senior"
+  } else {
+    "who ties on overtime offered ({offered}) and on seniority, and has the lower id"
+  }
+}
+
+fn why_skipped(request: Request, reason: Reason) -> Text {
+  vacancy = request.vacancy.period
+  rest = "the {length(request.agreement.min_rest.micros())} of rest that the agreement requires"
+  match reason {
+    :absent => "is the one who is absent"
+    :declined => "has already said no, or couldn't be reached"
+    :partial_shift(_) => "is on duty for only part of the vacancy"
+    :already_working(_) => "has other work at the same time"
+    :rest_before(work) =>
+      "finishes work {length((vacancy.start - work.end).micros())} before the vacancy, "
+        + "and wouldn't get {rest} before going on duty"
+    :rest_after(work) =>
+      "starts work again {length((work.start - vacancy.end).micros())} after the vacancy, "
+        + "and wouldn't get {rest} after coming off duty"
+    :on_leave(_) => "is on leave during the vacancy"
+    :unqualified(need) => "lacks the qualification {need}, which the vacant seat needs"
+    :crew_short => "is on a crew that's already short of a qualified member, so can't be moved"
+    :no_backfill => "can't be moved, as there's no backfill within the agreement's limit of "
+      + request.agreement.max_moves.with_noun("move", "moves")
+      + ", leaving aside anyone who could take the vacant seat"
+  }
+}
+
+// Who was chosen to fill a seat, how many moves it takes to free them, and the first call that
+// does.
+data Backfill { person: Size, moves: Size, call: Size }
+
+fn backfills_in(calls: [Call]) -> Map<Place, Backfill> {
+  var backfills = Map<Place, Backfill>()
+  for at, call in calls {
+    for moves, step in call.steps[..call.steps.size - 1] {
+      if not backfills.has(step.to) {
+        backfills[step.to] = Backfill { person: step.person, moves, call: at }
+      }
+    }
+  }
+
+  backfills
+}
+
+// Someone who can't take the vacant seat may still be wanted for another, or be passed over for it.
+fn as_backfill(request: Request, backfills: Map<Place, Backfill>, free: Freed) -> Text? {
+  person = free.candidate.person
+  if free.candidate.source is :off_duty { return none }
+
+  for _, backfill in backfills {
+    if backfill.person == person {
+      return "Is wanted as a backfill, first in call {backfill.call + 1}."
+    }
+  }
+
+  for place, backfill in backfills {
+    if not can_take(request, free.candidate, place, backfill_period(request, place)) { continue }
+
+    why = if backfill.moves < free.steps.size {
+      fewer_moves
+    } else {
+      why_ahead(request, backfill.person, person, place)
+    }
+
+    return "As a backfill on {request.crews[place.crew].id}, "
+      + "comes after {name(request, backfill.person)}, {why}."
+  }
+
+  none
+}
+
+// Writes a number of microseconds as "12h" or "7h 30m". Nothing is rounded away.
+fn length(micros: i128) -> Text {
+  minutes = micros / 60_000_000
+  seconds = 1us * Int(micros % 60_000_000)
+  var text = "{minutes / 60}h"
+  if minutes % 60 != 0 { text.add(" {minutes % 60}m") }
+  if seconds != 0s { text.add(" {seconds}") }
+  text
+}
