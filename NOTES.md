@@ -10,8 +10,8 @@ SPEC.md is a brief, so these were decided without the owner. Check them against 
 - **May a chain of moves end in overtime?** Here it always ends with someone spare.
 - **May a crew that's already short lend someone?** Here it may not, since it would be left without a
   qualified crew. So two half crews are never merged.
-- **May someone stay on straight after a shift?** Here that breaks their rest, unless the agreement
-  asks for no rest at all. There's no cap on hours in a week, since the brief names none.
+- **May someone stay on straight after a shift?** Here that breaks their rest, which is one minimum
+  gap between any two periods of work. There's no cap on hours in a week, since the brief names none.
 - **Does distance between stations matter?** No travel times come in, so any crew in the request may
   lend to any other. Nobody leaves a seat until their backfill has arrived, so the only ambulance
   that waits for someone on the road is the one that was short already.

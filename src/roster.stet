@@ -12,7 +12,7 @@ pub type Problem =
   | bad_person_period(Text)
   | bad_crew_shift(Text)
   | bad_vacancy_period
-  | negative_rest
+  | no_rest
   | negative_moves
 
 Problem is Shown {
@@ -26,7 +26,7 @@ Problem is Shown {
       :bad_person_period(id) => "person \"{id}\" has a period that doesn't end after it starts"
       :bad_crew_shift(id) => "crew \"{id}\" has a shift that doesn't end after it starts"
       :bad_vacancy_period => "the vacancy's period must be all or part of its crew's shift"
-      :negative_rest => "the agreement's minimum rest is negative"
+      :no_rest => "the agreement's minimum rest must be more than zero"
       :negative_moves => "the agreement's limit on moves is negative"
     }
   }
@@ -45,7 +45,8 @@ pub type Roster {
 }
 
 pub fn Roster.new(request: Request) -> Roster fails Problem {
-  if request.agreement.min_rest < 0s { fail :negative_rest }
+  // Zero is what a Go caller gets by forgetting the field, and it would turn the rest rule off.
+  if request.agreement.min_rest <= 0s { fail :no_rest }
   if request.agreement.max_moves < 0 { fail :negative_moves }
 
   positions = index_people(request.people)

@@ -50,11 +50,11 @@ test "a period ends after it starts" {
   expect Roster(sick_call([], [Crew { ..crew("M2", []), shift: bad }])) fails :bad_crew_shift("M2")
 }
 
-test "the agreement's numbers can't be negative" {
+test "the agreement has to ask for some rest, and can't allow fewer than no moves" {
   var request = sick_call([])
   request.agreement.max_moves = -1
   expect Roster(request) fails :negative_moves
 
-  request.agreement.min_rest = -1us
-  expect Roster(request) fails :negative_rest
+  request.agreement.min_rest = each(0s, -1us)
+  expect Roster(request) fails :no_rest
 }
