@@ -53,3 +53,6 @@ table way_of(source: Source) -> Way {
   :seat(_)  => :moves
   :off_duty => :overtime
 }
+
+// Says what's wrong with a request, for a host that can't print a Problem.
+export fn describe_problem(problem: Problem) -> Text { "{problem}" }

@@ -1,0 +1,2 @@
+#include "lib/relief_rt.c"
+#include "lib/relief_try.c"

@@ -1,0 +1,137 @@
+// Package relief ranks the ways to cover a vacant ambulance shift, and explains why each person is
+// called or passed over. The rules are in the Stet library. This package only copies values.
+//
+// Times count to the microsecond, and none may be left unset.
+package relief
+
+import (
+	"errors"
+	"time"
+)
+
+// Period runs from Start up to, but not including, End.
+type Period struct{ Start, End time.Time }
+
+// Seat is a place on an ambulance for one person, who must have every qualification in Needs.
+type Seat struct {
+	Needs  []string
+	Holder string // A person's ID, or "" if the seat is empty.
+}
+
+// Crew is one ambulance for one shift.
+type Crew struct {
+	ID      string
+	Station string
+	Shift   Period
+	Seats   []Seat
+}
+
+// Person is a member of staff.
+type Person struct {
+	ID             string
+	HomeStation    string
+	SeniorSince    time.Time // Earlier is more senior.
+	Qualifications []string
+	Groups         []string // What the agreement's priorities may name, such as "part-time".
+	SpareShifts    []Period // On duty, with no seat.
+	OtherWork      []Period // Recent and coming hours, apart from SpareShifts and seats in Crews.
+	Leave          []Period
+	OvertimeOffers []Period // All offered in the agreement's counting period, worked or not.
+}
+
+// Priority prefers either people based at the station that needs them, or the members of a group.
+// Set just one of its fields.
+type Priority struct {
+	SameStation bool
+	Group       string
+}
+
+// Agreement holds the terms of the staff agreement.
+type Agreement struct {
+	MinRest    time.Duration // Between any two periods of work. It must be more than zero.
+	MaxMoves   int           // How many people one chain may take out of their seats.
+	Priorities []Priority    // The most important comes first.
+}
+
+// Vacancy is the seat to cover. If the seat still has a Holder, that's the person who is absent.
+type Vacancy struct {
+	Crew     string
+	Seat     int      // An index into the crew's Seats.
+	Period   Period   // All or part of the crew's shift.
+	Declined []string // Those who have said no to this vacancy, or couldn't be reached.
+}
+
+// Request is everything that the order depends on.
+type Request struct {
+	Vacancy   Vacancy
+	Crews     []Crew
+	People    []Person
+	Agreement Agreement
+}
+
+// Way is a way to cover a shift.
+type Way string
+
+// The ways, in the order that they're tried.
+const (
+	Spare    Way = "spare"
+	Moves    Way = "moves"
+	Overtime Way = "overtime"
+)
+
+// Place names a seat, by its crew's ID and its index in that crew's Seats.
+type Place struct {
+	Crew string
+	Seat int
+}
+
+// Step is one person taking one seat.
+type Step struct {
+	Person string
+	From   *Place // The seat that they leave, or nil if they're spare or off duty.
+	To     Place
+	Period Period
+}
+
+// Call is one way to cover the vacancy, in which Person takes the vacant seat. That's the last of
+// its Steps. Each earlier one fills the seat that the next one empties, so carry them out in order.
+type Call struct {
+	Person      string
+	Way         Way
+	Steps       []Step
+	Explanation string
+}
+
+// Reason is why a person can't take the vacant seat.
+type Reason string
+
+// The reasons. Those from PartialShift to OnLeave come with a Conflict.
+const (
+	Absent         Reason = "absent"
+	Declined       Reason = "declined"
+	PartialShift   Reason = "partial shift"
+	AlreadyWorking Reason = "already working"
+	RestBefore     Reason = "rest before"
+	RestAfter      Reason = "rest after"
+	OnLeave        Reason = "on leave"
+	Unqualified    Reason = "unqualified"
+	CrewShort      Reason = "crew short"
+	NoBackfill     Reason = "no backfill"
+)
+
+// Skip is a person who is passed over for the vacant seat. They may still be a backfill in a Call.
+type Skip struct {
+	Person      string
+	Reason      Reason
+	Conflict    *Period // The work or leave that's in the way, if that's the reason.
+	Explanation string
+}
+
+// Order has each person of the request once, either as a Call's Person or as a Skip's.
+type Order struct {
+	Calls   []Call // Best first. They're alternatives, so stop at the first that everyone agrees to.
+	Skipped []Skip
+}
+
+// ErrBadRequest is wrapped by the error for a request that doesn't make sense.
+var ErrBadRequest = errors.New("relief: bad request")
