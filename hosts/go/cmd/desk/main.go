@@ -1,0 +1,96 @@
+// Desk is a small caller. It shows the order for one morning's sick call, and works down it while
+// you type each person's answer.
+package main
+
+import (
+	"bufio"
+	"errors"
+	"fmt"
+	"io"
+	"log"
+	"os"
+	"slices"
+	"strings"
+
+	"relief"
+)
+
+func main() {
+	log.SetFlags(0)
+	request := sickCall()
+	if err := findCover(&request, bufio.NewScanner(os.Stdin), os.Stdout); err != nil {
+		log.Fatal(err)
+	}
+}
+
+// findCover asks for a new order after each refusal, since one person may be in several calls.
+func findCover(request *relief.Request, answers *bufio.Scanner, out io.Writer) error {
+	order, err := relief.CallOrder(*request)
+	if err != nil {
+		return err
+	}
+	show(order, out)
+
+	for len(order.Calls) > 0 {
+		call := order.Calls[0]
+		isAgreed, err := makeCall(request, call, answers, out)
+		if err != nil {
+			return err
+		}
+		if isAgreed {
+			fmt.Fprintf(out, "%s covers %s.\n", call.Person, request.Vacancy.Crew)
+			return nil
+		}
+		if order, err = relief.CallOrder(*request); err != nil {
+			return err
+		}
+	}
+	fmt.Fprintln(out, "Nobody is left to call.")
+	return nil
+}
+
+func show(order relief.Order, out io.Writer) {
+	for i, call := range order.Calls {
+		fmt.Fprintf(out, "%d. %s\n", i+1, call.Explanation)
+	}
+	fmt.Fprintln(out, "Passed over:")
+	for _, skip := range order.Skipped {
+		fmt.Fprintf(out, "- %s\n", skip.Explanation)
+	}
+}
+
+// makeCall asks everyone in a call, and records any offer or refusal. Nobody moves until all agree.
+func makeCall(request *relief.Request, call relief.Call, answers *bufio.Scanner, out io.Writer) (bool, error) {
+	for _, step := range call.Steps {
+		question := fmt.Sprintf("Will %s work on %s from %s to %s?", step.Person, step.To.Crew,
+			step.Period.Start.Format("15:04"), step.Period.End.Format("15:04"))
+		isYes, err := ask(question, answers, out)
+		if err != nil {
+			return false, err
+		}
+		if call.Way == relief.Overtime {
+			at := slices.IndexFunc(request.People, func(p relief.Person) bool { return p.ID == step.Person })
+			request.People[at].OvertimeOffers = append(request.People[at].OvertimeOffers, step.Period)
+		}
+		if !isYes {
+			request.Vacancy.Declined = append(request.Vacancy.Declined, step.Person)
+			return false, nil
+		}
+	}
+	return true, nil
+}
+
+func ask(question string, answers *bufio.Scanner, out io.Writer) (bool, error) {
+	for {
+		fmt.Fprintln(out, question, "(y/n)")
+		if !answers.Scan() {
+			return false, errors.Join(errors.New("no answer was given"), answers.Err())
+		}
+		switch strings.ToLower(strings.TrimSpace(answers.Text())) {
+		case "y", "yes":
+			return true, nil
+		case "n", "no":
+			return false, nil
+		}
+	}
+}
