@@ -1,0 +1,49 @@
+package relief
+
+import (
+	"fmt"
+	"testing"
+	"time"
+)
+
+// largeService has a week of day shifts for some crews, and five people for each of those. Every
+// crew has a paramedic in an EMT's seat and a spare EMT, so every spare could backfill every crew.
+func largeService(crews int) Request {
+	request := sickCall()
+	for crew := range crews {
+		id := func(role string) string { return fmt.Sprint(role, crew) }
+		station := fmt.Sprint("Station ", crew/4)
+		for days := time.Duration(-3); days <= 3; days++ {
+			request.Crews = append(request.Crews, Crew{
+				fmt.Sprint("Crew ", crew, "/", int(days)), station, hours(days*24+7, days*24+19),
+				[]Seat{{paramedic, id("lead")}, {emt, id("mate")}},
+			})
+		}
+		for _, role := range []string{"lead", "mate", "spare", "off", "also off"} {
+			person := Person{ID: id(role), HomeStation: station, SeniorSince: midnight, Qualifications: paramedic}
+			if role == "spare" {
+				person.Qualifications, person.SpareShifts = emt, []Period{day}
+			}
+			for week := range time.Duration(crew % 40) {
+				person.OvertimeOffers = append(person.OvertimeOffers, hours(-200-week*168, -188-week*168))
+			}
+			request.People = append(request.People, person)
+		}
+	}
+	return request
+}
+
+func TestTenThousandPeople(t *testing.T) {
+	const crews = 2000
+	request := largeService(crews)
+	start := time.Now()
+	order := mustOrder(t, request)
+	t.Log("took", time.Since(start))
+
+	counts := map[Way]int{}
+	for _, call := range order.Calls {
+		counts[call.Way]++
+	}
+	expect(t, counts, map[Way]int{Spare: 1, Moves: 1 + crews, Overtime: 5 + 2*crews})
+	expect(t, len(order.Calls)+len(order.Skipped), len(request.People))
+}
