@@ -7,9 +7,12 @@ import ./src/explain { explain_all }
 import ./src/ranking { sort_calls }
 import ./src/request { Request }
 import ./src/roster { Problem, Roster }
+import ./src/rules
 
 // Returns whom to call, in order, and why each other person is skipped.
 export fn call_order(request: Request) -> CallOrder fails Problem {
+  claim succeeds == rules.makes_sense(request)
+
   roster = Roster(request)
   freed = free_up(roster, all_candidates(roster))
   var calls = List<Call>(), skipped = List<Skip>()

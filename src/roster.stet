@@ -1,6 +1,7 @@
 // Checks that a request makes sense, and indexes it.
 
 import ./request { Crew, Period, Person, Place, Request }
+import ./rules
 
 // Why a request is refused. Guessing at any of these could send out the wrong person.
 pub type Problem =
@@ -43,8 +44,29 @@ pub type Roster {
   // The seats that each person holds, by their position.
   pub readonly seats_held: List<List<Place>>,
 }
+  claim @request.agreement.min_rest > 0s and @request.agreement.max_moves >= 0
+  claim @request.vacancy.period.start < @request.vacancy.period.end
+  claim rules.is_vacant_seat(@request, @vacant)
+  claim indexes_people(@request.people, @positions)
+  claim indexes_seats(@request, @seats_held)
+
+spec fn indexes_people(people: [Person], positions: Map<Text, Size>) -> Bool {
+  (every id, at in positions { at < people.size and people[at].id == id })
+    and every at, person in people { positions.get(person.id) == at }
+}
+
+spec fn indexes_seats(request: Request, seats_held: [List<Place>]) -> Bool {
+  seats_held.size == request.people.size and every person, places in seats_held {
+    every place: Place {
+      places.has(place) == rules.is_held_by(request, place, person)
+    }
+  }
+}
 
 pub fn Roster.new(request: Request) -> Roster fails Problem {
+  claim succeeds == rules.makes_sense(request)
+  claim if succeeds { identical(result.request, request) }
+
   // Zero is what a Go caller gets by forgetting the field, and it would turn the rest rule off.
   if request.agreement.min_rest <= 0s { fail :no_rest }
   if request.agreement.max_moves < 0 { fail :negative_moves }
@@ -60,8 +82,13 @@ pub fn Roster.new(request: Request) -> Roster fails Problem {
 }
 
 fn index_people(people: [Person]) -> Map<Text, Size> fails Problem {
+  claim succeeds == rules.are_sensible_people(people)
+  claim if succeeds { indexes_people(people, result) }
+
   var positions = Map<Text, Size>()
   for at, person in people {
+    invariant indexes_people(people[..at], positions) and rules.are_sensible_people(people[..at])
+
     if positions.has(person.id) { fail :duplicate_person(person.id) }
     if not has_valid_periods(person) { fail :bad_person_period(person.id) }
     positions[person.id] = at
@@ -80,8 +107,15 @@ fn has_valid_periods(person: Person) -> Bool {
 fn is_valid(period: Period) -> Bool { period.start < period.end }
 
 fn check_crews(crews: [Crew]) fails Problem {
+  claim succeeds == rules.are_sensible_crews(crews)
+
   var ids = Set<Text>()
-  for crew in crews {
+  for at, crew in crews {
+    invariant rules.are_sensible_crews(crews[..at])
+    invariant every id: Text {
+      ids.has(id) == any done in 0..at { crews[done].id == id }
+    }
+
     if ids.has(crew.id) { fail :duplicate_crew(crew.id) }
     if not is_valid(crew.shift) { fail :bad_crew_shift(crew.id) }
     ids.add(crew.id)
@@ -89,9 +123,17 @@ fn check_crews(crews: [Crew]) fails Problem {
 }
 
 fn index_seats(request: Request, positions: Map<Text, Size>) -> List<List<Place>> fails Problem {
+  proved require indexes_people(request.people, positions)
+  claim succeeds == rules.are_holders_known(request)
+  claim if succeeds { indexes_seats(request, result) }
+
   var seats_held = List.filled(request.people.size, List<Place>())
   for crew_at, crew in request.crews {
+    invariant indexes_seats_before(request, seats_held, crew_at, 0)
+
     for seat_at, seat in crew.seats {
+      invariant indexes_seats_before(request, seats_held, crew_at, seat_at)
+
       id = seat.holder else continue
       person = positions.get(id) else fail :unknown_person(id)
       seats_held[person].push(Place { crew: crew_at, seat: seat_at })
@@ -101,7 +143,25 @@ fn index_seats(request: Request, positions: Map<Text, Size>) -> List<List<Place>
   seats_held
 }
 
+spec fn indexes_seats_before(
+  request: Request,
+  seats_held: [List<Place>],
+  crew: Int,
+  seat: Int,
+) -> Bool {
+  seats_held.size == request.people.size and every person, places in seats_held {
+    every place: Place {
+      is_done = place.crew < crew or (place.crew == crew and place.seat < seat)
+      places.has(place) == (is_done and rules.is_held_by(request, place, person))
+    }
+  }
+}
+
 fn find_vacant_seat(request: Request) -> Place fails Problem {
+  proved require rules.are_sensible_crews(request.crews)
+  claim succeeds == rules.is_sensible_vacancy(request)
+  claim if succeeds { rules.is_vacant_seat(request, result) }
+
   vacancy = request.vacancy
   crew_at =
     request.crews.find_where(crew => crew.id == vacancy.crew) else fail :unknown_crew(vacancy.crew)
