@@ -2,6 +2,7 @@
 
 import ./request { Period, Place, Request }
 import ./roster { Roster }
+import ./rules
 
 // What a person would leave in order to help.
 pub type Source =
@@ -26,10 +27,19 @@ pub type Reason =
 // someone on duty, or else the vacancy's own.
 pub data Candidate { person: Size, source: Source, hours: Period }
 
+pub spec fn Candidate.is_valid(self, request: Request) -> Bool {
+  rules.may_be_asked(request, @person)
+    and rules.duty_hours(request, @person, @source) == @hours
+    and rules.is_rested(request, @person, @source, request.vacancy.period)
+}
+
 // Other work has no source, since nobody can be taken off it.
 data Work { period: Period, source: Source? }
 
 pub fn as_candidate(roster: Roster, person: Size) -> Candidate fails Reason {
+  claim if succeeds { result.person == person and result.is_valid(roster.request) }
+  claim if fails Reason(reason) { rules.is_true_reason(roster.request, person, reason) }
+
   request = roster.request
   id = request.people[person].id
   if request.seat(roster.vacant).holder == id { fail :absent }
@@ -40,22 +50,41 @@ pub fn as_candidate(roster: Roster, person: Size) -> Candidate fails Reason {
     else Candidate { person, source: :off_duty, hours: request.vacancy.period }
 
   others = all_work.filter(work => work.source != candidate.source)
-  if others.first_where(work => work.period.overlaps(candidate.hours)) is some(clash) {
-    if candidate.source is :off_duty and clash.source is not none {
-      fail :partial_shift(clash.period)
-    }
-
-    fail :already_working(clash.period)
-  }
-
-  for work in others {
-    check_rest(candidate.hours, work.period, request.agreement.min_rest)
-  }
-
+  proof rest_depends_on_others(request, all_work, candidate, others)
+  if conflict(candidate, others, request.agreement.min_rest) is some(reason) { fail reason }
   candidate
 }
 
+// Finds work that's too close to a candidate's hours. An overlap is reported before a lack of rest.
+fn conflict(candidate: Candidate, others: [Work], min_rest: Duration) -> Reason? {
+  proved require min_rest > 0s
+  claim (result is none)
+    == others.all(work => rules.are_apart(work.period, candidate.hours, min_rest))
+  claim if result is some(reason) {
+    reason is :partial_shift(period)
+        | :already_working(period)
+        | :rest_before(period)
+        | :rest_after(period)
+      and others.any(work => work.period == period)
+  }
+
+  hours = candidate.hours
+  if others.first_where(work => work.period.overlaps(hours)) is some(clash) {
+    is_partial = candidate.source is :off_duty and clash.source is not none
+    return if is_partial { :partial_shift(clash.period) } else { :already_working(clash.period) }
+  }
+
+  near = try others.first_where(work => {
+    hours.start - work.period.end < min_rest and work.period.start - hours.end < min_rest
+  })
+
+  if near.period.end <= hours.start { :rest_before(near.period) } else { :rest_after(near.period) }
+}
+
 fn work_of(roster: Roster, person: Size) -> List<Work> {
+  require person < roster.request.people.size
+  claim lists_work(roster.request, person, result)
+
   var all_work = List<Work>()
   for at, period in roster.request.people[person].spare_shifts {
     all_work.push(Work { period, source: :spare(at) })
@@ -74,6 +103,16 @@ fn work_of(roster: Roster, person: Size) -> List<Work> {
 
 // Finds a shift that the person could give up, and that lasts for all of the period.
 fn on_duty(person: Size, all_work: [Work], period: Period) -> Candidate? {
+  claim if result is some(found) {
+    found.person == person
+      and rules.is_within(period, found.hours)
+      and all_work.has(Work { period: found.hours, source: found.source })
+  } else {
+    every work in all_work {
+      work.source is none or not rules.is_within(period, work.period)
+    }
+  }
+
   for work in all_work {
     if work.source is some(source) and work.period.contains(period) {
       return Candidate { person, source, hours: work.period }
@@ -83,16 +122,11 @@ fn on_duty(person: Size, all_work: [Work], period: Period) -> Candidate? {
   none
 }
 
-fn check_rest(hours: Period, other: Period, min_rest: Duration) fails Reason {
-  if other.end <= hours.start {
-    if hours.start - other.end < min_rest { fail :rest_before(other) }
-  } else if other.start - hours.end < min_rest {
-    fail :rest_after(other)
-  }
-}
-
 // Says what, if anything, keeps a person from holding a seat for a period.
 pub fn obstacle(request: Request, person: Size, place: Place, period: Period) -> Reason? {
+  require person < request.people.size
+  claim (result is none) == rules.is_fit(request, person, place, period)
+
   who = request.people[person]
   if who.leave.first_where(leave => leave.overlaps(period)) is some(leave) {
     return :on_leave(leave)
@@ -104,9 +138,96 @@ pub fn obstacle(request: Request, person: Size, place: Place, period: Period) ->
 
 // Tests whether a seat's holder is qualified for it, and will be there for all of the period.
 pub fn is_properly_held(roster: Roster, place: Place, period: Period) -> Bool {
+  claim result == rules.is_staffed(roster.request, place, period)
+
   id = roster.request.seat(place).holder else return false
   holder = roster.positions[id]
-  obstacle(roster.request, holder, place, period) is none and work_of(roster, holder).all(work => {
+  all_work = work_of(roster, holder)
+  proof clear_of_all(roster.request, holder, all_work, :seat(place), period, 0s)
+  prove every person: Size {
+    rules.is_held_by(roster.request, place, person) == (person == holder)
+  }
+
+  prove rules.is_held_by(roster.request, place, holder)
+  obstacle(roster.request, holder, place, period) is none and all_work.all(work => {
     work.source == :seat(place) or not work.period.overlaps(period)
   })
+}
+
+// ---- For the proofs ----
+
+spec fn lists_work(request: Request, person: Size, all_work: [Work]) -> Bool {
+  every work: Work { all_work.has(work) == is_work_of(request, person, work) }
+}
+
+spec fn is_work_of(request: Request, person: Size, work: Work) -> Bool {
+  match work.source {
+    some(:off_duty) => false
+    some(source) => rules.duty_hours(request, person, source) == work.period
+    none => person < request.people.size and request.people[person].other_work.has(work.period)
+  }
+}
+
+// The rule about a person's other work can be checked on a list of it.
+proof fn clear_of_all(
+  request: Request,
+  person: Size,
+  all_work: [Work],
+  source: Source,
+  hours: Period,
+  gap: Duration,
+) {
+  require person < request.people.size
+  require lists_work(request, person, all_work)
+  claim rules.is_clear(request, person, source, hours, gap) == every work in all_work {
+    work.source == source or rules.are_apart(work.period, hours, gap)
+  }
+
+  who = request.people[person]
+  prove every period in who.other_work { all_work.has(Work { period, source: none }) }
+  prove every at, period in who.spare_shifts { all_work.has(Work { period, source: :spare(at) }) }
+  prove every place: Place {
+    if rules.is_held_by(request, place, person) {
+      all_work.has(Work { period: request.crews[place.crew].shift, source: :seat(place) })
+    }
+  }
+}
+
+// Only the chosen source could leave a person rested, since any other would clash with it.
+proof fn rest_depends_on_others(
+  request: Request,
+  all_work: [Work],
+  chosen: Candidate,
+  others: [Work],
+) {
+  spec vacancy = request.vacancy.period
+  spec rest = request.agreement.min_rest
+
+  require chosen.person < request.people.size and rest > 0s and vacancy.start < vacancy.end
+  require lists_work(request, chosen.person, all_work)
+  require rules.duty_hours(request, chosen.person, chosen.source) == chosen.hours
+  require rules.is_within(vacancy, chosen.hours)
+  require if chosen.source is :off_duty {
+    every work in all_work {
+      work.source is none or not rules.is_within(vacancy, work.period)
+    }
+  }
+
+  require others == all_work.filter(work => work.source != chosen.source)
+
+  claim every work in others { rules.works(request, chosen.person, work.period) }
+  claim if others.all(work => rules.are_apart(work.period, chosen.hours, rest)) {
+    rules.is_rested(request, chosen.person, chosen.source, vacancy)
+  } else {
+    rules.is_never_rested(request, chosen.person)
+  }
+
+  clear_of_all(request, chosen.person, all_work, chosen.source, chosen.hours, rest)
+  prove every source: Source {
+    source == chosen.source or not rules.is_rested(request, chosen.person, source, vacancy)
+  } by {
+    if rules.duty_hours(request, chosen.person, source) is some(hours) {
+      prove source is :off_duty or all_work.has(Work { period: hours, source })
+    }
+  }
 }

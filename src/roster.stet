@@ -46,7 +46,7 @@ pub type Roster {
 }
   claim @request.agreement.min_rest > 0s and @request.agreement.max_moves >= 0
   claim @request.vacancy.period.start < @request.vacancy.period.end
-  claim rules.is_vacant_seat(@request, @vacant)
+  claim every place: Place { rules.is_vacant_seat(@request, place) == (place == @vacant) }
   claim indexes_people(@request.people, @positions)
   claim indexes_seats(@request, @seats_held)
 
@@ -160,7 +160,9 @@ spec fn indexes_seats_before(
 fn find_vacant_seat(request: Request) -> Place fails Problem {
   proved require rules.are_sensible_crews(request.crews)
   claim succeeds == rules.is_sensible_vacancy(request)
-  claim if succeeds { rules.is_vacant_seat(request, result) }
+  claim if succeeds {
+    every place: Place { rules.is_vacant_seat(request, place) == (place == result) }
+  }
 
   vacancy = request.vacancy
   crew_at =
