@@ -2,7 +2,7 @@
 
 import ./src/availability { Candidate, Reason, Source, as_candidate, obstacle }
 import ./src/calls { Call, CallOrder, Skip, Way }
-import ./src/chains { Freed, can_lend, free_up }
+import ./src/chains { Freed, are_all_valid, can_lend, free_up, safe_chains_strip_no_crew }
 import ./src/explain { explain_all }
 import ./src/ranking { sort_calls }
 import ./src/request { Request }
@@ -12,11 +12,20 @@ import ./src/rules
 // Returns whom to call, in order, and why each other person is skipped.
 export fn call_order(request: Request) -> CallOrder fails Problem {
   claim succeeds == rules.makes_sense(request)
+  claim if succeeds {
+    every call in result.calls { rules.is_sound(request, call) }
+  }
+
+  claim if succeeds {
+    every skip in result.skipped { rules.is_true_reason(request, skip.person, skip.reason) }
+  }
 
   roster = Roster(request)
   freed = free_up(roster, all_candidates(roster))
   var calls = List<Call>(), skipped = List<Skip>()
   for person in 0..request.people.size {
+    invariant every call in calls { rules.is_sound(request, call) }
+
     call = call_for(roster, freed, person) catch reason {
       skipped.push(Skip { person, reason })
       continue
@@ -31,6 +40,8 @@ export fn call_order(request: Request) -> CallOrder fails Problem {
 }
 
 fn all_candidates(roster: Roster) -> List<Candidate> {
+  claim every candidate in result { candidate.is_valid(roster.request) }
+
   var candidates = List<Candidate>()
   for person in 0..roster.request.people.size {
     candidate = as_candidate(roster, person) catch _ { continue }  // call_for reports why.
@@ -41,14 +52,27 @@ fn all_candidates(roster: Roster) -> List<Candidate> {
 }
 
 fn call_for(roster: Roster, freed: Map<Size, Freed>, person: Size) -> Call fails Reason {
+  proved require are_all_valid(roster.request, freed)
+  claim if succeeds {
+    result.person == person and rules.is_sound(roster.request, result)
+  }
+
+  claim if fails Reason(reason) { rules.is_true_reason(roster.request, person, reason) }
+
   candidate = as_candidate(roster, person)
   period = roster.request.vacancy.period
   if obstacle(roster.request, person, roster.vacant, period) is some(reason) { fail reason }
 
-  if candidate.source is :seat(place) and not can_lend(roster, place) { fail :crew_short }
+  free = if candidate.source is :seat(place) {
+    if not can_lend(roster, place) { fail :crew_short }
+    freed.get(person) else fail :no_backfill
+  } else {
+    Freed { candidate, steps: [] }
+  }
 
-  free = freed.get(person) else fail :no_backfill
-  Call { person, way: way_of(candidate.source), steps: free.sent_to(roster.vacant, period) }
+  steps = free.sent_to(roster.request, roster.vacant, period)
+  proof safe_chains_strip_no_crew(roster.request, steps)
+  Call { person, way: way_of(free.candidate.source), steps }
 }
 
 table way_of(source: Source) -> Way {

@@ -5,12 +5,36 @@ import ./calls { Step }
 import ./ranking { rank_of }
 import ./request { Period, Place, Request }
 import ./roster { Roster }
+import ./rules
 
 // Someone who is free to go once these steps are done. Those who have no seat need none.
 pub data Freed { candidate: Candidate, steps: List<Step> }
 
+pub spec fn Freed.is_valid(self, request: Request) -> Bool {
+  @candidate.is_valid(request)
+    and rules.is_safe_chain(request, @steps)
+    and rules.releases(request, @steps, @candidate.source)
+    and every step in @steps { step.person != @candidate.person }
+}
+
+pub spec fn are_all_valid(request: Request, freed: Map<Size, Freed>) -> Bool {
+  every person, free in freed {
+    free.candidate.person == person
+      and free.is_valid(request)
+      and free.steps.size <= request.agreement.max_moves
+  }
+}
+
 // Returns the steps that end with this person in a seat.
-pub fn Freed.sent_to(self, place: Place, period: Period) -> List<Step> {
+pub fn Freed.sent_to(self, request: Request, place: Place, period: Period) -> List<Step> {
+  proved require @is_valid(request)
+  proved require rules.is_within(request.vacancy.period, period)
+  proved require rules.is_within(period, @candidate.hours)
+  proved require rules.is_fit(request, @candidate.person, place, period)
+  claim result
+    == @steps + [Step { person: @candidate.person, source: @candidate.source, to: place, period }]
+  claim rules.is_safe_chain(request, result)
+
   @steps + [Step { person: @candidate.person, source: @candidate.source, to: place, period }]
 }
 
@@ -22,13 +46,22 @@ pub fn backfill_period(request: Request, place: Place) -> Period {
 // Tests whether a backfill would leave this seat's ambulance with a qualified crew. The vacancy's
 // own ambulance is short whatever happens, so its members may always change seats.
 pub fn can_lend(roster: Roster, place: Place) -> Bool {
+  proved require rules.is_seat(roster.request, place)
+  claim result == rules.has_staffed_partners(roster.request, place)
+
   if place.crew == roster.vacant.crew { return true }
 
   period = backfill_period(roster.request, place)
   for seat in 0..roster.request.crews[place.crew].seats.size {
-    if seat != place.seat and not is_properly_held(roster, Place { ..place, seat }, period) {
-      return false
+    invariant every other: Place {
+      if other.crew == place.crew and other.seat < seat and other != place {
+        rules.is_staffed(roster.request, other, period)
+      }
     }
+
+    partner = Place { ..place, seat }
+    prove rules.is_seat(roster.request, partner)
+    if partner != place and not is_properly_held(roster, partner, period) { return false }
   }
 
   true
@@ -41,9 +74,14 @@ pub fn can_take(request: Request, candidate: Candidate, place: Place, period: Pe
 // Returns everyone who can be freed, by their position. The search goes outward from the spares,
 // one move further in each round, so each person's first chain is their shortest.
 pub fn free_up(roster: Roster, candidates: [Candidate]) -> Map<Size, Freed> {
+  proved require every candidate in candidates { candidate.is_valid(roster.request) }
+  claim are_all_valid(roster.request, result)
+
   request = roster.request
   var freed = Map<Size, Freed>(), backfills = List<Freed>()
   for candidate in candidates {
+    invariant are_all_valid(request, freed) and are_backfills(request, freed, backfills, 0)
+
     if candidate.source is :seat(_) { continue }
 
     unseated = Freed { candidate, steps: [] }
@@ -55,16 +93,29 @@ pub fn free_up(roster: Roster, candidates: [Candidate]) -> Map<Size, Freed> {
   }
 
   lenders = candidates.filter(each => each.source is :seat(place) and can_lend(roster, place))
-  for _ in 0..request.agreement.max_moves {
+  prove every lender in lenders {
+    lender.is_valid(request)
+      and lender.source is :seat(place)
+      and rules.has_staffed_partners(request, place)
+  }
+
+  for moves in 0..request.agreement.max_moves {
+    invariant are_all_valid(request, freed) and are_backfills(request, freed, backfills, moves)
+
     if backfills.is_empty() { break }
 
     var next_backfills = List<Freed>()
     for candidate in lenders {
+      invariant are_all_valid(request, freed) and are_backfills(request, freed, backfills, moves)
+      invariant are_backfills(request, freed, next_backfills, moves + 1)
+
       if freed.has(candidate.person) { continue }
 
       :seat(place) = candidate.source else continue
-      steps = best_backfill(request, backfills, place) else continue
-      mover = Freed { candidate, steps }
+      period = backfill_period(request, place)
+      best = best_backfill(request, backfills, place, period) else continue
+      mover = Freed { candidate, steps: backfills[best].sent_to(request, place, period) }
+      proof is_freed_by(request, mover, backfills[best], place)
       if is_only_a_backfill(roster, candidate) { next_backfills.push(mover) }
       freed[candidate.person] = mover
     }
@@ -75,18 +126,101 @@ pub fn free_up(roster: Roster, candidates: [Candidate]) -> Map<Size, Freed> {
   freed
 }
 
+// Everyone in a backfill's chain has been freed already, so a newcomer can't be in it twice.
+spec fn are_backfills(
+  request: Request,
+  freed: Map<Size, Freed>,
+  backfills: [Freed],
+  moves: Int,
+) -> Bool {
+  every backfill in backfills {
+    backfill.is_valid(request)
+      and backfill.candidate.source is not :off_duty
+      and backfill.steps.size <= moves
+      and freed.has(backfill.candidate.person)
+      and every step in backfill.steps { freed.has(step.person) }
+  }
+}
+
+proof fn is_freed_by(request: Request, mover: Freed, backfill: Freed, place: Place) {
+  spec relief = backfill.candidate
+
+  require backfill.is_valid(request) and relief.source is not :off_duty
+  require mover.candidate.is_valid(request) and mover.candidate.source == :seat(place)
+  require rules.has_staffed_partners(request, place) and rules.is_safe_chain(request, mover.steps)
+  require mover.steps
+    == backfill.steps + [
+      Step {
+        person: relief.person,
+        source: relief.source,
+        to: place,
+        period: rules.rest_of_shift(request, place.crew),
+      },
+    ]
+  require relief.person != mover.candidate.person
+  require every step in backfill.steps { step.person != mover.candidate.person }
+
+  claim mover.is_valid(request)
+}
+
 // Someone who can take the vacant seat is never a backfill, since going straight there is shorter.
 fn is_only_a_backfill(roster: Roster, candidate: Candidate) -> Bool {
   not can_take(roster.request, candidate, roster.vacant, roster.request.vacancy.period)
 }
 
-fn best_backfill(request: Request, backfills: [Freed], place: Place) -> List<Step>? {
-  period = backfill_period(request, place)
+fn best_backfill(request: Request, backfills: [Freed], place: Place, period: Period) -> Size? {
+  claim if result is some(best) {
+    best < backfills.size
+      and rules.is_within(period, backfills[best].candidate.hours)
+      and rules.is_fit(request, backfills[best].candidate.person, place, period)
+  }
+
   var able = List<Size>()
   for at, backfill in backfills {
     if can_take(request, backfill.candidate, place, period) { able.push(at) }
   }
 
-  best = try able.min_by(at => rank_of(request, backfills[at].candidate.person, place))
-  backfills[best].sent_to(place, period)
+  able.min_by(at => rank_of(request, backfills[at].candidate.person, place))
+}
+
+pub proof fn safe_chains_strip_no_crew(request: Request, steps: [Step]) {
+  require request.agreement.min_rest > 0s
+    and request.vacancy.period.start < request.vacancy.period.end
+  require rules.is_safe_chain(request, steps)
+  claim rules.strips_no_crew(request, steps)
+
+  prove every at in 0..steps.size {
+    every place: Place {
+      if steps[at].source is :seat(left)
+          and left.crew == place.crew
+          and rules.is_seat(request, place)
+          and request.crews[place.crew].id != request.vacancy.crew {
+        rules.stays_filled(request, steps, place)
+      }
+    }
+  } by {
+    seat_stays_filled(request, steps, at, place)
+  }
+}
+
+proof fn seat_stays_filled(request: Request, steps: [Step], at: Int, place: Place) {
+  require request.agreement.min_rest > 0s
+    and request.vacancy.period.start < request.vacancy.period.end
+  require rules.is_safe_chain(request, steps)
+  require 0 <= at < steps.size and steps[at].source is :seat(left) and left.crew == place.crew
+  require rules.is_seat(request, place) and request.crews[place.crew].id != request.vacancy.crew
+  claim rules.stays_filled(request, steps, place)
+
+  if steps.find_where(step => step.source == :seat(place)) is some(leaves) {
+    // The step before its holder leaves is the one that fills it.
+    prove leaves > 0
+      and steps[leaves - 1].to == place
+      and rules.is_safe_step(request, steps[leaves - 1])
+    prove steps[leaves - 1].period == rules.rest_of_shift(request, place.crew)
+  } else {
+    // Its holder can't be in any other step, since this shift would clash with that.
+    prove rules.is_within(request.vacancy.period, request.crews[place.crew].shift)
+    prove every step in steps { not rules.is_held_by(request, place, step.person) }
+    prove rules.is_staffed(request, place, rules.rest_of_shift(request, place.crew))
+  }
 }

@@ -38,5 +38,7 @@ fn offered_micros(person: Person) -> i128 {
 }
 
 pub fn sort_calls(edit calls: List<Call>, request: Request, vacant: Place) {
+  claim is_permutation(calls, old calls)
+
   calls.sort_by(call => (Int(call.way), call.steps.size, rank_of(request, call.person, vacant)))
 }

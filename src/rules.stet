@@ -2,6 +2,7 @@
 // share no helper with the code, so that one slip can't change both.
 
 import ./availability { Reason, Source }
+import ./calls { Call, Step }
 import ./request { Crew, Period, Person, Place, Request }
 
 spec fn has_length(period: Period) -> Bool { period.start < period.end }
@@ -153,6 +154,104 @@ pub spec fn is_staffed(request: Request, place: Place, period: Period) -> Bool {
       and is_fit(request, person, place, period)
       and is_clear(request, person, :seat(place), period, 0s)
   }
+}
+
+// ---- What a call may propose ----
+
+pub spec fn is_safe_step(request: Request, step: Step) -> Bool {
+  may_be_asked(request, step.person)
+    and is_within(request.vacancy.period, step.period)
+    and is_rested(request, step.person, step.source, step.period)
+    and is_fit(request, step.person, step.to, step.period)
+}
+
+// From the start of the vacancy to the end of a crew's shift.
+pub spec fn rest_of_shift(request: Request, crew: Size) -> Period {
+  vacancy = request.vacancy.period
+  if crew < request.crews.size {
+    Period { ..vacancy, end: request.crews[crew].shift.end }
+  } else {
+    vacancy
+  }
+}
+
+pub spec fn has_staffed_partners(request: Request, place: Place) -> Bool {
+  is_seat(request, place)
+    and (request.crews[place.crew].id == request.vacancy.crew or every other: Place {
+      if is_seat(request, other) and other.crew == place.crew and other != place {
+        is_staffed(request, other, rest_of_shift(request, place.crew))
+      }
+    })
+}
+
+// Once these steps are done, someone can leave the source.
+pub spec fn releases(request: Request, steps: [Step], source: Source) -> Bool {
+  :seat(place) = source else return steps.size == 0
+  last = steps.last() else return false
+  steps[0].source is :spare(_)
+    and last.to == place
+    and last.period == rest_of_shift(request, place.crew)
+    and has_staffed_partners(request, place)
+}
+
+// Each step is safe, is for a different person, and is made possible by those before it.
+pub spec fn is_safe_chain(request: Request, steps: [Step]) -> Bool {
+  every at, step in steps {
+    is_safe_step(request, step)
+      and releases(request, steps[..at], step.source)
+      and every earlier in 0..at { steps[earlier].person != step.person }
+  }
+}
+
+// The call ends with its person in the vacant seat, by the way that it says, and is short enough.
+pub spec fn covers_vacancy(request: Request, call: Call) -> Bool {
+  last = call.steps.last() else return false
+  last.person == call.person
+    and is_vacant_seat(request, last.to)
+    and last.period == request.vacancy.period
+    and call.steps.size - 1 <= request.agreement.max_moves
+    and match call.way {
+      :spare => last.source is :spare(_)
+      :moves => last.source is :seat(_)
+      :overtime => last.source is :off_duty
+    }
+}
+
+// ---- The harm that a move must never do ----
+
+// After the steps, the seat has a qualified person until its shift ends: either a newcomer, or a
+// holder whom no step takes away.
+pub spec fn stays_filled(request: Request, steps: [Step], place: Place) -> Bool {
+  period = rest_of_shift(request, place.crew)
+  has_newcomer = any step in steps {
+    step.to == place
+      and is_within(period, step.period)
+      and is_fit(request, step.person, place, period)
+  }
+
+  has_newcomer
+    or (is_staffed(request, place, period)
+      and every step in steps { not is_held_by(request, place, step.person) })
+}
+
+// Any other ambulance that loses someone still has a qualified person in every seat.
+pub spec fn strips_no_crew(request: Request, steps: [Step]) -> Bool {
+  every step in steps {
+    every place: Place {
+      if step.source is :seat(left)
+          and left.crew == place.crew
+          and is_seat(request, place)
+          and request.crews[place.crew].id != request.vacancy.crew {
+        stays_filled(request, steps, place)
+      }
+    }
+  }
+}
+
+pub spec fn is_sound(request: Request, call: Call) -> Bool {
+  covers_vacancy(request, call)
+    and is_safe_chain(request, call.steps)
+    and strips_no_crew(request, call.steps)
 }
 
 // ---- Why someone is skipped ----
