@@ -5,7 +5,7 @@ import ./src/calls { Call, CallOrder, Skip, Way }
 import ./src/chains { Freed, are_all_valid, can_lend, free_up, safe_chains_strip_no_crew }
 import ./src/explain { explain_all }
 import ./src/ranking { sort_calls }
-import ./src/request { Request }
+import ./src/request { Place, Request }
 import ./src/roster { Problem, Roster }
 import ./src/rules
 
@@ -17,6 +17,21 @@ export fn call_order(request: Request) -> CallOrder fails Problem {
   }
 
   claim if succeeds {
+    every vacant: Place {
+      if rules.is_vacant_seat(request, vacant) { rules.are_in_order(request, vacant, result.calls) }
+    }
+  }
+
+  // Everyone is called or skipped, once, and the reason for a skip is true.
+  claim if succeeds {
+    every person in 0..request.people.size {
+      result.calls.count(call => call.person == person)
+          + result.skipped.count(skip => skip.person == person)
+        == 1
+    }
+  }
+
+  claim if succeeds {
     every skip in result.skipped { rules.is_true_reason(request, skip.person, skip.reason) }
   }
 
@@ -24,6 +39,11 @@ export fn call_order(request: Request) -> CallOrder fails Problem {
   freed = free_up(roster, all_candidates(roster))
   var calls = List<Call>(), skipped = List<Skip>()
   for person in 0..request.people.size {
+    invariant every each in 0..request.people.size {
+      calls.count(call => call.person == each) + skipped.count(skip => skip.person == each)
+        == if each < person { 1 } else { 0 }
+    }
+
     invariant every call in calls { rules.is_sound(request, call) }
 
     call = call_for(roster, freed, person) catch reason {

@@ -2,10 +2,11 @@
 
 import ./calls { Call }
 import ./request { Person, Place, Priority, Request }
+import ./rules
 
 // Lower ranks come first. Fields are compared in the order that they're declared.
 pub data Rank {
-  misses: List<Bool>,  // For each of the agreement's priorities, whether the person misses it.
+  misses: List<u8>,  // For each of the agreement's priorities, 0 if it's met and 1 if it isn't.
   offered_micros: i128,
   senior_since: Moment,
   id: Text,  // So that the answer doesn't depend on the order of the request.
@@ -15,10 +16,19 @@ pub Rank is Ordered
 
 // Ranks a person among those who could take a seat in the same way.
 pub fn rank_of(request: Request, person: Size, place: Place) -> Rank {
+  claim is_rank_of(
+    result,
+    request.people[person],
+    request.agreement.priorities,
+    request.crews[place.crew].station,
+  )
+
   who = request.people[person]
   station = request.crews[place.crew].station
   Rank {
-    misses: request.agreement.priorities.map(priority => not meets(who, priority, station)),
+    misses: request.agreement.priorities.map(
+      priority => u8(if meets(who, priority, station) { 0 } else { 1 })
+    ),
     offered_micros: offered_micros(who),
     senior_since: who.senior_since,
     id: who.id,
@@ -26,6 +36,8 @@ pub fn rank_of(request: Request, person: Size, place: Place) -> Rank {
 }
 
 fn meets(person: Person, priority: Priority, station: Str) -> Bool {
+  claim result == rules.has_priority(person, priority, station)
+
   match priority {
     :same_station => person.home_station == station
     :group(name) => person.groups.has(name)
@@ -34,11 +46,66 @@ fn meets(person: Person, priority: Priority, station: Str) -> Bool {
 
 // This isn't a Duration, because a sum of those is clamped, and could make a false tie.
 fn offered_micros(person: Person) -> i128 {
+  claim result == rules.overtime_offered(person)
+
   person.overtime_offers.sum(offer => i128((offer.end - offer.start).micros()))
 }
 
 pub fn sort_calls(edit calls: List<Call>, request: Request, vacant: Place) {
+  proved require rules.is_seat(request, vacant)
+  proved require every call in calls { call.person < request.people.size }
   claim is_permutation(calls, old calls)
+  claim rules.are_in_order(request, vacant, calls)
 
   calls.sort_by(call => (Int(call.way), call.steps.size, rank_of(request, call.person, vacant)))
+  prove every later in 0..calls.size {
+    every earlier in 0..later {
+      rules.may_precede(request, vacant, calls[earlier], calls[later])
+    }
+  } by {
+    spec first = calls[earlier].person
+    spec second = calls[later].person
+    lower_rank_is_fair(
+      rank_of(request, first, vacant),
+      rank_of(request, second, vacant),
+      request.people[first],
+      request.people[second],
+      request.agreement.priorities,
+      request.crews[vacant.crew].station,
+    )
+  }
+}
+
+// ---- For the proofs ----
+
+spec fn is_rank_of(rank: Rank, person: Person, priorities: [Priority], station: Str) -> Bool {
+  rank.offered_micros == rules.overtime_offered(person)
+    and rank.senior_since == person.senior_since
+    and rank.misses.size == priorities.size
+    and every at, priority in priorities {
+      rank.misses[at] == if rules.has_priority(person, priority, station) { 0 } else { 1 }
+    }
+}
+
+proof fn lower_rank_is_fair(
+  a: Rank,
+  b: Rank,
+  first: Person,
+  second: Person,
+  priorities: [Priority],
+  station: Str,
+) {
+  require is_rank_of(a, first, priorities, station), is_rank_of(b, second, priorities, station)
+  claim b < a or rules.is_fair(priorities, station, first, second)
+
+  deciding = priorities.find_where(priority => {
+    rules.has_priority(first, priority, station) != rules.has_priority(second, priority, station)
+  })
+
+  if deciding is some(at) {
+    prove a.misses[..at] == b.misses[..at]
+    less_past(b.misses, a.misses, at)
+  } else {
+    prove a.misses == b.misses
+  }
 }

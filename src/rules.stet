@@ -3,7 +3,7 @@
 
 import ./availability { Reason, Source }
 import ./calls { Call, Step }
-import ./request { Crew, Period, Person, Place, Request }
+import ./request { Crew, Period, Person, Place, Priority, Request }
 
 spec fn has_length(period: Period) -> Bool { period.start < period.end }
 
@@ -254,6 +254,53 @@ pub spec fn is_sound(request: Request, call: Call) -> Bool {
     and strips_no_crew(request, call.steps)
 }
 
+// ---- The order of the calls ----
+
+pub spec fn has_priority(person: Person, priority: Priority, station: Str) -> Bool {
+  match priority {
+    :same_station => person.home_station == station
+    :group(name) => any group in person.groups { group == name }
+  }
+}
+
+pub spec fn overtime_offered(person: Person) -> Int {
+  person.overtime_offers.sum(offer => offer.end.micros() - offer.start.micros())
+}
+
+// The first priority that tells two people apart decides. If none does, they're equally eligible.
+pub spec fn is_fair(priorities: [Priority], station: Str, first: Person, second: Person) -> Bool {
+  deciding = priorities.find_where(
+    priority => has_priority(first, priority, station) != has_priority(second, priority, station)
+  )
+  if deciding is some(at) { return has_priority(first, priorities[at], station) }
+
+  overtime_offered(first) < overtime_offered(second)
+    or (overtime_offered(first) == overtime_offered(second)
+      and first.senior_since <= second.senior_since)
+}
+
+pub spec fn may_precede(request: Request, vacant: Place, first: Call, second: Call) -> Bool {
+  if first.way != second.way { return first.way is :spare or second.way is :overtime }
+  if first.steps.size != second.steps.size { return first.steps.size < second.steps.size }
+
+  people = request.people
+  first.person < people.size
+    and second.person < people.size
+    and is_seat(request, vacant)
+    and is_fair(
+      request.agreement.priorities,
+      request.crews[vacant.crew].station,
+      people[first.person],
+      people[second.person],
+    )
+}
+
+pub spec fn are_in_order(request: Request, vacant: Place, calls: [Call]) -> Bool {
+  every later in 0..calls.size {
+    every earlier in 0..later { may_precede(request, vacant, calls[earlier], calls[later]) }
+  }
+}
+
 // ---- Why someone is skipped ----
 
 pub spec fn works(request: Request, person: Size, period: Period) -> Bool {
@@ -272,7 +319,7 @@ pub spec fn is_never_rested(request: Request, person: Size) -> Bool {
   }
 }
 
-// For the last two, this says just that the person would have to be moved.
+// For no_backfill, this says that a backfill is needed, and not that none exists.
 pub spec fn is_true_reason(request: Request, person: Size, reason: Reason) -> Bool {
   if person >= request.people.size { return false }
 
@@ -289,6 +336,7 @@ pub spec fn is_true_reason(request: Request, person: Size, reason: Reason) -> Bo
     }
     :crew_short | :no_backfill => any place: Place {
       is_rested(request, person, :seat(place), vacancy)
+        and has_staffed_partners(request, place) == (reason is :no_backfill)
     }
   }
 }
