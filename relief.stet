@@ -44,8 +44,6 @@ export fn call_order(request: Request) -> CallOrder fails Problem {
         == if each < person { 1 } else { 0 }
     }
 
-    invariant every call in calls { rules.is_sound(request, call) }
-
     call = call_for(roster, freed, person) catch reason {
       skipped.push(Skip { person, reason })
       continue

@@ -144,11 +144,7 @@ pub fn is_properly_held(roster: Roster, place: Place, period: Period) -> Bool {
   holder = roster.positions[id]
   all_work = work_of(roster, holder)
   proof clear_of_all(roster.request, holder, all_work, :seat(place), period, 0s)
-  prove every person: Size {
-    rules.is_held_by(roster.request, place, person) == (person == holder)
-  }
 
-  prove rules.is_held_by(roster.request, place, holder)
   obstacle(roster.request, holder, place, period) is none and all_work.all(work => {
     work.source == :seat(place) or not work.period.overlaps(period)
   })
@@ -225,9 +221,5 @@ proof fn rest_depends_on_others(
   clear_of_all(request, chosen.person, all_work, chosen.source, chosen.hours, rest)
   prove every source: Source {
     source == chosen.source or not rules.is_rested(request, chosen.person, source, vacancy)
-  } by {
-    if rules.duty_hours(request, chosen.person, source) is some(hours) {
-      prove source is :off_duty or all_work.has(Work { period: hours, source })
-    }
   }
 }

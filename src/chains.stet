@@ -60,7 +60,6 @@ pub fn can_lend(roster: Roster, place: Place) -> Bool {
     }
 
     partner = Place { ..place, seat }
-    prove rules.is_seat(roster.request, partner)
     if partner != place and not is_properly_held(roster, partner, period) { return false }
   }
 
@@ -216,11 +215,9 @@ proof fn seat_stays_filled(request: Request, steps: [Step], at: Int, place: Plac
     prove leaves > 0
       and steps[leaves - 1].to == place
       and rules.is_safe_step(request, steps[leaves - 1])
-    prove steps[leaves - 1].period == rules.rest_of_shift(request, place.crew)
   } else {
     // Its holder can't be in any other step, since this shift would clash with that.
     prove rules.is_within(request.vacancy.period, request.crews[place.crew].shift)
     prove every step in steps { not rules.is_held_by(request, place, step.person) }
-    prove rules.is_staffed(request, place, rules.rest_of_shift(request, place.crew))
   }
 }

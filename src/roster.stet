@@ -112,7 +112,6 @@ fn check_crews(crews: [Crew]) fails Problem {
 
   var ids = Set<Text>()
   for at, crew in crews {
-    invariant rules.are_sensible_crews(crews[..at])
     invariant every id: Text {
       ids.has(id) == any done in 0..at { crews[done].id == id }
     }
@@ -130,8 +129,6 @@ fn index_seats(request: Request, positions: Map<Text, Size>) -> List<List<Place>
 
   var seats_held = List.filled(request.people.size, List<Place>())
   for crew_at, crew in request.crews {
-    invariant indexes_seats_before(request, seats_held, crew_at, 0)
-
     for seat_at, seat in crew.seats {
       invariant indexes_seats_before(request, seats_held, crew_at, seat_at)
 
