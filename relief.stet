@@ -12,6 +12,8 @@ import ./src/rules
 // Returns whom to call, in order, and why each other person is skipped.
 export fn call_order(request: Request) -> CallOrder fails Problem {
   claim succeeds == rules.makes_sense(request)
+
+  // Each call covers the vacancy with rested, qualified people, and strips no other ambulance.
   claim if succeeds {
     every call in result.calls { rules.is_sound(request, call) }
   }
