@@ -1,3 +1,114 @@
 # Ambulance relief call order
 
-A library that a staffing desk's Go program calls to rank the ways to cover a vacant shift.
+A library that a staffing desk's Go program calls when an ambulance seat falls vacant. It takes the
+crews, the staff and the agreement, and returns a ranked call list: spare staff, then short chains
+of moves between crews, then overtime. Each person gets a sentence on why they're called where they
+are, or passed over. The library keeps nothing, so your program makes the calls and records the
+answers. [NOTES.md](NOTES.md) has the choices that were made where the brief is silent.
+
+## Try it
+You need Stet, Go 1.24 or later, and a C compiler.
+
+    stet release relief.stet --lib c -o hosts/go/lib
+    cd hosts/go
+    go test ./...
+    go run ./cmd/desk
+
+The [desk](hosts/go/cmd/desk) shows the order for a sample morning, and asks you for each answer:
+
+    1. Ben can leave a seat on Medic 2 once Eve (spare) takes a seat on Medic 2. Comes first, …
+    2. Ida is off duty, qualified and rested, and can be offered overtime. Comes after Ben, …
+    3. Gus is off duty, qualified and rested, and can be offered overtime. Comes after Ida, who has been offered less overtime (0h against 12h).
+    Passed over:
+    - Sam is the one who is absent.
+    …
+    Will Eve work on Medic 2 from 07:00 to 19:00? (y/n)
+
+## Call it from Go
+Build the library as above. Then, in your own module, with the path to your copy of this project:
+
+    go mod edit -require relief@v0.0.0 -replace relief=../relief/hosts/go
+
+```go
+package main
+
+import (
+	"fmt"
+	"log"
+	"time"
+
+	"relief"
+)
+
+func main() {
+	start := time.Date(2027, 1, 7, 7, 0, 0, 0, time.Local)
+	day := relief.Period{Start: start, End: start.Add(12 * time.Hour)}
+	night := relief.Period{Start: start.Add(-15 * time.Hour), End: start.Add(-3 * time.Hour)}
+	hired, medic := start.AddDate(-5, 0, 0), []string{"paramedic"}
+
+	order, err := relief.CallOrder(relief.Request{
+		Agreement: relief.Agreement{MinRest: 11 * time.Hour, MaxMoves: 2},
+		Vacancy:   relief.Vacancy{Crew: "Medic 1", Seat: 0, Period: day},
+		Crews: []relief.Crew{
+			{ID: "Medic 1", Shift: day, Seats: []relief.Seat{{Needs: medic, Holder: "Sam"}}},
+		},
+		People: []relief.Person{
+			{ID: "Sam", SeniorSince: hired, Qualifications: medic},
+			{ID: "Ida", SeniorSince: hired, Qualifications: medic},
+			{ID: "Kim", SeniorSince: hired, Qualifications: medic, OtherWork: []relief.Period{night}},
+		},
+	})
+	if err != nil {
+		log.Fatal(err)
+	}
+	for _, call := range order.Calls {
+		fmt.Println("call:", call.Explanation)
+	}
+	for _, skip := range order.Skipped {
+		fmt.Println("skip:", skip.Explanation)
+	}
+}
+```
+
+[relief.go](hosts/go/relief.go) describes every field. The answer is only as good as the request:
+- **Pass all work near the vacancy,** past and future, or rest can't be protected. Give each period
+  once: as a seat in a crew, a spare shift or other work.
+- **Leave the sick person in their seat,** which marks them as absent. Give anyone else who is off
+  sick some `Leave`.
+- **Names match exactly,** and one qualification doesn't imply another. List both for a paramedic
+  who can take an EMT's seat, and leave out any that have lapsed.
+- **The calls are alternatives.** A chain has several `Steps`. Get everyone's agreement, and then
+  carry them out in order, so that nobody leaves a seat before their backfill has arrived.
+- **After a no,** add the person to `Vacancy.Declined` and ask again. **After a yes,** update the
+  seats, and remove any spare shift that was used, before you ask about another vacancy.
+
+A request for 10,000 people, with 2,000 crews on shift, takes about a second.
+
+## What's proved
+These hold for every answer that the Stet library returns. [src/rules.stet](src/rules.stet) states
+them exactly.
+- Any other ambulance that loses someone has a qualified person in every seat, from the start of the
+  vacancy to the end of its shift. Each seat is filled in the step before it's emptied.
+- Everyone in a call has the agreed rest between those hours and all of their other work, before and
+  after. Nobody is in a call twice.
+- Everyone in a call is qualified for their seat, and isn't the absent person, on leave or someone
+  who has said no.
+- Each call fills the vacant seat, with no more moves than the agreement allows.
+- Calls go by spare staff, moves and overtime, then by fewest moves, and then by the agreement's
+  priorities. After that, whoever would take the vacant seat with the fewest overtime hours offered
+  comes first, and seniority breaks ties.
+- Each person is either called or skipped, once. Nobody who is spare or off duty is skipped if they
+  could take the seat. Someone who is skipped for their hours really couldn't be rested and free, and
+  an absence, refusal, leave, missing qualification or short crew that's given as a reason is true.
+- A request is refused just when it makes no sense: an id is repeated or unknown, a period doesn't
+  end after it starts, the vacancy isn't a seat within its crew's shift, the rest isn't more than
+  zero, or the limit on moves is negative.
+
+## What's only tested
+- That a chain is found whenever there is one, that it's the shortest, and that its backfills are
+  chosen in the agreement's order. These are compared with a slow model that tries every chain, on
+  20,000 generated districts.
+- The sentences, which clash of hours is named as the reason, and the last tie-break by id.
+- The Go package, which copies values in and out, and also refuses unset times, empty person ids and
+  the like. Its tests include calls from many goroutines at once.
+- That a call doesn't panic. Indexes are checked as it runs, and Go would get an error.
