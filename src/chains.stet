@@ -84,6 +84,7 @@ pub fn free_up(roster: Roster, candidates: [Candidate]) -> Map<Size, Freed> {
   }
 
   for moves in 0..request.agreement.max_moves {
+    // Each round starts with the backfills that take this many moves to free.
     invariant are_all_valid(request, freed) and are_backfills(request, freed, backfills, moves)
 
     if backfills.is_empty() { break }
