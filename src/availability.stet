@@ -10,14 +10,17 @@ pub type Source =
   | seat(Place)
   | off_duty
 
-// Why a person can't take the vacant seat. A Period is the work or leave that's in the way.
+// Work that overlaps, or is too close to, the hours that a person would be on duty for.
+pub data Clash { work: Period, hours: Period }
+
+// Why a person can't take the vacant seat. A Period is the shift or leave that's in the way.
 pub type Reason =
   | absent
   | declined
   | partial_shift(Period)
-  | already_working(Period)
-  | rest_before(Period)
-  | rest_after(Period)
+  | already_working(Clash)
+  | rest_before(Clash)
+  | rest_after(Clash)
   | on_leave(Period)
   | unqualified(Text)
   | crew_short  // Another seat on their ambulance isn't properly held.
@@ -62,23 +65,27 @@ fn conflict(candidate: Candidate, others: [Work], min_rest: Duration) -> Reason?
     == others.all(work => rules.are_apart(work.period, candidate.hours, min_rest))
   claim if result is some(reason) {
     reason is :partial_shift(period)
-        | :already_working(period)
-        | :rest_before(period)
-        | :rest_after(period)
+        | :already_working(Clash { work: period, .. })
+        | :rest_before(Clash { work: period, .. })
+        | :rest_after(Clash { work: period, .. })
       and others.any(work => work.period == period)
   }
 
   hours = candidate.hours
-  if others.first_where(work => work.period.overlaps(hours)) is some(clash) {
-    is_partial = candidate.source is :off_duty and clash.source is not none
-    return if is_partial { :partial_shift(clash.period) } else { :already_working(clash.period) }
+  if others.first_where(work => work.period.overlaps(hours)) is some(work) {
+    if candidate.source is :off_duty and work.source is not none {
+      return :partial_shift(work.period)
+    }
+
+    return :already_working(Clash { work: work.period, hours })
   }
 
   near = try others.first_where(work => {
     hours.start - work.period.end < min_rest and work.period.start - hours.end < min_rest
   })
 
-  if near.period.end <= hours.start { :rest_before(near.period) } else { :rest_after(near.period) }
+  clash = Clash { work: near.period, hours }
+  if near.period.end <= hours.start { :rest_before(clash) } else { :rest_after(clash) }
 }
 
 fn work_of(roster: Roster, person: Size) -> List<Work> {

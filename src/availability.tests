@@ -8,6 +8,7 @@ fn consider(person: Person, crews: [Crew] = []) -> Candidate {
 }
 
 fn working(period: Period) -> Person { Person { ..emt("Ann"), other_work: [period] } }
+fn by_day(work: Period) -> Clash { Clash { work, hours: day_shift() } }
 
 test "a candidate is off duty, spare or in a seat" {
   expect consider(emt("Ann")) == Candidate { person: 0, source: :off_duty, hours: day_shift() }
@@ -31,21 +32,21 @@ test "exactly the minimum rest is enough, and any less isn't" {
 
   late = Period { start: hour(-16), end: hour(-4) + 1us }
   early = Period { start: hour(30) - 1us, end: hour(42) }
-  expect consider(working(late)) fails Reason.rest_before(late)
-  expect consider(working(early)) fails Reason.rest_after(early)
+  expect consider(working(late)) fails Reason.rest_before(by_day(late))
+  expect consider(working(early)) fails Reason.rest_after(by_day(early))
 }
 
 test "seats and spare shifts on other days need rest too" {
   night = Crew { ..crew("N1", [seat("emt", "Ann")]), shift: hours(19, 31) }
-  expect consider(emt("Ann"), [night]) fails Reason.rest_after(hours(19, 31))
-  expect consider(Person { ..emt("Ann"), spare_shifts: [hours(-5, 7)] }) fails Reason.rest_before(
-    hours(-5, 7)
-  )
+  expect consider(emt("Ann"), [night]) fails Reason.rest_after(by_day(hours(19, 31)))
+
+  ann = Person { ..emt("Ann"), spare_shifts: [hours(-5, 7)] }
+  expect consider(ann) fails Reason.rest_before(by_day(hours(-5, 7)))
 }
 
 test "the rest of someone on duty is measured from their whole shift" {
   ann = Person { ..working(hours(-16, -4)), spare_shifts: [hours(6, 19)] }
-  expect consider(ann) fails Reason.rest_before(hours(-16, -4))
+  expect consider(ann) fails Reason.rest_before(Clash { work: hours(-16, -4), hours: hours(6, 19) })
 }
 
 test "a shift that covers only part of the vacancy rules a person out" {
@@ -55,13 +56,13 @@ test "a shift that covers only part of the vacancy rules a person out" {
 }
 
 test "nobody is put in two places at once" {
-  expect consider(working(day_shift())) fails Reason.already_working(day_shift())
-  expect consider(spare(working(hours(10, 12)))) fails Reason.already_working(hours(10, 12))
+  expect consider(working(day_shift())) fails Reason.already_working(by_day(day_shift()))
+  expect consider(spare(working(hours(10, 12)))) fails Reason.already_working(by_day(hours(10, 12)))
 
   // The desk gave Ann a seat, and forgot to remove her spare shift.
   expect consider(spare(emt("Ann")), [
     crew("M2", [seat("emt", "Ann")]),
-  ]) fails Reason.already_working(day_shift())
+  ]) fails Reason.already_working(by_day(day_shift()))
 }
 
 test "unsorted work, and work far in the future, are handled" {
@@ -70,5 +71,5 @@ test "unsorted work, and work far in the future, are handled" {
   expect consider(Person {
     ..emt("Ann"),
     other_work: [far, hours(-8, 0), hours(-60, -48)],
-  }) fails Reason.rest_before(hours(-8, 0))
+  }) fails Reason.rest_before(by_day(hours(-8, 0)))
 }

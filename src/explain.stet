@@ -1,7 +1,7 @@
 // Puts each person's place into words. Times are given as lengths, since only the desk knows its
 // time zone.
 
-import ./availability { Reason, Source }
+import ./availability { Clash, Reason, Source }
 import ./calls { Call, Skip, Step, Way }
 import ./chains { Freed, backfill_period, can_take }
 import ./ranking { rank_of }
@@ -114,13 +114,14 @@ fn why_skipped(request: Request, reason: Reason) -> Text {
     :absent => "is the one who is absent"
     :declined => "has already said no, or couldn't be reached"
     :partial_shift(_) => "is on duty for only part of the vacancy"
-    :already_working(_) => "has other work at the same time"
-    :rest_before(work) =>
-      "finishes work {length((vacancy.start - work.end).micros())} before the vacancy, "
-        + "and wouldn't get {rest} before going on duty"
-    :rest_after(work) =>
-      "starts work again {length((work.start - vacancy.end).micros())} after the vacancy, "
-        + "and wouldn't get {rest} after coming off duty"
+    :already_working(clash) if clash.work.overlaps(vacancy) => "has other work at the same time"
+    :already_working(_) => "has other work during their shift"
+    :rest_before(Clash { work, hours }) =>
+      "finishes work {length((hours.start - work.end).micros())} "
+        + "before {name_hours(hours, vacancy)}, and wouldn't get {rest} before going on duty"
+    :rest_after(Clash { work, hours }) =>
+      "starts work again {length((work.start - hours.end).micros())} "
+        + "after {name_hours(hours, vacancy)}, and wouldn't get {rest} after coming off duty"
     :on_leave(_) => "is on leave during the vacancy"
     :unqualified(need) => "lacks the qualification {need}, which the vacant seat needs"
     :crew_short => "is on a crew that's already short of a qualified member, so can't be moved"
@@ -128,6 +129,11 @@ fn why_skipped(request: Request, reason: Reason) -> Text {
       + request.agreement.max_moves.with_noun("move", "moves")
       + ", leaving aside anyone who could take the vacant seat"
   }
+}
+
+// The rest of someone on duty is measured from their shift, which may be longer than the vacancy.
+fn name_hours(hours: Period, vacancy: Period) -> Str {
+  if hours == vacancy { "the vacancy" } else { "their shift" }
 }
 
 // Who was chosen to fill a seat, how many moves it takes to free them, and the first call that

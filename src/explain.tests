@@ -97,5 +97,20 @@ test "each reason for skipping someone is put into words" {
   ]
 }
 
+test "a clash with someone's shift is measured from that shift, and not from the vacancy" {
+  var request = sick_call([
+    Person { ..spare(paramedic("Eve")), other_work: [hours(-10, -2)] },
+    Person { ..spare(paramedic("Fay")), other_work: [hours(28, 36)] },
+    Person { ..spare(paramedic("Gil")), other_work: [hours(8, 10)] },
+  ])
+
+  request.vacancy.period = hours(13, each(16, 19))
+  said = call_order(request).explanations
+  rest = "and wouldn't get the 11h of rest that the agreement requires"
+  expect said[0] == "Eve finishes work 9h before their shift, {rest} before going on duty."
+  expect said[1] == "Fay starts work again 9h after their shift, {rest} after coming off duty."
+  expect said[2] == "Gil has other work during their shift."
+}
+
 expect length((7h + 30m).micros()) == "7h 30m"
 expect length((11h - 1s).micros()) == "10h 59m 59s"

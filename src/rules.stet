@@ -328,8 +328,9 @@ pub spec fn is_true_reason(request: Request, person: Size, reason: Reason) -> Bo
   match reason {
     :absent => is_absent(request, person)
     :declined => request.vacancy.declined.has(who.id)
-    :partial_shift(work) | :already_working(work) | :rest_before(work) | :rest_after(work) =>
-      works(request, person, work) and is_never_rested(request, person)
+    :partial_shift(work) => works(request, person, work) and is_never_rested(request, person)
+    :already_working(clash) | :rest_before(clash) | :rest_after(clash) =>
+      works(request, person, clash.work) and is_never_rested(request, person)
     :on_leave(leave) => who.leave.has(leave) and not are_apart(leave, vacancy, 0s)
     :unqualified(need) => not who.qualifications.has(need) and any place: Place {
       is_vacant_seat(request, place) and request.crews[place.crew].seats[place.seat].needs.has(need)

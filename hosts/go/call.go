@@ -267,12 +267,16 @@ func decodeSteps(r Request, in []C.relief_Step) []Step {
 }
 
 func decodeConflict(r Request, in *C.relief_Reason) *Period {
+	var period Period
 	switch reasons[in.kind] {
-	case PartialShift, AlreadyWorking, RestBefore, RestAfter, OnLeave:
-		period := decodePeriod(r, *(*C.relief_Period)(unsafe.Pointer(&in.anon0)))
-		return &period
+	case PartialShift, OnLeave:
+		period = decodePeriod(r, *(*C.relief_Period)(unsafe.Pointer(&in.anon0)))
+	case AlreadyWorking, RestBefore, RestAfter:
+		period = decodePeriod(r, (*C.relief_Clash)(unsafe.Pointer(&in.anon0)).work)
+	default:
+		return nil
 	}
-	return nil
+	return &period
 }
 
 func decodePlace(r Request, in C.relief_Place) Place {
