@@ -36,6 +36,8 @@ SPEC.md is a brief, so these were decided without the owner. Check them against 
 - Someone who could take the vacant seat is never used as a backfill, as that would move more people
   for nothing.
 - The rest of someone on duty is measured from their whole shift, even if the vacancy is shorter.
+- Someone who is skipped for their hours is told of work that overlaps them, if any does, and
+  otherwise of the work that leaves them the least rest.
 - A shift that covers only part of the vacancy rules a person out. To split the cover, ask about
   each part. Two shifts that meet aren't joined, so pass unbroken duty as one period.
 - Leave isn't work, so it needs no rest around it.

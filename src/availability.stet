@@ -58,7 +58,8 @@ pub fn as_candidate(roster: Roster, person: Size) -> Candidate fails Reason {
   candidate
 }
 
-// Finds work that's too close to a candidate's hours. An overlap is reported before a lack of rest.
+// Finds work that overlaps a candidate's hours, or else the nearest, if that leaves too little
+// rest.
 fn conflict(candidate: Candidate, others: [Work], min_rest: Duration) -> Reason? {
   proved require min_rest > 0s
   claim (result is none)
@@ -80,13 +81,14 @@ fn conflict(candidate: Candidate, others: [Work], min_rest: Duration) -> Reason?
     return :already_working(Clash { work: work.period, hours })
   }
 
-  near = try others.first_where(work => {
-    hours.start - work.period.end < min_rest and work.period.start - hours.end < min_rest
-  })
+  nearest = try others.min_by(work => gap_between(work.period, hours))
+  if gap_between(nearest.period, hours) >= min_rest { return none }
 
-  clash = Clash { work: near.period, hours }
-  if near.period.end <= hours.start { :rest_before(clash) } else { :rest_after(clash) }
+  clash = Clash { work: nearest.period, hours }
+  if clash.work.end <= hours.start { :rest_before(clash) } else { :rest_after(clash) }
 }
+
+fn gap_between(a: Period, b: Period) -> Duration { max(a.start - b.end, b.start - a.end) }
 
 fn work_of(roster: Roster, person: Size) -> List<Work> {
   require person < roster.request.people.size

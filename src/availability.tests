@@ -65,6 +65,19 @@ test "nobody is put in two places at once" {
   ]) fails Reason.already_working(by_day(day_shift()))
 }
 
+test "of all the work that's too close, the closest is named" {
+  var work: List<Period> = [hours(-10, -2), hours(25, 27), hours(0, 5)]
+  if each(true, false) { work.reverse() }
+  expect consider(Person { ..emt("Ann"), other_work: work }) fails Reason.rest_before(
+    by_day(hours(0, 5))
+  )
+
+  work.push(hours(20, 21))
+  expect consider(Person { ..emt("Ann"), other_work: work }) fails Reason.rest_after(
+    by_day(hours(20, 21))
+  )
+}
+
 test "unsorted work, and work far in the future, are handled" {
   far = hours(100_000_000, 100_000_012)
   expect consider(working(far)).source == :off_duty
