@@ -53,8 +53,16 @@ pub fn as_candidate(roster: Roster, person: Size) -> Candidate fails Reason {
     else Candidate { person, source: :off_duty, hours: request.vacancy.period }
 
   others = all_work.filter(work => work.source != candidate.source)
+  prove rules.would_work(request, person, candidate.source, candidate.hours) by {
+    would_work_as_listed(request, all_work, candidate)
+  }
+
   proof rest_depends_on_others(request, all_work, candidate, others)
-  if conflict(candidate, others, request.agreement.min_rest) is some(reason) { fail reason }
+  if conflict(candidate, others, request.agreement.min_rest) is some(reason) {
+    proof listed_clash_is_true(request, all_work, candidate, others, reason)
+    fail reason
+  }
+
   candidate
 }
 
@@ -64,13 +72,7 @@ fn conflict(candidate: Candidate, others: [Work], min_rest: Duration) -> Reason?
   proved require min_rest > 0s
   claim (result is none)
     == others.all(work => rules.are_apart(work.period, candidate.hours, min_rest))
-  claim if result is some(reason) {
-    reason is :partial_shift(period)
-        | :already_working(Clash { work: period, .. })
-        | :rest_before(Clash { work: period, .. })
-        | :rest_after(Clash { work: period, .. })
-      and others.any(work => work.period == period)
-  }
+  claim if result is some(reason) { names_clash(reason, candidate, others, min_rest) }
 
   hours = candidate.hours
   if others.first_where(work => work.period.overlaps(hours)) is some(work) {
@@ -220,7 +222,6 @@ proof fn rest_depends_on_others(
 
   require others == all_work.filter(work => work.source != chosen.source)
 
-  claim every work in others { rules.works(request, chosen.person, work.period) }
   claim if others.all(work => rules.are_apart(work.period, chosen.hours, rest)) {
     rules.is_rested(request, chosen.person, chosen.source, vacancy)
   } else {
@@ -230,5 +231,90 @@ proof fn rest_depends_on_others(
   clear_of_all(request, chosen.person, all_work, chosen.source, chosen.hours, rest)
   prove every source: Source {
     source == chosen.source or not rules.is_rested(request, chosen.person, source, vacancy)
+  }
+}
+
+proof fn would_work_as_listed(request: Request, all_work: [Work], chosen: Candidate) {
+  spec vacancy = request.vacancy.period
+
+  require lists_work(request, chosen.person, all_work)
+  require rules.duty_hours(request, chosen.person, chosen.source) == chosen.hours
+  require rules.is_within(vacancy, chosen.hours)
+  require if chosen.source is :off_duty {
+    every work in all_work {
+      work.source is none or not rules.is_within(vacancy, work.period)
+    }
+  }
+
+  claim rules.would_work(request, chosen.person, chosen.source, chosen.hours)
+
+  prove every source: Source {
+    if source is not :off_duty
+        and rules.duty_hours(request, chosen.person, source) is some(period) {
+      all_work.has(Work { period, source })
+    }
+  }
+}
+
+// This is rules.is_true_clash, said of a list of the person's other work.
+spec fn names_clash(reason: Reason, chosen: Candidate, others: [Work], min_rest: Duration) -> Bool {
+  hours = chosen.hours
+  any work in others {
+    period = work.period
+    is_partial = chosen.source is :off_duty and work.source is not none
+    match reason {
+      :partial_shift(shift) =>
+        shift == period and is_partial and not rules.are_apart(period, hours, 0s)
+      :already_working(clash) => clash == Clash { work: period, hours }
+        and not is_partial
+        and not rules.are_apart(period, hours, 0s)
+      :rest_before(clash) => clash == Clash { work: period, hours }
+        and is_least_gap(hours.start - period.end, hours, others, min_rest)
+      :rest_after(clash) => clash == Clash { work: period, hours }
+        and is_least_gap(period.start - hours.end, hours, others, min_rest)
+      else => false
+    }
+  }
+}
+
+spec fn is_least_gap(gap: Duration, hours: Period, others: [Work], min_rest: Duration) -> Bool {
+  0s <= gap < min_rest and every work in others { rules.are_apart(work.period, hours, gap) }
+}
+
+proof fn listed_clash_is_true(
+  request: Request,
+  all_work: [Work],
+  chosen: Candidate,
+  others: [Work],
+  reason: Reason,
+) {
+  require chosen.person < request.people.size and lists_work(request, chosen.person, all_work)
+  require others == all_work.filter(work => work.source != chosen.source)
+  require names_clash(reason, chosen, others, request.agreement.min_rest)
+  claim rules.is_true_clash(request, chosen.person, chosen.source, chosen.hours, reason)
+
+  spec hours = chosen.hours
+  prove every work in others {
+    is_work_of(request, chosen.person, work) and work.source != chosen.source
+  }
+
+  if reason is :rest_before(clash) {
+    clear_of_all(
+      request,
+      chosen.person,
+      all_work,
+      chosen.source,
+      hours,
+      hours.start - clash.work.end,
+    )
+  } else if reason is :rest_after(clash) {
+    clear_of_all(
+      request,
+      chosen.person,
+      all_work,
+      chosen.source,
+      hours,
+      clash.work.start - hours.end,
+    )
   }
 }

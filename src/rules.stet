@@ -303,13 +303,68 @@ pub spec fn are_in_order(request: Request, vacant: Place, calls: [Call]) -> Bool
 
 // ---- Why someone is skipped ----
 
-pub spec fn works(request: Request, person: Size, period: Period) -> Bool {
+// The period is a spare shift or a seat of the person's, other than the one that they'd leave.
+pub spec fn is_other_shift(request: Request, person: Size, left: Source, period: Period) -> Bool {
+  any source: Source {
+    source is not :off_duty and source != left and duty_hours(request, person, source) == period
+  }
+}
+
+pub spec fn is_other_work(request: Request, person: Size, left: Source, period: Period) -> Bool {
   person < request.people.size
     and (request.people[person].other_work.has(period)
-      or request.people[person].spare_shifts.has(period)
-      or any place: Place {
-        is_held_by(request, place, person) and request.crews[place.crew].shift == period
-      })
+      or is_other_shift(request, person, left, period))
+}
+
+// The hours are a shift of the person's that spans the vacancy. If they have none, they're the
+// vacancy's own.
+pub spec fn would_work(request: Request, person: Size, source: Source, hours: Period) -> Bool {
+  duty_hours(request, person, source) == hours
+    and is_within(request.vacancy.period, hours)
+    and (source is not :off_duty or every other: Source {
+      if other is not :off_duty and duty_hours(request, person, other) is some(shift) {
+        not is_within(request.vacancy.period, shift)
+      }
+    })
+}
+
+// The gap is less than the agreed rest, and none of the person's other work is any nearer.
+pub spec fn is_least_rest(
+  request: Request,
+  person: Size,
+  source: Source,
+  hours: Period,
+  gap: Duration,
+) -> Bool {
+  0s <= gap < request.agreement.min_rest and is_clear(request, person, source, hours, gap)
+}
+
+// The reason names work of the person's that's in the way of these hours, and says how.
+pub spec fn is_true_clash(
+  request: Request,
+  person: Size,
+  source: Source,
+  hours: Period,
+  reason: Reason,
+) -> Bool {
+  if person >= request.people.size { return false }
+
+  match reason {
+    :partial_shift(shift) => source is :off_duty
+      and is_other_shift(request, person, source, shift)
+      and not are_apart(shift, hours, 0s)
+    :already_working(clash) => clash.hours == hours
+      and is_other_work(request, person, source, clash.work)
+      and (source is not :off_duty or request.people[person].other_work.has(clash.work))
+      and not are_apart(clash.work, hours, 0s)
+    :rest_before(clash) => clash.hours == hours
+      and is_other_work(request, person, source, clash.work)
+      and is_least_rest(request, person, source, hours, hours.start - clash.work.end)
+    :rest_after(clash) => clash.hours == hours
+      and is_other_work(request, person, source, clash.work)
+      and is_least_rest(request, person, source, hours, clash.work.start - hours.end)
+    else => false
+  }
 }
 
 // The person can't be rested for the vacancy, whether as a spare, by a move or on overtime.
@@ -328,9 +383,14 @@ pub spec fn is_true_reason(request: Request, person: Size, reason: Reason) -> Bo
   match reason {
     :absent => is_absent(request, person)
     :declined => request.vacancy.declined.has(who.id)
-    :partial_shift(work) => works(request, person, work) and is_never_rested(request, person)
-    :already_working(clash) | :rest_before(clash) | :rest_after(clash) =>
-      works(request, person, clash.work) and is_never_rested(request, person)
+    :partial_shift(_) | :already_working(_) | :rest_before(_) | :rest_after(_) => is_never_rested(
+      request, person,
+    )
+      and any source: Source {
+        duty_hours(request, person, source) is some(hours)
+          and would_work(request, person, source, hours)
+          and is_true_clash(request, person, source, hours, reason)
+      }
     :on_leave(leave) => who.leave.has(leave) and not are_apart(leave, vacancy, 0s)
     :unqualified(need) => not who.qualifications.has(need) and any place: Place {
       is_vacant_seat(request, place) and request.crews[place.crew].seats[place.seat].needs.has(need)
