@@ -81,6 +81,7 @@ pub fn sort_calls(edit calls: List<Call>, request: Request, vacant: Place) {
 spec fn is_rank_of(rank: Rank, person: Person, priorities: [Priority], station: Str) -> Bool {
   rank.offered_micros == rules.overtime_offered(person)
     and rank.senior_since == person.senior_since
+    and rank.id == person.id
     and rank.misses.size == priorities.size
     and every at, priority in priorities {
       rank.misses[at] == if rules.has_priority(person, priority, station) { 0 } else { 1 }

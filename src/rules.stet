@@ -274,9 +274,12 @@ pub spec fn is_fair(priorities: [Priority], station: Str, first: Person, second:
   )
   if deciding is some(at) { return has_priority(first, priorities[at], station) }
 
-  overtime_offered(first) < overtime_offered(second)
-    or (overtime_offered(first) == overtime_offered(second)
-      and first.senior_since <= second.senior_since)
+  if overtime_offered(first) != overtime_offered(second) {
+    return overtime_offered(first) < overtime_offered(second)
+  }
+
+  if first.senior_since != second.senior_since { return first.senior_since < second.senior_since }
+  first.id <= second.id
 }
 
 pub spec fn may_precede(request: Request, vacant: Place, first: Call, second: Call) -> Bool {
