@@ -1,8 +1,10 @@
 // Ranks the ways to cover a vacant ambulance shift, and explains each person's place.
 
-import ./src/availability { Candidate, Reason, Source, as_candidate, obstacle }
+import ./src/availability { Candidate, Reason, Source, as_candidate, is_only_candidate, obstacle }
 import ./src/calls { Call, CallOrder, Skip, Way }
-import ./src/chains { Freed, are_all_valid, can_lend, free_up, safe_chains_strip_no_crew }
+import ./src/chains {
+  Freed, are_all_valid, can_lend, free_up, misses_nobody, safe_chains_strip_no_crew,
+}
 import ./src/explain { explain_all }
 import ./src/ranking { sort_calls }
 import ./src/request { Place, Request }
@@ -16,6 +18,11 @@ export fn call_order(request: Request) -> CallOrder fails Problem {
   // Each call covers the vacancy with rested, qualified people, and strips no other ambulance.
   claim if succeeds {
     every call in result.calls { rules.is_sound(request, call) }
+  }
+
+  // No seat could be backfilled with fewer moves.
+  claim if succeeds {
+    every call in result.calls { rules.has_best_backfills(request, call.steps) }
   }
 
   claim if succeeds {
@@ -60,10 +67,14 @@ export fn call_order(request: Request) -> CallOrder fails Problem {
 }
 
 fn all_candidates(roster: Roster) -> List<Candidate> {
-  claim every candidate in result { candidate.is_valid(roster.request) }
+  claim every candidate: Candidate { result.has(candidate) == candidate.is_valid(roster.request) }
 
   var candidates = List<Candidate>()
   for person in 0..roster.request.people.size {
+    invariant every each: Candidate {
+      candidates.has(each) == (each.person < person and each.is_valid(roster.request))
+    }
+
     candidate = as_candidate(roster, person) catch _ { continue }  // call_for reports why.
     candidates.push(candidate)
   }
@@ -73,8 +84,11 @@ fn all_candidates(roster: Roster) -> List<Candidate> {
 
 fn call_for(roster: Roster, freed: Map<Size, Freed>, person: Size) -> Call fails Reason {
   proved require are_all_valid(roster.request, freed)
+  proved require misses_nobody(roster.request, freed, roster.request.agreement.max_moves)
   claim if succeeds {
-    result.person == person and rules.is_sound(roster.request, result)
+    result.person == person
+      and rules.is_sound(roster.request, result)
+      and rules.has_best_backfills(roster.request, result.steps)
   }
 
   claim if fails Reason(reason) { rules.is_true_reason(roster.request, person, reason) }
@@ -85,7 +99,9 @@ fn call_for(roster: Roster, freed: Map<Size, Freed>, person: Size) -> Call fails
 
   free = if candidate.source is :seat(place) {
     if not can_lend(roster, place) { fail :crew_short }
-    freed.get(person) else fail :no_backfill
+    found = freed.get(person) else fail :no_backfill
+    proof is_only_candidate(roster.request, candidate, found.candidate)
+    found
   } else {
     Freed { candidate, steps: [] }
   }

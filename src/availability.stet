@@ -42,6 +42,9 @@ data Work { period: Period, source: Source? }
 pub fn as_candidate(roster: Roster, person: Size) -> Candidate fails Reason {
   claim if succeeds { result.person == person and result.is_valid(roster.request) }
   claim if fails Reason(reason) { rules.is_true_reason(roster.request, person, reason) }
+  claim every each: Candidate {
+    if each.person == person and each.is_valid(roster.request) { succeeds and result == each }
+  }
 
   request = roster.request
   id = request.people[person].id
@@ -61,6 +64,12 @@ pub fn as_candidate(roster: Roster, person: Size) -> Candidate fails Reason {
   if conflict(candidate, others, request.agreement.min_rest) is some(reason) {
     proof listed_clash_is_true(request, all_work, candidate, others, reason)
     fail reason
+  }
+
+  prove every each: Candidate {
+    if each.person == person and each.is_valid(request) { each == candidate }
+  } by {
+    is_only_candidate(request, each, candidate)
   }
 
   candidate
@@ -317,4 +326,12 @@ proof fn listed_clash_is_true(
       clash.work.start - hours.end,
     )
   }
+}
+
+// A person has at most one way to be free, since two would clash with each other.
+pub proof fn is_only_candidate(request: Request, a: Candidate, b: Candidate) {
+  require request.agreement.min_rest > 0s
+    and request.vacancy.period.start < request.vacancy.period.end
+  require a.is_valid(request) and b.is_valid(request) and a.person == b.person
+  claim a == b
 }

@@ -2,7 +2,7 @@
 
 part chain_proofs
 
-import ./availability { Candidate, is_properly_held, obstacle }
+import ./availability { Candidate, is_only_candidate, is_properly_held, obstacle }
 import ./calls { Step }
 import ./ranking { rank_of }
 import ./request { Period, Place, Request }
@@ -18,7 +18,9 @@ pub fn Freed.sent_to(self, request: Request, place: Place, period: Period) -> Li
   proved require rules.is_within(request.vacancy.period, period)
   proved require rules.is_within(period, @candidate.hours)
   proved require rules.is_fit(request, @candidate.person, place, period)
-  claim rules.is_safe_chain(request, result)
+  claim rules.is_safe_chain(request, result) and rules.has_best_backfills(request, result)
+  claim result
+    == @steps + [Step { person: @candidate.person, source: @candidate.source, to: place, period }]
 
   @steps + [Step { person: @candidate.person, source: @candidate.source, to: place, period }]
 }
@@ -52,19 +54,24 @@ pub fn can_lend(roster: Roster, place: Place) -> Bool {
 }
 
 pub fn can_take(request: Request, candidate: Candidate, place: Place, period: Period) -> Bool {
+  claim result == could_take(request, candidate, place, period)
+
   candidate.hours.contains(period) and obstacle(request, candidate.person, place, period) is none
 }
 
 // Returns everyone who can be freed, by their position. The search goes outward from the spares,
 // one move further in each round, so each person's first chain is their shortest.
 pub fn free_up(roster: Roster, candidates: [Candidate]) -> Map<Size, Freed> {
-  proved require every candidate in candidates { candidate.is_valid(roster.request) }
+  proved require every each: Candidate { candidates.has(each) == each.is_valid(roster.request) }
   claim are_all_valid(roster.request, result)
+  claim misses_nobody(roster.request, result, roster.request.agreement.max_moves)
 
   request = roster.request
   var freed = Map<Size, Freed>(), backfills = List<Freed>()
-  for candidate in candidates {
+  for at, candidate in candidates {
     invariant are_all_valid(request, freed) and are_backfills(request, freed, backfills, 0)
+    invariant has_all_backfills(request, freed, backfills, 0)
+    invariant every done in candidates[..at] { done.source is :seat(_) or freed.has(done.person) }
 
     if candidate.source is :seat(_) { continue }
 
@@ -83,16 +90,31 @@ pub fn free_up(roster: Roster, candidates: [Candidate]) -> Map<Size, Freed> {
       and rules.has_staffed_partners(request, place)
   }
 
+  prove every each in candidates {
+    if each.source is :seat(place) and rules.has_staffed_partners(request, place) {
+      lenders.has(each)
+    }
+  }
+
   for moves in 0..request.agreement.max_moves {
     // Each round starts with the backfills that take this many moves to free.
     invariant are_all_valid(request, freed) and are_backfills(request, freed, backfills, moves)
+    invariant has_all_backfills(request, freed, backfills, moves)
+    invariant misses_nobody(request, freed, moves)
 
-    if backfills.is_empty() { break }
+    if backfills.is_empty() {
+      proof search_is_over(request, freed, moves)
+      break
+    }
 
+    proof next_chains_end_with_backfills(request, freed, backfills, moves)
     var next_backfills = List<Freed>()
-    for candidate in lenders {
+    for at, candidate in lenders {
       invariant are_all_valid(request, freed) and are_backfills(request, freed, backfills, moves)
       invariant are_backfills(request, freed, next_backfills, moves + 1)
+      invariant has_all_backfills(request, freed, next_backfills, moves + 1)
+      invariant misses_nobody(request, freed, moves)
+      invariant every done in 0..at { is_settled(request, freed, lenders[done], moves + 1) }
 
       if freed.has(candidate.person) { continue }
 
@@ -113,18 +135,26 @@ pub fn free_up(roster: Roster, candidates: [Candidate]) -> Map<Size, Freed> {
 
 // Someone who can take the vacant seat is never a backfill, since going straight there is shorter.
 fn is_only_a_backfill(roster: Roster, candidate: Candidate) -> Bool {
+  proved require candidate.is_valid(roster.request)
+  claim result == not rules.fits_vacant_seat(roster.request, candidate.person)
+
   not can_take(roster.request, candidate, roster.vacant, roster.request.vacancy.period)
 }
 
 fn best_backfill(request: Request, backfills: [Freed], place: Place, period: Period) -> Size? {
   claim if result is some(best) {
-    best < backfills.size
-      and rules.is_within(period, backfills[best].candidate.hours)
-      and rules.is_fit(request, backfills[best].candidate.person, place, period)
+    best < backfills.size and could_take(request, backfills[best].candidate, place, period)
+  } else {
+    every backfill in backfills { not could_take(request, backfill.candidate, place, period) }
   }
 
   var able = List<Size>()
   for at, backfill in backfills {
+    invariant every each in able { each < at }
+    invariant every each in 0..at {
+      able.has(each) == could_take(request, backfills[each].candidate, place, period)
+    }
+
     if can_take(request, backfill.candidate, place, period) { able.push(at) }
   }
 

@@ -304,6 +304,39 @@ pub spec fn are_in_order(request: Request, vacant: Place, calls: [Call]) -> Bool
   }
 }
 
+// ---- Which chain is chosen ----
+
+pub spec fn fits_vacant_seat(request: Request, person: Size) -> Bool {
+  any place: Place {
+    is_vacant_seat(request, place) and is_fit(request, person, place, request.vacancy.period)
+  }
+}
+
+// The steps safely free the seat's holder, and use nobody who could go straight to the vacant seat.
+pub spec fn is_backfill_chain(request: Request, steps: [Step], place: Place) -> Bool {
+  is_safe_chain(request, steps)
+    and releases(request, steps, :seat(place))
+    and every step in steps { not fits_vacant_seat(request, step.person) }
+}
+
+// No chain can free the seat's holder within this many moves, counting the holder's own.
+pub spec fn needs_more_moves(request: Request, place: Place, moves: Int) -> Bool {
+  every steps: List<Step> {
+    if is_backfill_chain(request, steps, place) { steps.size > moves }
+  }
+}
+
+pub spec fn is_best_backfill(request: Request, steps: [Step], place: Place) -> Bool {
+  is_backfill_chain(request, steps, place) and needs_more_moves(request, place, steps.size - 1)
+}
+
+// Each seat that the steps empty is filled in the best way that there is.
+pub spec fn has_best_backfills(request: Request, steps: [Step]) -> Bool {
+  every at, step in steps {
+    if step.source is :seat(place) { is_best_backfill(request, steps[..at], place) }
+  }
+}
+
 // ---- Why someone is skipped ----
 
 // The period is a spare shift or a seat of the person's, other than the one that they'd leave.
@@ -377,7 +410,6 @@ pub spec fn is_never_rested(request: Request, person: Size) -> Bool {
   }
 }
 
-// For no_backfill, this says that a backfill is needed, and not that none exists.
 pub spec fn is_true_reason(request: Request, person: Size, reason: Reason) -> Bool {
   if person >= request.people.size { return false }
 
@@ -398,9 +430,13 @@ pub spec fn is_true_reason(request: Request, person: Size, reason: Reason) -> Bo
     :unqualified(need) => not who.qualifications.has(need) and any place: Place {
       is_vacant_seat(request, place) and request.crews[place.crew].seats[place.seat].needs.has(need)
     }
-    :crew_short | :no_backfill => any place: Place {
+    :crew_short => any place: Place {
+      is_rested(request, person, :seat(place), vacancy) and not has_staffed_partners(request, place)
+    }
+    :no_backfill => any place: Place {
       is_rested(request, person, :seat(place), vacancy)
-        and has_staffed_partners(request, place) == (reason is :no_backfill)
+        and has_staffed_partners(request, place)
+        and needs_more_moves(request, place, request.agreement.max_moves)
     }
   }
 }
