@@ -20,7 +20,7 @@ export fn call_order(request: Request) -> CallOrder fails Problem {
     every call in result.calls { rules.is_sound(request, call) }
   }
 
-  // No seat could be backfilled with fewer moves.
+  // Each seat is backfilled with the fewest moves, and then by whoever ranks first for it.
   claim if succeeds {
     every call in result.calls { rules.has_best_backfills(request, call.steps) }
   }

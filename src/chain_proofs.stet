@@ -29,6 +29,21 @@ pub spec fn could_take(
     and rules.is_fit(request, candidate.person, place, period)
 }
 
+// The chosen person could take the seat, and no backfill who could comes before them.
+spec fn is_first_choice(
+  request: Request,
+  chosen: Candidate,
+  backfills: [Freed],
+  place: Place,
+  period: Period,
+) -> Bool {
+  could_take(request, chosen, place, period) and every other in backfills {
+    if could_take(request, other.candidate, place, period) {
+      rules.is_fair_for(request, place, chosen.person, other.candidate.person)
+    }
+  }
+}
+
 spec fn is_backfill(request: Request, candidate: Candidate) -> Bool {
   candidate.source is not :off_duty and not rules.fits_vacant_seat(request, candidate.person)
 }
@@ -49,12 +64,26 @@ spec fn are_backfills(
   }
 }
 
-proof fn is_freed_by(request: Request, mover: Freed, backfill: Freed, place: Place) {
+proof fn is_freed_by(
+  request: Request,
+  mover: Freed,
+  backfill: Freed,
+  backfills: [Freed],
+  place: Place,
+) {
   spec relief = backfill.candidate
 
   require backfill.is_valid(request) and is_backfill(request, relief)
   require rules.has_best_backfills(request, mover.steps)
   require rules.needs_more_moves(request, place, backfill.steps.size)
+  require are_chain_ends(request, backfills, backfill.steps.size)
+  require is_first_choice(
+    request,
+    relief,
+    backfills,
+    place,
+    rules.rest_of_shift(request, place.crew),
+  )
   require mover.candidate.is_valid(request) and mover.candidate.source == :seat(place)
   require rules.has_staffed_partners(request, place) and rules.is_safe_chain(request, mover.steps)
   require mover.steps

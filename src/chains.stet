@@ -4,7 +4,7 @@ part chain_proofs
 
 import ./availability { Candidate, is_only_candidate, is_properly_held, obstacle }
 import ./calls { Step }
-import ./ranking { rank_of }
+import ./ranking { lower_rank_is_fair, rank_of }
 import ./request { Period, Place, Request }
 import ./roster { Roster }
 import ./rules
@@ -122,7 +122,7 @@ pub fn free_up(roster: Roster, candidates: [Candidate]) -> Map<Size, Freed> {
       period = backfill_period(request, place)
       best = best_backfill(request, backfills, place, period) else continue
       mover = Freed { candidate, steps: backfills[best].sent_to(request, place, period) }
-      proof is_freed_by(request, mover, backfills[best], place)
+      proof is_freed_by(request, mover, backfills[best], backfills, place)
       if is_only_a_backfill(roster, candidate) { next_backfills.push(mover) }
       freed[candidate.person] = mover
     }
@@ -143,7 +143,8 @@ fn is_only_a_backfill(roster: Roster, candidate: Candidate) -> Bool {
 
 fn best_backfill(request: Request, backfills: [Freed], place: Place, period: Period) -> Size? {
   claim if result is some(best) {
-    best < backfills.size and could_take(request, backfills[best].candidate, place, period)
+    best < backfills.size
+      and is_first_choice(request, backfills[best].candidate, backfills, place, period)
   } else {
     every backfill in backfills { not could_take(request, backfill.candidate, place, period) }
   }
@@ -158,5 +159,21 @@ fn best_backfill(request: Request, backfills: [Freed], place: Place, period: Per
     if can_take(request, backfill.candidate, place, period) { able.push(at) }
   }
 
-  able.min_by(at => rank_of(request, backfills[at].candidate.person, place))
+  best = try able.min_by(at => rank_of(request, backfills[at].candidate.person, place))
+  spec chosen = backfills[best].candidate.person
+  prove every at in able {
+    rules.is_fair_for(request, place, chosen, backfills[at].candidate.person)
+  } by {
+    spec other = backfills[at].candidate.person
+    lower_rank_is_fair(
+      rank_of(request, chosen, place),
+      rank_of(request, other, place),
+      request.people[chosen],
+      request.people[other],
+      request.agreement.priorities,
+      request.crews[place.crew].station,
+    )
+  }
+
+  best
 }

@@ -78,7 +78,7 @@ pub fn sort_calls(edit calls: List<Call>, request: Request, vacant: Place) {
 
 // ---- For the proofs ----
 
-spec fn is_rank_of(rank: Rank, person: Person, priorities: [Priority], station: Str) -> Bool {
+pub spec fn is_rank_of(rank: Rank, person: Person, priorities: [Priority], station: Str) -> Bool {
   rank.offered_micros == rules.overtime_offered(person)
     and rank.senior_since == person.senior_since
     and rank.id == person.id
@@ -88,7 +88,7 @@ spec fn is_rank_of(rank: Rank, person: Person, priorities: [Priority], station: 
     }
 }
 
-proof fn lower_rank_is_fair(
+pub proof fn lower_rank_is_fair(
   a: Rank,
   b: Rank,
   first: Person,

@@ -282,20 +282,24 @@ pub spec fn is_fair(priorities: [Priority], station: Str, first: Person, second:
   first.id <= second.id
 }
 
+pub spec fn is_fair_for(request: Request, place: Place, first: Size, second: Size) -> Bool {
+  people = request.people
+  first < people.size
+    and second < people.size
+    and is_seat(request, place)
+    and is_fair(
+      request.agreement.priorities,
+      request.crews[place.crew].station,
+      people[first],
+      people[second],
+    )
+}
+
 pub spec fn may_precede(request: Request, vacant: Place, first: Call, second: Call) -> Bool {
   if first.way != second.way { return first.way is :spare or second.way is :overtime }
   if first.steps.size != second.steps.size { return first.steps.size < second.steps.size }
 
-  people = request.people
-  first.person < people.size
-    and second.person < people.size
-    and is_seat(request, vacant)
-    and is_fair(
-      request.agreement.priorities,
-      request.crews[vacant.crew].station,
-      people[first.person],
-      people[second.person],
-    )
+  is_fair_for(request, vacant, first.person, second.person)
 }
 
 pub spec fn are_in_order(request: Request, vacant: Place, calls: [Call]) -> Bool {
@@ -326,8 +330,16 @@ pub spec fn needs_more_moves(request: Request, place: Place, moves: Int) -> Bool
   }
 }
 
+// No chain for the seat is shorter, and none that's as short fills it with someone who ranks first.
 pub spec fn is_best_backfill(request: Request, steps: [Step], place: Place) -> Bool {
-  is_backfill_chain(request, steps, place) and needs_more_moves(request, place, steps.size - 1)
+  chosen = steps.last() else return false
+  is_backfill_chain(request, steps, place)
+    and needs_more_moves(request, place, steps.size - 1)
+    and every other: List<Step> {
+      if is_backfill_chain(request, other, place) and other.size == steps.size {
+        is_fair_for(request, place, chosen.person, other[other.size - 1].person)
+      }
+    }
 }
 
 // Each seat that the steps empty is filled in the best way that there is.
