@@ -5,6 +5,7 @@ import ./src/calls { Call, CallOrder, Skip, Way }
 import ./src/chains {
   Freed, are_all_valid, can_lend, free_up, misses_nobody, safe_chains_strip_no_crew,
 }
+import ./src/cover_proofs { no_cover_is_missed }
 import ./src/explain { explain_all }
 import ./src/ranking { sort_calls }
 import ./src/request { Place, Request }
@@ -44,6 +45,15 @@ export fn call_order(request: Request) -> CallOrder fails Problem {
     every skip in result.skipped { rules.is_true_reason(request, skip.person, skip.reason) }
   }
 
+  // The ambulance is never left short, or sent to overtime, while there's a safe way not to be.
+  claim if succeeds {
+    every other: Call {
+      if rules.is_sound(request, other) {
+        any call in result.calls { rules.is_as_direct(call, other) }
+      }
+    }
+  }
+
   roster = Roster(request)
   freed = free_up(roster, all_candidates(roster))
   var calls = List<Call>(), skipped = List<Skip>()
@@ -62,6 +72,14 @@ export fn call_order(request: Request) -> CallOrder fails Problem {
   }
 
   sort_calls(edit calls, request, roster.vacant)
+  prove every other: Call {
+    if rules.is_sound(request, other) {
+      any call in calls { rules.is_as_direct(call, other) }
+    }
+  } by {
+    no_cover_is_missed(request, calls, skipped, other)
+  }
+
   explanations = explain_all(roster, freed, calls, skipped)
   CallOrder { calls, skipped, explanations }
 }

@@ -349,6 +349,11 @@ pub spec fn has_best_backfills(request: Request, steps: [Step]) -> Bool {
   }
 }
 
+// The call moves no more people than the other, and isn't overtime unless the other is.
+pub spec fn is_as_direct(call: Call, other: Call) -> Bool {
+  call.steps.size <= other.steps.size and (call.way is not :overtime or other.way is :overtime)
+}
+
 // ---- Why someone is skipped ----
 
 // The period is a spare shift or a seat of the person's, other than the one that they'd leave.

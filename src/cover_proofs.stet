@@ -1,0 +1,83 @@
+// Why an answer that keeps the other rules can't miss a safe way to cover the vacancy. This is
+// about the rules alone, so it also shows that leaving some backfills aside costs nothing.
+
+import ./availability { Reason, Source }
+import ./calls { Call, Skip, Step }
+import ./request { Request }
+import ./rules
+
+pub proof fn no_cover_is_missed(request: Request, calls: [Call], skipped: [Skip], other: Call) {
+  require rules.makes_sense(request) and rules.is_sound(request, other)
+  require every person in 0..request.people.size { is_listed(calls, skipped, person) }
+
+  require every call in calls {
+    rules.is_sound(request, call) and rules.has_best_backfills(request, call.steps)
+  }
+
+  require every skip in skipped { rules.is_true_reason(request, skip.person, skip.reason) }
+  claim any call in calls { rules.is_as_direct(call, other) }
+
+  // The first person in the chain who fits the vacant seat could go straight there.
+  spec steps = other.steps
+  prove rules.fits_vacant_seat(request, steps[steps.size - 1].person)
+  if steps.find_where(step => rules.fits_vacant_seat(request, step.person)) is some(at) {
+    spec step = steps[at]
+    prove is_listed(calls, skipped, step.person)
+    prove every earlier in 0..at { steps[..at][..earlier] == steps[..earlier] }
+    prove could_cover(request, steps[..at], step)
+    if skipped.first_where(skip => skip.person == step.person) is some(skip) {
+      has_no_reason(request, steps[..at], step, skip.reason)
+    } else if calls.first_where(call => call.person == step.person) is some(call) {
+      is_called_directly(request, steps[..at], step, call)
+      prove if step.source is :off_duty { other.way is :overtime }
+      prove rules.is_as_direct(call, other)
+    }
+  }
+}
+
+spec fn is_listed(calls: [Call], skipped: [Skip], person: Int) -> Bool {
+  calls.count(call => call.person == person) + skipped.count(skip => skip.person == person) == 1
+}
+
+// After the earlier steps, the last one's person could take the vacant seat.
+spec fn could_cover(request: Request, earlier: [Step], last: Step) -> Bool {
+  rules.is_safe_step(request, last)
+    and rules.fits_vacant_seat(request, last.person)
+    and earlier.size <= request.agreement.max_moves
+    and if last.source is :seat(place) { rules.is_backfill_chain(request, earlier, place) }
+}
+
+proof fn has_no_reason(request: Request, earlier: [Step], last: Step, reason: Reason) {
+  require rules.makes_sense(request) and could_cover(request, earlier, last)
+  claim not rules.is_true_reason(request, last.person, reason)
+
+  prove rules.is_rested(request, last.person, last.source, request.vacancy.period)
+  prove every source: Source {
+    if rules.is_rested(request, last.person, source, request.vacancy.period) {
+      source == last.source
+    }
+  } by {
+    has_one_source(request, last.person, source, last.source)
+  }
+}
+
+proof fn is_called_directly(request: Request, earlier: [Step], last: Step, call: Call) {
+  require rules.makes_sense(request) and could_cover(request, earlier, last)
+  require call.person == last.person
+    and rules.is_sound(request, call)
+    and rules.has_best_backfills(request, call.steps)
+  claim call.steps.size <= earlier.size + 1
+  claim if call.way is :overtime { last.source is :off_duty }
+
+  spec end = call.steps.size - 1
+  prove rules.is_safe_step(request, call.steps[end])
+    and rules.releases(request, call.steps[..end], call.steps[end].source)
+  has_one_source(request, last.person, call.steps[end].source, last.source)
+}
+
+proof fn has_one_source(request: Request, person: Size, a: Source, b: Source) {
+  require rules.makes_sense(request)
+  require rules.is_rested(request, person, a, request.vacancy.period)
+  require rules.is_rested(request, person, b, request.vacancy.period)
+  claim a == b
+}
