@@ -1,10 +1,10 @@
 // Compares the library with a slow model, which works hour by hour and tries every chain. The model
 // is written from SPEC.md and NOTES.md, and must call nothing of the library's.
 
-import random
 import ../relief { call_order }
-import ../src/request { Agreement, Crew, Period, Person, Priority, Request, Seat, Vacancy }
-import ../src/samples { hour, hours }
+import ../src/request { Period, Person, Request }
+import ../src/samples { hour }
+import ./districts { busy_district, district }
 
 fn hours_in(period: Period) -> List<Int> {
   var all = List<Int>()
@@ -32,8 +32,16 @@ fn duties(request: Request, person: Person) -> List<Duty> {
   all
 }
 
-// The vacancy is always in the first crew.
-fn vacant(request: Request) -> At { (0, request.vacancy.seat) }
+fn vacant(request: Request) -> At {
+  crew =
+    request.crews.find_where(each => each.id == request.vacancy.crew) else panic("unknown crew")
+  (crew, request.vacancy.seat)
+}
+
+fn is_sick(request: Request, person: Person) -> Bool {
+  (crew, seat) = vacant(request)
+  request.crews[crew].seats[seat].holder == person.id
+}
 
 fn suits(request: Request, person: Person, seat: At, needed: [Int]) -> Bool {
   request.crews[seat.0].seats[seat.1].needs.all(need => person.qualifications.has(need))
@@ -42,8 +50,7 @@ fn suits(request: Request, person: Person, seat: At, needed: [Int]) -> Bool {
 
 // Returns the duty in which a person could work these hours. Overtime is a new one.
 fn usable_duty(request: Request, person: Person, seat: At, needed: [Int]) -> Duty? {
-  is_sick = request.crews[0].seats[request.vacancy.seat].holder == person.id
-  if is_sick or request.vacancy.declined.has(person.id) { return none }
+  if is_sick(request, person) or request.vacancy.declined.has(person.id) { return none }
   if not suits(request, person, seat, needed) { return none }
 
   var others = duties(request, person), duty = Duty { hours: needed }
@@ -58,6 +65,8 @@ fn usable_duty(request: Request, person: Person, seat: At, needed: [Int]) -> Dut
 }
 
 fn has_sound_partners(request: Request, seat: At, needed: [Int]) -> Bool {
+  if seat.0 == vacant(request).0 { return true }
+
   for at, partner_seat in request.crews[seat.0].seats {
     if at == seat.1 { continue }
 
@@ -86,7 +95,7 @@ fn chains_for(
 
   vacancy = hours_in(request.vacancy.period)
   remaining = duty.hours.filter(at => at >= vacancy[0])
-  if left.0 != 0 and not has_sound_partners(request, left, remaining) { return [] }
+  if not has_sound_partners(request, left, remaining) { return [] }
 
   var chains = List<List<Move>>()
   now_used: List<Text> = used + [person.id]
@@ -125,73 +134,6 @@ fn expected_calls(request: Request) -> List<List<Move>> {
     + overtime.sorted_by(chain => standing(request, chain[0]))
 }
 
-fn pick<T: Copy>(edit rng: random.Rng, choices: [T]) -> T { choices[rng.below(choices.size)] }
-
-// Returns some work or leave, one time in `odds`.
-fn rarely(edit rng: random.Rng, odds: Int) -> List<Period> {
-  if rng.below(odds) != 0 { return [] }
-
-  start = rng.below(40) - 10
-  [hours(start, start + 1 + rng.below(8))]
-}
-
-// Makes a district in which few people can do each job, so that chains are often needed.
-fn district(seed: u64) -> Request {
-  var rng = random.new(seed)
-  skills: List<Text> = ["a", "b", "c", "d"]
-  stations: List<Text> = ["North", "South"]
-  shifts = [hours(7, 15), hours(7, 15), hours(7, 15), hours(7, 15), hours(6, 16), hours(9, 17)]
-
-  // In a ladder, the vacancy needs the last skill, and the spares start from the first.
-  is_ladder = rng.below(3) > 0
-  var people = List<Person>(), crews = List<Crew>()
-  for at in 0..12 {
-    skill = if is_ladder and at >= 7 { 0 } else { rng.below(4) }
-    extra_skills = if is_ladder and at < 7 { 1 } else { rng.below(2) }
-    people.push(Person {
-      id: "{rng.below(10)}-{at}",
-      home_station: pick(edit rng, stations),
-      senior_since: hour(-rng.below(3)),
-      qualifications: skills[skill..min(skill + 1 + extra_skills, 4)],
-      groups: if rng.below(2) == 0 { ["part-time"] } else { [] },
-      spare_shifts: if at >= 7 and rng.below(3) > 0 { [pick(edit rng, shifts)] } else { [] },
-      other_work: rarely(edit rng, 8),
-      leave: rarely(edit rng, 8),
-      overtime_offers: rarely(edit rng, 2) + rarely(edit rng, 4),
-    })
-  }
-
-  var next = 0
-  while next < 7 {
-    var seats = List<Seat>()
-    for _ in 0..1 + rng.below(2) {
-      holder = people[if rng.below(20) == 0 { rng.below(12) } else { next }]
-      need = pick(edit rng, if rng.below(20) == 0 { skills } else { holder.qualifications })
-      seats.push(Seat { needs: [need], holder: if rng.below(20) == 0 { none } else { holder.id } })
-      next += 1
-    }
-
-    station = pick(edit rng, stations)
-    crews.push(Crew { id: "M{next}", station, shift: pick(edit rng, shifts), seats })
-  }
-
-  seat = rng.below(crews[0].seats.size)
-  if is_ladder { crews[0].seats[seat].needs = ["d"] }
-
-  shift = crews[0].shift
-  period = Period { start: shift.start + 1h * rng.below(3), end: shift.end - 1h * rng.below(2) }
-  var priorities: List<Priority> = [:same_station, :group("part-time")]
-  rng.shuffle(edit priorities)
-  priorities.truncate(rng.below(3))
-  declined = people.filter(_ => rng.below(15) == 0).map(person => person.id)
-  Request {
-    vacancy: Vacancy { crew: crews[0].id, seat, period, declined },
-    agreement: Agreement { min_rest: 1h * (1 + rng.below(6)), max_moves: rng.below(5), priorities },
-    crews,
-    people,
-  }
-}
-
 // Returns how many steps each call has.
 fn compare(request: Request) -> List<Int> {
   order = call_order(request)
@@ -214,7 +156,10 @@ fn compare(request: Request) -> List<Int> {
   calls.map(call => call.size)
 }
 
-test "any district gets the model's calls" (seed: u64) { _ = compare(district(seed)) }
+test "any district gets the model's calls" (seed: u64) {
+  _ = compare(district(seed))
+  _ = compare(busy_district(seed))
+}
 
 test "the model is met on districts that need long chains" {
   set_time_limit(120s)
@@ -223,8 +168,15 @@ test "the model is met on districts that need long chains" {
   for steps in 1..=4 { expect sizes.count(size => size == steps) >= 10 }
 }
 
+test "the model is met on busy districts" {
+  set_time_limit(120s)
+  var sizes = List<Int>()
+  for seed in 0..10_000 { sizes.extend(compare(busy_district(u64(seed)))) }
+  for steps in 1..=3 { expect sizes.count(size => size == steps) >= 10 }
+}
+
 test "the order of the request's people makes no difference" (seed: u64) {
-  request = district(seed)
+  request = each(district(seed), busy_district(seed))
   reversed = Request { ..request, people: request.people.reversed() }
   expect call_order(reversed).explanations.reversed() == call_order(request).explanations
 }

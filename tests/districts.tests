@@ -1,0 +1,99 @@
+// Draws districts for the tests that compare the library with a model.
+
+import random
+import ../src/request { Agreement, Crew, Period, Person, Priority, Request, Seat, Vacancy }
+import ../src/samples { hour, hours }
+
+fn pick<T: Copy>(edit rng: random.Rng, choices: [T]) -> T { choices[rng.below(choices.size)] }
+
+// Returns some work or leave, one time in `odds`.
+fn rarely(edit rng: random.Rng, odds: Int) -> List<Period> {
+  if rng.below(odds) != 0 { return [] }
+
+  start = rng.below(40) - 10
+  [hours(start, start + 1 + rng.below(8))]
+}
+
+// Makes a district in which few people can do each job, so that chains are often needed.
+pub fn district(seed: u64) -> Request {
+  var rng = random.new(seed)
+  skills: List<Text> = ["a", "b", "c", "d"]
+  stations: List<Text> = ["North", "South"]
+  shifts = [hours(7, 15), hours(7, 15), hours(7, 15), hours(7, 15), hours(6, 16), hours(9, 17)]
+
+  // In a ladder, the vacancy needs the last skill, and the spares start from the first.
+  is_ladder = rng.below(3) > 0
+  var people = List<Person>(), crews = List<Crew>()
+  for at in 0..12 {
+    skill = if is_ladder and at >= 7 { 0 } else { rng.below(4) }
+    extra_skills = if is_ladder and at < 7 { 1 } else { rng.below(2) }
+    people.push(Person {
+      id: "{rng.below(10)}-{at}",
+      home_station: pick(edit rng, stations),
+      senior_since: hour(-rng.below(3)),
+      qualifications: skills[skill..min(skill + 1 + extra_skills, 4)],
+      groups: if rng.below(2) == 0 { ["part-time"] } else { [] },
+      spare_shifts: if at >= 7 and rng.below(3) > 0 { [pick(edit rng, shifts)] } else { [] },
+      other_work: rarely(edit rng, 8),
+      leave: rarely(edit rng, 8),
+      overtime_offers: rarely(edit rng, 2) + rarely(edit rng, 4),
+    })
+  }
+
+  var next = 0
+  while next < 7 {
+    var seats = List<Seat>()
+    for _ in 0..1 + rng.below(2) {
+      holder = people[if rng.below(20) == 0 { rng.below(12) } else { next }]
+      need = pick(edit rng, if rng.below(20) == 0 { skills } else { holder.qualifications })
+      seats.push(Seat { needs: [need], holder: if rng.below(20) == 0 { none } else { holder.id } })
+      next += 1
+    }
+
+    station = pick(edit rng, stations)
+    crews.push(Crew { id: "M{next}", station, shift: pick(edit rng, shifts), seats })
+  }
+
+  seat = rng.below(crews[0].seats.size)
+  if is_ladder { crews[0].seats[seat].needs = ["d"] }
+
+  shift = crews[0].shift
+  period = Period { start: shift.start + 1h * rng.below(3), end: shift.end - 1h * rng.below(2) }
+  var priorities: List<Priority> = [:same_station, :group("part-time")]
+  rng.shuffle(edit priorities)
+  priorities.truncate(rng.below(3))
+  declined = people.filter(_ => rng.below(15) == 0).map(person => person.id)
+  Request {
+    vacancy: Vacancy { crew: crews[0].id, seat, period, declined },
+    agreement: Agreement { min_rest: 1h * (1 + rng.below(6)), max_moves: rng.below(5), priorities },
+    crews,
+    people,
+  }
+}
+
+// Adds what a plain district lacks: several periods of work near the vacancy, shifts that meet or
+// overlap, seats with two needs, short vacancies, and a vacant crew that isn't the first.
+pub fn busy_district(seed: u64) -> Request {
+  var request = district(seed), rng = random.new(~seed)
+  for edit person in request.people {
+    if rng.below(3) > 0 { continue }
+
+    person.other_work.extend(rarely(edit rng, 2) + rarely(edit rng, 2))
+    person.spare_shifts.extend(rarely(edit rng, 4))
+    person.leave.extend(rarely(edit rng, 4))
+    rng.shuffle(edit person.spare_shifts)
+  }
+
+  for edit crew in request.crews {
+    if rng.below(6) == 0 { crew.seats[0].needs.push("b") }
+  }
+
+  for shift in rarely(edit rng, 2) {
+    seats = [Seat { needs: [], holder: pick(edit rng, request.people).id }]
+    request.crews.push(Crew { id: "N1", station: "North", shift, seats })
+  }
+
+  request.vacancy.period.end -= 1h * rng.below(4)
+  rng.shuffle(edit request.crews)
+  request
+}
