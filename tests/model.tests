@@ -2,8 +2,9 @@
 // is written from SPEC.md and NOTES.md, and must call nothing of the library's.
 
 import ../relief { call_order }
+import ../src/availability { Clash, Reason }
 import ../src/request { Period, Person, Request }
-import ../src/samples { hour }
+import ../src/samples { hour, hours }
 import ./districts { busy_district, district }
 
 fn hours_in(period: Period) -> List<Int> {
@@ -12,11 +13,19 @@ fn hours_in(period: Period) -> List<Int> {
   all
 }
 
+fn period_of(all: [Int]) -> Period { hours(all[0], all[all.size - 1] + 1) }
+
 // A crew and a seat in it.
 type At = (Int, Int)
 
 data Duty { hours: List<Int>, is_spare: Bool = false, seat: At? = none }
 data Move { who: Text, to: At, hours: List<Int> }
+
+fn Duty.is_shift(self) -> Bool { @is_spare or @seat is not none }
+
+fn Duty.is_shift_for(self, needed: [Int]) -> Bool {
+  @is_shift() and needed.all(at => @hours.has(at))
+}
 
 fn duties(request: Request, person: Person) -> List<Duty> {
   var all = person.other_work.map(period => Duty { hours: hours_in(period) })
@@ -54,11 +63,7 @@ fn usable_duty(request: Request, person: Person, seat: At, needed: [Int]) -> Dut
   if not suits(request, person, seat, needed) { return none }
 
   var others = duties(request, person), duty = Duty { hours: needed }
-  rostered = others.find_where(each => {
-    (each.is_spare or each.seat is not none) and needed.all(at => each.hours.has(at))
-  })
-
-  if rostered is some(at) { duty = others.remove(at) }
+  if others.find_where(each => each.is_shift_for(needed)) is some(at) { duty = others.remove(at) }
   rest = request.agreement.min_rest / 1h
   is_rested = others.all(other => other.hours.all(a => duty.hours.all(b => (a - b).abs() > rest)))
   if is_rested { duty } else { none }
@@ -134,6 +139,71 @@ fn expected_calls(request: Request) -> List<List<Move>> {
     + overtime.sorted_by(chain => standing(request, chain[0]))
 }
 
+// Returns each way in which other duties stop a person from working this one.
+fn clashes(request: Request, duty: Duty, others: [Duty]) -> List<Reason> {
+  var found = List<Reason>()
+  distances = others.map(other => {
+    other.hours.flat_map(a => duty.hours.map(b => (a - b).abs())).min() else panic("no hours")
+  })
+
+  for at, other in others {
+    if distances[at] != distances.min() or distances[at] > request.agreement.min_rest / 1h {
+      continue
+    }
+
+    clash = Clash { work: period_of(other.hours), hours: period_of(duty.hours) }
+    found.push(
+      if distances[at] > 0 {
+        if other.hours[0] < duty.hours[0] { :rest_before(clash) } else { :rest_after(clash) }
+      } else if other.is_shift() and not duty.is_shift() {
+        :partial_shift(clash.work)
+      } else {
+        :already_working(clash)
+      }
+    )
+  }
+
+  found
+}
+
+// Returns every reason that could truly be given for skipping a person.
+fn true_reasons(request: Request, person: Person) -> List<Reason> {
+  vacancy = hours_in(request.vacancy.period)
+  seat = vacant(request)
+  var reasons = List<Reason>()
+  if is_sick(request, person) { reasons.push(:absent) }
+  if request.vacancy.declined.has(person.id) { reasons.push(:declined) }
+  for leave in person.leave {
+    if hours_in(leave).any(at => vacancy.has(at)) { reasons.push(:on_leave(leave)) }
+  }
+
+  for need in request.crews[seat.0].seats[seat.1].needs {
+    if not person.qualifications.has(need) { reasons.push(:unqualified(need)) }
+  }
+
+  all = duties(request, person)
+  if not all.any(duty => duty.is_shift_for(vacancy)) {
+    reasons.extend(clashes(request, Duty { hours: vacancy }, all))
+  }
+
+  for at, duty in all {
+    if duty.is_shift_for(vacancy) {
+      reasons.extend(clashes(request, duty, all[..at] + all[at + 1..]))
+    }
+  }
+
+  // Someone is skipped for want of a move only if they could otherwise have taken the seat.
+  if usable_duty(request, person, seat, vacancy) is some(duty) and duty.seat is some(left) {
+    if not has_sound_partners(request, left, duty.hours.filter(at => at >= vacancy[0])) {
+      reasons.push(:crew_short)
+    } else if chains_for(request, person, seat, vacancy, []).is_empty() {
+      reasons.push(:no_backfill)
+    }
+  }
+
+  reasons
+}
+
 // Returns how many steps each call has.
 fn compare(request: Request) -> List<Int> {
   order = call_order(request)
@@ -145,11 +215,8 @@ fn compare(request: Request) -> List<Int> {
 
   expect calls == expected_calls(request)
 
-  // Someone is skipped for want of a move just if they could otherwise have taken the seat.
-  vacancy = hours_in(request.vacancy.period)
   for skip in order.skipped {
-    duty = usable_duty(request, request.people[skip.person], vacant(request), vacancy)
-    expect (duty is not none) == (skip.reason is :crew_short | :no_backfill)
+    expect true_reasons(request, request.people[skip.person]).has(skip.reason)
   }
 
   for at, person in request.people { expect order.explanations[at].starts_with("{person.id} ") }
