@@ -114,3 +114,5 @@ test "a clash with someone's shift is measured from that shift, and not from the
 
 expect length((7h + 30m).micros()) == "7h 30m"
 expect length((11h - 1s).micros()) == "10h 59m 59s"
+expect length((11h - 1us).micros()) == "10h 59m 59.999999s"
+expect length((11h + 1us).micros()) == "11h 0.001ms"

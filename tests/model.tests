@@ -7,7 +7,7 @@ import ../src/request { Period, Person, Request }
 import ../src/samples { hour, hours }
 import ./districts { busy_district, district }
 
-fn hours_in(period: Period) -> List<Int> {
+pub fn hours_in(period: Period) -> List<Int> {
   var all = List<Int>()
   for at in (period.start - hour(0)) / 1h..(period.end - hour(0)) / 1h { all.push(at) }
   all
@@ -16,10 +16,10 @@ fn hours_in(period: Period) -> List<Int> {
 fn period_of(all: [Int]) -> Period { hours(all[0], all[all.size - 1] + 1) }
 
 // A crew and a seat in it.
-type At = (Int, Int)
+pub type At = (Int, Int)
 
-data Duty { hours: List<Int>, is_spare: Bool = false, seat: At? = none }
-data Move { who: Text, to: At, hours: List<Int> }
+pub data Duty { hours: List<Int>, is_spare: Bool = false, seat: At? = none }
+pub data Move { who: Text, to: At, hours: List<Int> }
 
 fn Duty.is_shift(self) -> Bool { @is_spare or @seat is not none }
 
@@ -27,7 +27,7 @@ fn Duty.is_shift_for(self, needed: [Int]) -> Bool {
   @is_shift() and needed.all(at => @hours.has(at))
 }
 
-fn duties(request: Request, person: Person) -> List<Duty> {
+pub fn duties(request: Request, person: Person) -> List<Duty> {
   var all = person.other_work.map(period => Duty { hours: hours_in(period) })
   for period in person.spare_shifts { all.push(Duty { hours: hours_in(period), is_spare: true }) }
   for crew_at, crew in request.crews {
@@ -86,7 +86,7 @@ fn has_sound_partners(request: Request, seat: At, needed: [Int]) -> Bool {
 }
 
 // Returns every chain that puts this person in the seat, starting with their own move.
-fn chains_for(
+pub fn chains_for(
   request: Request,
   person: Person,
   seat: At,
@@ -114,8 +114,12 @@ fn chains_for(
   chains
 }
 
-fn standing(request: Request, move: Move) -> (List<Int>, Int, Moment, Text) {
-  person = request.people.first_where(each => each.id == move.who) else panic("unknown person")
+pub fn person_of(request: Request, move: Move) -> Person {
+  request.people.first_where(each => each.id == move.who) else panic("unknown person")
+}
+
+pub fn standing(request: Request, move: Move) -> (List<Int>, Int, Moment, Text) {
+  person = person_of(request, move)
   preferences = request.agreement.priorities.map(priority => match priority {
     :same_station => if person.home_station == request.crews[move.to.0].station { 0 } else { 1 }
     :group(name) => if person.groups.has(name) { 0 } else { 1 }
@@ -124,7 +128,7 @@ fn standing(request: Request, move: Move) -> (List<Int>, Int, Moment, Text) {
   (preferences, person.overtime_offers.flat_map(hours_in).size, person.senior_since, copy person.id)
 }
 
-fn expected_calls(request: Request) -> List<List<Move>> {
+pub fn expected_calls(request: Request) -> List<List<Move>> {
   vacancy = hours_in(request.vacancy.period)
   var on_duty = List<List<Move>>(), overtime = List<List<Move>>()
   for person in request.people {

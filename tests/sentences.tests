@@ -1,0 +1,214 @@
+// Checks every word of the explanations on drawn districts. Each name, length and call number is
+// worked out again by the model, which must call nothing of the library's.
+
+import ../relief { call_order }
+import ../src/availability { Reason }
+import ../src/request { Period, Person, Request }
+import ./districts { busy_district, district }
+import ./model { Move, chains_for, duties, expected_calls, hours_in, person_of, standing }
+
+// A call's moves, in the order that they're carried out.
+type Chain = List<Move>
+
+// Spare staff, moves and overtime are 0, 1 and 2.
+fn way_of(request: Request, chain: Chain) -> Int {
+  if chain.size > 1 { return 1 }
+
+  is_spare =
+    duties(request, person_of(request, chain[0])).any(duty => duty.hours.has(chain[0].hours[0]))
+  if is_spare { 0 } else { 2 }
+}
+
+fn crew_of(request: Request, move: Move) -> Text { request.crews[move.to.0].id }
+
+fn how_covered(request: Request, chain: Chain) -> Text {
+  if way_of(request, chain) == 0 { return "is spare, qualified and rested" }
+  if chain.size == 1 {
+    return "is off duty, qualified and rested, and can be offered overtime"
+  }
+
+  var parts = List<Text>(), filled = ""
+  for at, move in chain[..chain.size - 1] {
+    from = if at == 0 { "spare" } else { "from {filled}" }
+    filled = crew_of(request, move)
+    parts.push("{move.who} ({from}) takes a seat on {filled}")
+  }
+
+  "can leave a seat on {filled} once {parts.join(", and then ")}"
+}
+
+// Says why the last person in one chain comes before the last in another, and expects that they do.
+fn why_ahead(request: Request, first: Chain, second: Chain) -> Text {
+  if first.size != second.size {
+    expect first.size < second.size
+    return "who can get there with fewer moves"
+  }
+
+  move = first[first.size - 1]
+  ahead = standing(request, move)
+  behind = standing(request, second[second.size - 1])
+  expect ahead < behind
+  for at, priority in request.agreement.priorities {
+    if ahead.0[at] == behind.0[at] { continue }
+    if priority is :group(name) { return "who has priority for being in the group {name}" }
+    return "who has priority for being based at {request.crews[move.to.0].station}"
+  }
+
+  if ahead.1 < behind.1 {
+    return "who has been offered less overtime ({ahead.1}h against {behind.1}h)"
+  }
+
+  if ahead.2 < behind.2 {
+    return "who has been offered the same overtime ({ahead.1}h) and is more senior"
+  }
+
+  "who ties on overtime offered ({ahead.1}h) and on seniority, and has the lower id"
+}
+
+fn why_placed(request: Request, calls: [Chain], at: Int) -> Text {
+  call = calls[at]
+  if at == 0 {
+    return "Comes first, having been offered {standing(request, call[call.size - 1]).1}h of overtime."
+  }
+
+  previous = calls[at - 1]
+  why = match (way_of(request, previous), way_of(request, call)) {
+    (0, 1) => "as spare staff come before moves"
+    (0, 2) => "as spare staff come before offers of overtime"
+    (1, 2) => "as moves come before offers of overtime"
+    else => why_ahead(request, previous, call)
+  }
+
+  "Comes after {previous[previous.size - 1].who}, {why}."
+}
+
+// The model's own test checks that the reason is true, so this only has to put it truly.
+fn why_skipped(request: Request, reason: Reason) -> Text {
+  vacancy = request.vacancy.period
+  rest = request.agreement.min_rest / 1h
+  too_little = "wouldn't get the {rest}h of rest that the agreement requires"
+  match reason {
+    :absent => "is the one who is absent"
+    :declined => "has already said no, or couldn't be reached"
+    :partial_shift(_) => "is on duty for only part of the vacancy"
+    :already_working(clash) => if hours_in(clash.work).any(at => hours_in(vacancy).has(at)) {
+      "has other work at the same time"
+    } else {
+      "has other work during their shift"
+    }
+    :rest_before(clash) | :rest_after(clash) => {
+      is_before = clash.work.start < clash.hours.start
+      (first, second) = if is_before {
+        (clash.work, clash.hours)
+      } else {
+        (clash.hours, clash.work)
+      }
+
+      gap = hours_in(Period { start: first.end, end: second.start }).size
+      expect gap < rest
+
+      what = if clash.hours == vacancy { "the vacancy" } else { "their shift" }
+      if is_before {
+        "finishes work {gap}h before {what}, and {too_little} before going on duty"
+      } else {
+        "starts work again {gap}h after {what}, and {too_little} after coming off duty"
+      }
+    }
+    :on_leave(_) => "is on leave during the vacancy"
+    :unqualified(need) => "lacks the qualification {need}, which the vacant seat needs"
+    :crew_short => "is on a crew that's already short of a qualified member, so can't be moved"
+    :no_backfill => {
+      limit = request.agreement.max_moves
+      moves = if limit == 1 { "1 move" } else { "{limit} moves" }
+      "can't be moved, as there's no backfill within the agreement's limit of {moves}, "
+        + "leaving aside anyone who could take the vacant seat"
+    }
+  }
+}
+
+// Says which call first wants a skipped person, or else who has the first seat that they could
+// fill.
+fn as_backfill(request: Request, calls: [Chain], person: Person) -> Text {
+  if calls.find_where(call => call.any(move => move.who == person.id)) is some(at) {
+    return " Is wanted as a backfill, first in call {at + 1}."
+  }
+
+  for call in calls {
+    for at, move in call[..call.size - 1] {
+      chains = chains_for(request, person, move.to, move.hours, []).map(chain => chain.reversed())
+      own = chains.min_by(chain => chain.size) else continue
+      if way_of(request, own) == 2 { continue }
+
+      why = why_ahead(request, call[..=at], own)
+      return " As a backfill on {crew_of(request, move)}, comes after {move.who}, {why}."
+    }
+  }
+
+  ""
+}
+
+// Returns the explanations, once they've been checked.
+fn check_sentences(request: Request) -> List<Text> {
+  order = call_order(request)
+  calls = expected_calls(request).map(chain => chain.reversed())
+  for at, call in calls {
+    who = call[call.size - 1].who
+    expect order.explanations[order.calls[at].person]
+      == "{who} {how_covered(request, call)}. {why_placed(request, calls, at)}"
+  }
+
+  for skip in order.skipped {
+    person = request.people[skip.person]
+    expect order.explanations[skip.person]
+      == "{person.id} {why_skipped(request, skip.reason)}.{as_backfill(request, calls, person)}"
+  }
+
+  expect order.explanations.size == calls.size + order.skipped.size
+  order.explanations
+}
+
+test "any district's explanations are true" (seed: u64) {
+  _ = check_sentences(district(seed))
+  _ = check_sentences(busy_district(seed))
+}
+
+const phrases: List<Text> = [
+  "and then",
+  "spare staff come before moves",
+  "spare staff come before offers",
+  "as moves come before",
+  "fewer moves",
+  "in the group",
+  "based at",
+  "less overtime",
+  "more senior",
+  "lower id",
+  "is absent",
+  "said no",
+  "only part",
+  "same time",
+  "during their shift",
+  "before the vacancy",
+  "before their shift",
+  "after the vacancy",
+  "after their shift",
+  "on leave",
+  "lacks",
+  "already short",
+  "of 1 move,",
+  "of 2 moves",
+  "in call 1",
+  "in call 3",
+  "As a backfill",
+]
+
+test "every kind of sentence is checked" {
+  set_time_limit(120s)
+  var said = List<Text>()
+  for seed in 0..5_000 {
+    said.extend(check_sentences(district(u64(seed))))
+    said.extend(check_sentences(busy_district(u64(seed))))
+  }
+
+  expect phrases.filter(phrase => said.count(text => text.contains(phrase)) < 10) == []
+}
