@@ -95,6 +95,16 @@ func TestCallsComeInOrder(t *testing.T) {
 		"Comes after Zoë, as spare staff come before moves.")
 }
 
+func TestEachStepKeepsItsOwnHours(t *testing.T) {
+	request := sickCall()
+	request.Vacancy.Period = hours(9, 13)
+	request.Crews[2].Shift = hours(6, 17)
+	expect(t, mustOrder(t, request).Calls[1].Steps, []Step{
+		{Person: "Eve", To: Place{"M2", 0}, Period: hours(9, 17)},
+		{Person: "Ben", From: &Place{"M2", 0}, To: Place{"M1", 1}, Period: hours(9, 13)},
+	})
+}
+
 func TestEveryoneElseHasAReason(t *testing.T) {
 	skipped := mustOrder(t, sickCall()).Skipped
 	expect(t, skipped[0].Explanation, "Sam is the one who is absent.")
