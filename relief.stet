@@ -1,5 +1,8 @@
 // Ranks the ways to cover a vacant ambulance shift, and explains each person's place.
 
+// A panic would leave the desk with no list at all.
+must not panic
+
 import ./src/availability { Candidate, Reason, Source, as_candidate, is_only_candidate, obstacle }
 import ./src/calls { Call, CallOrder, Skip, Way }
 import ./src/chains {
@@ -41,6 +44,7 @@ export fn call_order(request: Request) -> CallOrder fails Problem {
     }
   }
 
+  claim if succeeds { result.explanations.size == request.people.size }
   claim if succeeds {
     every skip in result.skipped { rules.is_true_reason(request, skip.person, skip.reason) }
   }
@@ -101,6 +105,7 @@ fn all_candidates(roster: Roster) -> List<Candidate> {
 }
 
 fn call_for(roster: Roster, freed: Map<Size, Freed>, person: Size) -> Call fails Reason {
+  proved require person < roster.request.people.size
   proved require are_all_valid(roster.request, freed)
   proved require misses_nobody(roster.request, freed, roster.request.agreement.max_moves)
   claim if succeeds {

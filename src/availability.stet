@@ -40,6 +40,7 @@ pub spec fn Candidate.is_valid(self, request: Request) -> Bool {
 data Work { period: Period, source: Source? }
 
 pub fn as_candidate(roster: Roster, person: Size) -> Candidate fails Reason {
+  proved require person < roster.request.people.size
   claim if succeeds { result.person == person and result.is_valid(roster.request) }
   claim if fails Reason(reason) { rules.is_true_reason(roster.request, person, reason) }
   claim every each: Candidate {
@@ -145,6 +146,7 @@ fn on_duty(person: Size, all_work: [Work], period: Period) -> Candidate? {
 // Says what, if anything, keeps a person from holding a seat for a period.
 pub fn obstacle(request: Request, person: Size, place: Place, period: Period) -> Reason? {
   require person < request.people.size
+  proved require rules.is_seat(request, place)
   claim (result is none) == rules.is_fit(request, person, place, period)
 
   who = request.people[person]
@@ -158,6 +160,7 @@ pub fn obstacle(request: Request, person: Size, place: Place, period: Period) ->
 
 // Tests whether a seat's holder is qualified for it, and will be there for all of the period.
 pub fn is_properly_held(roster: Roster, place: Place, period: Period) -> Bool {
+  proved require rules.is_seat(roster.request, place)
   claim result == rules.is_staffed(roster.request, place, period)
 
   id = roster.request.seat(place).holder else return false

@@ -27,6 +27,8 @@ pub fn Freed.sent_to(self, request: Request, place: Place, period: Period) -> Li
 
 // A backfill stays to the end of the shift, so the seat isn't empty while its holder travels back.
 pub fn backfill_period(request: Request, place: Place) -> Period {
+  proved require rules.is_seat(request, place)
+
   Period { start: request.vacancy.period.start, end: request.crews[place.crew].shift.end }
 }
 
@@ -54,6 +56,7 @@ pub fn can_lend(roster: Roster, place: Place) -> Bool {
 }
 
 pub fn can_take(request: Request, candidate: Candidate, place: Place, period: Period) -> Bool {
+  proved require candidate.person < request.people.size and rules.is_seat(request, place)
   claim result == could_take(request, candidate, place, period)
 
   candidate.hours.contains(period) and obstacle(request, candidate.person, place, period) is none
@@ -142,6 +145,8 @@ fn is_only_a_backfill(roster: Roster, candidate: Candidate) -> Bool {
 }
 
 fn best_backfill(request: Request, backfills: [Freed], place: Place, period: Period) -> Size? {
+  proved require rules.is_seat(request, place)
+  proved require every backfill in backfills { backfill.candidate.person < request.people.size }
   claim if result is some(best) {
     best < backfills.size
       and is_first_choice(request, backfills[best].candidate, backfills, place, period)

@@ -3,10 +3,11 @@
 
 import ./availability { Clash, Reason, Source }
 import ./calls { Call, Skip, Step, Way }
-import ./chains { Freed, backfill_period, can_take }
+import ./chains { Freed, are_all_valid, backfill_period, can_take }
 import ./ranking { rank_of }
 import ./request { Period, Place, Priority, Request }
 import ./roster { Roster }
+import ./rules
 
 // Returns an explanation for each person, by their position.
 pub fn explain_all(
@@ -15,13 +16,18 @@ pub fn explain_all(
   calls: [Call],
   skipped: [Skip],
 ) -> List<Text> {
+  proved require are_all_valid(roster.request, freed)
+  proved require every call in calls { is_known_call(roster.request, call) }
+  proved require every skip in skipped { skip.person < roster.request.people.size }
+  claim result.size == roster.request.people.size
+
   request = roster.request
   var explanations = List.filled(request.people.size, Text())
   for at, call in calls {
     explanations[call.person] = "{how_covered(request, call)} {why_placed(roster, calls, at)}"
   }
 
-  backfills = backfills_in(calls)
+  backfills = backfills_in(request, calls)
   for skip in skipped {
     var text = "{name(request, skip.person)} {why_skipped(request, skip.reason)}."
     if freed.get(skip.person) is some(free)
@@ -35,9 +41,15 @@ pub fn explain_all(
   explanations
 }
 
-fn name(request: Request, person: Size) -> Str { request.people[person].id }
+fn name(request: Request, person: Size) -> Str {
+  proved require person < request.people.size
+
+  request.people[person].id
+}
 
 fn how_covered(request: Request, call: Call) -> Text {
+  proved require is_known_call(request, call)
+
   who = name(request, call.person)
   last = call.steps.size - 1
   match call.steps[last].source {
@@ -51,12 +63,16 @@ fn how_covered(request: Request, call: Call) -> Text {
 }
 
 fn describe_step(request: Request, step: Step) -> Text {
+  proved require is_known_step(request, step)
+
   from = if step.source is :seat(place) { "from {request.crews[place.crew].id}" } else { "spare" }
   "{name(request, step.person)} ({from}) takes a seat on {request.crews[step.to.crew].id}"
 }
 
 // Says why a call comes after the one before it.
 fn why_placed(roster: Roster, calls: [Call], at: Size) -> Text {
+  proved require at < calls.size and every call in calls { is_known_call(roster.request, call) }
+
   request = roster.request
   call = calls[at]
   if at == 0 {
@@ -86,6 +102,9 @@ table plural(way: Way) -> Str {
 
 // Names the first thing that ranks one person ahead of another.
 fn why_ahead(request: Request, ahead: Size, behind: Size, place: Place) -> Text {
+  proved require ahead < request.people.size and behind < request.people.size
+  proved require rules.is_seat(request, place)
+
   first = rank_of(request, ahead, place)
   second = rank_of(request, behind, place)
   for at, priority in request.agreement.priorities {
@@ -140,7 +159,10 @@ fn name_hours(hours: Period, vacancy: Period) -> Str {
 // does.
 data Backfill { person: Size, moves: Size, call: Size }
 
-fn backfills_in(calls: [Call]) -> Map<Place, Backfill> {
+fn backfills_in(request: Request, calls: [Call]) -> Map<Place, Backfill> {
+  proved require every call in calls { is_known_call(request, call) }
+  claim are_known_backfills(request, result)
+
   var backfills = Map<Place, Backfill>()
   for at, call in calls {
     for moves, step in call.steps[..call.steps.size - 1] {
@@ -155,6 +177,9 @@ fn backfills_in(calls: [Call]) -> Map<Place, Backfill> {
 
 // Someone who can't take the vacant seat may still be wanted for another, or be passed over for it.
 fn as_backfill(request: Request, backfills: Map<Place, Backfill>, free: Freed) -> Text? {
+  proved require are_known_backfills(request, backfills)
+    and free.candidate.person < request.people.size
+
   person = free.candidate.person
   if free.candidate.source is :off_duty { return none }
 
@@ -188,4 +213,24 @@ fn length(micros: i128) -> Text {
   if minutes % 60 != 0 { text.add(" {minutes % 60}m") }
   if seconds != 0s { text.add(" {seconds}") }
   text
+}
+
+// ---- For the proofs: every person and seat that's named is in the request ----
+
+spec fn is_known_step(request: Request, step: Step) -> Bool {
+  step.person < request.people.size
+    and rules.is_seat(request, step.to)
+    and if step.source is :seat(place) { rules.is_seat(request, place) }
+}
+
+spec fn is_known_call(request: Request, call: Call) -> Bool {
+  call.person < request.people.size
+    and call.steps.size > 0
+    and every step in call.steps { is_known_step(request, step) }
+}
+
+spec fn are_known_backfills(request: Request, backfills: Map<Place, Backfill>) -> Bool {
+  every place, backfill in backfills {
+    rules.is_seat(request, place) and backfill.person < request.people.size
+  }
 }

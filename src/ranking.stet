@@ -16,6 +16,7 @@ pub Rank is Ordered
 
 // Ranks a person among those who could take a seat in the same way.
 pub fn rank_of(request: Request, person: Size, place: Place) -> Rank {
+  require person < request.people.size and place.crew < request.crews.size
   claim is_rank_of(
     result,
     request.people[person],

@@ -53,4 +53,8 @@ pub data Request { vacancy: Vacancy, crews: List<Crew>, people: List<Person>, ag
 // A seat, by its crew's position in the request and its own position in that crew.
 pub data Place { crew: Size, seat: Size }
 
-pub fn Request.seat(self, place: Place) -> read Seat { @crews[place.crew].seats[place.seat] }
+pub fn Request.seat(self, place: Place) -> read Seat {
+  proved require place.crew < @crews.size and place.seat < @crews[place.crew].seats.size
+
+  @crews[place.crew].seats[place.seat]
+}

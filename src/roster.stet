@@ -47,7 +47,7 @@ pub type Roster {
   claim @request.agreement.min_rest > 0s and @request.agreement.max_moves >= 0
   claim @request.vacancy.period.start < @request.vacancy.period.end
   claim every place: Place { rules.is_vacant_seat(@request, place) == (place == @vacant) }
-  claim rules.are_sensible_crews(@request.crews)
+  claim rules.are_sensible_crews(@request.crews) and rules.are_holders_known(@request)
   claim indexes_people(@request.people, @positions)
   claim indexes_seats(@request, @seats_held)
 
