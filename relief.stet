@@ -3,7 +3,7 @@
 // A panic would leave the desk with no list at all.
 must not panic
 
-import ./src/availability { Candidate, Reason, Source, as_candidate, is_only_candidate, obstacle }
+import ./src/availability { Candidate, Reason, Source, as_candidate, obstacle }
 import ./src/calls { Call, CallOrder, Skip, Way }
 import ./src/chains {
   Freed, are_all_valid, can_lend, free_up, misses_nobody, safe_chains_strip_no_crew,
@@ -122,9 +122,7 @@ fn call_for(roster: Roster, freed: Map<Size, Freed>, person: Size) -> Call fails
 
   free = if candidate.source is :seat(place) {
     if not can_lend(roster, place) { fail :crew_short }
-    found = freed.get(person) else fail :no_backfill
-    proof is_only_candidate(roster.request, candidate, found.candidate)
-    found
+    freed.get(person) else fail :no_backfill
   } else {
     Freed { candidate, steps: [] }
   }

@@ -306,9 +306,6 @@ proof fn listed_clash_is_true(
   claim rules.is_true_clash(request, chosen.person, chosen.source, chosen.hours, reason)
 
   spec hours = chosen.hours
-  prove every work in others {
-    is_work_of(request, chosen.person, work) and work.source != chosen.source
-  }
 
   if reason is :rest_before(clash) {
     clear_of_all(

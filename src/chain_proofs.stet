@@ -143,24 +143,6 @@ spec fn last_in(request: Request, steps: [Step]) -> Candidate {
   Candidate { person: last.person, source: last.source, hours }
 }
 
-// A chain ends with a backfill, whom the rest of it frees.
-proof fn split_chain(request: Request, steps: [Step], place: Place) {
-  spec last = last_in(request, steps)
-
-  require rules.is_backfill_chain(request, steps, place)
-
-  claim steps.size > 0 and last.is_valid(request) and is_backfill(request, last)
-  claim could_take(request, last, place, rules.rest_of_shift(request, place.crew))
-  claim if last.source is :seat(left) {
-    rules.is_backfill_chain(request, steps[..steps.size - 1], left)
-  }
-
-  spec end = steps.size - 1
-  prove steps.size > 0 and rules.is_safe_step(request, steps[end])
-  prove rules.releases(request, steps[..end], steps[end].source)
-  prove every at in 0..end { steps[..end][..at] == steps[..at] }
-}
-
 // If a chain's last backfill has been freed, their own chain would serve as well.
 proof fn freed_chain_serves(
   request: Request,
@@ -174,14 +156,10 @@ proof fn freed_chain_serves(
   require free.is_valid(request) and free.candidate == last_in(request, steps)
   claim free.steps.size >= moves
 
-  split_chain(request, steps, place)
+  // This is a chain for the seat too, so it has more steps than moves.
   spec last = steps[steps.size - 1]
   spec other = free.steps + [last]
-  prove rules.is_safe_step(request, last)
   prove other[..free.steps.size] == free.steps
-  prove every at in 0..free.steps.size { other[..at] == free.steps[..at] }
-  prove rules.is_safe_chain(request, other)
-  prove rules.is_backfill_chain(request, other, place)
 }
 
 // A chain for a seat that's still out of reach ends with one of this round's backfills, or with
@@ -206,11 +184,9 @@ proof fn chain_ends(
   claim (any backfill in backfills { backfill.candidate == last })
     or (last.source is :seat(left) and rules.needs_more_moves(request, left, moves))
 
-  split_chain(request, steps, place)
   if freed.get(last.person) is some(free) {
     is_only_candidate(request, free.candidate, last)
     freed_chain_serves(request, free, steps, place, moves)
-    prove backfills.has(free)
   }
 }
 
@@ -264,11 +240,11 @@ proof fn next_chains_end_with_backfills(
       }
     }
   } by {
-    split_chain(request, steps, place)
     chain_ends(request, freed, backfills, moves, steps, place)
   }
 }
 
+// With no backfills left, a chain could only end with someone who has a shorter one, and so on.
 proof fn has_no_chain(
   request: Request,
   freed: Map<Size, Freed>,
@@ -285,7 +261,6 @@ proof fn has_no_chain(
   decreases steps.size
 
   if rules.is_backfill_chain(request, steps, place) {
-    split_chain(request, steps, place)
     chain_ends(request, freed, [], moves, steps, place)
     if last_in(request, steps).source is :seat(left) {
       has_no_chain(request, freed, moves, steps[..steps.size - 1], left)

@@ -19,6 +19,8 @@ pub fn Freed.sent_to(self, request: Request, place: Place, period: Period) -> Li
   proved require rules.is_within(period, @candidate.hours)
   proved require rules.is_fit(request, @candidate.person, place, period)
   claim rules.is_safe_chain(request, result) and rules.has_best_backfills(request, result)
+
+  // This only repeats the body, which keeps the proof of free_up quick.
   claim result
     == @steps + [Step { person: @candidate.person, source: @candidate.source, to: place, period }]
 

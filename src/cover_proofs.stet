@@ -1,7 +1,7 @@
 // Why an answer that keeps the other rules can't miss a safe way to cover the vacancy. This is
 // about the rules alone, so it also shows that leaving some backfills aside costs nothing.
 
-import ./availability { Reason, Source }
+import ./availability { Reason }
 import ./calls { Call, Skip, Step }
 import ./request { Request }
 import ./rules
@@ -47,20 +47,13 @@ spec fn could_cover(request: Request, earlier: [Step], last: Step) -> Bool {
     and if last.source is :seat(place) { rules.is_backfill_chain(request, earlier, place) }
 }
 
+// Every reason for a skip would be false of someone who could cover.
 proof fn has_no_reason(request: Request, earlier: [Step], last: Step, reason: Reason) {
   require rules.makes_sense(request) and could_cover(request, earlier, last)
   claim not rules.is_true_reason(request, last.person, reason)
-
-  prove rules.is_rested(request, last.person, last.source, request.vacancy.period)
-  prove every source: Source {
-    if rules.is_rested(request, last.person, source, request.vacancy.period) {
-      source == last.source
-    }
-  } by {
-    has_one_source(request, last.person, source, last.source)
-  }
 }
 
+// Their own call is no longer than this chain, and is only overtime if they're off duty.
 proof fn is_called_directly(request: Request, earlier: [Step], last: Step, call: Call) {
   require rules.makes_sense(request) and could_cover(request, earlier, last)
   require call.person == last.person
@@ -72,12 +65,4 @@ proof fn is_called_directly(request: Request, earlier: [Step], last: Step, call:
   spec end = call.steps.size - 1
   prove rules.is_safe_step(request, call.steps[end])
     and rules.releases(request, call.steps[..end], call.steps[end].source)
-  has_one_source(request, last.person, call.steps[end].source, last.source)
-}
-
-proof fn has_one_source(request: Request, person: Size, a: Source, b: Source) {
-  require rules.makes_sense(request)
-  require rules.is_rested(request, person, a, request.vacancy.period)
-  require rules.is_rested(request, person, b, request.vacancy.period)
-  claim a == b
 }
