@@ -1,5 +1,7 @@
 // Works out whether a person is free to be asked, and whether they fit a seat.
 
+part availability_proofs
+
 import ./request { Period, Place, Request }
 import ./roster { Roster }
 import ./rules
@@ -171,167 +173,4 @@ pub fn is_properly_held(roster: Roster, place: Place, period: Period) -> Bool {
   obstacle(roster.request, holder, place, period) is none and all_work.all(work => {
     work.source == :seat(place) or not work.period.overlaps(period)
   })
-}
-
-// ---- For the proofs ----
-
-spec fn lists_work(request: Request, person: Size, all_work: [Work]) -> Bool {
-  every work: Work { all_work.has(work) == is_work_of(request, person, work) }
-}
-
-spec fn is_work_of(request: Request, person: Size, work: Work) -> Bool {
-  match work.source {
-    some(:off_duty) => false
-    some(source) => rules.duty_hours(request, person, source) == work.period
-    none => person < request.people.size and request.people[person].other_work.has(work.period)
-  }
-}
-
-// The rule about a person's other work can be checked on a list of it.
-proof fn clear_of_all(
-  request: Request,
-  person: Size,
-  all_work: [Work],
-  source: Source,
-  hours: Period,
-  gap: Duration,
-) {
-  require person < request.people.size
-  require lists_work(request, person, all_work)
-  claim rules.is_clear(request, person, source, hours, gap) == every work in all_work {
-    work.source == source or rules.are_apart(work.period, hours, gap)
-  }
-
-  who = request.people[person]
-  prove every period in who.other_work { all_work.has(Work { period, source: none }) }
-  prove every at, period in who.spare_shifts { all_work.has(Work { period, source: :spare(at) }) }
-  prove every place: Place {
-    if rules.is_held_by(request, place, person) {
-      all_work.has(Work { period: request.crews[place.crew].shift, source: :seat(place) })
-    }
-  }
-}
-
-// Only the chosen source could leave a person rested, since any other would clash with it.
-proof fn rest_depends_on_others(
-  request: Request,
-  all_work: [Work],
-  chosen: Candidate,
-  others: [Work],
-) {
-  spec vacancy = request.vacancy.period
-  spec rest = request.agreement.min_rest
-
-  require chosen.person < request.people.size and rest > 0s and vacancy.start < vacancy.end
-  require lists_work(request, chosen.person, all_work)
-  require rules.duty_hours(request, chosen.person, chosen.source) == chosen.hours
-  require rules.is_within(vacancy, chosen.hours)
-  require if chosen.source is :off_duty {
-    every work in all_work {
-      work.source is none or not rules.is_within(vacancy, work.period)
-    }
-  }
-
-  require others == all_work.filter(work => work.source != chosen.source)
-
-  claim if others.all(work => rules.are_apart(work.period, chosen.hours, rest)) {
-    rules.is_rested(request, chosen.person, chosen.source, vacancy)
-  } else {
-    rules.is_never_rested(request, chosen.person)
-  }
-
-  clear_of_all(request, chosen.person, all_work, chosen.source, chosen.hours, rest)
-  prove every source: Source {
-    source == chosen.source or not rules.is_rested(request, chosen.person, source, vacancy)
-  }
-}
-
-proof fn would_work_as_listed(request: Request, all_work: [Work], chosen: Candidate) {
-  spec vacancy = request.vacancy.period
-
-  require lists_work(request, chosen.person, all_work)
-  require rules.duty_hours(request, chosen.person, chosen.source) == chosen.hours
-  require rules.is_within(vacancy, chosen.hours)
-  require if chosen.source is :off_duty {
-    every work in all_work {
-      work.source is none or not rules.is_within(vacancy, work.period)
-    }
-  }
-
-  claim rules.would_work(request, chosen.person, chosen.source, chosen.hours)
-
-  prove every source: Source {
-    if source is not :off_duty
-        and rules.duty_hours(request, chosen.person, source) is some(period) {
-      all_work.has(Work { period, source })
-    }
-  }
-}
-
-// This is rules.is_true_clash, said of a list of the person's other work.
-spec fn names_clash(reason: Reason, chosen: Candidate, others: [Work], min_rest: Duration) -> Bool {
-  hours = chosen.hours
-  any work in others {
-    period = work.period
-    is_partial = chosen.source is :off_duty and work.source is not none
-    match reason {
-      :partial_shift(shift) =>
-        shift == period and is_partial and not rules.are_apart(period, hours, 0s)
-      :already_working(clash) => clash == Clash { work: period, hours }
-        and not is_partial
-        and not rules.are_apart(period, hours, 0s)
-      :rest_before(clash) => clash == Clash { work: period, hours }
-        and is_least_gap(hours.start - period.end, hours, others, min_rest)
-      :rest_after(clash) => clash == Clash { work: period, hours }
-        and is_least_gap(period.start - hours.end, hours, others, min_rest)
-      else => false
-    }
-  }
-}
-
-spec fn is_least_gap(gap: Duration, hours: Period, others: [Work], min_rest: Duration) -> Bool {
-  0s <= gap < min_rest and every work in others { rules.are_apart(work.period, hours, gap) }
-}
-
-proof fn listed_clash_is_true(
-  request: Request,
-  all_work: [Work],
-  chosen: Candidate,
-  others: [Work],
-  reason: Reason,
-) {
-  require chosen.person < request.people.size and lists_work(request, chosen.person, all_work)
-  require others == all_work.filter(work => work.source != chosen.source)
-  require names_clash(reason, chosen, others, request.agreement.min_rest)
-  claim rules.is_true_clash(request, chosen.person, chosen.source, chosen.hours, reason)
-
-  spec hours = chosen.hours
-
-  if reason is :rest_before(clash) {
-    clear_of_all(
-      request,
-      chosen.person,
-      all_work,
-      chosen.source,
-      hours,
-      hours.start - clash.work.end,
-    )
-  } else if reason is :rest_after(clash) {
-    clear_of_all(
-      request,
-      chosen.person,
-      all_work,
-      chosen.source,
-      hours,
-      clash.work.start - hours.end,
-    )
-  }
-}
-
-// A person has at most one way to be free, since two would clash with each other.
-pub proof fn is_only_candidate(request: Request, a: Candidate, b: Candidate) {
-  require request.agreement.min_rest > 0s
-    and request.vacancy.period.start < request.vacancy.period.end
-  require a.is_valid(request) and b.is_valid(request) and a.person == b.person
-  claim a == b
 }
