@@ -24,7 +24,8 @@ SPEC.md is a brief, so these were decided without the owner. Check them against 
 4. Spare staff come before moves, and moves before overtime. Among equally eligible people, the one
    with the fewest overtime hours offered comes first, with seniority breaking ties.
 5. Nobody is passed over without a true reason: each person is either on the call list or on the
-   list of those skipped, once.
+   list of those skipped, once. Every name and number in their explanation is true.
+6. If there's a safe way to cover the vacancy, the list has one.
 
 ## Other rules
 - Someone on duty is only moved within their rostered hours, so a move never makes overtime.
@@ -35,7 +36,8 @@ SPEC.md is a brief, so these were decided without the owner. Check them against 
   first for that seat's station is chosen.
 - Someone who could take the vacant seat is never used as a backfill, as that would move more people
   for nothing.
-- The rest of someone on duty is measured from their whole shift, even if the vacancy is shorter.
+- The rest of someone on duty is measured from their whole shift, even if the vacancy is shorter,
+  and so is the gap that their explanation gives.
 - Someone who is skipped for their hours is told of work that overlaps them, if any does, and
   otherwise of the work that leaves them the least rest.
 - A shift that covers only part of the vacancy rules a person out. To split the cover, ask about

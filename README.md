@@ -96,19 +96,39 @@ them exactly.
 - Each call fills the vacant seat, with no more moves than the agreement allows.
 - Calls go by spare staff, moves and overtime, then by fewest moves, and then by the agreement's
   priorities. After that, whoever would take the vacant seat with the fewest overtime hours offered
-  comes first, and seniority breaks ties.
-- Each person is either called or skipped, once. Nobody who is spare or off duty is skipped if they
-  could take the seat. Someone who is skipped for their hours really couldn't be rested and free, and
-  an absence, refusal, leave, missing qualification or short crew that's given as a reason is true.
+  comes first. Seniority breaks ties, and then the id does.
+- Each seat in a chain is backfilled with the fewest moves that could do it. Of those who could fill
+  it in that many, the one chosen is first by the priorities, overtime hours offered and seniority.
+  Anyone who could take the vacant seat is left aside as a backfill.
+- If there's any safe way to cover the vacancy, even with such a backfill, the list has one that
+  moves no more people. Overtime only comes first if no spare or chain would do.
+- Each person is either called or skipped, once, and the reason for a skip is true:
+  - "No backfill" means that no chain within the agreement's limit would free them.
+  - A partial shift or other work is theirs, and overlaps the hours that they'd be on duty for.
+  - Rest before or after names work on that side of those hours. It leaves less than the agreed
+    rest, and none of their other work is nearer.
+  - An absence, refusal, leave, missing qualification or short crew is as the request gives it.
 - A request is refused just when it makes no sense: an id is repeated or unknown, a period doesn't
   end after it starts, the vacancy isn't a seat within its crew's shift, the rest isn't more than
   zero, or the limit on moves is negative.
+- No request makes the library panic, unless memory runs out. This takes one thing on trust from
+  Stet's own library: that its sort only looks at the items of the list.
+
+The proofs stop at the values that the Stet library returns. They don't cover its words, the Go
+package, or how long a call takes. A "safe way" is one that [NOTES.md](NOTES.md) allows, so it's
+never a chain that ends in overtime or borrows from a short crew.
 
 ## What's only tested
-- That a chain is found whenever there is one, that it's the shortest, and that its backfills are
-  chosen in the agreement's order. These are compared with a slow model that tries every chain, on
-  20,000 generated districts.
-- The sentences, which clash of hours is named as the reason, and the last tie-break by id.
-- The Go package, which copies values in and out, and also refuses unset times, empty person ids and
-  the like. Its tests include calls from many goroutines at once.
-- That a call doesn't panic. Indexes are checked as it runs, and Go would get an error.
+- The sentences. On 10,000 generated districts, a slow model works out every word again, including
+  the names, hours and call numbers. Those districts use whole hours, so minutes and seconds have
+  only a few examples.
+- That the proved rules are the ones that were meant. The same model goes hour by hour and tries
+  every chain. On 30,000 districts it has to give the same calls, and find each skip's reason true.
+- Which problem a refused request is told of.
+- The Go package, which copies values in and out. 5,000 generated districts, with times to the
+  microsecond in several zones, go both through it and as JSON to a Stet program, and have to get
+  the same answers. Other tests have it refuse unset times, empty person ids and the like, and call
+  it from many goroutines at once.
+
+`stet prove` checks the proofs, and `stet test --scripts` runs all of the tests. A plain `go test`
+skips the comparison with the Stet program, which [test/hosts.sh](test/hosts.sh) builds.
