@@ -143,6 +143,25 @@ spec fn last_in(request: Request, steps: [Step]) -> Candidate {
   Candidate { person: last.person, source: last.source, hours }
 }
 
+// A chain ends with a backfill, whom the rest of it frees.
+proof fn split_chain(request: Request, steps: [Step], place: Place) {
+  spec last = last_in(request, steps)
+
+  require rules.is_backfill_chain(request, steps, place)
+
+  claim steps.size > 0 and last.is_valid(request) and is_backfill(request, last)
+  claim could_take(request, last, place, rules.rest_of_shift(request, place.crew))
+  claim if last.source is :seat(left) {
+    rules.is_backfill_chain(request, steps[..steps.size - 1], left)
+  }
+
+  // What the chain says of each step, it says of the last.
+  spec end = steps.size - 1
+  prove steps.size > 0
+    and rules.is_safe_step(request, steps[end])
+    and rules.releases(request, steps[..end], steps[end].source)
+}
+
 // If a chain's last backfill has been freed, their own chain would serve as well.
 proof fn freed_chain_serves(
   request: Request,
@@ -184,6 +203,7 @@ proof fn chain_ends(
   claim (any backfill in backfills { backfill.candidate == last })
     or (last.source is :seat(left) and rules.needs_more_moves(request, left, moves))
 
+  split_chain(request, steps, place)  // So the last person is freed, or out of reach.
   if freed.get(last.person) is some(free) {
     is_only_candidate(request, free.candidate, last)
     freed_chain_serves(request, free, steps, place, moves)
@@ -261,6 +281,7 @@ proof fn has_no_chain(
   decreases steps.size
 
   if rules.is_backfill_chain(request, steps, place) {
+    split_chain(request, steps, place)  // This gives the shorter chain.
     chain_ends(request, freed, [], moves, steps, place)
     if last_in(request, steps).source is :seat(left) {
       has_no_chain(request, freed, moves, steps[..steps.size - 1], left)
