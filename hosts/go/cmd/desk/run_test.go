@@ -1,0 +1,145 @@
+package main
+
+import (
+	"fmt"
+	"math/rand/v2"
+	"testing"
+
+	"relief"
+)
+
+const minRest = 11 // In hours, as in the sample.
+
+// hourOf is what one person really does in one hour.
+type hourOf struct {
+	isOnDuty, isSick bool
+	seat             relief.Place
+}
+
+// truth follows everyone hour by hour, apart from the request that the desk keeps.
+type truth map[string]*[72]hourOf
+
+func hoursIn(period relief.Period) (all []int) {
+	midnight := hours(0, 0).Start
+	for hour := period.Start.Sub(midnight).Hours(); hour < period.End.Sub(midnight).Hours(); hour++ {
+		all = append(all, int(hour))
+	}
+	return all
+}
+
+func (world truth) set(id string, period relief.Period, to hourOf) {
+	for _, hour := range hoursIn(period) {
+		world[id][hour] = to
+	}
+}
+
+// sitter returns who is in a seat for all of a period, or "".
+func (world truth) sitter(seat relief.Place, period relief.Period) string {
+	for id, day := range world {
+		isThere := true
+		for _, hour := range hoursIn(period) {
+			isThere = isThere && day[hour].seat == seat
+		}
+		if isThere {
+			return id
+		}
+	}
+	return ""
+}
+
+// harm says what would really go wrong if a call were carried out, or returns "".
+func (world truth) harm(call relief.Call) string {
+	for i, step := range call.Steps {
+		var from relief.Place
+		if step.From != nil {
+			from = *step.From
+		}
+		for _, hour := range hoursIn(step.Period) {
+			if world[step.Person][hour] != (hourOf{isOnDuty: call.Way != relief.Overtime, seat: from}) {
+				return step.Person + " is sick, or isn't where the call says"
+			}
+			for other, then := range world[step.Person] {
+				if call.Way == relief.Overtime && then.isOnDuty && max(hour-other, other-hour) <= minRest {
+					return step.Person + " wouldn't be rested"
+				}
+			}
+		}
+		partner := relief.Place{Crew: from.Crew, Seat: 1 - from.Seat}
+		isLent := step.From != nil && from.Crew != call.Steps[len(call.Steps)-1].To.Crew
+		if isLent && world.sitter(partner, call.Steps[i-1].Period) == "" {
+			return from.Crew + " would be left short"
+		}
+	}
+	return ""
+}
+
+// drawDays has four crews of two on each of two days, and six people who are spare or off duty.
+func drawDays(rng *rand.Rand) (relief.Request, truth) {
+	request, world := relief.Request{Agreement: sickCall().Agreement}, truth{}
+	skills := []string{"EMT", "paramedic"}
+	for i := range 22 {
+		id := fmt.Sprint("P", i)
+		world[id] = new([72]hourOf)
+		request.People = append(request.People, relief.Person{
+			ID: id, SeniorSince: hours(-rng.IntN(99), 0).Start, Qualifications: skills[:1+rng.IntN(2)],
+		})
+	}
+	shift := func(day int) relief.Period {
+		return hours(24*day+[]int{7, 7, 7, 4}[rng.IntN(4)], 24*day+[]int{19, 19, 19, 23}[rng.IntN(4)])
+	}
+	for i := range 8 {
+		crew := relief.Crew{ID: fmt.Sprint("M", i), Shift: shift(i / 4)}
+		for seat, holder := range request.People[2*i : 2*i+2] {
+			needs := holder.Qualifications[:1+rng.IntN(len(holder.Qualifications))]
+			crew.Seats = append(crew.Seats, relief.Seat{Needs: needs, Holder: holder.ID})
+			world.set(holder.ID, crew.Shift, hourOf{isOnDuty: true, seat: relief.Place{Crew: crew.ID, Seat: seat}})
+		}
+		request.Crews = append(request.Crews, crew)
+	}
+	for i := 16; i < 21; i++ {
+		request.People[i].SpareShifts = []relief.Period{shift(i % 2)}
+		world.set(request.People[i].ID, request.People[i].SpareShifts[0], hourOf{isOnDuty: true})
+	}
+	return request, world
+}
+
+func TestNoCallDoesHarmInARunOfVacancies(t *testing.T) {
+	rng := rand.New(rand.NewPCG(3, 4))
+	accepted := map[relief.Way]int{}
+	for district := range 2000 {
+		request, world := drawDays(rng)
+		for range 6 {
+			crew := request.Crews[rng.IntN(len(request.Crews))]
+			seat, period := relief.Place{Crew: crew.ID, Seat: rng.IntN(2)}, crew.Shift
+			if all := hoursIn(period); rng.IntN(2) == 0 {
+				period = hours(all[0]+5*rng.IntN(2), all[len(all)-1]+1-5*rng.IntN(2))
+			}
+			sick := crew.Seats[seat.Seat].Holder
+			if world.sitter(seat, period) != sick {
+				continue // A seat's holder is the one who is absent, so they must have been due there.
+			}
+
+			request.Vacancy = relief.Vacancy{Crew: seat.Crew, Seat: seat.Seat, Period: period}
+			calls := callsFor(t, request)
+			if len(calls) == 0 {
+				continue
+			}
+			world.set(sick, period, hourOf{isSick: true})
+			for _, call := range calls {
+				if harm := world.harm(call); harm != "" {
+					t.Fatalf("in district %d, %s: %s", district, harm, call.Explanation)
+				}
+			}
+
+			call := calls[rng.IntN(min(len(calls), 4))]
+			recordCover(&request, call)
+			for _, step := range call.Steps {
+				world.set(step.Person, step.Period, hourOf{isOnDuty: true, seat: step.To})
+			}
+			accepted[call.Way]++
+		}
+	}
+	if min(accepted[relief.Spare], accepted[relief.Moves], accepted[relief.Overtime]) < 100 {
+		t.Errorf("too few calls of some kind were accepted: %v", accepted)
+	}
+}
