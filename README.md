@@ -79,8 +79,14 @@ func main() {
   who can take an EMT's seat, and leave out any that have lapsed.
 - **The calls are alternatives.** A chain has several `Steps`. Get everyone's agreement, and then
   carry them out in order, so that nobody leaves a seat before their backfill has arrived.
-- **After a no,** add the person to `Vacancy.Declined` and ask again. **After a yes,** update the
-  seats, and remove any spare shift that was used, before you ask about another vacancy.
+- **After a no,** add the person to `Vacancy.Declined` and ask again. Add each offer of overtime to
+  that person's `OvertimeOffers`, whatever they answered.
+- **Before you ask about another vacancy,** give the sick person `Leave`, and record any yes, as the
+  desk's [record.go](hosts/go/cmd/desk/record.go) does:
+  - If every step is for its crew's whole shift, put the people in their new seats, and remove any
+    spare shift that was used. Keep any of their old hours that the new seat lacks as `OtherWork`.
+  - Otherwise leave the seats and spare shifts alone, and add each step's period to that person's
+    `OtherWork`. For those hours, the crews concerned then count as short, and lend nobody.
 
 A request for 10,000 people, with 2,000 crews on shift, takes about a second.
 
@@ -129,6 +135,8 @@ never a chain that ends in overtime or borrows from a short crew.
   microsecond in several zones, go both through it and as JSON to a Stet program, and have to get
   the same answers. Other tests have it refuse unset times, empty person ids and the like, and call
   it from many goroutines at once.
+- Recording a yes. Over 2,000 generated runs of vacancies, no later call names anyone who is really
+  sick, unrested or elsewhere, or leaves a crew short.
 
 `stet prove` checks the proofs, and `stet test --scripts` runs all of the tests. A plain `go test`
 skips the comparison with the Stet program, which [test/hosts.sh](test/hosts.sh) builds.

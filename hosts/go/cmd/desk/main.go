@@ -9,7 +9,6 @@ import (
 	"io"
 	"log"
 	"os"
-	"slices"
 	"strings"
 
 	"relief"
@@ -38,6 +37,7 @@ func findCover(request *relief.Request, answers *bufio.Scanner, out io.Writer) e
 			return err
 		}
 		if isAgreed {
+			recordCover(request, call)
 			fmt.Fprintf(out, "%s covers %s.\n", call.Person, request.Vacancy.Crew)
 			return nil
 		}
@@ -69,8 +69,8 @@ func makeCall(request *relief.Request, call relief.Call, answers *bufio.Scanner,
 			return false, err
 		}
 		if call.Way == relief.Overtime {
-			at := slices.IndexFunc(request.People, func(p relief.Person) bool { return p.ID == step.Person })
-			request.People[at].OvertimeOffers = append(request.People[at].OvertimeOffers, step.Period)
+			person := personOf(request, step.Person)
+			person.OvertimeOffers = append(person.OvertimeOffers, step.Period)
 		}
 		if !isYes {
 			request.Vacancy.Declined = append(request.Vacancy.Declined, step.Person)

@@ -13,10 +13,11 @@ func TestTheDeskWorksDownTheList(t *testing.T) {
 	for _, test := range []struct {
 		answers, ending string
 		idasOffers      int
+		holder          string
 	}{
-		{"y\ny\n", eve + ben + "Ben covers Medic 1.\n", 0},
-		{"y\nn\nmaybe\ny\n", eve + ben + ida + ida + "Ida covers Medic 1.\n", 1},
-		{"n\nn\nn\n", eve + ida + gus + "Nobody is left to call.\n", 1},
+		{"y\ny\n", eve + ben + "Ben covers Medic 1.\n", 0, "Ben"},
+		{"y\nn\nmaybe\ny\n", eve + ben + ida + ida + "Ida covers Medic 1.\n", 1, "Ida"},
+		{"n\nn\nn\n", eve + ida + gus + "Nobody is left to call.\n", 1, "Sam"},
 	} {
 		var out strings.Builder
 		request := sickCall()
@@ -28,6 +29,9 @@ func TestTheDeskWorksDownTheList(t *testing.T) {
 		}
 		if got := len(request.People[6].OvertimeOffers); got != test.idasOffers {
 			t.Errorf("answers %q recorded %d offers to Ida", test.answers, got)
+		}
+		if got := request.Crews[0].Seats[0].Holder; got != test.holder {
+			t.Errorf("answers %q left %s in the seat", test.answers, got)
 		}
 	}
 }

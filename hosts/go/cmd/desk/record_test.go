@@ -8,27 +8,6 @@ import (
 	"relief"
 )
 
-// recordCover does what README.md says to do after a yes.
-func recordCover(request *relief.Request, call relief.Call) {
-	for _, step := range call.Steps {
-		crewOf(request, step.To).Seats[step.To.Seat].Holder = step.Person
-		person := personOf(request, step.Person)
-		person.SpareShifts = slices.DeleteFunc(person.SpareShifts, func(shift relief.Period) bool {
-			return !shift.Start.After(step.Period.Start) && !shift.End.Before(step.Period.End)
-		})
-	}
-}
-
-func crewOf(request *relief.Request, place relief.Place) *relief.Crew {
-	at := slices.IndexFunc(request.Crews, func(crew relief.Crew) bool { return crew.ID == place.Crew })
-	return &request.Crews[at]
-}
-
-func personOf(request *relief.Request, id string) *relief.Person {
-	at := slices.IndexFunc(request.People, func(person relief.Person) bool { return person.ID == id })
-	return &request.People[at]
-}
-
 // hours counts from midnight on the day of the sample.
 func hours(start, end int) relief.Period {
 	at := func(hour int) time.Time { return time.Date(2027, 1, 7, hour, 0, 0, 0, time.UTC) }
@@ -86,4 +65,14 @@ func TestWhoeverCoveredAMorningIsNotMovedInTheAfternoon(t *testing.T) {
 	accept(t, &request, "Ida")
 	personOf(&request, "Sam").Leave = []relief.Period{hours(7, 19)}
 	expectCalled(t, request, "paramedic", hours(13, 19), "Ben", "Kim", "Gus")
+}
+
+func TestACrewThatWasMadeUpCanLendAgain(t *testing.T) {
+	request := sickCall()
+	accept(t, &request, "Ben")
+	ida := personOf(&request, "Ida")
+	ida.Qualifications, ida.SpareShifts = []string{"EMT"}, []relief.Period{hours(7, 19)}
+	personOf(&request, "Eve").Qualifications = []string{"EMT", "paramedic"}
+	personOf(&request, "Pat").Qualifications = []string{"EMT", "paramedic"}
+	expectCalled(t, request, "paramedic", hours(7, 19), "Pat", "Eve", "Gus")
 }

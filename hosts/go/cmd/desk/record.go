@@ -1,0 +1,63 @@
+package main
+
+import (
+	"slices"
+
+	"relief"
+)
+
+// recordCover puts a call that everyone has agreed to into the request, ready for the next vacancy.
+func recordCover(request *relief.Request, call relief.Call) {
+	vacancy := request.Vacancy
+	if id := crewOf(request, vacancy.Crew).Seats[vacancy.Seat].Holder; id != "" {
+		absent := personOf(request, id)
+		absent.Leave = append(absent.Leave, vacancy.Period)
+	}
+
+	// A seat has one holder for its whole shift, so it can't show a change for only part of that.
+	isPartial := slices.ContainsFunc(call.Steps, func(step relief.Step) bool {
+		return !contains(step.Period, crewOf(request, step.To.Crew).Shift)
+	})
+	for _, step := range call.Steps {
+		if isPartial {
+			person := personOf(request, step.Person)
+			person.OtherWork = append(person.OtherWork, step.Period)
+		} else {
+			changeSeat(request, step)
+		}
+	}
+}
+
+// changeSeat keeps any of the person's old hours that the new seat lacks, as those need rest too.
+func changeSeat(request *relief.Request, step relief.Step) {
+	crewOf(request, step.To.Crew).Seats[step.To.Seat].Holder = step.Person
+
+	person, old := personOf(request, step.Person), step.Period
+	spare := slices.IndexFunc(person.SpareShifts, func(p relief.Period) bool { return contains(p, step.Period) })
+	if step.From != nil {
+		old = crewOf(request, step.From.Crew).Shift
+	} else if spare >= 0 {
+		old = person.SpareShifts[spare]
+		person.SpareShifts = slices.Concat(person.SpareShifts[:spare], person.SpareShifts[spare+1:])
+	}
+	if old.Start.Before(step.Period.Start) {
+		person.OtherWork = append(person.OtherWork, relief.Period{Start: old.Start, End: step.Period.Start})
+	}
+	if old.End.After(step.Period.End) {
+		person.OtherWork = append(person.OtherWork, relief.Period{Start: step.Period.End, End: old.End})
+	}
+}
+
+func contains(outer, inner relief.Period) bool {
+	return !outer.Start.After(inner.Start) && !outer.End.Before(inner.End)
+}
+
+func crewOf(request *relief.Request, id string) *relief.Crew {
+	at := slices.IndexFunc(request.Crews, func(crew relief.Crew) bool { return crew.ID == id })
+	return &request.Crews[at]
+}
+
+func personOf(request *relief.Request, id string) *relief.Person {
+	at := slices.IndexFunc(request.People, func(person relief.Person) bool { return person.ID == id })
+	return &request.People[at]
+}
