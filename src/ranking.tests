@@ -46,3 +46,11 @@ test "huge totals are still told apart" {
   bob = Person { ..paramedic("Bob"), overtime_offers: List.filled(20, ages) }
   expect called(sick_call([ann, bob])) == ["Bob", "Ann"]
 }
+
+test "having no home station gives no priority on an ambulance that has no station" {
+  bob = Person { ..offered(paramedic("Bob"), 50), home_station: "" }
+  var request = sick_call([paramedic("Ann"), bob])
+  request.crews[0].station = ""
+  request.agreement.priorities = [:same_station]
+  expect called(request) == ["Ann", "Bob"]
+}
