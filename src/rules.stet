@@ -258,7 +258,7 @@ pub spec fn is_sound(request: Request, call: Call) -> Bool {
 
 pub spec fn has_priority(person: Person, priority: Priority, station: Str) -> Bool {
   match priority {
-    :same_station => person.home_station == station
+    :same_station => station.size > 0 and person.home_station == station
     :group(name) => any group in person.groups { group == name }
   }
 }

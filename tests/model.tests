@@ -251,3 +251,22 @@ test "the order of the request's people makes no difference" (seed: u64) {
   reversed = Request { ..request, people: request.people.reversed() }
   expect call_order(reversed).explanations.reversed() == call_order(request).explanations
 }
+
+// A blank says that there's no station, so it must rank people as a name that nobody shares would.
+test "nobody gains from a station that's left blank" {
+  for seed in 0..2_000 {
+    var blank = district(u64(seed)), named = district(u64(seed))
+    for at, person in district(u64(seed)).people {
+      if person.home_station != "South" { continue }
+
+      blank.people[at].home_station = ""
+      named.people[at].home_station = "home of {person.id}"
+    }
+
+    for edit crew in blank.crews {
+      if crew.station == "South" { crew.station = "" }
+    }
+
+    expect call_order(blank) == call_order(named)
+  }
+}
