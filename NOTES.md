@@ -43,4 +43,5 @@ SPEC.md is a brief, so these were decided without the owner. Check them against 
 - A shift that covers only part of the vacancy rules a person out. To split the cover, ask about
   each part. Two shifts that meet aren't joined, so pass unbroken duty as one period.
 - Leave isn't work, so it needs no rest around it.
+- A blank station means none, so it gives nobody priority for being at the same station.
 - If seniority ties too, the lower id comes first.

@@ -40,7 +40,7 @@ fn meets(person: Person, priority: Priority, station: Str) -> Bool {
   claim result == rules.has_priority(person, priority, station)
 
   match priority {
-    :same_station => person.home_station == station
+    :same_station => not station.is_empty() and person.home_station == station
     :group(name) => person.groups.has(name)
   }
 }
