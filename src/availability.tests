@@ -86,3 +86,9 @@ test "unsorted work, and work far in the future, are handled" {
     other_work: [far, hours(-8, 0), hours(-60, -48)],
   }) fails Reason.rest_before(by_day(hours(-8, 0)))
 }
+
+test "someone on leave is told so, even if they're still on the roster" {
+  shift = each(hours(7, 15), hours(-5, 7), hours(19, 31))
+  ann = Person { ..emt("Ann"), spare_shifts: [shift], leave: [hours(-48, 48)] }
+  expect consider(ann) fails Reason.on_leave(hours(-48, 48))
+}
