@@ -427,6 +427,13 @@ pub spec fn is_never_rested(request: Request, person: Size) -> Bool {
   }
 }
 
+// Someone who has leave during the vacancy may not be working the shifts that the roster shows.
+pub spec fn is_away(request: Request, person: Size) -> Bool {
+  person < request.people.size and any leave in request.people[person].leave {
+    not are_apart(leave, request.vacancy.period, 0s)
+  }
+}
+
 pub spec fn is_true_reason(request: Request, person: Size, reason: Reason) -> Bool {
   if person >= request.people.size { return false }
 
@@ -438,6 +445,7 @@ pub spec fn is_true_reason(request: Request, person: Size, reason: Reason) -> Bo
     :partial_shift(_) | :already_working(_) | :rest_before(_) | :rest_after(_) => is_never_rested(
       request, person,
     )
+      and not is_away(request, person)
       and any source: Source {
         duty_hours(request, person, source) is some(hours)
           and would_work(request, person, source, hours)

@@ -185,6 +185,9 @@ fn true_reasons(request: Request, person: Person) -> List<Reason> {
     if not person.qualifications.has(need) { reasons.push(:unqualified(need)) }
   }
 
+  // Whatever the roster shows, someone who is away can't be said to be at work.
+  if reasons.any(reason => reason is :on_leave(_)) { return reasons }
+
   all = duties(request, person)
   if not all.any(duty => duty.is_shift_for(vacancy)) {
     reasons.extend(clashes(request, Duty { hours: vacancy }, all))
