@@ -42,6 +42,7 @@ SPEC.md is a brief, so these were decided without the owner. Check them against 
   otherwise of the work that leaves them the least rest.
 - A shift that covers only part of the vacancy rules a person out. To split the cover, ask about
   each part. Two shifts that meet aren't joined, so pass unbroken duty as one period.
-- Leave isn't work, so it needs no rest around it.
+- Leave isn't work, so it needs no rest around it. Someone with leave during the vacancy is told of
+  that, and not of any clash of hours.
 - A blank station means none, so it gives nobody priority for being at the same station.
 - If seniority ties too, the lower id comes first.

@@ -74,7 +74,7 @@ func main() {
 - **Pass all work near the vacancy,** past and future, or rest can't be protected. Give each period
   once: as a seat in a crew, a spare shift or other work.
 - **Leave the sick person in their seat,** which marks them as absent. Give anyone else who is off
-  sick some `Leave`.
+  sick some `Leave`. Leave doesn't cancel a shift, so take people off any that they missed.
 - **Names match exactly,** and one qualification doesn't imply another. List both for a paramedic
   who can take an EMT's seat, and leave out any that have lapsed.
 - **The calls are alternatives.** A chain has several `Steps`. Get everyone's agreement, and then

@@ -2,7 +2,7 @@
 
 part availability_proofs
 
-import ./request { Period, Place, Request }
+import ./request { Period, Person, Place, Request }
 import ./roster { Roster }
 import ./rules
 
@@ -34,6 +34,7 @@ pub data Candidate { person: Size, source: Source, hours: Period }
 
 pub spec fn Candidate.is_valid(self, request: Request) -> Bool {
   rules.may_be_asked(request, @person)
+    and not rules.is_away(request, @person)
     and rules.duty_hours(request, @person, @source) == @hours
     and rules.is_rested(request, @person, @source, request.vacancy.period)
 }
@@ -53,6 +54,11 @@ pub fn as_candidate(roster: Roster, person: Size) -> Candidate fails Reason {
   id = request.people[person].id
   if request.seat(roster.vacant).holder == id { fail :absent }
   if request.vacancy.declined.has(id) { fail :declined }
+
+  // This comes before any clash, since the roster may still show shifts that the leave replaces.
+  if leave_during(request.people[person], request.vacancy.period) is some(leave) {
+    fail :on_leave(leave)
+  }
 
   all_work = work_of(roster, person)
   candidate = on_duty(person, all_work, request.vacancy.period)
@@ -152,12 +158,14 @@ pub fn obstacle(request: Request, person: Size, place: Place, period: Period) ->
   claim (result is none) == rules.is_fit(request, person, place, period)
 
   who = request.people[person]
-  if who.leave.first_where(leave => leave.overlaps(period)) is some(leave) {
-    return :on_leave(leave)
-  }
+  if leave_during(who, period) is some(leave) { return :on_leave(leave) }
 
   missing = try request.seat(place).needs.first_where(need => not who.qualifications.has(need))
   :unqualified(missing)
+}
+
+fn leave_during(person: Person, period: Period) -> Period? {
+  person.leave.first_where(leave => leave.overlaps(period))
 }
 
 // Tests whether a seat's holder is qualified for it, and will be there for all of the period.
