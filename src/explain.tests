@@ -62,6 +62,35 @@ test "a chain is spelled out, and backfills hear where they stand" {
   expect said[6] == "Off {lacks}"
 }
 
+test "nobody is in line for a backfill that would take too many moves" {
+  var request = sick_call(
+    [paramedic("Ben"), spare(emt("Eve")), emt("Gil")],
+    [crew("M2", [seat("emt", "Ben")]), crew("M3", [seat("emt", "Gil")])],
+  )
+
+  request.agreement.max_moves = 1
+  expect call_order(request).explanations[2]
+    == "Gil lacks the qualification paramedic, which the vacant seat needs."
+}
+
+// Only Dan can replace Gil, so Gil can't be the one who replaces Dan.
+test "nobody is in line for the seat of the person who would have to free them" {
+  dan = Person { ..emt("Dan"), qualifications: ["emt", "driver"] }
+  var request = sick_call(
+    [paramedic("Ben"), dan, spare(emt("Eve")), Person { ..dan, id: "Gil" }],
+    [
+      crew("M2", [seat("driver", "Ben")]),
+      crew("M3", [seat("emt", "Dan")]),
+      crew("M4", [seat("driver", "Gil")]),
+    ],
+  )
+
+  request.agreement.max_moves = 9
+  expect call_order(request).explanations[3]
+    == "Gil lacks the qualification paramedic, which the vacant seat needs. "
+      + "As a backfill on M2, comes after Dan, who can get there with fewer moves."
+}
+
 test "each reason for skipping someone is put into words" {
   var request = sick_call(
     [
