@@ -128,13 +128,16 @@ pub fn standing(request: Request, move: Move) -> (List<Int>, Int, Moment, Text) 
   (preferences, person.overtime_offers.flat_map(hours_in).size, person.senior_since, copy person.id)
 }
 
+pub fn best_chain(request: Request, chains: [List<Move>]) -> List<Move>? {
+  chains.min_by(chain => (chain.size, chain.map(move => standing(request, move))))
+}
+
 pub fn expected_calls(request: Request) -> List<List<Move>> {
   vacancy = hours_in(request.vacancy.period)
   var on_duty = List<List<Move>>(), overtime = List<List<Move>>()
   for person in request.people {
     chains = chains_for(request, person, vacant(request), vacancy, [])
-    best =
-      chains.min_by(chain => (chain.size, chain.map(move => standing(request, move)))) else continue
+    best = best_chain(request, chains) else continue
     is_rostered = duties(request, person).any(duty => duty.hours.has(vacancy[0]))
     if is_rostered { on_duty.push(best) } else { overtime.push(best) }
   }

@@ -5,7 +5,9 @@ import ../relief { call_order }
 import ../src/availability { Reason }
 import ../src/request { Period, Person, Request }
 import ./districts { busy_district, district }
-import ./model { Move, chains_for, duties, expected_calls, hours_in, person_of, standing }
+import ./model {
+  Move, best_chain, chains_for, duties, expected_calls, hours_in, person_of, standing,
+}
 
 // A call's moves, in the order that they're carried out.
 type Chain = List<Move>
@@ -126,8 +128,13 @@ fn why_skipped(request: Request, reason: Reason) -> Text {
   }
 }
 
-// Says which call first wants a skipped person, or else who has the first seat that they could
-// fill.
+fn is_allowed(request: Request, call: Chain) -> Bool {
+  call.size - 1 <= request.agreement.max_moves
+    and Set.of(call.map(move => move.who)).size == call.size
+}
+
+// Says which call first wants a skipped person, or else who has their place in the first call that
+// would work with them in it.
 fn as_backfill(request: Request, calls: [Chain], person: Person) -> Text {
   if calls.find_where(call => call.any(move => move.who == person.id)) is some(at) {
     return " Is wanted as a backfill, first in call {at + 1}."
@@ -135,9 +142,9 @@ fn as_backfill(request: Request, calls: [Chain], person: Person) -> Text {
 
   for call in calls {
     for at, move in call[..call.size - 1] {
-      chains = chains_for(request, person, move.to, move.hours, []).map(chain => chain.reversed())
-      own = chains.min_by(chain => chain.size) else continue
-      if way_of(request, own) == 2 { continue }
+      chains = chains_for(request, person, move.to, move.hours, [])
+      own = (best_chain(request, chains) else continue).reversed()
+      if way_of(request, own) == 2 or not is_allowed(request, own + call[at + 1..]) { continue }
 
       why = why_ahead(request, call[..=at], own)
       return " As a backfill on {crew_of(request, move)}, comes after {move.who}, {why}."
