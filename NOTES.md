@@ -36,6 +36,8 @@ SPEC.md is a brief, so these were decided without the owner. Check them against 
   first for that seat's station is chosen.
 - Someone who could take the vacant seat is never used as a backfill, as that would move more people
   for nothing.
+- Someone who is skipped is only told that they come after a backfill if that call would work with
+  them, and their own chain, in the backfill's place.
 - The rest of someone on duty is measured from their whole shift, even if the vacancy is shorter,
   and so is the gap that their explanation gives.
 - Someone who is skipped for their hours is told of work that overlaps them, if any does, and

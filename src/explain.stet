@@ -155,9 +155,13 @@ fn name_hours(hours: Period, vacancy: Period) -> Str {
   if hours == vacancy { "the vacancy" } else { "their shift" }
 }
 
-// Who was chosen to fill a seat, how many moves it takes to free them, and the first call that
-// does.
-data Backfill { person: Size, moves: Size, call: Size }
+// Who was chosen to fill a seat, in the first call that needs it, which is also the shortest.
+data Backfill {
+  person: Size,
+  call: Size,
+  moves: Size,        // How many it takes to free them.
+  later_moves: Size,  // How many the call makes once they're in the seat.
+}
 
 fn backfills_in(request: Request, calls: [Call]) -> Map<Place, Backfill> {
   proved require every call in calls { is_known_call(request, call) }
@@ -167,7 +171,8 @@ fn backfills_in(request: Request, calls: [Call]) -> Map<Place, Backfill> {
   for at, call in calls {
     for moves, step in call.steps[..call.steps.size - 1] {
       if not backfills.has(step.to) {
-        backfills[step.to] = Backfill { person: step.person, moves, call: at }
+        later_moves = call.steps.size - 1 - moves
+        backfills[step.to] = Backfill { person: step.person, call: at, moves, later_moves }
       }
     }
   }
@@ -191,6 +196,10 @@ fn as_backfill(request: Request, backfills: Map<Place, Backfill>, free: Freed) -
 
   for place, backfill in backfills {
     if not can_take(request, free.candidate, place, backfill_period(request, place)) { continue }
+    if free.steps.size + backfill.later_moves > request.agreement.max_moves { continue }
+
+    // Nobody can replace the person who has to move in order to free them.
+    if free.steps.any(step => step.to == place) { continue }
 
     why = if backfill.moves < free.steps.size {
       fewer_moves
