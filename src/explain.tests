@@ -126,6 +126,25 @@ test "each reason for skipping someone is put into words" {
   ]
 }
 
+test "someone whose two shifts span the vacancy isn't said to be off for part of it" {
+  ann = Person { ..paramedic("Ann"), spare_shifts: [hours(7, 13), hours(13, 19)] }
+  expect call_order(sick_call([ann])).explanations[0]
+    == "Ann has a shift that covers only part of the vacancy."
+}
+
+test "a crew that will be short this evening isn't said to be short already" {
+  ann = Person { ..paramedic("Ann"), leave: [hours(18, 19)] }
+  var request = sick_call(
+    [ann, paramedic("Ben"), spare(emt("Eve"))],
+    [crew("M2", [seat("paramedic", "Ann"), seat("emt", "Ben")])],
+  )
+
+  request.vacancy.period = hours(7, 9)
+  expect call_order(request).explanations[1]
+    == "Ben is on a crew that's short of a qualified member at some point before its shift ends, "
+      + "so can't be moved."
+}
+
 test "a clash with someone's shift is measured from that shift, and not from the vacancy" {
   var request = sick_call([
     Person { ..spare(paramedic("Eve")), other_work: [hours(-10, -2)] },
