@@ -69,7 +69,7 @@ fn usable_duty(request: Request, person: Person, seat: At, needed: [Int]) -> Dut
   if is_rested { duty } else { none }
 }
 
-fn has_sound_partners(request: Request, seat: At, needed: [Int]) -> Bool {
+pub fn has_sound_partners(request: Request, seat: At, needed: [Int]) -> Bool {
   if seat.0 == vacant(request).0 { return true }
 
   for at, partner_seat in request.crews[seat.0].seats {

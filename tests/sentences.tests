@@ -6,7 +6,8 @@ import ../src/availability { Reason }
 import ../src/request { Period, Person, Request }
 import ./districts { busy_district, district }
 import ./model {
-  Move, best_chain, chains_for, duties, expected_calls, hours_in, person_of, standing,
+  Move, best_chain, chains_for, duties, expected_calls, has_sound_partners, hours_in, person_of,
+  standing,
 }
 
 // A call's moves, in the order that they're carried out.
@@ -84,7 +85,7 @@ fn why_placed(request: Request, calls: [Chain], at: Int) -> Text {
   "Comes after {previous[previous.size - 1].who}, {why}."
 }
 
-// The model's own test checks that the reason is true, so this only has to put it truly.
+// The model's own test checks that the reason is true, so this only has to put it into words.
 fn why_skipped(request: Request, reason: Reason) -> Text {
   vacancy = request.vacancy.period
   rest = request.agreement.min_rest / 1h
@@ -154,6 +155,28 @@ fn as_backfill(request: Request, calls: [Chain], person: Person) -> Text {
   ""
 }
 
+// Tests what a skip's words say of the roster, without looking at the reason that they stand for.
+fn is_so(request: Request, person: Person, said: Str) -> Bool {
+  vacancy = hours_in(request.vacancy.period)
+  all = duties(request, person)
+  covered = all.map(duty => vacancy.count(at => duty.hours.has(at)))
+  if said.contains("on duty for only part") {
+    return 0 < vacancy.count(at => all.any(duty => duty.hours.has(at))) < vacancy.size
+  }
+
+  if said.contains("shift that covers only part") { return covered.any(n => 0 < n < vacancy.size) }
+  if said.contains("work at the same time") { return covered.any(n => n > 0) }
+  if said.contains("short of a qualified member") {
+    return all.any(duty => {
+      remaining = duty.hours.filter(at => at >= vacancy[0])
+      meant = if said.contains("at some point") { remaining[..] } else { vacancy[..1] }
+      duty.seat is some(seat) and not has_sound_partners(request, seat, meant)
+    })
+  }
+
+  true
+}
+
 // Returns the explanations, once they've been checked.
 fn check_sentences(request: Request) -> List<Text> {
   order = call_order(request)
@@ -166,6 +189,7 @@ fn check_sentences(request: Request) -> List<Text> {
 
   for skip in order.skipped {
     person = request.people[skip.person]
+    expect is_so(request, person, order.explanations[skip.person])
     expect order.explanations[skip.person]
       == "{person.id} {why_skipped(request, skip.reason)}.{as_backfill(request, calls, person)}"
   }
