@@ -132,7 +132,7 @@ fn why_skipped(request: Request, reason: Reason) -> Text {
   match reason {
     :absent => "is the one who is absent"
     :declined => "has already said no, or couldn't be reached"
-    :partial_shift(_) => "is on duty for only part of the vacancy"
+    :partial_shift(_) => "has a shift that covers only part of the vacancy"
     :already_working(clash) if clash.work.overlaps(vacancy) => "has other work at the same time"
     :already_working(_) => "has other work during their shift"
     :rest_before(Clash { work, hours }) =>
@@ -143,7 +143,8 @@ fn why_skipped(request: Request, reason: Reason) -> Text {
         + "after {name_hours(hours, vacancy)}, and wouldn't get {rest} after coming off duty"
     :on_leave(_) => "is on leave during the vacancy"
     :unqualified(need) => "lacks the qualification {need}, which the vacant seat needs"
-    :crew_short => "is on a crew that's already short of a qualified member, so can't be moved"
+    :crew_short => "is on a crew that's short of a qualified member at some point "
+      + "before its shift ends, so can't be moved"
     :no_backfill => "can't be moved, as there's no backfill within the agreement's limit of "
       + request.agreement.max_moves.with_noun("move", "moves")
       + ", leaving aside anyone who could take the vacant seat"

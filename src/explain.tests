@@ -113,12 +113,13 @@ test "each reason for skipping someone is put into words" {
   rest = "and wouldn't get the 11h of rest that the agreement requires"
   expect call_order(request).explanations == [
     "Ann has already said no, or couldn't be reached.",
-    "Bob is on duty for only part of the vacancy.",
+    "Bob has a shift that covers only part of the vacancy.",
     "Cat has other work at the same time.",
     "Dan finishes work 5h before the vacancy, {rest} before going on duty.",
     "Eve starts work again 4h after the vacancy, {rest} after coming off duty.",
     "Fay is on leave during the vacancy.",
-    "Gil is on a crew that's already short of a qualified member, so can't be moved.",
+    "Gil is on a crew that's short of a qualified member at some point before its shift ends, "
+      + "so can't be moved.",
     "Hal can't be moved, as there's no backfill within the agreement's limit of 2 moves, "
       + "leaving aside anyone who could take the vacant seat.",
     "Sam is the one who is absent.",

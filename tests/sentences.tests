@@ -93,7 +93,7 @@ fn why_skipped(request: Request, reason: Reason) -> Text {
   match reason {
     :absent => "is the one who is absent"
     :declined => "has already said no, or couldn't be reached"
-    :partial_shift(_) => "is on duty for only part of the vacancy"
+    :partial_shift(_) => "has a shift that covers only part of the vacancy"
     :already_working(clash) => if hours_in(clash.work).any(at => hours_in(vacancy).has(at)) {
       "has other work at the same time"
     } else {
@@ -119,7 +119,8 @@ fn why_skipped(request: Request, reason: Reason) -> Text {
     }
     :on_leave(_) => "is on leave during the vacancy"
     :unqualified(need) => "lacks the qualification {need}, which the vacant seat needs"
-    :crew_short => "is on a crew that's already short of a qualified member, so can't be moved"
+    :crew_short => "is on a crew that's short of a qualified member at some point "
+      + "before its shift ends, so can't be moved"
     :no_backfill => {
       limit = request.agreement.max_moves
       moves = if limit == 1 { "1 move" } else { "{limit} moves" }
@@ -160,10 +161,6 @@ fn is_so(request: Request, person: Person, said: Str) -> Bool {
   vacancy = hours_in(request.vacancy.period)
   all = duties(request, person)
   covered = all.map(duty => vacancy.count(at => duty.hours.has(at)))
-  if said.contains("on duty for only part") {
-    return 0 < vacancy.count(at => all.any(duty => duty.hours.has(at))) < vacancy.size
-  }
-
   if said.contains("shift that covers only part") { return covered.any(n => 0 < n < vacancy.size) }
   if said.contains("work at the same time") { return covered.any(n => n > 0) }
   if said.contains("short of a qualified member") {
@@ -225,7 +222,7 @@ const phrases: List<Text> = [
   "after their shift",
   "on leave",
   "lacks",
-  "already short",
+  "short of a",
   "of 1 move,",
   "of 2 moves",
   "in call 1",
