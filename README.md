@@ -126,8 +126,8 @@ never a chain that ends in overtime or borrows from a short crew.
 
 ## What's only tested
 - The sentences. On 10,000 generated districts, a slow model works out every word again, including
-  the names, hours and call numbers. Those districts use whole hours, so minutes and seconds have
-  only a few examples.
+  the names, hours and call numbers. Those districts use whole hours, so another test reads
+  generated lengths of time back from their words, to the microsecond.
 - That the proved rules are the ones that were meant. The same model goes hour by hour and tries
   every chain. On 30,000 districts it has to give the same calls, and find each skip's reason true.
 - Which problem a refused request is told of.

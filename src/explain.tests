@@ -165,3 +165,19 @@ expect length((7h + 30m).micros()) == "7h 30m"
 expect length((11h - 1s).micros()) == "10h 59m 59s"
 expect length((11h - 1us).micros()) == "10h 59m 59.999999s"
 expect length((11h + 1us).micros()) == "11h 0.001ms"
+
+fn micros_in(word: Str) -> Int {
+  for (unit, micros) in [("ms", 1_000), ("s", 1_000_000), ("m", 60_000_000), ("h", 3_600_000_000)] {
+    number = word.strip_suffix(unit) else continue
+    (whole, fraction) = number.cut('.')
+    digits = fraction else ""
+    return ("{whole}{digits}".to_int() else panic("not a number")) * micros / 10.pow(digits.size)
+  }
+
+  panic("no unit")
+}
+
+test "a length can be read back to the microsecond" (count: u32) {
+  micros = Int(count) * each(1, 1_000, 1_000_000, 60_000_000)
+  expect length(micros).words().map(micros_in).sum() == micros
+}
