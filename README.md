@@ -88,7 +88,8 @@ func main() {
   - Otherwise leave the seats and spare shifts alone, and add each step's period to that person's
     `OtherWork`. For those hours, the crews concerned then count as short, and lend nobody.
 
-A request for 10,000 people, with 2,000 crews on shift, takes about a second.
+A request for 10,000 people, with 2,000 crews on shift, takes about a second. The time grows with
+the seats times the possible backfills, so with 6,000 spares and 200 offers each it takes about 8.
 
 ## What's proved
 These hold for every answer that the Stet library returns. [src/rules.stet](src/rules.stet) states
@@ -109,11 +110,13 @@ them exactly.
 - If there's any safe way to cover the vacancy, even with such a backfill, the list has one that
   moves no more people. Overtime only comes first if no spare or chain would do.
 - Each person is either called or skipped, once, and the reason for a skip is true:
-  - "No backfill" means that no chain within the agreement's limit would free them.
+  - "No backfill" means that no chain within the agreement's limit would free them, leaving aside
+    anyone who could take the vacant seat.
   - A partial shift or other work is theirs, and overlaps the hours that they'd be on duty for.
   - Rest before or after names work on that side of those hours. It leaves less than the agreed
     rest, and none of their other work is nearer.
   - An absence, refusal, leave, missing qualification or short crew is as the request gives it.
+    Someone with leave during the vacancy is never skipped for their other work.
 - A request is refused just when it makes no sense: an id is repeated or unknown, a period doesn't
   end after it starts, the vacancy isn't a seat within its crew's shift, the rest isn't more than
   zero, or the limit on moves is negative.
@@ -121,8 +124,9 @@ them exactly.
   Stet's own library: that its sort only looks at the items of the list.
 
 The proofs stop at the values that the Stet library returns. They don't cover its words, the Go
-package, or how long a call takes. A "safe way" is one that [NOTES.md](NOTES.md) allows, so it's
-never a chain that ends in overtime or borrows from a short crew.
+package, or how long a call takes. A "safe way" is one that [NOTES.md](NOTES.md) allows. It never
+splits the vacancy between people, backfills on overtime or for less than the rest of a shift, or
+borrows from a short crew. So an empty list doesn't show that none of those would work.
 
 ## What's only tested
 - The sentences. On 10,000 generated districts, a slow model works out every word again, including
