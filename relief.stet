@@ -59,7 +59,12 @@ export fn call_order(request: Request) -> CallOrder fails Problem {
   }
 
   roster = Roster(request)
-  freed = free_up(roster, all_candidates(roster))
+  candidates = all_candidates(roster)
+
+  // The searches are apart, since a chain with overtime may pass through someone whom a spare could
+  // free too, but only by more moves.
+  by_spare = free_up(roster, candidates, :spare)
+  by_overtime = free_up(roster, candidates, :overtime)
   var calls = List<Call>(), skipped = List<Skip>()
   for person in 0..request.people.size {
     invariant every each in 0..request.people.size {
@@ -67,7 +72,7 @@ export fn call_order(request: Request) -> CallOrder fails Problem {
         == if each < person { 1 } else { 0 }
     }
 
-    call = call_for(roster, freed, person) catch reason {
+    call = call_for(roster, by_spare, by_overtime, person) catch reason {
       skipped.push(Skip { person, reason })
       continue
     }
@@ -84,7 +89,7 @@ export fn call_order(request: Request) -> CallOrder fails Problem {
     no_cover_is_missed(request, calls, skipped, other)
   }
 
-  explanations = explain_all(roster, freed, calls, skipped)
+  explanations = explain_all(roster, by_spare, calls, skipped)
   CallOrder { calls, skipped, explanations }
 }
 
@@ -104,10 +109,15 @@ fn all_candidates(roster: Roster) -> List<Candidate> {
   candidates
 }
 
-fn call_for(roster: Roster, freed: Map<Size, Freed>, person: Size) -> Call fails Reason {
+fn call_for(
+  roster: Roster,
+  by_spare: Map<Size, Freed>,
+  by_overtime: Map<Size, Freed>,
+  person: Size,
+) -> Call fails Reason {
   proved require person < roster.request.people.size
-  proved require are_all_valid(roster.request, freed)
-  proved require misses_nobody(roster.request, freed, roster.request.agreement.max_moves)
+  proved require are_all_valid(roster.request, by_spare)
+  proved require misses_nobody(roster.request, by_spare, roster.request.agreement.max_moves)
   claim if succeeds {
     result.person == person
       and rules.is_sound(roster.request, result)
@@ -122,20 +132,22 @@ fn call_for(roster: Roster, freed: Map<Size, Freed>, person: Size) -> Call fails
 
   free = if candidate.source is :seat(place) {
     if not can_lend(roster, place) { fail :crew_short }
-    freed.get(person) else fail :no_backfill
+    by_spare.get(person) else by_overtime.get(person) else fail :no_backfill
   } else {
     Freed { candidate, steps: [] }
   }
 
   steps = free.sent_to(roster.request, roster.vacant, period)
   proof safe_chains_strip_no_crew(roster.request, steps)
-  Call { person, way: way_of(free.candidate.source), steps }
+  Call { person, way: way_of(steps[0].source, free.candidate.source), steps }
 }
 
-table way_of(source: Source) -> Way {
-  :spare(_) => :spare
-  :seat(_)  => :moves
-  :off_duty => :overtime
+// The sources are those of a call's first and last steps.
+table way_of(first: Source, last: Source) -> Way {
+  _         | :spare(_) => :spare
+  _         | :off_duty => :overtime
+  :off_duty | :seat(_)  => :moves_with_overtime
+  _         | :seat(_)  => :moves
 }
 
 // Says what's wrong with a request, for a host that can't print a Problem.

@@ -151,6 +151,23 @@ fn on_duty(person: Size, all_work: [Work], period: Period) -> Candidate? {
   none
 }
 
+// Tests whether someone off duty would have their rest before and after a period of overtime. It
+// may be asked for every person and seat, so it doesn't build a list of their work.
+pub fn is_rested_for(roster: Roster, person: Size, overtime: Period) -> Bool {
+  proved require person < roster.request.people.size
+  spec rest = roster.request.agreement.min_rest
+  claim result == rules.is_clear(roster.request, person, :off_duty, overtime, rest)
+
+  request = roster.request
+  min_rest = request.agreement.min_rest
+  who = request.people[person]
+  who.other_work.all(work => gap_between(work, overtime) >= min_rest)
+    and who.spare_shifts.all(shift => gap_between(shift, overtime) >= min_rest)
+    and roster.seats_held[person].all(
+      place => gap_between(request.crews[place.crew].shift, overtime) >= min_rest
+    )
+}
+
 // Says what, if anything, keeps a person from holding a seat for a period.
 pub fn obstacle(request: Request, person: Size, place: Place, period: Period) -> Reason? {
   require person < request.people.size

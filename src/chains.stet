@@ -2,8 +2,10 @@
 
 part chain_proofs
 
-import ./availability { Candidate, is_only_candidate, is_properly_held, obstacle }
-import ./calls { Step }
+import ./availability {
+  Candidate, Source, is_only_candidate, is_properly_held, is_rested_for, obstacle,
+}
+import ./calls { Start, Step }
 import ./ranking { lower_rank_is_fair, rank_of }
 import ./request { Period, Place, Request }
 import ./roster { Roster }
@@ -57,16 +59,30 @@ pub fn can_lend(roster: Roster, place: Place) -> Bool {
   true
 }
 
-pub fn can_take(request: Request, candidate: Candidate, place: Place, period: Period) -> Bool {
-  proved require candidate.person < request.people.size and rules.is_seat(request, place)
-  claim result == could_take(request, candidate, place, period)
+pub fn can_take(roster: Roster, candidate: Candidate, place: Place, period: Period) -> Bool {
+  proved require candidate.person < roster.request.people.size
+  proved require rules.is_seat(roster.request, place)
+  claim result == could_take(roster.request, candidate, place, period)
 
-  candidate.hours.contains(period) and obstacle(request, candidate.person, place, period) is none
+  if obstacle(roster.request, candidate.person, place, period) is not none { return false }
+
+  // A candidate who is off duty is only known to be rested for the vacancy, which may be shorter.
+  if candidate.source is :off_duty {
+    is_rested_for(roster, candidate.person, period)
+  } else {
+    candidate.hours.contains(period)
+  }
 }
 
-// Returns everyone who can be freed, by their position. The search goes outward from the spares,
-// one move further in each round, so each person's first chain is their shortest.
-pub fn free_up(roster: Roster, candidates: [Candidate]) -> Map<Size, Freed> {
+table can_start(start: Start, source: Source) -> Bool {
+  :spare    | :spare(_) => true
+  :overtime | :off_duty => true
+  _         | _         => false
+}
+
+// Returns everyone who can be freed by chains with this start, by their position. The search goes
+// outward, one move further in each round, so each person's first chain is their shortest.
+pub fn free_up(roster: Roster, candidates: [Candidate], start: Start) -> Map<Size, Freed> {
   proved require every each: Candidate { candidates.has(each) == each.is_valid(roster.request) }
   claim are_all_valid(roster.request, result)
   claim misses_nobody(roster.request, result, roster.request.agreement.max_moves)
@@ -78,13 +94,10 @@ pub fn free_up(roster: Roster, candidates: [Candidate]) -> Map<Size, Freed> {
     invariant has_all_backfills(request, freed, backfills, 0)
     invariant every done in candidates[..at] { done.source is :seat(_) or freed.has(done.person) }
 
-    if candidate.source is :seat(_) { continue }
+    if not can_start(start, candidate.source) { continue }
 
     unseated = Freed { candidate, steps: [] }
-    if candidate.source is :spare(_) and is_only_a_backfill(roster, candidate) {
-      backfills.push(unseated)
-    }
-
+    if is_only_a_backfill(roster, candidate) { backfills.push(unseated) }
     freed[candidate.person] = unseated
   }
 
@@ -125,7 +138,7 @@ pub fn free_up(roster: Roster, candidates: [Candidate]) -> Map<Size, Freed> {
 
       :seat(place) = candidate.source else continue
       period = backfill_period(request, place)
-      best = best_backfill(request, backfills, place, period) else continue
+      best = best_backfill(roster, backfills, place, period) else continue
       mover = Freed { candidate, steps: backfills[best].sent_to(request, place, period) }
       proof is_freed_by(request, mover, backfills[best], backfills, place)
       if is_only_a_backfill(roster, candidate) { next_backfills.push(mover) }
@@ -143,19 +156,22 @@ fn is_only_a_backfill(roster: Roster, candidate: Candidate) -> Bool {
   proved require candidate.is_valid(roster.request)
   claim result == not rules.fits_vacant_seat(roster.request, candidate.person)
 
-  not can_take(roster.request, candidate, roster.vacant, roster.request.vacancy.period)
+  not can_take(roster, candidate, roster.vacant, roster.request.vacancy.period)
 }
 
-fn best_backfill(request: Request, backfills: [Freed], place: Place, period: Period) -> Size? {
-  proved require rules.is_seat(request, place)
-  proved require every backfill in backfills { backfill.candidate.person < request.people.size }
+fn best_backfill(roster: Roster, backfills: [Freed], place: Place, period: Period) -> Size? {
+  proved require rules.is_seat(roster.request, place)
+  proved require every each in backfills { each.candidate.person < roster.request.people.size }
   claim if result is some(best) {
     best < backfills.size
-      and is_first_choice(request, backfills[best].candidate, backfills, place, period)
+      and is_first_choice(roster.request, backfills[best].candidate, backfills, place, period)
   } else {
-    every backfill in backfills { not could_take(request, backfill.candidate, place, period) }
+    every each in backfills {
+      not could_take(roster.request, each.candidate, place, period)
+    }
   }
 
+  request = roster.request
   var able = List<Size>()
   for at, backfill in backfills {
     invariant every each in able { each < at }
@@ -163,7 +179,7 @@ fn best_backfill(request: Request, backfills: [Freed], place: Place, period: Per
       able.has(each) == could_take(request, backfills[each].candidate, place, period)
     }
 
-    if can_take(request, backfill.candidate, place, period) { able.push(at) }
+    if can_take(roster, backfill.candidate, place, period) { able.push(at) }
   }
 
   best = try able.min_by(at => rank_of(request, backfills[at].candidate.person, place))

@@ -37,8 +37,8 @@ test "moves come after spare staff and before overtime" {
   expect chains(request) == ["Cat>M1", "Eve>M2 Ben>M1", "Off>M1"]
 }
 
-test "neither overtime nor a spare who could go straight there is a backfill" {
-  expect chains(with_m2([emt("Off"), spare(paramedic("Cat"))])) == ["Cat>M1"]
+test "nobody who could go straight to the vacant seat is a backfill" {
+  expect chains(with_m2([each(paramedic("Cat"), spare(paramedic("Cat")))])) == ["Cat>M1"]
 }
 
 test "a chain is no longer than the agreement allows" {

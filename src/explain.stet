@@ -27,11 +27,14 @@ pub fn explain_all(
     explanations[call.person] = "{how_covered(request, call)} {why_placed(roster, calls, at)}"
   }
 
+  first_calls = first_call_of_each(calls)
   backfills = backfills_in(request, calls)
   for skip in skipped {
     var text = "{name(request, skip.person)} {why_skipped(request, skip.reason)}."
-    if freed.get(skip.person) is some(free)
-        and as_backfill(request, backfills, free) is some(more) {
+    if first_calls.get(skip.person) is some(call) {
+      text.add(" Is wanted as a backfill, first in call {call + 1}.")
+    } else if freed.get(skip.person) is some(free)
+        and place_in_line(roster, backfills, free) is some(more) {
       text.add(" {more}")
     }
 
@@ -65,7 +68,12 @@ fn how_covered(request: Request, call: Call) -> Text {
 fn describe_step(request: Request, step: Step) -> Text {
   proved require is_known_step(request, step)
 
-  from = if step.source is :seat(place) { "from {request.crews[place.crew].id}" } else { "spare" }
+  from = match step.source {
+    :spare(_) => "spare"
+    :seat(place) => "from {request.crews[place.crew].id}"
+    :off_duty => "on overtime for {length((step.period.end - step.period.start).micros())}"
+  }
+
   "{name(request, step.person)} ({from}) takes a seat on {request.crews[step.to.crew].id}"
 }
 
@@ -95,9 +103,10 @@ fn why_placed(roster: Roster, calls: [Call], at: Size) -> Text {
 const fewer_moves = "who can get there with fewer moves"
 
 table plural(way: Way) -> Str {
-  :spare    => "spare staff"
-  :moves    => "moves"
-  :overtime => "offers of overtime"
+  :spare               => "spare staff"
+  :moves               => "moves"
+  :overtime            => "offers of overtime"
+  :moves_with_overtime => "moves with overtime"
 }
 
 // Names the first thing that ranks one person ahead of another.
@@ -156,10 +165,21 @@ fn name_hours(hours: Period, vacancy: Period) -> Str {
   if hours == vacancy { "the vacancy" } else { "their shift" }
 }
 
+// Returns the first call that each person has a step in.
+fn first_call_of_each(calls: [Call]) -> Map<Size, Size> {
+  var first_calls = Map<Size, Size>()
+  for at, call in calls {
+    for step in call.steps {
+      if not first_calls.has(step.person) { first_calls[step.person] = at }
+    }
+  }
+
+  first_calls
+}
+
 // Who was chosen to fill a seat, in the first call that needs it, which is also the shortest.
 data Backfill {
   person: Size,
-  call: Size,
   moves: Size,        // How many it takes to free them.
   later_moves: Size,  // How many the call makes once they're in the seat.
 }
@@ -169,11 +189,13 @@ fn backfills_in(request: Request, calls: [Call]) -> Map<Place, Backfill> {
   claim are_known_backfills(request, result)
 
   var backfills = Map<Place, Backfill>()
-  for at, call in calls {
+  for call in calls {
+    if call.way != :moves { continue }
+
     for moves, step in call.steps[..call.steps.size - 1] {
       if not backfills.has(step.to) {
         later_moves = call.steps.size - 1 - moves
-        backfills[step.to] = Backfill { person: step.person, call: at, moves, later_moves }
+        backfills[step.to] = Backfill { person: step.person, moves, later_moves }
       }
     }
   }
@@ -181,22 +203,15 @@ fn backfills_in(request: Request, calls: [Call]) -> Map<Place, Backfill> {
   backfills
 }
 
-// Someone who can't take the vacant seat may still be wanted for another, or be passed over for it.
-fn as_backfill(request: Request, backfills: Map<Place, Backfill>, free: Freed) -> Text? {
-  proved require are_known_backfills(request, backfills)
-    and free.candidate.person < request.people.size
+// Someone who isn't in any call may still have been passed over as a backfill.
+fn place_in_line(roster: Roster, backfills: Map<Place, Backfill>, free: Freed) -> Text? {
+  proved require are_known_backfills(roster.request, backfills)
+    and free.candidate.person < roster.request.people.size
 
+  request = roster.request
   person = free.candidate.person
-  if free.candidate.source is :off_duty { return none }
-
-  for _, backfill in backfills {
-    if backfill.person == person {
-      return "Is wanted as a backfill, first in call {backfill.call + 1}."
-    }
-  }
-
   for place, backfill in backfills {
-    if not can_take(request, free.candidate, place, backfill_period(request, place)) { continue }
+    if not can_take(roster, free.candidate, place, backfill_period(request, place)) { continue }
     if free.steps.size + backfill.later_moves > request.agreement.max_moves { continue }
 
     // Nobody can replace the person who has to move in order to free them.

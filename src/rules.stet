@@ -212,8 +212,9 @@ pub spec fn covers_vacancy(request: Request, call: Call) -> Bool {
     and call.steps.size - 1 <= request.agreement.max_moves
     and match call.way {
       :spare => last.source is :spare(_)
-      :moves => last.source is :seat(_)
+      :moves => last.source is :seat(_) and call.steps[0].source is :spare(_)
       :overtime => last.source is :off_duty
+      :moves_with_overtime => last.source is :seat(_) and call.steps[0].source is :off_duty
     }
 }
 

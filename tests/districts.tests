@@ -97,3 +97,30 @@ pub fn busy_district(seed: u64) -> Request {
   rng.shuffle(edit request.crews)
   request
 }
+
+// Sends most spares home, and qualifies more of the crews for the vacancy, so that several calls
+// often rest on overtime. Some people have work soon after, which only the longer shifts are near.
+pub fn stretched_district(seed: u64) -> Request {
+  var request = district(seed), rng = random.new(~seed)
+  back_at = request.vacancy.period.end + request.agreement.min_rest
+  for edit person in request.people[..7] {
+    if rng.below(5) == 0 { person.qualifications.push_unique("d") }
+  }
+
+  // Chains are longest when people hold seats below their best skill.
+  for edit crew in request.crews[1..] {
+    for edit seat in crew.seats {
+      holder = request.people.first_where(person => seat.holder == person.id) else continue
+      seat.needs = holder.qualifications[..1]
+    }
+  }
+
+  for edit person in request.people[7..] {
+    if rng.below(4) > 0 { person.spare_shifts.clear() }
+    if rng.below(4) == 0 {
+      person.other_work.push(Period { start: back_at + 1h * rng.below(3), end: back_at + 8h })
+    }
+  }
+
+  request
+}

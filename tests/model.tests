@@ -3,9 +3,10 @@
 
 import ../relief { call_order }
 import ../src/availability { Clash, Reason }
+import ../src/calls { Way }
 import ../src/request { Period, Person, Request }
 import ../src/samples { hour, hours }
-import ./districts { busy_district, district }
+import ./districts { busy_district, district, stretched_district }
 
 pub fn hours_in(period: Period) -> List<Int> {
   var all = List<Int>()
@@ -19,7 +20,7 @@ fn period_of(all: [Int]) -> Period { hours(all[0], all[all.size - 1] + 1) }
 pub type At = (Int, Int)
 
 pub data Duty { hours: List<Int>, is_spare: Bool = false, seat: At? = none }
-pub data Move { who: Text, to: At, hours: List<Int> }
+pub data Move { who: Text, to: At, hours: List<Int>, is_overtime: Bool }
 
 fn Duty.is_shift(self) -> Bool { @is_spare or @seat is not none }
 
@@ -94,8 +95,10 @@ pub fn chains_for(
   used: [Text],
 ) -> List<List<Move>> {
   duty = usable_duty(request, person, seat, needed) else return []
-  own: List<Move> = [Move { who: person.id, to: seat, hours: needed }]
-  left = duty.seat else return if duty.is_spare or used.is_empty() { [own] } else { [] }
+  own: List<Move> = [
+    Move { who: person.id, to: seat, hours: needed, is_overtime: not duty.is_shift() },
+  ]
+  left = duty.seat else return [own]
   if used.size >= request.agreement.max_moves { return [] }
 
   vacancy = hours_in(request.vacancy.period)
@@ -128,22 +131,26 @@ pub fn standing(request: Request, move: Move) -> (List<Int>, Int, Moment, Text) 
   (preferences, person.overtime_offers.flat_map(hours_in).size, person.senior_since, copy person.id)
 }
 
+pub fn has_overtime(chain: [Move]) -> Bool { chain.any(move => move.is_overtime) }
+
+// Spare staff, moves, overtime and moves with overtime are 0, 1, 2 and 3.
+pub fn way_of(chain: [Move]) -> Int {
+  (if has_overtime(chain) { 2 } else { 0 }) + if chain.size > 1 { 1 } else { 0 }
+}
+
 pub fn best_chain(request: Request, chains: [List<Move>]) -> List<Move>? {
-  chains.min_by(chain => (chain.size, chain.map(move => standing(request, move))))
+  chains.min_by(chain => {
+    (has_overtime(chain), chain.size, chain.map(move => standing(request, move)))
+  })
 }
 
 pub fn expected_calls(request: Request) -> List<List<Move>> {
   vacancy = hours_in(request.vacancy.period)
-  var on_duty = List<List<Move>>(), overtime = List<List<Move>>()
-  for person in request.people {
-    chains = chains_for(request, person, vacant(request), vacancy, [])
-    best = best_chain(request, chains) else continue
-    is_rostered = duties(request, person).any(duty => duty.hours.has(vacancy[0]))
-    if is_rostered { on_duty.push(best) } else { overtime.push(best) }
-  }
+  calls = request.people.filter_map(person => {
+    best_chain(request, chains_for(request, person, vacant(request), vacancy, []))
+  })
 
-  on_duty.sorted_by(chain => (chain.size, standing(request, chain[0])))
-    + overtime.sorted_by(chain => standing(request, chain[0]))
+  calls.sorted_by(chain => (way_of(chain), chain.size, standing(request, chain[0])))
 }
 
 // Returns each way in which other duties stop a person from working this one.
@@ -214,46 +221,61 @@ fn true_reasons(request: Request, person: Person) -> List<Reason> {
   reasons
 }
 
-// Returns how many steps each call has.
-fn compare(request: Request) -> List<Int> {
+// Returns each call's way, and how many steps it has.
+fn compare(request: Request) -> List<(Way, Int)> {
   order = call_order(request)
   calls = order.calls.map(call => call.steps.reversed().map(step => Move {
     who: request.people[step.person].id,
     to: (step.to.crew, step.to.seat),
     hours: hours_in(step.period),
+    is_overtime: step.source is :off_duty,
   }))
 
   expect calls == expected_calls(request)
+  expect order.calls.map(call => Int(call.way)) == calls.map(call => way_of(call))
 
   for skip in order.skipped {
     expect true_reasons(request, request.people[skip.person]).has(skip.reason)
   }
 
   for at, person in request.people { expect order.explanations[at].starts_with("{person.id} ") }
-  calls.map(call => call.size)
+  order.calls.map(call => (call.way, call.steps.size))
+}
+
+fn expect_chains_up_to(most_steps: Int, way: Way, kinds: [(Way, Int)]) {
+  expect kinds.count(kind => kind.1 == 1) >= 10
+  for steps in 2..=most_steps { expect kinds.count(kind => kind == (way, steps)) >= 10 }
 }
 
 test "any district gets the model's calls" (seed: u64) {
   _ = compare(district(seed))
   _ = compare(busy_district(seed))
+  _ = compare(stretched_district(seed))
 }
 
 test "the model is met on districts that need long chains" {
   set_time_limit(120s)
-  var sizes = List<Int>()
-  for seed in 0..20_000 { sizes.extend(compare(district(u64(seed)))) }
-  for steps in 1..=4 { expect sizes.count(size => size == steps) >= 10 }
+  var kinds = List<(Way, Int)>()
+  for seed in 0..20_000 { kinds.extend(compare(district(u64(seed)))) }
+  expect_chains_up_to(4, :moves, kinds)
 }
 
 test "the model is met on busy districts" {
   set_time_limit(120s)
-  var sizes = List<Int>()
-  for seed in 0..10_000 { sizes.extend(compare(busy_district(u64(seed)))) }
-  for steps in 1..=3 { expect sizes.count(size => size == steps) >= 10 }
+  var kinds = List<(Way, Int)>()
+  for seed in 0..10_000 { kinds.extend(compare(busy_district(u64(seed)))) }
+  expect_chains_up_to(3, :moves, kinds)
+}
+
+test "the model is met on districts that need overtime" {
+  set_time_limit(120s)
+  var kinds = List<(Way, Int)>()
+  for seed in 0..20_000 { kinds.extend(compare(stretched_district(u64(seed)))) }
+  expect_chains_up_to(4, :moves_with_overtime, kinds)
 }
 
 test "the order of the request's people makes no difference" (seed: u64) {
-  request = each(district(seed), busy_district(seed))
+  request = each(district(seed), busy_district(seed), stretched_district(seed))
   reversed = Request { ..request, people: request.people.reversed() }
   expect call_order(reversed).explanations.reversed() == call_order(request).explanations
 }

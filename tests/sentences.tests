@@ -4,35 +4,27 @@
 import ../relief { call_order }
 import ../src/availability { Reason }
 import ../src/request { Period, Person, Request }
-import ./districts { busy_district, district }
+import ./districts { busy_district, district, stretched_district }
 import ./model {
-  Move, best_chain, chains_for, duties, expected_calls, has_sound_partners, hours_in, person_of,
-  standing,
+  Move, best_chain, chains_for, duties, expected_calls, has_overtime, has_sound_partners, hours_in,
+  standing, way_of,
 }
 
 // A call's moves, in the order that they're carried out.
 type Chain = List<Move>
 
-// Spare staff, moves and overtime are 0, 1 and 2.
-fn way_of(request: Request, chain: Chain) -> Int {
-  if chain.size > 1 { return 1 }
-
-  is_spare =
-    duties(request, person_of(request, chain[0])).any(duty => duty.hours.has(chain[0].hours[0]))
-  if is_spare { 0 } else { 2 }
-}
-
 fn crew_of(request: Request, move: Move) -> Text { request.crews[move.to.0].id }
 
 fn how_covered(request: Request, chain: Chain) -> Text {
-  if way_of(request, chain) == 0 { return "is spare, qualified and rested" }
+  if way_of(chain) == 0 { return "is spare, qualified and rested" }
   if chain.size == 1 {
     return "is off duty, qualified and rested, and can be offered overtime"
   }
 
   var parts = List<Text>(), filled = ""
   for at, move in chain[..chain.size - 1] {
-    from = if at == 0 { "spare" } else { "from {filled}" }
+    first = if move.is_overtime { "on overtime for {move.hours.size}h" } else { "spare" }
+    from = if at == 0 { first } else { "from {filled}" }
     filled = crew_of(request, move)
     parts.push("{move.who} ({from}) takes a seat on {filled}")
   }
@@ -75,10 +67,13 @@ fn why_placed(request: Request, calls: [Chain], at: Int) -> Text {
   }
 
   previous = calls[at - 1]
-  why = match (way_of(request, previous), way_of(request, call)) {
+  why = match (way_of(previous), way_of(call)) {
     (0, 1) => "as spare staff come before moves"
     (0, 2) => "as spare staff come before offers of overtime"
     (1, 2) => "as moves come before offers of overtime"
+    (0, 3) => "as spare staff come before moves with overtime"
+    (1, 3) => "as moves come before moves with overtime"
+    (2, 3) => "as offers of overtime come before moves with overtime"
     else => why_ahead(request, previous, call)
   }
 
@@ -143,10 +138,12 @@ fn as_backfill(request: Request, calls: [Chain], person: Person) -> Text {
   }
 
   for call in calls {
+    if has_overtime(call) { continue }
+
     for at, move in call[..call.size - 1] {
       chains = chains_for(request, person, move.to, move.hours, [])
       own = (best_chain(request, chains) else continue).reversed()
-      if way_of(request, own) == 2 or not is_allowed(request, own + call[at + 1..]) { continue }
+      if has_overtime(own) or not is_allowed(request, own + call[at + 1..]) { continue }
 
       why = why_ahead(request, call[..=at], own)
       return " As a backfill on {crew_of(request, move)}, comes after {move.who}, {why}."
@@ -198,13 +195,18 @@ fn check_sentences(request: Request) -> List<Text> {
 test "any district's explanations are true" (seed: u64) {
   _ = check_sentences(district(seed))
   _ = check_sentences(busy_district(seed))
+  _ = check_sentences(stretched_district(seed))
 }
 
 const phrases: List<Text> = [
   "and then",
-  "spare staff come before moves",
+  "spare staff come before moves.",
   "spare staff come before offers",
-  "as moves come before",
+  "as moves come before offers",
+  "spare staff come before moves with",
+  "as moves come before moves with",
+  "offers of overtime come before",
+  "on overtime for",
   "fewer moves",
   "in the group",
   "based at",
@@ -236,6 +238,7 @@ test "every kind of sentence is checked" {
   for seed in 0..5_000 {
     said.extend(check_sentences(district(u64(seed))))
     said.extend(check_sentences(busy_district(u64(seed))))
+    said.extend(check_sentences(stretched_district(u64(seed))))
   }
 
   expect phrases.filter(phrase => said.count(text => text.contains(phrase)) < 10) == []

@@ -209,9 +209,10 @@ func (e *encoder) request(r Request) C.relief_Request {
 }
 
 var ways = map[C.relief_Way]Way{
-	C.relief_Way_spare:    Spare,
-	C.relief_Way_moves:    Moves,
-	C.relief_Way_overtime: Overtime,
+	C.relief_Way_spare:               Spare,
+	C.relief_Way_moves:               Moves,
+	C.relief_Way_overtime:            Overtime,
+	C.relief_Way_moves_with_overtime: MovesWithOvertime,
 }
 
 var reasons = map[C.uint8_t]Reason{

@@ -179,8 +179,8 @@ func TestDrawnDistrictsAreCopiedExactly(t *testing.T) {
 	}
 
 	rare := slices.DeleteFunc([]any{
-		Spare, Moves, Overtime, 1, 2, 3, Absent, Declined, PartialShift, AlreadyWorking,
-		RestBefore, RestAfter, OnLeave, Unqualified, CrewShort, NoBackfill,
+		Spare, Moves, Overtime, MovesWithOvertime, 1, 2, 3, Absent, Declined, PartialShift,
+		AlreadyWorking, RestBefore, RestAfter, OnLeave, Unqualified, CrewShort, NoBackfill,
 	}, func(kind any) bool { return seen[kind] >= 10 })
 	if len(rare) > 0 {
 		t.Errorf("the districts seldom reach %v: %v", rare, seen)

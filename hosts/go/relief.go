@@ -77,6 +77,9 @@ const (
 	Spare    Way = "spare"
 	Moves    Way = "moves"
 	Overtime Way = "overtime"
+
+	// The first of the call's Steps is overtime for someone off duty, and the others are moves.
+	MovesWithOvertime Way = "moves with overtime"
 )
 
 // Place names a seat, by its crew's ID and its index in that crew's Seats.

@@ -20,7 +20,7 @@ var (
 	paramedic = []string{"emt", "paramedic"}
 )
 
-// sickCall has someone for every way and every reason, and uses every field.
+// sickCall has someone for every reason and for the first three ways, and uses every field.
 func sickCall() Request {
 	people := []Person{
 		{ID: "Sam"},
@@ -102,6 +102,19 @@ func TestEachStepKeepsItsOwnHours(t *testing.T) {
 	expect(t, mustOrder(t, request).Calls[1].Steps, []Step{
 		{Person: "Eve", To: Place{"M2", 0}, Period: hours(9, 17)},
 		{Person: "Ben", From: &Place{"M2", 0}, To: Place{"M1", 1}, Period: hours(9, 13)},
+	})
+}
+
+func TestOvertimeCanBackfillAMove(t *testing.T) {
+	request := sickCall()
+	request.People[2].SpareShifts = nil
+	request.Crews[2].Shift = hours(7, 21)
+	calls := mustOrder(t, request).Calls
+	last := calls[len(calls)-1]
+	expect(t, last.Way, MovesWithOvertime)
+	expect(t, last.Steps, []Step{
+		{Person: "Eve", To: Place{"M2", 0}, Period: hours(7, 21)},
+		{Person: "Ben", From: &Place{"M2", 0}, To: Place{"M1", 1}, Period: day},
 	})
 }
 

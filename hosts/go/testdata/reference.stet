@@ -121,7 +121,7 @@ fn answer(request: Request) -> Answer {
   Answer {
     calls: order.calls.map(call => GoCall {
       person: request.people[call.person].id,
-      way: call.way.name,
+      way: call.way.name.replace("_", " "),
       steps: call.steps.map(step => go_step(request, step)),
       explanation: order.explanations[call.person],
     }),

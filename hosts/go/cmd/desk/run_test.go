@@ -54,12 +54,13 @@ func (world truth) harm(call relief.Call) string {
 		if step.From != nil {
 			from = *step.From
 		}
+		isOvertime := call.Way == relief.Overtime || (call.Way == relief.MovesWithOvertime && i == 0)
 		for _, hour := range hoursIn(step.Period) {
-			if world[step.Person][hour] != (hourOf{isOnDuty: call.Way != relief.Overtime, seat: from}) {
+			if world[step.Person][hour] != (hourOf{isOnDuty: !isOvertime, seat: from}) {
 				return step.Person + " is sick, or isn't where the call says"
 			}
 			for other, then := range world[step.Person] {
-				if call.Way == relief.Overtime && then.isOnDuty && max(hour-other, other-hour) <= minRest {
+				if isOvertime && then.isOnDuty && max(hour-other, other-hour) <= minRest {
 					return step.Person + " wouldn't be rested"
 				}
 			}

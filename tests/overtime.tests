@@ -1,0 +1,116 @@
+// Moves with overtime, in which someone off duty takes a chain's first step.
+
+import ../relief { call_order }
+import ../src/request { Crew, Period, Person, Request }
+import ../src/samples {
+  crew, emt, hour, hours, offered, paramedic, reason_for, seat, sick_call, spare,
+}
+
+// M2 has two paramedics, and Ben's seat only needs an EMT. Oli is an EMT who is off duty. The
+// people are Ann, Ben, Oli and then the others, and M2 is the first crew.
+fn morning(others: [Person] = [], crews: [Crew] = []) -> Request {
+  people: List<Person> = [paramedic("Ann"), paramedic("Ben"), offered(emt("Oli"), 12)]
+  m2 = crew("M2", [seat("paramedic", "Ann"), seat("emt", "Ben")])
+  sick_call(people + others, [m2] + crews)
+}
+
+// Gives each call as its way and steps, such as "moves: Eve>M2 7-19, Ben>M1 7-19".
+fn calls(request: Request) -> List<Text> {
+  call_order(request).calls.map(call => {
+    steps = call.steps.map(step => {
+      "{request.people[step.person].id}>{request.crews[step.to.crew].id} "
+        + "{(step.period.start - hour(0)) / 1h}-{(step.period.end - hour(0)) / 1h}"
+    })
+
+    "{call.way.name}: {steps.join(", ")}"
+  })
+}
+
+fn told(request: Request, id: Str) -> Text {
+  at = request.people.find_where(person => person.id == id) else panic("unknown person")
+  call_order(request).explanations[at]
+}
+
+const ben_with_oli = "moves_with_overtime: Oli>M2 7-19, Ben>M1 7-19"
+const ben_with_una = "moves_with_overtime: Una>M2 7-19, Ben>M1 7-19"
+const lacks = "lacks the qualification paramedic, which the vacant seat needs."
+
+test "an EMT on overtime frees a paramedic" {
+  request = morning()
+  expect calls(request) == [ben_with_oli]
+  expect reason_for(request, "Ann") == :no_backfill
+  expect reason_for(request, "Oli") == :unqualified("paramedic")
+  expect told(request, "Oli") == "Oli {lacks} Is wanted as a backfill, first in call 1."
+}
+
+test "plain overtime comes first, and the backfill is whoever has been offered least" {
+  var request = morning([offered(paramedic("Ida"), 48), emt("Una")])
+  expect calls(request) == ["overtime: Ida>M1 7-19", ben_with_una]
+  expect told(request, "Ben")
+    == "Ben can leave a seat on M2 once Una (on overtime for 12h) takes a seat on M2. "
+      + "Comes after Ida, as offers of overtime come before moves with overtime."
+
+  request.vacancy.declined = ["Ida", "Una"]
+  expect calls(request) == [ben_with_oli]
+}
+
+test "the overtime runs to the end of the lending crew's shift, and needs rest after that" {
+  var request = morning([Person { ..emt("Una"), other_work: [hours(31, 43)] }])
+  request.crews[0].shift = hours(7, 21)
+  expect calls(request) == ["moves_with_overtime: Oli>M2 7-21, Ben>M1 7-19"]
+
+  request.people[3].other_work = [hours(32, 44)]
+  expect calls(request) == ["moves_with_overtime: Una>M2 7-21, Ben>M1 7-19"]
+}
+
+test "a seat, a spare shift or leave after the vacancy can rule out the longer overtime" {
+  var request = morning()
+  request.crews[0].shift = hours(7, 21)
+  tomorrow = Period { start: hour(32) - 1us, end: hour(44) }
+  match each(0..3) {
+    0 => request.crews.push(Crew { ..crew("M3", [seat("emt", "Oli")]), shift: tomorrow })
+    1 => request.people[2].spare_shifts = [tomorrow]
+    else => request.people[2].leave = [hours(20, 21)]
+  }
+
+  expect calls(request).is_empty()
+  expect reason_for(request, "Ben") == :no_backfill
+}
+
+// Eve, who is spare, can only replace Cal, who can replace Ben.
+fn with_spare_driver(others: [Person] = [], crews: [Crew] = []) -> Request {
+  people: List<Person> = [
+    paramedic("Dee"),
+    Person { ..emt("Cal"), qualifications: ["emt", "driver"] },
+    Person { ..spare(emt("Eve")), qualifications: ["driver"] },
+  ]
+
+  m3 = crew("M3", [seat("paramedic", "Dee"), seat("driver", "Cal")])
+  morning(people + others, [m3] + crews)
+}
+
+test "someone whom a spare can free keeps that chain, though overtime would take fewer moves" {
+  var request = with_spare_driver()
+  expect calls(request) == ["moves: Eve>M3 7-19, Cal>M2 7-19, Ben>M1 7-19"]
+
+  request.agreement.max_moves = 1
+  expect calls(request) == [ben_with_oli]
+}
+
+// Ben is the only one who can replace Fay, and from a spare that would take three moves.
+test "a chain with overtime may pass through someone whom a spare could free" {
+  var request = with_spare_driver([paramedic("Fay")], [crew("M4", [seat("rescue", "Fay")])])
+  request.people[1].qualifications = ["emt", "rescue"]
+  expect calls(request) == ["moves_with_overtime: Oli>M2 7-19, Ben>M4 7-19, Fay>M1 7-19"]
+}
+
+test "overtime makes no move that the limit forbids, or that a short crew can't spare" {
+  var request = morning()
+  request.agreement.max_moves = 0
+  expect calls(request).is_empty()
+
+  request.agreement.max_moves = 2
+  request.people[0].leave = [hours(15, 19)]
+  expect calls(request).is_empty()
+  expect reason_for(request, "Ben") == :crew_short
+}
