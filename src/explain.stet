@@ -4,7 +4,7 @@
 import ./availability { Clash, Reason, Source }
 import ./calls { Call, Skip, Step, Way }
 import ./chains { Freed, are_all_valid, backfill_period, can_take }
-import ./ranking { rank_of }
+import ./ranking { Rank, overtime_backfill, rank_of }
 import ./request { Period, Place, Priority, Request }
 import ./roster { Roster }
 import ./rules
@@ -84,6 +84,11 @@ fn why_placed(roster: Roster, calls: [Call], at: Size) -> Text {
   request = roster.request
   call = calls[at]
   if at == 0 {
+    if overtime_backfill(call) is some(step) {
+      offered = rank_of(request, step.person, step.to).offered_micros
+      return "Comes first, with {name(request, step.person)} having been offered {length(offered)} of overtime."
+    }
+
     offered = rank_of(request, call.person, roster.vacant).offered_micros
     return "Comes first, having been offered {length(offered)} of overtime."
   }
@@ -93,8 +98,10 @@ fn why_placed(roster: Roster, calls: [Call], at: Size) -> Text {
     "as {plural(previous.way)} come before {plural(call.way)}"
   } else if previous.steps.size != call.steps.size {
     fewer_moves
+  } else if why_overtime_is_ahead(request, previous, call) is some(because) {
+    because
   } else {
-    why_ahead(request, previous.person, call.person, roster.vacant)
+    why_ahead(request, previous.person, roster.vacant, rank_of(request, call.person, roster.vacant))
   }
 
   "Comes after {name(request, previous.person)}, {why}."
@@ -109,13 +116,32 @@ table plural(way: Way) -> Str {
   :moves_with_overtime => "moves with overtime"
 }
 
-// Names the first thing that ranks one person ahead of another.
-fn why_ahead(request: Request, ahead: Size, behind: Size, place: Place) -> Text {
-  proved require ahead < request.people.size and behind < request.people.size
-  proved require rules.is_seat(request, place)
+// Returns none unless the calls' backfills on overtime decide between them. Even the same person
+// can, since their priorities are judged for each call's seat.
+fn why_overtime_is_ahead(request: Request, ahead: Call, behind: Call) -> Text? {
+  proved require is_known_call(request, ahead) and is_known_call(request, behind)
+
+  first = try overtime_backfill(ahead)
+  second = try overtime_backfill(behind)
+  second_rank = rank_of(request, second.person, second.to)
+  if rank_of(request, first.person, first.to) == second_rank { return none }
+
+  rather = if first.person == second.person {
+    "on {request.crews[first.to.crew].id} rather than {request.crews[second.to.crew].id}"
+  } else {
+    "rather than {name(request, second.person)}"
+  }
+
+  "as that call's overtime is for {name(request, first.person)} ({rather}), "
+    + why_ahead(request, first.person, first.to, second_rank)
+}
+
+// Names the first thing that puts a person, in a seat, ahead of a second rank.
+fn why_ahead(request: Request, ahead: Size, place: Place, second: Rank) -> Text {
+  proved require ahead < request.people.size and rules.is_seat(request, place)
+  proved require second.misses.size == request.agreement.priorities.size
 
   first = rank_of(request, ahead, place)
-  second = rank_of(request, behind, place)
   for at, priority in request.agreement.priorities {
     if first.misses[at] == second.misses[at] { continue }
 
@@ -220,7 +246,7 @@ fn place_in_line(roster: Roster, backfills: Map<Place, Backfill>, free: Freed) -
     why = if backfill.moves < free.steps.size {
       fewer_moves
     } else {
-      why_ahead(request, backfill.person, person, place)
+      why_ahead(request, backfill.person, place, rank_of(request, person, place))
     }
 
     return "As a backfill on {request.crews[place.crew].id}, "

@@ -1,6 +1,6 @@
 // The order that the staff agreement puts people in.
 
-import ./calls { Call }
+import ./calls { Call, Step }
 import ./request { Person, Place, Priority, Request }
 import ./rules
 
@@ -52,13 +52,28 @@ fn offered_micros(person: Person) -> i128 {
   person.overtime_offers.sum(offer => i128((offer.end - offer.start).micros()))
 }
 
+// Returns the step that's worked on overtime to free others, if the call has one.
+pub fn overtime_backfill(call: Call) -> Step? {
+  if call.way is :moves_with_overtime { call.steps.first() } else { none }
+}
+
+// A call with a backfill on overtime goes by that person first, and any other just by its own.
+fn ranks_of(request: Request, call: Call, vacant: Place) -> (Rank, Rank) {
+  own = rank_of(request, call.person, vacant)
+  if overtime_backfill(call) is some(step) {
+    (rank_of(request, step.person, step.to), own)
+  } else {
+    (own, own)
+  }
+}
+
 pub fn sort_calls(edit calls: List<Call>, request: Request, vacant: Place) {
   proved require rules.is_seat(request, vacant)
   proved require every call in calls { call.person < request.people.size }
   claim is_permutation(calls, old calls)
   claim rules.are_in_order(request, vacant, calls)
 
-  calls.sort_by(call => (Int(call.way), call.steps.size, rank_of(request, call.person, vacant)))
+  calls.sort_by(call => (Int(call.way), call.steps.size, ranks_of(request, call, vacant)))
   prove every later in 0..calls.size {
     every earlier in 0..later {
       rules.may_precede(request, vacant, calls[earlier], calls[later])

@@ -150,7 +150,10 @@ pub fn expected_calls(request: Request) -> List<List<Move>> {
     best_chain(request, chains_for(request, person, vacant(request), vacancy, []))
   })
 
-  calls.sorted_by(chain => (way_of(chain), chain.size, standing(request, chain[0])))
+  calls.sorted_by(chain => {
+    on_overtime = chain.filter(move => move.is_overtime).map(move => standing(request, move))
+    (way_of(chain), chain.size, on_overtime, standing(request, chain[0]))
+  })
 }
 
 // Returns each way in which other duties stop a person from working this one.

@@ -3,7 +3,7 @@
 import ../relief { call_order }
 import ../src/request { Crew, Period, Person, Request }
 import ../src/samples {
-  crew, emt, hour, hours, offered, paramedic, reason_for, seat, sick_call, spare,
+  crew, emt, hour, hours, offered, paramedic, reason_for, seat, senior, sick_call, spare,
 }
 
 // M2 has two paramedics, and Ben's seat only needs an EMT. Oli is an EMT who is off duty. The
@@ -75,6 +75,52 @@ test "a seat, a spare shift or leave after the vacancy can rule out the longer o
 
   expect calls(request).is_empty()
   expect reason_for(request, "Ben") == :no_backfill
+}
+
+// M3 has two paramedics too, and Cal's seat only needs an EMT.
+fn with_m3(others: [Person] = []) -> Request {
+  people: List<Person> = [paramedic("Dee"), paramedic("Cal")]
+  morning(others + people, [crew("M3", [seat("paramedic", "Dee"), seat("emt", "Cal")])])
+}
+
+test "calls go by the person on overtime, before whoever takes the vacant seat" {
+  var request = with_m3([Person { ..emt("Una"), other_work: [hours(31, 43)] }])
+  request.crews[1].shift = hours(7, 21)
+  request.people[1] = offered(paramedic("Ben"), 24)
+  expect calls(request) == [ben_with_una, "moves_with_overtime: Oli>M3 7-21, Cal>M1 7-19"]
+  expect told(request, "Ben")
+    == "Ben can leave a seat on M2 once Una (on overtime for 12h) takes a seat on M2. "
+      + "Comes first, with Una having been offered 0h of overtime."
+  expect told(request, "Cal")
+    == "Cal can leave a seat on M3 once Oli (on overtime for 14h) takes a seat on M3. "
+      + "Comes after Ben, as that call's overtime is for Una (rather than Oli), "
+      + "who has been offered less overtime (0h against 12h)."
+
+  request.people[3] = senior(offered(request.people[3], 12))
+  expect told(request, "Cal").ends_with(
+    "Una (rather than Oli), who has been offered the same overtime (12h) and is more senior."
+  )
+}
+
+test "with the same person on overtime, whoever takes the vacant seat decides" {
+  var request = with_m3()
+  request.people[1] = offered(paramedic("Ben"), 24)
+  expect calls(request) == ["moves_with_overtime: Oli>M3 7-19, Cal>M1 7-19", ben_with_oli]
+  expect told(request, "Ben")
+    .ends_with("Comes after Cal, who has been offered less overtime (0h against 24h).")
+}
+
+test "the priorities of the person on overtime are judged for each call's seat" {
+  var request = with_m3()
+  request.people[1] = offered(paramedic("Ben"), 24)
+  request.people[2].home_station = "East"
+  request.crews[0].station = "East"
+  request.agreement.priorities = [:same_station]
+  expect calls(request) == [ben_with_oli, "moves_with_overtime: Oli>M3 7-19, Cal>M1 7-19"]
+  expect told(request, "Cal").ends_with(
+    "Comes after Ben, as that call's overtime is for Oli (on M2 rather than M3), "
+      + "who has priority for being based at East."
+  )
 }
 
 // Eve, who is spare, can only replace Cal, who can replace Ben.

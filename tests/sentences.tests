@@ -60,8 +60,19 @@ fn why_ahead(request: Request, first: Chain, second: Chain) -> Text {
   "who ties on overtime offered ({ahead.1}h) and on seniority, and has the lower id"
 }
 
+fn why_overtime_is_ahead(request: Request, first: Move, second: Move) -> Text {
+  seats = "on {crew_of(request, first)} rather than {crew_of(request, second)}"
+  rather = if first.who == second.who { seats } else { "rather than {second.who}" }
+  "as that call's overtime is for {first.who} ({rather}), {why_ahead(request, [first], [second])}"
+}
+
 fn why_placed(request: Request, calls: [Chain], at: Int) -> Text {
   call = calls[at]
+  if at == 0 and way_of(call) == 3 {
+    offered = standing(request, call[0]).1
+    return "Comes first, with {call[0].who} having been offered {offered}h of overtime."
+  }
+
   if at == 0 {
     return "Comes first, having been offered {standing(request, call[call.size - 1]).1}h of overtime."
   }
@@ -74,6 +85,10 @@ fn why_placed(request: Request, calls: [Chain], at: Int) -> Text {
     (0, 3) => "as spare staff come before moves with overtime"
     (1, 3) => "as moves come before moves with overtime"
     (2, 3) => "as offers of overtime come before moves with overtime"
+    (3, 3)
+      if previous.size == call.size
+        and standing(request, previous[0]) != standing(request, call[0]) =>
+          why_overtime_is_ahead(request, previous[0], call[0])
     else => why_ahead(request, previous, call)
   }
 
@@ -207,6 +222,9 @@ const phrases: List<Text> = [
   "as moves come before moves with",
   "offers of overtime come before",
   "on overtime for",
+  "Comes first, with",
+  "(rather than",
+  "(on M",
   "fewer moves",
   "in the group",
   "based at",
