@@ -12,11 +12,12 @@ import ./rules
 // Returns an explanation for each person, by their position.
 pub fn explain_all(
   roster: Roster,
-  freed: Map<Size, Freed>,
+  by_spare: Map<Size, Freed>,
+  by_overtime: Map<Size, Freed>,
   calls: [Call],
   skipped: [Skip],
 ) -> List<Text> {
-  proved require are_all_valid(roster.request, freed)
+  proved require are_all_valid(roster.request, by_spare)
   proved require every call in calls { is_known_call(roster.request, call) }
   proved require every skip in skipped { skip.person < roster.request.people.size }
   claim result.size == roster.request.people.size
@@ -28,13 +29,17 @@ pub fn explain_all(
   }
 
   first_calls = first_call_of_each(calls)
-  backfills = backfills_in(request, calls)
+  from_spares = backfills_in(request, calls, :moves)
+  from_overtime = backfills_in(request, calls, :moves_with_overtime)
   for skip in skipped {
     var text = "{name(request, skip.person)} {why_skipped(request, skip.reason)}."
     if first_calls.get(skip.person) is some(call) {
       text.add(" Is wanted as a backfill, first in call {call + 1}.")
-    } else if freed.get(skip.person) is some(free)
-        and place_in_line(roster, backfills, free) is some(more) {
+    } else if by_spare.get(skip.person) is some(free)
+        and place_in_line(roster, from_spares, free) is some(more) {
+      text.add(" {more}")
+    } else if by_overtime.get(skip.person) is some(free)
+        and place_in_line(roster, from_overtime, free) is some(more) {
       text.add(" {more}")
     }
 
@@ -203,20 +208,20 @@ fn first_call_of_each(calls: [Call]) -> Map<Size, Size> {
   first_calls
 }
 
-// Who was chosen to fill a seat, in the first call that needs it, which is also the shortest.
+// Who was chosen to fill a seat, in the first call of one way that needs it, which is the shortest.
 data Backfill {
   person: Size,
   moves: Size,        // How many it takes to free them.
   later_moves: Size,  // How many the call makes once they're in the seat.
 }
 
-fn backfills_in(request: Request, calls: [Call]) -> Map<Place, Backfill> {
+fn backfills_in(request: Request, calls: [Call], way: Way) -> Map<Place, Backfill> {
   proved require every call in calls { is_known_call(request, call) }
   claim are_known_backfills(request, result)
 
   var backfills = Map<Place, Backfill>()
   for call in calls {
-    if call.way != :moves { continue }
+    if call.way != way { continue }
 
     for moves, step in call.steps[..call.steps.size - 1] {
       if not backfills.has(step.to) {

@@ -49,6 +49,9 @@ test "plain overtime comes first, and the backfill is whoever has been offered l
   expect told(request, "Ben")
     == "Ben can leave a seat on M2 once Una (on overtime for 12h) takes a seat on M2. "
       + "Comes after Ida, as offers of overtime come before moves with overtime."
+  expect told(request, "Oli")
+    == "Oli {lacks} As a backfill on M2, comes after Una, "
+      + "who has been offered less overtime (0h against 12h)."
 
   request.vacancy.declined = ["Ida", "Una"]
   expect calls(request) == [ben_with_oli]
@@ -58,6 +61,7 @@ test "the overtime runs to the end of the lending crew's shift, and needs rest a
   var request = morning([Person { ..emt("Una"), other_work: [hours(31, 43)] }])
   request.crews[0].shift = hours(7, 21)
   expect calls(request) == ["moves_with_overtime: Oli>M2 7-21, Ben>M1 7-19"]
+  expect told(request, "Una") == "Una {lacks}"
 
   request.people[3].other_work = [hours(32, 44)]
   expect calls(request) == ["moves_with_overtime: Una>M2 7-21, Ben>M1 7-19"]
@@ -148,6 +152,16 @@ test "a chain with overtime may pass through someone whom a spare could free" {
   var request = with_spare_driver([paramedic("Fay")], [crew("M4", [seat("rescue", "Fay")])])
   request.people[1].qualifications = ["emt", "rescue"]
   expect calls(request) == ["moves_with_overtime: Oli>M2 7-19, Ben>M4 7-19, Fay>M1 7-19"]
+}
+
+test "someone whom overtime could free is told who comes ahead of them for a later seat" {
+  gil = Person { ..offered(emt("Gil"), 6), qualifications: ["emt", "rescue"] }
+  crews = [crew("M4", [seat("rescue", "Fay")]), crew("M5", [seat("emt", "Gil")])]
+  var request = morning([paramedic("Fay"), gil], crews)
+  request.people[1].qualifications = ["emt", "rescue"]
+  expect told(request, "Gil")
+    == "Gil {lacks} As a backfill on M4, comes after Ben, "
+      + "who has been offered less overtime (0h against 6h)."
 }
 
 test "overtime makes no move that the limit forbids, or that a short crew can't spare" {

@@ -146,19 +146,18 @@ fn is_allowed(request: Request, call: Chain) -> Bool {
 }
 
 // Says which call first wants a skipped person, or else who has their place in the first call that
-// would work with them in it.
+// would work in the same way with them in it.
 fn as_backfill(request: Request, calls: [Chain], person: Person) -> Text {
   if calls.find_where(call => call.any(move => move.who == person.id)) is some(at) {
     return " Is wanted as a backfill, first in call {at + 1}."
   }
 
   for call in calls {
-    if has_overtime(call) { continue }
-
     for at, move in call[..call.size - 1] {
       chains = chains_for(request, person, move.to, move.hours, [])
+        .filter(chain => has_overtime(chain) == has_overtime(call))
       own = (best_chain(request, chains) else continue).reversed()
-      if has_overtime(own) or not is_allowed(request, own + call[at + 1..]) { continue }
+      if not is_allowed(request, own + call[at + 1..]) { continue }
 
       why = why_ahead(request, call[..=at], own)
       return " As a backfill on {crew_of(request, move)}, comes after {move.who}, {why}."
