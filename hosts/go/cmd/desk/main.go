@@ -9,6 +9,7 @@ import (
 	"io"
 	"log"
 	"os"
+	"slices"
 	"strings"
 
 	"relief"
@@ -61,14 +62,20 @@ func show(order relief.Order, out io.Writer) {
 
 // makeCall asks everyone in a call, and records any offer or refusal. Nobody moves until all agree.
 func makeCall(request *relief.Request, call relief.Call, answers *bufio.Scanner, out io.Writer) (bool, error) {
-	for _, step := range call.Steps {
+	// Overtime is offered last, so that nobody is charged with an offer for a chain that has failed.
+	steps := call.Steps
+	hasOvertime := call.Way == relief.Overtime || call.Way == relief.MovesWithOvertime
+	if hasOvertime {
+		steps = slices.Concat(steps[1:], steps[:1])
+	}
+	for i, step := range steps {
 		question := fmt.Sprintf("Will %s work on %s from %s to %s?", step.Person, step.To.Crew,
 			step.Period.Start.Format("15:04"), step.Period.End.Format("15:04"))
 		isYes, err := ask(question, answers, out)
 		if err != nil {
 			return false, err
 		}
-		if call.Way == relief.Overtime {
+		if hasOvertime && i == len(steps)-1 {
 			person := personOf(request, step.Person)
 			person.OvertimeOffers = append(person.OvertimeOffers, step.Period)
 		}

@@ -2,8 +2,11 @@ package main
 
 import (
 	"bufio"
+	"slices"
 	"strings"
 	"testing"
+
+	"relief"
 )
 
 func TestTheDeskWorksDownTheList(t *testing.T) {
@@ -19,14 +22,8 @@ func TestTheDeskWorksDownTheList(t *testing.T) {
 		{"y\nn\nmaybe\ny\n", eve + ben + ida + ida + "Ida covers Medic 1.\n", 1, "Ida"},
 		{"n\nn\nn\n", eve + ida + gus + "Nobody is left to call.\n", 1, "Sam"},
 	} {
-		var out strings.Builder
 		request := sickCall()
-		if err := findCover(&request, bufio.NewScanner(strings.NewReader(test.answers)), &out); err != nil {
-			t.Fatal(err)
-		}
-		if got := out.String()[strings.Index(out.String(), "Will "):]; got != test.ending {
-			t.Errorf("answers %q gave\n%s", test.answers, got)
-		}
+		expectDesk(t, &request, test.answers, test.ending)
 		if got := len(request.People[6].OvertimeOffers); got != test.idasOffers {
 			t.Errorf("answers %q recorded %d offers to Ida", test.answers, got)
 		}
@@ -34,6 +31,79 @@ func TestTheDeskWorksDownTheList(t *testing.T) {
 			t.Errorf("answers %q left %s in the seat", test.answers, got)
 		}
 	}
+}
+
+// overtimeMorning has nobody who could cover but Ben, whom only Oli can free, on overtime.
+func overtimeMorning() relief.Request {
+	request := sickCall()
+	request.People = append(request.People[:4], relief.Person{
+		ID: "Oli", SeniorSince: hours(-9000, 0).Start, Qualifications: []string{"EMT"},
+		OvertimeOffers: []relief.Period{hours(-65, -53)},
+	})
+	return request
+}
+
+// expectDesk types the answers, and compares all that the desk says from its first question on.
+func expectDesk(t *testing.T, request *relief.Request, answers, want string) {
+	t.Helper()
+	var out strings.Builder
+	if err := findCover(request, bufio.NewScanner(strings.NewReader(answers)), &out); err != nil {
+		t.Fatal(err)
+	}
+	if got := out.String()[strings.Index(out.String(), "Will "):]; got != want {
+		t.Errorf("answers %q gave\n%s", answers, got)
+	}
+}
+
+// expectOffered compares the hours that people have been offered. Anyone left out must have none.
+func expectOffered(t *testing.T, request relief.Request, want map[string]float64) {
+	t.Helper()
+	for _, person := range request.People {
+		got := 0.0
+		for _, offer := range person.OvertimeOffers {
+			got += offer.End.Sub(offer.Start).Hours()
+		}
+		if got != want[person.ID] {
+			t.Errorf("%s has been offered %vh, want %vh", person.ID, got, want[person.ID])
+		}
+	}
+}
+
+func TestOvertimeIsOnlyOfferedOnceTheMoveIsAgreed(t *testing.T) {
+	const hours = " from 07:00 to 19:00? (y/n)\n"
+	const ben, oli = "Will Ben work on Medic 1" + hours, "Will Oli work on Medic 2" + hours
+	for _, test := range []struct {
+		answers, ending string
+		olisHours       float64
+		holders         []string
+	}{
+		{"n\n", ben + "Nobody is left to call.\n", 12, []string{"Sam", "Ben"}},
+		{"y\nn\n", ben + oli + "Nobody is left to call.\n", 24, []string{"Sam", "Ben"}},
+		{"y\ny\n", ben + oli + "Ben covers Medic 1.\n", 24, []string{"Ben", "Oli"}},
+	} {
+		request := overtimeMorning()
+		expectDesk(t, &request, test.answers, test.ending)
+		expectOffered(t, request, map[string]float64{"Oli": test.olisHours})
+		got := []string{request.Crews[0].Seats[0].Holder, request.Crews[1].Seats[1].Holder}
+		if !slices.Equal(got, test.holders) {
+			t.Errorf("answers %q left %v in the seats", test.answers, got)
+		}
+	}
+}
+
+func TestEveryMoverIsAskedBeforeTheLongerOvertimeIsOffered(t *testing.T) {
+	request := overtimeMorning()
+	request.People = append(request.People, relief.Person{
+		ID: "Cal", SeniorSince: hours(-9000, 0).Start, Qualifications: []string{"EMT", "rescue"},
+	})
+	request.Crews[1].Seats[1].Needs = []string{"rescue"}
+	request.Crews = append(request.Crews, relief.Crew{
+		ID: "Medic 3", Shift: hours(7, 21), Seats: []relief.Seat{{Needs: []string{"EMT"}, Holder: "Cal"}},
+	})
+	expectDesk(t, &request, "y\ny\ny\n", "Will Cal work on Medic 2 from 07:00 to 19:00? (y/n)\n"+
+		"Will Ben work on Medic 1 from 07:00 to 19:00? (y/n)\n"+
+		"Will Oli work on Medic 3 from 07:00 to 21:00? (y/n)\nBen covers Medic 1.\n")
+	expectOffered(t, request, map[string]float64{"Oli": 12 + 14})
 }
 
 func TestSilenceIsNotARefusal(t *testing.T) {

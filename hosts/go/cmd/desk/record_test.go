@@ -76,3 +76,14 @@ func TestACrewThatWasMadeUpCanLendAgain(t *testing.T) {
 	personOf(&request, "Pat").Qualifications = []string{"EMT", "paramedic"}
 	expectCalled(t, request, "paramedic", hours(7, 19), "Pat", "Eve", "Gus")
 }
+
+func TestABackfillOnOvertimeNeedsRestAfterTheLendingShift(t *testing.T) {
+	for _, vacancy := range []relief.Period{hours(7, 19), hours(9, 13)} {
+		request := overtimeMorning()
+		request.Vacancy.Period = vacancy
+		request.Crews[1].Shift = hours(7, 21)
+		accept(t, &request, "Ben")
+		expectCalled(t, request, "EMT", hours(31, 43), "Sam", "Pat")
+		expectCalled(t, request, "EMT", hours(32, 44), "Ann", "Sam", "Ben", "Pat", "Oli")
+	}
+}

@@ -107,7 +107,7 @@ func drawDays(rng *rand.Rand) (relief.Request, truth) {
 func TestNoCallDoesHarmInARunOfVacancies(t *testing.T) {
 	rng := rand.New(rand.NewPCG(3, 4))
 	accepted := map[relief.Way]int{}
-	for district := range 2000 {
+	for district := range 3000 {
 		request, world := drawDays(rng)
 		for range 6 {
 			crew := request.Crews[rng.IntN(len(request.Crews))]
@@ -133,6 +133,9 @@ func TestNoCallDoesHarmInARunOfVacancies(t *testing.T) {
 			}
 
 			call := calls[rng.IntN(min(len(calls), 4))]
+			if district >= 2000 {
+				call = calls[len(calls)-1] // Moves with overtime come last, so they're seldom reached.
+			}
 			recordCover(&request, call)
 			for _, step := range call.Steps {
 				world.set(step.Person, step.Period, hourOf{isOnDuty: true, seat: step.To})
@@ -140,7 +143,7 @@ func TestNoCallDoesHarmInARunOfVacancies(t *testing.T) {
 			accepted[call.Way]++
 		}
 	}
-	if min(accepted[relief.Spare], accepted[relief.Moves], accepted[relief.Overtime]) < 100 {
+	if min(accepted[relief.Spare], accepted[relief.Moves], accepted[relief.Overtime], accepted[relief.MovesWithOvertime]) < 100 {
 		t.Errorf("too few calls of some kind were accepted: %v", accepted)
 	}
 }
