@@ -6,7 +6,7 @@ import ./availability {
   Candidate, Source, is_only_candidate, is_properly_held, is_rested_for, obstacle,
 }
 import ./calls { Start, Step }
-import ./ranking { lower_rank_is_fair, rank_of }
+import ./ranking { Rank, rank_at }
 import ./request { Period, Place, Request }
 import ./roster { Roster }
 import ./rules
@@ -126,6 +126,7 @@ pub fn free_up(roster: Roster, candidates: [Candidate], start: Start) -> Map<Siz
     }
 
     proof next_chains_end_with_backfills(request, freed, backfills, moves)
+    line = line_up(request, backfills)
     var next_backfills = List<Freed>()
     for at, candidate in lenders {
       invariant are_all_valid(request, freed) and are_backfills(request, freed, backfills, moves)
@@ -138,7 +139,7 @@ pub fn free_up(roster: Roster, candidates: [Candidate], start: Start) -> Map<Siz
 
       :seat(place) = candidate.source else continue
       period = backfill_period(request, place)
-      best = best_backfill(roster, backfills, place, period) else continue
+      best = best_backfill(roster, backfills, line, place, period) else continue
       mover = Freed { candidate, steps: backfills[best].sent_to(request, place, period) }
       proof is_freed_by(request, mover, backfills[best], backfills, place)
       if is_only_a_backfill(roster, candidate) { next_backfills.push(mover) }
@@ -159,9 +160,38 @@ fn is_only_a_backfill(roster: Roster, candidate: Candidate) -> Bool {
   not can_take(roster, candidate, roster.vacant, roster.request.vacancy.period)
 }
 
-fn best_backfill(roster: Roster, backfills: [Freed], place: Place, period: Period) -> Size? {
+// A backfill's rank for a seat at their own station, or else at any other. A rank depends on
+// nothing else about the seat, so one sorted line of these serves every seat in a round.
+data Standing { backfill: Size, is_at_home: Bool, rank: Rank }
+
+fn line_up(request: Request, backfills: [Freed]) -> List<Standing> {
+  proved require every each in backfills { each.candidate.person < request.people.size }
+
+  priorities = request.agreement.priorities
+  var line = List<Standing>()
+  for backfill, free in backfills {
+    who = request.people[free.candidate.person]
+    line.push(Standing {
+      backfill,
+      is_at_home: true,
+      rank: rank_at(who, priorities, who.home_station),
+    })
+
+    line.push(Standing { backfill, is_at_home: false, rank: rank_at(who, priorities, "") })
+  }
+
+  line.sort_by(standing => standing.rank)
+  line
+}
+
+fn best_backfill(
+  roster: Roster,
+  backfills: [Freed],
+  line: [Standing],
+  place: Place,
+  period: Period,
+) -> Size? {
   proved require rules.is_seat(roster.request, place)
-  proved require every each in backfills { each.candidate.person < roster.request.people.size }
   claim if result is some(best) {
     best < backfills.size
       and is_first_choice(roster.request, backfills[best].candidate, backfills, place, period)
@@ -172,31 +202,17 @@ fn best_backfill(roster: Roster, backfills: [Freed], place: Place, period: Perio
   }
 
   request = roster.request
-  var able = List<Size>()
-  for at, backfill in backfills {
-    invariant every each in able { each < at }
-    invariant every each in 0..at {
-      able.has(each) == could_take(request, backfills[each].candidate, place, period)
-    }
 
-    if can_take(roster, backfill.candidate, place, period) { able.push(at) }
-  }
+  // Anyone who is qualified for this seat could take the vacant one, so the line needn't be tried.
+  needs = request.seat(place).needs
+  if request.seat(roster.vacant).needs.all(need => needs.has(need)) { return none }
 
-  best = try able.min_by(at => rank_of(request, backfills[at].candidate.person, place))
-  spec chosen = backfills[best].candidate.person
-  prove every at in able {
-    rules.is_fair_for(request, place, chosen, backfills[at].candidate.person)
-  } by {
-    spec other = backfills[at].candidate.person
-    lower_rank_is_fair(
-      rank_of(request, chosen, place),
-      rank_of(request, other, place),
-      request.people[chosen],
-      request.people[other],
-      request.agreement.priorities,
-      request.crews[place.crew].station,
-    )
-  }
+  station = request.crews[place.crew].station
+  first = try line.first_where(standing => {
+    candidate = backfills[standing.backfill].candidate
+    standing.is_at_home == (request.people[candidate.person].home_station == station)
+      and can_take(roster, candidate, place, period)
+  })
 
-  best
+  first.backfill
 }

@@ -24,15 +24,17 @@ pub fn rank_of(request: Request, person: Size, place: Place) -> Rank {
     request.crews[place.crew].station,
   )
 
-  who = request.people[person]
-  station = request.crews[place.crew].station
+  rank_at(request.people[person], request.agreement.priorities, request.crews[place.crew].station)
+}
+
+pub fn rank_at(person: Person, priorities: [Priority], station: Str) -> Rank {
+  claim is_rank_of(result, person, priorities, station)
+
   Rank {
-    misses: request.agreement.priorities.map(
-      priority => u8(if meets(who, priority, station) { 0 } else { 1 })
-    ),
-    offered_micros: offered_micros(who),
-    senior_since: who.senior_since,
-    id: who.id,
+    misses: priorities.map(priority => u8(if meets(person, priority, station) { 0 } else { 1 })),
+    offered_micros: offered_micros(person),
+    senior_since: person.senior_since,
+    id: person.id,
   }
 }
 

@@ -33,6 +33,55 @@ func largeService(crews int) Request {
 	return request
 }
 
+// stretchedService has no spares. Each crew could lend a paramedic, and has three EMTs off duty, with
+// 30 offers each, who could backfill any crew. Each EMT ranks ahead of all those before them.
+func stretchedService(crews int) Request {
+	request := sickCall()
+	request.People[2].SpareShifts = nil
+	for crew := range crews {
+		id := func(role any) string { return fmt.Sprint(role, "/", crew) }
+		station := fmt.Sprint("Station ", crew/4)
+		request.Crews = append(request.Crews, Crew{
+			id("Crew"), station, hours(7, 19+time.Duration(crew%3)),
+			[]Seat{{paramedic, id("lead")}, {emt, id("mate")}},
+		})
+		for _, role := range []string{"lead", "mate"} {
+			request.People = append(request.People, Person{ID: id(role), SeniorSince: midnight, Qualifications: paramedic})
+		}
+		for off := range 3 {
+			since := midnight.Add(-time.Duration(len(request.People)) * time.Hour)
+			person := Person{ID: id(off), HomeStation: station, SeniorSince: since, Qualifications: emt}
+			for week := range time.Duration(30) {
+				person.OvertimeOffers = append(person.OvertimeOffers, hours(-200-week*168, -188-week*168))
+			}
+			for days := time.Duration(1); days <= 3; days++ {
+				person.OtherWork = append(person.OtherWork, hours(7-days*24, 19-days*24), hours(9+days*24, 21+days*24))
+			}
+			request.People = append(request.People, person)
+		}
+	}
+	return request
+}
+
+func TestSixThousandPeopleWhoCouldBackfillOnOvertime(t *testing.T) {
+	const crews = 2000
+	request := stretchedService(crews)
+	start := time.Now()
+	order := mustOrder(t, request)
+	took := time.Since(start)
+	t.Log("took", took)
+	if took >= 2*time.Second {
+		t.Error("that should take under two seconds")
+	}
+
+	counts := map[Way]int{}
+	for _, call := range order.Calls {
+		counts[call.Way]++
+	}
+	expect(t, counts, map[Way]int{Spare: 1, Overtime: 5, MovesWithOvertime: 1 + crews})
+	expect(t, len(order.Calls)+len(order.Skipped), len(request.People))
+}
+
 func TestTenThousandPeople(t *testing.T) {
 	const crews = 2000
 	request := largeService(crews)
