@@ -6,7 +6,8 @@ must not panic
 import ./src/availability { Candidate, Reason, Source, as_candidate, obstacle }
 import ./src/calls { Call, CallOrder, Skip, Way }
 import ./src/chains {
-  Freed, are_all_valid, can_lend, free_up, misses_nobody, safe_chains_strip_no_crew,
+  Freed, are_all_valid, best_chain_offers_fairly, can_lend, free_up, misses_nobody,
+  safe_chains_strip_no_crew,
 }
 import ./src/cover_proofs { no_cover_is_missed }
 import ./src/explain { explain_all }
@@ -24,9 +25,15 @@ export fn call_order(request: Request) -> CallOrder fails Problem {
     every call in result.calls { rules.is_sound(request, call) }
   }
 
-  // Each seat is backfilled with the fewest moves, and then by whoever ranks first for it.
+  // A chain starts from a spare if it can. Each seat is backfilled with the fewest moves, and then
+  // by whoever ranks first for it.
   claim if succeeds {
-    every call in result.calls { rules.has_best_backfills(request, call.steps) }
+    every call in result.calls { rules.has_best_chain(request, call) }
+  }
+
+  // Overtime as a backfill costs nobody their rest, or their turn.
+  claim if succeeds {
+    every call in result.calls { rules.is_harmless_overtime(request, call) }
   }
 
   claim if succeeds {
@@ -116,12 +123,16 @@ fn call_for(
   person: Size,
 ) -> Call fails Reason {
   proved require person < roster.request.people.size
-  proved require are_all_valid(roster.request, by_spare)
-  proved require misses_nobody(roster.request, by_spare, roster.request.agreement.max_moves)
+  spec max_moves = roster.request.agreement.max_moves
+  proved require are_all_valid(roster.request, :spare, by_spare)
+  proved require misses_nobody(roster.request, :spare, by_spare, max_moves)
+  proved require are_all_valid(roster.request, :overtime, by_overtime)
+  proved require misses_nobody(roster.request, :overtime, by_overtime, max_moves)
   claim if succeeds {
     result.person == person
       and rules.is_sound(roster.request, result)
-      and rules.has_best_backfills(roster.request, result.steps)
+      and rules.has_best_chain(roster.request, result)
+      and rules.is_harmless_overtime(roster.request, result)
   }
 
   claim if fails Reason(reason) { rules.is_true_reason(roster.request, person, reason) }
@@ -139,6 +150,12 @@ fn call_for(
 
   steps = free.sent_to(roster.request, roster.vacant, period)
   proof safe_chains_strip_no_crew(roster.request, steps)
+  prove if steps.size >= 2 and steps[0].source is :off_duty {
+    rules.is_fair_offer(roster.request, steps[0])
+  } by {
+    best_chain_offers_fairly(roster.request, steps)
+  }
+
   Call { person, way: way_of(steps[0].source, free.candidate.source), steps }
 }
 

@@ -2,19 +2,27 @@
 
 part of chains
 
-pub spec fn Freed.is_valid(self, request: Request) -> Bool {
+pub spec fn Freed.start(self) -> Start {
+  first = if @steps.size == 0 { @candidate.source } else { @steps[0].source }
+  if first is :off_duty { :overtime } else { :spare }
+}
+
+pub spec fn Freed.is_valid(self, request: Request, start: Start) -> Bool {
   @candidate.is_valid(request)
+    and rules.is_start(if @steps.size == 0 { @candidate.source } else { @steps[0].source }, start)
     and rules.is_safe_chain(request, @steps)
     and rules.releases(request, @steps, @candidate.source)
-    and rules.has_best_backfills(request, @steps)
-    and (if @candidate.source is :seat(place) { rules.is_best_backfill(request, @steps, place) })
+    and rules.has_best_backfills(request, start, @steps)
+    and (if @candidate.source is :seat(place) {
+      rules.is_best_backfill(request, start, @steps, place)
+    })
     and every step in @steps { step.person != @candidate.person }
 }
 
-pub spec fn are_all_valid(request: Request, freed: Map<Size, Freed>) -> Bool {
+pub spec fn are_all_valid(request: Request, start: Start, freed: Map<Size, Freed>) -> Bool {
   every person, free in freed {
     free.candidate.person == person
-      and free.is_valid(request)
+      and free.is_valid(request, start)
       and free.steps.size <= request.agreement.max_moves
   }
 }
@@ -25,8 +33,13 @@ pub spec fn could_take(
   place: Place,
   period: Period,
 ) -> Bool {
-  rules.is_within(period, candidate.hours)
-    and rules.is_fit(request, candidate.person, place, period)
+  has_hours = if candidate.source is :off_duty {
+    rules.is_rested(request, candidate.person, :off_duty, period)
+  } else {
+    rules.is_within(period, candidate.hours)
+  }
+
+  has_hours and rules.is_fit(request, candidate.person, place, period)
 }
 
 // The chosen person could take the seat, and no backfill who could comes before them.
@@ -44,20 +57,22 @@ spec fn is_first_choice(
   }
 }
 
-spec fn is_backfill(request: Request, candidate: Candidate) -> Bool {
-  candidate.source is not :off_duty and not rules.fits_vacant_seat(request, candidate.person)
+spec fn is_backfill(request: Request, start: Start, candidate: Candidate) -> Bool {
+  (candidate.source is :seat(_) or rules.is_start(candidate.source, start))
+    and not rules.fits_vacant_seat(request, candidate.person)
 }
 
 // Everyone in a backfill's chain has been freed already, so a newcomer can't be in it twice.
 spec fn are_backfills(
   request: Request,
+  start: Start,
   freed: Map<Size, Freed>,
   backfills: [Freed],
   moves: Int,
 ) -> Bool {
   every backfill in backfills {
-    backfill.is_valid(request)
-      and is_backfill(request, backfill.candidate)
+    backfill.is_valid(request, start)
+      and is_backfill(request, start, backfill.candidate)
       and backfill.steps.size == moves
       and freed.has(backfill.candidate.person)
       and every step in backfill.steps { freed.has(step.person) }
@@ -66,6 +81,7 @@ spec fn are_backfills(
 
 proof fn is_freed_by(
   request: Request,
+  start: Start,
   mover: Freed,
   backfill: Freed,
   backfills: [Freed],
@@ -73,10 +89,10 @@ proof fn is_freed_by(
 ) {
   spec relief = backfill.candidate
 
-  require backfill.is_valid(request) and is_backfill(request, relief)
-  require rules.has_best_backfills(request, mover.steps)
-  require rules.needs_more_moves(request, place, backfill.steps.size)
-  require are_chain_ends(request, backfills, backfill.steps.size)
+  require backfill.is_valid(request, start) and is_backfill(request, start, relief)
+  require rules.has_best_backfills(request, start, mover.steps)
+  require rules.needs_more_moves(request, start, place, backfill.steps.size)
+  require are_chain_ends(request, start, backfills, backfill.steps.size)
   require is_first_choice(
     request,
     relief,
@@ -98,38 +114,135 @@ proof fn is_freed_by(
   require relief.person != mover.candidate.person
   require every step in backfill.steps { step.person != mover.candidate.person }
 
-  claim mover.is_valid(request)
+  claim mover.is_valid(request, start)
+}
+
+// ---- The line gives each seat's first choice ----
+
+spec fn is_true_standing(request: Request, backfills: [Freed], standing: Standing) -> Bool {
+  if standing.backfill >= backfills.size { return false }
+
+  person = backfills[standing.backfill].candidate.person
+  if person >= request.people.size { return false }
+
+  who = request.people[person]
+  priorities = request.agreement.priorities
+  if standing.is_at_home {
+    is_rank_of(standing.rank, who, priorities, who.home_station)
+  } else {
+    is_rank_of(standing.rank, who, priorities, "")
+  }
+}
+
+spec fn stands_in(line: [Standing], backfill: Int, is_at_home: Bool) -> Bool {
+  any standing in line {
+    standing.backfill == backfill and standing.is_at_home == is_at_home
+  }
+}
+
+spec fn is_line_of(request: Request, backfills: [Freed], line: [Standing]) -> Bool {
+  (every standing in line { is_true_standing(request, backfills, standing) })
+    and (every at in 0..backfills.size { stands_in(line, at, true) and stands_in(line, at, false) })
+    and every later in 0..line.size {
+      every earlier in 0..later { not (line[later].rank < line[earlier].rank) }
+    }
+}
+
+// The standing is the one that counts at this seat, and its backfill could take it.
+spec fn is_able(
+  request: Request,
+  backfills: [Freed],
+  standing: Standing,
+  place: Place,
+  period: Period,
+) -> Bool {
+  if not is_true_standing(request, backfills, standing) { return false }
+
+  candidate = backfills[standing.backfill].candidate
+  could_take(request, candidate, place, period)
+    and standing.is_at_home
+      == (request.people[candidate.person].home_station == request.crews[place.crew].station)
+}
+
+// Anyone who could take the seat has a standing for it, which the first such is no worse than.
+proof fn first_able_is_fair(
+  request: Request,
+  backfills: [Freed],
+  line: [Standing],
+  first: Int,
+  other: Int,
+  place: Place,
+  period: Period,
+) {
+  require is_line_of(request, backfills, line)
+  require 0 <= first < line.size and is_able(request, backfills, line[first], place, period)
+  require every at in 0..first { not is_able(request, backfills, line[at], place, period) }
+  require 0 <= other < backfills.size
+  require could_take(request, backfills[other].candidate, place, period)
+
+  spec chosen = backfills[line[first].backfill].candidate.person
+  spec rival = backfills[other].candidate.person
+  claim rules.is_fair_for(request, place, chosen, rival)
+
+  spec station = request.crews[place.crew].station
+  spec priorities = request.agreement.priorities
+  spec is_at_home = request.people[rival].home_station == station
+  prove stands_in(line, other, is_at_home)
+  if line.find_where(each => each.backfill == other and each.is_at_home == is_at_home) is some(at) {
+    prove is_able(request, backfills, line[at], place, period)
+    prove not (line[at].rank < line[first].rank)
+    lower_rank_is_fair(
+      line[first].rank,
+      line[at].rank,
+      priorities,
+      request.people[chosen],
+      station,
+      request.people[rival],
+      station,
+    )
+  }
 }
 
 // ---- The search misses no chain ----
 
 pub spec fn is_settled(
   request: Request,
+  start: Start,
   freed: Map<Size, Freed>,
   candidate: Candidate,
   moves: Int,
 ) -> Bool {
   freed.has(candidate.person)
-    or (candidate.source is :seat(place) and rules.needs_more_moves(request, place, moves))
+    or if candidate.source is :seat(place) {
+      rules.needs_more_moves(request, start, place, moves)
+    } else {
+      not rules.is_start(candidate.source, start)
+    }
 }
 
 // Everyone who can be freed within this many moves has been.
-pub spec fn misses_nobody(request: Request, freed: Map<Size, Freed>, moves: Int) -> Bool {
+pub spec fn misses_nobody(
+  request: Request,
+  start: Start,
+  freed: Map<Size, Freed>,
+  moves: Int,
+) -> Bool {
   every candidate: Candidate {
-    if candidate.is_valid(request) { is_settled(request, freed, candidate, moves) }
+    if candidate.is_valid(request) { is_settled(request, start, freed, candidate, moves) }
   }
 }
 
 // Nobody has taken more moves to free, and all those who took this many are among the backfills.
 spec fn has_all_backfills(
   request: Request,
+  start: Start,
   freed: Map<Size, Freed>,
   backfills: [Freed],
   moves: Int,
 ) -> Bool {
   every _, free in freed {
     free.steps.size <= moves
-      and if free.steps.size == moves and is_backfill(request, free.candidate) {
+      and if free.steps.size == moves and is_backfill(request, start, free.candidate) {
         backfills.has(free)
       }
   }
@@ -144,15 +257,15 @@ spec fn last_in(request: Request, steps: [Step]) -> Candidate {
 }
 
 // A chain ends with a backfill, whom the rest of it frees.
-proof fn split_chain(request: Request, steps: [Step], place: Place) {
+proof fn split_chain(request: Request, start: Start, steps: [Step], place: Place) {
   spec last = last_in(request, steps)
 
-  require rules.is_backfill_chain(request, steps, place)
+  require rules.is_backfill_chain(request, start, steps, place)
 
-  claim steps.size > 0 and last.is_valid(request) and is_backfill(request, last)
+  claim steps.size > 0 and last.is_valid(request) and is_backfill(request, start, last)
   claim could_take(request, last, place, rules.rest_of_shift(request, place.crew))
   claim if last.source is :seat(left) {
-    rules.is_backfill_chain(request, steps[..steps.size - 1], left)
+    rules.is_backfill_chain(request, start, steps[..steps.size - 1], left)
   }
 
   // What the chain says of each step, it says of the last.
@@ -165,14 +278,15 @@ proof fn split_chain(request: Request, steps: [Step], place: Place) {
 // If a chain's last backfill has been freed, their own chain would serve as well.
 proof fn freed_chain_serves(
   request: Request,
+  start: Start,
   free: Freed,
   steps: [Step],
   place: Place,
   moves: Int,
 ) {
-  require rules.is_backfill_chain(request, steps, place)
-    and rules.needs_more_moves(request, place, moves)
-  require free.is_valid(request) and free.candidate == last_in(request, steps)
+  require rules.is_backfill_chain(request, start, steps, place)
+    and rules.needs_more_moves(request, start, place, moves)
+  require free.is_valid(request, start) and free.candidate == last_in(request, steps)
   claim free.steps.size >= moves
 
   // This is a chain for the seat too, so it has more steps than moves.
@@ -185,6 +299,7 @@ proof fn freed_chain_serves(
 // someone who is out of reach too.
 proof fn chain_ends(
   request: Request,
+  start: Start,
   freed: Map<Size, Freed>,
   backfills: [Freed],
   moves: Int,
@@ -195,27 +310,27 @@ proof fn chain_ends(
 
   require request.agreement.min_rest > 0s
     and request.vacancy.period.start < request.vacancy.period.end
-  require are_all_valid(request, freed) and misses_nobody(request, freed, moves)
-  require has_all_backfills(request, freed, backfills, moves)
-  require rules.is_backfill_chain(request, steps, place)
-    and rules.needs_more_moves(request, place, moves)
+  require are_all_valid(request, start, freed) and misses_nobody(request, start, freed, moves)
+  require has_all_backfills(request, start, freed, backfills, moves)
+  require rules.is_backfill_chain(request, start, steps, place)
+    and rules.needs_more_moves(request, start, place, moves)
 
   claim (any backfill in backfills { backfill.candidate == last })
-    or (last.source is :seat(left) and rules.needs_more_moves(request, left, moves))
+    or (last.source is :seat(left) and rules.needs_more_moves(request, start, left, moves))
 
-  split_chain(request, steps, place)  // So the last person is freed, or out of reach.
+  split_chain(request, start, steps, place)  // So the last person is freed, or out of reach.
   if freed.get(last.person) is some(free) {
     is_only_candidate(request, free.candidate, last)
-    freed_chain_serves(request, free, steps, place, moves)
+    freed_chain_serves(request, start, free, steps, place, moves)
   }
 }
 
 // If a seat can't be freed within this many moves, a chain of one more ends with one of these.
-spec fn are_chain_ends(request: Request, backfills: [Freed], moves: Int) -> Bool {
+spec fn are_chain_ends(request: Request, start: Start, backfills: [Freed], moves: Int) -> Bool {
   every place: Place {
     every steps: List<Step> {
-      if rules.needs_more_moves(request, place, moves)
-          and rules.is_backfill_chain(request, steps, place)
+      if rules.needs_more_moves(request, start, place, moves)
+          and rules.is_backfill_chain(request, start, steps, place)
           and steps.size == moves + 1 {
         any backfill in backfills {
           backfill.candidate.person == steps[steps.size - 1].person
@@ -233,20 +348,21 @@ spec fn are_chain_ends(request: Request, backfills: [Freed], moves: Int) -> Bool
 
 proof fn next_chains_end_with_backfills(
   request: Request,
+  start: Start,
   freed: Map<Size, Freed>,
   backfills: [Freed],
   moves: Int,
 ) {
   require request.agreement.min_rest > 0s
     and request.vacancy.period.start < request.vacancy.period.end
-  require are_all_valid(request, freed) and misses_nobody(request, freed, moves)
-  require has_all_backfills(request, freed, backfills, moves)
-  claim are_chain_ends(request, backfills, moves)
+  require are_all_valid(request, start, freed) and misses_nobody(request, start, freed, moves)
+  require has_all_backfills(request, start, freed, backfills, moves)
+  claim are_chain_ends(request, start, backfills, moves)
 
   prove every place: Place {
     every steps: List<Step> {
-      if rules.needs_more_moves(request, place, moves)
-          and rules.is_backfill_chain(request, steps, place)
+      if rules.needs_more_moves(request, start, place, moves)
+          and rules.is_backfill_chain(request, start, steps, place)
           and steps.size == moves + 1 {
         any backfill in backfills {
           backfill.candidate.person == steps[steps.size - 1].person
@@ -260,13 +376,14 @@ proof fn next_chains_end_with_backfills(
       }
     }
   } by {
-    chain_ends(request, freed, backfills, moves, steps, place)
+    chain_ends(request, start, freed, backfills, moves, steps, place)
   }
 }
 
 // With no backfills left, a chain could only end with someone who has a shorter one, and so on.
 proof fn has_no_chain(
   request: Request,
+  start: Start,
   freed: Map<Size, Freed>,
   moves: Int,
   steps: [Step],
@@ -274,37 +391,59 @@ proof fn has_no_chain(
 ) {
   require request.agreement.min_rest > 0s
     and request.vacancy.period.start < request.vacancy.period.end
-  require are_all_valid(request, freed) and misses_nobody(request, freed, moves)
-  require has_all_backfills(request, freed, [], moves)
-  require rules.needs_more_moves(request, place, moves)
-  claim not rules.is_backfill_chain(request, steps, place)
+  require are_all_valid(request, start, freed) and misses_nobody(request, start, freed, moves)
+  require has_all_backfills(request, start, freed, [], moves)
+  require rules.needs_more_moves(request, start, place, moves)
+  claim not rules.is_backfill_chain(request, start, steps, place)
   decreases steps.size
 
-  if rules.is_backfill_chain(request, steps, place) {
-    split_chain(request, steps, place)  // This gives the shorter chain.
-    chain_ends(request, freed, [], moves, steps, place)
+  if rules.is_backfill_chain(request, start, steps, place) {
+    split_chain(request, start, steps, place)  // This gives the shorter chain.
+    chain_ends(request, start, freed, [], moves, steps, place)
     if last_in(request, steps).source is :seat(left) {
-      has_no_chain(request, freed, moves, steps[..steps.size - 1], left)
+      has_no_chain(request, start, freed, moves, steps[..steps.size - 1], left)
     }
   }
 }
 
 // Once a round has no backfills, no number of moves would free anyone else.
-proof fn search_is_over(request: Request, freed: Map<Size, Freed>, moves: Int) {
+proof fn search_is_over(request: Request, start: Start, freed: Map<Size, Freed>, moves: Int) {
   require request.agreement.min_rest > 0s
     and request.vacancy.period.start < request.vacancy.period.end
-  require are_all_valid(request, freed) and misses_nobody(request, freed, moves)
-  require has_all_backfills(request, freed, [], moves)
-  claim misses_nobody(request, freed, request.agreement.max_moves)
+  require are_all_valid(request, start, freed) and misses_nobody(request, start, freed, moves)
+  require has_all_backfills(request, start, freed, [], moves)
+  claim misses_nobody(request, start, freed, request.agreement.max_moves)
 
   prove every place: Place {
     every steps: List<Step> {
-      if rules.needs_more_moves(request, place, moves) {
-        not rules.is_backfill_chain(request, steps, place)
+      if rules.needs_more_moves(request, start, place, moves) {
+        not rules.is_backfill_chain(request, start, steps, place)
       }
     }
   } by {
-    has_no_chain(request, freed, moves, steps, place)
+    has_no_chain(request, start, freed, moves, steps, place)
+  }
+}
+
+// ---- Overtime is offered fairly ----
+
+// Anyone else who could work the first step would make a chain of one step for the same seat.
+pub proof fn best_chain_offers_fairly(request: Request, steps: [Step]) {
+  require steps.size >= 2 and rules.is_safe_chain(request, steps)
+  require rules.has_best_backfills(request, :overtime, steps)
+  claim rules.is_fair_offer(request, steps[0])
+
+  spec first = steps[0]
+  prove rules.releases(request, steps[..1], steps[1].source)
+  prove steps[1].source == :seat(first.to)
+  prove rules.is_best_backfill(request, :overtime, steps[..1], first.to)
+  prove every other: Size {
+    if rules.is_safe_step(request, Step { ..first, person: other })
+        and not rules.fits_vacant_seat(request, other) {
+      rules.is_fair_for(request, first.to, first.person, other)
+    }
+  } by {
+    prove rules.is_backfill_chain(request, :overtime, [Step { ..first, person: other }], first.to)
   }
 }
 

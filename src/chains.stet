@@ -6,7 +6,7 @@ import ./availability {
   Candidate, Source, is_only_candidate, is_properly_held, is_rested_for, obstacle,
 }
 import ./calls { Start, Step }
-import ./ranking { Rank, rank_at }
+import ./ranking { Rank, is_rank_of, lower_rank_is_fair, rank_at }
 import ./request { Period, Place, Request }
 import ./roster { Roster }
 import ./rules
@@ -16,11 +16,11 @@ pub data Freed { candidate: Candidate, steps: List<Step> }
 
 // Returns the steps that end with this person in a seat.
 pub fn Freed.sent_to(self, request: Request, place: Place, period: Period) -> List<Step> {
-  proved require @is_valid(request)
+  spec start = @start()
+  proved require @is_valid(request, start)
   proved require rules.is_within(request.vacancy.period, period)
-  proved require rules.is_within(period, @candidate.hours)
-  proved require rules.is_fit(request, @candidate.person, place, period)
-  claim rules.is_safe_chain(request, result) and rules.has_best_backfills(request, result)
+  proved require could_take(request, @candidate, place, period)
+  claim rules.is_safe_chain(request, result) and rules.has_best_backfills(request, start, result)
 
   // This only repeats the body, which keeps the proof of free_up quick.
   claim result
@@ -84,15 +84,18 @@ table can_start(start: Start, source: Source) -> Bool {
 // outward, one move further in each round, so each person's first chain is their shortest.
 pub fn free_up(roster: Roster, candidates: [Candidate], start: Start) -> Map<Size, Freed> {
   proved require every each: Candidate { candidates.has(each) == each.is_valid(roster.request) }
-  claim are_all_valid(roster.request, result)
-  claim misses_nobody(roster.request, result, roster.request.agreement.max_moves)
+  claim are_all_valid(roster.request, start, result)
+  claim misses_nobody(roster.request, start, result, roster.request.agreement.max_moves)
 
   request = roster.request
   var freed = Map<Size, Freed>(), backfills = List<Freed>()
   for at, candidate in candidates {
-    invariant are_all_valid(request, freed) and are_backfills(request, freed, backfills, 0)
-    invariant has_all_backfills(request, freed, backfills, 0)
-    invariant every done in candidates[..at] { done.source is :seat(_) or freed.has(done.person) }
+    invariant are_all_valid(request, start, freed)
+      and are_backfills(request, start, freed, backfills, 0)
+    invariant has_all_backfills(request, start, freed, backfills, 0)
+    invariant every done in candidates[..at] {
+      if rules.is_start(done.source, start) { freed.has(done.person) }
+    }
 
     if not can_start(start, candidate.source) { continue }
 
@@ -116,24 +119,26 @@ pub fn free_up(roster: Roster, candidates: [Candidate], start: Start) -> Map<Siz
 
   for moves in 0..request.agreement.max_moves {
     // Each round starts with the backfills that take this many moves to free.
-    invariant are_all_valid(request, freed) and are_backfills(request, freed, backfills, moves)
-    invariant has_all_backfills(request, freed, backfills, moves)
-    invariant misses_nobody(request, freed, moves)
+    invariant are_all_valid(request, start, freed)
+      and are_backfills(request, start, freed, backfills, moves)
+    invariant has_all_backfills(request, start, freed, backfills, moves)
+    invariant misses_nobody(request, start, freed, moves)
 
     if backfills.is_empty() {
-      proof search_is_over(request, freed, moves)
+      proof search_is_over(request, start, freed, moves)
       break
     }
 
-    proof next_chains_end_with_backfills(request, freed, backfills, moves)
+    proof next_chains_end_with_backfills(request, start, freed, backfills, moves)
     line = line_up(request, backfills)
     var next_backfills = List<Freed>()
     for at, candidate in lenders {
-      invariant are_all_valid(request, freed) and are_backfills(request, freed, backfills, moves)
-      invariant are_backfills(request, freed, next_backfills, moves + 1)
-      invariant has_all_backfills(request, freed, next_backfills, moves + 1)
-      invariant misses_nobody(request, freed, moves)
-      invariant every done in 0..at { is_settled(request, freed, lenders[done], moves + 1) }
+      invariant are_all_valid(request, start, freed)
+        and are_backfills(request, start, freed, backfills, moves)
+      invariant are_backfills(request, start, freed, next_backfills, moves + 1)
+      invariant has_all_backfills(request, start, freed, next_backfills, moves + 1)
+      invariant misses_nobody(request, start, freed, moves)
+      invariant every done in 0..at { is_settled(request, start, freed, lenders[done], moves + 1) }
 
       if freed.has(candidate.person) { continue }
 
@@ -141,7 +146,7 @@ pub fn free_up(roster: Roster, candidates: [Candidate], start: Start) -> Map<Siz
       period = backfill_period(request, place)
       best = best_backfill(roster, backfills, line, place, period) else continue
       mover = Freed { candidate, steps: backfills[best].sent_to(request, place, period) }
-      proof is_freed_by(request, mover, backfills[best], backfills, place)
+      proof is_freed_by(request, start, mover, backfills[best], backfills, place)
       if is_only_a_backfill(roster, candidate) { next_backfills.push(mover) }
       freed[candidate.person] = mover
     }
@@ -166,10 +171,14 @@ data Standing { backfill: Size, is_at_home: Bool, rank: Rank }
 
 fn line_up(request: Request, backfills: [Freed]) -> List<Standing> {
   proved require every each in backfills { each.candidate.person < request.people.size }
+  claim is_line_of(request, backfills, result)
 
   priorities = request.agreement.priorities
   var line = List<Standing>()
   for backfill, free in backfills {
+    invariant every standing in line { is_true_standing(request, backfills, standing) }
+    invariant every at in 0..backfill { stands_in(line, at, true) and stands_in(line, at, false) }
+
     who = request.people[free.candidate.person]
     line.push(Standing {
       backfill,
@@ -192,6 +201,12 @@ fn best_backfill(
   period: Period,
 ) -> Size? {
   proved require rules.is_seat(roster.request, place)
+  proved require rules.is_within(roster.request.vacancy.period, period)
+  proved require is_line_of(roster.request, backfills, line)
+  proved require every each in backfills {
+    not rules.fits_vacant_seat(roster.request, each.candidate.person)
+  }
+
   claim if result is some(best) {
     best < backfills.size
       and is_first_choice(roster.request, backfills[best].candidate, backfills, place, period)
@@ -208,11 +223,20 @@ fn best_backfill(
   if request.seat(roster.vacant).needs.all(need => needs.has(need)) { return none }
 
   station = request.crews[place.crew].station
-  first = try line.first_where(standing => {
+  first = try line.find_where(standing => {
     candidate = backfills[standing.backfill].candidate
     standing.is_at_home == (request.people[candidate.person].home_station == station)
       and can_take(roster, candidate, place, period)
   })
 
-  first.backfill
+  spec chosen = backfills[line[first].backfill].candidate.person
+  prove every at, other in backfills {
+    if could_take(request, other.candidate, place, period) {
+      rules.is_fair_for(request, place, chosen, other.candidate.person)
+    }
+  } by {
+    first_able_is_fair(request, backfills, line, first, at, place, period)
+  }
+
+  line[first].backfill
 }

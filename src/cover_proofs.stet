@@ -2,7 +2,7 @@
 // about the rules alone, so it also shows that leaving some backfills aside costs nothing.
 
 import ./availability { Reason }
-import ./calls { Call, Skip, Step }
+import ./calls { Call, Skip, Start, Step }
 import ./request { Request }
 import ./rules
 
@@ -11,7 +11,7 @@ pub proof fn no_cover_is_missed(request: Request, calls: [Call], skipped: [Skip]
   require every person in 0..request.people.size { is_listed(calls, skipped, person) }
 
   require every call in calls {
-    rules.is_sound(request, call) and rules.has_best_backfills(request, call.steps)
+    rules.is_sound(request, call) and rules.has_best_chain(request, call)
   }
 
   require every skip in skipped { rules.is_true_reason(request, skip.person, skip.reason) }
@@ -19,17 +19,18 @@ pub proof fn no_cover_is_missed(request: Request, calls: [Call], skipped: [Skip]
 
   // The first person in the chain who fits the vacant seat could go straight there.
   spec steps = other.steps
+  spec start: Start = if steps[0].source is :off_duty { :overtime } else { :spare }
   prove rules.fits_vacant_seat(request, steps[steps.size - 1].person)
   if steps.find_where(step => rules.fits_vacant_seat(request, step.person)) is some(at) {
     spec step = steps[at]
     prove is_listed(calls, skipped, step.person)
     prove every earlier in 0..at { steps[..at][..earlier] == steps[..earlier] }
-    prove could_cover(request, steps[..at], step)
+    prove could_cover(request, start, steps[..at], step)
     if skipped.first_where(skip => skip.person == step.person) is some(skip) {
-      has_no_reason(request, steps[..at], step, skip.reason)
+      has_no_reason(request, start, steps[..at], step, skip.reason)
     } else if calls.first_where(call => call.person == step.person) is some(call) {
-      is_called_directly(request, steps[..at], step, call)
-      prove if step.source is :off_duty { other.way is :overtime }
+      is_called_directly(request, start, steps[..at], step, call)
+      prove (start is :overtime) == (other.way is :overtime | :moves_with_overtime)
       prove rules.is_as_direct(call, other)
     }
   }
@@ -40,27 +41,46 @@ spec fn is_listed(calls: [Call], skipped: [Skip], person: Int) -> Bool {
 }
 
 // After the earlier steps, the last one's person could take the vacant seat.
-spec fn could_cover(request: Request, earlier: [Step], last: Step) -> Bool {
+spec fn could_cover(request: Request, start: Start, earlier: [Step], last: Step) -> Bool {
   rules.is_safe_step(request, last)
     and rules.fits_vacant_seat(request, last.person)
     and earlier.size <= request.agreement.max_moves
-    and if last.source is :seat(place) { rules.is_backfill_chain(request, earlier, place) }
+    and rules.is_rested(request, last.person, last.source, request.vacancy.period)
+    and if last.source is :seat(place) {
+      rules.is_backfill_chain(request, start, earlier, place)
+    } else {
+      rules.is_start(last.source, start)
+    }
 }
 
 // Every reason for a skip would be false of someone who could cover.
-proof fn has_no_reason(request: Request, earlier: [Step], last: Step, reason: Reason) {
-  require rules.makes_sense(request) and could_cover(request, earlier, last)
+proof fn has_no_reason(
+  request: Request,
+  start: Start,
+  earlier: [Step],
+  last: Step,
+  reason: Reason,
+) {
+  require rules.makes_sense(request) and could_cover(request, start, earlier, last)
   claim not rules.is_true_reason(request, last.person, reason)
 }
 
-// Their own call is no longer than this chain, and is only overtime if they're off duty.
-proof fn is_called_directly(request: Request, earlier: [Step], last: Step, call: Call) {
-  require rules.makes_sense(request) and could_cover(request, earlier, last)
+// Their own call only needs overtime if this chain does. It's no longer, unless it saves overtime.
+proof fn is_called_directly(
+  request: Request,
+  start: Start,
+  earlier: [Step],
+  last: Step,
+  call: Call,
+) {
+  require rules.makes_sense(request) and could_cover(request, start, earlier, last)
   require call.person == last.person
     and rules.is_sound(request, call)
-    and rules.has_best_backfills(request, call.steps)
+    and rules.has_best_chain(request, call)
   claim call.steps.size <= earlier.size + 1
-  claim if call.way is :overtime { last.source is :off_duty }
+    or (start is :overtime and call.way is :moves and last.source is :seat(_))
+  claim if call.way is :overtime | :moves_with_overtime { start is :overtime }
+  claim if call.way is :moves_with_overtime { last.source is :seat(_) }
 
   spec end = call.steps.size - 1
   prove rules.is_safe_step(request, call.steps[end])

@@ -4,7 +4,7 @@
 import ./availability { Clash, Reason, Source }
 import ./calls { Call, Skip, Step, Way }
 import ./chains { Freed, are_all_valid, backfill_period, can_take }
-import ./ranking { Rank, overtime_backfill, rank_of }
+import ./ranking { Rank, is_known_call, is_known_step, overtime_backfill, rank_of }
 import ./request { Period, Place, Priority, Request }
 import ./roster { Roster }
 import ./rules
@@ -17,7 +17,8 @@ pub fn explain_all(
   calls: [Call],
   skipped: [Skip],
 ) -> List<Text> {
-  proved require are_all_valid(roster.request, by_spare)
+  proved require are_all_valid(roster.request, :spare, by_spare)
+  proved require are_all_valid(roster.request, :overtime, by_overtime)
   proved require every call in calls { is_known_call(roster.request, call) }
   proved require every skip in skipped { skip.person < roster.request.people.size }
   claim result.size == roster.request.people.size
@@ -272,18 +273,6 @@ fn length(micros: i128) -> Text {
 }
 
 // ---- For the proofs: every person and seat that's named is in the request ----
-
-spec fn is_known_step(request: Request, step: Step) -> Bool {
-  step.person < request.people.size
-    and rules.is_seat(request, step.to)
-    and if step.source is :seat(place) { rules.is_seat(request, place) }
-}
-
-spec fn is_known_call(request: Request, call: Call) -> Bool {
-  call.person < request.people.size
-    and call.steps.size > 0
-    and every step in call.steps { is_known_step(request, step) }
-}
 
 spec fn are_known_backfills(request: Request, backfills: Map<Place, Backfill>) -> Bool {
   every place, backfill in backfills {

@@ -61,6 +61,11 @@ pub fn overtime_backfill(call: Call) -> Step? {
 
 // A call with a backfill on overtime goes by that person first, and any other just by its own.
 fn ranks_of(request: Request, call: Call, vacant: Place) -> (Rank, Rank) {
+  require call.person < request.people.size and vacant.crew < request.crews.size
+  require call.steps.all(
+    step => step.person < request.people.size and step.to.crew < request.crews.size
+  )
+
   own = rank_of(request, call.person, vacant)
   if overtime_backfill(call) is some(step) {
     (rank_of(request, step.person, step.to), own)
@@ -71,7 +76,7 @@ fn ranks_of(request: Request, call: Call, vacant: Place) -> (Rank, Rank) {
 
 pub fn sort_calls(edit calls: List<Call>, request: Request, vacant: Place) {
   proved require rules.is_seat(request, vacant)
-  proved require every call in calls { call.person < request.people.size }
+  proved require every call in calls { is_known_call(request, call) }
   claim is_permutation(calls, old calls)
   claim rules.are_in_order(request, vacant, calls)
 
@@ -86,15 +91,33 @@ pub fn sort_calls(edit calls: List<Call>, request: Request, vacant: Place) {
     lower_rank_is_fair(
       rank_of(request, first, vacant),
       rank_of(request, second, vacant),
-      request.people[first],
-      request.people[second],
       request.agreement.priorities,
+      request.people[first],
+      request.crews[vacant.crew].station,
+      request.people[second],
       request.crews[vacant.crew].station,
     )
+    if overtime_backfill(calls[earlier]) is some(a) and overtime_backfill(calls[later]) is some(b) {
+      steps_go_by_rank(request, a, b)
+      steps_go_by_rank(request, b, a)
+    }
   }
 }
 
 // ---- For the proofs ----
+
+// Every person and seat that's named is in the request.
+pub spec fn is_known_step(request: Request, step: Step) -> Bool {
+  step.person < request.people.size
+    and rules.is_seat(request, step.to)
+    and if step.source is :seat(place) { rules.is_seat(request, place) }
+}
+
+pub spec fn is_known_call(request: Request, call: Call) -> Bool {
+  call.person < request.people.size
+    and call.steps.size > 0
+    and every step in call.steps { is_known_step(request, step) }
+}
 
 pub spec fn is_rank_of(rank: Rank, person: Person, priorities: [Priority], station: Str) -> Bool {
   rank.offered_micros == rules.overtime_offered(person)
@@ -109,16 +132,19 @@ pub spec fn is_rank_of(rank: Rank, person: Person, priorities: [Priority], stati
 pub proof fn lower_rank_is_fair(
   a: Rank,
   b: Rank,
-  first: Person,
-  second: Person,
   priorities: [Priority],
-  station: Str,
+  first: Person,
+  first_station: Str,
+  second: Person,
+  second_station: Str,
 ) {
-  require is_rank_of(a, first, priorities, station), is_rank_of(b, second, priorities, station)
-  claim b < a or rules.is_fair(priorities, station, first, second)
+  require is_rank_of(a, first, priorities, first_station)
+  require is_rank_of(b, second, priorities, second_station)
+  claim rules.is_fair(priorities, first, first_station, second, second_station) == not (b < a)
 
   deciding = priorities.find_where(priority => {
-    rules.has_priority(first, priority, station) != rules.has_priority(second, priority, station)
+    rules.has_priority(first, priority, first_station)
+      != rules.has_priority(second, priority, second_station)
   })
 
   if deciding is some(at) {
@@ -127,4 +153,22 @@ pub proof fn lower_rank_is_fair(
   } else {
     prove a.misses == b.misses
   }
+}
+
+proof fn steps_go_by_rank(request: Request, first: Step, second: Step) {
+  require is_known_step(request, first) and is_known_step(request, second)
+
+  spec a = rank_of(request, first.person, first.to)
+  spec b = rank_of(request, second.person, second.to)
+  claim rules.may_step_precede(request, first, second) == not (b < a)
+
+  lower_rank_is_fair(
+    a,
+    b,
+    request.agreement.priorities,
+    request.people[first.person],
+    request.crews[first.to.crew].station,
+    request.people[second.person],
+    request.crews[second.to.crew].station,
+  )
 }

@@ -2,7 +2,7 @@
 // share no helper with the code, so that one slip can't change both.
 
 import ./availability { Reason, Source }
-import ./calls { Call, Step }
+import ./calls { Call, Start, Step, Way }
 import ./request { Crew, Period, Person, Place, Priority, Request }
 
 spec fn has_length(period: Period) -> Bool { period.start < period.end }
@@ -104,7 +104,7 @@ pub spec fn is_clear(
     }
 }
 
-// The hours that a person would be on duty for, if the source is really theirs.
+// The hours that a person would be on duty for in the vacant seat, if the source is really theirs.
 pub spec fn duty_hours(request: Request, person: Size, source: Source) -> Period? {
   if person >= request.people.size { return none }
 
@@ -119,8 +119,13 @@ pub spec fn duty_hours(request: Request, person: Size, source: Source) -> Period
   }
 }
 
-// The period is within the person's hours, and those leave them their rest before and after.
+// The period is overtime, or is within the person's shift. That leaves them their rest before and
+// after.
 pub spec fn is_rested(request: Request, person: Size, source: Source, period: Period) -> Bool {
+  if source is :off_duty {
+    return is_clear(request, person, source, period, request.agreement.min_rest)
+  }
+
   duty_hours(request, person, source) is some(hours)
     and is_within(period, hours)
     and is_clear(request, person, source, hours, request.agreement.min_rest)
@@ -184,12 +189,11 @@ pub spec fn has_staffed_partners(request: Request, place: Place) -> Bool {
     })
 }
 
-// Once these steps are done, someone can leave the source.
+// Once these steps are done, someone can leave the source. So only a first step can be overtime.
 pub spec fn releases(request: Request, steps: [Step], source: Source) -> Bool {
   :seat(place) = source else return steps.size == 0
   last = steps.last() else return false
-  steps[0].source is :spare(_)
-    and last.to == place
+  last.to == place
     and last.period == rest_of_shift(request, place.crew)
     and has_staffed_partners(request, place)
 }
@@ -269,11 +273,19 @@ pub spec fn overtime_offered(person: Person) -> Int {
 }
 
 // The first priority that tells two people apart decides. If none does, they're equally eligible.
-pub spec fn is_fair(priorities: [Priority], station: Str, first: Person, second: Person) -> Bool {
-  deciding = priorities.find_where(
-    priority => has_priority(first, priority, station) != has_priority(second, priority, station)
-  )
-  if deciding is some(at) { return has_priority(first, priorities[at], station) }
+// Each is judged for the station that needs them.
+pub spec fn is_fair(
+  priorities: [Priority],
+  first: Person,
+  first_station: Str,
+  second: Person,
+  second_station: Str,
+) -> Bool {
+  deciding = priorities.find_where(priority => {
+    has_priority(first, priority, first_station) != has_priority(second, priority, second_station)
+  })
+
+  if deciding is some(at) { return has_priority(first, priorities[at], first_station) }
 
   if overtime_offered(first) != overtime_offered(second) {
     return overtime_offered(first) < overtime_offered(second)
@@ -290,15 +302,50 @@ pub spec fn is_fair_for(request: Request, place: Place, first: Size, second: Siz
     and is_seat(request, place)
     and is_fair(
       request.agreement.priorities,
-      request.crews[place.crew].station,
       people[first],
+      request.crews[place.crew].station,
       people[second],
+      request.crews[place.crew].station,
     )
 }
 
+// Compares two steps' people, each for the seat that they'd fill.
+pub spec fn may_step_precede(request: Request, first: Step, second: Step) -> Bool {
+  people = request.people
+  first.person < people.size
+    and second.person < people.size
+    and is_seat(request, first.to)
+    and is_seat(request, second.to)
+    and is_fair(
+      request.agreement.priorities,
+      people[first.person],
+      request.crews[first.to.crew].station,
+      people[second.person],
+      request.crews[second.to.crew].station,
+    )
+}
+
+spec fn turn_of(way: Way) -> Int {
+  match way {
+    :spare => 1
+    :moves => 2
+    :overtime => 3
+    :moves_with_overtime => 4
+  }
+}
+
 pub spec fn may_precede(request: Request, vacant: Place, first: Call, second: Call) -> Bool {
-  if first.way != second.way { return first.way is :spare or second.way is :overtime }
+  if first.way != second.way { return turn_of(first.way) < turn_of(second.way) }
   if first.steps.size != second.steps.size { return first.steps.size < second.steps.size }
+
+  if first.way is :moves_with_overtime {
+    a = first.steps.first() else return false
+    b = second.steps.first() else return false
+    if not may_step_precede(request, a, b) { return false }
+
+    // Only if each could come first do the people on overtime leave it open.
+    if not may_step_precede(request, b, a) { return true }
+  }
 
   is_fair_for(request, vacant, first.person, second.person)
 }
@@ -317,42 +364,92 @@ pub spec fn fits_vacant_seat(request: Request, person: Size) -> Bool {
   }
 }
 
+pub spec fn is_start(source: Source, start: Start) -> Bool {
+  match start {
+    :spare => source is :spare(_)
+    :overtime => source is :off_duty
+  }
+}
+
 // The steps safely free the seat's holder, and use nobody who could go straight to the vacant seat.
-pub spec fn is_backfill_chain(request: Request, steps: [Step], place: Place) -> Bool {
-  is_safe_chain(request, steps)
+pub spec fn is_backfill_chain(request: Request, start: Start, steps: [Step], place: Place) -> Bool {
+  steps.size > 0
+    and is_start(steps[0].source, start)
+    and is_safe_chain(request, steps)
     and releases(request, steps, :seat(place))
     and every step in steps { not fits_vacant_seat(request, step.person) }
 }
 
-// No chain can free the seat's holder within this many moves, counting the holder's own.
-pub spec fn needs_more_moves(request: Request, place: Place, moves: Int) -> Bool {
+// No chain with this start can free the seat's holder within this many moves, counting the holder's
+// own.
+pub spec fn needs_more_moves(request: Request, start: Start, place: Place, moves: Int) -> Bool {
   every steps: List<Step> {
-    if is_backfill_chain(request, steps, place) { steps.size > moves }
+    if is_backfill_chain(request, start, steps, place) { steps.size > moves }
   }
 }
 
-// No chain for the seat is shorter, and none that's as short fills it with someone who ranks first.
-pub spec fn is_best_backfill(request: Request, steps: [Step], place: Place) -> Bool {
+// Of the seat's chains with this start, none is shorter, and none that's as short fills it with
+// someone who ranks first.
+pub spec fn is_best_backfill(request: Request, start: Start, steps: [Step], place: Place) -> Bool {
   chosen = steps.last() else return false
-  is_backfill_chain(request, steps, place)
-    and needs_more_moves(request, place, steps.size - 1)
+  is_backfill_chain(request, start, steps, place)
+    and needs_more_moves(request, start, place, steps.size - 1)
     and every other: List<Step> {
-      if is_backfill_chain(request, other, place) and other.size == steps.size {
+      if is_backfill_chain(request, start, other, place) and other.size == steps.size {
         is_fair_for(request, place, chosen.person, other[other.size - 1].person)
       }
     }
 }
 
 // Each seat that the steps empty is filled in the best way that there is.
-pub spec fn has_best_backfills(request: Request, steps: [Step]) -> Bool {
+pub spec fn has_best_backfills(request: Request, start: Start, steps: [Step]) -> Bool {
   every at, step in steps {
-    if step.source is :seat(place) { is_best_backfill(request, steps[..at], place) }
+    if step.source is :seat(place) { is_best_backfill(request, start, steps[..at], place) }
   }
 }
 
-// The call moves no more people than the other, and isn't overtime unless the other is.
+// A chain only rests on overtime if no spare can free the call's person within the limit.
+pub spec fn has_best_chain(request: Request, call: Call) -> Bool {
+  if call.way is not :moves_with_overtime { return has_best_backfills(request, :spare, call.steps) }
+
+  has_best_backfills(request, :overtime, call.steps)
+    and call.steps.last() is some(last)
+    and last.source is :seat(place)
+    and needs_more_moves(request, :spare, place, request.agreement.max_moves)
+}
+
+// Nobody who ranks first for the seat could have safely worked this overtime instead, unless they
+// could take the vacant seat.
+pub spec fn is_fair_offer(request: Request, step: Step) -> Bool {
+  every other: Size {
+    if is_safe_step(request, Step { ..step, person: other })
+        and not fits_vacant_seat(request, other) {
+      is_fair_for(request, step.to, step.person, other)
+    }
+  }
+}
+
+// A backfill on overtime is the call's only overtime. All of its hours are a full rest away from
+// the person's other work, and it's their turn.
+pub spec fn is_harmless_overtime(request: Request, call: Call) -> Bool {
+  every at, step in call.steps {
+    if step.source is :off_duty and call.steps.size > 1 {
+      at == 0
+        and is_clear(request, step.person, :off_duty, step.period, request.agreement.min_rest)
+        and is_fair_offer(request, step)
+    }
+  }
+}
+
+// The call moves no more people than the other, and needs no overtime unless the other does. But
+// any other way does better than moves with overtime, however many it moves.
 pub spec fn is_as_direct(call: Call, other: Call) -> Bool {
-  call.steps.size <= other.steps.size and (call.way is not :overtime or other.way is :overtime)
+  is_as_short = call.steps.size <= other.steps.size
+  match other.way {
+    :spare | :moves => is_as_short and call.way is :spare | :moves
+    :overtime => is_as_short and call.way is not :moves_with_overtime
+    :moves_with_overtime => is_as_short or call.way is not :moves_with_overtime
+  }
 }
 
 // ---- Why someone is skipped ----
@@ -462,7 +559,8 @@ pub spec fn is_true_reason(request: Request, person: Size, reason: Reason) -> Bo
     :no_backfill => any place: Place {
       is_rested(request, person, :seat(place), vacancy)
         and has_staffed_partners(request, place)
-        and needs_more_moves(request, place, request.agreement.max_moves)
+        and needs_more_moves(request, :spare, place, request.agreement.max_moves)
+        and needs_more_moves(request, :overtime, place, request.agreement.max_moves)
     }
   }
 }
