@@ -75,12 +75,6 @@ pub fn as_candidate(roster: Roster, person: Size) -> Candidate fails Reason {
     fail reason
   }
 
-  prove every each: Candidate {
-    if each.person == person and each.is_valid(request) { each == candidate }
-  } by {
-    is_only_candidate(request, each, candidate)
-  }
-
   candidate
 }
 

@@ -187,10 +187,7 @@ proof fn first_able_is_fair(
   spec station = request.crews[place.crew].station
   spec priorities = request.agreement.priorities
   spec is_at_home = request.people[rival].home_station == station
-  prove stands_in(line, other, is_at_home)
   if line.find_where(each => each.backfill == other and each.is_at_home == is_at_home) is some(at) {
-    prove is_able(request, backfills, line[at], place, period)
-    prove not (line[at].rank < line[first].rank)
     lower_rank_is_fair(
       line[first].rank,
       line[at].rank,
@@ -434,9 +431,6 @@ pub proof fn best_chain_offers_fairly(request: Request, steps: [Step]) {
   claim rules.is_fair_offer(request, steps[0])
 
   spec first = steps[0]
-  prove rules.releases(request, steps[..1], steps[1].source)
-  prove steps[1].source == :seat(first.to)
-  prove rules.is_best_backfill(request, :overtime, steps[..1], first.to)
   prove every other: Size {
     if rules.is_safe_step(request, Step { ..first, person: other })
         and not rules.fits_vacant_seat(request, other) {
@@ -465,7 +459,7 @@ pub proof fn safe_chains_strip_no_crew(request: Request, steps: [Step]) {
       }
     }
   } by {
-    seat_stays_filled(request, steps, at, place)
+    seat_stays_filled(request, steps, at, place)  // It's either backfilled or left alone.
   }
 }
 

@@ -147,12 +147,7 @@ pub proof fn lower_rank_is_fair(
       != rules.has_priority(second, priority, second_station)
   })
 
-  if deciding is some(at) {
-    prove a.misses[..at] == b.misses[..at]
-    less_past(b.misses, a.misses, at)
-  } else {
-    prove a.misses == b.misses
-  }
+  if deciding is some(at) { prove a.misses[..at] == b.misses[..at] }
 }
 
 proof fn steps_go_by_rank(request: Request, first: Step, second: Step) {
