@@ -2,9 +2,10 @@
 
 A library that a staffing desk's Go program calls when an ambulance seat falls vacant. It takes the
 crews, the staff and the agreement, and returns a ranked call list: spare staff, then short chains
-of moves between crews, then overtime. Each person gets a sentence on why they're called where they
-are, or passed over. The library keeps nothing, so your program makes the calls and records the
-answers. [NOTES.md](NOTES.md) has the choices that were made where the brief is silent.
+of moves between crews, then overtime, and last moves with overtime, in which someone off duty
+backfills the chain. Each person gets a sentence on why they're called where they are, or passed
+over. The library keeps nothing, so your program makes the calls and records the answers.
+[NOTES.md](NOTES.md) has the rules that the brief doesn't give.
 
 ## Try it
 You need Stet, Go 1.24 or later, and a C compiler.
@@ -79,8 +80,11 @@ func main() {
   who can take an EMT's seat, and leave out any that have lapsed.
 - **The calls are alternatives.** A chain has several `Steps`. Get everyone's agreement, and then
   carry them out in order, so that nobody leaves a seat before their backfill has arrived.
-- **After a no,** add the person to `Vacancy.Declined` and ask again. Add each offer of overtime to
-  that person's `OvertimeOffers`, whatever they answered.
+- **In `MovesWithOvertime`, offer the overtime last.** It's the first of the `Steps`. Ask everyone
+  who would move before that, so that nobody is charged with an offer for a chain that has failed.
+- **Count each offer of overtime,** whatever the answer. Add that step's `Period`, which can be longer
+  than the vacancy, to the `OvertimeOffers` of that step's person. Those who move get none.
+- **After a no,** add the person who said it to `Vacancy.Declined`, and ask again.
 - **Before you ask about another vacancy,** give the sick person `Leave`, and record any yes, as the
   desk's [record.go](hosts/go/cmd/desk/record.go) does:
   - If every step is for its crew's whole shift, put the people in their new seats, and remove any
@@ -88,8 +92,9 @@ func main() {
   - Otherwise leave the seats and spare shifts alone, and add each step's period to that person's
     `OtherWork`. For those hours, the crews concerned then count as short, and lend nobody.
 
-A request for 10,000 people, with 2,000 crews on shift, takes about a second. The time grows with
-the seats times the possible backfills, so with 6,000 spares and 200 offers each it takes about 8.
+A request for 10,000 people, with 2,000 crews on shift and 6,000 people who could backfill them,
+takes about 0.1 s. The time grows with the seats times the backfills who can't fill them, so it's
+nearer 0.6 s if each crew also has a seat that needs a qualification that none of them has.
 
 ## What's proved
 These hold for every answer that the Stet library returns. [src/rules.stet](src/rules.stet) states
@@ -98,20 +103,27 @@ them exactly.
   vacancy to the end of its shift. Each seat is filled in the step before it's emptied.
 - Everyone in a call has the agreed rest between those hours and all of their other work, before and
   after. Nobody is in a call twice.
+- Only a call's first step can be overtime. As a backfill, it runs from the start of the vacancy to
+  the end of that crew's shift, and the person is rested before and after all of those hours.
 - Everyone in a call is qualified for their seat, and isn't the absent person, on leave or someone
   who has said no.
 - Each call fills the vacant seat, with no more moves than the agreement allows.
-- Calls go by spare staff, moves and overtime, then by fewest moves, and then by the agreement's
-  priorities. After that, whoever would take the vacant seat with the fewest overtime hours offered
-  comes first. Seniority breaks ties, and then the id does.
-- Each seat in a chain is backfilled with the fewest moves that could do it. Of those who could fill
-  it in that many, the one chosen is first by the priorities, overtime hours offered and seniority.
-  Anyone who could take the vacant seat is left aside as a backfill.
-- If there's any safe way to cover the vacancy, even with such a backfill, the list has one that
-  moves no more people. Overtime only comes first if no spare or chain would do.
+- Calls go by spare staff, moves, overtime and moves with overtime, and then by fewest moves. After
+  that they go by whoever would take the vacant seat: the agreement's priorities, the fewest overtime
+  hours offered, seniority and then the id. But moves with overtime first go by the person on
+  overtime, ranked in the same way for the seat that they'd fill.
+- A chain only rests on overtime if no spare could free that call's person within the limit.
+- Each seat in a chain is backfilled with the fewest moves that could do it, from a spare or from
+  overtime as that chain is. Of those who could fill it in that many, the one chosen is first by the
+  priorities, overtime hours offered and seniority. So nobody is offered overtime as a backfill ahead
+  of someone who ranks first for that seat and could safely work it. Throughout, anyone who could
+  take the vacant seat is left aside as a backfill.
+- If there's any safe way to cover the vacancy, even with such a backfill, the list has one. It moves
+  no more people, unless that saves it from moves with overtime. Overtime only comes first if no
+  spare, or chain from one, would do, and moves with overtime only if nothing else would.
 - Each person is either called or skipped, once, and the reason for a skip is true:
-  - "No backfill" means that no chain within the agreement's limit would free them, leaving aside
-    anyone who could take the vacant seat.
+  - "No backfill" means that no chain within the agreement's limit would free them, from a spare or
+    from overtime, leaving aside anyone who could take the vacant seat.
   - A partial shift or other work is theirs, and overlaps the hours that they'd be on duty for.
   - Rest before or after names work on that side of those hours. It leaves less than the agreed
     rest, and none of their other work is nearer.
@@ -125,21 +137,23 @@ them exactly.
 
 The proofs stop at the values that the Stet library returns. They don't cover its words, the Go
 package, or how long a call takes. A "safe way" is one that [NOTES.md](NOTES.md) allows. It never
-splits the vacancy between people, backfills on overtime or for less than the rest of a shift, or
-borrows from a short crew. So an empty list doesn't show that none of those would work.
+splits the vacancy between people, backfills for less than the rest of a shift, or borrows from a
+short crew. So an empty list doesn't show that none of those would work.
 
 ## What's only tested
-- The sentences. On 10,000 generated districts, a slow model works out every word again, including
+- The sentences. On 15,000 generated districts, a slow model works out every word again, including
   the names, hours and call numbers. Those districts use whole hours, so another test reads
   generated lengths of time back from their words, to the microsecond.
 - That the proved rules are the ones that were meant. The same model goes hour by hour and tries
-  every chain. On 30,000 districts it has to give the same calls, and find each skip's reason true.
+  every chain. On 50,000 districts it has to give the same calls, and find each skip's reason true.
 - Which problem a refused request is told of.
 - The Go package, which copies values in and out. 5,000 generated districts, with times to the
   microsecond in several zones, go both through it and as JSON to a Stet program, and have to get
   the same answers. Other tests have it refuse unset times, empty person ids and the like, and call
   it from many goroutines at once.
-- Recording a yes. Over 2,000 generated runs of vacancies, no later call names anyone who is really
+- The desk's order of asking, and whom it counts an offer against.
+- That a request for 10,000 people, with 6,000 who could backfill on overtime, takes under two seconds.
+- Recording a yes. Over 3,000 generated runs of vacancies, no later call names anyone who is really
   sick, unrested or elsewhere, or leaves a crew short.
 
 `stet prove` checks the proofs, and `stet test --scripts` runs all of the tests. A plain `go test`
