@@ -9,8 +9,8 @@
 ## Rules that must always hold
 1. No proposed move leaves another ambulance without a qualified crew, whether the backfill is spare
    or on overtime.
-2. Nobody is offered work that breaks their rest before or after it, or is put in two places at once.
-   For a backfill on overtime, that's all of the hours that they're offered.
+2. Nobody is offered work that breaks their rest before or after it, or is put in two places at
+   once. For a backfill on overtime, that's all of the hours that they're offered.
 3. Nobody is offered a seat that they aren't qualified for, or is called while sick, on leave or
    after saying no.
 4. The order is spare staff, moves, overtime, and then moves with overtime. Among equally eligible

@@ -82,8 +82,8 @@ func main() {
   carry them out in order, so that nobody leaves a seat before their backfill has arrived.
 - **In `MovesWithOvertime`, offer the overtime last.** It's the first of the `Steps`. Ask everyone
   who would move before that, so that nobody is charged with an offer for a chain that has failed.
-- **Count each offer of overtime,** whatever the answer. Add that step's `Period`, which can be longer
-  than the vacancy, to the `OvertimeOffers` of that step's person. Those who move get none.
+- **Count each offer of overtime,** whatever the answer. Add that step's `Period`, which can be
+  longer than the vacancy, to the `OvertimeOffers` of that step's person. Those who move get none.
 - **After a no,** add the person who said it to `Vacancy.Declined`, and ask again.
 - **Before you ask about another vacancy,** give the sick person `Leave`, and record any yes, as the
   desk's [record.go](hosts/go/cmd/desk/record.go) does:
@@ -109,18 +109,18 @@ them exactly.
   who has said no.
 - Each call fills the vacant seat, with no more moves than the agreement allows.
 - Calls go by spare staff, moves, overtime and moves with overtime, and then by fewest moves. After
-  that they go by whoever would take the vacant seat: the agreement's priorities, the fewest overtime
-  hours offered, seniority and then the id. But moves with overtime first go by the person on
-  overtime, ranked in the same way for the seat that they'd fill.
+  that they go by whoever would take the vacant seat: the agreement's priorities, the fewest
+  overtime hours offered, seniority and then the id. But moves with overtime first go by the person
+  on overtime, ranked in the same way for the seat that they'd fill.
 - A chain only rests on overtime if no spare could free that call's person within the limit.
 - Each seat in a chain is backfilled with the fewest moves that could do it, from a spare or from
   overtime as that chain is. Of those who could fill it in that many, the one chosen is first by the
-  priorities, overtime hours offered and seniority. So nobody is offered overtime as a backfill ahead
-  of someone who ranks first for that seat and could safely work it. Throughout, anyone who could
-  take the vacant seat is left aside as a backfill.
-- If there's any safe way to cover the vacancy, even with such a backfill, the list has one. It moves
-  no more people, unless that saves it from moves with overtime. Overtime only comes first if no
-  spare, or chain from one, would do, and moves with overtime only if nothing else would.
+  priorities, overtime hours offered and seniority. So nobody is offered overtime as a backfill
+  ahead of someone who ranks first for that seat and could safely work it. Throughout, anyone who
+  could take the vacant seat is left aside as a backfill.
+- If there's any safe way to cover the vacancy, even with such a backfill, the list has one. It
+  moves no more people, unless that saves it from moves with overtime. Overtime only comes first if
+  no spare, or chain from one, would do, and moves with overtime only if nothing else would.
 - Each person is either called or skipped, once, and the reason for a skip is true:
   - "No backfill" means that no chain within the agreement's limit would free them, from a spare or
     from overtime, leaving aside anyone who could take the vacant seat.
@@ -152,7 +152,8 @@ short crew. So an empty list doesn't show that none of those would work.
   the same answers. Other tests have it refuse unset times, empty person ids and the like, and call
   it from many goroutines at once.
 - The desk's order of asking, and whom it counts an offer against.
-- That a request for 10,000 people, with 6,000 who could backfill on overtime, takes under two seconds.
+- That a request for 10,000 people, with 6,000 who could backfill on overtime, takes under two
+  seconds.
 - Recording a yes. Over 3,000 generated runs of vacancies, no later call names anyone who is really
   sick, unrested or elsewhere, or leaves a crew short.
 
