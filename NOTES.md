@@ -1,24 +1,28 @@
 # Notes
 
 ## Open questions
-- **In a chain of two or more moves, does the mover or the person on overtime choose the route?**
-  Here each seat goes to whoever ranks first for it, working back from the vacancy, so the mover
-  does. If Cal or Dan could replace Ben and Cal ranks first, the overtime goes to whoever is first
-  for Cal's seat. That's so even if someone who could only fill Dan's has been offered less.
+- **Should someone who'd need extending be told when a plain spare gets the backfill?** Here they
+  are, since they were "passed over as an extended backfill": in the ticket's case 7, Una is told
+  that she comes after Wes. Someone off duty still isn't told of a seat that's filled without them.
 
 ## Rules that must always hold
-1. No proposed move leaves another ambulance without a qualified crew, whether the backfill is spare
-   or on overtime.
+1. No proposed move leaves another ambulance without a qualified crew, whether the backfill is
+   spare, extended or on overtime.
 2. Nobody is offered work that breaks their rest before or after it, or is put in two places at
    once. For a backfill on overtime, that's all of the hours that they're offered.
-3. Nobody is offered a seat that they aren't qualified for, or is called while sick, on leave or
+3. Nobody is offered an extension that makes their duty longer than the limit, or breaks their rest
+   before or after it.
+4. Nobody is offered a seat that they aren't qualified for, or is called while sick, on leave or
    after saying no.
-4. The order is spare staff, moves, overtime, and then moves with overtime. Among equally eligible
-   people, the one with the fewest overtime hours offered comes first, with seniority breaking ties.
-   That goes for overtime as a backfill too.
-5. Nobody is passed over without a true reason: each person is either on the call list or on the
+5. The order is spare staff, moves, extension, overtime, and then moves with overtime. Among equally
+   eligible people, the one with the fewest overtime hours offered comes first, with seniority
+   breaking ties. That goes for a backfill who is extended or on overtime too.
+6. Nobody is passed over without a true reason: each person is either on the call list or on the
    list of those skipped, once. Every name and number in their explanation is true.
-6. If there's a safe way to cover the vacancy, including moves with overtime, the list has one.
+7. If there's a safe way to cover the vacancy, including by extension or moves with overtime, the
+   list has one.
+8. With the longest extended duty at zero, nobody is extended, and no call, skip or explanation
+   takes any account of extension.
 
 ## Other rules
 ### The order
@@ -26,21 +30,26 @@
   "part-timers" and then "the same station". People are equally eligible if they'd cover in the same
   way, by the same number of moves, and meet the same priorities.
 - Moves with overtime go by fewest moves, then by the person on overtime, whose priorities are
-  judged for the seat that they'd fill, and only then by whoever takes the vacant seat.
+  judged for the seat that they'd fill, and only then by whoever takes the vacant seat. Extensions
+  go in the same way, by the extended person. The extension's length doesn't count.
 - A blank station means none, so it gives nobody priority for being at the same station.
 - If seniority ties too, the lower id comes first.
 
 ### Chains
-- A chain's first step is taken by a spare, or by someone off duty on overtime. Everyone else in it
-  is moved within their rostered hours. The limit on moves counts only those who leave a seat.
-- Each person gets one chain: their shortest from a spare, if that's within the limit, and otherwise
-  their shortest with overtime. Of those who could fill a seat in it, the one who ranks first for
-  that seat's station is chosen.
-- Someone who could take the vacant seat is never used as a backfill, as that would move more people
-  for nothing.
+- A chain's first step is taken by a spare, by someone who is extended, or by someone off duty on
+  overtime. Everyone else in it is moved within their rostered hours. The limit on moves counts only
+  those who leave a seat.
+- Each person gets one chain within the limit: their shortest from an unextended spare, or else
+  their shortest by extension, or else their shortest with overtime. Of those who could fill a seat
+  in it, the one who ranks first for that seat's station is chosen.
+- Seats are filled working back from the vacancy, so the mover who ranks first chooses a chain's
+  route. That's so even if the overtime on another route would go to someone offered less.
+- Someone who could take the vacant seat, even by extension, is never used as a backfill, as that
+  would move more people for nothing.
 - A backfill holds the seat from the start of the vacancy to the end of that crew's shift, so the
   ambulance never waits for its own member to come back. Overtime is offered for just those hours. A
-  spare who goes home at 15:00 can't free anyone on until 19:00, even for 07:00 to 09:00.
+  spare who goes home at 15:00 must be extended to free anyone on until 19:00, even for 07:00 to
+  09:00.
 - A crew that's short, or will be later in its shift, lends nobody. Two half crews are never merged.
 - The vacant crew's own members may change seats, which counts as a move.
 - Distance doesn't count, so any crew in the request may lend to any other. Nobody leaves a seat
@@ -48,29 +57,51 @@
 - A seat has one holder for its whole shift. After cover for part of a shift, the crews concerned
   lend nobody for those hours, and those who moved aren't used again on that shift.
 
+### Extension
+- The agreement's longest extended duty allows no extension at zero, and is refused if it's
+  negative. It doesn't limit rostered shifts or plain overtime.
+- A step may run outside one shift of the person's own. That's either a spare shift that overlaps or
+  exactly meets the vacancy, or a seat whose shift exactly meets it. Other work is never extended.
+- A step mustn't overlap the shift of a seat that's extended. Its holder leaves no seat, so it's no
+  move, and their crew may be short.
+- The extended duty is the shift and the step together, and may equal the limit. The person must
+  have no leave during any of it, and the agreed rest between it and all of their other work.
+- The extended person takes the call's first step: the vacant seat, or a backfill for a backfill's
+  usual hours. Nobody else in that call works overtime.
+- Every step lists its overtime in time order: the one or two periods outside an extended shift, the
+  whole step for someone off duty, and otherwise nothing.
+
 ### Hours and rest
 - Rest is one minimum gap between any two periods of work, so nobody stays on straight after a
-  shift. There's no cap on hours in a week, or on days in a row.
+  shift, except by extension. There's no cap on hours in a week, or on days in a row.
 - Someone whose own roster already breaks their rest isn't used, even as a spare. Their rest is
   measured from their whole shift, however short the vacancy is, and so is the gap that their
   explanation gives.
-- Cover isn't pieced together, so a shift that covers only part of the vacancy rules a person out.
-  To split the cover, ask about each part. Two shifts that meet aren't joined, so pass unbroken duty
-  as one period.
+- Cover isn't pieced together, so a shift that covers only part of the vacancy rules a person out,
+  unless it can be extended. To split the cover, ask about each part. Two shifts that meet aren't
+  joined, so pass unbroken duty as one period.
 - Leave isn't work, so it needs no rest around it. It doesn't cancel a rostered shift, which still
   counts as work unless the desk takes the person off it.
 
 ### Explanations
 - A call by moves with overtime says who would be on overtime and for how long, and names the person
   whose priority, hours or seniority decided its place.
-- "No backfill" means that neither a spare nor overtime could free the person within the limit.
+- A call by extension says who would come in early or stay on, and by how long. Its place is
+  explained as that of moves with overtime is.
+- Someone with a shift that could be extended to the vacancy is judged on that duty. They're told of
+  leave during it, or else of work that's too near it, or else that it's too long, with its length
+  and the limit. A missing qualification comes after those, as it does for anyone.
+- "No backfill" means that no spare, extension or overtime could free the person within the limit.
 - Someone who is skipped is only told that they come after a backfill if that call would work with
   them, and their own chain, in the backfill's place, and would still cover in the same way. So
   someone off duty is told of a seat that's filled on overtime, but not of one that a spare fills.
+  The exception is someone who could be extended to fill a seat in a call by moves, and is in line
+  for no other. They're told who has it, and that moves come before extensions.
 - Someone who is skipped for their hours is told of work that overlaps them, if any does, and
   otherwise of the work that leaves them the least rest.
 - Someone with leave during the vacancy is told of that, and not of any clash of hours.
 
 ### The sample desk
-- It asks those who would move before it offers overtime as a backfill. The offer counts against
-  that one person, for the hours offered, whatever they answer.
+- It asks those who would move before it asks the backfill who is extended or on overtime. The offer
+  counts against that one person, for just the hours of overtime, whatever they answer.
+- It records a yes to an extension so that later lists see the whole duty.
