@@ -38,6 +38,9 @@ pub data Agreement {
   min_rest: Duration,               // Between any two periods of work.
   max_moves: Int,                   // How many people one chain may take out of their seats.
   priorities: List<Priority> = [],  // The most important comes first.
+
+  // A shift and its extension together. Zero allows no extension.
+  max_extended_duty: Duration = 0s,
 }
 
 // The seat to cover. If it still has a holder, that's the person who is absent.

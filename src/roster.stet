@@ -15,6 +15,7 @@ pub type Problem =
   | bad_vacancy_period
   | no_rest
   | negative_moves
+  | negative_extended_duty
 
 Problem is Shown {
   fn text(self) -> Text {
@@ -29,6 +30,7 @@ Problem is Shown {
       :bad_vacancy_period => "the vacancy's period must be all or part of its crew's shift"
       :no_rest => "the agreement's minimum rest must be more than zero"
       :negative_moves => "the agreement's limit on moves is negative"
+      :negative_extended_duty => "the agreement's longest extended duty is negative"
     }
   }
 }
@@ -71,6 +73,7 @@ pub fn Roster.new(request: Request) -> Roster fails Problem {
   // Zero is what a Go caller gets by forgetting the field, and it would turn the rest rule off.
   if request.agreement.min_rest <= 0s { fail :no_rest }
   if request.agreement.max_moves < 0 { fail :negative_moves }
+  if request.agreement.max_extended_duty < 0s { fail :negative_extended_duty }
 
   positions = index_people(request.people)
   check_crews(request.crews)

@@ -58,3 +58,9 @@ test "the agreement has to ask for some rest, and can't allow fewer than no move
   request.agreement.min_rest = each(0s, -1us)
   expect Roster(request) fails :no_rest
 }
+
+test "the longest extended duty can't be negative" {
+  var request = sick_call([])
+  request.agreement.max_extended_duty = each(-1h, -1us)
+  expect Roster(request) fails :negative_extended_duty
+}

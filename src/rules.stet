@@ -69,6 +69,7 @@ pub spec fn is_sensible_vacancy(request: Request) -> Bool {
 pub spec fn makes_sense(request: Request) -> Bool {
   request.agreement.min_rest > 0s
     and request.agreement.max_moves >= 0
+    and request.agreement.max_extended_duty >= 0s
     and are_sensible_people(request.people)
     and are_sensible_crews(request.crews)
     and are_holders_known(request)

@@ -184,8 +184,12 @@ func (e *encoder) priority(p Priority) C.relief_Priority {
 func (e *encoder) agreement(a Agreement) C.relief_Agreement {
 	e.where = "the agreement"
 	out := C.relief_Agreement{
-		min_rest:  C.relief_Duration(a.MinRest.Microseconds()),
-		max_moves: C.int64_t(a.MaxMoves),
+		min_rest:          C.relief_Duration(a.MinRest.Microseconds()),
+		max_moves:         C.int64_t(a.MaxMoves),
+		max_extended_duty: C.relief_Duration(a.MaxExtendedDuty.Microseconds()),
+	}
+	if a.MaxExtendedDuty < 0 {
+		out.max_extended_duty = min(out.max_extended_duty, -1) // Or it could be rounded up to zero.
 	}
 	out.priorities.data, out.priorities.size = encodeAll(e, a.Priorities, e.priority)
 	return out

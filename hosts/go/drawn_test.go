@@ -100,6 +100,7 @@ var spoilers = []func(*Request){
 	func(r *Request) { r.Vacancy.Period = hours(0, 24) },
 	func(r *Request) { r.Agreement.MinRest = -r.Agreement.MinRest },
 	func(r *Request) { r.Agreement.MaxMoves = -1 << 32 },
+	func(r *Request) { r.Agreement.MaxExtendedDuty = -time.Hour },
 }
 
 type answer struct {

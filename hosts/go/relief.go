@@ -51,6 +51,9 @@ type Agreement struct {
 	MinRest    time.Duration // Between any two periods of work. It must be more than zero.
 	MaxMoves   int           // How many people one chain may take out of their seats.
 	Priorities []Priority    // The most important comes first.
+
+	// The longest that a shift and its extension may last together. Zero allows no extension.
+	MaxExtendedDuty time.Duration
 }
 
 // Vacancy is the seat to cover. If the seat still has a Holder, that's the person who is absent.

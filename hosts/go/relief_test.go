@@ -57,7 +57,7 @@ func sickCall() Request {
 			{"M2", "South", day, []Seat{{emt, "Ben"}, {paramedic, "Ann"}}},
 		},
 		People:    people,
-		Agreement: Agreement{11 * time.Hour, 2, []Priority{{Group: "part-time"}, {SameStation: true}}},
+		Agreement: Agreement{11 * time.Hour, 2, []Priority{{Group: "part-time"}, {SameStation: true}}, 0},
 	}
 }
 
@@ -147,6 +147,7 @@ func TestBadRequestsAreRefused(t *testing.T) {
 		`two people have the id "Sam"`:                        func(r *Request) { r.People[1].ID = "Sam" },
 		`no crew has the id "M1"`:                             func(r *Request) { r.Crews = nil },
 		`the agreement's minimum rest must be more than zero`: func(r *Request) { r.Agreement = Agreement{} },
+		`the agreement's longest extended duty is negative`:   func(r *Request) { r.Agreement.MaxExtendedDuty = -1 },
 		`person "" has no ID`:                                 func(r *Request) { r.People[1].ID = "" },
 		`crew "M3" has text that isn't UTF-8`:                 func(r *Request) { r.Crews[0].Station = "\xff" },
 		`the vacancy has a time that isn't set`:               func(r *Request) { *r = Request{} },

@@ -18,6 +18,7 @@ fn list<T: Owned>(node: Node, read: fn(Node) -> T fails json.Error) -> List<T> {
 
 fn texts(node: Node) -> List<Text> { list(node, item => item.text()) }
 fn moment(node: Node) -> Moment { node.parse_text(text => time.parse(text)) }
+fn duration(node: Node) -> Duration { 1us * (node.int() / 1000) }
 
 fn period(node: Node) -> Period {
   Period { start: moment(node.at("Start")), end: moment(node.at("End")) }
@@ -68,9 +69,10 @@ fn read_request(node: Node) -> Request {
     crews: list(node.at("Crews"), crew),
     people: list(node.at("People"), person),
     agreement: Agreement {
-      min_rest: 1us * (agreement.at("MinRest").int() / 1000),
+      min_rest: duration(agreement.at("MinRest")),
       max_moves: agreement.at("MaxMoves").int(),
       priorities: list(agreement.at("Priorities"), priority),
+      max_extended_duty: duration(agreement.at("MaxExtendedDuty")),
     },
   }
 }
