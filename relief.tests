@@ -4,11 +4,13 @@ import ./src/samples { day_shift, called, emt, hours, paramedic, reason_for, sic
 
 test "spare staff are called before anyone is offered overtime" {
   list = call_order(sick_call([paramedic("Ann"), spare(paramedic("Bob"))]))
-  step = Step { person: 1, source: :spare(0), to: Place { crew: 0, seat: 0 }, period: day_shift() }
+  to = Place { crew: 0, seat: 0 }
+  step = Step { person: 1, source: :spare(0), to, period: day_shift(), overtime: [] }
+  on_overtime = Step { ..step, person: 0, source: :off_duty, overtime: [day_shift()] }
 
   expect list.calls == [
     Call { person: 1, way: :spare, steps: [step] },
-    Call { person: 0, way: :overtime, steps: [Step { ..step, person: 0, source: :off_duty }] },
+    Call { person: 0, way: :overtime, steps: [on_overtime] },
   ]
 }
 

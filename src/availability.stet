@@ -39,6 +39,11 @@ pub spec fn Candidate.is_valid(self, request: Request) -> Bool {
     and rules.is_rested(request, @person, @source, request.vacancy.period)
 }
 
+// Returns the parts of a step's period that would be overtime, in time order.
+pub fn Candidate.overtime_in(self, period: Period) -> List<Period> {
+  if @source is :off_duty { [period] } else { [] }
+}
+
 // Other work has no source, since nobody can be taken off it.
 data Work { period: Period, source: Source? }
 

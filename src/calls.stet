@@ -10,7 +10,13 @@ pub type Way = spare | moves | overtime | moves_with_overtime
 pub type Start = spare | overtime
 
 // One person takes one seat.
-pub data Step { person: Size, source: Source, to: Place, period: Period }
+pub data Step {
+  person: Size,
+  source: Source,
+  to: Place,
+  period: Period,
+  overtime: List<Period>,  // The parts of the period that are overtime, in time order.
+}
 
 // One way to cover the vacancy, in which this person takes the vacant seat. That's the last step.
 // Each earlier one fills the seat that the next one empties, so they're carried out in order.

@@ -23,10 +23,14 @@ pub fn Freed.sent_to(self, request: Request, place: Place, period: Period) -> Li
   claim rules.is_safe_chain(request, result) and rules.has_best_backfills(request, start, result)
 
   // This only repeats the body, which keeps the proof of free_up quick.
-  claim result
-    == @steps + [Step { person: @candidate.person, source: @candidate.source, to: place, period }]
+  claim result == @steps + [step_for(@candidate, place, period)]
 
-  @steps + [Step { person: @candidate.person, source: @candidate.source, to: place, period }]
+  @steps + [step_for(@candidate, place, period)]
+}
+
+fn step_for(candidate: Candidate, place: Place, period: Period) -> Step {
+  overtime = candidate.overtime_in(period)
+  Step { person: candidate.person, source: candidate.source, to: place, period, overtime }
 }
 
 // A backfill stays to the end of the shift, so the seat isn't empty while its holder travels back.

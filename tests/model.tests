@@ -20,7 +20,7 @@ fn period_of(all: [Int]) -> Period { hours(all[0], all[all.size - 1] + 1) }
 pub type At = (Int, Int)
 
 pub data Duty { hours: List<Int>, is_spare: Bool = false, seat: At? = none }
-pub data Move { who: Text, to: At, hours: List<Int>, is_overtime: Bool }
+pub data Move { who: Text, to: At, hours: List<Int>, is_overtime: Bool, extra: List<Int> }
 
 fn Duty.is_shift(self) -> Bool { @is_spare or @seat is not none }
 
@@ -95,8 +95,9 @@ pub fn chains_for(
   used: [Text],
 ) -> List<List<Move>> {
   duty = usable_duty(request, person, seat, needed) else return []
+  extra = needed.filter(at => not (duty.is_shift() and duty.hours.has(at)))
   own: List<Move> = [
-    Move { who: person.id, to: seat, hours: needed, is_overtime: not duty.is_shift() },
+    Move { who: person.id, to: seat, hours: needed, is_overtime: not duty.is_shift(), extra },
   ]
   left = duty.seat else return [own]
   if used.size >= request.agreement.max_moves { return [] }
@@ -232,6 +233,7 @@ fn compare(request: Request) -> List<(Way, Int)> {
     to: (step.to.crew, step.to.seat),
     hours: hours_in(step.period),
     is_overtime: step.source is :off_duty,
+    extra: step.overtime.flat_map(hours_in),
   }))
 
   expect calls == expected_calls(request)

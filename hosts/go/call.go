@@ -267,6 +267,9 @@ func decodeSteps(r Request, in []C.relief_Step) []Step {
 			from := decodePlace(r, *(*C.relief_Place)(unsafe.Pointer(&in[i].source.anon0)))
 			out[i].From = &from
 		}
+		for _, period := range unsafe.Slice(step.overtime.data, step.overtime.size) {
+			out[i].Overtime = append(out[i].Overtime, decodePeriod(r, period))
+		}
 	}
 	return out
 }

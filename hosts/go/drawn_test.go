@@ -130,8 +130,13 @@ func askReference(t *testing.T, requests []Request) (answers []answer) {
 func inZone(order Order, zone *time.Location) (out Order) {
 	move := func(p *Period) { p.Start, p.End = p.Start.In(zone), p.End.In(zone) }
 	for _, call := range order.Calls {
-		for i := range call.Steps {
+		for i, step := range call.Steps {
 			move(&call.Steps[i].Period)
+			call.Steps[i].Overtime = nil
+			for _, period := range step.Overtime {
+				move(&period)
+				call.Steps[i].Overtime = append(call.Steps[i].Overtime, period)
+			}
 		}
 		out.Calls = append(out.Calls, call)
 	}

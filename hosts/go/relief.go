@@ -97,6 +97,9 @@ type Step struct {
 	From   *Place // The seat that they leave, or nil if they're spare or off duty.
 	To     Place
 	Period Period
+
+	// The parts of Period that are overtime, in time order. Only a call's first step can have any.
+	Overtime []Period
 }
 
 // Call is one way to cover the vacancy, in which Person takes the vacant seat. That's the last of

@@ -113,7 +113,7 @@ func TestOvertimeCanBackfillAMove(t *testing.T) {
 	last := calls[len(calls)-1]
 	expect(t, last.Way, MovesWithOvertime)
 	expect(t, last.Steps, []Step{
-		{Person: "Eve", To: Place{"M2", 0}, Period: hours(7, 21)},
+		{Person: "Eve", To: Place{"M2", 0}, Period: hours(7, 21), Overtime: []Period{hours(7, 21)}},
 		{Person: "Ben", From: &Place{"M2", 0}, To: Place{"M1", 1}, Period: day},
 	})
 }

@@ -81,7 +81,15 @@ fn read_request(node: Node) -> Request {
 
 data GoPeriod { start: Text, end: Text }
 data GoPlace { crew: Text, seat: Int }
-data GoStep { person: Text, from: GoPlace?, to: GoPlace, period: GoPeriod }
+
+data GoStep {
+  person: Text,
+  from: GoPlace?,
+  to: GoPlace,
+  period: GoPeriod,
+  overtime: List<GoPeriod>,
+}
+
 data GoCall { person: Text, way: Text, steps: List<GoStep>, explanation: Text }
 data GoSkip { person: Text, reason: Text, conflict: GoPeriod?, explanation: Text }
 data Answer is Json { calls: List<GoCall> = [], skipped: List<GoSkip> = [], problem: Text = "" }
@@ -100,6 +108,7 @@ fn go_step(request: Request, step: Step) -> GoStep {
     from: if step.source is :seat(place) { go_place(request, place) } else { none },
     to: go_place(request, step.to),
     period: go_period(step.period),
+    overtime: step.overtime.map(go_period),
   }
 }
 

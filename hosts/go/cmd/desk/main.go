@@ -64,21 +64,18 @@ func show(order relief.Order, out io.Writer) {
 func makeCall(request *relief.Request, call relief.Call, answers *bufio.Scanner, out io.Writer) (bool, error) {
 	// Overtime is offered last, so that nobody is charged with an offer for a chain that has failed.
 	steps := call.Steps
-	hasOvertime := call.Way == relief.Overtime || call.Way == relief.MovesWithOvertime
-	if hasOvertime {
+	if len(steps[0].Overtime) > 0 {
 		steps = slices.Concat(steps[1:], steps[:1])
 	}
-	for i, step := range steps {
+	for _, step := range steps {
 		question := fmt.Sprintf("Will %s work on %s from %s to %s?", step.Person, step.To.Crew,
 			step.Period.Start.Format("15:04"), step.Period.End.Format("15:04"))
 		isYes, err := ask(question, answers, out)
 		if err != nil {
 			return false, err
 		}
-		if hasOvertime && i == len(steps)-1 {
-			person := personOf(request, step.Person)
-			person.OvertimeOffers = append(person.OvertimeOffers, step.Period)
-		}
+		person := personOf(request, step.Person)
+		person.OvertimeOffers = append(person.OvertimeOffers, step.Overtime...)
 		if !isYes {
 			request.Vacancy.Declined = append(request.Vacancy.Declined, step.Person)
 			return false, nil
