@@ -156,6 +156,8 @@ fn call_for(
     best_chain_offers_fairly(roster.request, steps)
   }
 
+  if candidate.is_extended_by(period) { return Call { person, way: :extension, steps } }
+
   Call { person, way: way_of(steps[0].source, free.candidate.source), steps }
 }
 

@@ -13,7 +13,11 @@ pub type Source =
   | off_duty
 
 // Work that overlaps, or is too close to, the hours that a person would be on duty for.
-pub data Clash { work: Period, hours: Period }
+pub data Clash {
+  work: Period,
+  hours: Period,
+  is_extended: Bool = false,  // The hours are a shift and its extension.
+}
 
 // Why a person can't take the vacant seat. A Period is the shift or leave that's in the way.
 pub type Reason =
@@ -24,12 +28,13 @@ pub type Reason =
   | rest_before(Clash)
   | rest_after(Clash)
   | on_leave(Period)
+  | too_long(Period)  // This is the extended duty.
   | unqualified(Text)
   | crew_short  // Another seat on their ambulance isn't properly held.
   | no_backfill
 
-// Someone who is rested, and has no other claim on these hours. They're the rostered shift of
-// someone on duty, or else the vacancy's own.
+// Someone who is rested for the vacancy, and has no other claim on it. The hours are a rostered
+// shift that spans the vacancy or can be extended to, or else the vacancy's own.
 pub data Candidate { person: Size, source: Source, hours: Period }
 
 pub spec fn Candidate.is_valid(self, request: Request) -> Bool {
@@ -39,9 +44,18 @@ pub spec fn Candidate.is_valid(self, request: Request) -> Bool {
     and rules.is_rested(request, @person, @source, request.vacancy.period)
 }
 
+pub fn Candidate.is_extended_by(self, period: Period) -> Bool {
+  @source is not :off_duty and not @hours.contains(period)
+}
+
 // Returns the parts of a step's period that would be overtime, in time order.
 pub fn Candidate.overtime_in(self, period: Period) -> List<Period> {
-  if @source is :off_duty { [period] } else { [] }
+  if @source is :off_duty { return [period] }
+
+  var overtime = List<Period>()
+  if period.start < @hours.start { overtime.push(Period { ..period, end: @hours.start }) }
+  if @hours.end < period.end { overtime.push(Period { ..period, start: @hours.end }) }
+  overtime
 }
 
 // Other work has no source, since nobody can be taken off it.
@@ -61,13 +75,19 @@ pub fn as_candidate(roster: Roster, person: Size) -> Candidate fails Reason {
   if request.vacancy.declined.has(id) { fail :declined }
 
   // This comes before any clash, since the roster may still show shifts that the leave replaces.
-  if leave_during(request.people[person], request.vacancy.period) is some(leave) {
-    fail :on_leave(leave)
-  }
+  vacancy = request.vacancy.period
+  if leave_during(request.people[person], vacancy) is some(leave) { fail :on_leave(leave) }
 
   all_work = work_of(roster, person)
-  candidate = on_duty(person, all_work, request.vacancy.period)
-    else Candidate { person, source: :off_duty, hours: request.vacancy.period }
+  candidate = on_duty(person, all_work, vacancy)
+    else extendable(request, person, all_work)
+    else Candidate { person, source: :off_duty, hours: vacancy }
+
+  duty = candidate.hours.joined(vacancy)
+  is_extended = candidate.is_extended_by(vacancy)
+  if is_extended and leave_during(request.people[person], duty) is some(leave) {
+    fail :on_leave(leave)
+  }
 
   others = all_work.filter(work => work.source != candidate.source)
   prove rules.would_work(request, person, candidate.source, candidate.hours) by {
@@ -75,35 +95,38 @@ pub fn as_candidate(roster: Roster, person: Size) -> Candidate fails Reason {
   }
 
   proof rest_depends_on_others(request, all_work, candidate, others)
-  if conflict(candidate, others, request.agreement.min_rest) is some(reason) {
+  if conflict(candidate, vacancy, others, request.agreement.min_rest) is some(reason) {
     proof listed_clash_is_true(request, all_work, candidate, others, reason)
     fail reason
   }
 
+  if is_extended and duty.length() > request.agreement.max_extended_duty { fail :too_long(duty) }
+
   candidate
 }
 
-// Finds work that overlaps a candidate's hours, or else the nearest, if that leaves too little
-// rest.
-fn conflict(candidate: Candidate, others: [Work], min_rest: Duration) -> Reason? {
+// Finds work that overlaps a candidate's duty in the vacant seat, or else the nearest, if that
+// leaves too little rest.
+fn conflict(candidate: Candidate, vacancy: Period, others: [Work], min_rest: Duration) -> Reason? {
   proved require min_rest > 0s
   claim (result is none)
     == others.all(work => rules.are_apart(work.period, candidate.hours, min_rest))
   claim if result is some(reason) { names_clash(reason, candidate, others, min_rest) }
 
-  hours = candidate.hours
+  hours = candidate.hours.joined(vacancy)
+  is_extended = candidate.is_extended_by(vacancy)
   if others.first_where(work => work.period.overlaps(hours)) is some(work) {
     if candidate.source is :off_duty and work.source is not none {
       return :partial_shift(work.period)
     }
 
-    return :already_working(Clash { work: work.period, hours })
+    return :already_working(Clash { work: work.period, hours, is_extended })
   }
 
   nearest = try others.min_by(work => gap_between(work.period, hours))
   if gap_between(nearest.period, hours) >= min_rest { return none }
 
-  clash = Clash { work: nearest.period, hours }
+  clash = Clash { work: nearest.period, hours, is_extended }
   if clash.work.end <= hours.start { :rest_before(clash) } else { :rest_after(clash) }
 }
 
@@ -144,6 +167,23 @@ fn on_duty(person: Size, all_work: [Work], period: Period) -> Candidate? {
   for work in all_work {
     if work.source is some(source) and work.period.contains(period) {
       return Candidate { person, source, hours: work.period }
+    }
+  }
+
+  none
+}
+
+// Finds a shift that the person could come in early for, or stay on after, to cover the vacancy.
+// If they have several, it doesn't matter which, since each would leave no rest from the others.
+fn extendable(request: Request, person: Size, all_work: [Work]) -> Candidate? {
+  if request.agreement.max_extended_duty == 0s { return none }
+
+  vacancy = request.vacancy.period
+  for work in all_work {
+    if not work.period.touches(vacancy) { continue }
+
+    if work.source is some(:spare(at)) {
+      return Candidate { person, source: :spare(at), hours: work.period }
     }
   }
 

@@ -46,7 +46,11 @@ test "seats and spare shifts on other days need rest too" {
 
 test "the rest of someone on duty is measured from their whole shift" {
   ann = Person { ..working(hours(-16, -4)), spare_shifts: [hours(6, 19)] }
-  expect consider(ann) fails Reason.rest_before(Clash { work: hours(-16, -4), hours: hours(6, 19) })
+  expect consider(ann) fails Reason.rest_before(Clash {
+    work: hours(-16, -4),
+    hours: hours(6, 19),
+    is_extended: false,
+  })
 }
 
 test "a shift that covers only part of the vacancy rules a person out" {

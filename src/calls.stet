@@ -4,7 +4,7 @@ import ./availability { Reason, Source }
 import ./request { Period, Place }
 
 // The ways to cover a shift, in the order that they're tried.
-pub type Way = spare | moves | overtime | moves_with_overtime
+pub type Way = spare | moves | extension | overtime | moves_with_overtime
 
 // Who takes a chain's first step: a spare, or someone off duty, on overtime.
 pub type Start = spare | overtime

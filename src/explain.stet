@@ -61,11 +61,14 @@ fn how_covered(request: Request, call: Call) -> Text {
 
   who = name(request, call.person)
   last = call.steps.size - 1
-  match call.steps[last].source {
-    :spare(_) => "{who} is spare, qualified and rested."
+  step = call.steps[last]
+  match step.source {
+    :spare(_) if step.overtime.is_empty() => "{who} is spare, qualified and rested."
+    :spare(at) => "{who} has a spare shift, is qualified and rested, and can be asked to "
+      + "{extension(request.people[step.person].spare_shifts[at], step)}."
     :off_duty => "{who} is off duty, qualified and rested, and can be offered overtime."
     :seat(place) => {
-      earlier = call.steps[..last].map(step => describe_step(request, step)).join(", and then ")
+      earlier = call.steps[..last].map(each => describe_step(request, each)).join(", and then ")
       "{who} can leave a seat on {request.crews[place.crew].id} once {earlier}."
     }
   }
@@ -81,6 +84,16 @@ fn describe_step(request: Request, step: Step) -> Text {
   }
 
   "{name(request, step.person)} ({from}) takes a seat on {request.crews[step.to.crew].id}"
+}
+
+// Says how a step runs outside a shift, such as "stay on for 2h".
+fn extension(shift: Period, step: Step) -> Text {
+  step.overtime
+    .map(part => {
+      extra = length(part.length().micros())
+      if part.start < shift.start { "come in {extra} early" } else { "stay on for {extra}" }
+    })
+    .join(" and ")
 }
 
 // Says why a call comes after the one before it.
@@ -118,6 +131,7 @@ const fewer_moves = "who can get there with fewer moves"
 table plural(way: Way) -> Str {
   :spare               => "spare staff"
   :moves               => "moves"
+  :extension           => "extensions"
   :overtime            => "offers of overtime"
   :moves_with_overtime => "moves with overtime"
 }
@@ -176,13 +190,16 @@ fn why_skipped(request: Request, reason: Reason) -> Text {
     :partial_shift(_) => "has a shift that covers only part of the vacancy"
     :already_working(clash) if clash.work.overlaps(vacancy) => "has other work at the same time"
     :already_working(_) => "has other work during their shift"
-    :rest_before(Clash { work, hours }) =>
-      "finishes work {length((hours.start - work.end).micros())} "
-        + "before {name_hours(hours, vacancy)}, and wouldn't get {rest} before going on duty"
-    :rest_after(Clash { work, hours }) =>
-      "starts work again {length((work.start - hours.end).micros())} "
-        + "after {name_hours(hours, vacancy)}, and wouldn't get {rest} after coming off duty"
-    :on_leave(_) => "is on leave during the vacancy"
+    :rest_before(clash) => "finishes work {length((clash.hours.start - clash.work.end).micros())} "
+      + "before {name_hours(clash, vacancy)}, and wouldn't get {rest} before going on duty"
+    :rest_after(clash) =>
+      "starts work again {length((clash.work.start - clash.hours.end).micros())} "
+        + "after {name_hours(clash, vacancy)}, and wouldn't get {rest} after coming off duty"
+    :on_leave(leave) if leave.overlaps(vacancy) => "is on leave during the vacancy"
+    :on_leave(_) => "is on leave during the shift that would be extended"
+    :too_long(duty) => "would have an extended duty that's too long for the agreement "
+      + "({length(duty.length().micros())} against "
+      + "{length(request.agreement.max_extended_duty.micros())})"
     :unqualified(need) => "lacks the qualification {need}, which the vacant seat needs"
     :crew_short => "is on a crew that's short of a qualified member at some point "
       + "before its shift ends, so can't be moved"
@@ -193,8 +210,9 @@ fn why_skipped(request: Request, reason: Reason) -> Text {
 }
 
 // The rest of someone on duty is measured from their shift, which may be longer than the vacancy.
-fn name_hours(hours: Period, vacancy: Period) -> Str {
-  if hours == vacancy { "the vacancy" } else { "their shift" }
+fn name_hours(clash: Clash, vacancy: Period) -> Str {
+  if clash.is_extended { return "their extended duty" }
+  if clash.hours == vacancy { "the vacancy" } else { "their shift" }
 }
 
 // Returns the first call that each person has a step in.

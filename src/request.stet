@@ -5,6 +5,15 @@ pub data Period { start: Moment, end: Moment }
 
 pub fn Period.overlaps(self, other: Period) -> Bool { @start < other.end and other.start < @end }
 pub fn Period.contains(self, other: Period) -> Bool { @start <= other.start and other.end <= @end }
+pub fn Period.length(self) -> Duration { @end - @start }
+
+// Tests whether two periods overlap, or one starts just as the other ends.
+pub fn Period.touches(self, other: Period) -> Bool { @start <= other.end and other.start <= @end }
+
+// From the earlier start to the later end.
+pub fn Period.joined(self, other: Period) -> Period {
+  Period { start: min(@start, other.start), end: max(@end, other.end) }
+}
 
 // A place on an ambulance for one person, who must have every qualification that it needs.
 pub data Seat {

@@ -218,6 +218,7 @@ pub spec fn covers_vacancy(request: Request, call: Call) -> Bool {
     and match call.way {
       :spare => last.source is :spare(_)
       :moves => last.source is :seat(_) and call.steps[0].source is :spare(_)
+      :extension => call.steps[0].source is not :off_duty
       :overtime => last.source is :off_duty
       :moves_with_overtime => last.source is :seat(_) and call.steps[0].source is :off_duty
     }
@@ -330,8 +331,9 @@ spec fn turn_of(way: Way) -> Int {
   match way {
     :spare => 1
     :moves => 2
-    :overtime => 3
-    :moves_with_overtime => 4
+    :extension => 3
+    :overtime => 4
+    :moves_with_overtime => 5
   }
 }
 
@@ -448,6 +450,7 @@ pub spec fn is_as_direct(call: Call, other: Call) -> Bool {
   is_as_short = call.steps.size <= other.steps.size
   match other.way {
     :spare | :moves => is_as_short and call.way is :spare | :moves
+    :extension => call.way is :moves or (is_as_short and call.way is :spare | :extension)
     :overtime => is_as_short and call.way is not :moves_with_overtime
     :moves_with_overtime => is_as_short or call.way is not :moves_with_overtime
   }
@@ -551,6 +554,7 @@ pub spec fn is_true_reason(request: Request, person: Size, reason: Reason) -> Bo
           and is_true_clash(request, person, source, hours, reason)
       }
     :on_leave(leave) => who.leave.has(leave) and not are_apart(leave, vacancy, 0s)
+    :too_long(duty) => duty.end - duty.start > request.agreement.max_extended_duty
     :unqualified(need) => not who.qualifications.has(need) and any place: Place {
       is_vacant_seat(request, place) and request.crews[place.crew].seats[place.seat].needs.has(need)
     }

@@ -47,3 +47,8 @@ pub fn reason_for(request: Request, id: Str) -> Reason? {
   list = call_order(request)
   list.skipped.first_where(skip => request.people[skip.person].id == id)?.reason
 }
+
+pub fn told(request: Request, id: Str) -> Text {
+  at = request.people.find_where(person => person.id == id) else panic("unknown person")
+  call_order(request).explanations[at]
+}

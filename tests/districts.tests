@@ -124,3 +124,34 @@ pub fn stretched_district(seed: u64) -> Request {
 
   request
 }
+
+// Allows extension, as a rule, and gives most of those without a seat a shift that starts or ends
+// near the vacancy. Some have leave or work that only an extended duty would be near.
+pub fn staggered_district(seed: u64) -> Request {
+  var rng = random.new(seed ^ 0x5555)
+  var request = if rng.below(4) == 0 { busy_district(seed) } else { stretched_district(seed) }
+  request.agreement.max_extended_duty = 1h * pick(edit rng, [0, 8, 9, 10, 11, 12, 14, 24])
+
+  Period { start, end } = request.vacancy.period
+  for edit person in request.people[7..] {
+    if rng.below(4) == 0 {
+      person.qualifications.push_unique(pick(edit rng, ["b", "d"]))
+    }
+
+    length = 1h * (1 + rng.below(4))
+    gap = 1h * pick(edit rng, [0, 0, 0, 0, 1, -1])
+    shift = match rng.below(4) {
+      0 => Period { start: start - gap - length, end: start - gap }
+      1 => Period { start: end + gap, end: end + gap + length }
+      2 => Period { start: start + 1h * (rng.below(3) - 1), end: end + 1h * (rng.below(3) - 1) }
+      else => continue
+    }
+
+    if shift.start == shift.end { continue }
+    if rng.below(8) > 0 { person.spare_shifts.clear() }
+    person.spare_shifts.push(shift)
+    if rng.below(8) == 0 { person.leave.push(Period { ..shift, end: shift.start + 1h }) }
+  }
+
+  request
+}

@@ -6,7 +6,7 @@ import ../src/availability { Clash, Reason }
 import ../src/calls { Way }
 import ../src/request { Period, Person, Request }
 import ../src/samples { hour, hours }
-import ./districts { busy_district, district, stretched_district }
+import ./districts { busy_district, district, staggered_district, stretched_district }
 
 pub fn hours_in(period: Period) -> List<Int> {
   var all = List<Int>()
@@ -19,13 +19,38 @@ fn period_of(all: [Int]) -> Period { hours(all[0], all[all.size - 1] + 1) }
 // A crew and a seat in it.
 pub type At = (Int, Int)
 
-pub data Duty { hours: List<Int>, is_spare: Bool = false, seat: At? = none }
+pub data Duty {
+  hours: List<Int>,
+  is_spare: Bool = false,
+  seat: At? = none,
+  added: List<Int> = [],  // Those of the hours that extend a shift.
+}
+
 pub data Move { who: Text, to: At, hours: List<Int>, is_overtime: Bool, extra: List<Int> }
 
-fn Duty.is_shift(self) -> Bool { @is_spare or @seat is not none }
+fn Duty.is_shift(self) -> Bool { @is_spare or @seat is not none or not @added.is_empty() }
 
 fn Duty.is_shift_for(self, needed: [Int]) -> Bool {
   @is_shift() and needed.all(at => @hours.has(at))
+}
+
+// This is 0 if they share an hour, and 1 if they meet.
+fn distance(first: [Int], second: [Int]) -> Int {
+  first.flat_map(a => second.map(b => (a - b).abs())).min() else panic("no hours")
+}
+
+// Returns the duty that a shift would become, if it's one that may be extended to these hours.
+pub fn Duty.extended(self, request: Request, needed: [Int]) -> Duty? {
+  if request.agreement.max_extended_duty == 0s or @is_shift_for(needed) { return none }
+
+  if not (@is_spare and distance(@hours, hours_in(request.vacancy.period)) <= 1) { return none }
+
+  added = needed.filter(at => not @hours.has(at))
+  Duty { hours: (@hours + added).sorted(), added }
+}
+
+fn is_too_long(request: Request, duty: Duty) -> Bool {
+  1h * duty.hours.size > request.agreement.max_extended_duty
 }
 
 pub fn duties(request: Request, person: Person) -> List<Duty> {
@@ -64,7 +89,14 @@ fn usable_duty(request: Request, person: Person, seat: At, needed: [Int]) -> Dut
   if not suits(request, person, seat, needed) { return none }
 
   var others = duties(request, person), duty = Duty { hours: needed }
-  if others.find_where(each => each.is_shift_for(needed)) is some(at) { duty = others.remove(at) }
+  if others.find_where(each => each.is_shift_for(needed)) is some(at) {
+    duty = others.remove(at)
+  } else if others.find_where(each => each.extended(request, needed) is not none) is some(at) {
+    duty = try others.remove(at).extended(request, needed)
+    if is_too_long(request, duty) or not suits(request, person, seat, duty.hours) { return none }
+    if seat != vacant(request) { return none }
+  }
+
   rest = request.agreement.min_rest / 1h
   is_rested = others.all(other => other.hours.all(a => duty.hours.all(b => (a - b).abs() > rest)))
   if is_rested { duty } else { none }
@@ -95,7 +127,7 @@ pub fn chains_for(
   used: [Text],
 ) -> List<List<Move>> {
   duty = usable_duty(request, person, seat, needed) else return []
-  extra = needed.filter(at => not (duty.is_shift() and duty.hours.has(at)))
+  extra = if duty.is_shift() { duty.added[..] } else { needed }
   own: List<Move> = [
     Move { who: person.id, to: seat, hours: needed, is_overtime: not duty.is_shift(), extra },
   ]
@@ -134,9 +166,14 @@ pub fn standing(request: Request, move: Move) -> (List<Int>, Int, Moment, Text) 
 
 pub fn has_overtime(chain: [Move]) -> Bool { chain.any(move => move.is_overtime) }
 
-// Spare staff, moves, overtime and moves with overtime are 0, 1, 2 and 3.
+pub fn has_extension(chain: [Move]) -> Bool {
+  chain.any(move => not move.is_overtime and not move.extra.is_empty())
+}
+
+// Spare staff, moves, extension, overtime and moves with overtime are 0, 1, 2, 3 and 4.
 pub fn way_of(chain: [Move]) -> Int {
-  (if has_overtime(chain) { 2 } else { 0 }) + if chain.size > 1 { 1 } else { 0 }
+  if has_extension(chain) { return 2 }
+  (if has_overtime(chain) { 3 } else { 0 }) + if chain.size > 1 { 1 } else { 0 }
 }
 
 pub fn best_chain(request: Request, chains: [List<Move>]) -> List<Move>? {
@@ -160,16 +197,15 @@ pub fn expected_calls(request: Request) -> List<List<Move>> {
 // Returns each way in which other duties stop a person from working this one.
 fn clashes(request: Request, duty: Duty, others: [Duty]) -> List<Reason> {
   var found = List<Reason>()
-  distances = others.map(other => {
-    other.hours.flat_map(a => duty.hours.map(b => (a - b).abs())).min() else panic("no hours")
-  })
+  distances = others.map(other => distance(other.hours, duty.hours))
 
   for at, other in others {
     if distances[at] != distances.min() or distances[at] > request.agreement.min_rest / 1h {
       continue
     }
 
-    clash = Clash { work: period_of(other.hours), hours: period_of(duty.hours) }
+    is_extended = not duty.added.is_empty()
+    clash = Clash { work: period_of(other.hours), hours: period_of(duty.hours), is_extended }
     found.push(
       if distances[at] > 0 {
         if other.hours[0] < duty.hours[0] { :rest_before(clash) } else { :rest_after(clash) }
@@ -181,6 +217,16 @@ fn clashes(request: Request, duty: Duty, others: [Duty]) -> List<Reason> {
     )
   }
 
+  found
+}
+
+// Returns each thing that rules out an extended duty. Leave comes before anything else.
+fn bars_to_extension(request: Request, person: Person, duty: Duty, others: [Duty]) -> List<Reason> {
+  leave = person.leave.filter(period => distance(hours_in(period), duty.hours) == 0)
+  if not leave.is_empty() { return leave.map(period => Reason.on_leave(period)) }
+
+  var found = clashes(request, duty, others)
+  if is_too_long(request, duty) { found.push(:too_long(period_of(duty.hours))) }
   found
 }
 
@@ -203,13 +249,16 @@ fn true_reasons(request: Request, person: Person) -> List<Reason> {
   if reasons.any(reason => reason is :on_leave(_)) { return reasons }
 
   all = duties(request, person)
-  if not all.any(duty => duty.is_shift_for(vacancy)) {
+  is_on_duty = all.any(duty => duty.is_shift_for(vacancy))
+  if not is_on_duty and all.all(duty => duty.extended(request, vacancy) is none) {
     reasons.extend(clashes(request, Duty { hours: vacancy }, all))
   }
 
   for at, duty in all {
     if duty.is_shift_for(vacancy) {
       reasons.extend(clashes(request, duty, all[..at] + all[at + 1..]))
+    } else if not is_on_duty and duty.extended(request, vacancy) is some(longer) {
+      reasons.extend(bars_to_extension(request, person, longer, all[..at] + all[at + 1..]))
     }
   }
 
@@ -256,6 +305,7 @@ test "any district gets the model's calls" (seed: u64) {
   _ = compare(district(seed))
   _ = compare(busy_district(seed))
   _ = compare(stretched_district(seed))
+  _ = compare(staggered_district(seed))
 }
 
 test "the model is met on districts that need long chains" {
@@ -279,8 +329,16 @@ test "the model is met on districts that need overtime" {
   expect_chains_up_to(4, :moves_with_overtime, kinds)
 }
 
+test "the model is met on districts that need extensions" {
+  set_time_limit(120s)
+  var kinds = List<(Way, Int)>()
+  for seed in 0..20_000 { kinds.extend(compare(staggered_district(u64(seed)))) }
+  expect kinds.count(kind => kind == (:extension, 1)) >= 10
+}
+
 test "the order of the request's people makes no difference" (seed: u64) {
-  request = each(district(seed), busy_district(seed), stretched_district(seed))
+  request =
+    each(district(seed), busy_district(seed), stretched_district(seed), staggered_district(seed))
   reversed = Request { ..request, people: request.people.reversed() }
   expect call_order(reversed).explanations.reversed() == call_order(request).explanations
 }

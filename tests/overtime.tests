@@ -3,7 +3,7 @@
 import ../relief { call_order }
 import ../src/request { Crew, Period, Person, Request }
 import ../src/samples {
-  crew, emt, hour, hours, offered, paramedic, reason_for, seat, senior, sick_call, spare,
+  crew, emt, hour, hours, offered, paramedic, reason_for, seat, senior, sick_call, spare, told,
 }
 
 // M2 has two paramedics, and Ben's seat only needs an EMT. Oli is an EMT who is off duty. The
@@ -24,11 +24,6 @@ fn calls(request: Request) -> List<Text> {
 
     "{call.way.name}: {steps.join(", ")}"
   })
-}
-
-fn told(request: Request, id: Str) -> Text {
-  at = request.people.find_where(person => person.id == id) else panic("unknown person")
-  call_order(request).explanations[at]
 }
 
 const ben_with_oli = "moves_with_overtime: Oli>M2 7-19, Ben>M1 7-19"

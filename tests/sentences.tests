@@ -4,10 +4,10 @@
 import ../relief { call_order }
 import ../src/availability { Reason }
 import ../src/request { Period, Person, Request }
-import ./districts { busy_district, district, stretched_district }
+import ./districts { busy_district, district, staggered_district, stretched_district }
 import ./model {
-  Move, best_chain, chains_for, duties, expected_calls, has_overtime, has_sound_partners, hours_in,
-  standing, way_of,
+  Move, best_chain, chains_for, duties, expected_calls, has_extension, has_overtime,
+  has_sound_partners, hours_in, person_of, standing, way_of,
 }
 
 // A call's moves, in the order that they're carried out.
@@ -15,8 +15,29 @@ type Chain = List<Move>
 
 fn crew_of(request: Request, move: Move) -> Text { request.crews[move.to.0].id }
 
+// Returns the shift that a move extends, and what its person is asked to do.
+fn extension(request: Request, move: Move) -> (Text, Text) {
+  all = duties(request, person_of(request, move))
+  shift =
+    all.first_where(duty => duty.extended(request, move.hours) is not none) else panic("no shift")
+  early = move.hours.count(at => shift.hours.all(own => at < own))
+  late = move.hours.count(at => shift.hours.all(own => at > own))
+  asked = match (early, late) {
+    (0, _) => "stay on for {late}h"
+    (_, 0) => "come in {early}h early"
+    else => "come in {early}h early and stay on for {late}h"
+  }
+
+  ("a spare shift", asked)
+}
+
 fn how_covered(request: Request, chain: Chain) -> Text {
   if way_of(chain) == 0 { return "is spare, qualified and rested" }
+  if chain.size == 1 and has_extension(chain) {
+    (shift, asked) = extension(request, chain[0])
+    return "has {shift}, is qualified and rested, and can be asked to {asked}"
+  }
+
   if chain.size == 1 {
     return "is off duty, qualified and rested, and can be offered overtime"
   }
@@ -68,7 +89,7 @@ fn why_overtime_is_ahead(request: Request, first: Move, second: Move) -> Text {
 
 fn why_placed(request: Request, calls: [Chain], at: Int) -> Text {
   call = calls[at]
-  if at == 0 and way_of(call) == 3 {
+  if at == 0 and way_of(call) == 4 {
     offered = standing(request, call[0]).1
     return "Comes first, with {call[0].who} having been offered {offered}h of overtime."
   }
@@ -80,12 +101,16 @@ fn why_placed(request: Request, calls: [Chain], at: Int) -> Text {
   previous = calls[at - 1]
   why = match (way_of(previous), way_of(call)) {
     (0, 1) => "as spare staff come before moves"
-    (0, 2) => "as spare staff come before offers of overtime"
-    (1, 2) => "as moves come before offers of overtime"
-    (0, 3) => "as spare staff come before moves with overtime"
-    (1, 3) => "as moves come before moves with overtime"
-    (2, 3) => "as offers of overtime come before moves with overtime"
-    (3, 3)
+    (0, 2) => "as spare staff come before extensions"
+    (1, 2) => "as moves come before extensions"
+    (0, 3) => "as spare staff come before offers of overtime"
+    (1, 3) => "as moves come before offers of overtime"
+    (2, 3) => "as extensions come before offers of overtime"
+    (0, 4) => "as spare staff come before moves with overtime"
+    (1, 4) => "as moves come before moves with overtime"
+    (2, 4) => "as extensions come before moves with overtime"
+    (3, 4) => "as offers of overtime come before moves with overtime"
+    (4, 4)
       if previous.size == call.size
         and standing(request, previous[0]) != standing(request, call[0]) =>
           why_overtime_is_ahead(request, previous[0], call[0])
@@ -120,14 +145,21 @@ fn why_skipped(request: Request, reason: Reason) -> Text {
       gap = hours_in(Period { start: first.end, end: second.start }).size
       expect gap < rest
 
-      what = if clash.hours == vacancy { "the vacancy" } else { "their shift" }
+      unextended = if clash.hours == vacancy { "the vacancy" } else { "their shift" }
+      what = if clash.is_extended { "their extended duty" } else { unextended }
       if is_before {
         "finishes work {gap}h before {what}, and {too_little} before going on duty"
       } else {
         "starts work again {gap}h after {what}, and {too_little} after coming off duty"
       }
     }
-    :on_leave(_) => "is on leave during the vacancy"
+    :on_leave(leave) => if hours_in(leave).any(at => hours_in(vacancy).has(at)) {
+      "is on leave during the vacancy"
+    } else {
+      "is on leave during the shift that would be extended"
+    }
+    :too_long(duty) => "would have an extended duty that's too long for the agreement "
+      + "({hours_in(duty).size}h against {request.agreement.max_extended_duty / 1h}h)"
     :unqualified(need) => "lacks the qualification {need}, which the vacant seat needs"
     :crew_short => "is on a crew that's short of a qualified member at some point "
       + "before its shift ends, so can't be moved"
@@ -210,6 +242,7 @@ test "any district's explanations are true" (seed: u64) {
   _ = check_sentences(district(seed))
   _ = check_sentences(busy_district(seed))
   _ = check_sentences(stretched_district(seed))
+  _ = check_sentences(staggered_district(seed))
 }
 
 const phrases: List<Text> = [
@@ -247,6 +280,17 @@ const phrases: List<Text> = [
   "in call 1",
   "in call 3",
   "As a backfill",
+  "spare staff come before extensions",
+  "moves come before extensions",
+  "extensions come before offers",
+  "extensions come before moves with",
+  "asked to stay on",
+  "early.",
+  "early and stay on",
+  "before their extended duty",
+  "after their extended duty",
+  "that would be extended",
+  "too long",
 ]
 
 test "every kind of sentence is checked" {
@@ -256,6 +300,7 @@ test "every kind of sentence is checked" {
     said.extend(check_sentences(district(u64(seed))))
     said.extend(check_sentences(busy_district(u64(seed))))
     said.extend(check_sentences(stretched_district(u64(seed))))
+    said.extend(check_sentences(staggered_district(u64(seed))))
   }
 
   expect phrases.filter(phrase => said.count(text => text.contains(phrase)) < 10) == []

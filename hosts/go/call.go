@@ -215,6 +215,7 @@ func (e *encoder) request(r Request) C.relief_Request {
 var ways = map[C.relief_Way]Way{
 	C.relief_Way_spare:               Spare,
 	C.relief_Way_moves:               Moves,
+	C.relief_Way_extension:           Extension,
 	C.relief_Way_overtime:            Overtime,
 	C.relief_Way_moves_with_overtime: MovesWithOvertime,
 }
@@ -227,6 +228,7 @@ var reasons = map[C.uint8_t]Reason{
 	C.relief_Reason_rest_before:     RestBefore,
 	C.relief_Reason_rest_after:      RestAfter,
 	C.relief_Reason_on_leave:        OnLeave,
+	C.relief_Reason_too_long:        TooLong,
 	C.relief_Reason_unqualified:     Unqualified,
 	C.relief_Reason_crew_short:      CrewShort,
 	C.relief_Reason_no_backfill:     NoBackfill,
@@ -277,7 +279,7 @@ func decodeSteps(r Request, in []C.relief_Step) []Step {
 func decodeConflict(r Request, in *C.relief_Reason) *Period {
 	var period Period
 	switch reasons[in.kind] {
-	case PartialShift, OnLeave:
+	case PartialShift, OnLeave, TooLong:
 		period = decodePeriod(r, *(*C.relief_Period)(unsafe.Pointer(&in.anon0)))
 	case AlreadyWorking, RestBefore, RestAfter:
 		period = decodePeriod(r, (*C.relief_Clash)(unsafe.Pointer(&in.anon0)).work)

@@ -83,7 +83,8 @@ func (d drawer) district() (r Request) {
 	vacant.Seats[r.Vacancy.Seat].Needs = skills[2:]
 	r.Agreement = Agreement{
 		MinRest: d.moment(1, 12).Sub(midnight), MaxMoves: d.IntN(4),
-		Priorities: few(d, 2, func() Priority { return pick(d, Priority{SameStation: true}, Priority{Group: group()}) }),
+		Priorities:      few(d, 2, func() Priority { return pick(d, Priority{SameStation: true}, Priority{Group: group()}) }),
+		MaxExtendedDuty: pick(d, 0, d.moment(6, 16).Sub(midnight)),
 	}
 	return r
 }
@@ -185,8 +186,8 @@ func TestDrawnDistrictsAreCopiedExactly(t *testing.T) {
 	}
 
 	rare := slices.DeleteFunc([]any{
-		Spare, Moves, Overtime, MovesWithOvertime, 1, 2, 3, Absent, Declined, PartialShift,
-		AlreadyWorking, RestBefore, RestAfter, OnLeave, Unqualified, CrewShort, NoBackfill,
+		Spare, Moves, Extension, Overtime, MovesWithOvertime, 1, 2, 3, Absent, Declined, PartialShift,
+		AlreadyWorking, RestBefore, RestAfter, OnLeave, TooLong, Unqualified, CrewShort, NoBackfill,
 	}, func(kind any) bool { return seen[kind] >= 10 })
 	if len(rare) > 0 {
 		t.Errorf("the districts seldom reach %v: %v", rare, seen)

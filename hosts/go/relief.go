@@ -77,8 +77,12 @@ type Way string
 
 // The ways, in the order that they're tried.
 const (
-	Spare    Way = "spare"
-	Moves    Way = "moves"
+	Spare Way = "spare"
+	Moves Way = "moves"
+
+	// The first of the call's Steps runs outside that person's own shift, and any others are moves.
+	Extension Way = "extension"
+
 	Overtime Way = "overtime"
 
 	// The first of the call's Steps is overtime for someone off duty, and the others are moves.
@@ -114,7 +118,7 @@ type Call struct {
 // Reason is why a person can't take the vacant seat.
 type Reason string
 
-// The reasons. Those from PartialShift to OnLeave come with a Conflict.
+// The reasons. Those from PartialShift to TooLong come with a Conflict.
 const (
 	Absent         Reason = "absent"
 	Declined       Reason = "declined"
@@ -123,6 +127,7 @@ const (
 	RestBefore     Reason = "rest before"
 	RestAfter      Reason = "rest after"
 	OnLeave        Reason = "on leave"
+	TooLong        Reason = "too long"
 	Unqualified    Reason = "unqualified"
 	CrewShort      Reason = "crew short"
 	NoBackfill     Reason = "no backfill"
@@ -132,7 +137,7 @@ const (
 type Skip struct {
 	Person      string
 	Reason      Reason
-	Conflict    *Period // The work or leave that's in the way, if that's the reason.
+	Conflict    *Period // The work or leave that's in the way, or the extended duty that's too long.
 	Explanation string
 }
 

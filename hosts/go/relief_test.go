@@ -118,6 +118,24 @@ func TestOvertimeCanBackfillAMove(t *testing.T) {
 	})
 }
 
+func TestAShiftCanBeExtendedUpToTheLimit(t *testing.T) {
+	request := sickCall()
+	request.People[10].SpareShifts = []Period{hours(9, 17)}
+	request.Agreement.MaxExtendedDuty = 12 * time.Hour
+	call := mustOrder(t, request).Calls[2]
+	expect(t, call.Way, Extension)
+	expect(t, call.Steps, []Step{
+		{Person: "Half", To: Place{"M1", 1}, Period: day, Overtime: []Period{hours(7, 9), hours(17, 19)}},
+	})
+
+	request.People[10].SpareShifts = []Period{hours(6, 17)}
+	duty := hours(6, 19)
+	expect(t, mustOrder(t, request).Skipped[3], Skip{
+		Person: "Half", Reason: TooLong, Conflict: &duty,
+		Explanation: "Half would have an extended duty that's too long for the agreement (13h against 12h).",
+	})
+}
+
 func TestEveryoneElseHasAReason(t *testing.T) {
 	skipped := mustOrder(t, sickCall()).Skipped
 	expect(t, skipped[0].Explanation, "Sam is the one who is absent.")

@@ -121,6 +121,7 @@ fn go_reason(reason: Reason) -> (Str, Period?) {
     :rest_before(clash) => ("rest before", clash.work)
     :rest_after(clash) => ("rest after", clash.work)
     :on_leave(leave) => ("on leave", leave)
+    :too_long(duty) => ("too long", duty)
     :unqualified(_) => ("unqualified", none)
     :crew_short => ("crew short", none)
     :no_backfill => ("no backfill", none)

@@ -1,0 +1,120 @@
+// Extension, in which someone comes in early or stays on to take a call's first step.
+
+import ../relief { call_order }
+import ../src/availability { Clash }
+import ../src/request { Crew, Period, Person, Request }
+import ../src/samples { crew, hour, hours, offered, paramedic, reason_for, sick_call, spare, told }
+
+// The longest extended duty is 16 hours, and Ida is a paramedic who is off duty.
+fn morning(people: [Person], crews: [Crew] = []) -> Request {
+  var request = sick_call(people + [paramedic("Ida")], crews)
+  request.agreement.max_extended_duty = 16h
+  request
+}
+
+fn spare_for(person: Person, start: Int, end: Int) -> Person {
+  Person { ..person, spare_shifts: [hours(start, end)] }
+}
+
+fn shown(period: Period) -> Text {
+  "{(period.start - hour(0)) / 1h}-{(period.end - hour(0)) / 1h}"
+}
+
+// Gives each call as its way and steps, with their overtime, as in "extension: Eve>M1 7-19 +18-19".
+fn calls(request: Request) -> List<Text> {
+  call_order(request).calls.map(call => {
+    steps = call.steps.map(step => {
+      "{request.people[step.person].id}>{request.crews[step.to.crew].id} {shown(step.period)}"
+        + step.overtime.map(period => " +{shown(period)}").join("")
+    })
+
+    "{call.way.name}: {steps.join(", ")}"
+  })
+}
+
+fn eve() -> Person { spare_for(offered(paramedic("Eve"), 12), 6, 18) }
+
+const eve_stays_on = "extension: Eve>M1 7-19 +18-19"
+const ida = "overtime: Ida>M1 7-19 +7-19"
+
+test "a spare stays on before anyone is offered the whole shift, if the limit allows it" {
+  var request = morning([eve()])
+  request.agreement.max_extended_duty = each(16h, 13h)
+  expect calls(request) == [eve_stays_on, ida]
+  expect told(request, "Eve")
+    == "Eve has a spare shift, is qualified and rested, and can be asked to stay on for 1h. "
+      + "Comes first, having been offered 12h of overtime."
+  expect told(request, "Ida")
+    .ends_with("Comes after Eve, as extensions come before offers of overtime.")
+
+  request.agreement.max_extended_duty = 13h - 1us
+  expect reason_for(request, "Eve") == :too_long(hours(6, 19))
+
+  request.agreement.max_extended_duty = 12h
+  expect calls(request) == [ida]
+  expect told(request, "Eve")
+    == "Eve would have an extended duty that's too long for the agreement (13h against 12h)."
+
+  request.agreement.max_extended_duty = 0s
+  expect calls(request) == [ida]
+  expect reason_for(request, "Eve") == :partial_shift(hours(6, 18))
+
+  request.agreement.max_extended_duty = -1h
+  expect call_order(request) fails :negative_extended_duty
+}
+
+// The people are Eve, Fay and Gil.
+fn three_spares() -> Request {
+  morning([eve(), spare_for(paramedic("Fay"), 9, 17), spare(offered(paramedic("Gil"), 48))])
+}
+
+const gil = "spare: Gil>M1 7-19"
+const fay_does_both = "extension: Fay>M1 7-19 +7-9 +17-19"
+
+test "extensions come after spares, and go by hours offered and not by their length" {
+  request = three_spares()
+  expect calls(request) == [gil, fay_does_both, eve_stays_on, ida]
+  expect told(request, "Fay").ends_with(
+    "can be asked to come in 2h early and stay on for 2h. "
+      + "Comes after Gil, as spare staff come before extensions."
+  )
+  expect told(request, "Eve")
+    .ends_with("Comes after Fay, who has been offered less overtime (0h against 12h).")
+}
+
+test "rest is measured from the extended duty" {
+  var request = three_spares()
+  request.people[0].other_work = [hours(29, 41)]
+  request.people[1].other_work = [hours(-15, -3)]
+  expect calls(request) == [gil, ida]
+  expect reason_for(request, "Eve")
+    == :rest_after(Clash { work: hours(29, 41), hours: hours(6, 19), is_extended: true })
+  expect reason_for(request, "Fay")
+    == :rest_before(Clash { work: hours(-15, -3), hours: hours(7, 19), is_extended: true })
+  expect told(request, "Eve").starts_with("Eve starts work again 10h after their extended duty,")
+  expect told(request, "Fay").starts_with("Fay finishes work 10h before their extended duty,")
+
+  request.people[0].other_work = [hours(30, 42)]
+  request.people[1].other_work = [hours(-16, -4)]
+  expect calls(request) == [gil, fay_does_both, eve_stays_on, ida]
+}
+
+test "the limit is nothing to a rostered shift or to plain overtime" {
+  var request = morning([spare_for(paramedic("Gil"), 0, 24)])
+  request.agreement.max_extended_duty = 1h
+  expect calls(request) == [gil, ida]
+}
+
+test "a spare shift has to overlap the vacancy, or meet it exactly" {
+  var request = morning([spare_for(paramedic("Eve"), 3, 7)])
+  expect calls(request) == ["extension: Eve>M1 7-19 +7-19", ida]
+
+  request.people[0].spare_shifts[0].end -= 1us
+  expect reason_for(request, "Eve") is some(:rest_before(_))
+}
+
+test "only one shift is extended, so a second is in its way" {
+  request = morning([Person { ..eve(), spare_shifts: [hours(7, 13), hours(13, 19)] }])
+  expect calls(request) == [ida]
+  expect told(request, "Eve") == "Eve has other work at the same time."
+}
