@@ -163,10 +163,11 @@ fn call_for(
 
 // The sources are those of a call's first and last steps.
 table way_of(first: Source, last: Source) -> Way {
-  _         | :spare(_) => :spare
-  _         | :off_duty => :overtime
-  :off_duty | :seat(_)  => :moves_with_overtime
-  _         | :seat(_)  => :moves
+  _         | :spare(_)     => :spare
+  _         | :kept_seat(_) => :extension
+  _         | :off_duty     => :overtime
+  :off_duty | :seat(_)      => :moves_with_overtime
+  _         | :seat(_)      => :moves
 }
 
 // Says what's wrong with a request, for a host that can't print a Problem.

@@ -6,10 +6,11 @@ import ./request { Period, Person, Place, Request }
 import ./roster { Roster }
 import ./rules
 
-// What a person would leave in order to help.
+// The shift that a person would help from.
 pub type Source =
-  | spare(Size)  // A position among their spare shifts.
-  | seat(Place)
+  | spare(Size)       // A position among their spare shifts.
+  | seat(Place)       // They leave it.
+  | kept_seat(Place)  // They work all of its shift, and come in early or stay on.
   | off_duty
 
 // Work that overlaps, or is too close to, the hours that a person would be on duty for.
@@ -61,6 +62,11 @@ pub fn Candidate.overtime_in(self, period: Period) -> List<Period> {
 // Other work has no source, since nobody can be taken off it.
 data Work { period: Period, source: Source? }
 
+// A seat is the same work whether it's left or kept.
+fn Work.is_shift_of(self, source: Source) -> Bool {
+  if source is :kept_seat(place) { @source == :seat(place) } else { @source == source }
+}
+
 pub fn as_candidate(roster: Roster, person: Size) -> Candidate fails Reason {
   proved require person < roster.request.people.size
   claim if succeeds { result.person == person and result.is_valid(roster.request) }
@@ -89,7 +95,7 @@ pub fn as_candidate(roster: Roster, person: Size) -> Candidate fails Reason {
     fail :on_leave(leave)
   }
 
-  others = all_work.filter(work => work.source != candidate.source)
+  others = all_work.filter(work => not work.is_shift_of(candidate.source))
   prove rules.would_work(request, person, candidate.source, candidate.hours) by {
     would_work_as_listed(request, all_work, candidate)
   }
@@ -182,9 +188,13 @@ fn extendable(request: Request, person: Size, all_work: [Work]) -> Candidate? {
   for work in all_work {
     if not work.period.touches(vacancy) { continue }
 
-    if work.source is some(:spare(at)) {
-      return Candidate { person, source: :spare(at), hours: work.period }
+    source: Source = match work.source {
+      some(:spare(at)) => :spare(at)
+      some(:seat(place)) if not work.period.overlaps(vacancy) => :kept_seat(place)
+      else => continue
     }
+
+    return Candidate { person, source, hours: work.period }
   }
 
   none

@@ -66,6 +66,9 @@ fn how_covered(request: Request, call: Call) -> Text {
     :spare(_) if step.overtime.is_empty() => "{who} is spare, qualified and rested."
     :spare(at) => "{who} has a spare shift, is qualified and rested, and can be asked to "
       + "{extension(request.people[step.person].spare_shifts[at], step)}."
+    :kept_seat(place) =>
+      "{who} has a seat on {request.crews[place.crew].id}, is qualified and rested, "
+        + "and can be asked to {extension(request.crews[place.crew].shift, step)}."
     :off_duty => "{who} is off duty, qualified and rested, and can be offered overtime."
     :seat(place) => {
       earlier = call.steps[..last].map(each => describe_step(request, each)).join(", and then ")
@@ -79,7 +82,7 @@ fn describe_step(request: Request, step: Step) -> Text {
 
   from = match step.source {
     :spare(_) => "spare"
-    :seat(place) => "from {request.crews[place.crew].id}"
+    :seat(place) | :kept_seat(place) => "from {request.crews[place.crew].id}"
     :off_duty => "on overtime for {length((step.period.end - step.period.start).micros())}"
   }
 

@@ -111,7 +111,7 @@ pub spec fn duty_hours(request: Request, person: Size, source: Source) -> Period
 
   match source {
     :spare(at) => request.people[person].spare_shifts.get(at)
-    :seat(place) => if is_held_by(request, place, person) {
+    :seat(place) | :kept_seat(place) => if is_held_by(request, place, person) {
       request.crews[place.crew].shift
     } else {
       none

@@ -125,7 +125,7 @@ pub fn stretched_district(seed: u64) -> Request {
   request
 }
 
-// Allows extension, as a rule, and gives most of those without a seat a shift that starts or ends
+// Allows extension, as a rule, and gives most of the spares and those off duty a shift or a seat
 // near the vacancy. Some have leave or work that only an extended duty would be near.
 pub fn staggered_district(seed: u64) -> Request {
   var rng = random.new(seed ^ 0x5555)
@@ -149,7 +149,13 @@ pub fn staggered_district(seed: u64) -> Request {
 
     if shift.start == shift.end { continue }
     if rng.below(8) > 0 { person.spare_shifts.clear() }
-    person.spare_shifts.push(shift)
+    if rng.below(3) > 0 {
+      person.spare_shifts.push(shift)
+    } else {
+      seats = [Seat { needs: [], holder: person.id }, Seat { needs: [], holder: none }]
+      request.crews.push(Crew { id: "N{person.id}", station: "North", shift, seats })
+    }
+
     if rng.below(8) == 0 { person.leave.push(Period { ..shift, end: shift.start + 1h }) }
   }
 

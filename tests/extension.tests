@@ -2,8 +2,10 @@
 
 import ../relief { call_order }
 import ../src/availability { Clash }
-import ../src/request { Crew, Period, Person, Request }
-import ../src/samples { crew, hour, hours, offered, paramedic, reason_for, sick_call, spare, told }
+import ../src/request { Crew, Period, Person, Request, Seat }
+import ../src/samples {
+  crew, hour, hours, offered, paramedic, reason_for, seat, sick_call, spare, told,
+}
 
 // The longest extended duty is 16 hours, and Ida is a paramedic who is off duty.
 fn morning(people: [Person], crews: [Crew] = []) -> Request {
@@ -117,4 +119,48 @@ test "only one shift is extended, so a second is in its way" {
   request = morning([Person { ..eve(), spare_shifts: [hours(7, 13), hours(13, 19)] }])
   expect calls(request) == [ida]
   expect told(request, "Eve") == "Eve has other work at the same time."
+}
+
+// Nia, who is the first person, is alone on N1, which is the first crew.
+fn with_night(shift: Period, vacancy: Period) -> Request {
+  n1 = crew("N1", [seat("paramedic", "Nia"), Seat { needs: ["emt"], holder: none }])
+  var request = morning([paramedic("Nia")], [Crew { ..n1, shift }])
+  request.vacancy.period = vacancy
+  request
+}
+
+test "the night paramedic stays on for someone who is late, though her crew is short" {
+  var request = with_night(hours(-5, 7), hours(7, 11))
+  request.agreement.max_moves = each(2, 0)
+  expect calls(request) == ["extension: Nia>M1 7-11 +7-11", "overtime: Ida>M1 7-11 +7-11"]
+  expect call_order(request).calls[0].steps[0].source is :kept_seat(_)
+  expect told(request, "Nia").starts_with(
+    "Nia has a seat on N1, is qualified and rested, and can be asked to stay on for 4h."
+  )
+}
+
+test "whoever can't stay on is told what stops them" {
+  night = hours(-5, 7)
+  expect reason_for(with_night(night, hours(7, 12)), "Nia") == :too_long(hours(-5, 12))
+
+  later = Period { start: hour(7) + 30m, end: hour(11) }
+  expect reason_for(with_night(night, later), "Nia")
+    == :rest_before(Clash { work: night, hours: later })
+
+  var request = with_night(night, hours(7, 11))
+  request.people[0].leave = [hours(3, 7)]
+  expect reason_for(request, "Nia") == :on_leave(hours(3, 7))
+  expect told(request, "Nia") == "Nia is on leave during the shift that would be extended."
+
+  request.crews[0].seats[0].holder = none
+  request.people[0] = Person { ..paramedic("Nia"), other_work: [night] }
+  expect reason_for(request, "Nia") == :rest_before(Clash { work: night, hours: hours(7, 11) })
+}
+
+test "the night paramedic comes in early, unless her shift starts during the vacancy" {
+  request = with_night(hours(19, 31), hours(16, 19))
+  expect calls(request) == ["extension: Nia>M1 16-19 +16-19", "overtime: Ida>M1 16-19 +16-19"]
+  expect told(request, "Nia").contains("can be asked to come in 3h early.")
+  expect reason_for(with_night(hours(18, 30), hours(16, 19)), "Nia")
+    == :partial_shift(hours(18, 30))
 }

@@ -43,7 +43,10 @@ fn distance(first: [Int], second: [Int]) -> Int {
 pub fn Duty.extended(self, request: Request, needed: [Int]) -> Duty? {
   if request.agreement.max_extended_duty == 0s or @is_shift_for(needed) { return none }
 
-  if not (@is_spare and distance(@hours, hours_in(request.vacancy.period)) <= 1) { return none }
+  from_vacancy = distance(@hours, hours_in(request.vacancy.period))
+  is_near_spare = @is_spare and from_vacancy <= 1
+  is_next_seat = @seat is not none and from_vacancy == 1 and distance(@hours, needed) == 1
+  if not (is_near_spare or is_next_seat) { return none }
 
   added = needed.filter(at => not @hours.has(at))
   Duty { hours: (@hours + added).sorted(), added }

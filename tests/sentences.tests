@@ -28,7 +28,10 @@ fn extension(request: Request, move: Move) -> (Text, Text) {
     else => "come in {early}h early and stay on for {late}h"
   }
 
-  ("a spare shift", asked)
+  (
+    if shift.seat is some(seat) { "a seat on {request.crews[seat.0].id}" } else { "a spare shift" },
+    asked,
+  )
 }
 
 fn how_covered(request: Request, chain: Chain) -> Text {
@@ -284,6 +287,8 @@ const phrases: List<Text> = [
   "moves come before extensions",
   "extensions come before offers",
   "extensions come before moves with",
+  "has a spare shift",
+  "has a seat on",
   "asked to stay on",
   "early.",
   "early and stay on",

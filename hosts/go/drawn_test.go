@@ -81,6 +81,10 @@ func (d drawer) district() (r Request) {
 		Declined: few(d, 3, func() string { return pick(d, r.People...).ID }),
 	}
 	vacant.Seats[r.Vacancy.Seat].Needs = skills[2:]
+	if d.IntN(4) == 0 {
+		shift := pick(d, Period{d.moment(0, 8), r.Vacancy.Period.Start}, Period{r.Vacancy.Period.End, d.moment(15, 24)})
+		r.Crews = append(r.Crews, Crew{ID: "Night", Shift: shift, Seats: []Seat{{Holder: pick(d, r.People...).ID}}})
+	}
 	r.Agreement = Agreement{
 		MinRest: d.moment(1, 12).Sub(midnight), MaxMoves: d.IntN(4),
 		Priorities:      few(d, 2, func() Priority { return pick(d, Priority{SameStation: true}, Priority{Group: group()}) }),

@@ -98,7 +98,7 @@ type Place struct {
 // Step is one person taking one seat.
 type Step struct {
 	Person string
-	From   *Place // The seat that they leave, or nil if they're spare or off duty.
+	From   *Place // The seat that they leave, or nil if they're spare, extended or off duty.
 	To     Place
 	Period Period
 

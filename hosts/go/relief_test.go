@@ -136,6 +136,16 @@ func TestAShiftCanBeExtendedUpToTheLimit(t *testing.T) {
 	})
 }
 
+func TestWhoeverStaysOnLeavesNoSeat(t *testing.T) {
+	request := sickCall()
+	request.People[6].ID = "Nia"
+	request.Crews = append(request.Crews, Crew{"N1", "North", hours(-5, 7), []Seat{{paramedic, "Nia"}}})
+	request.Agreement.MaxExtendedDuty = 24 * time.Hour
+	expect(t, mustOrder(t, request).Calls[3].Steps, []Step{
+		{Person: "Nia", To: Place{"M1", 1}, Period: day, Overtime: []Period{day}},
+	})
+}
+
 func TestEveryoneElseHasAReason(t *testing.T) {
 	skipped := mustOrder(t, sickCall()).Skipped
 	expect(t, skipped[0].Explanation, "Sam is the one who is absent.")
