@@ -4,7 +4,7 @@
 must not panic
 
 import ./src/availability { Candidate, Reason, Source, as_candidate, obstacle }
-import ./src/calls { Call, CallOrder, Skip, Way }
+import ./src/calls { Call, CallOrder, Skip, Step, Way }
 import ./src/chains {
   Freed, are_all_valid, best_chain_offers_fairly, can_lend, free_up, misses_nobody,
   safe_chains_strip_no_crew,
@@ -68,9 +68,10 @@ export fn call_order(request: Request) -> CallOrder fails Problem {
   roster = Roster(request)
   candidates = all_candidates(roster)
 
-  // The searches are apart, since a chain with overtime may pass through someone whom a spare could
-  // free too, but only by more moves.
+  // The searches are apart, since a chain with overtime or an extension may pass through someone
+  // whom a spare could free too, but only by more moves.
   by_spare = free_up(roster, candidates, :spare)
+  by_extension = free_up(roster, candidates, :extension)
   by_overtime = free_up(roster, candidates, :overtime)
   var calls = List<Call>(), skipped = List<Skip>()
   for person in 0..request.people.size {
@@ -79,7 +80,7 @@ export fn call_order(request: Request) -> CallOrder fails Problem {
         == if each < person { 1 } else { 0 }
     }
 
-    call = call_for(roster, by_spare, by_overtime, person) catch reason {
+    call = call_for(roster, by_spare, by_extension, by_overtime, person) catch reason {
       skipped.push(Skip { person, reason })
       continue
     }
@@ -119,6 +120,7 @@ fn all_candidates(roster: Roster) -> List<Candidate> {
 fn call_for(
   roster: Roster,
   by_spare: Map<Size, Freed>,
+  by_extension: Map<Size, Freed>,
   by_overtime: Map<Size, Freed>,
   person: Size,
 ) -> Call fails Reason {
@@ -143,7 +145,10 @@ fn call_for(
 
   free = if candidate.source is :seat(place) {
     if not can_lend(roster, place) { fail :crew_short }
-    by_spare.get(person) else by_overtime.get(person) else fail :no_backfill
+    by_spare.get(person)
+      else by_extension.get(person)
+      else by_overtime.get(person)
+      else fail :no_backfill
   } else {
     Freed { candidate, steps: [] }
   }
@@ -156,18 +161,16 @@ fn call_for(
     best_chain_offers_fairly(roster.request, steps)
   }
 
-  if candidate.is_extended_by(period) { return Call { person, way: :extension, steps } }
-
-  Call { person, way: way_of(steps[0].source, free.candidate.source), steps }
+  Call { person, way: way_of(steps[0], steps.size > 1), steps }
 }
 
-// The sources are those of a call's first and last steps.
-table way_of(first: Source, last: Source) -> Way {
-  _         | :spare(_)     => :spare
-  _         | :kept_seat(_) => :extension
-  _         | :off_duty     => :overtime
-  :off_duty | :seat(_)      => :moves_with_overtime
-  _         | :seat(_)      => :moves
+fn way_of(first: Step, has_moves: Bool) -> Way {
+  if first.source is :off_duty {
+    return if has_moves { :moves_with_overtime } else { :overtime }
+  }
+
+  if not first.overtime.is_empty() { return :extension }
+  if has_moves { :moves } else { :spare }
 }
 
 // Says what's wrong with a request, for a host that can't print a Problem.

@@ -200,21 +200,37 @@ fn extendable(request: Request, person: Size, all_work: [Work]) -> Candidate? {
   none
 }
 
-// Tests whether someone off duty would have their rest before and after a period of overtime. It
-// may be asked for every person and seat, so it doesn't build a list of their work.
-pub fn is_rested_for(roster: Roster, person: Size, overtime: Period) -> Bool {
-  proved require person < roster.request.people.size
+// Tests whether a candidate's shift may be extended to a period that contains the vacancy.
+pub fn can_extend(roster: Roster, candidate: Candidate, period: Period) -> Bool {
+  proved require candidate.person < roster.request.people.size
+
+  if candidate.source is :kept_seat(_) and candidate.hours.overlaps(period) { return false }
+
+  duty = candidate.hours.joined(period)
+  duty.length() <= roster.request.agreement.max_extended_duty
+    and leave_during(roster.request.people[candidate.person], duty) is none
+    and is_rested_for(roster, candidate, duty)
+}
+
+// Tests whether a candidate would have their rest before and after a longer duty. It may be asked
+// for every person and seat, so it doesn't build a list of their work.
+pub fn is_rested_for(roster: Roster, candidate: Candidate, duty: Period) -> Bool {
+  proved require candidate.person < roster.request.people.size
   spec rest = roster.request.agreement.min_rest
-  claim result == rules.is_clear(roster.request, person, :off_duty, overtime, rest)
+  claim result == rules.is_clear(roster.request, candidate.person, candidate.source, duty, rest)
 
   request = roster.request
   min_rest = request.agreement.min_rest
-  who = request.people[person]
-  who.other_work.all(work => gap_between(work, overtime) >= min_rest)
-    and who.spare_shifts.all(shift => gap_between(shift, overtime) >= min_rest)
-    and roster.seats_held[person].all(
-      place => gap_between(request.crews[place.crew].shift, overtime) >= min_rest
-    )
+  who = request.people[candidate.person]
+  for at, period in who.spare_shifts {
+    if candidate.source != :spare(at) and gap_between(period, duty) < min_rest { return false }
+  }
+
+  who.other_work.all(work => gap_between(work, duty) >= min_rest)
+    and roster.seats_held[candidate.person].all(place => {
+      shift = Work { period: request.crews[place.crew].shift, source: :seat(place) }
+      shift.is_shift_of(candidate.source) or gap_between(shift.period, duty) >= min_rest
+    })
 }
 
 // Says what, if anything, keeps a person from holding a seat for a period.

@@ -6,8 +6,9 @@ import ./request { Period, Place }
 // The ways to cover a shift, in the order that they're tried.
 pub type Way = spare | moves | extension | overtime | moves_with_overtime
 
-// Who takes a chain's first step: a spare, or someone off duty, on overtime.
-pub type Start = spare | overtime
+// Who takes a chain's first step: an unextended spare, someone who is extended, or someone off
+// duty.
+pub type Start = spare | extension | overtime
 
 // One person takes one seat.
 pub data Step {

@@ -3,7 +3,7 @@
 part chain_proofs
 
 import ./availability {
-  Candidate, Source, is_only_candidate, is_properly_held, is_rested_for, obstacle,
+  Candidate, Source, can_extend, is_only_candidate, is_properly_held, is_rested_for, obstacle,
 }
 import ./calls { Start, Step }
 import ./ranking { Rank, is_rank_of, lower_rank_is_fair, rank_at }
@@ -63,25 +63,33 @@ pub fn can_lend(roster: Roster, place: Place) -> Bool {
   true
 }
 
-pub fn can_take(roster: Roster, candidate: Candidate, place: Place, period: Period) -> Bool {
+// Tests whether a candidate could hold a seat for a period, in a chain with this start.
+pub fn can_take(
+  roster: Roster,
+  start: Start,
+  candidate: Candidate,
+  place: Place,
+  period: Period,
+) -> Bool {
   proved require candidate.person < roster.request.people.size
   proved require rules.is_seat(roster.request, place)
   claim result == could_take(roster.request, candidate, place, period)
 
+  // Only the first step of a chain by extension runs outside a shift, and that one has to.
+  is_extended = start is :extension and candidate.source is not :seat(_)
+  if candidate.is_extended_by(period) != is_extended { return false }
   if obstacle(roster.request, candidate.person, place, period) is not none { return false }
 
-  // A candidate who is off duty is only known to be rested for the vacancy, which may be shorter.
-  if candidate.source is :off_duty {
-    is_rested_for(roster, candidate.person, period)
-  } else {
-    candidate.hours.contains(period)
-  }
+  // A candidate is only known to be rested for the vacancy, which may be shorter.
+  if is_extended { return can_extend(roster, candidate, period) }
+  candidate.source is not :off_duty or is_rested_for(roster, candidate, period)
 }
 
 table can_start(start: Start, source: Source) -> Bool {
-  :spare    | :spare(_) => true
-  :overtime | :off_duty => true
-  _         | _         => false
+  :spare     | :spare(_)                  => true
+  :extension | :spare(_) or :kept_seat(_) => true
+  :overtime  | :off_duty                  => true
+  _          | _                          => false
 }
 
 // Returns everyone who can be freed by chains with this start, by their position. The search goes
@@ -148,7 +156,7 @@ pub fn free_up(roster: Roster, candidates: [Candidate], start: Start) -> Map<Siz
 
       :seat(place) = candidate.source else continue
       period = backfill_period(request, place)
-      best = best_backfill(roster, backfills, line, place, period) else continue
+      best = best_backfill(roster, start, backfills, line, place, period) else continue
       mover = Freed { candidate, steps: backfills[best].sent_to(request, place, period) }
       proof is_freed_by(request, start, mover, backfills[best], backfills, place)
       if is_only_a_backfill(roster, candidate) { next_backfills.push(mover) }
@@ -166,7 +174,8 @@ fn is_only_a_backfill(roster: Roster, candidate: Candidate) -> Bool {
   proved require candidate.is_valid(roster.request)
   claim result == not rules.fits_vacant_seat(roster.request, candidate.person)
 
-  not can_take(roster, candidate, roster.vacant, roster.request.vacancy.period)
+  obstacle(roster.request, candidate.person, roster.vacant, roster.request.vacancy.period)
+    is not none
 }
 
 // A backfill's rank for a seat at their own station, or else at any other. A rank depends on
@@ -199,6 +208,7 @@ fn line_up(request: Request, backfills: [Freed]) -> List<Standing> {
 
 fn best_backfill(
   roster: Roster,
+  start: Start,
   backfills: [Freed],
   line: [Standing],
   place: Place,
@@ -230,7 +240,7 @@ fn best_backfill(
   first = try line.find_where(standing => {
     candidate = backfills[standing.backfill].candidate
     standing.is_at_home == (request.people[candidate.person].home_station == station)
-      and can_take(roster, candidate, place, period)
+      and can_take(roster, start, candidate, place, period)
   })
 
   spec chosen = backfills[line[first].backfill].candidate.person

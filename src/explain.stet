@@ -2,7 +2,7 @@
 // time zone.
 
 import ./availability { Clash, Reason, Source }
-import ./calls { Call, Skip, Step, Way }
+import ./calls { Call, Skip, Start, Step, Way }
 import ./chains { Freed, are_all_valid, backfill_period, can_take }
 import ./ranking { Rank, is_known_call, is_known_step, overtime_backfill, rank_of }
 import ./request { Period, Place, Priority, Request }
@@ -37,10 +37,10 @@ pub fn explain_all(
     if first_calls.get(skip.person) is some(call) {
       text.add(" Is wanted as a backfill, first in call {call + 1}.")
     } else if by_spare.get(skip.person) is some(free)
-        and place_in_line(roster, from_spares, free) is some(more) {
+        and place_in_line(roster, :spare, from_spares, free) is some(more) {
       text.add(" {more}")
     } else if by_overtime.get(skip.person) is some(free)
-        and place_in_line(roster, from_overtime, free) is some(more) {
+        and place_in_line(roster, :overtime, from_overtime, free) is some(more) {
       text.add(" {more}")
     }
 
@@ -81,8 +81,10 @@ fn describe_step(request: Request, step: Step) -> Text {
   proved require is_known_step(request, step)
 
   from = match step.source {
-    :spare(_) => "spare"
-    :seat(place) | :kept_seat(place) => "from {request.crews[place.crew].id}"
+    :spare(_) if step.overtime.is_empty() => "spare"
+    :spare(at) => "who would {extension(request.people[step.person].spare_shifts[at], step)}"
+    :kept_seat(place) => "who would {extension(request.crews[place.crew].shift, step)}"
+    :seat(place) => "from {request.crews[place.crew].id}"
     :off_duty => "on overtime for {length((step.period.end - step.period.start).micros())}"
   }
 
@@ -139,8 +141,8 @@ table plural(way: Way) -> Str {
   :moves_with_overtime => "moves with overtime"
 }
 
-// Returns none unless the calls' backfills on overtime decide between them. Even the same person
-// can, since their priorities are judged for each call's seat.
+// Returns none unless the backfills who would work the calls' overtime decide between them. Even
+// the same person can, since their priorities are judged for each call's seat.
 fn why_overtime_is_ahead(request: Request, ahead: Call, behind: Call) -> Text? {
   proved require is_known_call(request, ahead) and is_known_call(request, behind)
 
@@ -257,14 +259,22 @@ fn backfills_in(request: Request, calls: [Call], way: Way) -> Map<Place, Backfil
 }
 
 // Someone who isn't in any call may still have been passed over as a backfill.
-fn place_in_line(roster: Roster, backfills: Map<Place, Backfill>, free: Freed) -> Text? {
+fn place_in_line(
+  roster: Roster,
+  start: Start,
+  backfills: Map<Place, Backfill>,
+  free: Freed,
+) -> Text? {
   proved require are_known_backfills(roster.request, backfills)
     and free.candidate.person < roster.request.people.size
 
   request = roster.request
   person = free.candidate.person
   for place, backfill in backfills {
-    if not can_take(roster, free.candidate, place, backfill_period(request, place)) { continue }
+    if not can_take(roster, start, free.candidate, place, backfill_period(request, place)) {
+      continue
+    }
+
     if free.steps.size + backfill.later_moves > request.agreement.max_moves { continue }
 
     // Nobody can replace the person who has to move in order to free them.

@@ -54,12 +54,16 @@ fn offered_micros(person: Person) -> i128 {
   person.overtime_offers.sum(offer => i128((offer.end - offer.start).micros()))
 }
 
-// Returns the step that's worked on overtime to free others, if the call has one.
+// Returns the step that frees others by overtime or an extension, if the call has one.
 pub fn overtime_backfill(call: Call) -> Step? {
-  if call.way is :moves_with_overtime { call.steps.first() } else { none }
+  if call.way is :extension | :moves_with_overtime and call.steps.size > 1 {
+    call.steps.first()
+  } else {
+    none
+  }
 }
 
-// A call with a backfill on overtime goes by that person first, and any other just by its own.
+// A call with such a backfill goes by that person first, and any other just by its own.
 fn ranks_of(request: Request, call: Call, vacant: Place) -> (Rank, Rank) {
   require call.person < request.people.size and vacant.crew < request.crews.size
   require call.steps.all(

@@ -370,6 +370,7 @@ pub spec fn fits_vacant_seat(request: Request, person: Size) -> Bool {
 pub spec fn is_start(source: Source, start: Start) -> Bool {
   match start {
     :spare => source is :spare(_)
+    :extension => source is :spare(_) | :kept_seat(_)
     :overtime => source is :off_duty
   }
 }

@@ -4,7 +4,7 @@ import ../relief { call_order }
 import ../src/availability { Clash }
 import ../src/request { Crew, Period, Person, Request, Seat }
 import ../src/samples {
-  crew, hour, hours, offered, paramedic, reason_for, seat, sick_call, spare, told,
+  crew, emt, hour, hours, offered, paramedic, reason_for, seat, sick_call, spare, told,
 }
 
 // The longest extended duty is 16 hours, and Ida is a paramedic who is off duty.
@@ -163,4 +163,84 @@ test "the night paramedic comes in early, unless her shift starts during the vac
   expect told(request, "Nia").contains("can be asked to come in 3h early.")
   expect reason_for(with_night(hours(18, 30), hours(16, 19)), "Nia")
     == :partial_shift(hours(18, 30))
+}
+
+// M2, the first crew, runs until 21:00 with two paramedics, and Ben's seat only needs an EMT. The
+// people are Una, Vic, Oli, Ann, Ben and then the others.
+fn late_lender(others: [Person] = [], crews: [Crew] = []) -> Request {
+  people: List<Person> = [
+    spare_for(offered(emt("Una"), 12), 7, 19),
+    spare_for(offered(emt("Vic"), 24), 9, 21),
+    emt("Oli"),
+    paramedic("Ann"),
+    paramedic("Ben"),
+  ]
+
+  m2 = Crew { ..crew("M2", [seat("paramedic", "Ann"), seat("emt", "Ben")]), shift: hours(7, 21) }
+  morning(people + others, [m2] + crews)
+}
+
+const ben_with_una = "extension: Una>M2 7-21 +19-21, Ben>M1 7-19"
+const ben_with_vic = "extension: Vic>M2 7-21 +7-9, Ben>M1 7-19"
+const lacks = "lacks the qualification paramedic, which the vacant seat needs."
+
+test "an EMT who stays on frees a paramedic" {
+  var request = late_lender()
+  expect calls(request) == [ben_with_una, ida]
+  expect reason_for(request, "Ann") == :no_backfill
+  expect reason_for(request, each("Una", "Vic")) == :unqualified("paramedic")
+  expect told(request, "Ben")
+    == "Ben can leave a seat on M2 once Una (who would stay on for 2h) takes a seat on M2. "
+      + "Comes first, with Una having been offered 12h of overtime."
+  expect told(request, "Una") == "Una {lacks} Is wanted as a backfill, first in call 1."
+
+  request.vacancy.declined = ["Una", "Vic"]
+  expect calls(request) == [ida, "moves_with_overtime: Oli>M2 7-21 +7-21, Ben>M1 7-19"]
+}
+
+test "an extension with no moves comes first, but a chain from a plain spare comes before it" {
+  expect calls(late_lender([eve()])) == [eve_stays_on, ben_with_una, ida]
+  expect calls(late_lender([eve(), spare_for(emt("Wes"), 7, 21)]))
+    == ["moves: Wes>M2 7-21, Ben>M1 7-19", eve_stays_on, ida]
+}
+
+test "a backfill's limit, leave and rest are judged on all of the longer duty" {
+  var request = late_lender()
+  request.people[0].spare_shifts = [hours(5, 19)]
+  request.people[0].other_work = [hours(32, 44)]
+  expect calls(request) == [ben_with_una, ida]
+
+  match each(0..3) {
+    0 => request.agreement.max_extended_duty -= 1us
+    1 => request.people[0].leave = [hours(5, 6)]
+    else => request.people[0].other_work[0].start -= 1us
+  }
+
+  expect calls(request) == [ben_with_vic, ida]
+}
+
+test "someone who comes in early as a backfill must be free for their own seat" {
+  var request = late_lender([], [Crew { ..crew("N1", [seat("emt", "Oli")]), shift: hours(19, 23) }])
+  expect calls(request) == [ben_with_una, ida]
+
+  request.crews[0].shift = hours(7, 19)
+  request.vacancy.declined = ["Una"]
+  expect calls(request) == ["extension: Oli>M2 7-19 +7-19, Ben>M1 7-19", ida]
+}
+
+test "whoever could be extended to the vacant seat is never a backfill" {
+  request = late_lender([spare_for(paramedic("Fay"), 9, 21)])
+  expect calls(request) == ["extension: Fay>M1 7-19 +7-9", ben_with_una, ida]
+}
+
+test "chains by extension go by the extended person, before whoever takes the vacant seat" {
+  m3 = Crew { ..crew("M3", [seat("emt", "Cal")]), shift: hours(7, 22) }
+  var request = late_lender([paramedic("Cal")], [m3])
+  request.people[0].other_work = [hours(32, 44)]
+  request.people[4] = offered(paramedic("Ben"), 48)
+  expect calls(request) == [ben_with_una, "extension: Vic>M3 7-22 +7-9 +21-22, Cal>M1 7-19", ida]
+  expect told(request, "Cal").ends_with(
+    "Comes after Ben, as that call's overtime is for Una (rather than Vic), "
+      + "who has been offered less overtime (12h against 24h)."
+  )
 }

@@ -97,7 +97,6 @@ fn usable_duty(request: Request, person: Person, seat: At, needed: [Int]) -> Dut
   } else if others.find_where(each => each.extended(request, needed) is not none) is some(at) {
     duty = try others.remove(at).extended(request, needed)
     if is_too_long(request, duty) or not suits(request, person, seat, duty.hours) { return none }
-    if seat != vacant(request) { return none }
   }
 
   rest = request.agreement.min_rest / 1h
@@ -181,7 +180,12 @@ pub fn way_of(chain: [Move]) -> Int {
 
 pub fn best_chain(request: Request, chains: [List<Move>]) -> List<Move>? {
   chains.min_by(chain => {
-    (has_overtime(chain), chain.size, chain.map(move => standing(request, move)))
+    (
+      has_overtime(chain),
+      has_extension(chain),
+      chain.size,
+      chain.map(move => standing(request, move)),
+    )
   })
 }
 
@@ -192,7 +196,8 @@ pub fn expected_calls(request: Request) -> List<List<Move>> {
   })
 
   calls.sorted_by(chain => {
-    on_overtime = chain.filter(move => move.is_overtime).map(move => standing(request, move))
+    on_overtime =
+      chain.filter(move => not move.extra.is_empty()).map(move => standing(request, move))
     (way_of(chain), chain.size, on_overtime, standing(request, chain[0]))
   })
 }
@@ -337,6 +342,7 @@ test "the model is met on districts that need extensions" {
   var kinds = List<(Way, Int)>()
   for seed in 0..20_000 { kinds.extend(compare(staggered_district(u64(seed)))) }
   expect kinds.count(kind => kind == (:extension, 1)) >= 10
+  expect_chains_up_to(4, :extension, kinds)
 }
 
 test "the order of the request's people makes no difference" (seed: u64) {

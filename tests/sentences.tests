@@ -48,7 +48,8 @@ fn how_covered(request: Request, chain: Chain) -> Text {
   var parts = List<Text>(), filled = ""
   for at, move in chain[..chain.size - 1] {
     first = if move.is_overtime { "on overtime for {move.hours.size}h" } else { "spare" }
-    from = if at == 0 { first } else { "from {filled}" }
+    unextended = if at == 0 { first } else { "from {filled}" }
+    from = if has_extension([move]) { "who would {extension(request, move).1}" } else { unextended }
     filled = crew_of(request, move)
     parts.push("{move.who} ({from}) takes a seat on {filled}")
   }
@@ -92,7 +93,7 @@ fn why_overtime_is_ahead(request: Request, first: Move, second: Move) -> Text {
 
 fn why_placed(request: Request, calls: [Chain], at: Int) -> Text {
   call = calls[at]
-  if at == 0 and way_of(call) == 4 {
+  if at == 0 and call.size > 1 and not call[0].extra.is_empty() {
     offered = standing(request, call[0]).1
     return "Comes first, with {call[0].who} having been offered {offered}h of overtime."
   }
@@ -113,8 +114,9 @@ fn why_placed(request: Request, calls: [Chain], at: Int) -> Text {
     (1, 4) => "as moves come before moves with overtime"
     (2, 4) => "as extensions come before moves with overtime"
     (3, 4) => "as offers of overtime come before moves with overtime"
-    (4, 4)
+    (2, 2) | (4, 4)
       if previous.size == call.size
+        and call.size > 1
         and standing(request, previous[0]) != standing(request, call[0]) =>
           why_overtime_is_ahead(request, previous[0], call[0])
     else => why_ahead(request, previous, call)
@@ -188,9 +190,11 @@ fn as_backfill(request: Request, calls: [Chain], person: Person) -> Text {
   }
 
   for call in calls {
+    if has_extension(call) { continue }
+
     for at, move in call[..call.size - 1] {
       chains = chains_for(request, person, move.to, move.hours, [])
-        .filter(chain => has_overtime(chain) == has_overtime(call))
+        .filter(chain => has_overtime(chain) == has_overtime(call) and not has_extension(chain))
       own = (best_chain(request, chains) else continue).reversed()
       if not is_allowed(request, own + call[at + 1..]) { continue }
 
@@ -290,6 +294,8 @@ const phrases: List<Text> = [
   "has a spare shift",
   "has a seat on",
   "asked to stay on",
+  "(who would stay on",
+  "(who would come in",
   "early.",
   "early and stay on",
   "before their extended duty",
