@@ -97,7 +97,7 @@ export fn call_order(request: Request) -> CallOrder fails Problem {
     no_cover_is_missed(request, calls, skipped, other)
   }
 
-  explanations = explain_all(roster, by_spare, by_overtime, calls, skipped)
+  explanations = explain_all(roster, by_spare, by_extension, by_overtime, calls, skipped)
   CallOrder { calls, skipped, explanations }
 }
 

@@ -13,11 +13,13 @@ import ./rules
 pub fn explain_all(
   roster: Roster,
   by_spare: Map<Size, Freed>,
+  by_extension: Map<Size, Freed>,
   by_overtime: Map<Size, Freed>,
   calls: [Call],
   skipped: [Skip],
 ) -> List<Text> {
   proved require are_all_valid(roster.request, :spare, by_spare)
+  proved require are_all_valid(roster.request, :extension, by_extension)
   proved require are_all_valid(roster.request, :overtime, by_overtime)
   proved require every call in calls { is_known_call(roster.request, call) }
   proved require every skip in skipped { skip.person < roster.request.people.size }
@@ -31,6 +33,7 @@ pub fn explain_all(
 
   first_calls = first_call_of_each(calls)
   from_spares = backfills_in(request, calls, :moves)
+  from_extensions = backfills_in(request, calls, :extension)
   from_overtime = backfills_in(request, calls, :moves_with_overtime)
   for skip in skipped {
     var text = "{name(request, skip.person)} {why_skipped(request, skip.reason)}."
@@ -38,6 +41,13 @@ pub fn explain_all(
       text.add(" Is wanted as a backfill, first in call {call + 1}.")
     } else if by_spare.get(skip.person) is some(free)
         and place_in_line(roster, :spare, from_spares, free) is some(more) {
+      text.add(" {more}")
+    } else if by_extension.get(skip.person) is some(free)
+        and place_in_line(roster, :extension, from_extensions, free) is some(more) {
+      text.add(" {more}")
+    } else if by_extension.get(skip.person) is some(free)
+        and free.steps.is_empty()
+        and place_in_line(roster, :extension, from_spares, free) is some(more) {
       text.add(" {more}")
     } else if by_overtime.get(skip.person) is some(free)
         and place_in_line(roster, :overtime, from_overtime, free) is some(more) {
@@ -119,7 +129,7 @@ fn why_placed(roster: Roster, calls: [Call], at: Size) -> Text {
 
   previous = calls[at - 1]
   why = if previous.way != call.way {
-    "as {plural(previous.way)} come before {plural(call.way)}"
+    why_way_is_ahead(previous.way, call.way)
   } else if previous.steps.size != call.steps.size {
     fewer_moves
   } else if why_overtime_is_ahead(request, previous, call) is some(because) {
@@ -132,6 +142,10 @@ fn why_placed(roster: Roster, calls: [Call], at: Size) -> Text {
 }
 
 const fewer_moves = "who can get there with fewer moves"
+
+fn why_way_is_ahead(ahead: Way, behind: Way) -> Text {
+  "as {plural(ahead)} come before {plural(behind)}"
+}
 
 table plural(way: Way) -> Str {
   :spare               => "spare staff"
@@ -235,6 +249,7 @@ fn first_call_of_each(calls: [Call]) -> Map<Size, Size> {
 // Who was chosen to fill a seat, in the first call of one way that needs it, which is the shortest.
 data Backfill {
   person: Size,
+  way: Way,
   moves: Size,        // How many it takes to free them.
   later_moves: Size,  // How many the call makes once they're in the seat.
 }
@@ -250,7 +265,7 @@ fn backfills_in(request: Request, calls: [Call], way: Way) -> Map<Place, Backfil
     for moves, step in call.steps[..call.steps.size - 1] {
       if not backfills.has(step.to) {
         later_moves = call.steps.size - 1 - moves
-        backfills[step.to] = Backfill { person: step.person, moves, later_moves }
+        backfills[step.to] = Backfill { person: step.person, way, moves, later_moves }
       }
     }
   }
@@ -258,7 +273,8 @@ fn backfills_in(request: Request, calls: [Call], way: Way) -> Map<Place, Backfil
   backfills
 }
 
-// Someone who isn't in any call may still have been passed over as a backfill.
+// Someone who isn't in any call may still have been passed over as a backfill. The start is that
+// of their own chain.
 fn place_in_line(
   roster: Roster,
   start: Start,
@@ -280,7 +296,9 @@ fn place_in_line(
     // Nobody can replace the person who has to move in order to free them.
     if free.steps.any(step => step.to == place) { continue }
 
-    why = if backfill.moves < free.steps.size {
+    why = if start is :extension and backfill.way is :moves {
+      why_way_is_ahead(:moves, :extension)
+    } else if backfill.moves < free.steps.size {
       fewer_moves
     } else {
       why_ahead(request, backfill.person, place, rank_of(request, person, place))

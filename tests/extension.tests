@@ -244,3 +244,21 @@ test "chains by extension go by the extended person, before whoever takes the va
       + "who has been offered less overtime (12h against 24h)."
   )
 }
+
+test "whoever is passed over as an extended backfill is told who came ahead" {
+  expect told(late_lender(), "Vic")
+    == "Vic {lacks} As a backfill on M2, comes after Una, "
+      + "who has been offered less overtime (12h against 24h)."
+  expect told(late_lender([spare_for(offered(emt("Wes"), 99), 7, 21)]), "Una")
+    == "Una {lacks} As a backfill on M2, comes after Wes, as moves come before extensions."
+}
+
+test "nobody is in line for an extension that they couldn't work" {
+  var request = late_lender()
+  request.people[1].spare_shifts = [hours(9, 24)]
+  request.vacancy.period = hours(7, 10)
+  expect told(request, "Vic").ends_with("(17h against 16h).")
+
+  request.people[1].spare_shifts = [hours(4, 10)]
+  expect told(request, "Vic") == "Vic {lacks}"
+}

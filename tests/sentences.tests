@@ -183,23 +183,35 @@ fn is_allowed(request: Request, call: Chain) -> Bool {
 }
 
 // Says which call first wants a skipped person, or else who has their place in the first call that
-// would work in the same way with them in it.
+// would work in the same way with them in it, or else in the first by moves that would if they were
+// extended.
 fn as_backfill(request: Request, calls: [Chain], person: Person) -> Text {
   if calls.find_where(call => call.any(move => move.who == person.id)) is some(at) {
     return " Is wanted as a backfill, first in call {at + 1}."
   }
 
   for call in calls {
-    if has_extension(call) { continue }
-
     for at, move in call[..call.size - 1] {
-      chains = chains_for(request, person, move.to, move.hours, [])
-        .filter(chain => has_overtime(chain) == has_overtime(call) and not has_extension(chain))
+      chains = chains_for(request, person, move.to, move.hours, []).filter(
+        chain => has_overtime(chain) == has_overtime(call)
+          and has_extension(chain) == has_extension(call)
+      )
       own = (best_chain(request, chains) else continue).reversed()
       if not is_allowed(request, own + call[at + 1..]) { continue }
 
       why = why_ahead(request, call[..=at], own)
       return " As a backfill on {crew_of(request, move)}, comes after {move.who}, {why}."
+    }
+  }
+
+  for call in calls.filter(each => way_of(each) == 1) {
+    for at, move in call[..call.size - 1] {
+      [own] = chains_for(request, person, move.to, move.hours, []) else continue
+      if own.size > 1 or not has_extension(own) { continue }
+
+      expect is_allowed(request, own + call[at + 1..])
+      return " As a backfill on {crew_of(request, move)}, comes after {move.who}, "
+        + "as moves come before extensions."
     }
   }
 
