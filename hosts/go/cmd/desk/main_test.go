@@ -5,6 +5,7 @@ import (
 	"slices"
 	"strings"
 	"testing"
+	"time"
 
 	"relief"
 )
@@ -104,6 +105,50 @@ func TestEveryMoverIsAskedBeforeTheLongerOvertimeIsOffered(t *testing.T) {
 		"Will Ben work on Medic 1 from 07:00 to 19:00? (y/n)\n"+
 		"Will Oli work on Medic 3 from 07:00 to 21:00? (y/n)\nBen covers Medic 1.\n")
 	expectOffered(t, request, map[string]float64{"Oli": 12 + 14})
+}
+
+// lateMorning has Medic 2 on until 21:00, so that Una or Vic would need extending to free Ben.
+func lateMorning() relief.Request {
+	request := sickCall()
+	request.Agreement.MaxExtendedDuty = 16 * time.Hour
+	request.Crews[1].Shift = hours(7, 21)
+	hired, emt := hours(-9000, 0).Start, []string{"EMT"}
+	request.People = append(request.People[:4], *personOf(&request, "Ida"),
+		relief.Person{ID: "Oli", SeniorSince: hired, Qualifications: emt},
+		relief.Person{
+			ID: "Una", SeniorSince: hired, Qualifications: emt,
+			SpareShifts: []relief.Period{hours(7, 19)}, OvertimeOffers: []relief.Period{hours(-65, -53)},
+		},
+		relief.Person{
+			ID: "Vic", SeniorSince: hired, Qualifications: emt,
+			SpareShifts: []relief.Period{hours(9, 21)}, OvertimeOffers: []relief.Period{hours(-72, -48)},
+		})
+	return request
+}
+
+func TestAnExtensionIsOfferedLastAndOnlyItsExtraHoursCount(t *testing.T) {
+	const day, late = " on Medic 1 from 07:00 to 19:00? (y/n)\n", " on Medic 2 from 07:00 to 21:00? (y/n)\n"
+	const ben, ida = "Will Ben work" + day, "Will Ida work" + day
+	const una, vic = "Will Una work" + late, "Will Vic work" + late
+	for _, test := range []struct {
+		answers, ending string
+		offered         map[string]float64
+	}{
+		{"n\ny\n", ben + ida + "Ida covers Medic 1.\n", map[string]float64{"Una": 12, "Vic": 24, "Ida": 12}},
+		{"y\ny\n", ben + una + "Ben covers Medic 1.\n", map[string]float64{"Una": 14, "Vic": 24}},
+		{"y\nn\ny\ny\n", ben + una + ben + vic + "Ben covers Medic 1.\n", map[string]float64{"Una": 14, "Vic": 26}},
+	} {
+		request := lateMorning()
+		expectDesk(t, &request, test.answers, test.ending)
+		expectOffered(t, request, test.offered)
+	}
+}
+
+func TestBothEndsOfAnExtensionCount(t *testing.T) {
+	request := lateMorning()
+	personOf(&request, "Ida").SpareShifts = []relief.Period{hours(9, 16)}
+	expectDesk(t, &request, "y\n", "Will Ida work on Medic 1 from 07:00 to 19:00? (y/n)\nIda covers Medic 1.\n")
+	expectOffered(t, request, map[string]float64{"Una": 12, "Vic": 24, "Ida": 2 + 3})
 }
 
 func TestSilenceIsNotARefusal(t *testing.T) {

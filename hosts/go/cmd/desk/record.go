@@ -33,7 +33,7 @@ func changeSeat(request *relief.Request, step relief.Step) {
 	crewOf(request, step.To.Crew).Seats[step.To.Seat].Holder = step.Person
 
 	person, old := personOf(request, step.Person), step.Period
-	spare := slices.IndexFunc(person.SpareShifts, func(p relief.Period) bool { return contains(p, step.Period) })
+	spare := slices.IndexFunc(person.SpareShifts, func(p relief.Period) bool { return overlaps(p, step.Period) })
 	if step.From != nil {
 		old = crewOf(request, step.From.Crew).Shift
 	} else if spare >= 0 {
@@ -50,6 +50,10 @@ func changeSeat(request *relief.Request, step relief.Step) {
 
 func contains(outer, inner relief.Period) bool {
 	return !outer.Start.After(inner.Start) && !outer.End.Before(inner.End)
+}
+
+func overlaps(a, b relief.Period) bool {
+	return a.Start.Before(b.End) && b.Start.Before(a.End)
 }
 
 func crewOf(request *relief.Request, id string) *relief.Crew {

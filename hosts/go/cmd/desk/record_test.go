@@ -30,14 +30,18 @@ func accept(t *testing.T, request *relief.Request, id string) {
 	recordCover(request, calls[slices.IndexFunc(calls, func(call relief.Call) bool { return call.Person == id })])
 }
 
-// expectCalled asks about an empty seat on one more ambulance.
-func expectCalled(t *testing.T, request relief.Request, need string, shift relief.Period, want ...string) {
-	t.Helper()
+// withEmptySeat asks about an empty seat on one more ambulance.
+func withEmptySeat(request relief.Request, need string, shift relief.Period) relief.Request {
 	extra := relief.Crew{ID: "Medic 3", Shift: shift, Seats: []relief.Seat{{Needs: []string{need}}}}
 	request.Crews = append(slices.Clone(request.Crews), extra)
 	request.Vacancy = relief.Vacancy{Crew: extra.ID, Period: shift}
+	return request
+}
+
+func expectCalled(t *testing.T, request relief.Request, need string, shift relief.Period, want ...string) {
+	t.Helper()
 	var got []string
-	for _, call := range callsFor(t, request) {
+	for _, call := range callsFor(t, withEmptySeat(request, need, shift)) {
 		got = append(got, call.Person)
 	}
 	if !slices.Equal(got, want) {
@@ -86,4 +90,47 @@ func TestABackfillOnOvertimeNeedsRestAfterTheLendingShift(t *testing.T) {
 		expectCalled(t, request, "EMT", hours(31, 43), "Sam", "Pat")
 		expectCalled(t, request, "EMT", hours(32, 44), "Ann", "Sam", "Ben", "Pat", "Oli")
 	}
+}
+
+// expectOutcome compares the way that a person is called for an EMT's seat, or why they're skipped.
+func expectOutcome(t *testing.T, request relief.Request, shift relief.Period, id string, want any) {
+	t.Helper()
+	order, err := relief.CallOrder(withEmptySeat(request, "EMT", shift))
+	if err != nil {
+		t.Fatal(err)
+	}
+	outcomes := map[string]any{}
+	for _, call := range order.Calls {
+		outcomes[call.Person] = call.Way
+	}
+	for _, skip := range order.Skipped {
+		outcomes[skip.Person] = skip.Reason
+	}
+	if outcomes[id] != want {
+		t.Errorf("%s got %v, want %v", id, outcomes[id], want)
+	}
+}
+
+func TestWhoeverStayedOnNeedsRestAfterTheWholeDuty(t *testing.T) {
+	for _, vacancy := range []relief.Period{hours(7, 19), hours(9, 13)} {
+		request := lateMorning()
+		request.Vacancy.Period = vacancy
+		request.Vacancy.Declined = []string{"Vic"}
+		accept(t, &request, "Ben")
+		expectOutcome(t, request, hours(31, 43), "Una", relief.RestBefore)
+		expectOutcome(t, request, hours(32, 44), "Una", relief.Overtime)
+	}
+}
+
+func TestASecondExtensionCountsTheFirst(t *testing.T) {
+	request := lateMorning()
+	accept(t, &request, "Ben")
+	expectOutcome(t, request, hours(21, 23), "Una", relief.Extension)
+	expectOutcome(t, request, hours(21, 24), "Una", relief.TooLong)
+
+	// The hour before her new seat's shift is kept as other work, which is never extended.
+	request = lateMorning()
+	personOf(&request, "Una").SpareShifts = []relief.Period{hours(6, 19)}
+	accept(t, &request, "Ben")
+	expectOutcome(t, request, hours(21, 23), "Una", relief.RestBefore)
 }

@@ -3,12 +3,15 @@ package main
 import (
 	"fmt"
 	"math/rand/v2"
+	"slices"
 	"testing"
+	"time"
 
 	"relief"
 )
 
 const minRest = 11 // In hours, as in the sample.
+const maxDuty = 18 // In hours, where extension is allowed.
 
 // hourOf is what one person really does in one hour.
 type hourOf struct {
@@ -47,9 +50,52 @@ func (world truth) sitter(seat relief.Place, period relief.Period) string {
 	return ""
 }
 
+// extensionHarm says what would really go wrong if a step ran on from the person's own duty.
+func (world truth) extensionHarm(step relief.Step) string {
+	day, needed := world[step.Person], hoursIn(step.Period)
+	var extra, listed []int
+	for _, hour := range needed {
+		if day[hour].isSick || day[hour].seat != (relief.Place{}) {
+			return step.Person + " is sick, or is in another seat"
+		}
+		if !day[hour].isOnDuty {
+			extra = append(extra, hour)
+		}
+	}
+	for _, period := range step.Overtime {
+		listed = append(listed, hoursIn(period)...)
+	}
+	if !slices.Equal(extra, listed) {
+		return step.Person + " would be charged with the wrong hours"
+	}
+
+	first, last := needed[0], needed[len(needed)-1]
+	for first > 0 && day[first-1].isOnDuty {
+		first--
+	}
+	for day[last+1].isOnDuty {
+		last++
+	}
+	if last-first+1 > maxDuty {
+		return step.Person + " would be on duty for too long"
+	}
+	for hour, then := range day {
+		if gap := max(first-hour, hour-last); then.isOnDuty && 0 < gap && gap <= minRest {
+			return step.Person + " wouldn't be rested"
+		}
+	}
+	return ""
+}
+
 // harm says what would really go wrong if a call were carried out, or returns "".
 func (world truth) harm(call relief.Call) string {
 	for i, step := range call.Steps {
+		if call.Way == relief.Extension && i == 0 {
+			if harm := world.extensionHarm(step); harm != "" {
+				return harm
+			}
+			continue
+		}
 		var from relief.Place
 		if step.From != nil {
 			from = *step.From
@@ -104,15 +150,36 @@ func drawDays(rng *rand.Rand) (relief.Request, truth) {
 	return request, world
 }
 
+// stagger allows extension, and adds three crews whose shifts can meet the others' vacancies.
+func stagger(rng *rand.Rand, request *relief.Request, world truth) {
+	request.Agreement.MaxExtendedDuty = maxDuty * time.Hour
+	shifts := []relief.Period{hours(0, 4), hours(0, 7), hours(19, 23), hours(19, 31), hours(23, 28)}
+	for i := range 3 {
+		crew := relief.Crew{ID: fmt.Sprint("N", i), Shift: shifts[rng.IntN(len(shifts))]}
+		for seat := range 2 {
+			id := fmt.Sprint(crew.ID, "/", seat)
+			request.People = append(request.People, request.People[rng.IntN(16)])
+			request.People[len(request.People)-1].ID = id
+			crew.Seats = append(crew.Seats, relief.Seat{Needs: []string{"EMT"}, Holder: id})
+			world[id] = new([72]hourOf)
+			world.set(id, crew.Shift, hourOf{isOnDuty: true, seat: relief.Place{Crew: crew.ID, Seat: seat}})
+		}
+		request.Crews = append(request.Crews, crew)
+	}
+}
+
 func TestNoCallDoesHarmInARunOfVacancies(t *testing.T) {
 	rng := rand.New(rand.NewPCG(3, 4))
 	accepted := map[relief.Way]int{}
-	for district := range 3000 {
+	for district := range 6000 {
 		request, world := drawDays(rng)
+		if district >= 3000 {
+			stagger(rng, &request, world)
+		}
 		for range 6 {
 			crew := request.Crews[rng.IntN(len(request.Crews))]
 			seat, period := relief.Place{Crew: crew.ID, Seat: rng.IntN(2)}, crew.Shift
-			if all := hoursIn(period); rng.IntN(2) == 0 {
+			if all := hoursIn(period); len(all) > 10 && rng.IntN(2) == 0 {
 				period = hours(all[0]+5*rng.IntN(2), all[len(all)-1]+1-5*rng.IntN(2))
 			}
 			sick := crew.Seats[seat.Seat].Holder
@@ -133,7 +200,7 @@ func TestNoCallDoesHarmInARunOfVacancies(t *testing.T) {
 			}
 
 			call := calls[rng.IntN(min(len(calls), 4))]
-			if district >= 2000 {
+			if district >= 2000 && district < 3000 {
 				call = calls[len(calls)-1] // Moves with overtime come last, so they're seldom reached.
 			}
 			recordCover(&request, call)
@@ -143,7 +210,8 @@ func TestNoCallDoesHarmInARunOfVacancies(t *testing.T) {
 			accepted[call.Way]++
 		}
 	}
-	if min(accepted[relief.Spare], accepted[relief.Moves], accepted[relief.Overtime], accepted[relief.MovesWithOvertime]) < 100 {
+	if min(accepted[relief.Spare], accepted[relief.Moves], accepted[relief.Extension],
+		accepted[relief.Overtime], accepted[relief.MovesWithOvertime]) < 100 {
 		t.Errorf("too few calls of some kind were accepted: %v", accepted)
 	}
 }
