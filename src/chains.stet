@@ -3,7 +3,7 @@
 part chain_proofs
 
 import ./availability {
-  Candidate, Source, can_extend, is_only_candidate, is_properly_held, is_rested_for, obstacle,
+  Candidate, can_extend, is_only_candidate, is_properly_held, is_rested_for, obstacle,
 }
 import ./calls { Start, Step }
 import ./ranking { Rank, is_rank_of, lower_rank_is_fair, rank_at }
@@ -85,11 +85,14 @@ pub fn can_take(
   candidate.source is not :off_duty or is_rested_for(roster, candidate, period)
 }
 
-table can_start(start: Start, source: Source) -> Bool {
-  :spare     | :spare(_)                  => true
-  :extension | :spare(_) or :kept_seat(_) => true
-  :overtime  | :off_duty                  => true
-  _          | _                          => false
+// Anyone who is let in and can't help is tried in vain for every seat.
+fn can_start(request: Request, start: Start, candidate: Candidate) -> Bool {
+  match start {
+    :spare => candidate.source is :spare(_) and candidate.hours.contains(request.vacancy.period)
+    :extension =>
+      candidate.source is :spare(_) | :kept_seat(_) and request.agreement.max_extended_duty > 0s
+    :overtime => candidate.source is :off_duty
+  }
 }
 
 // Returns everyone who can be freed by chains with this start, by their position. The search goes
@@ -109,7 +112,7 @@ pub fn free_up(roster: Roster, candidates: [Candidate], start: Start) -> Map<Siz
       if rules.is_start(done.source, start) { freed.has(done.person) }
     }
 
-    if not can_start(start, candidate.source) { continue }
+    if not can_start(request, start, candidate) { continue }
 
     unseated = Freed { candidate, steps: [] }
     if is_only_a_backfill(roster, candidate) { backfills.push(unseated) }

@@ -63,9 +63,9 @@ func stretchedService(crews int) Request {
 	return request
 }
 
-func TestSixThousandPeopleWhoCouldBackfillOnOvertime(t *testing.T) {
-	const crews = 2000
-	request := stretchedService(crews)
+// expectQuick expects an order within two seconds, and compares how many calls go by each way.
+func expectQuick(t *testing.T, request Request, want map[Way]int) {
+	t.Helper()
 	start := time.Now()
 	order := mustOrder(t, request)
 	took := time.Since(start)
@@ -78,8 +78,37 @@ func TestSixThousandPeopleWhoCouldBackfillOnOvertime(t *testing.T) {
 	for _, call := range order.Calls {
 		counts[call.Way]++
 	}
-	expect(t, counts, map[Way]int{Spare: 1, Overtime: 5, MovesWithOvertime: 1 + crews})
+	expect(t, counts, want)
 	expect(t, len(order.Calls)+len(order.Skipped), len(request.People))
+}
+
+func TestSixThousandPeopleWhoCouldBackfillOnOvertime(t *testing.T) {
+	const crews = 2000
+	expectQuick(t, stretchedService(crews), map[Way]int{Spare: 1, Overtime: 5, MovesWithOvertime: 1 + crews})
+}
+
+// staggeredService makes the stretched service's EMTs spare, for a shift that no crew's lies within.
+func staggeredService(crews int, shift Period) Request {
+	request := stretchedService(crews)
+	request.Agreement.MaxExtendedDuty = 16 * time.Hour
+	for i, person := range request.People {
+		if len(person.OvertimeOffers) == 30 {
+			request.People[i].SpareShifts = []Period{shift}
+		}
+	}
+	return request
+}
+
+func TestSixThousandSparesWhoWouldNeedExtending(t *testing.T) {
+	const crews = 2000
+	for _, shift := range []Period{hours(6, 18), hours(9, 17)} {
+		request := staggeredService(crews, shift)
+		expectQuick(t, request, map[Way]int{Spare: 1, Extension: 2 + crews, Overtime: 5})
+
+		// Now their shifts span the vacancy, and only fall short of the lending crews'.
+		request.Vacancy.Period = hours(9, 12)
+		expectQuick(t, request, map[Way]int{Spare: 2, Extension: 1 + crews, Overtime: 6})
+	}
 }
 
 func TestTenThousandPeople(t *testing.T) {
