@@ -6,8 +6,8 @@ must not panic
 import ./src/availability { Candidate, Reason, Source, as_candidate, obstacle }
 import ./src/calls { Call, CallOrder, Skip, Step, Way }
 import ./src/chains {
-  Freed, are_all_valid, best_chain_offers_fairly, can_lend, free_up, misses_nobody,
-  safe_chains_strip_no_crew,
+  Freed, are_all_valid, best_chain_extends_harmlessly, best_chain_offers_fairly, can_lend, free_up,
+  misses_nobody, safe_chains_strip_no_crew,
 }
 import ./src/cover_proofs { no_cover_is_missed }
 import ./src/explain { explain_all }
@@ -25,8 +25,8 @@ export fn call_order(request: Request) -> CallOrder fails Problem {
     every call in result.calls { rules.is_sound(request, call) }
   }
 
-  // A chain starts from a spare if it can. Each seat is backfilled with the fewest moves, and then
-  // by whoever ranks first for it.
+  // A chain starts from a spare if it can, and else by extension. Each seat is backfilled with the
+  // fewest moves, and then by whoever ranks first for it.
   claim if succeeds {
     every call in result.calls { rules.has_best_chain(request, call) }
   }
@@ -34,6 +34,23 @@ export fn call_order(request: Request) -> CallOrder fails Problem {
   // Overtime as a backfill costs nobody their rest, or their turn.
   claim if succeeds {
     every call in result.calls { rules.is_harmless_overtime(request, call) }
+  }
+
+  // No extension makes a duty too long, or costs anyone their rest, their leave or their turn.
+  claim if succeeds {
+    every call in result.calls { rules.is_harmless_extension(request, call) }
+  }
+
+  claim if succeeds {
+    every call in result.calls {
+      every step in call.steps { rules.lists_its_overtime(request, step) }
+    }
+  }
+
+  // A limit of zero allows no extension, and nobody is told that theirs would be too long.
+  claim if succeeds and request.agreement.max_extended_duty == 0s {
+    (every call in result.calls { call.way is not :extension })
+      and every skip in result.skipped { skip.reason is not :too_long(_) }
   }
 
   claim if succeeds {
@@ -128,6 +145,8 @@ fn call_for(
   spec max_moves = roster.request.agreement.max_moves
   proved require are_all_valid(roster.request, :spare, by_spare)
   proved require misses_nobody(roster.request, :spare, by_spare, max_moves)
+  proved require are_all_valid(roster.request, :extension, by_extension)
+  proved require misses_nobody(roster.request, :extension, by_extension, max_moves)
   proved require are_all_valid(roster.request, :overtime, by_overtime)
   proved require misses_nobody(roster.request, :overtime, by_overtime, max_moves)
   claim if succeeds {
@@ -135,6 +154,8 @@ fn call_for(
       and rules.is_sound(roster.request, result)
       and rules.has_best_chain(roster.request, result)
       and rules.is_harmless_overtime(roster.request, result)
+      and rules.is_harmless_extension(roster.request, result)
+      and every step in result.steps { rules.lists_its_overtime(roster.request, step) }
   }
 
   claim if fails Reason(reason) { rules.is_true_reason(roster.request, person, reason) }
@@ -155,13 +176,13 @@ fn call_for(
 
   steps = free.sent_to(roster.request, roster.vacant, period)
   proof safe_chains_strip_no_crew(roster.request, steps)
-  prove if steps.size >= 2 and steps[0].source is :off_duty {
-    rules.is_fair_offer(roster.request, steps[0])
-  } by {
+  prove if steps.size >= 2 { rules.is_fair_offer(roster.request, steps[0]) } by {
     best_chain_offers_fairly(roster.request, steps)
   }
 
-  Call { person, way: way_of(steps[0], steps.size > 1), steps }
+  call = Call { person, way: way_of(steps[0], steps.size > 1), steps }
+  proof best_chain_extends_harmlessly(roster.request, call)
+  call
 }
 
 fn way_of(first: Step, has_moves: Bool) -> Way {

@@ -89,6 +89,9 @@ pub fn as_candidate(roster: Roster, person: Size) -> Candidate fails Reason {
     else extendable(request, person, all_work)
     else Candidate { person, source: :off_duty, hours: vacancy }
 
+  proof would_work_as_listed(request, all_work, candidate)
+  proof no_other_source_is_rested(request, candidate)
+
   duty = candidate.hours.joined(vacancy)
   is_extended = candidate.is_extended_by(vacancy)
   if is_extended and leave_during(request.people[person], duty) is some(leave) {
@@ -96,11 +99,7 @@ pub fn as_candidate(roster: Roster, person: Size) -> Candidate fails Reason {
   }
 
   others = all_work.filter(work => not work.is_shift_of(candidate.source))
-  prove rules.would_work(request, person, candidate.source, candidate.hours) by {
-    would_work_as_listed(request, all_work, candidate)
-  }
-
-  proof rest_depends_on_others(request, all_work, candidate, others)
+  proof clear_of_all(request, person, all_work, candidate.source, duty, request.agreement.min_rest)
   if conflict(candidate, vacancy, others, request.agreement.min_rest) is some(reason) {
     proof listed_clash_is_true(request, all_work, candidate, others, reason)
     fail reason
@@ -116,8 +115,8 @@ pub fn as_candidate(roster: Roster, person: Size) -> Candidate fails Reason {
 fn conflict(candidate: Candidate, vacancy: Period, others: [Work], min_rest: Duration) -> Reason? {
   proved require min_rest > 0s
   claim (result is none)
-    == others.all(work => rules.are_apart(work.period, candidate.hours, min_rest))
-  claim if result is some(reason) { names_clash(reason, candidate, others, min_rest) }
+    == others.all(work => rules.are_apart(work.period, candidate.hours.joined(vacancy), min_rest))
+  claim if result is some(reason) { names_clash(reason, candidate, vacancy, others, min_rest) }
 
   hours = candidate.hours.joined(vacancy)
   is_extended = candidate.is_extended_by(vacancy)
@@ -182,6 +181,13 @@ fn on_duty(person: Size, all_work: [Work], period: Period) -> Candidate? {
 // Finds a shift that the person could come in early for, or stay on after, to cover the vacancy.
 // If they have several, it doesn't matter which, since each would leave no rest from the others.
 fn extendable(request: Request, person: Size, all_work: [Work]) -> Candidate? {
+  proved require request.agreement.max_extended_duty >= 0s
+  claim if result is some(found) {
+    found.person == person and is_listed_to_extend(request, all_work, found)
+  } else {
+    has_none_to_extend(request, all_work)
+  }
+
   if request.agreement.max_extended_duty == 0s { return none }
 
   vacancy = request.vacancy.period
@@ -203,6 +209,12 @@ fn extendable(request: Request, person: Size, all_work: [Work]) -> Candidate? {
 // Tests whether a candidate's shift may be extended to a period that contains the vacancy.
 pub fn can_extend(roster: Roster, candidate: Candidate, period: Period) -> Bool {
   proved require candidate.person < roster.request.people.size
+  claim if candidate.is_valid(roster.request)
+      and rules.is_within(roster.request.vacancy.period, period)
+      and candidate.source is :spare(_) | :kept_seat(_)
+      and candidate.is_extended_by(period) {
+    result == rules.is_rested(roster.request, candidate.person, candidate.source, period)
+  }
 
   if candidate.source is :kept_seat(_) and candidate.hours.overlaps(period) { return false }
 

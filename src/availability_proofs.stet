@@ -8,7 +8,7 @@ spec fn lists_work(request: Request, person: Size, all_work: [Work]) -> Bool {
 
 spec fn is_work_of(request: Request, person: Size, work: Work) -> Bool {
   match work.source {
-    some(:off_duty) => false
+    some(:off_duty) | some(:kept_seat(_)) => false
     some(source) => rules.duty_hours(request, person, source) == work.period
     none => person < request.people.size and request.people[person].other_work.has(work.period)
   }
@@ -26,7 +26,7 @@ proof fn clear_of_all(
   require person < request.people.size
   require lists_work(request, person, all_work)
   claim rules.is_clear(request, person, source, hours, gap) == every work in all_work {
-    work.source == source or rules.are_apart(work.period, hours, gap)
+    work.is_shift_of(source) or rules.are_apart(work.period, hours, gap)
   }
 
   who = request.people[person]
@@ -39,37 +39,26 @@ proof fn clear_of_all(
   }
 }
 
-// Only the chosen source could leave a person rested, since any other would clash with it.
-proof fn rest_depends_on_others(
-  request: Request,
-  all_work: [Work],
-  chosen: Candidate,
-  others: [Work],
-) {
-  spec vacancy = request.vacancy.period
-  spec rest = request.agreement.min_rest
+spec fn has_none_to_span(request: Request, all_work: [Work]) -> Bool {
+  every work in all_work {
+    work.source is none or not rules.is_within(request.vacancy.period, work.period)
+  }
+}
 
-  require chosen.person < request.people.size and rest > 0s and vacancy.start < vacancy.end
-  require lists_work(request, chosen.person, all_work)
-  require rules.duty_hours(request, chosen.person, chosen.source) == chosen.hours
-  require rules.is_within(vacancy, chosen.hours)
-  require if chosen.source is :off_duty {
-    every work in all_work {
-      work.source is none or not rules.is_within(vacancy, work.period)
+spec fn has_none_to_extend(request: Request, all_work: [Work]) -> Bool {
+  every work in all_work {
+    match work.source {
+      some(:seat(place)) => not rules.is_extendable(request, :kept_seat(place), work.period)
+      some(source) =>
+        source is not :spare(_) or not rules.is_extendable(request, source, work.period)
+      none => true
     }
   }
+}
 
-  require others == all_work.filter(work => work.source != chosen.source)
-
-  claim if others.all(work => rules.are_apart(work.period, chosen.hours, rest)) {
-    rules.is_rested(request, chosen.person, chosen.source, vacancy)
-  } else {
-    rules.is_never_rested(request, chosen.person)
-  }
-
-  clear_of_all(request, chosen.person, all_work, chosen.source, chosen.hours, rest)
-  prove every source: Source {
-    source == chosen.source or not rules.is_rested(request, chosen.person, source, vacancy)
+spec fn is_listed_to_extend(request: Request, all_work: [Work], chosen: Candidate) -> Bool {
+  rules.is_extendable(request, chosen.source, chosen.hours) and any work in all_work {
+    work.is_shift_of(chosen.source) and work.period == chosen.hours
   }
 }
 
@@ -78,38 +67,78 @@ proof fn would_work_as_listed(request: Request, all_work: [Work], chosen: Candid
 
   require lists_work(request, chosen.person, all_work)
   require rules.duty_hours(request, chosen.person, chosen.source) == chosen.hours
-  require rules.is_within(vacancy, chosen.hours)
-  require if chosen.source is :off_duty {
-    every work in all_work {
-      work.source is none or not rules.is_within(vacancy, work.period)
-    }
-  }
+  require (chosen.source is :spare(_) | :seat(_) and rules.is_within(vacancy, chosen.hours))
+    or (has_none_to_span(request, all_work)
+      and if chosen.source is :off_duty {
+        has_none_to_extend(request, all_work)
+      } else {
+        rules.is_extendable(request, chosen.source, chosen.hours)
+      })
 
   claim rules.would_work(request, chosen.person, chosen.source, chosen.hours)
 
   prove every source: Source {
-    if source is not :off_duty
-        and rules.duty_hours(request, chosen.person, source) is some(period) {
-      all_work.has(Work { period, source })
+    if rules.duty_hours(request, chosen.person, source) is some(period) {
+      match source {
+        :spare(_) => all_work.has(Work { period, source })
+        :seat(place) | :kept_seat(place) => all_work.has(Work { period, source: :seat(place) })
+        :off_duty => true
+      }
     }
   }
 }
 
+// Only the chosen source could leave a person rested, since any other would clash with it.
+proof fn no_other_source_is_rested(request: Request, chosen: Candidate) {
+  spec vacancy = request.vacancy.period
+
+  require request.agreement.min_rest > 0s and vacancy.start < vacancy.end
+  require rules.would_work(request, chosen.person, chosen.source, chosen.hours)
+
+  claim every source: Source {
+    source == chosen.source or not rules.is_rested(request, chosen.person, source, vacancy)
+  } by {
+    if source != chosen.source and chosen.source is not :off_duty {
+      shift_rules_out(request, chosen, source)
+    }
+  }
+}
+
+// A shift that spans the vacancy, or could be extended to it, leaves no rest for another source.
+proof fn shift_rules_out(request: Request, chosen: Candidate, other: Source) {
+  spec vacancy = request.vacancy.period
+
+  require request.agreement.min_rest > 0s and vacancy.start < vacancy.end
+  require rules.duty_hours(request, chosen.person, chosen.source) == chosen.hours
+  require (chosen.source is :spare(_) | :seat(_) and rules.is_within(vacancy, chosen.hours))
+    or rules.is_extendable(request, chosen.source, chosen.hours)
+  require other != chosen.source
+
+  claim not rules.is_rested(request, chosen.person, other, vacancy)
+}
+
 // This is rules.is_true_clash, said of a list of the person's other work.
-spec fn names_clash(reason: Reason, chosen: Candidate, others: [Work], min_rest: Duration) -> Bool {
-  hours = chosen.hours
+spec fn names_clash(
+  reason: Reason,
+  chosen: Candidate,
+  vacancy: Period,
+  others: [Work],
+  min_rest: Duration,
+) -> Bool {
+  hours = chosen.hours.joined(vacancy)
+  is_extended = chosen.is_extended_by(vacancy)
   any work in others {
     period = work.period
     is_partial = chosen.source is :off_duty and work.source is not none
     match reason {
       :partial_shift(shift) =>
         shift == period and is_partial and not rules.are_apart(period, hours, 0s)
-      :already_working(clash) => clash == Clash { work: period, hours }
+      :already_working(clash) => clash == Clash { work: period, hours, is_extended }
         and not is_partial
         and not rules.are_apart(period, hours, 0s)
-      :rest_before(clash) => clash == Clash { work: period, hours }
+      :rest_before(clash) => clash == Clash { work: period, hours, is_extended }
         and is_least_gap(hours.start - period.end, hours, others, min_rest)
-      :rest_after(clash) => clash == Clash { work: period, hours }
+      :rest_after(clash) => clash == Clash { work: period, hours, is_extended }
         and is_least_gap(period.start - hours.end, hours, others, min_rest)
       else => false
     }
@@ -128,11 +157,12 @@ proof fn listed_clash_is_true(
   reason: Reason,
 ) {
   require chosen.person < request.people.size and lists_work(request, chosen.person, all_work)
-  require others == all_work.filter(work => work.source != chosen.source)
-  require names_clash(reason, chosen, others, request.agreement.min_rest)
-  claim rules.is_true_clash(request, chosen.person, chosen.source, chosen.hours, reason)
+  require others == all_work.filter(work => not work.is_shift_of(chosen.source))
+  require rules.duty_hours(request, chosen.person, chosen.source) == chosen.hours
+  require names_clash(reason, chosen, request.vacancy.period, others, request.agreement.min_rest)
 
-  spec hours = chosen.hours
+  spec hours = rules.together(chosen.hours, request.vacancy.period)
+  claim rules.is_true_clash(request, chosen.person, chosen.source, hours, reason)
 
   if reason is :rest_before(clash) {
     clear_of_all(
@@ -161,4 +191,12 @@ pub proof fn is_only_candidate(request: Request, a: Candidate, b: Candidate) {
     and request.vacancy.period.start < request.vacancy.period.end
   require a.is_valid(request) and b.is_valid(request) and a.person == b.person
   claim a == b
+
+  if a.source != b.source {
+    if a.source is :off_duty {
+      shift_rules_out(request, b, a.source)
+    } else {
+      shift_rules_out(request, a, b.source)
+    }
+  }
 }

@@ -2,14 +2,21 @@
 
 part of chains
 
-pub spec fn Freed.start(self) -> Start {
-  first = if @steps.size == 0 { @candidate.source } else { @steps[0].source }
-  if first is :off_duty { :overtime } else { :spare }
+// How the chain starts, once this person has been sent to a seat for the period.
+pub spec fn Freed.start(self, request: Request, period: Period) -> Start {
+  if @steps.size > 0 { return rules.start_of(request, @steps[0]) }
+  if @candidate.source is :off_duty { return :overtime }
+  if @candidate.is_extended_by(period) { :extension } else { :spare }
 }
 
 pub spec fn Freed.is_valid(self, request: Request, start: Start) -> Bool {
   @candidate.is_valid(request)
-    and rules.is_start(if @steps.size == 0 { @candidate.source } else { @steps[0].source }, start)
+    and (if @steps.size == 0 {
+      can_start(request, start, @candidate)
+    } else {
+      rules.start_of(request, @steps[0]) == start
+    })
+    and has_true_overtime(request, @steps)
     and rules.is_safe_chain(request, @steps)
     and rules.releases(request, @steps, @candidate.source)
     and rules.has_best_backfills(request, start, @steps)
@@ -29,36 +36,49 @@ pub spec fn are_all_valid(request: Request, start: Start, freed: Map<Size, Freed
 
 pub spec fn could_take(
   request: Request,
+  start: Start,
   candidate: Candidate,
   place: Place,
   period: Period,
 ) -> Bool {
-  has_hours = if candidate.source is :off_duty {
-    rules.is_rested(request, candidate.person, :off_duty, period)
-  } else {
-    rules.is_within(period, candidate.hours)
-  }
+  candidate.is_extended_by(period) == (start is :extension and candidate.source is not :seat(_))
+    and rules.is_rested(request, candidate.person, candidate.source, period)
+    and rules.is_fit(request, candidate.person, place, period)
+}
 
-  has_hours and rules.is_fit(request, candidate.person, place, period)
+pub spec fn has_true_overtime(request: Request, steps: [Step]) -> Bool {
+  every step in steps {
+    rules.lists_its_overtime(request, step)
+      and step.overtime.is_empty() == (rules.start_of(request, step) is :spare)
+  }
+}
+
+proof fn step_lists_its_overtime(request: Request, candidate: Candidate, step: Step) {
+  require rules.duty_hours(request, candidate.person, candidate.source) == candidate.hours
+  require candidate.hours.start < candidate.hours.end and step.period.start < step.period.end
+  require candidate.hours.touches(step.period)
+  require step == step_for(candidate, step.to, step.period)
+  claim rules.lists_its_overtime(request, step)
 }
 
 // The chosen person could take the seat, and no backfill who could comes before them.
 spec fn is_first_choice(
   request: Request,
+  start: Start,
   chosen: Candidate,
   backfills: [Freed],
   place: Place,
   period: Period,
 ) -> Bool {
-  could_take(request, chosen, place, period) and every other in backfills {
-    if could_take(request, other.candidate, place, period) {
+  could_take(request, start, chosen, place, period) and every other in backfills {
+    if could_take(request, start, other.candidate, place, period) {
       rules.is_fair_for(request, place, chosen.person, other.candidate.person)
     }
   }
 }
 
 spec fn is_backfill(request: Request, start: Start, candidate: Candidate) -> Bool {
-  (candidate.source is :seat(_) or rules.is_start(candidate.source, start))
+  (candidate.source is :seat(_) or can_start(request, start, candidate))
     and not rules.fits_vacant_seat(request, candidate.person)
 }
 
@@ -91,10 +111,12 @@ proof fn is_freed_by(
 
   require backfill.is_valid(request, start) and is_backfill(request, start, relief)
   require rules.has_best_backfills(request, start, mover.steps)
+    and has_true_overtime(request, mover.steps)
   require rules.needs_more_moves(request, start, place, backfill.steps.size)
   require are_chain_ends(request, start, backfills, backfill.steps.size)
   require is_first_choice(
     request,
+    start,
     relief,
     backfills,
     place,
@@ -144,6 +166,7 @@ spec fn is_line_of(request: Request, backfills: [Freed], line: [Standing]) -> Bo
 // The standing is the one that counts at this seat, and its backfill could take it.
 spec fn is_able(
   request: Request,
+  start: Start,
   backfills: [Freed],
   standing: Standing,
   place: Place,
@@ -152,7 +175,7 @@ spec fn is_able(
   if not is_true_standing(request, backfills, standing) { return false }
 
   candidate = backfills[standing.backfill].candidate
-  could_take(request, candidate, place, period)
+  could_take(request, start, candidate, place, period)
     and standing.is_at_home
       == (request.people[candidate.person].home_station == request.crews[place.crew].station)
 }
@@ -160,6 +183,7 @@ spec fn is_able(
 // Anyone who could take the seat has a standing for it, which the first such is no worse than.
 proof fn first_able_is_fair(
   request: Request,
+  start: Start,
   backfills: [Freed],
   line: [Standing],
   first: Int,
@@ -168,10 +192,13 @@ proof fn first_able_is_fair(
   period: Period,
 ) {
   require is_line_of(request, backfills, line)
-  require 0 <= first < line.size and is_able(request, backfills, line[first], place, period)
-  require every at in 0..first { not is_able(request, backfills, line[at], place, period) }
+  require 0 <= first < line.size and is_able(request, start, backfills, line[first], place, period)
+  require every at in 0..first {
+    not is_able(request, start, backfills, line[at], place, period)
+  }
+
   require 0 <= other < backfills.size
-  require could_take(request, backfills[other].candidate, place, period)
+  require could_take(request, start, backfills[other].candidate, place, period)
 
   spec chosen = backfills[line[first].backfill].candidate.person
   spec rival = backfills[other].candidate.person
@@ -206,7 +233,7 @@ pub spec fn is_settled(
     or if candidate.source is :seat(place) {
       rules.needs_more_moves(request, start, place, moves)
     } else {
-      not rules.is_start(candidate.source, start)
+      not can_start(request, start, candidate)
     }
 }
 
@@ -250,10 +277,11 @@ spec fn last_in(request: Request, steps: [Step]) -> Candidate {
 proof fn split_chain(request: Request, start: Start, steps: [Step], place: Place) {
   spec last = last_in(request, steps)
 
+  require request.vacancy.period.start < request.vacancy.period.end
   require rules.is_backfill_chain(request, start, steps, place)
 
   claim steps.size > 0 and last.is_valid(request) and is_backfill(request, start, last)
-  claim could_take(request, last, place, rules.rest_of_shift(request, place.crew))
+  claim could_take(request, start, last, place, rules.rest_of_shift(request, place.crew))
   claim if last.source is :seat(left) {
     rules.is_backfill_chain(request, start, steps[..steps.size - 1], left)
   }
@@ -326,6 +354,7 @@ spec fn are_chain_ends(request: Request, start: Start, backfills: [Freed], moves
           backfill.candidate.person == steps[steps.size - 1].person
             and could_take(
               request,
+              start,
               backfill.candidate,
               place,
               rules.rest_of_shift(request, place.crew),
@@ -358,6 +387,7 @@ proof fn next_chains_end_with_backfills(
           backfill.candidate.person == steps[steps.size - 1].person
             and could_take(
               request,
+              start,
               backfill.candidate,
               place,
               rules.rest_of_shift(request, place.crew),
@@ -420,18 +450,30 @@ proof fn search_is_over(request: Request, start: Start, freed: Map<Size, Freed>,
 // Anyone else who could work the first step would make a chain of one step for the same seat.
 pub proof fn best_chain_offers_fairly(request: Request, steps: [Step]) {
   require steps.size >= 2 and rules.is_safe_chain(request, steps)
-  require rules.has_best_backfills(request, :overtime, steps)
+
+  spec start = rules.start_of(request, steps[0])
+
+  require rules.has_best_backfills(request, start, steps)
+
   claim rules.is_fair_offer(request, steps[0])
 
   spec first = steps[0]
-  prove every other: Size {
-    if rules.is_safe_step(request, Step { ..first, person: other })
-        and not rules.fits_vacant_seat(request, other) {
-      rules.is_fair_for(request, first.to, first.person, other)
+  prove every other: Step {
+    if rules.is_rival(request, first, other) {
+      rules.is_fair_for(request, first.to, first.person, other.person)
     }
   } by {
-    prove rules.is_backfill_chain(request, :overtime, [Step { ..first, person: other }], first.to)
+    prove rules.is_backfill_chain(request, start, [other], first.to)
   }
+}
+
+// ---- An extension is harmless ----
+
+pub proof fn best_chain_extends_harmlessly(request: Request, call: Call) {
+  require request.vacancy.period.start < request.vacancy.period.end
+  require call.steps.size > 0 and rules.is_safe_chain(request, call.steps)
+  require call.steps.size == 1 or rules.is_fair_offer(request, call.steps[0])
+  claim rules.is_harmless_extension(request, call)
 }
 
 // ---- No ambulance is stripped ----

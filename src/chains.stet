@@ -5,7 +5,7 @@ part chain_proofs
 import ./availability {
   Candidate, can_extend, is_only_candidate, is_properly_held, is_rested_for, obstacle,
 }
-import ./calls { Start, Step }
+import ./calls { Call, Start, Step }
 import ./ranking { Rank, is_rank_of, lower_rank_is_fair, rank_at }
 import ./request { Period, Place, Request }
 import ./roster { Roster }
@@ -16,15 +16,19 @@ pub data Freed { candidate: Candidate, steps: List<Step> }
 
 // Returns the steps that end with this person in a seat.
 pub fn Freed.sent_to(self, request: Request, place: Place, period: Period) -> List<Step> {
-  spec start = @start()
+  spec start = @start(request, period)
   proved require @is_valid(request, start)
   proved require rules.is_within(request.vacancy.period, period)
-  proved require could_take(request, @candidate, place, period)
+  proved require could_take(request, start, @candidate, place, period)
+  proved require request.vacancy.period.start < request.vacancy.period.end
+  proved require @candidate.hours.start < @candidate.hours.end
+  claim rules.start_of(request, result[0]) == start and has_true_overtime(request, result)
   claim rules.is_safe_chain(request, result) and rules.has_best_backfills(request, start, result)
 
   // This only repeats the body, which keeps the proof of free_up quick.
   claim result == @steps + [step_for(@candidate, place, period)]
 
+  proof step_lists_its_overtime(request, @candidate, step_for(@candidate, place, period))
   @steps + [step_for(@candidate, place, period)]
 }
 
@@ -73,7 +77,10 @@ pub fn can_take(
 ) -> Bool {
   proved require candidate.person < roster.request.people.size
   proved require rules.is_seat(roster.request, place)
-  claim result == could_take(roster.request, candidate, place, period)
+  claim if candidate.is_valid(roster.request)
+      and rules.is_within(roster.request.vacancy.period, period) {
+    result == could_take(roster.request, start, candidate, place, period)
+  }
 
   // Only the first step of a chain by extension runs outside a shift, and that one has to.
   is_extended = start is :extension and candidate.source is not :seat(_)
@@ -109,7 +116,7 @@ pub fn free_up(roster: Roster, candidates: [Candidate], start: Start) -> Map<Siz
       and are_backfills(request, start, freed, backfills, 0)
     invariant has_all_backfills(request, start, freed, backfills, 0)
     invariant every done in candidates[..at] {
-      if rules.is_start(done.source, start) { freed.has(done.person) }
+      if can_start(request, start, done) { freed.has(done.person) }
     }
 
     if not can_start(request, start, candidate) { continue }
@@ -221,15 +228,23 @@ fn best_backfill(
   proved require rules.is_within(roster.request.vacancy.period, period)
   proved require is_line_of(roster.request, backfills, line)
   proved require every each in backfills {
-    not rules.fits_vacant_seat(roster.request, each.candidate.person)
+    each.candidate.is_valid(roster.request)
+      and not rules.fits_vacant_seat(roster.request, each.candidate.person)
   }
 
   claim if result is some(best) {
     best < backfills.size
-      and is_first_choice(roster.request, backfills[best].candidate, backfills, place, period)
+      and is_first_choice(
+        roster.request,
+        start,
+        backfills[best].candidate,
+        backfills,
+        place,
+        period,
+      )
   } else {
     every each in backfills {
-      not could_take(roster.request, each.candidate, place, period)
+      not could_take(roster.request, start, each.candidate, place, period)
     }
   }
 
@@ -248,11 +263,11 @@ fn best_backfill(
 
   spec chosen = backfills[line[first].backfill].candidate.person
   prove every at, other in backfills {
-    if could_take(request, other.candidate, place, period) {
+    if could_take(request, start, other.candidate, place, period) {
       rules.is_fair_for(request, place, chosen, other.candidate.person)
     }
   } by {
-    first_able_is_fair(request, backfills, line, first, at, place, period)
+    first_able_is_fair(request, start, backfills, line, first, at, place, period)
   }
 
   line[first].backfill

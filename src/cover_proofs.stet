@@ -19,7 +19,7 @@ pub proof fn no_cover_is_missed(request: Request, calls: [Call], skipped: [Skip]
 
   // The first person in the chain who fits the vacant seat could go straight there.
   spec steps = other.steps
-  spec start: Start = if steps[0].source is :off_duty { :overtime } else { :spare }
+  spec start = rules.start_of(request, steps[0])
   prove rules.fits_vacant_seat(request, steps[steps.size - 1].person)
   if steps.find_where(step => rules.fits_vacant_seat(request, step.person)) is some(at) {
     spec step = steps[at]
@@ -31,6 +31,7 @@ pub proof fn no_cover_is_missed(request: Request, calls: [Call], skipped: [Skip]
     } else if calls.first_where(call => call.person == step.person) is some(call) {
       is_called_directly(request, start, steps[..at], step, call)
       prove (start is :overtime) == (other.way is :overtime | :moves_with_overtime)
+      prove (start is :extension) == (other.way is :extension)
       prove rules.is_as_direct(call, other)
     }
   }
@@ -49,7 +50,7 @@ spec fn could_cover(request: Request, start: Start, earlier: [Step], last: Step)
     and if last.source is :seat(place) {
       rules.is_backfill_chain(request, start, earlier, place)
     } else {
-      rules.is_start(last.source, start)
+      earlier.size == 0 and rules.start_of(request, last) == start
     }
 }
 
@@ -65,7 +66,8 @@ proof fn has_no_reason(
   claim not rules.is_true_reason(request, last.person, reason)
 }
 
-// Their own call only needs overtime if this chain does. It's no longer, unless it saves overtime.
+// Their own call only needs overtime or an extension if this chain does. It's no longer, unless it
+// has a better start.
 proof fn is_called_directly(
   request: Request,
   start: Start,
@@ -78,7 +80,9 @@ proof fn is_called_directly(
     and rules.is_sound(request, call)
     and rules.has_best_chain(request, call)
   claim call.steps.size <= earlier.size + 1
-    or (start is :overtime and call.way is :moves and last.source is :seat(_))
+    or (start is :overtime and call.way is :moves | :extension and last.source is :seat(_))
+    or (start is :extension and call.way is :moves)
+  claim if call.way is :extension { start is not :spare }
   claim if call.way is :overtime | :moves_with_overtime { start is :overtime }
   claim if call.way is :moves_with_overtime { last.source is :seat(_) }
 

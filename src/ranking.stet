@@ -112,9 +112,11 @@ pub fn sort_calls(edit calls: List<Call>, request: Request, vacant: Place) {
 
 // Every person and seat that's named is in the request.
 pub spec fn is_known_step(request: Request, step: Step) -> Bool {
-  step.person < request.people.size
-    and rules.is_seat(request, step.to)
-    and if step.source is :seat(place) { rules.is_seat(request, place) }
+  step.person < request.people.size and rules.is_seat(request, step.to) and match step.source {
+    :spare(at) => at < request.people[step.person].spare_shifts.size
+    :seat(place) | :kept_seat(place) => rules.is_seat(request, place)
+    :off_duty => true
+  }
 }
 
 pub spec fn is_known_call(request: Request, call: Call) -> Bool {

@@ -47,9 +47,11 @@ pub type Roster {
   pub readonly seats_held: List<List<Place>>,
 }
   claim @request.agreement.min_rest > 0s and @request.agreement.max_moves >= 0
+  claim @request.agreement.max_extended_duty >= 0s
   claim @request.vacancy.period.start < @request.vacancy.period.end
   claim every place: Place { rules.is_vacant_seat(@request, place) == (place == @vacant) }
   claim rules.are_sensible_crews(@request.crews) and rules.are_holders_known(@request)
+  claim rules.are_sensible_people(@request.people)
   claim indexes_people(@request.people, @positions)
   claim indexes_seats(@request, @seats_held)
 

@@ -3,12 +3,20 @@
 
 import ./availability { Reason, Source }
 import ./calls { Call, Start, Step, Way }
-import ./request { Crew, Period, Person, Place, Priority, Request }
+import ./request { Agreement, Crew, Period, Person, Place, Priority, Request }
 
 spec fn has_length(period: Period) -> Bool { period.start < period.end }
 
 pub spec fn is_within(inner: Period, outer: Period) -> Bool {
   outer.start <= inner.start and inner.end <= outer.end
+}
+
+// From the earlier start to the later end.
+pub spec fn together(a: Period, b: Period) -> Period {
+  Period {
+    start: if a.start < b.start { a.start } else { b.start },
+    end: if a.end > b.end { a.end } else { b.end },
+  }
 }
 
 pub spec fn is_seat(request: Request, place: Place) -> Bool {
@@ -83,7 +91,7 @@ pub spec fn are_apart(a: Period, b: Period, gap: Duration) -> Bool {
   a.start - b.end >= gap or b.start - a.end >= gap
 }
 
-// All of a person's work, apart from the shift that they'd leave, is at least a gap from the hours.
+// All of a person's work, apart from the source's own shift, is at least a gap from the hours.
 pub spec fn is_clear(
   request: Request,
   person: Size,
@@ -99,13 +107,15 @@ pub spec fn is_clear(
       (source is :spare(left) and left == at) or are_apart(shift, hours, gap)
     })
     and every place: Place {
-      if is_held_by(request, place, person) and source != :seat(place) {
+      if is_held_by(request, place, person)
+          and source != :seat(place)
+          and source != :kept_seat(place) {
         are_apart(request.crews[place.crew].shift, hours, gap)
       }
     }
 }
 
-// The hours that a person would be on duty for in the vacant seat, if the source is really theirs.
+// The source's shift, if it's really the person's. For someone off duty, it's the vacancy.
 pub spec fn duty_hours(request: Request, person: Size, source: Source) -> Period? {
   if person >= request.people.size { return none }
 
@@ -120,16 +130,44 @@ pub spec fn duty_hours(request: Request, person: Size, source: Source) -> Period
   }
 }
 
-// The period is overtime, or is within the person's shift. That leaves them their rest before and
-// after.
+pub spec fn has_leave(request: Request, person: Size, period: Period) -> Bool {
+  person < request.people.size
+    and any leave in request.people[person].leave { not are_apart(leave, period, 0s) }
+}
+
+// The period runs outside the person's own shift.
+pub spec fn is_extended(request: Request, person: Size, source: Source, period: Period) -> Bool {
+  source is not :off_duty
+    and duty_hours(request, person, source) is some(shift)
+    and not is_within(period, shift)
+}
+
+// It's a spare shift that overlaps or meets the vacancy, or a seat's that only meets it.
+pub spec fn is_extendable(request: Request, source: Source, shift: Period) -> Bool {
+  vacancy = request.vacancy.period
+  request.agreement.max_extended_duty > 0s
+    and shift.start <= vacancy.end
+    and vacancy.start <= shift.end
+    and (source is :spare(_) or (source is :kept_seat(_) and are_apart(shift, vacancy, 0s)))
+}
+
+// The period is overtime, is within the person's shift, or is an extension of it that's allowed.
+// That leaves them their rest before and after.
 pub spec fn is_rested(request: Request, person: Size, source: Source, period: Period) -> Bool {
-  if source is :off_duty {
-    return is_clear(request, person, source, period, request.agreement.min_rest)
+  rest = request.agreement.min_rest
+  if source is :off_duty { return is_clear(request, person, source, period, rest) }
+
+  shift = duty_hours(request, person, source) else return false
+  if is_within(period, shift) {
+    return source is not :kept_seat(_) and is_clear(request, person, source, shift, rest)
   }
 
-  duty_hours(request, person, source) is some(hours)
-    and is_within(period, hours)
-    and is_clear(request, person, source, hours, request.agreement.min_rest)
+  duty = together(shift, period)
+  is_extendable(request, source, shift)
+    and (source is :spare(_) or are_apart(shift, period, 0s))
+    and duty.end - duty.start <= request.agreement.max_extended_duty
+    and not has_leave(request, person, duty)
+    and is_clear(request, person, source, duty, rest)
 }
 
 pub spec fn is_absent(request: Request, person: Size) -> Bool {
@@ -190,7 +228,8 @@ pub spec fn has_staffed_partners(request: Request, place: Place) -> Bool {
     })
 }
 
-// Once these steps are done, someone can leave the source. So only a first step can be overtime.
+// Once these steps are done, someone can leave the source. So only a first step can be overtime,
+// or an extension.
 pub spec fn releases(request: Request, steps: [Step], source: Source) -> Bool {
   :seat(place) = source else return steps.size == 0
   last = steps.last() else return false
@@ -208,6 +247,11 @@ pub spec fn is_safe_chain(request: Request, steps: [Step]) -> Bool {
   }
 }
 
+pub spec fn start_of(request: Request, first: Step) -> Start {
+  if first.source is :off_duty { return :overtime }
+  if is_extended(request, first.person, first.source, first.period) { :extension } else { :spare }
+}
+
 // The call ends with its person in the vacant seat, by the way that it says, and is short enough.
 pub spec fn covers_vacancy(request: Request, call: Call) -> Bool {
   last = call.steps.last() else return false
@@ -215,12 +259,28 @@ pub spec fn covers_vacancy(request: Request, call: Call) -> Bool {
     and is_vacant_seat(request, last.to)
     and last.period == request.vacancy.period
     and call.steps.size - 1 <= request.agreement.max_moves
-    and match call.way {
-      :spare => last.source is :spare(_)
-      :moves => last.source is :seat(_) and call.steps[0].source is :spare(_)
-      :extension => call.steps[0].source is not :off_duty
-      :overtime => last.source is :off_duty
-      :moves_with_overtime => last.source is :seat(_) and call.steps[0].source is :off_duty
+    and match start_of(request, call.steps[0]) {
+      :spare => call.way == if last.source is :seat(_) { :moves } else { :spare }
+      :extension => call.way is :extension
+      :overtime => call.way
+        == if last.source is :seat(_) { :moves_with_overtime } else { :overtime }
+    }
+}
+
+spec fn is_during(time: Moment, period: Period) -> Bool { period.start <= time < period.end }
+
+// The step lists just the times in it that are outside the person's shift, if they have one.
+// They're in order, and in as few periods as can be.
+pub spec fn lists_its_overtime(request: Request, step: Step) -> Bool {
+  opaque
+  shift = duty_hours(request, step.person, step.source) else return false
+  (every at, part in step.overtime {
+    has_length(part) and (at == 0 or step.overtime[at - 1].end < part.start)
+  })
+    and every time: Moment {
+      is_rostered = step.source is not :off_duty and is_during(time, shift)
+      (any part in step.overtime { is_during(time, part) })
+        == (is_during(time, step.period) and not is_rostered)
     }
 }
 
@@ -341,12 +401,12 @@ pub spec fn may_precede(request: Request, vacant: Place, first: Call, second: Ca
   if first.way != second.way { return turn_of(first.way) < turn_of(second.way) }
   if first.steps.size != second.steps.size { return first.steps.size < second.steps.size }
 
-  if first.way is :moves_with_overtime {
+  if first.way is :extension | :moves_with_overtime and first.steps.size > 1 {
     a = first.steps.first() else return false
     b = second.steps.first() else return false
     if not may_step_precede(request, a, b) { return false }
 
-    // Only if each could come first do the people on overtime leave it open.
+    // Only if each could come first do the backfills leave it open.
     if not may_step_precede(request, b, a) { return true }
   }
 
@@ -367,18 +427,10 @@ pub spec fn fits_vacant_seat(request: Request, person: Size) -> Bool {
   }
 }
 
-pub spec fn is_start(source: Source, start: Start) -> Bool {
-  match start {
-    :spare => source is :spare(_)
-    :extension => source is :spare(_) | :kept_seat(_)
-    :overtime => source is :off_duty
-  }
-}
-
 // The steps safely free the seat's holder, and use nobody who could go straight to the vacant seat.
 pub spec fn is_backfill_chain(request: Request, start: Start, steps: [Step], place: Place) -> Bool {
   steps.size > 0
-    and is_start(steps[0].source, start)
+    and start_of(request, steps[0]) == start
     and is_safe_chain(request, steps)
     and releases(request, steps, :seat(place))
     and every step in steps { not fits_vacant_seat(request, step.person) }
@@ -412,25 +464,34 @@ pub spec fn has_best_backfills(request: Request, start: Start, steps: [Step]) ->
   }
 }
 
-// A chain only rests on overtime if no spare can free the call's person within the limit.
+// A chain only rests on an extension if no spare can free the call's person within the limit, and
+// only on overtime if no extension can either.
 pub spec fn has_best_chain(request: Request, call: Call) -> Bool {
-  if call.way is not :moves_with_overtime { return has_best_backfills(request, :spare, call.steps) }
-
-  has_best_backfills(request, :overtime, call.steps)
-    and call.steps.last() is some(last)
-    and last.source is :seat(place)
-    and needs_more_moves(request, :spare, place, request.agreement.max_moves)
+  last = call.steps.last() else return false
+  start = start_of(request, call.steps[0])
+  limit = request.agreement.max_moves
+  has_best_backfills(request, start, call.steps)
+    and if last.source is :seat(place) {
+      (start is :spare or needs_more_moves(request, :spare, place, limit))
+        and (start is not :overtime or needs_more_moves(request, :extension, place, limit))
+    }
 }
 
-// Nobody who ranks first for the seat could have safely worked this overtime instead, unless they
-// could take the vacant seat.
+// Nobody who ranks first for the seat could have safely worked this first step in the same way,
+// unless they could take the vacant seat.
 pub spec fn is_fair_offer(request: Request, step: Step) -> Bool {
-  every other: Size {
-    if is_safe_step(request, Step { ..step, person: other })
-        and not fits_vacant_seat(request, other) {
-      is_fair_for(request, step.to, step.person, other)
-    }
+  every other: Step {
+    if is_rival(request, step, other) { is_fair_for(request, step.to, step.person, other.person) }
   }
+}
+
+pub spec fn is_rival(request: Request, step: Step, other: Step) -> Bool {
+  other.to == step.to
+    and other.period == step.period
+    and other.source is not :seat(_)
+    and start_of(request, other) == start_of(request, step)
+    and is_safe_step(request, other)
+    and not fits_vacant_seat(request, other.person)
 }
 
 // A backfill on overtime is the call's only overtime. All of its hours are a full rest away from
@@ -445,8 +506,37 @@ pub spec fn is_harmless_overtime(request: Request, call: Call) -> Bool {
   }
 }
 
-// The call moves no more people than the other, and needs no overtime unless the other does. But
-// any other way does better than moves with overtime, however many it moves.
+// A shift and a step make one unbroken duty, which ends within the limit of its start. Each is a
+// full rest away from the person's other work, and clear of their leave.
+pub spec fn is_bearable(request: Request, step: Step, shift: Period) -> Bool {
+  Agreement { min_rest, max_extended_duty, .. } = request.agreement
+  period = step.period
+  shift.start <= period.end
+    and period.start <= shift.end
+    and max(shift.end, period.end) - min(shift.start, period.start) <= max_extended_duty
+    and is_clear(request, step.person, step.source, shift, min_rest)
+    and is_clear(request, step.person, step.source, period, min_rest)
+    and not has_leave(request, step.person, shift)
+    and not has_leave(request, step.person, period)
+}
+
+// Only a call's first step runs outside a shift. That's bearable, takes nobody from a seat of their
+// own, and as a backfill is their turn.
+pub spec fn is_harmless_extension(request: Request, call: Call) -> Bool {
+  every at, step in call.steps {
+    if step.source is not :off_duty
+        and duty_hours(request, step.person, step.source) is some(shift)
+        and not is_within(step.period, shift) {
+      at == 0
+        and is_bearable(request, step, shift)
+        and (step.source is :spare(_) or are_apart(shift, step.period, 0s))
+        and (call.steps.size == 1 or is_fair_offer(request, step))
+    }
+  }
+}
+
+// The call is by the other's way or an earlier one, and moves no more people. But a chain may be
+// longer than one by extension or with overtime, if that's how it comes by an earlier way.
 pub spec fn is_as_direct(call: Call, other: Call) -> Bool {
   is_as_short = call.steps.size <= other.steps.size
   match other.way {
@@ -459,10 +549,16 @@ pub spec fn is_as_direct(call: Call, other: Call) -> Bool {
 
 // ---- Why someone is skipped ----
 
-// The period is a spare shift or a seat of the person's, other than the one that they'd leave.
+// The period is a spare shift or a seat of the person's, other than the one that they'd help from.
 pub spec fn is_other_shift(request: Request, person: Size, left: Source, period: Period) -> Bool {
   any source: Source {
-    source is not :off_duty and source != left and duty_hours(request, person, source) == period
+    is_other = match source {
+      :spare(_) => source != left
+      :seat(place) => source != left and left != :kept_seat(place)
+      :kept_seat(_) | :off_duty => false
+    }
+
+    is_other and duty_hours(request, person, source) == period
   }
 }
 
@@ -472,16 +568,43 @@ pub spec fn is_other_work(request: Request, person: Size, left: Source, period: 
       or is_other_shift(request, person, left, period))
 }
 
-// The hours are a shift of the person's that spans the vacancy. If they have none, they're the
-// vacancy's own.
+pub spec fn has_spanning_shift(request: Request, person: Size) -> Bool {
+  any source: Source {
+    source is not :off_duty
+      and duty_hours(request, person, source) is some(shift)
+      and is_within(request.vacancy.period, shift)
+  }
+}
+
+pub spec fn has_extendable_shift(request: Request, person: Size) -> Bool {
+  any source: Source {
+    duty_hours(request, person, source) is some(shift) and is_extendable(request, source, shift)
+  }
+}
+
+// The hours are a shift of the person's that spans the vacancy. If they have none, they're one that
+// could be extended to it, or failing that the vacancy's own.
 pub spec fn would_work(request: Request, person: Size, source: Source, hours: Period) -> Bool {
-  duty_hours(request, person, source) == hours
-    and is_within(request.vacancy.period, hours)
-    and (source is not :off_duty or every other: Source {
-      if other is not :off_duty and duty_hours(request, person, other) is some(shift) {
-        not is_within(request.vacancy.period, shift)
-      }
-    })
+  if duty_hours(request, person, source) != hours { return false }
+  if source is :spare(_) | :seat(_) and is_within(request.vacancy.period, hours) { return true }
+
+  not has_spanning_shift(request, person)
+    and if source is :off_duty {
+      not has_extendable_shift(request, person)
+    } else {
+      is_extendable(request, source, hours)
+    }
+}
+
+// The person's duty in the vacant seat, if it would be by extending the source's shift.
+pub spec fn extended_duty(request: Request, person: Size, source: Source) -> Period? {
+  vacancy = request.vacancy.period
+  shift = try duty_hours(request, person, source)
+  if would_work(request, person, source, shift) and is_extended(request, person, source, vacancy) {
+    together(shift, vacancy)
+  } else {
+    none
+  }
 }
 
 // The gap is less than the agreed rest, and none of the person's other work is any nearer.
@@ -505,25 +628,30 @@ pub spec fn is_true_clash(
 ) -> Bool {
   if person >= request.people.size { return false }
 
+  is_longer = is_extended(request, person, source, request.vacancy.period)
   match reason {
     :partial_shift(shift) => source is :off_duty
       and is_other_shift(request, person, source, shift)
       and not are_apart(shift, hours, 0s)
     :already_working(clash) => clash.hours == hours
+      and clash.is_extended == is_longer
       and is_other_work(request, person, source, clash.work)
       and (source is not :off_duty or request.people[person].other_work.has(clash.work))
       and not are_apart(clash.work, hours, 0s)
     :rest_before(clash) => clash.hours == hours
+      and clash.is_extended == is_longer
       and is_other_work(request, person, source, clash.work)
       and is_least_rest(request, person, source, hours, hours.start - clash.work.end)
     :rest_after(clash) => clash.hours == hours
+      and clash.is_extended == is_longer
       and is_other_work(request, person, source, clash.work)
       and is_least_rest(request, person, source, hours, clash.work.start - hours.end)
     else => false
   }
 }
 
-// The person can't be rested for the vacancy, whether as a spare, by a move or on overtime.
+// The person can't be rested for the vacancy, whether as a spare, by a move, by an extension
+// that's allowed or on overtime.
 pub spec fn is_never_rested(request: Request, person: Size) -> Bool {
   every source: Source {
     not is_rested(request, person, source, request.vacancy.period)
@@ -532,9 +660,7 @@ pub spec fn is_never_rested(request: Request, person: Size) -> Bool {
 
 // Someone who has leave during the vacancy may not be working the shifts that the roster shows.
 pub spec fn is_away(request: Request, person: Size) -> Bool {
-  person < request.people.size and any leave in request.people[person].leave {
-    not are_apart(leave, request.vacancy.period, 0s)
-  }
+  has_leave(request, person, request.vacancy.period)
 }
 
 pub spec fn is_true_reason(request: Request, person: Size, reason: Reason) -> Bool {
@@ -552,10 +678,17 @@ pub spec fn is_true_reason(request: Request, person: Size, reason: Reason) -> Bo
       and any source: Source {
         duty_hours(request, person, source) is some(hours)
           and would_work(request, person, source, hours)
-          and is_true_clash(request, person, source, hours, reason)
+          and is_true_clash(request, person, source, together(hours, vacancy), reason)
       }
-    :on_leave(leave) => who.leave.has(leave) and not are_apart(leave, vacancy, 0s)
-    :too_long(duty) => duty.end - duty.start > request.agreement.max_extended_duty
+    :on_leave(leave) => who.leave.has(leave)
+      and (not are_apart(leave, vacancy, 0s)
+        or (is_never_rested(request, person) and any source: Source {
+          extended_duty(request, person, source) is some(duty) and not are_apart(leave, duty, 0s)
+        }))
+    :too_long(duty) => is_never_rested(request, person)
+      and not is_away(request, person)
+      and duty.end - duty.start > request.agreement.max_extended_duty
+      and any source: Source { extended_duty(request, person, source) == duty }
     :unqualified(need) => not who.qualifications.has(need) and any place: Place {
       is_vacant_seat(request, place) and request.crews[place.crew].seats[place.seat].needs.has(need)
     }
@@ -566,6 +699,7 @@ pub spec fn is_true_reason(request: Request, person: Size, reason: Reason) -> Bo
       is_rested(request, person, :seat(place), vacancy)
         and has_staffed_partners(request, place)
         and needs_more_moves(request, :spare, place, request.agreement.max_moves)
+        and needs_more_moves(request, :extension, place, request.agreement.max_moves)
         and needs_more_moves(request, :overtime, place, request.agreement.max_moves)
     }
   }
