@@ -154,6 +154,14 @@ fn work_of(roster: Roster, person: Size) -> List<Work> {
     all_work.push(Work { period, source: none })
   }
 
+  // Each direction is much quicker to prove on its own.
+  prove every work in all_work { is_work_of(roster.request, person, work) }
+  prove every work: Work {
+    if is_work_of(roster.request, person, work) { all_work.has(work) }
+  } by {
+    cases work.source
+  }
+
   all_work
 }
 

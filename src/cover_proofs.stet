@@ -3,7 +3,7 @@
 
 import ./availability { Reason }
 import ./calls { Call, Skip, Start, Step }
-import ./request { Request }
+import ./request { Place, Request }
 import ./rules
 
 pub proof fn no_cover_is_missed(request: Request, calls: [Call], skipped: [Skip], other: Call) {
@@ -64,6 +64,14 @@ proof fn has_no_reason(
 ) {
   require rules.makes_sense(request) and could_cover(request, start, earlier, last)
   claim not rules.is_true_reason(request, last.person, reason)
+
+  // These settle most reasons at once, which keeps the proof quick.
+  prove not rules.is_never_rested(request, last.person) and not rules.is_away(request, last.person)
+  prove every place: Place {
+    if rules.is_rested(request, last.person, :seat(place), request.vacancy.period) {
+      last.source == :seat(place)
+    }
+  }
 }
 
 // Their own call only needs overtime or an extension if this chain does. It's no longer, unless it
