@@ -158,8 +158,6 @@ fn work_of(roster: Roster, person: Size) -> List<Work> {
   prove every work in all_work { is_work_of(roster.request, person, work) }
   prove every work: Work {
     if is_work_of(roster.request, person, work) { all_work.has(work) }
-  } by {
-    cases work.source
   }
 
   all_work

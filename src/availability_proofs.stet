@@ -191,12 +191,4 @@ pub proof fn is_only_candidate(request: Request, a: Candidate, b: Candidate) {
     and request.vacancy.period.start < request.vacancy.period.end
   require a.is_valid(request) and b.is_valid(request) and a.person == b.person
   claim a == b
-
-  if a.source != b.source {
-    if a.source is :off_duty {
-      shift_rules_out(request, b, a.source)
-    } else {
-      shift_rules_out(request, a, b.source)
-    }
-  }
 }

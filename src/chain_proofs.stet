@@ -53,14 +53,6 @@ pub spec fn has_true_overtime(request: Request, steps: [Step]) -> Bool {
   }
 }
 
-proof fn step_lists_its_overtime(request: Request, candidate: Candidate, step: Step) {
-  require rules.duty_hours(request, candidate.person, candidate.source) == candidate.hours
-  require candidate.hours.start < candidate.hours.end and step.period.start < step.period.end
-  require candidate.hours.touches(step.period)
-  require step == step_for(candidate, step.to, step.period)
-  claim rules.lists_its_overtime(request, step)
-}
-
 // The chosen person could take the seat, and no backfill who could comes before them.
 spec fn is_first_choice(
   request: Request,

@@ -28,7 +28,6 @@ pub fn Freed.sent_to(self, request: Request, place: Place, period: Period) -> Li
   // This only repeats the body, which keeps the proof of free_up quick.
   claim result == @steps + [step_for(@candidate, place, period)]
 
-  proof step_lists_its_overtime(request, @candidate, step_for(@candidate, place, period))
   @steps + [step_for(@candidate, place, period)]
 }
 

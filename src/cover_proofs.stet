@@ -67,11 +67,6 @@ proof fn has_no_reason(
 
   // These settle most reasons at once, which keeps the proof quick.
   prove not rules.is_never_rested(request, last.person) and not rules.is_away(request, last.person)
-  prove every place: Place {
-    if rules.is_rested(request, last.person, :seat(place), request.vacancy.period) {
-      last.source == :seat(place)
-    }
-  }
 }
 
 // Their own call only needs overtime or an extension if this chain does. It's no longer, unless it
