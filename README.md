@@ -135,13 +135,13 @@ them exactly.
   safely work it in the same way. Throughout, anyone who could take the vacant seat is left aside as
   a backfill.
 - If there's any safe way to cover the vacancy, even with such a backfill, the list has one, by that
-  way or an earlier one. It moves no more people, unless it's by an earlier way than an extension or
+  way or an earlier one. It moves no more people, unless that saves it from an extension or from
   moves with overtime.
 - Each person is either called or skipped, once, and the reason for a skip is true:
   - "No backfill" means that no chain within the agreement's limit would free them, from a spare, by
     extension or from overtime, leaving aside anyone who could take the vacant seat.
-  - The hours that they'd be on duty for are a shift of theirs that spans the vacancy, or else one
-    that could be extended together with the vacancy, or else the vacancy's own.
+  - The hours that they'd be on duty for are a shift of theirs that spans the vacancy, or else
+    their extended duty if they have a shift to extend, or else the vacancy's own.
   - A partial shift or other work is theirs, and overlaps those hours. It's never a partial shift if
     they have one that could be extended.
   - Rest before or after names work on that side of those hours. It leaves less than the agreed
