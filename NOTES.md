@@ -1,19 +1,20 @@
 # Notes
 
 ## Open questions
-- **Should someone who'd need extending be told when a plain spare gets the backfill?** Here they
-  are, since they were "passed over as an extended backfill": in the ticket's case 7, Una is told
-  that she comes after Wes. Someone off duty still isn't told of a seat that's filled without them.
+- **May someone who is waiting out a call-out be used as a spare?** Here they aren't. If Ida leaves
+  her seat at 09:00 and is at the station until 11:00, the desk records those hours as other work,
+  so she's passed over for a second vacancy in them.
 
 ## Rules that must always hold
 1. No proposed move leaves another ambulance without a qualified crew, whether the backfill is
    spare, extended or on overtime.
 2. Nobody is offered work that breaks their rest before or after it, or is put in two places at
-   once. For a backfill on overtime, that's all of the hours that they're offered.
+   once. For anyone who is called in, that's all of the hours that they're offered, in the seat or
+   not.
 3. Nobody is offered an extension that makes their duty longer than the limit, or breaks their rest
    before or after it.
 4. Nobody is offered a seat that they aren't qualified for, or is called while sick, on leave or
-   after saying no.
+   after saying no. No part of a call-out is during leave.
 5. The order is spare staff, moves, extension, overtime, and then moves with overtime. Among equally
    eligible people, the one with the fewest overtime hours offered comes first, with seniority
    breaking ties. That goes for a backfill who is extended or on overtime too.
@@ -23,6 +24,8 @@
    list has one.
 8. With the longest extended duty at zero, nobody is extended, and no call, skip or explanation
    takes any account of extension.
+9. Nobody is called in from off duty for less than the minimum call-out.
+10. With the minimum call-out at zero, no call, skip or explanation takes any account of it.
 
 ## Other rules
 ### The order
@@ -47,9 +50,9 @@
 - Someone who could take the vacant seat, even by extension, is never used as a backfill, as that
   would move more people for nothing.
 - A backfill holds the seat from the start of the vacancy to the end of that crew's shift, so the
-  ambulance never waits for its own member to come back. Overtime is offered for just those hours. A
-  spare who goes home at 15:00 must be extended to free anyone on until 19:00, even for 07:00 to
-  09:00.
+  ambulance never waits for its own member to come back. Overtime is offered for just those hours,
+  unless the minimum call-out is longer. A spare who goes home at 15:00 must be extended to free
+  anyone on until 19:00, even for 07:00 to 09:00.
 - A crew that's short, or will be later in its shift, lends nobody. Two half crews are never merged.
 - The vacant crew's own members may change seats, which counts as a move.
 - Distance doesn't count, so any crew in the request may lend to any other. Nobody leaves a seat
@@ -69,7 +72,19 @@
 - The extended person takes the call's first step: the vacant seat, or a backfill for a backfill's
   usual hours. Nobody else in that call works overtime.
 - Every step lists its overtime in time order: the one or two periods outside an extended shift, the
-  whole step for someone off duty, and otherwise nothing.
+  whole call-out for someone off duty, and otherwise nothing.
+
+### Call-outs
+- The agreement's minimum call-out applies to anyone who is called in from off duty, for the vacant
+  seat or as a backfill. It doesn't apply to spares, movers or people who are extended.
+- There's no minimum at zero, and a negative one is refused. So is one that would end after the last
+  time that the library can hold, some 18,000 years from now.
+- A call-out starts when the step does. If the step is shorter than the minimum, the person stays on
+  duty at the station, with no seat, until it's up. That may be after the crew's shift has ended.
+- The step's period is just the hours in the seat. Its overtime is the whole call-out, as one
+  period, whose length plays no part in the order.
+- Someone whose rest or leave rules out the whole call-out is passed over. It's never cut short or
+  started earlier to fit.
 
 ### Hours and rest
 - Rest is one minimum gap between any two periods of work, so nobody stays on straight after a
@@ -91,6 +106,10 @@
 - Someone with a shift that could be extended to the vacancy is judged on that duty. They're told of
   leave during it, or else of work that's too near it, or else that it's too long, with its length
   and the limit. A missing qualification comes after those, as it does for anyone.
+- When the minimum lengthens a call-out, the call gives its length, and says that it's the
+  agreement's minimum.
+- Someone with no shift to use is judged on their call-out. They're told of work during the vacancy,
+  or else of leave during the call-out, or else of work that's during it or too near it.
 - "No backfill" means that no spare, extension or overtime could free the person within the limit.
 - Someone who is skipped is only told that they come after a backfill if that call would work with
   them, and their own chain, in the backfill's place, and would still cover in the same way. So
@@ -104,4 +123,5 @@
 ### The sample desk
 - It asks those who would move before it asks the backfill who is extended or on overtime. The offer
   counts against that one person, for just the hours of overtime, whatever they answer.
-- It records a yes to an extension so that later lists see the whole duty.
+- It asks someone off duty for their whole call-out, and counts all of it as the offer.
+- It records a yes to an extension or a call-out so that later lists see the whole duty.
