@@ -50,6 +50,9 @@ pub data Agreement {
 
   // A shift and its extension together. Zero allows no extension.
   max_extended_duty: Duration = 0s,
+
+  // The least that someone off duty is called in for. Zero means no minimum.
+  min_call_out: Duration = 0s,
 }
 
 // The seat to cover. If it still has a holder, that's the person who is absent.

@@ -16,6 +16,8 @@ pub type Problem =
   | no_rest
   | negative_moves
   | negative_extended_duty
+  | negative_call_out
+  | call_out_out_of_range
 
 Problem is Shown {
   fn text(self) -> Text {
@@ -31,6 +33,8 @@ Problem is Shown {
       :no_rest => "the agreement's minimum rest must be more than zero"
       :negative_moves => "the agreement's limit on moves is negative"
       :negative_extended_duty => "the agreement's longest extended duty is negative"
+      :negative_call_out => "the agreement's minimum call-out is negative"
+      :call_out_out_of_range => "the minimum call-out would end at a time that's out of range"
     }
   }
 }
@@ -76,6 +80,13 @@ pub fn Roster.new(request: Request) -> Roster fails Problem {
   if request.agreement.min_rest <= 0s { fail :no_rest }
   if request.agreement.max_moves < 0 { fail :negative_moves }
   if request.agreement.max_extended_duty < 0s { fail :negative_extended_duty }
+  if request.agreement.min_call_out < 0s { fail :negative_call_out }
+
+  // A sum of times stops at the last Moment, which would cut every call-out short.
+  start = request.vacancy.period.start
+  if (start + request.agreement.min_call_out) - start < request.agreement.min_call_out {
+    fail :call_out_out_of_range
+  }
 
   positions = index_people(request.people)
   check_crews(request.crews)

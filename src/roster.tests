@@ -64,3 +64,16 @@ test "the longest extended duty can't be negative" {
   request.agreement.max_extended_duty = each(-1h, -1us)
   expect Roster(request) fails :negative_extended_duty
 }
+
+test "the minimum call-out can't be negative, or end after the last time that there is" {
+  var request = sick_call([])
+  request.agreement.min_call_out = each(-1h, -1us)
+  expect Roster(request) fails :negative_call_out
+
+  last = Moment.checked_from_micros(1 << 59) else panic("out of range")
+  request.agreement.min_call_out = last - request.vacancy.period.start
+  _ = Roster(request)
+
+  request.agreement.min_call_out += 1us
+  expect Roster(request) fails :call_out_out_of_range
+}

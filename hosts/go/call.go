@@ -181,15 +181,21 @@ func (e *encoder) priority(p Priority) C.relief_Priority {
 	return *out
 }
 
+// encodeLimit never rounds a negative length up to zero, which would turn its rule off.
+func encodeLimit(d time.Duration) C.relief_Duration {
+	if d < 0 {
+		d = min(d, -time.Microsecond)
+	}
+	return C.relief_Duration(d.Microseconds())
+}
+
 func (e *encoder) agreement(a Agreement) C.relief_Agreement {
 	e.where = "the agreement"
 	out := C.relief_Agreement{
 		min_rest:          C.relief_Duration(a.MinRest.Microseconds()),
 		max_moves:         C.int64_t(a.MaxMoves),
-		max_extended_duty: C.relief_Duration(a.MaxExtendedDuty.Microseconds()),
-	}
-	if a.MaxExtendedDuty < 0 {
-		out.max_extended_duty = min(out.max_extended_duty, -1) // Or it could be rounded up to zero.
+		max_extended_duty: encodeLimit(a.MaxExtendedDuty),
+		min_call_out:      encodeLimit(a.MinCallOut),
 	}
 	out.priorities.data, out.priorities.size = encodeAll(e, a.Priorities, e.priority)
 	return out

@@ -93,7 +93,7 @@ func (d drawer) district() (r Request) {
 	return r
 }
 
-// spoilers has one for each problem that the library can report.
+// spoilers has one for each problem that the library can report, of times that JSON can hold.
 var spoilers = []func(*Request){
 	func(r *Request) { r.People[3].ID = r.People[1].ID },
 	func(r *Request) { r.Crews[2].ID = r.Crews[1].ID },
@@ -106,6 +106,7 @@ var spoilers = []func(*Request){
 	func(r *Request) { r.Agreement.MinRest = -r.Agreement.MinRest },
 	func(r *Request) { r.Agreement.MaxMoves = -1 << 32 },
 	func(r *Request) { r.Agreement.MaxExtendedDuty = -time.Hour },
+	func(r *Request) { r.Agreement.MinCallOut = -time.Hour },
 }
 
 type answer struct {

@@ -54,6 +54,9 @@ type Agreement struct {
 
 	// The longest that a shift and its extension may last together. Zero allows no extension.
 	MaxExtendedDuty time.Duration
+
+	// The least that someone off duty is called in for. Zero means no minimum.
+	MinCallOut time.Duration
 }
 
 // Vacancy is the seat to cover. If the seat still has a Holder, that's the person who is absent.

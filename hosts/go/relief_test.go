@@ -57,7 +57,7 @@ func sickCall() Request {
 			{"M2", "South", day, []Seat{{emt, "Ben"}, {paramedic, "Ann"}}},
 		},
 		People:    people,
-		Agreement: Agreement{11 * time.Hour, 2, []Priority{{Group: "part-time"}, {SameStation: true}}, 0},
+		Agreement: Agreement{11 * time.Hour, 2, []Priority{{Group: "part-time"}, {SameStation: true}}, 0, 0},
 	}
 }
 
@@ -176,11 +176,16 @@ func TestBadRequestsAreRefused(t *testing.T) {
 		`no crew has the id "M1"`:                             func(r *Request) { r.Crews = nil },
 		`the agreement's minimum rest must be more than zero`: func(r *Request) { r.Agreement = Agreement{} },
 		`the agreement's longest extended duty is negative`:   func(r *Request) { r.Agreement.MaxExtendedDuty = -1 },
+		`the agreement's minimum call-out is negative`:        func(r *Request) { r.Agreement.MinCallOut = -1 },
 		`person "" has no ID`:                                 func(r *Request) { r.People[1].ID = "" },
 		`crew "M3" has text that isn't UTF-8`:                 func(r *Request) { r.Crews[0].Station = "\xff" },
 		`the vacancy has a time that isn't set`:               func(r *Request) { *r = Request{} },
 		`person "Ben" has a time that's out of range`: func(r *Request) {
 			r.People[1].SeniorSince = midnight.AddDate(600_000, 0, 0)
+		},
+		`the minimum call-out would end at a time that's out of range`: func(r *Request) {
+			r.Vacancy.Period = Period{time.Unix(maxSeconds-2, 0), time.Unix(maxSeconds-1, 0)}
+			r.Crews[1].Shift, r.Agreement.MinCallOut = r.Vacancy.Period, time.Hour
 		},
 		`the agreement has a priority that doesn't set just one of SameStation and Group`: func(r *Request) {
 			r.Agreement.Priorities[0] = Priority{}

@@ -73,6 +73,7 @@ fn read_request(node: Node) -> Request {
       max_moves: agreement.at("MaxMoves").int(),
       priorities: list(agreement.at("Priorities"), priority),
       max_extended_duty: duration(agreement.at("MaxExtendedDuty")),
+      min_call_out: duration(agreement.at("MinCallOut")),
     },
   }
 }
