@@ -2,7 +2,7 @@
 
 part availability_proofs
 
-import ./request { Period, Person, Place, Request }
+import ./request { Agreement, Period, Person, Place, Request }
 import ./roster { Roster }
 import ./rules
 
@@ -49,6 +49,12 @@ pub fn Candidate.is_extended_by(self, period: Period) -> Bool {
   @source is not :off_duty and not @hours.contains(period)
 }
 
+// Returns all of the hours that they'd be on duty for, in the vacant seat or not.
+fn Candidate.duty(self, request: Request) -> Period {
+  vacancy = request.vacancy.period
+  if @source is :off_duty { request.agreement.call_out(vacancy) } else { @hours.joined(vacancy) }
+}
+
 // Returns the parts of a step's period that would be overtime, in time order.
 pub fn Candidate.overtime_in(self, period: Period) -> List<Period> {
   if @source is :off_duty { return [period] }
@@ -85,22 +91,23 @@ pub fn as_candidate(roster: Roster, person: Size) -> Candidate fails Reason {
   if leave_during(request.people[person], vacancy) is some(leave) { fail :on_leave(leave) }
 
   all_work = work_of(roster, person)
-  candidate = on_duty(person, all_work, vacancy)
-    else extendable(request, person, all_work)
-    else Candidate { person, source: :off_duty, hours: vacancy }
-
+  candidate = would_help_as(request, person, all_work)
   proof would_work_as_listed(request, all_work, candidate)
   proof no_other_source_is_rested(request, candidate)
 
-  duty = candidate.hours.joined(vacancy)
+  duty = candidate.duty(request)
   is_extended = candidate.is_extended_by(vacancy)
-  if is_extended and leave_during(request.people[person], duty) is some(leave) {
+
+  // Someone who is at work during the vacancy would have no call-out, so they're told of that work.
+  is_called_in =
+    candidate.source is :off_duty and not all_work.any(work => work.period.overlaps(vacancy))
+  if (is_extended or is_called_in) and leave_during(request.people[person], duty) is some(leave) {
     fail :on_leave(leave)
   }
 
   others = all_work.filter(work => not work.is_shift_of(candidate.source))
   proof clear_of_all(request, person, all_work, candidate.source, duty, request.agreement.min_rest)
-  if conflict(candidate, vacancy, others, request.agreement.min_rest) is some(reason) {
+  if conflict(request, candidate, others) is some(reason) {
     proof listed_clash_is_true(request, all_work, candidate, others, reason)
     fail reason
   }
@@ -110,26 +117,48 @@ pub fn as_candidate(roster: Roster, person: Size) -> Candidate fails Reason {
   candidate
 }
 
+// Picks the shift that a person would help from, if they have one, without asking if they're free.
+fn would_help_as(request: Request, person: Size, all_work: [Work]) -> Candidate {
+  proved require request.agreement.max_extended_duty >= 0s
+
+  on_duty(person, all_work, request.vacancy.period)
+    else extendable(request, person, all_work)
+    else Candidate { person, source: :off_duty, hours: request.vacancy.period }
+}
+
+// Tests whether a person has no shift to help from, and so is judged on a call-out.
+pub fn needs_calling_in(roster: Roster, person: Size) -> Bool {
+  proved require person < roster.request.people.size
+
+  would_help_as(roster.request, person, work_of(roster, person)).source is :off_duty
+}
+
 // Finds work that overlaps a candidate's duty in the vacant seat, or else the nearest, if that
 // leaves too little rest.
-fn conflict(candidate: Candidate, vacancy: Period, others: [Work], min_rest: Duration) -> Reason? {
+fn conflict(request: Request, candidate: Candidate, others: [Work]) -> Reason? {
+  spec min_rest = request.agreement.min_rest
   proved require min_rest > 0s
   claim (result is none)
-    == others.all(work => rules.are_apart(work.period, candidate.hours.joined(vacancy), min_rest))
-  claim if result is some(reason) { names_clash(reason, candidate, vacancy, others, min_rest) }
+    == others.all(work => rules.are_apart(work.period, candidate.duty(request), min_rest))
+  claim if result is some(reason) { names_clash(reason, request, candidate, others) }
 
-  hours = candidate.hours.joined(vacancy)
+  vacancy = request.vacancy.period
+  hours = candidate.duty(request)
   is_extended = candidate.is_extended_by(vacancy)
-  if others.first_where(work => work.period.overlaps(hours)) is some(work) {
-    if candidate.source is :off_duty and work.source is not none {
-      return :partial_shift(work.period)
-    }
 
+  // A shift that only overlaps the end of a call-out covers no part of the vacancy.
+  if candidate.source is :off_duty
+      and others.first_where(work => work.period.overlaps(vacancy)) is some(work) {
+    if work.source is not none { return :partial_shift(work.period) }
+    return :already_working(Clash { work: work.period, hours, is_extended })
+  }
+
+  if others.first_where(work => work.period.overlaps(hours)) is some(work) {
     return :already_working(Clash { work: work.period, hours, is_extended })
   }
 
   nearest = try others.min_by(work => gap_between(work.period, hours))
-  if gap_between(nearest.period, hours) >= min_rest { return none }
+  if gap_between(nearest.period, hours) >= request.agreement.min_rest { return none }
 
   clash = Clash { work: nearest.period, hours, is_extended }
   if clash.work.end <= hours.start { :rest_before(clash) } else { :rest_after(clash) }

@@ -118,14 +118,10 @@ proof fn shift_rules_out(request: Request, chosen: Candidate, other: Source) {
 }
 
 // This is rules.is_true_clash, said of a list of the person's other work.
-spec fn names_clash(
-  reason: Reason,
-  chosen: Candidate,
-  vacancy: Period,
-  others: [Work],
-  min_rest: Duration,
-) -> Bool {
-  hours = chosen.hours.joined(vacancy)
+spec fn names_clash(reason: Reason, request: Request, chosen: Candidate, others: [Work]) -> Bool {
+  vacancy = request.vacancy.period
+  min_rest = request.agreement.min_rest
+  hours = chosen.duty(request)
   is_extended = chosen.is_extended_by(vacancy)
   any work in others {
     period = work.period
@@ -159,7 +155,7 @@ proof fn listed_clash_is_true(
   require chosen.person < request.people.size and lists_work(request, chosen.person, all_work)
   require others == all_work.filter(work => not work.is_shift_of(chosen.source))
   require rules.duty_hours(request, chosen.person, chosen.source) == chosen.hours
-  require names_clash(reason, chosen, request.vacancy.period, others, request.agreement.min_rest)
+  require names_clash(reason, request, chosen, others)
 
   spec hours = rules.together(chosen.hours, request.vacancy.period)
   claim rules.is_true_clash(request, chosen.person, chosen.source, hours, reason)

@@ -1,7 +1,7 @@
 // Puts each person's place into words. Times are given as lengths, since only the desk knows its
 // time zone.
 
-import ./availability { Clash, Reason, Source }
+import ./availability { Clash, Source, needs_calling_in }
 import ./calls { Call, Skip, Start, Step, Way }
 import ./chains { Freed, are_all_valid, backfill_period, can_take }
 import ./ranking { Rank, is_known_call, is_known_step, overtime_backfill, rank_of }
@@ -36,7 +36,7 @@ pub fn explain_all(
   from_extensions = backfills_in(request, calls, :extension)
   from_overtime = backfills_in(request, calls, :moves_with_overtime)
   for skip in skipped {
-    var text = "{name(request, skip.person)} {why_skipped(request, skip.reason)}."
+    var text = "{name(request, skip.person)} {why_skipped(roster, skip)}."
     if first_calls.get(skip.person) is some(call) {
       text.add(" Is wanted as a backfill, first in call {call + 1}.")
     } else if by_spare.get(skip.person) is some(free)
@@ -200,21 +200,27 @@ fn why_ahead(request: Request, ahead: Size, place: Place, second: Rank) -> Text 
   }
 }
 
-fn why_skipped(request: Request, reason: Reason) -> Text {
+fn why_skipped(roster: Roster, skip: Skip) -> Text {
+  proved require skip.person < roster.request.people.size
+
+  request = roster.request
   vacancy = request.vacancy.period
   rest = "the {length(request.agreement.min_rest.micros())} of rest that the agreement requires"
-  match reason {
+  match skip.reason {
     :absent => "is the one who is absent"
     :declined => "has already said no, or couldn't be reached"
     :partial_shift(_) => "has a shift that covers only part of the vacancy"
     :already_working(clash) if clash.work.overlaps(vacancy) => "has other work at the same time"
+    :already_working(_) if needs_calling_in(roster, skip.person) =>
+      "has other work during their call-out"
     :already_working(_) => "has other work during their shift"
     :rest_before(clash) => "finishes work {length((clash.hours.start - clash.work.end).micros())} "
-      + "before {name_hours(clash, vacancy)}, and wouldn't get {rest} before going on duty"
+      + "before {name_hours(roster, skip, clash)}, and wouldn't get {rest} before going on duty"
     :rest_after(clash) =>
       "starts work again {length((clash.work.start - clash.hours.end).micros())} "
-        + "after {name_hours(clash, vacancy)}, and wouldn't get {rest} after coming off duty"
+        + "after {name_hours(roster, skip, clash)}, and wouldn't get {rest} after coming off duty"
     :on_leave(leave) if leave.overlaps(vacancy) => "is on leave during the vacancy"
+    :on_leave(_) if needs_calling_in(roster, skip.person) => "is on leave during their call-out"
     :on_leave(_) => "is on leave during the shift that would be extended"
     :too_long(duty) => "would have an extended duty that's too long for the agreement "
       + "({length(duty.length().micros())} against "
@@ -228,10 +234,16 @@ fn why_skipped(request: Request, reason: Reason) -> Text {
   }
 }
 
-// The rest of someone on duty is measured from their shift, which may be longer than the vacancy.
-fn name_hours(clash: Clash, vacancy: Period) -> Str {
+// Rest is measured from a person's shift or call-out, which may be longer than the vacancy.
+fn name_hours(roster: Roster, skip: Skip, clash: Clash) -> Str {
+  proved require skip.person < roster.request.people.size
+
   if clash.is_extended { return "their extended duty" }
-  if clash.hours == vacancy { "the vacancy" } else { "their shift" }
+  if clash.hours == roster.request.vacancy.period { return "the vacancy" }
+  if not needs_calling_in(roster, skip.person) { return "their shift" }
+
+  // The minimum only moves a call-out's end.
+  if skip.reason is :rest_before(_) { "the vacancy" } else { "their call-out" }
 }
 
 // Returns the first call that each person has a step in.

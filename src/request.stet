@@ -55,6 +55,11 @@ pub data Agreement {
   min_call_out: Duration = 0s,
 }
 
+// Returns the hours that someone off duty is called in for, to hold a seat for a period.
+pub fn Agreement.call_out(self, period: Period) -> Period {
+  Period { ..period, end: max(period.end, period.start + @min_call_out) }
+}
+
 // The seat to cover. If it still has a holder, that's the person who is absent.
 pub data Vacancy {
   crew: Text,

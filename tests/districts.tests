@@ -161,3 +161,31 @@ pub fn staggered_district(seed: u64) -> Request {
 
   request
 }
+
+// Has a minimum call-out, which may outlast the vacancy, some crews' shifts or all of them. Some
+// people have work or leave about when it would end, or about a rest after that.
+pub fn brief_district(seed: u64) -> Request {
+  var rng = random.new(seed ^ 0x3333)
+  var request = if rng.below(3) == 0 { staggered_district(seed) } else { stretched_district(seed) }
+  request.agreement.min_call_out = 1h * (1 + rng.below(12))
+
+  edit vacancy = request.vacancy.period
+  vacancy.end = min(vacancy.end, vacancy.start + 1h * (1 + rng.below(8)))
+  end = vacancy.start + request.agreement.min_call_out
+  for edit person in request.people[7..] {
+    if rng.below(4) == 0 { person.qualifications.push_unique("d") }
+
+    for _ in 0..rng.below(3) {
+      start = end + pick(edit rng, [0s, request.agreement.min_rest]) + 1h * (rng.below(4) - 2)
+      period = Period { start, end: start + 1h * (1 + rng.below(3)) }
+      match rng.below(4) {
+        0 => person.other_work.push(period)
+        1 => person.spare_shifts.push(period)
+        2 => person.leave.push(period)
+        else => {}
+      }
+    }
+  }
+
+  request
+}

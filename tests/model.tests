@@ -6,7 +6,9 @@ import ../src/availability { Clash, Reason }
 import ../src/calls { Way }
 import ../src/request { Period, Person, Request }
 import ../src/samples { hour, hours }
-import ./districts { busy_district, district, staggered_district, stretched_district }
+import ./districts {
+  brief_district, busy_district, district, staggered_district, stretched_district,
+}
 
 pub fn hours_in(period: Period) -> List<Int> {
   var all = List<Int>()
@@ -56,6 +58,19 @@ fn is_too_long(request: Request, duty: Duty) -> Bool {
   1h * duty.hours.size > request.agreement.max_extended_duty
 }
 
+// Someone off duty who is called in for these hours stays on until the minimum is up.
+pub fn call_out(request: Request, needed: [Int]) -> Duty {
+  var all = copy needed
+  while 1h * all.size < request.agreement.min_call_out { all.push(all[all.size - 1] + 1) }
+  Duty { hours: all }
+}
+
+pub fn has_no_shift_to_use(request: Request, person: Person) -> Bool {
+  vacancy = hours_in(request.vacancy.period)
+  duties(request, person)
+    .all(duty => not duty.is_shift_for(vacancy) and duty.extended(request, vacancy) is none)
+}
+
 pub fn duties(request: Request, person: Person) -> List<Duty> {
   var all = person.other_work.map(period => Duty { hours: hours_in(period) })
   for period in person.spare_shifts { all.push(Duty { hours: hours_in(period), is_spare: true }) }
@@ -91,12 +106,14 @@ fn usable_duty(request: Request, person: Person, seat: At, needed: [Int]) -> Dut
   if is_sick(request, person) or request.vacancy.declined.has(person.id) { return none }
   if not suits(request, person, seat, needed) { return none }
 
-  var others = duties(request, person), duty = Duty { hours: needed }
+  var others = duties(request, person), duty = call_out(request, needed)
   if others.find_where(each => each.is_shift_for(needed)) is some(at) {
     duty = others.remove(at)
   } else if others.find_where(each => each.extended(request, needed) is not none) is some(at) {
     duty = try others.remove(at).extended(request, needed)
     if is_too_long(request, duty) or not suits(request, person, seat, duty.hours) { return none }
+  } else if not suits(request, person, seat, duty.hours) {
+    return none
   }
 
   rest = request.agreement.min_rest / 1h
@@ -217,7 +234,9 @@ fn clashes(request: Request, duty: Duty, others: [Duty]) -> List<Reason> {
     found.push(
       if distances[at] > 0 {
         if other.hours[0] < duty.hours[0] { :rest_before(clash) } else { :rest_after(clash) }
-      } else if other.is_shift() and not duty.is_shift() {
+      } else if other.is_shift()
+          and not duty.is_shift()
+          and distance(other.hours, hours_in(request.vacancy.period)) == 0 {
         :partial_shift(clash.work)
       } else {
         :already_working(clash)
@@ -236,6 +255,22 @@ fn bars_to_extension(request: Request, person: Person, duty: Duty, others: [Duty
   var found = clashes(request, duty, others)
   if is_too_long(request, duty) { found.push(:too_long(period_of(duty.hours))) }
   found
+}
+
+// Returns each thing that rules out a call-out. Work during the vacancy comes first, and then
+// leave.
+fn bars_to_call_out(request: Request, person: Person, all: [Duty]) -> List<Reason> {
+  vacancy = hours_in(request.vacancy.period)
+  duty = call_out(request, vacancy)
+  at_once = all.filter(other => distance(other.hours, vacancy) == 0)
+  if not at_once.is_empty() { return clashes(request, duty, at_once) }
+
+  leave = person.leave.filter(period => distance(hours_in(period), duty.hours) == 0)
+  if leave.is_empty() {
+    clashes(request, duty, all)
+  } else {
+    leave.map(period => :on_leave(period))
+  }
 }
 
 // Returns every reason that could truly be given for skipping a person.
@@ -258,9 +293,7 @@ fn true_reasons(request: Request, person: Person) -> List<Reason> {
 
   all = duties(request, person)
   is_on_duty = all.any(duty => duty.is_shift_for(vacancy))
-  if not is_on_duty and all.all(duty => duty.extended(request, vacancy) is none) {
-    reasons.extend(clashes(request, Duty { hours: vacancy }, all))
-  }
+  if has_no_shift_to_use(request, person) { reasons.extend(bars_to_call_out(request, person, all)) }
 
   for at, duty in all {
     if duty.is_shift_for(vacancy) {
@@ -314,6 +347,7 @@ test "any district gets the model's calls" (seed: u64) {
   _ = compare(busy_district(seed))
   _ = compare(stretched_district(seed))
   _ = compare(staggered_district(seed))
+  _ = compare(brief_district(seed))
 }
 
 test "the model is met on districts that need long chains" {
@@ -345,9 +379,21 @@ test "the model is met on districts that need extensions" {
   expect_chains_up_to(4, :extension, kinds)
 }
 
+test "the model is met on districts with a minimum call-out" {
+  set_time_limit(120s)
+  var kinds = List<(Way, Int)>()
+  for seed in 0..20_000 { kinds.extend(compare(brief_district(u64(seed)))) }
+  expect_chains_up_to(4, :moves_with_overtime, kinds)
+}
+
 test "the order of the request's people makes no difference" (seed: u64) {
-  request =
-    each(district(seed), busy_district(seed), stretched_district(seed), staggered_district(seed))
+  request = each(
+    district(seed),
+    busy_district(seed),
+    stretched_district(seed),
+    staggered_district(seed),
+    brief_district(seed),
+  )
   reversed = Request { ..request, people: request.people.reversed() }
   expect call_order(reversed).explanations.reversed() == call_order(request).explanations
 }

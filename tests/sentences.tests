@@ -4,10 +4,12 @@
 import ../relief { call_order }
 import ../src/availability { Reason }
 import ../src/request { Period, Person, Request }
-import ./districts { busy_district, district, staggered_district, stretched_district }
+import ./districts {
+  brief_district, busy_district, district, staggered_district, stretched_district,
+}
 import ./model {
   Move, best_chain, chains_for, duties, expected_calls, has_extension, has_overtime,
-  has_sound_partners, hours_in, person_of, standing, way_of,
+  has_no_shift_to_use, has_sound_partners, hours_in, person_of, standing, way_of,
 }
 
 // A call's moves, in the order that they're carried out.
@@ -126,7 +128,8 @@ fn why_placed(request: Request, calls: [Chain], at: Int) -> Text {
 }
 
 // The model's own test checks that the reason is true, so this only has to put it into words.
-fn why_skipped(request: Request, reason: Reason) -> Text {
+fn why_skipped(request: Request, person: Person, reason: Reason) -> Text {
+  is_off_duty = has_no_shift_to_use(request, person)
   vacancy = request.vacancy.period
   rest = request.agreement.min_rest / 1h
   too_little = "wouldn't get the {rest}h of rest that the agreement requires"
@@ -136,6 +139,8 @@ fn why_skipped(request: Request, reason: Reason) -> Text {
     :partial_shift(_) => "has a shift that covers only part of the vacancy"
     :already_working(clash) => if hours_in(clash.work).any(at => hours_in(vacancy).has(at)) {
       "has other work at the same time"
+    } else if is_off_duty {
+      "has other work during their call-out"
     } else {
       "has other work during their shift"
     }
@@ -150,7 +155,13 @@ fn why_skipped(request: Request, reason: Reason) -> Text {
       gap = hours_in(Period { start: first.end, end: second.start }).size
       expect gap < rest
 
-      unextended = if clash.hours == vacancy { "the vacancy" } else { "their shift" }
+      own = if is_off_duty { "their call-out" } else { "their shift" }
+      unextended = if clash.hours == vacancy or (is_off_duty and is_before) {
+        "the vacancy"
+      } else {
+        own
+      }
+
       what = if clash.is_extended { "their extended duty" } else { unextended }
       if is_before {
         "finishes work {gap}h before {what}, and {too_little} before going on duty"
@@ -160,6 +171,8 @@ fn why_skipped(request: Request, reason: Reason) -> Text {
     }
     :on_leave(leave) => if hours_in(leave).any(at => hours_in(vacancy).has(at)) {
       "is on leave during the vacancy"
+    } else if is_off_duty {
+      "is on leave during their call-out"
     } else {
       "is on leave during the shift that would be extended"
     }
@@ -250,7 +263,7 @@ fn check_sentences(request: Request) -> List<Text> {
     person = request.people[skip.person]
     expect is_so(request, person, order.explanations[skip.person])
     expect order.explanations[skip.person]
-      == "{person.id} {why_skipped(request, skip.reason)}.{as_backfill(request, calls, person)}"
+      == "{person.id} {why_skipped(request, person, skip.reason)}.{as_backfill(request, calls, person)}"
   }
 
   expect order.explanations.size == calls.size + order.skipped.size
@@ -262,6 +275,7 @@ test "any district's explanations are true" (seed: u64) {
   _ = check_sentences(busy_district(seed))
   _ = check_sentences(stretched_district(seed))
   _ = check_sentences(staggered_district(seed))
+  _ = check_sentences(brief_district(seed))
 }
 
 const phrases: List<Text> = [
@@ -314,6 +328,9 @@ const phrases: List<Text> = [
   "after their extended duty",
   "that would be extended",
   "too long",
+  "work during their call-out",
+  "leave during their call-out",
+  "after their call-out",
 ]
 
 test "every kind of sentence is checked" {
@@ -324,6 +341,7 @@ test "every kind of sentence is checked" {
     said.extend(check_sentences(busy_district(u64(seed))))
     said.extend(check_sentences(stretched_district(u64(seed))))
     said.extend(check_sentences(staggered_district(u64(seed))))
+    said.extend(check_sentences(brief_district(u64(seed))))
   }
 
   expect phrases.filter(phrase => said.count(text => text.contains(phrase)) < 10) == []
