@@ -55,9 +55,9 @@ fn Candidate.duty(self, request: Request) -> Period {
   if @source is :off_duty { request.agreement.call_out(vacancy) } else { @hours.joined(vacancy) }
 }
 
-// Returns the parts of a step's period that would be overtime, in time order.
-pub fn Candidate.overtime_in(self, period: Period) -> List<Period> {
-  if @source is :off_duty { return [period] }
+// Returns the overtime that a step for this period would take, in time order.
+pub fn Candidate.overtime_for(self, agreement: Agreement, period: Period) -> List<Period> {
+  if @source is :off_duty { return [agreement.call_out(period)] }
 
   var overtime = List<Period>()
   if period.start < @hours.start { overtime.push(Period { ..period, end: @hours.start }) }

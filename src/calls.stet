@@ -15,8 +15,11 @@ pub data Step {
   person: Size,
   source: Source,
   to: Place,
-  period: Period,
-  overtime: List<Period>,  // The parts of the period that are overtime, in time order.
+  period: Period,  // The hours in the seat.
+
+  // In time order: the parts of the period outside an extended shift, or for someone off duty the
+  // whole call-out, which may end after the period.
+  overtime: List<Period>,
 }
 
 // One way to cover the vacancy, in which this person takes the vacant seat. That's the last step.

@@ -117,7 +117,7 @@ proof fn is_freed_by(
   require mover.candidate.is_valid(request) and mover.candidate.source == :seat(place)
   require rules.has_staffed_partners(request, place) and rules.is_safe_chain(request, mover.steps)
   require mover.steps
-    == backfill.steps + [step_for(relief, place, rules.rest_of_shift(request, place.crew))]
+    == backfill.steps + [step_for(request, relief, place, rules.rest_of_shift(request, place.crew))]
   require relief.person != mover.candidate.person
   require every step in backfill.steps { step.person != mover.candidate.person }
 

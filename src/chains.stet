@@ -26,13 +26,13 @@ pub fn Freed.sent_to(self, request: Request, place: Place, period: Period) -> Li
   claim rules.is_safe_chain(request, result) and rules.has_best_backfills(request, start, result)
 
   // This only repeats the body, which keeps the proof of free_up quick.
-  claim result == @steps + [step_for(@candidate, place, period)]
+  claim result == @steps + [step_for(request, @candidate, place, period)]
 
-  @steps + [step_for(@candidate, place, period)]
+  @steps + [step_for(request, @candidate, place, period)]
 }
 
-fn step_for(candidate: Candidate, place: Place, period: Period) -> Step {
-  overtime = candidate.overtime_in(period)
+fn step_for(request: Request, candidate: Candidate, place: Place, period: Period) -> Step {
+  overtime = candidate.overtime_for(request.agreement, period)
   Step { person: candidate.person, source: candidate.source, to: place, period, overtime }
 }
 

@@ -79,7 +79,8 @@ fn how_covered(request: Request, call: Call) -> Text {
     :kept_seat(place) =>
       "{who} has a seat on {request.crews[place.crew].id}, is qualified and rested, "
         + "and can be asked to {extension(request.crews[place.crew].shift, step)}."
-    :off_duty => "{who} is off duty, qualified and rested, and can be offered overtime."
+    :off_duty => "{who} is off duty, qualified and rested, and can be offered overtime"
+      + if lengthened_call_out(step) is some(minimum) { " for {minimum}." } else { "." }
     :seat(place) => {
       earlier = call.steps[..last].map(each => describe_step(request, each)).join(", and then ")
       "{who} can leave a seat on {request.crews[place.crew].id} once {earlier}."
@@ -95,10 +96,17 @@ fn describe_step(request: Request, step: Step) -> Text {
     :spare(at) => "who would {extension(request.people[step.person].spare_shifts[at], step)}"
     :kept_seat(place) => "who would {extension(request.crews[place.crew].shift, step)}"
     :seat(place) => "from {request.crews[place.crew].id}"
-    :off_duty => "on overtime for {length((step.period.end - step.period.start).micros())}"
+    :off_duty =>
+      "on overtime for {lengthened_call_out(step) else length(step.period.length().micros())}"
   }
 
   "{name(request, step.person)} ({from}) takes a seat on {request.crews[step.to.crew].id}"
+}
+
+// Says how long a call-out is and why, if it runs on after its step.
+fn lengthened_call_out(step: Step) -> Text? {
+  call_out = try step.overtime.first_where(period => period.end > step.period.end)
+  "{length(call_out.length().micros())}, which is the agreement's minimum call-out"
 }
 
 // Says how a step runs outside a shift, such as "stay on for 2h".

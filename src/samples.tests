@@ -43,6 +43,22 @@ pub fn called(request: Request) -> List<Text> {
   call_order(request).calls.map(call => request.people[call.person].id)
 }
 
+fn shown(period: Period) -> Text {
+  "{(period.start - hour(0)) / 1h}-{(period.end - hour(0)) / 1h}"
+}
+
+// Gives each call as its way and steps, with their overtime, as in "extension: Eve>M1 7-19 +18-19".
+pub fn calls(request: Request) -> List<Text> {
+  call_order(request).calls.map(call => {
+    steps = call.steps.map(step => {
+      "{request.people[step.person].id}>{request.crews[step.to.crew].id} {shown(step.period)}"
+        + step.overtime.map(period => " +{shown(period)}").join("")
+    })
+
+    "{call.way.name}: {steps.join(", ")}"
+  })
+}
+
 pub fn reason_for(request: Request, id: Str) -> Reason? {
   list = call_order(request)
   list.skipped.first_where(skip => request.people[skip.person].id == id)?.reason

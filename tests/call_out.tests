@@ -4,7 +4,8 @@ import ../relief { call_order }
 import ../src/availability { Clash }
 import ../src/request { Crew, Period, Person, Request }
 import ../src/samples {
-  called, crew, emt, hour, hours, paramedic, reason_for, seat, sick_call, told,
+  called, calls, crew, emt, hour, hours, offered, paramedic, reason_for, seat, sick_call, spare,
+  told,
 }
 
 // The minimum call-out is 4 hours, and the longest extended duty 16. The first person is Ida, a
@@ -16,6 +17,60 @@ fn sam_away(period: Period, others: [Person] = [], crews: [Crew] = []) -> Reques
   request.agreement.max_extended_duty = 16h
   request.agreement.min_call_out = 4h
   request
+}
+
+const ida_for_four = "overtime: Ida>M1 7-9 +7-11"
+const offered_overtime = "Ida is off duty, qualified and rested, and can be offered overtime"
+const minimum = "4h, which is the agreement's minimum call-out"
+const first = "Comes first, having been offered 0h of overtime."
+
+test "two hours in the seat are four hours of overtime" {
+  var request = sam_away(hours(7, 9))
+  expect calls(request) == [ida_for_four]
+  expect told(request, "Ida") == "{offered_overtime} for {minimum}. {first}"
+
+  request.agreement.min_call_out = 0s
+  expect calls(request) == ["overtime: Ida>M1 7-9 +7-9"]
+  expect told(request, "Ida") == "{offered_overtime}. {first}"
+
+  request.agreement.min_call_out = -1h
+  expect call_order(request) fails :negative_call_out
+}
+
+test "a step that's only just short of the minimum is lengthened" {
+  period = Period { start: hour(7), end: hour(11) - each(1m, 1us) }
+  request = sam_away(period)
+  step = call_order(request).calls[0].steps[0]
+  expect step.period == period and step.overtime == [hours(7, 11)]
+  expect told(request, "Ida") == "{offered_overtime} for {minimum}. {first}"
+}
+
+test "a step that's at least the minimum is left alone" {
+  end = each(11, 19)
+  request = sam_away(hours(7, end))
+  expect call_order(request).calls[0].steps[0].overtime == [hours(7, end)]
+  expect told(request, "Ida") == "{offered_overtime}. {first}"
+}
+
+test "a call-out may end after the crew's shift" {
+  expect calls(sam_away(hours(17, 19))) == ["overtime: Ida>M1 17-19 +17-21"]
+}
+
+test "the minimum is nothing to a spare or an extension, or to the order" {
+  people = [spare(paramedic("Gil")), paramedic("Nia"), offered(paramedic("Gus"), 12)]
+  night = Crew { ..crew("N1", [seat("paramedic", "Nia")]), shift: hours(-5, 7) }
+  expect calls(sam_away(hours(7, 9), people, [night])) == [
+    "spare: Gil>M1 7-9",
+    "extension: Nia>M1 7-9 +7-9",
+    ida_for_four,
+    "overtime: Gus>M1 7-9 +7-11",
+  ]
+}
+
+test "the longest extended duty doesn't limit a call-out" {
+  var request = sam_away(hours(7, 9))
+  request.agreement.max_extended_duty = 1h
+  expect calls(request) == [ida_for_four]
 }
 
 test "rest is measured from the end of the call-out" {
@@ -84,10 +139,23 @@ test "a shift with the same hours as a call-out isn't said to be one" {
 
 // Sam is away from 16:00 to 17:00. M2, the first crew, has two paramedics, and Ben's seat only
 // needs an EMT. The people are Ida, Oli, Ann, Ben and then the others.
-fn with_m2(shift: Period, others: [Person] = []) -> Request {
+fn with_m2(shift: Period) -> Request {
   people: List<Person> = [emt("Oli"), paramedic("Ann"), paramedic("Ben")]
   m2 = Crew { ..crew("M2", [seat("paramedic", "Ann"), seat("emt", "Ben")]), shift }
-  sam_away(hours(16, 17), people + others, [m2])
+  sam_away(hours(16, 17), people, [m2])
+}
+
+test "a backfill gets the minimum too, and the mover gets no overtime" {
+  ida = "overtime: Ida>M1 16-17 +16-20"
+  short = with_m2(hours(6, 18))
+  expect calls(short) == [ida, "moves_with_overtime: Oli>M2 16-18 +16-20, Ben>M1 16-17"]
+  expect told(short, "Ben").starts_with(
+    "Ben can leave a seat on M2 once Oli (on overtime for {minimum}) takes a seat on M2."
+  )
+
+  long = with_m2(hours(9, 21))
+  expect calls(long) == [ida, "moves_with_overtime: Oli>M2 16-21 +16-21, Ben>M1 16-17"]
+  expect told(long, "Ben").contains("Oli (on overtime for 5h) takes")
 }
 
 test "a backfill's rest and leave are judged on their whole call-out" {

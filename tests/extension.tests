@@ -4,7 +4,7 @@ import ../relief { call_order }
 import ../src/availability { Clash }
 import ../src/request { Crew, Period, Person, Request, Seat }
 import ../src/samples {
-  crew, emt, hour, hours, offered, paramedic, reason_for, seat, sick_call, spare, told,
+  calls, crew, emt, hour, hours, offered, paramedic, reason_for, seat, sick_call, spare, told,
 }
 
 // The longest extended duty is 16 hours, and Ida is a paramedic who is off duty.
@@ -16,22 +16,6 @@ fn morning(people: [Person], crews: [Crew] = []) -> Request {
 
 fn spare_for(person: Person, start: Int, end: Int) -> Person {
   Person { ..person, spare_shifts: [hours(start, end)] }
-}
-
-fn shown(period: Period) -> Text {
-  "{(period.start - hour(0)) / 1h}-{(period.end - hour(0)) / 1h}"
-}
-
-// Gives each call as its way and steps, with their overtime, as in "extension: Eve>M1 7-19 +18-19".
-fn calls(request: Request) -> List<Text> {
-  call_order(request).calls.map(call => {
-    steps = call.steps.map(step => {
-      "{request.people[step.person].id}>{request.crews[step.to.crew].id} {shown(step.period)}"
-        + step.overtime.map(period => " +{shown(period)}").join("")
-    })
-
-    "{call.way.name}: {steps.join(", ")}"
-  })
 }
 
 fn eve() -> Person { spare_for(offered(paramedic("Eve"), 12), 6, 18) }

@@ -146,7 +146,7 @@ pub fn chains_for(
   used: [Text],
 ) -> List<List<Move>> {
   duty = usable_duty(request, person, seat, needed) else return []
-  extra = if duty.is_shift() { duty.added[..] } else { needed }
+  extra = if duty.is_shift() { duty.added[..] } else { duty.hours[..] }
   own: List<Move> = [
     Move { who: person.id, to: seat, hours: needed, is_overtime: not duty.is_shift(), extra },
   ]

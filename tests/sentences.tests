@@ -36,6 +36,11 @@ fn extension(request: Request, move: Move) -> (Text, Text) {
   )
 }
 
+fn overtime_length(move: Move) -> Text {
+  why = if move.extra == move.hours { "" } else { ", which is the agreement's minimum call-out" }
+  "{move.extra.size}h{why}"
+}
+
 fn how_covered(request: Request, chain: Chain) -> Text {
   if way_of(chain) == 0 { return "is spare, qualified and rested" }
   if chain.size == 1 and has_extension(chain) {
@@ -44,12 +49,18 @@ fn how_covered(request: Request, chain: Chain) -> Text {
   }
 
   if chain.size == 1 {
-    return "is off duty, qualified and rested, and can be offered overtime"
+    how_long = if chain[0].extra == chain[0].hours {
+      ""
+    } else {
+      " for {overtime_length(chain[0])}"
+    }
+
+    return "is off duty, qualified and rested, and can be offered overtime{how_long}"
   }
 
   var parts = List<Text>(), filled = ""
   for at, move in chain[..chain.size - 1] {
-    first = if move.is_overtime { "on overtime for {move.hours.size}h" } else { "spare" }
+    first = if move.is_overtime { "on overtime for {overtime_length(move)}" } else { "spare" }
     unextended = if at == 0 { first } else { "from {filled}" }
     from = if has_extension([move]) { "who would {extension(request, move).1}" } else { unextended }
     filled = crew_of(request, move)
@@ -331,6 +342,8 @@ const phrases: List<Text> = [
   "work during their call-out",
   "leave during their call-out",
   "after their call-out",
+  "minimum call-out.",
+  "minimum call-out)",
 ]
 
 test "every kind of sentence is checked" {

@@ -89,6 +89,7 @@ func (d drawer) district() (r Request) {
 		MinRest: d.moment(1, 12).Sub(midnight), MaxMoves: d.IntN(4),
 		Priorities:      few(d, 2, func() Priority { return pick(d, Priority{SameStation: true}, Priority{Group: group()}) }),
 		MaxExtendedDuty: pick(d, 0, d.moment(6, 16).Sub(midnight)),
+		MinCallOut:      pick(d, 0, d.moment(2, 12).Sub(midnight)),
 	}
 	return r
 }

@@ -103,9 +103,11 @@ type Step struct {
 	Person string
 	From   *Place // The seat that they leave, or nil if they're spare, extended or off duty.
 	To     Place
-	Period Period
+	Period Period // The hours in the seat.
 
-	// The parts of Period that are overtime, in time order. Only a call's first step can have any.
+	// Only a call's first step can have overtime. For an extension, it's the parts of Period outside
+	// the person's shift, in time order. For someone off duty, it's the whole call-out, as one period.
+	// That ends after Period if MinCallOut is longer, and they spend the difference at the station.
 	Overtime []Period
 }
 

@@ -118,6 +118,15 @@ func TestOvertimeCanBackfillAMove(t *testing.T) {
 	})
 }
 
+func TestACallOutRunsOnAfterAShortStep(t *testing.T) {
+	request := sickCall()
+	request.Vacancy.Period = hours(17, 19)
+	request.Agreement.MinCallOut = 4 * time.Hour
+	expect(t, mustOrder(t, request).Calls[2].Steps, []Step{
+		{Person: "Part", To: Place{"M1", 1}, Period: hours(17, 19), Overtime: []Period{hours(17, 21)}},
+	})
+}
+
 func TestAShiftCanBeExtendedUpToTheLimit(t *testing.T) {
 	request := sickCall()
 	request.People[10].SpareShifts = []Period{hours(9, 17)}

@@ -87,6 +87,19 @@ func TestSixThousandPeopleWhoCouldBackfillOnOvertime(t *testing.T) {
 	expectQuick(t, stretchedService(crews), map[Way]int{Spare: 1, Overtime: 5, MovesWithOvertime: 1 + crews})
 }
 
+func TestSixThousandPeopleWhoWouldGetTheMinimumCallOut(t *testing.T) {
+	const crews = 2000
+	request := stretchedService(crews)
+	request.Vacancy.Period = hours(17, 19)
+	request.Vacancy.Declined = append(request.Vacancy.Declined, "Eve") // She has no work coming.
+	request.Agreement.MinCallOut = 4 * time.Hour
+	expectQuick(t, request, map[Way]int{Spare: 1, Overtime: 6, MovesWithOvertime: 1 + crews})
+
+	// Now the call-out would end too near their next work.
+	request.Agreement.MinCallOut = 6 * time.Hour
+	expectQuick(t, request, map[Way]int{Spare: 1, Overtime: 6})
+}
+
 // staggeredService makes the stretched service's EMTs spare, for a shift that no crew's lies within.
 func staggeredService(crews int, shift Period) Request {
 	request := stretchedService(crews)
