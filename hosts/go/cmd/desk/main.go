@@ -68,8 +68,9 @@ func makeCall(request *relief.Request, call relief.Call, answers *bufio.Scanner,
 		steps = slices.Concat(steps[1:], steps[:1])
 	}
 	for _, step := range steps {
+		asked := hoursAsked(step)
 		question := fmt.Sprintf("Will %s work on %s from %s to %s?", step.Person, step.To.Crew,
-			step.Period.Start.Format("15:04"), step.Period.End.Format("15:04"))
+			asked.Start.Format("15:04"), asked.End.Format("15:04"))
 		isYes, err := ask(question, answers, out)
 		if err != nil {
 			return false, err
@@ -82,6 +83,17 @@ func makeCall(request *relief.Request, call relief.Call, answers *bufio.Scanner,
 		}
 	}
 	return true, nil
+}
+
+// hoursAsked is a step's time in the seat, and any more that it takes to make up a call-out.
+func hoursAsked(step relief.Step) relief.Period {
+	asked := step.Period
+	for _, overtime := range step.Overtime {
+		if overtime.End.After(asked.End) {
+			asked.End = overtime.End
+		}
+	}
+	return asked
 }
 
 func ask(question string, answers *bufio.Scanner, out io.Writer) (bool, error) {

@@ -151,6 +151,33 @@ func TestBothEndsOfAnExtensionCount(t *testing.T) {
 	expectOffered(t, request, map[string]float64{"Una": 12, "Vic": 24, "Ida": 2 + 3})
 }
 
+// withSamLate has a minimum call-out of four hours, and Sam away from 07:00 to 09:00.
+func withSamLate(request relief.Request) relief.Request {
+	request.Agreement.MinCallOut = 4 * time.Hour
+	request.Vacancy.Period = hours(7, 9)
+	return request
+}
+
+func TestTheWholeCallOutIsAskedForAndCounted(t *testing.T) {
+	const ida = "Will Ida work on Medic 1 from 07:00 to 11:00? (y/n)\n"
+	for answer, ending := range map[string]string{"y\n": "Ida covers Medic 1.\n", "n\n": "Nobody is left to call.\n"} {
+		request := withSamLate(sickCall())
+		request.Agreement.MaxExtendedDuty = 16 * time.Hour
+		request.Crews = request.Crews[:1]
+		request.People = append(request.People[:2], *personOf(&request, "Ida"))
+		expectDesk(t, &request, answer, ida+ending)
+		expectOffered(t, request, map[string]float64{"Ida": 4})
+	}
+}
+
+func TestABackfillIsAskedForTheirCallOutAndTheMoverJustForTheSeat(t *testing.T) {
+	request := withSamLate(overtimeMorning())
+	request.Crews[1].Shift = hours(0, 10)
+	expectDesk(t, &request, "y\ny\n", "Will Ben work on Medic 1 from 07:00 to 09:00? (y/n)\n"+
+		"Will Oli work on Medic 2 from 07:00 to 11:00? (y/n)\nBen covers Medic 1.\n")
+	expectOffered(t, request, map[string]float64{"Oli": 12 + 4})
+}
+
 func TestSilenceIsNotARefusal(t *testing.T) {
 	request := sickCall()
 	err := findCover(&request, bufio.NewScanner(strings.NewReader("")), &strings.Builder{})

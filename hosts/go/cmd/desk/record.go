@@ -21,30 +21,31 @@ func recordCover(request *relief.Request, call relief.Call) {
 	for _, step := range call.Steps {
 		if isPartial {
 			person := personOf(request, step.Person)
-			person.OtherWork = append(person.OtherWork, step.Period)
+			person.OtherWork = append(person.OtherWork, hoursAsked(step))
 		} else {
 			changeSeat(request, step)
 		}
 	}
 }
 
-// changeSeat keeps any of the person's old hours that the new seat lacks, as those need rest too.
+// changeSeat keeps any of the person's old shift or call-out that the new seat lacks, as those hours
+// need rest too.
 func changeSeat(request *relief.Request, step relief.Step) {
 	crewOf(request, step.To.Crew).Seats[step.To.Seat].Holder = step.Person
 
-	person, old := personOf(request, step.Person), step.Period
+	person, duty := personOf(request, step.Person), hoursAsked(step)
 	spare := slices.IndexFunc(person.SpareShifts, func(p relief.Period) bool { return overlaps(p, step.Period) })
 	if step.From != nil {
-		old = crewOf(request, step.From.Crew).Shift
+		duty = crewOf(request, step.From.Crew).Shift
 	} else if spare >= 0 {
-		old = person.SpareShifts[spare]
+		duty = person.SpareShifts[spare]
 		person.SpareShifts = slices.Concat(person.SpareShifts[:spare], person.SpareShifts[spare+1:])
 	}
-	if old.Start.Before(step.Period.Start) {
-		person.OtherWork = append(person.OtherWork, relief.Period{Start: old.Start, End: step.Period.Start})
+	if duty.Start.Before(step.Period.Start) {
+		person.OtherWork = append(person.OtherWork, relief.Period{Start: duty.Start, End: step.Period.Start})
 	}
-	if old.End.After(step.Period.End) {
-		person.OtherWork = append(person.OtherWork, relief.Period{Start: step.Period.End, End: old.End})
+	if duty.End.After(step.Period.End) {
+		person.OtherWork = append(person.OtherWork, relief.Period{Start: step.Period.End, End: duty.End})
 	}
 }
 

@@ -134,3 +134,14 @@ func TestASecondExtensionCountsTheFirst(t *testing.T) {
 	accept(t, &request, "Ben")
 	expectOutcome(t, request, hours(21, 23), "Una", relief.RestBefore)
 }
+
+func TestWhoeverWasCalledInNeedsRestAfterTheWholeCallOut(t *testing.T) {
+	for _, shift := range []relief.Period{hours(7, 19), hours(7, 9)} {
+		request := withSamLate(sickCall())
+		request.Crews[0].Shift = shift
+		accept(t, &request, "Ida")
+		expectOutcome(t, request, hours(10, 14), "Ida", relief.AlreadyWorking)
+		expectOutcome(t, request, hours(21, 33), "Ida", relief.RestBefore)
+		expectOutcome(t, request, hours(22, 34), "Ida", relief.Overtime)
+	}
+}

@@ -10,8 +10,9 @@ import (
 	"relief"
 )
 
-const minRest = 11 // In hours, as in the sample.
-const maxDuty = 18 // In hours, where extension is allowed.
+const minRest = 11   // In hours, as in the sample.
+const maxDuty = 18   // In hours, where extension is allowed.
+const minCallOut = 8 // In hours, where there's a minimum.
 
 // hourOf is what one person really does in one hour.
 type hourOf struct {
@@ -87,8 +88,14 @@ func (world truth) extensionHarm(step relief.Step) string {
 	return ""
 }
 
+// callOut is how long someone who is called in for a step really stays.
+func callOut(step relief.Step, agreement relief.Agreement) relief.Period {
+	length := max(step.Period.End.Sub(step.Period.Start), agreement.MinCallOut)
+	return relief.Period{Start: step.Period.Start, End: step.Period.Start.Add(length)}
+}
+
 // harm says what would really go wrong if a call were carried out, or returns "".
-func (world truth) harm(call relief.Call) string {
+func (world truth) harm(call relief.Call, agreement relief.Agreement) string {
 	for i, step := range call.Steps {
 		if call.Way == relief.Extension && i == 0 {
 			if harm := world.extensionHarm(step); harm != "" {
@@ -101,7 +108,14 @@ func (world truth) harm(call relief.Call) string {
 			from = *step.From
 		}
 		isOvertime := call.Way == relief.Overtime || (call.Way == relief.MovesWithOvertime && i == 0)
-		for _, hour := range hoursIn(step.Period) {
+		worked := step.Period
+		if isOvertime {
+			worked = callOut(step, agreement)
+			if !slices.Equal(step.Overtime, []relief.Period{worked}) {
+				return step.Person + " would be charged with the wrong hours"
+			}
+		}
+		for _, hour := range hoursIn(worked) {
 			if world[step.Person][hour] != (hourOf{isOnDuty: !isOvertime, seat: from}) {
 				return step.Person + " is sick, or isn't where the call says"
 			}
@@ -170,11 +184,14 @@ func stagger(rng *rand.Rand, request *relief.Request, world truth) {
 
 func TestNoCallDoesHarmInARunOfVacancies(t *testing.T) {
 	rng := rand.New(rand.NewPCG(3, 4))
-	accepted := map[relief.Way]int{}
-	for district := range 6000 {
+	accepted, lengthened := map[relief.Way]int{}, 0
+	for district := range 9000 {
 		request, world := drawDays(rng)
 		if district >= 3000 {
 			stagger(rng, &request, world)
+		}
+		if district >= 6000 {
+			request.Agreement.MinCallOut = minCallOut * time.Hour
 		}
 		for range 6 {
 			crew := request.Crews[rng.IntN(len(request.Crews))]
@@ -194,7 +211,7 @@ func TestNoCallDoesHarmInARunOfVacancies(t *testing.T) {
 			}
 			world.set(sick, period, hourOf{isSick: true})
 			for _, call := range calls {
-				if harm := world.harm(call); harm != "" {
+				if harm := world.harm(call, request.Agreement); harm != "" {
 					t.Fatalf("in district %d, %s: %s", district, harm, call.Explanation)
 				}
 			}
@@ -204,6 +221,13 @@ func TestNoCallDoesHarmInARunOfVacancies(t *testing.T) {
 				call = calls[len(calls)-1] // Moves with overtime come last, so they're seldom reached.
 			}
 			recordCover(&request, call)
+			if first := call.Steps[0]; call.Way == relief.Overtime || call.Way == relief.MovesWithOvertime {
+				stay := callOut(first, request.Agreement)
+				world.set(first.Person, stay, hourOf{isOnDuty: true})
+				if stay.End.After(first.Period.End) {
+					lengthened++
+				}
+			}
 			for _, step := range call.Steps {
 				world.set(step.Person, step.Period, hourOf{isOnDuty: true, seat: step.To})
 			}
@@ -211,7 +235,7 @@ func TestNoCallDoesHarmInARunOfVacancies(t *testing.T) {
 		}
 	}
 	if min(accepted[relief.Spare], accepted[relief.Moves], accepted[relief.Extension],
-		accepted[relief.Overtime], accepted[relief.MovesWithOvertime]) < 100 {
-		t.Errorf("too few calls of some kind were accepted: %v", accepted)
+		accepted[relief.Overtime], accepted[relief.MovesWithOvertime], lengthened) < 100 {
+		t.Errorf("too few calls of some kind were accepted: %v, with %d lengthened", accepted, lengthened)
 	}
 }
