@@ -36,6 +36,13 @@ export fn call_order(request: Request) -> CallOrder fails Problem {
     every call in result.calls { rules.is_harmless_overtime(request, call) }
   }
 
+  // Nobody is called in for less than the minimum, or stays on for it at the cost of rest or leave.
+  claim if succeeds {
+    every call in result.calls {
+      every step in call.steps { rules.is_harmless_call_out(request, step) }
+    }
+  }
+
   // No extension makes a duty too long, or costs anyone their rest, their leave or their turn.
   claim if succeeds {
     every call in result.calls { rules.is_harmless_extension(request, call) }
@@ -155,7 +162,10 @@ fn call_for(
       and rules.has_best_chain(roster.request, result)
       and rules.is_harmless_overtime(roster.request, result)
       and rules.is_harmless_extension(roster.request, result)
-      and every step in result.steps { rules.lists_its_overtime(roster.request, step) }
+      and every step in result.steps {
+        rules.lists_its_overtime(roster.request, step)
+          and rules.is_harmless_call_out(roster.request, step)
+      }
   }
 
   claim if fails Reason(reason) { rules.is_true_reason(roster.request, person, reason) }

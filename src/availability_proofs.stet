@@ -125,10 +125,11 @@ spec fn names_clash(reason: Reason, request: Request, chosen: Candidate, others:
   is_extended = chosen.is_extended_by(vacancy)
   any work in others {
     period = work.period
-    is_partial = chosen.source is :off_duty and work.source is not none
+    is_partial = chosen.source is :off_duty
+      and work.source is not none
+      and not rules.are_apart(period, vacancy, 0s)
     match reason {
-      :partial_shift(shift) =>
-        shift == period and is_partial and not rules.are_apart(period, hours, 0s)
+      :partial_shift(shift) => shift == period and is_partial
       :already_working(clash) => clash == Clash { work: period, hours, is_extended }
         and not is_partial
         and not rules.are_apart(period, hours, 0s)
@@ -157,7 +158,7 @@ proof fn listed_clash_is_true(
   require rules.duty_hours(request, chosen.person, chosen.source) == chosen.hours
   require names_clash(reason, request, chosen, others)
 
-  spec hours = rules.together(chosen.hours, request.vacancy.period)
+  spec hours = rules.whole_duty(request, chosen.source, chosen.hours)
   claim rules.is_true_clash(request, chosen.person, chosen.source, hours, reason)
 
   if reason is :rest_before(clash) {

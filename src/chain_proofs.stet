@@ -49,6 +49,7 @@ pub spec fn could_take(
 pub spec fn has_true_overtime(request: Request, steps: [Step]) -> Bool {
   every step in steps {
     rules.lists_its_overtime(request, step)
+      and rules.is_harmless_call_out(request, step)
       and step.overtime.is_empty() == (rules.start_of(request, step) is :spare)
   }
 }

@@ -19,6 +19,7 @@ pub fn Freed.sent_to(self, request: Request, place: Place, period: Period) -> Li
   spec start = @start(request, period)
   proved require @is_valid(request, start)
   proved require rules.is_within(request.vacancy.period, period)
+  proved require rules.is_sensible_call_out(request)
   proved require could_take(request, start, @candidate, place, period)
   proved require request.vacancy.period.start < request.vacancy.period.end
   proved require @candidate.hours.start < @candidate.hours.end

@@ -51,7 +51,7 @@ pub type Roster {
   pub readonly seats_held: List<List<Place>>,
 }
   claim @request.agreement.min_rest > 0s and @request.agreement.max_moves >= 0
-  claim @request.agreement.max_extended_duty >= 0s
+  claim @request.agreement.max_extended_duty >= 0s and rules.is_sensible_call_out(@request)
   claim @request.vacancy.period.start < @request.vacancy.period.end
   claim every place: Place { rules.is_vacant_seat(@request, place) == (place == @vacant) }
   claim rules.are_sensible_crews(@request.crews) and rules.are_holders_known(@request)

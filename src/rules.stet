@@ -74,10 +74,17 @@ pub spec fn is_sensible_vacancy(request: Request) -> Bool {
   }
 }
 
+// The minimum isn't negative, and is up by the last time that a Moment can hold.
+pub spec fn is_sensible_call_out(request: Request) -> Bool {
+  minimum = request.agreement.min_call_out
+  minimum >= 0s and request.vacancy.period.start.micros() + minimum.micros() <= 1 << 59
+}
+
 pub spec fn makes_sense(request: Request) -> Bool {
   request.agreement.min_rest > 0s
     and request.agreement.max_moves >= 0
     and request.agreement.max_extended_duty >= 0s
+    and is_sensible_call_out(request)
     and are_sensible_people(request.people)
     and are_sensible_crews(request.crews)
     and are_holders_known(request)
@@ -151,11 +158,24 @@ pub spec fn is_extendable(request: Request, source: Source, shift: Period) -> Bo
     and (source is :spare(_) or (source is :kept_seat(_) and are_apart(shift, vacancy, 0s)))
 }
 
-// The period is overtime, is within the person's shift, or is an extension of it that's allowed.
-// That leaves them their rest before and after.
+// Someone who is called in for a period that's shorter than the minimum stays until that's up.
+pub spec fn call_out(request: Request, period: Period) -> Period {
+  minimum = request.agreement.min_call_out
+  if period.end - period.start < minimum {
+    Period { start: period.start, end: period.start + minimum }
+  } else {
+    period
+  }
+}
+
+// The period starts a call-out, is within the person's shift, or is an extension of it that's
+// allowed. That leaves them their rest before and after, and adds no hours during their leave.
 pub spec fn is_rested(request: Request, person: Size, source: Source, period: Period) -> Bool {
   rest = request.agreement.min_rest
-  if source is :off_duty { return is_clear(request, person, source, period, rest) }
+  if source is :off_duty {
+    return is_clear(request, person, source, call_out(request, period), rest)
+      and not has_leave(request, person, call_out(request, period))
+  }
 
   shift = duty_hours(request, person, source) else return false
   if is_within(period, shift) {
@@ -269,8 +289,8 @@ pub spec fn covers_vacancy(request: Request, call: Call) -> Bool {
 
 spec fn is_during(time: Moment, period: Period) -> Bool { period.start <= time < period.end }
 
-// The step lists just the times in it that are outside the person's shift, if they have one.
-// They're in order, and in as few periods as can be.
+// The step lists just the times in it that are outside the person's shift, or if they have none,
+// their call-out. They're in order, and in as few periods as can be.
 pub spec fn lists_its_overtime(request: Request, step: Step) -> Bool {
   opaque
   shift = duty_hours(request, step.person, step.source) else return false
@@ -278,9 +298,13 @@ pub spec fn lists_its_overtime(request: Request, step: Step) -> Bool {
     has_length(part) and (at == 0 or step.overtime[at - 1].end < part.start)
   })
     and every time: Moment {
-      is_rostered = step.source is not :off_duty and is_during(time, shift)
-      (any part in step.overtime { is_during(time, part) })
-        == (is_during(time, step.period) and not is_rostered)
+      is_overtime = if step.source is :off_duty {
+        is_during(time, call_out(request, step.period))
+      } else {
+        is_during(time, step.period) and not is_during(time, shift)
+      }
+
+      (any part in step.overtime { is_during(time, part) }) == is_overtime
     }
 }
 
@@ -506,6 +530,19 @@ pub spec fn is_harmless_overtime(request: Request, call: Call) -> Bool {
   }
 }
 
+// Whoever is called in is offered one period. It starts with their step, covers it, is no shorter
+// than the minimum and no longer than it has to be, and costs them no rest or leave.
+pub spec fn is_harmless_call_out(request: Request, step: Step) -> Bool {
+  if step.source is not :off_duty { return true }
+
+  [offer] = step.overtime else return false
+  Agreement { min_rest, min_call_out, .. } = request.agreement
+  offer.start == step.period.start
+    and offer.end - offer.start == max(min_call_out, step.period.end - step.period.start)
+    and is_clear(request, step.person, :off_duty, offer, min_rest)
+    and not has_leave(request, step.person, offer)
+}
+
 // A shift and a step make one unbroken duty, which ends within the limit of its start. Each is a
 // full rest away from the person's other work, and clear of their leave.
 pub spec fn is_bearable(request: Request, step: Step, shift: Period) -> Bool {
@@ -607,6 +644,12 @@ pub spec fn extended_duty(request: Request, person: Size, source: Source) -> Per
   }
 }
 
+// All of the time that someone would be on duty for, to take the vacant seat from these hours.
+pub spec fn whole_duty(request: Request, source: Source, hours: Period) -> Period {
+  vacancy = request.vacancy.period
+  if source is :off_duty { call_out(request, vacancy) } else { together(hours, vacancy) }
+}
+
 // The gap is less than the agreed rest, and none of the person's other work is any nearer.
 pub spec fn is_least_rest(
   request: Request,
@@ -632,11 +675,13 @@ pub spec fn is_true_clash(
   match reason {
     :partial_shift(shift) => source is :off_duty
       and is_other_shift(request, person, source, shift)
-      and not are_apart(shift, hours, 0s)
+      and not are_apart(shift, request.vacancy.period, 0s)
     :already_working(clash) => clash.hours == hours
       and clash.is_extended == is_longer
       and is_other_work(request, person, source, clash.work)
-      and (source is not :off_duty or request.people[person].other_work.has(clash.work))
+      and (source is not :off_duty
+        or request.people[person].other_work.has(clash.work)
+        or are_apart(clash.work, request.vacancy.period, 0s))
       and not are_apart(clash.work, hours, 0s)
     :rest_before(clash) => clash.hours == hours
       and clash.is_extended == is_longer
@@ -678,13 +723,16 @@ pub spec fn is_true_reason(request: Request, person: Size, reason: Reason) -> Bo
       and any source: Source {
         duty_hours(request, person, source) is some(hours)
           and would_work(request, person, source, hours)
-          and is_true_clash(request, person, source, together(hours, vacancy), reason)
+          and is_true_clash(request, person, source, whole_duty(request, source, hours), reason)
       }
     :on_leave(leave) => who.leave.has(leave)
       and (not are_apart(leave, vacancy, 0s)
         or (is_never_rested(request, person) and any source: Source {
           extended_duty(request, person, source) is some(duty) and not are_apart(leave, duty, 0s)
-        }))
+        })
+        or (is_never_rested(request, person)
+          and would_work(request, person, :off_duty, vacancy)
+          and not are_apart(leave, call_out(request, vacancy), 0s)))
     :too_long(duty) => is_never_rested(request, person)
       and not is_away(request, person)
       and duty.end - duty.start > request.agreement.max_extended_duty
