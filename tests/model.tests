@@ -398,6 +398,13 @@ test "the order of the request's people makes no difference" (seed: u64) {
   expect call_order(reversed).explanations.reversed() == call_order(request).explanations
 }
 
+test "a minimum call-out that the vacancy meets makes no difference" (seed: u64) {
+  request = each(busy_district(seed), stretched_district(seed), staggered_district(seed))
+  var with_minimum = copy request
+  with_minimum.agreement.min_call_out = each(1us, request.vacancy.period.length())
+  expect call_order(with_minimum) == call_order(request)
+}
+
 // A blank says that there's no station, so it must rank people as a name that nobody shares would.
 test "nobody gains from a station that's left blank" {
   for seed in 0..2_000 {
