@@ -83,12 +83,17 @@ func main() {
   carry them out in order, so that nobody leaves a seat before their backfill has arrived.
 - **Set `MaxExtendedDuty` to allow extension.** It's the longest that a shift and its extension may
   last together, and zero allows none. Only a spare shift or a seat is extended, never `OtherWork`.
+- **Set `MinCallOut` for a minimum call-out.** Zero means none. If a step is shorter, someone who is
+  called in from off duty stays on at the station, with no seat, until the minimum is up.
+- **Ask someone off duty for the whole call-out.** That's their step's one `Overtime` period. The
+  step's `Period` is just the hours in the seat, and may end sooner.
 - **Ask for overtime or an extension last.** In `Extension` and `MovesWithOvertime`, it's the first
   of the `Steps`. Ask everyone who would move before that, so that nobody is charged with an offer
   for a chain that has failed.
 - **Count each offer of overtime,** whatever the answer. Add the step's `Overtime` periods to the
   `OvertimeOffers` of that step's person. For an extension, they're just the extra hours. For
-  someone off duty, they're the whole step, which can be longer than the vacancy. Movers have none.
+  someone off duty, they're the whole call-out, which can be longer than the step or the vacancy.
+  Movers have none.
 - **After a no,** add the person who said it to `Vacancy.Declined`, and ask again.
 - **Before you ask about another vacancy,** give the sick person `Leave`, and record any yes, as the
   desk's [record.go](hosts/go/cmd/desk/record.go) does, so that later lists see the whole duty:
@@ -97,6 +102,8 @@ func main() {
     seat lacks, as `OtherWork`. Someone who is extended from a seat keeps that seat too.
   - Otherwise leave the seats and spare shifts alone, and add each step's period to that person's
     `OtherWork`. For those hours, the crews concerned then count as short, and lend nobody.
+  - Either way, add any of a call-out that comes after its step to that person's `OtherWork`, or
+    their rest would be measured from too early.
 
 A request for 10,000 people, with 2,000 crews on shift and 6,000 people who could backfill them,
 takes about 0.1 s. The time grows with the seats times the backfills who can't fill them, so it's
@@ -117,8 +124,10 @@ them exactly.
 - An extension is of a spare shift that overlaps or meets the vacancy, or of a seat's shift that
   meets it and doesn't overlap the step. The whole duty is within the limit, has no leave in it, and
   has the agreed rest before and after. With the limit at zero, nobody is extended or "too long".
-- Each step lists, in time order, just its time outside the person's shift as overtime. For someone
-  off duty, that's all of it.
+- Nobody is called in from off duty for less than the minimum call-out. Their overtime is one period
+  that starts with their step, and lasts as long as the step or the minimum, whichever is longer.
+  They have no leave during any of it, and have the agreed rest before and after.
+- Any other step lists, in time order, just its time outside the person's shift as overtime.
 - Everyone in a call is qualified for their seat, and isn't the absent person, on leave or someone
   who has said no.
 - Each call fills the vacant seat, with no more moves than the agreement allows.
@@ -141,18 +150,19 @@ them exactly.
   - "No backfill" means that no chain within the agreement's limit would free them, from a spare, by
     extension or from overtime, leaving aside anyone who could take the vacant seat.
   - The hours that they'd be on duty for are a shift of theirs that spans the vacancy, or else
-    their extended duty if they have a shift to extend, or else the vacancy's own.
-  - A partial shift or other work is theirs, and overlaps those hours. It's never a partial shift if
-    they have one that could be extended.
+    their extended duty if they have a shift to extend, or else their call-out.
+  - A partial shift or other work is theirs, and overlaps those hours. A partial shift overlaps the
+    vacancy itself, and is never the reason if they have a shift that could be extended.
   - Rest before or after names work on that side of those hours. It leaves less than the agreed
     rest, and none of their other work is nearer.
   - "Too long" names their extended duty, which is over the limit.
-  - Leave is theirs, and is during the vacancy or their extended duty.
+  - Leave is theirs, and is during the vacancy, their extended duty or their call-out.
   - An absence, refusal, missing qualification or short crew is as the request gives it.
     Someone with leave during the vacancy is never skipped for their other work.
 - A request is refused just when it makes no sense: an id is repeated or unknown, a period doesn't
   end after it starts, the vacancy isn't a seat within its crew's shift, the rest isn't more than
-  zero, or the limit on moves or the longest extended duty is negative.
+  zero, the limit on moves, the longest extended duty or the minimum call-out is negative, or that
+  minimum would end after the last time that the library can hold.
 - No request makes the library panic, unless memory runs out. This takes one thing on trust from
   Stet's own library: that its sort only looks at the items of the list.
 
@@ -162,20 +172,22 @@ splits the vacancy between people, backfills for less than the rest of a shift, 
 short crew. So an empty list doesn't show that none of those would work.
 
 ## What's only tested
-- The sentences. On 20,000 generated districts, a slow model works out every word again, including
+- The sentences. On 25,000 generated districts, a slow model works out every word again, including
   the names, hours and call numbers. Those districts use whole hours, so another test reads
   generated lengths of time back from their words, to the microsecond.
 - That the proved rules are the ones that were meant. The same model goes hour by hour and tries
-  every chain. On 70,000 districts it has to give the same calls, and find each skip's reason true.
-- Which problem a refused request is told of.
+  every chain. On 90,000 districts it has to give the same calls, and find each skip's reason true.
+- Which problem a refused request is told of, and which reason a person is given if several are true.
+- That a minimum call-out which the vacancy meets changes no call, skip or explanation.
 - The Go package, which copies values in and out. 5,000 generated districts, with times to the
   microsecond in several zones, go both through it and as JSON to a Stet program, and have to get
   the same answers. Other tests have it refuse unset times, empty person ids and the like, and call
   it from many goroutines at once.
-- The desk's order of asking, whom it counts an offer against, and for what hours.
+- The desk's order of asking, the hours that it asks for, and those that it counts as an offer
+  against each person.
 - That a request for 10,000 people, with 6,000 who could backfill on overtime or by extension, takes
   under two seconds.
-- Recording a yes. Over 6,000 generated runs of vacancies, no later call names anyone who is really
+- Recording a yes. Over 9,000 generated runs of vacancies, no later call names anyone who is really
   sick, unrested or elsewhere, extends a real duty past the limit, or leaves a crew short.
 
 `stet prove` checks the proofs, and `stet test --scripts` runs all of the tests. A plain `go test`
