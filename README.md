@@ -177,7 +177,8 @@ short crew. So an empty list doesn't show that none of those would work.
   generated lengths of time back from their words, to the microsecond.
 - That the proved rules are the ones that were meant. The same model goes hour by hour and tries
   every chain. On 90,000 districts it has to give the same calls, and find each skip's reason true.
-- Which problem a refused request is told of, and which reason a person is given if several are true.
+- Which problem a refused request is told of, and which reason a person is given if several are
+  true.
 - That a minimum call-out which the vacancy meets changes no call, skip or explanation.
 - The Go package, which copies values in and out. 5,000 generated districts, with times to the
   microsecond in several zones, go both through it and as JSON to a Stet program, and have to get

@@ -88,7 +88,7 @@ pub fn can_take(
   if obstacle(roster.request, candidate.person, place, period) is not none { return false }
 
   // A candidate is only known to be free for the vacancy, which may be shorter. But for someone off
-  // duty that includes the minimum call-out, which ends at the same time for every step.
+  // duty that includes the minimum call-out, as every step starts when the vacancy does.
   if is_extended { return can_extend(roster, candidate, period) }
   candidate.source is not :off_duty or is_rested_for(roster, candidate, period)
 }
