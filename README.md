@@ -114,62 +114,80 @@ then rules nearly all of them out.
 ## What's proved
 These hold for every answer that the Stet library returns. [src/rules.stet](src/rules.stet) states
 them exactly.
+
+**Every call is safe.**
+- It fills the vacant seat, with no more moves than the agreement allows. Nobody is in it twice.
+- Everyone in it is qualified for their seat, and has no leave during their step. None of them is
+  the absent person, or has said no.
+- Everyone in it has the agreed rest before and after their duty: their shift, with any extension,
+  or else their call-out.
 - Any other ambulance that loses someone has a qualified person in every seat, from the start of the
-  vacancy to the end of its shift. Each seat is filled in the step before it's emptied.
-- Everyone in a call has the agreed rest between those hours and all of their other work, before and
-  after. Nobody is in a call twice.
-- Only a call's first step can be overtime or an extension. As a backfill, it runs from the start of
-  the vacancy to the end of that crew's shift, and the person is rested before and after all of
-  those hours.
-- An extension is of a spare shift that overlaps or meets the vacancy, or of a seat's shift that
-  meets it and doesn't overlap the step. The whole duty is within the limit, has no leave in it, and
-  has the agreed rest before and after. With the limit at zero, nobody is extended or "too long".
+  vacancy to the end of its shift. Each backfill comes before the move that it allows, and is for
+  all of those hours.
+
+**Overtime keeps to the agreement.**
+- Only a call's first step can be overtime or an extension.
 - Nobody is called in from off duty for less than the minimum call-out. Their overtime is one period
   that starts with their step, and lasts as long as the step or the minimum, whichever is longer.
-  They have no leave during any of it, and have the agreed rest before and after.
-- Any other step lists, in time order, just its time outside the person's shift as overtime.
-- Everyone in a call is qualified for their seat, and isn't the absent person, on leave or someone
-  who has said no.
-- Each call fills the vacant seat, with no more moves than the agreement allows.
-- Calls go by spare staff, moves, extension, overtime and moves with overtime, and then by fewest
-  moves. After that they go by whoever would take the vacant seat: the agreement's priorities, the
-  fewest overtime hours offered, seniority and then the id. But chains by extension or with overtime
-  first go by the person who'd work the overtime, ranked in the same way for the seat they'd fill.
-- A chain only rests on an extension if no unextended spare could free that call's person within the
-  limit on moves, and only on overtime if no extension could either.
-- Each seat in a chain is backfilled with the fewest moves that could do it, from a spare, by
-  extension or from overtime as that chain is. Of those who could fill it in that many, the one
-  chosen is first by the priorities, overtime hours offered and seniority. So nobody is offered
-  overtime or an extension as a backfill ahead of someone who ranks first for that seat and could
-  safely work it in the same way. Throughout, anyone who could take the vacant seat is left aside as
-  a backfill.
-- If there's any safe way to cover the vacancy, even with such a backfill, the list has one, by that
-  way or an earlier one. It moves no more people, unless that saves it from an extension or from
-  moves with overtime.
-- Each person is either called or skipped, once, and the reason for a skip is true:
-  - "No backfill" means that no chain within the agreement's limit would free them, from a spare, by
-    extension or from overtime, leaving aside anyone who could take the vacant seat.
-  - The hours that they'd be on duty for are a shift of theirs that spans the vacancy, or else
-    their extended duty if they have a shift to extend, or else their call-out.
-  - A partial shift or other work is theirs, and overlaps those hours. A partial shift overlaps the
-    vacancy itself, and is never the reason if they have a shift that could be extended.
-  - Rest before or after names work on that side of those hours. It leaves less than the agreed
-    rest, and none of their other work is nearer.
-  - "Too long" names their extended duty, which is over the limit.
-  - Leave is theirs, and is during the vacancy, their extended duty or their call-out.
-  - An absence, refusal, missing qualification or short crew is as the request gives it.
-    Someone with leave during the vacancy is never skipped for their other work.
-- A request is refused just when it makes no sense: an id is repeated or unknown, a period doesn't
-  end after it starts, the vacancy isn't a seat within its crew's shift, the rest isn't more than
-  zero, the limit on moves, the longest extended duty or the minimum call-out is negative, or that
-  minimum would end after the last time that the library can hold.
-- No request makes the library panic, unless memory runs out. This takes one thing on trust from
-  Stet's own library: that its sort only looks at the items of the list.
+  They have no leave during any of it.
+- Anyone else's overtime is just the part of their step that's outside their shift, in time order.
+- Only two kinds of shift are extended: a spare shift that overlaps or meets the vacancy, and a
+  seat's shift that meets it and doesn't overlap the step. The whole duty is within the limit, and
+  has no leave in it. With the limit at zero, nobody is extended or skipped as "too long".
 
-The proofs stop at the values that the Stet library returns. They don't cover its words, the Go
-package, or how long a call takes. A "safe way" is one that [NOTES.md](NOTES.md) allows. It never
-splits the vacancy between people, backfills for less than the rest of a shift, or borrows from a
-short crew. So an empty list doesn't show that none of those would work.
+**The order is the agreement's.** People rank by the agreement's priorities for the seat that they'd
+fill, then by the fewest overtime hours offered, then by seniority, and last by id.
+- Calls go by spare staff, moves, extension, overtime and moves with overtime, and then by fewest
+  moves.
+- After that, they go by the rank of whoever would take the vacant seat. But if a backfill would
+  work overtime or an extension, the backfill's rank counts first.
+- A chain starts with an extension only if no unextended spare could free the call's person within
+  the limit on moves. It starts with overtime only if no extension could either.
+- Among chains that start in the same way, each seat is backfilled with the fewest moves, and then
+  by whoever ranks first for it.
+
+**Nobody is overlooked.**
+- If there's a safe way to cover the vacancy, the list has a call by that way or an earlier one.
+  That call moves no more people, unless the extra moves avoid an extension or moves with overtime.
+- Each person is either called or skipped, once, and the reason for a skip is true:
+  - An absence, refusal or missing qualification is as the request gives it.
+  - Leave is theirs, and is during the vacancy, their extended duty or their call-out. Someone with
+    leave during the vacancy is never skipped for their other work.
+  - A partial shift is theirs, and overlaps the vacancy. They have no shift that spans it, or could
+    be extended to it.
+  - Other work is theirs, and overlaps the duty that they'd have.
+  - Rest before or after names their nearest work, which is on that side of the duty and too close.
+  - "Too long" names their extended duty, which is over the limit.
+  - "Crew short" means that another seat on their ambulance lacks a free, qualified holder, at some
+    time from the start of the vacancy to the end of their shift.
+  - "No backfill" means that no spare, extension or overtime could free them within the limit on
+    moves.
+
+**Bad requests are refused, and no others.** A request is bad if:
+- an id is repeated or unknown, or a period doesn't end after it starts
+- the vacancy isn't a seat within its crew's shift
+- the rest isn't more than zero
+- the limit on moves, the longest extended duty or the minimum call-out is negative
+- that minimum would end after the last time that the library can hold.
+
+**No request makes the library panic,** unless memory runs out. This trusts that Stet's own sort
+only looks at the items of its list.
+
+### What the proofs leave out
+- **They're about one request, taken as true.** Recording a yes for the next request is only tested,
+  and can hide cover that's really there. [REVIEWS.md](REVIEWS.md) has the cases.
+- **They stop at the values that the Stet library returns.** They don't cover its sentences, how
+  long it takes, or the Go package, which refuses a few more requests.
+- **"Safe" means what [NOTES.md](NOTES.md) allows.** Rest is only a gap between duties, so there's
+  no cap on hours in a week, and no time for travel.
+- **An empty list doesn't show that nothing would work.** The library never splits the vacancy
+  between people, backfills for less than the rest of a shift, borrows from another crew that's
+  short, or uses someone whose own roster already breaks their rest.
+- **Backfills are only ranked against others for the same seat.** In a chain of two or more moves,
+  the movers' ranks choose the route, even if another would give the overtime to someone who has
+  been offered less.
+- **Someone who could take the vacant seat is never a backfill.** The rules above on choosing a
+  chain, and on "no backfill", leave them out.
 
 ## What's only tested
 - The sentences. On 25,000 generated districts, a slow model works out every word again, including
