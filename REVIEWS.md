@@ -66,3 +66,59 @@ All of this went through the Go package, on a release build.
 - Size. 10,000 people take 0.1 to 0.3 s with many ties, 8,000 refusals or 300 offers each, and
   50,000 take 1.3 s. A chain of 500 moves is found. The slowest was 5.3 s, where 6,000 backfills
   each have 200 past shifts, and a coming one that rules them out.
+
+## 2027-01-07, a second look at the same code (50f96c3)
+I found two more bugs, each in a second vacancy on the same day. The first offers unsafe work. The
+defaults are those of the review above, and I didn't try its cases again.
+
+### Bugs
+1. **When nobody covers a vacancy, the desk forgets that the person is sick, and then strips their
+   ambulance.**
+   - Input: Pat is a paramedic, in the EMT's seat. Medic 2 has Ann and Bo (EMT). Eve, an EMT, is
+     spare from 07:00 to 19:00. Sam is off all day. At the desk, Eve says yes and Pat says no, so
+     "Nobody is left to call." Then ask about Ann's seat, for the whole shift.
+   - Right answer: Medic 1 is short, so Pat isn't moved, and Sam is on leave (SPEC.md, and rules 1
+     and 4 of NOTES.md). That's the answer if Sam is given leave by hand, as README.md says to.
+   - What it did: the first call is "Pat can leave a seat on Medic 1 once Eve (spare) takes a seat
+     on Medic 1". After two yeses, **Medic 1 has only Eve, and no paramedic**, while the request
+     shows a full crew. Asked instead about a night crew's seat from 19:00 to 21:00, it says that
+     Sam, who is off sick, "is qualified and rested, and can be asked to stay on for 2h".
+   - I ran `findCover` twice on one request. The desk's `main` stops after one vacancy, so this
+     hurts a caller who builds on the desk. Its test of runs of vacancies leaves this case out.
+2. **A crew that will be short later lends someone, and two people get overtime for one seat.**
+   - Input: Medic 2 has Ann and Ben, both paramedics. Oli and Una, EMTs, are off duty. Ben will be
+     away from 12:00 to 19:00, and Oli says yes at the desk. That's recorded as README.md says. Then
+     ask about Sam's seat from 07:00 to 09:00.
+   - Right answer: no call that puts Una in Ben's seat after 12:00, since Oli has it then. NOTES.md
+     says "A crew that's short, or will be later in its shift, lends nobody", and that the crews
+     concerned in cover for part of a shift lend nobody for those hours.
+   - What it did: "Ben can leave a seat on Medic 2 once Una (on overtime for 12h) takes a seat on
+     Medic 2." After two yeses, **Oli and Una both have that seat from 12:00 to 19:00**, with no
+     warning, and Una is counted 12h. The same list says that Ann can't be moved because Medic 2 is
+     short. It also happens when the mover is on the vacant crew.
+
+### Gaps that could hurt, for the owner to decide
+- **Someone who is off sick can be first in line for that night's overtime.** Sam is off from 07:00
+  to 19:00, and Ida covers. The desk's leave for him ends at 19:00, so for a seat from 19:00 to
+  07:00 he's "off duty, qualified and rested", and comes first. README.md doesn't say how long the
+  leave should be.
+- **Asking twice about part of a shift covers it twice.** Gus says yes to 12:00 to 19:00. Asked
+  again, the desk calls in Ida for the same seat and hours, and nothing says that it's covered.
+- **A no to one offer is a no to all.** For Sam's two hours, Oli turns down a 24h backfill, and
+  isn't asked about the 4h one in the next call. The seat stays empty.
+- **Ids are compared as text.** If all else ties, 987 comes after 1042, who "has the lower id".
+- **The Go package can't be vendored.** `go mod vendor` leaves out lib/relief.h, and the build
+  fails. README.md's `replace` works.
+
+### Also tried, with nothing found
+All of this went through the Go package, on a release build.
+- 100,000 runs of up to eight vacancies, checked hour by hour, with crews of three, short shifts,
+  vacancies out of time order, and leave given when nobody covered. Apart from bug 2, no call named
+  anyone sick, unrested or elsewhere, left a crew short, or filled a seat twice.
+- 600 lists of up to 3,000 people against a separate sort, with up to 39 priorities, seniority from
+  before 1970, and ids that aren't ASCII.
+- Life inside a Go program: 30,000 short-lived threads under the profiler, 60,000 refused requests,
+  a recovered nil pointer, a signal, and builds with `-race`, cgocheck2 and PIE. Memory didn't grow.
+- Size. A year's roster of 182,500 crews takes 0.6 s, and a crew of 3,000 seats 2.1 s. The slowest
+  was 8.3 s, for 10,000 people, where 6,000 backfills lack only the last of a seat's 11
+  qualifications. With 1,000 people, that takes 0.1 s.
