@@ -1,0 +1,162 @@
+package main
+
+// These tests work through a day's vacancies at the desk, which keeps what it records.
+
+import (
+	"bufio"
+	"fmt"
+	"io"
+	"slices"
+	"strings"
+	"testing"
+	"time"
+
+	"relief"
+)
+
+type day struct {
+	*testing.T
+	request relief.Request
+}
+
+// newDay has Medic 1, with Sam and Pat. People are senior to all who are hired after them.
+func newDay(t *testing.T) *day {
+	d := &day{t, relief.Request{Agreement: relief.Agreement{
+		MinRest: 11 * time.Hour, MaxMoves: 2, MaxExtendedDuty: 16 * time.Hour, MinCallOut: 4 * time.Hour,
+	}}}
+	d.addCrew("Medic 1", hours(7, 19), "Sam", "Pat")
+	return d
+}
+
+func (d *day) hireEMT(id string, spareShifts ...relief.Period) {
+	d.request.People = append(d.request.People, relief.Person{
+		ID: id, SeniorSince: hours(len(d.request.People)-9000, 0).Start,
+		Qualifications: []string{"EMT"}, SpareShifts: spareShifts,
+	})
+}
+
+func (d *day) promote(id string) {
+	personOf(&d.request, id).Qualifications = []string{"EMT", "paramedic"}
+}
+
+func (d *day) hireParamedic(id string, spareShifts ...relief.Period) {
+	d.hireEMT(id, spareShifts...)
+	d.promote(id)
+}
+
+func (d *day) addCrew(id string, shift relief.Period, paramedic, emt string) {
+	d.hireParamedic(paramedic)
+	d.hireEMT(emt)
+	d.request.Crews = append(d.request.Crews, relief.Crew{ID: id, Shift: shift, Seats: []relief.Seat{
+		{Needs: []string{"paramedic"}, Holder: paramedic}, {Needs: []string{"EMT"}, Holder: emt},
+	}})
+}
+
+// The seats, by who holds them at the start of the day.
+var (
+	sams, pats = relief.Place{Crew: "Medic 1", Seat: 0}, relief.Place{Crew: "Medic 1", Seat: 1}
+	anns, bens = relief.Place{Crew: "Medic 2", Seat: 0}, relief.Place{Crew: "Medic 2", Seat: 1}
+	nias       = relief.Place{Crew: "Night 1", Seat: 0}
+)
+
+func (d *day) setVacancy(seat relief.Place, period relief.Period) {
+	d.request.Vacancy = relief.Vacancy{Crew: seat.Crew, Seat: seat.Seat, Period: period}
+}
+
+// tryDesk takes a vacancy to the desk, and types the answers, which are separated by spaces.
+func (d *day) tryDesk(seat relief.Place, period relief.Period, answers string) error {
+	d.setVacancy(seat, period)
+	lines := bufio.NewScanner(strings.NewReader(strings.ReplaceAll(answers, " ", "\n")))
+	return findCover(&d.request, lines, io.Discard)
+}
+
+func (d *day) desk(seat relief.Place, period relief.Period, answers string) {
+	d.Helper()
+	if err := d.tryDesk(seat, period, answers); err != nil {
+		d.Fatal(err)
+	}
+}
+
+func shown(period relief.Period) string {
+	all := hoursIn(period)
+	return fmt.Sprintf("%d-%d", all[0], all[len(all)-1]+1)
+}
+
+// expectCalls sets the vacancy, and compares its calls, as in "extension: Pat>Night 1 19-21 +19-21".
+// It records nothing.
+func (d *day) expectCalls(seat relief.Place, period relief.Period, want ...string) {
+	d.Helper()
+	d.setVacancy(seat, period)
+	var got []string
+	for _, call := range callsFor(d.T, d.request) {
+		var steps []string
+		for _, step := range call.Steps {
+			text := fmt.Sprintf("%s>%s %s", step.Person, step.To.Crew, shown(step.Period))
+			for _, overtime := range step.Overtime {
+				text += " +" + shown(overtime)
+			}
+			steps = append(steps, text)
+		}
+		got = append(got, fmt.Sprintf("%s: %s", call.Way, strings.Join(steps, ", ")))
+	}
+	if !slices.Equal(got, want) {
+		d.Errorf("the calls are %q, want %q", got, want)
+	}
+}
+
+// expectSkip compares why a person is passed over for the latest vacancy, and some of the words.
+func (d *day) expectSkip(id string, want relief.Reason, words string) {
+	d.Helper()
+	order, err := relief.CallOrder(d.request)
+	if err != nil {
+		d.Fatal(err)
+	}
+	at := slices.IndexFunc(order.Skipped, func(skip relief.Skip) bool { return skip.Person == id })
+	if at < 0 {
+		d.Errorf("%s is called, want %s", id, want)
+	} else if skip := order.Skipped[at]; skip.Reason != want || !strings.Contains(skip.Explanation, words) {
+		d.Errorf("got %s (%s), want %s (%s)", skip.Reason, skip.Explanation, want, words)
+	}
+}
+
+func (d *day) expectLeave(id string, want ...relief.Period) {
+	d.Helper()
+	if got := personOf(&d.request, id).Leave; !slices.Equal(got, want) {
+		d.Errorf("%s has leave %v, want %v", id, got, want)
+	}
+}
+
+func TestWhoeverWasNotCoveredIsStillSick(t *testing.T) {
+	d := newDay(t)
+	d.promote("Pat")
+	d.addCrew("Medic 2", hours(7, 19), "Ann", "Bo")
+	d.addCrew("Night 1", hours(19, 31), "Nia", "Ned")
+	d.hireEMT("Eve", hours(7, 19))
+	d.desk(sams, hours(7, 19), "y n")
+
+	d.expectCalls(anns, hours(7, 19))
+	d.expectSkip("Sam", relief.OnLeave, "during the vacancy")
+	d.expectSkip("Pat", relief.CrewShort, "is on a crew that's short")
+	d.desk(anns, hours(7, 19), "")
+
+	d.expectCalls(nias, hours(19, 21), "extension: Pat>Night 1 19-21 +19-21")
+	d.expectSkip("Sam", relief.OnLeave, "during the shift")
+	d.expectSkip("Ann", relief.OnLeave, "during the shift")
+}
+
+func TestAnAbsenceIsRecordedThoughTheAnswersStop(t *testing.T) {
+	d := newDay(t)
+	d.hireParamedic("Ida")
+	if d.tryDesk(sams, hours(7, 12), "") == nil {
+		t.Error("the desk didn't ask Ida")
+	}
+	d.expectLeave("Sam", hours(7, 12))
+}
+
+func TestARefusedRequestRecordsNoAbsence(t *testing.T) {
+	d := newDay(t)
+	if d.tryDesk(sams, hours(7, 20), "") == nil {
+		t.Error("a vacancy that outlasts its shift wasn't refused")
+	}
+	d.expectLeave("Sam")
+}
