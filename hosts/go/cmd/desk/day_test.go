@@ -63,11 +63,15 @@ func (d *day) setVacancy(seat relief.Place, period relief.Period) {
 	d.request.Vacancy = relief.Vacancy{Crew: seat.Crew, Seat: seat.Seat, Period: period}
 }
 
-// tryDesk takes a vacancy to the desk, and types the answers, which are separated by spaces.
-func (d *day) tryDesk(seat relief.Place, period relief.Period, answers string) error {
-	d.setVacancy(seat, period)
+// answer takes the vacancy to the desk, and types the answers, which are separated by spaces.
+func (d *day) answer(answers string) error {
 	lines := bufio.NewScanner(strings.NewReader(strings.ReplaceAll(answers, " ", "\n")))
 	return findCover(&d.request, lines, io.Discard)
+}
+
+func (d *day) tryDesk(seat relief.Place, period relief.Period, answers string) error {
+	d.setVacancy(seat, period)
+	return d.answer(answers)
 }
 
 func (d *day) desk(seat relief.Place, period relief.Period, answers string) {

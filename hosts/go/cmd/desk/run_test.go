@@ -4,6 +4,7 @@ import (
 	"fmt"
 	"math/rand/v2"
 	"slices"
+	"strings"
 	"testing"
 	"time"
 
@@ -182,10 +183,89 @@ func stagger(rng *rand.Rand, request *relief.Request, world truth) {
 	}
 }
 
+// run is one district's vacancies, as the desk records them and as they really are.
+type run struct {
+	day
+	rng   *rand.Rand
+	world truth
+	seen  map[any]int // How often each kind of event has come up, in all of the runs.
+}
+
+// drawVacancy returns any seat, for all or part of its shift.
+func (r *run) drawVacancy() (relief.Place, relief.Period) {
+	crew := r.request.Crews[r.rng.IntN(len(r.request.Crews))]
+	period := crew.Shift
+	if all := hoursIn(period); len(all) > 10 && r.rng.IntN(2) == 0 {
+		period = hours(all[0]+5*r.rng.IntN(2), all[len(all)-1]+1-5*r.rng.IntN(2))
+	}
+	return relief.Place{Crew: crew.ID, Seat: r.rng.IntN(2)}, period
+}
+
+// vacate checks a vacancy's list against the truth, and has the desk work down it.
+func (r *run) vacate(seat relief.Place, period relief.Period, takesLastCall bool) {
+	sick := crewOf(&r.request, seat.Crew).Seats[seat.Seat].Holder
+	if r.world.sitter(seat, period) != sick {
+		return // A seat's holder is the one who is absent, so they must have been due there.
+	}
+
+	r.setVacancy(seat, period)
+	calls := callsFor(r.T, r.request)
+	r.world.set(sick, period, hourOf{isSick: true})
+	for _, call := range calls {
+		if harm := r.world.harm(call, r.request.Agreement); harm != "" {
+			r.Fatalf("%s: %s", harm, call.Explanation)
+		}
+	}
+
+	if len(calls) == 0 || r.rng.IntN(6) == 0 {
+		r.leaveUncovered()
+	} else if takesLastCall {
+		r.cover(calls, len(calls)-1)
+	} else {
+		r.cover(calls, r.rng.IntN(min(len(calls), 4)))
+	}
+}
+
+// leaveUncovered has everyone say no, unless the answers stop first.
+func (r *run) leaveUncovered() {
+	noes := []int{0, 1, len(r.request.People)}[r.rng.IntN(3)]
+	if err := r.answer(strings.Repeat("n ", noes)); err == nil {
+		r.seen["nobody left"]++
+	} else if strings.Contains(err.Error(), "no answer") {
+		r.seen["no answer"]++
+	} else {
+		r.Fatal(err)
+	}
+}
+
+// cover has everyone in one call say yes, as those who come before it can't be reached.
+func (r *run) cover(calls []relief.Call, at int) {
+	for _, earlier := range calls[:at] {
+		r.request.Vacancy.Declined = append(r.request.Vacancy.Declined, earlier.Person)
+	}
+	call := calls[at]
+	if err := r.answer(strings.Repeat("y ", len(call.Steps))); err != nil {
+		r.Fatal(err)
+	}
+
+	if first := call.Steps[0]; call.Way == relief.Overtime || call.Way == relief.MovesWithOvertime {
+		stay := callOut(first, r.request.Agreement)
+		r.world.set(first.Person, stay, hourOf{isOnDuty: true})
+		if stay.End.After(first.Period.End) {
+			r.seen["lengthened"]++
+		}
+	}
+	for _, step := range call.Steps {
+		r.world.set(step.Person, step.Period, hourOf{isOnDuty: true, seat: step.To})
+	}
+	r.seen[call.Way]++
+}
+
 func TestNoCallDoesHarmInARunOfVacancies(t *testing.T) {
-	rng := rand.New(rand.NewPCG(3, 4))
-	accepted, lengthened := map[relief.Way]int{}, 0
-	for district := range 9000 {
+	rng, seen := rand.New(rand.NewPCG(3, 4)), map[any]int{}
+	district := 0
+	defer func() { t.Log("reached district", district, "with", seen) }()
+	for ; district < 9000; district++ {
 		request, world := drawDays(rng)
 		if district >= 3000 {
 			stagger(rng, &request, world)
@@ -193,49 +273,19 @@ func TestNoCallDoesHarmInARunOfVacancies(t *testing.T) {
 		if district >= 6000 {
 			request.Agreement.MinCallOut = minCallOut * time.Hour
 		}
+		r := run{day{t, request}, rng, world, seen}
 		for range 6 {
-			crew := request.Crews[rng.IntN(len(request.Crews))]
-			seat, period := relief.Place{Crew: crew.ID, Seat: rng.IntN(2)}, crew.Shift
-			if all := hoursIn(period); len(all) > 10 && rng.IntN(2) == 0 {
-				period = hours(all[0]+5*rng.IntN(2), all[len(all)-1]+1-5*rng.IntN(2))
-			}
-			sick := crew.Seats[seat.Seat].Holder
-			if world.sitter(seat, period) != sick {
-				continue // A seat's holder is the one who is absent, so they must have been due there.
-			}
-
-			request.Vacancy = relief.Vacancy{Crew: seat.Crew, Seat: seat.Seat, Period: period}
-			calls := callsFor(t, request)
-			if len(calls) == 0 {
-				continue
-			}
-			world.set(sick, period, hourOf{isSick: true})
-			for _, call := range calls {
-				if harm := world.harm(call, request.Agreement); harm != "" {
-					t.Fatalf("in district %d, %s: %s", district, harm, call.Explanation)
-				}
-			}
-
-			call := calls[rng.IntN(min(len(calls), 4))]
-			if district >= 2000 && district < 3000 {
-				call = calls[len(calls)-1] // Moves with overtime come last, so they're seldom reached.
-			}
-			recordCover(&request, call)
-			if first := call.Steps[0]; call.Way == relief.Overtime || call.Way == relief.MovesWithOvertime {
-				stay := callOut(first, request.Agreement)
-				world.set(first.Person, stay, hourOf{isOnDuty: true})
-				if stay.End.After(first.Period.End) {
-					lengthened++
-				}
-			}
-			for _, step := range call.Steps {
-				world.set(step.Person, step.Period, hourOf{isOnDuty: true, seat: step.To})
-			}
-			accepted[call.Way]++
+			// Moves with overtime come last, so they're seldom reached otherwise.
+			seat, period := r.drawVacancy()
+			r.vacate(seat, period, district >= 2000 && district < 3000)
 		}
 	}
-	if min(accepted[relief.Spare], accepted[relief.Moves], accepted[relief.Extension],
-		accepted[relief.Overtime], accepted[relief.MovesWithOvertime], lengthened) < 100 {
-		t.Errorf("too few calls of some kind were accepted: %v, with %d lengthened", accepted, lengthened)
+	for _, kind := range []any{
+		relief.Spare, relief.Moves, relief.Extension, relief.Overtime, relief.MovesWithOvertime,
+		"lengthened", "nobody left", "no answer",
+	} {
+		if seen[kind] < 100 {
+			t.Errorf("the runs seldom reach %v", kind)
+		}
 	}
 }
