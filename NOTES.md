@@ -124,4 +124,6 @@
 - It asks those who would move before it asks the backfill who is extended or on overtime. The offer
   counts against that one person, for just the hours of overtime, whatever they answer.
 - It asks someone off duty for their whole call-out, and counts all of it as the offer.
+- It gives the absent person leave for just the vacancy's hours, before it asks anyone. So that
+  stands however the calls end, even if the answers stop. A refused request records nothing.
 - It records a yes to an extension or a call-out so that later lists see the whole duty.

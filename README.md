@@ -95,8 +95,11 @@ func main() {
   someone off duty, they're the whole call-out, which can be longer than the step or the vacancy.
   Movers have none.
 - **After a no,** add the person who said it to `Vacancy.Declined`, and ask again.
-- **Before you ask about another vacancy,** give the sick person `Leave`, and record any yes, as the
-  desk's [record.go](hosts/go/cmd/desk/record.go) does, so that later lists see the whole duty:
+- **Give the absent person `Leave` for the vacancy's hours,** whether or not anyone covers. They're
+  the one who is skipped as `Absent`. If they'll be off for longer, give them more, or they may be
+  called for that night's overtime. Record nothing for a request that's refused.
+- **Record a yes before you ask about another vacancy,** as the desk's
+  [record.go](hosts/go/cmd/desk/record.go) does, so that later lists see the whole duty:
   - If every step is for its crew's whole shift, put the people in their new seats, and remove any
     spare shift that overlaps the step. Keep any of the hours that they gave up, and that the new
     seat lacks, as `OtherWork`. Someone who is extended from a seat keeps that seat too.

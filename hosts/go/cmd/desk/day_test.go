@@ -92,7 +92,7 @@ func (d *day) expectCalls(seat relief.Place, period relief.Period, want ...strin
 	d.Helper()
 	d.setVacancy(seat, period)
 	var got []string
-	for _, call := range callsFor(d.T, d.request) {
+	for _, call := range orderFor(d.T, d.request).Calls {
 		var steps []string
 		for _, step := range call.Steps {
 			text := fmt.Sprintf("%s>%s %s", step.Person, step.To.Crew, shown(step.Period))
@@ -111,10 +111,7 @@ func (d *day) expectCalls(seat relief.Place, period relief.Period, want ...strin
 // expectSkip compares why a person is passed over for the latest vacancy, and some of the words.
 func (d *day) expectSkip(id string, want relief.Reason, words string) {
 	d.Helper()
-	order, err := relief.CallOrder(d.request)
-	if err != nil {
-		d.Fatal(err)
-	}
+	order := orderFor(d.T, d.request)
 	at := slices.IndexFunc(order.Skipped, func(skip relief.Skip) bool { return skip.Person == id })
 	if at < 0 {
 		d.Errorf("%s is called, want %s", id, want)

@@ -29,6 +29,7 @@ func findCover(request *relief.Request, answers *bufio.Scanner, out io.Writer) e
 	if err != nil {
 		return err
 	}
+	recordAbsence(request, order) // They're away however the calls end.
 	show(order, out)
 
 	for len(order.Calls) > 0 {

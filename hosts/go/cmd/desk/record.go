@@ -6,14 +6,18 @@ import (
 	"relief"
 )
 
+// recordAbsence gives leave to whoever the order names as absent, so that later lists know of it.
+func recordAbsence(request *relief.Request, order relief.Order) {
+	for _, skip := range order.Skipped {
+		if skip.Reason == relief.Absent {
+			absent := personOf(request, skip.Person)
+			absent.Leave = append(absent.Leave, request.Vacancy.Period)
+		}
+	}
+}
+
 // recordCover puts a call that everyone has agreed to into the request, ready for the next vacancy.
 func recordCover(request *relief.Request, call relief.Call) {
-	vacancy := request.Vacancy
-	if id := crewOf(request, vacancy.Crew).Seats[vacancy.Seat].Holder; id != "" {
-		absent := personOf(request, id)
-		absent.Leave = append(absent.Leave, vacancy.Period)
-	}
-
 	// A seat has one holder for its whole shift, so it can't show a change for only part of that.
 	isPartial := slices.ContainsFunc(call.Steps, func(step relief.Step) bool {
 		return !contains(step.Period, crewOf(request, step.To.Crew).Shift)

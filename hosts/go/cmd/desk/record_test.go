@@ -14,20 +14,22 @@ func hours(start, end int) relief.Period {
 	return relief.Period{Start: at(start), End: at(end)}
 }
 
-func callsFor(t *testing.T, request relief.Request) []relief.Call {
+func orderFor(t *testing.T, request relief.Request) relief.Order {
 	t.Helper()
 	order, err := relief.CallOrder(request)
 	if err != nil {
 		t.Fatal(err)
 	}
-	return order.Calls
+	return order
 }
 
 // accept records that everyone in this person's call has said yes.
 func accept(t *testing.T, request *relief.Request, id string) {
 	t.Helper()
-	calls := callsFor(t, *request)
-	recordCover(request, calls[slices.IndexFunc(calls, func(call relief.Call) bool { return call.Person == id })])
+	order := orderFor(t, *request)
+	at := slices.IndexFunc(order.Calls, func(call relief.Call) bool { return call.Person == id })
+	recordAbsence(request, order)
+	recordCover(request, order.Calls[at])
 }
 
 // withEmptySeat asks about an empty seat on one more ambulance.
@@ -41,7 +43,7 @@ func withEmptySeat(request relief.Request, need string, shift relief.Period) rel
 func expectCalled(t *testing.T, request relief.Request, need string, shift relief.Period, want ...string) {
 	t.Helper()
 	var got []string
-	for _, call := range callsFor(t, withEmptySeat(request, need, shift)) {
+	for _, call := range orderFor(t, withEmptySeat(request, need, shift)).Calls {
 		got = append(got, call.Person)
 	}
 	if !slices.Equal(got, want) {

@@ -209,7 +209,7 @@ func (r *run) vacate(seat relief.Place, period relief.Period, takesLastCall bool
 	}
 
 	r.setVacancy(seat, period)
-	calls := callsFor(r.T, r.request)
+	calls := orderFor(r.T, r.request).Calls
 	r.world.set(sick, period, hourOf{isSick: true})
 	for _, call := range calls {
 		if harm := r.world.harm(call, r.request.Agreement); harm != "" {
