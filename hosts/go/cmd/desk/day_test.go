@@ -4,6 +4,7 @@ package main
 
 import (
 	"bufio"
+	"errors"
 	"fmt"
 	"io"
 	"slices"
@@ -160,4 +161,66 @@ func TestARefusedRequestRecordsNoAbsence(t *testing.T) {
 		t.Error("a vacancy that outlasts its shift wasn't refused")
 	}
 	d.expectLeave("Sam")
+}
+
+// withBen adds Medic 2, whose EMT's seat is held by a paramedic.
+func (d *day) withBen() *day {
+	d.addCrew("Medic 2", hours(7, 19), "Ann", "Ben")
+	d.promote("Ben")
+	return d
+}
+
+func TestABackfillCanBeReportedSick(t *testing.T) {
+	d := newDay(t).withBen()
+	d.hireEMT("Eve", hours(7, 19))
+	d.hireEMT("Oli")
+	d.addCrew("Late 1", hours(20, 32), "Nia", "Ned")
+	d.desk(sams, hours(7, 9), "y y")
+
+	d.expectCalls(bens, hours(10, 19), "overtime: Oli>Medic 2 10-19 +10-19")
+	d.expectSkip("Eve", relief.Absent, "is the one who is absent")
+	d.desk(bens, hours(10, 19), "n")
+	d.expectLeave("Eve", hours(10, 19))
+	d.expectLeave("Ben")
+
+	d.setVacancy(pats, hours(12, 19))
+	d.expectSkip("Ann", relief.CrewShort, "is on a crew that's short")
+
+	d.setVacancy(relief.Place{Crew: "Late 1"}, hours(20, 32))
+	d.expectSkip("Ben", relief.RestBefore, "finishes work 1h before the vacancy")
+}
+
+func TestASeatsOldHolderNeedsRestThoughTheirBackfillIsReplaced(t *testing.T) {
+	d := newDay(t).withBen()
+	d.hireEMT("Eve", hours(7, 19))
+	d.hireEMT("Oli")
+	d.addCrew("Late 1", hours(20, 32), "Nia", "Ned")
+	d.desk(sams, hours(7, 9), "y y")
+	d.desk(bens, hours(7, 19), "y")
+	d.expectLeave("Eve", hours(7, 19))
+
+	d.setVacancy(bens, hours(12, 19))
+	d.expectSkip("Oli", relief.Absent, "is the one who is absent")
+	d.setVacancy(relief.Place{Crew: "Late 1"}, hours(20, 32))
+	d.expectSkip("Ben", relief.RestBefore, "finishes work 1h before the vacancy")
+}
+
+func TestASeatThatChangesHandsIsAskedAboutInParts(t *testing.T) {
+	d := newDay(t)
+	d.hireParamedic("Gus")
+	d.hireParamedic("Ida")
+	d.desk(sams, hours(12, 19), "y")
+
+	before := fmt.Sprint(d.request.Crews, d.request.People)
+	err := d.tryDesk(sams, hours(10, 14), "y")
+	if !errors.Is(err, relief.ErrBadRequest) || !strings.Contains(err.Error(), "ask about each part") {
+		t.Errorf("got %v, want a refusal", err)
+	}
+	if after := fmt.Sprint(d.request.Crews, d.request.People); after != before {
+		t.Errorf("a refused request recorded %s", after)
+	}
+
+	d.expectCalls(sams, hours(12, 19), "overtime: Ida>Medic 1 12-19 +12-19")
+	d.expectSkip("Gus", relief.Absent, "is the one who is absent")
+	d.expectSkip("Sam", relief.OnLeave, "during the vacancy")
 }
