@@ -1,6 +1,7 @@
 package main
 
 import (
+	"errors"
 	"fmt"
 	"math/rand/v2"
 	"slices"
@@ -183,11 +184,39 @@ func stagger(rng *rand.Rand, request *relief.Request, world truth) {
 	}
 }
 
+// rota says who is due in each seat in each hour, whether or not they're sick.
+type rota map[relief.Place]*[72]string
+
+func rotaOf(request relief.Request) rota {
+	due := rota{}
+	for _, crew := range request.Crews {
+		for at, seat := range crew.Seats {
+			place := relief.Place{Crew: crew.ID, Seat: at}
+			due[place] = new([72]string)
+			due.set(place, crew.Shift, seat.Holder)
+		}
+	}
+	return due
+}
+
+func (due rota) set(seat relief.Place, period relief.Period, id string) {
+	for _, hour := range hoursIn(period) {
+		due[seat][hour] = id
+	}
+}
+
+// during returns who is due in a seat in a period, in the order that it changes hands.
+func (due rota) during(seat relief.Place, period relief.Period) []string {
+	all := hoursIn(period)
+	return slices.Compact(slices.Clone(due[seat][all[0] : all[len(all)-1]+1]))
+}
+
 // run is one district's vacancies, as the desk records them and as they really are.
 type run struct {
 	day
 	rng   *rand.Rand
 	world truth
+	due   rota
 	seen  map[any]int // How often each kind of event has come up, in all of the runs.
 }
 
@@ -203,14 +232,29 @@ func (r *run) drawVacancy() (relief.Place, relief.Period) {
 
 // vacate checks a vacancy's list against the truth, and has the desk work down it.
 func (r *run) vacate(seat relief.Place, period relief.Period, takesLastCall bool) {
-	sick := crewOf(&r.request, seat.Crew).Seats[seat.Seat].Holder
-	if r.world.sitter(seat, period) != sick {
-		return // A seat's holder is the one who is absent, so they must have been due there.
+	r.setVacancy(seat, period)
+	due := r.due.during(seat, period)
+	if len(due) > 1 {
+		if err := r.answer("y y y"); !errors.Is(err, relief.ErrBadRequest) {
+			r.Fatalf("%v are due in the seat, and the desk gave %v", due, err)
+		}
+		r.seen["refused"]++
+		return
 	}
 
-	r.setVacancy(seat, period)
-	calls := orderFor(r.T, r.request).Calls
+	sick, order := due[0], orderFor(r.T, r.request)
+	absent := slices.DeleteFunc(slices.Clone(order.Skipped), func(skip relief.Skip) bool {
+		return skip.Reason != relief.Absent
+	})
+	if len(absent) != 1 || absent[0].Person != sick {
+		r.Fatalf("%s is due in the seat, and the list says %v", sick, absent)
+	}
+	if sick != crewOf(&r.request, seat.Crew).Seats[seat.Seat].Holder {
+		r.seen["cover is sick"]++
+	}
+
 	r.world.set(sick, period, hourOf{isSick: true})
+	calls := order.Calls
 	for _, call := range calls {
 		if harm := r.world.harm(call, r.request.Agreement); harm != "" {
 			r.Fatalf("%s: %s", harm, call.Explanation)
@@ -255,8 +299,12 @@ func (r *run) cover(calls []relief.Call, at int) {
 			r.seen["lengthened"]++
 		}
 	}
-	for _, step := range call.Steps {
+	for i, step := range call.Steps {
+		if step.From != nil {
+			r.world.set(step.Person, call.Steps[i-1].Period, hourOf{isOnDuty: true})
+		}
 		r.world.set(step.Person, step.Period, hourOf{isOnDuty: true, seat: step.To})
+		r.due.set(step.To, step.Period, step.Person)
 	}
 	r.seen[call.Way]++
 }
@@ -273,7 +321,7 @@ func TestNoCallDoesHarmInARunOfVacancies(t *testing.T) {
 		if district >= 6000 {
 			request.Agreement.MinCallOut = minCallOut * time.Hour
 		}
-		r := run{day{t, request}, rng, world, seen}
+		r := run{day{t, request}, rng, world, rotaOf(request), seen}
 		for range 6 {
 			// Moves with overtime come last, so they're seldom reached otherwise.
 			seat, period := r.drawVacancy()
@@ -282,7 +330,7 @@ func TestNoCallDoesHarmInARunOfVacancies(t *testing.T) {
 	}
 	for _, kind := range []any{
 		relief.Spare, relief.Moves, relief.Extension, relief.Overtime, relief.MovesWithOvertime,
-		"lengthened", "nobody left", "no answer",
+		"lengthened", "nobody left", "no answer", "refused", "cover is sick",
 	} {
 		if seen[kind] < 100 {
 			t.Errorf("the runs seldom reach %v", kind)
