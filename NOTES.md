@@ -57,8 +57,18 @@
 - The vacant crew's own members may change seats, which counts as a move.
 - Distance doesn't count, so any crew in the request may lend to any other. Nobody leaves a seat
   until their backfill has arrived.
-- A seat has one holder for its whole shift. After cover for part of a shift, the crews concerned
-  lend nobody for those hours, and those who moved aren't used again on that shift.
+
+### Cover for part of a shift
+- A seat has one holder for its whole shift, and lists any cover for part of it. For its hours, a
+  cover replaces the holder and any cover that was agreed before it.
+- The absent person is whoever is due in the seat during the vacancy, even if they already have
+  leave. A vacancy is refused if the seat changes hands during it, which includes being empty for
+  only part of it.
+- A crew lends nobody if it has cover at any time from the start of the vacancy. Its members are
+  skipped as "crew short". They're told that it's short if someone who is covering is away, and
+  otherwise that it would be short without cover.
+- Those who moved for part of a shift aren't used again on that shift, and still need rest around
+  all of it.
 
 ### Extension
 - The agreement's longest extended duty allows no extension at zero, and is refused if it's

@@ -74,9 +74,11 @@ func main() {
 
 [relief.go](hosts/go/relief.go) describes every field. The answer is only as good as the request:
 - **Pass all work near the vacancy,** past and future, or rest can't be protected. Give each period
-  once: as a seat in a crew, a spare shift or other work.
-- **Leave the sick person in their seat,** which marks them as absent. Give anyone else who is off
-  sick some `Leave`. Leave doesn't cancel a shift, so take people off any that they missed.
+  once: as a seat in a crew, a cover, a spare shift or other work.
+- **Leave the sick person in their seat,** as its `Holder` or in its `Covers`, which marks them as
+  absent. If the seat changes hands during the vacancy, the request is refused, so ask about each
+  part. Give anyone else who is off sick some `Leave`. Leave doesn't cancel a shift, so take people
+  off any that they missed.
 - **Names match exactly,** and one qualification doesn't imply another. List both for a paramedic
   who can take an EMT's seat, and leave out any that have lapsed.
 - **The calls are alternatives.** A chain has several `Steps`. Get everyone's agreement, and then
@@ -100,11 +102,11 @@ func main() {
   called for that night's overtime. Record nothing for a request that's refused.
 - **Record a yes before you ask about another vacancy,** as the desk's
   [record.go](hosts/go/cmd/desk/record.go) does, so that later lists see the whole duty:
-  - If every step is for its crew's whole shift, put the people in their new seats, and remove any
+  - If every step is for the whole shift of a seat with no `Covers`, put the people in their new seats, and remove any
     spare shift that overlaps the step. Keep any of the hours that they gave up, and that the new
     seat lacks, as `OtherWork`. Someone who is extended from a seat keeps that seat too.
-  - Otherwise leave the seats and spare shifts alone, and add each step's period to that person's
-    `OtherWork`. For those hours, the crews concerned then count as short, and lend nobody.
+  - Otherwise leave the holders and spare shifts alone, and append each step's person and period to
+    its seat's `Covers`. For those hours, the crews concerned lend nobody.
   - Either way, add any of a call-out that comes after its step to that person's `OtherWork`, or
     their rest would be measured from too early.
 

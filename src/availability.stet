@@ -65,7 +65,7 @@ pub fn Candidate.overtime_for(self, agreement: Agreement, period: Period) -> Lis
   overtime
 }
 
-// Other work has no source, since nobody can be taken off it.
+// Other work and cover have no source, since nobody can be taken off them.
 data Work { period: Period, source: Source? }
 
 // A seat is the same work whether it's left or kept.
@@ -83,7 +83,7 @@ pub fn as_candidate(roster: Roster, person: Size) -> Candidate fails Reason {
 
   request = roster.request
   id = request.people[person].id
-  if request.seat(roster.vacant).holder == id { fail :absent }
+  if request.seat(roster.vacant).due_at(request.vacancy.period.start) == id { fail :absent }
   if request.vacancy.declined.has(id) { fail :declined }
 
   // This comes before any clash, since the roster may still show shifts that the leave replaces.
@@ -183,6 +183,8 @@ fn work_of(roster: Roster, person: Size) -> List<Work> {
     all_work.push(Work { period, source: none })
   }
 
+  for period in roster.hours_covered[person] { all_work.push(Work { period, source: none }) }
+
   // Each direction is much quicker to prove on its own.
   prove every work in all_work { is_work_of(roster.request, person, work) }
   prove every work: Work {
@@ -274,6 +276,7 @@ pub fn is_rested_for(roster: Roster, candidate: Candidate, duty: Period) -> Bool
   }
 
   who.other_work.all(work => gap_between(work, duty) >= min_rest)
+    and roster.hours_covered[candidate.person].all(work => gap_between(work, duty) >= min_rest)
     and roster.seats_held[candidate.person].all(place => {
       shift = Work { period: request.crews[place.crew].shift, source: :seat(place) }
       shift.is_shift_of(candidate.source) or gap_between(shift.period, duty) >= min_rest
@@ -301,6 +304,8 @@ fn leave_during(person: Person, period: Period) -> Period? {
 pub fn is_properly_held(roster: Roster, place: Place, period: Period) -> Bool {
   proved require rules.is_seat(roster.request, place)
   claim result == rules.is_staffed(roster.request, place, period)
+
+  if roster.request.seat(place).has_cover(period) { return false }
 
   id = roster.request.seat(place).holder else return false
   holder = roster.positions[id]

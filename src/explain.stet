@@ -5,7 +5,7 @@ import ./availability { Clash, Source, needs_calling_in }
 import ./calls { Call, Skip, Start, Step, Way }
 import ./chains { Freed, are_all_valid, backfill_period, can_take }
 import ./ranking { Rank, is_known_call, is_known_step, overtime_backfill, rank_of }
-import ./request { Period, Place, Priority, Request }
+import ./request { Cover, Period, Place, Priority, Request }
 import ./roster { Roster }
 import ./rules
 
@@ -234,12 +234,38 @@ fn why_skipped(roster: Roster, skip: Skip) -> Text {
       + "({length(duty.length().micros())} against "
       + "{length(request.agreement.max_extended_duty.micros())})"
     :unqualified(need) => "lacks the qualification {need}, which the vacant seat needs"
-    :crew_short => "is on a crew that's short of a qualified member at some point "
-      + "before its shift ends, so can't be moved"
+    :crew_short => "{why_not_lent(roster, skip.person)} at some point before its shift ends, "
+      + "so can't be moved"
     :no_backfill => "can't be moved, as there's no backfill within the agreement's limit of "
       + request.agreement.max_moves.with_noun("move", "moves")
       + ", leaving aside anyone who could take the vacant seat"
   }
+}
+
+// A crew that relies on cover lends nobody, even if everyone who is covering is there.
+fn why_not_lent(roster: Roster, person: Size) -> Str {
+  proved require person < roster.request.people.size
+
+  request = roster.request
+  for place in roster.seats_held[person] {
+    crew = request.crews[place.crew]
+    if not crew.shift.contains(request.vacancy.period) { continue }
+
+    period = backfill_period(request, place)
+    covers = crew.seats.flat_map(seat => seat.covers).filter(cover => cover.period.overlaps(period))
+    if not covers.is_empty() and not covers.any(cover => is_away_from(roster, cover, period)) {
+      return "is on a crew that would be short without cover"
+    }
+  }
+
+  "is on a crew that's short of a qualified member"
+}
+
+fn is_away_from(roster: Roster, cover: Cover, period: Period) -> Bool {
+  roster.positions.get(cover.person) is some(person)
+    and roster.request.people[person].leave.any(leave => {
+      leave.overlaps(cover.period) and leave.overlaps(period)
+    })
 }
 
 // Rest is measured from a person's shift or call-out, which may be longer than the vacancy.

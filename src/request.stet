@@ -15,10 +15,24 @@ pub fn Period.joined(self, other: Period) -> Period {
   Period { start: min(@start, other.start), end: max(@end, other.end) }
 }
 
+// Someone who has agreed to take a seat for part of its shift. That counts as their work.
+pub data Cover { person: Text, period: Period }
+
 // A place on an ambulance for one person, who must have every qualification that it needs.
 pub data Seat {
   needs: List<Text>,
-  holder: Text?,  // A person's id.
+  holder: Text?,             // A person's id.
+  covers: List<Cover> = [],  // In the order that they were agreed.
+}
+
+// Returns who is meant to be in the seat. A cover replaces the holder, and any earlier cover.
+pub fn Seat.due_at(self, time: Moment) -> Text? {
+  latest = @covers.last_where(cover => cover.period.start <= time < cover.period.end)
+  if latest is some(cover) { cover.person } else { @holder }
+}
+
+pub fn Seat.has_cover(self, period: Period) -> Bool {
+  @covers.any(cover => cover.period.overlaps(period))
 }
 
 // One ambulance for one shift. It has a qualified crew when each of its seats is properly held.
@@ -32,7 +46,7 @@ pub data Person {
   groups: List<Text> = [],  // What the agreement's priorities may name, such as "part-time".
   spare_shifts: List<Period> = [],  // On duty, with no seat.
 
-  // Recent and coming hours, apart from spare shifts and the seats in the request's crews.
+  // Recent and coming hours, apart from spare shifts, and seats and covers in the request's crews.
   other_work: List<Period> = [],
   leave: List<Period> = [],
 
@@ -60,7 +74,7 @@ pub fn Agreement.call_out(self, period: Period) -> Period {
   Period { ..period, end: max(period.end, period.start + @min_call_out) }
 }
 
-// The seat to cover. If it still has a holder, that's the person who is absent.
+// The seat to cover. Whoever is due in it for the period is the person who is absent.
 pub data Vacancy {
   crew: Text,
   seat: Int,                  // A position in the crew's seats, from 0.

@@ -1,6 +1,6 @@
 // Checks that a request makes sense, and indexes it.
 
-import ./request { Crew, Period, Person, Place, Request }
+import ./request { Crew, Period, Person, Place, Request, Seat }
 import ./rules
 
 // Why a request is refused. Guessing at any of these could send out the wrong person.
@@ -12,7 +12,9 @@ pub type Problem =
   | unknown_seat(Int)
   | bad_person_period(Text)
   | bad_crew_shift(Text)
+  | bad_cover_period(Text)
   | bad_vacancy_period
+  | seat_changes_hands
   | no_rest
   | negative_moves
   | negative_extended_duty
@@ -29,7 +31,9 @@ Problem is Shown {
       :unknown_seat(seat) => "the vacancy's crew has no seat {seat}"
       :bad_person_period(id) => "person \"{id}\" has a period that doesn't end after it starts"
       :bad_crew_shift(id) => "crew \"{id}\" has a shift that doesn't end after it starts"
+      :bad_cover_period(id) => "crew \"{id}\" has a cover that isn't all or part of its shift"
       :bad_vacancy_period => "the vacancy's period must be all or part of its crew's shift"
+      :seat_changes_hands => "the seat changes hands during the vacancy, so ask about each part"
       :no_rest => "the agreement's minimum rest must be more than zero"
       :negative_moves => "the agreement's limit on moves is negative"
       :negative_extended_duty => "the agreement's longest extended duty is negative"
@@ -49,6 +53,9 @@ pub type Roster {
 
   // The seats that each person holds, by their position.
   pub readonly seats_held: List<List<Place>>,
+
+  // The hours that each person has agreed to cover, by their position.
+  pub readonly hours_covered: List<List<Period>>,
 }
   claim @request.agreement.min_rest > 0s and @request.agreement.max_moves >= 0
   claim @request.agreement.max_extended_duty >= 0s and rules.is_sensible_call_out(@request)
@@ -91,11 +98,15 @@ pub fn Roster.new(request: Request) -> Roster fails Problem {
   positions = index_people(request.people)
   check_crews(request.crews)
   seats_held = index_seats(request, positions)
+  hours_covered = index_covers(request, positions)
   for id in request.vacancy.declined {
     if not positions.has(id) { fail :unknown_person(id) }
   }
 
-  Roster { request, vacant: find_vacant_seat(request), positions, seats_held }
+  vacant = find_vacant_seat(request)
+  if changes_hands(request.seat(vacant), request.vacancy.period) { fail :seat_changes_hands }
+
+  Roster { request, vacant, positions, seats_held, hours_covered }
 }
 
 fn index_people(people: [Person]) -> Map<Text, Size> fails Problem {
@@ -169,6 +180,36 @@ spec fn indexes_seats_before(
       places.has(place) == (is_done and rules.is_held_by(request, place, person))
     }
   }
+}
+
+fn index_covers(request: Request, positions: Map<Text, Size>) -> List<List<Period>> fails Problem {
+  var hours_covered = List.filled(request.people.size, List<Period>())
+  for crew in request.crews {
+    for seat in crew.seats {
+      for cover in seat.covers {
+        person = positions.get(cover.person) else fail :unknown_person(cover.person)
+        if not (is_valid(cover.period) and crew.shift.contains(cover.period)) {
+          fail :bad_cover_period(crew.id)
+        }
+
+        hours_covered[person].push(cover.period)
+      }
+    }
+  }
+
+  hours_covered
+}
+
+// A seat can only change hands as a cover starts or ends.
+fn changes_hands(seat: Seat, period: Period) -> Bool {
+  seat.covers.any(cover => {
+    has_changed_hands(seat, period, cover.period.start)
+      or has_changed_hands(seat, period, cover.period.end)
+  })
+}
+
+fn has_changed_hands(seat: Seat, period: Period, time: Moment) -> Bool {
+  period.start <= time < period.end and seat.due_at(time) != seat.due_at(period.start)
 }
 
 fn find_vacant_seat(request: Request) -> Place fails Problem {

@@ -1,3 +1,4 @@
+import ./request { Cover }
 import ./samples { crew, emt, hours, seat, sick_call }
 
 test "the vacant seat and each person's seats are found" {
@@ -76,4 +77,31 @@ test "the minimum call-out can't be negative, or end after the last time that th
 
   request.agreement.min_call_out += 1us
   expect Roster(request) fails :call_out_out_of_range
+}
+
+test "a cover is by someone who is known, for all or part of the shift" {
+  var request = sick_call([emt("Ann")])
+  request.crews[0].seats[1].covers = [Cover { person: "Ann", period: hours(7, 19) }]
+  expect Roster(request).hours_covered[0] == [hours(7, 19)]
+
+  request.crews[0].seats[1].covers[0].period = each(hours(6, 19), hours(7, 20), hours(9, 9))
+  expect Roster(request) fails :bad_cover_period("M1")
+
+  request.crews[0].seats[1].covers[0].person = "Zed"
+  expect Roster(request) fails :unknown_person("Zed")
+}
+
+test "the vacant seat can't change hands, though one person's covers may follow each other" {
+  var request = sick_call([emt("Ann"), emt("Bob")])
+  request.crews[0].seats[0].covers = [
+    Cover { person: "Bob", period: hours(10, 12) },
+    Cover { person: "Ann", period: hours(12, 17) },
+    Cover { person: "Ann", period: hours(9, 12) },
+  ]
+
+  request.vacancy.period = each(hours(7, 9), hours(9, 17), hours(17, 19))
+  _ = Roster(request)
+
+  request.vacancy.period = each(hours(8, 10), hours(16, 18), hours(7, 19))
+  expect Roster(request) fails :seat_changes_hands
 }

@@ -1,7 +1,7 @@
 // Draws districts for the tests that compare the library with a model.
 
 import random
-import ../src/request { Agreement, Crew, Period, Person, Priority, Request, Seat, Vacancy }
+import ../src/request { Agreement, Cover, Crew, Period, Person, Priority, Request, Seat, Vacancy }
 import ../src/samples { hour, hours }
 
 fn pick<T: Copy>(edit rng: random.Rng, choices: [T]) -> T { choices[rng.below(choices.size)] }
@@ -183,6 +183,43 @@ pub fn brief_district(seed: u64) -> Request {
         1 => person.spare_shifts.push(period)
         2 => person.leave.push(period)
         else => {}
+      }
+    }
+  }
+
+  request
+}
+
+fn part_of(edit rng: random.Rng, shift: Period) -> Period {
+  length = shift.length() / 1h
+  start = rng.below(length)
+  Period { start: shift.start + 1h * start, end: shift.end - 1h * rng.below(length - start) }
+}
+
+// Is later in the day, when some seats have cover. Anyone may be covering, so some have clashes.
+pub fn covered_district(seed: u64) -> Request {
+  var rng = random.new(seed ^ 0x7777)
+  var request = match rng.below(3) {
+    0 => district(seed)
+    1 => staggered_district(seed)
+    else => brief_district(seed)
+  }
+
+  vacancy = copy request.vacancy
+  for edit crew in request.crews {
+    for at, edit seat in crew.seats {
+      while rng.below(5) == 0 {
+        person = pick(edit rng, request.people[pick(edit rng, [0, 7, 7])..]).id
+        period = part_of(edit rng, crew.shift)
+        seat.covers.push(Cover { person, period })
+
+        // The vacant seat mustn't change hands.
+        if crew.id == vacancy.crew and at == vacancy.seat and period.overlaps(vacancy.period) {
+          seat.covers.push(Cover {
+            person: pick(edit rng, request.people).id,
+            period: vacancy.period,
+          })
+        }
       }
     }
   }

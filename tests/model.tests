@@ -7,7 +7,7 @@ import ../src/calls { Way }
 import ../src/request { Period, Person, Request }
 import ../src/samples { hour, hours }
 import ./districts {
-  brief_district, busy_district, district, staggered_district, stretched_district,
+  brief_district, busy_district, covered_district, district, staggered_district, stretched_district,
 }
 
 pub fn hours_in(period: Period) -> List<Int> {
@@ -79,13 +79,17 @@ pub fn duties(request: Request, person: Person) -> List<Duty> {
       if seat.holder == person.id {
         all.push(Duty { hours: hours_in(crew.shift), seat: (crew_at, seat_at) })
       }
+
+      for cover in seat.covers {
+        if cover.person == person.id { all.push(Duty { hours: hours_in(cover.period) }) }
+      }
     }
   }
 
   all
 }
 
-fn vacant(request: Request) -> At {
+pub fn vacant(request: Request) -> At {
   crew =
     request.crews.find_where(each => each.id == request.vacancy.crew) else panic("unknown crew")
   (crew, request.vacancy.seat)
@@ -93,7 +97,18 @@ fn vacant(request: Request) -> At {
 
 fn is_sick(request: Request, person: Person) -> Bool {
   (crew, seat) = vacant(request)
-  request.crews[crew].seats[seat].holder == person.id
+  first_hour = hours_in(request.vacancy.period)[0]
+  var due = copy request.crews[crew].seats[seat].holder
+  for cover in request.crews[crew].seats[seat].covers {
+    if hours_in(cover.period).has(first_hour) { due = cover.person }
+  }
+
+  due == person.id
+}
+
+fn is_covered(request: Request, seat: At, needed: [Int]) -> Bool {
+  covers = request.crews[seat.0].seats[seat.1].covers
+  covers.any(cover => distance(hours_in(cover.period), needed) == 0)
 }
 
 fn suits(request: Request, person: Person, seat: At, needed: [Int]) -> Bool {
@@ -126,6 +141,7 @@ pub fn has_sound_partners(request: Request, seat: At, needed: [Int]) -> Bool {
 
   for at, partner_seat in request.crews[seat.0].seats {
     if at == seat.1 { continue }
+    if is_covered(request, (seat.0, at), needed) { return false }
 
     partner = request.people.first_where(each => partner_seat.holder == each.id) else return false
     if not suits(request, partner, (seat.0, at), needed) { return false }
@@ -348,6 +364,7 @@ test "any district gets the model's calls" (seed: u64) {
   _ = compare(stretched_district(seed))
   _ = compare(staggered_district(seed))
   _ = compare(brief_district(seed))
+  _ = compare(covered_district(seed))
 }
 
 test "the model is met on districts that need long chains" {
@@ -386,6 +403,14 @@ test "the model is met on districts with a minimum call-out" {
   expect_chains_up_to(4, :moves_with_overtime, kinds)
 }
 
+test "the model is met on districts with cover" {
+  set_time_limit(120s)
+  var kinds = List<(Way, Int)>()
+  for seed in 0..20_000 { kinds.extend(compare(covered_district(u64(seed)))) }
+  expect_chains_up_to(3, :moves, kinds)
+  expect_chains_up_to(3, :extension, kinds)
+}
+
 test "the order of the request's people makes no difference" (seed: u64) {
   request = each(
     district(seed),
@@ -393,6 +418,7 @@ test "the order of the request's people makes no difference" (seed: u64) {
     stretched_district(seed),
     staggered_district(seed),
     brief_district(seed),
+    covered_district(seed),
   )
   reversed = Request { ..request, people: request.people.reversed() }
   expect call_order(reversed).explanations.reversed() == call_order(request).explanations

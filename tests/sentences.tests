@@ -5,7 +5,7 @@ import ../relief { call_order }
 import ../src/availability { Reason }
 import ../src/request { Period, Person, Request }
 import ./districts {
-  brief_district, busy_district, district, staggered_district, stretched_district,
+  brief_district, busy_district, covered_district, district, staggered_district, stretched_district,
 }
 import ./model {
   Move, best_chain, chains_for, duties, expected_calls, has_extension, has_overtime,
@@ -138,6 +138,25 @@ fn why_placed(request: Request, calls: [Chain], at: Int) -> Text {
   "Comes after {previous[previous.size - 1].who}, {why}."
 }
 
+fn why_not_lent(request: Request, person: Person) -> Text {
+  first_hour = hours_in(request.vacancy.period)[0]
+  duty = duties(request, person)
+    .first_where(each => each.seat is not none and each.hours.has(first_hour))
+  seat = duty?.seat else panic("no seat")
+
+  var has_cover = false, is_cover_away = false
+  for cover in request.crews[seat.0].seats.flat_map(each => each.covers) {
+    who = request.people.first_where(each => each.id == cover.person) else panic("unknown person")
+    for at in hours_in(cover.period).filter(each => each >= first_hour) {
+      has_cover = true
+      if who.leave.flat_map(hours_in).has(at) { is_cover_away = true }
+    }
+  }
+
+  if has_cover and not is_cover_away { return "is on a crew that would be short without cover" }
+  "is on a crew that's short of a qualified member"
+}
+
 // The model's own test checks that the reason is true, so this only has to put it into words.
 fn why_skipped(request: Request, person: Person, reason: Reason) -> Text {
   is_off_duty = has_no_shift_to_use(request, person)
@@ -190,8 +209,8 @@ fn why_skipped(request: Request, person: Person, reason: Reason) -> Text {
     :too_long(duty) => "would have an extended duty that's too long for the agreement "
       + "({hours_in(duty).size}h against {request.agreement.max_extended_duty / 1h}h)"
     :unqualified(need) => "lacks the qualification {need}, which the vacant seat needs"
-    :crew_short => "is on a crew that's short of a qualified member at some point "
-      + "before its shift ends, so can't be moved"
+    :crew_short =>
+      "{why_not_lent(request, person)} at some point before its shift ends, so can't be moved"
     :no_backfill => {
       limit = request.agreement.max_moves
       moves = if limit == 1 { "1 move" } else { "{limit} moves" }
@@ -287,6 +306,7 @@ test "any district's explanations are true" (seed: u64) {
   _ = check_sentences(stretched_district(seed))
   _ = check_sentences(staggered_district(seed))
   _ = check_sentences(brief_district(seed))
+  _ = check_sentences(covered_district(seed))
 }
 
 const phrases: List<Text> = [
@@ -319,6 +339,7 @@ const phrases: List<Text> = [
   "on leave",
   "lacks",
   "short of a",
+  "short without cover",
   "of 1 move,",
   "of 2 moves",
   "in call 1",
@@ -355,6 +376,7 @@ test "every kind of sentence is checked" {
     said.extend(check_sentences(stretched_district(u64(seed))))
     said.extend(check_sentences(staggered_district(u64(seed))))
     said.extend(check_sentences(brief_district(u64(seed))))
+    said.extend(check_sentences(covered_district(u64(seed))))
   }
 
   expect phrases.filter(phrase => said.count(text => text.contains(phrase)) < 10) == []

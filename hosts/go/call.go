@@ -136,11 +136,17 @@ func (e *encoder) periods(items []Period) (out C.relief_PeriodList) {
 	return out
 }
 
+func (e *encoder) cover(c Cover) C.relief_Cover {
+	return C.relief_Cover{person: e.text(c.Person), period: e.period(c.Period)}
+}
+
 func (e *encoder) seat(s Seat) C.relief_Seat {
-	return C.relief_Seat{
+	out := C.relief_Seat{
 		needs:  e.texts(s.Needs),
 		holder: C.relief_TextOrNone{is_some: s.Holder != "", value: e.text(s.Holder)},
 	}
+	out.covers.data, out.covers.size = encodeAll(e, s.Covers, e.cover)
+	return out
 }
 
 func (e *encoder) crew(c Crew) C.relief_Crew {

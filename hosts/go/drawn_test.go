@@ -65,7 +65,7 @@ func (d drawer) district() (r Request) {
 	for seated := r.People[:8]; len(seated) > 0; {
 		crew := Crew{ID: fmt.Sprint("M", len(seated)), Station: station(), Shift: d.shift()}
 		for range min(1+d.IntN(3), len(seated)) {
-			seat := Seat{seated[0].Qualifications[:pick(d, 1, 1, len(seated[0].Qualifications))], seated[0].ID}
+			seat := Seat{seated[0].Qualifications[:pick(d, 1, 1, len(seated[0].Qualifications))], seated[0].ID, nil}
 			if d.IntN(15) == 0 {
 				seat.Holder = ""
 			}
@@ -74,6 +74,12 @@ func (d drawer) district() (r Request) {
 		r.Crews = append(r.Crews, crew)
 	}
 	d.Shuffle(len(r.People), func(i, j int) { r.People[i], r.People[j] = r.People[j], r.People[i] })
+
+	for _, crew := range r.Crews {
+		crew.Seats[d.IntN(len(crew.Seats))].Covers = few(d, 6, func() Cover {
+			return Cover{pick(d, r.People...).ID, Period{pick(d, crew.Shift.Start, d.moment(8, 12)), d.moment(13, 15)}}
+		})
+	}
 
 	vacant := pick(d, r.Crews...)
 	r.Vacancy = Vacancy{
@@ -94,7 +100,8 @@ func (d drawer) district() (r Request) {
 	return r
 }
 
-// spoilers has one for each problem that the library can report, of times that JSON can hold.
+// spoilers has one for each problem that the library can report, of times that JSON can hold. Drawn
+// covers make the vacant seat change hands without one.
 var spoilers = []func(*Request){
 	func(r *Request) { r.People[3].ID = r.People[1].ID },
 	func(r *Request) { r.Crews[2].ID = r.Crews[1].ID },
@@ -103,6 +110,7 @@ var spoilers = []func(*Request){
 	func(r *Request) { r.Vacancy.Seat -= 1 << 32 },
 	func(r *Request) { r.People[2].Leave = []Period{hours(9, 8)} },
 	func(r *Request) { r.Crews[1].Shift = hours(9, 9) },
+	func(r *Request) { r.Crews[1].Seats[0].Covers = []Cover{{r.People[0].ID, hours(0, 24)}} },
 	func(r *Request) { r.Vacancy.Period = hours(0, 24) },
 	func(r *Request) { r.Agreement.MinRest = -r.Agreement.MinRest },
 	func(r *Request) { r.Agreement.MaxMoves = -1 << 32 },

@@ -12,10 +12,19 @@ import (
 // Period runs from Start up to, but not including, End.
 type Period struct{ Start, End time.Time }
 
+// Cover is someone's agreement to take a seat for part of its shift. It counts as their work.
+type Cover struct {
+	Person string
+	Period Period
+}
+
 // Seat is a place on an ambulance for one person, who must have every qualification in Needs.
 type Seat struct {
 	Needs  []string
 	Holder string // A person's ID, or "" if the seat is empty.
+
+	// In the order that they were agreed. For its hours, each replaces the Holder and any earlier one.
+	Covers []Cover
 }
 
 // Crew is one ambulance for one shift.
@@ -34,7 +43,7 @@ type Person struct {
 	Qualifications []string
 	Groups         []string // What the agreement's priorities may name, such as "part-time".
 	SpareShifts    []Period // On duty, with no seat.
-	OtherWork      []Period // Recent and coming hours, apart from SpareShifts and seats in Crews.
+	OtherWork      []Period // Recent and coming hours, apart from SpareShifts, and seats and Covers in Crews.
 	Leave          []Period
 	OvertimeOffers []Period // All offered in the agreement's counting period, worked or not.
 }
@@ -59,7 +68,8 @@ type Agreement struct {
 	MinCallOut time.Duration
 }
 
-// Vacancy is the seat to cover. If the seat still has a Holder, that's the person who is absent.
+// Vacancy is the seat to cover. Whoever is due in it, as its Holder or by one of its Covers, is the
+// person who is absent. It's refused if the seat changes hands during the Period.
 type Vacancy struct {
 	Crew     string
 	Seat     int      // An index into the crew's Seats.

@@ -52,9 +52,9 @@ func sickCall() Request {
 	return Request{
 		Vacancy: Vacancy{Crew: "M1", Seat: 1, Period: day, Declined: []string{"Said no"}},
 		Crews: []Crew{
-			{"M3", "East", day, []Seat{{emt, "Alone"}, {emt, ""}}},
-			{"M1", "North", day, []Seat{{emt, ""}, {paramedic, "Sam"}}},
-			{"M2", "South", day, []Seat{{emt, "Ben"}, {paramedic, "Ann"}}},
+			{"M3", "East", day, []Seat{{emt, "Alone", nil}, {emt, "", nil}}},
+			{"M1", "North", day, []Seat{{emt, "", nil}, {paramedic, "Sam", nil}}},
+			{"M2", "South", day, []Seat{{emt, "Ben", nil}, {paramedic, "Ann", nil}}},
 		},
 		People:    people,
 		Agreement: Agreement{11 * time.Hour, 2, []Priority{{Group: "part-time"}, {SameStation: true}}, 0, 0},
@@ -148,7 +148,7 @@ func TestAShiftCanBeExtendedUpToTheLimit(t *testing.T) {
 func TestWhoeverStaysOnLeavesNoSeat(t *testing.T) {
 	request := sickCall()
 	request.People[6].ID = "Nia"
-	request.Crews = append(request.Crews, Crew{"N1", "North", hours(-5, 7), []Seat{{paramedic, "Nia"}}})
+	request.Crews = append(request.Crews, Crew{"N1", "North", hours(-5, 7), []Seat{{paramedic, "Nia", nil}}})
 	request.Agreement.MaxExtendedDuty = 24 * time.Hour
 	expect(t, mustOrder(t, request).Calls[3].Steps, []Step{
 		{Person: "Nia", To: Place{"M1", 1}, Period: day, Overtime: []Period{day}},

@@ -16,7 +16,7 @@ func largeService(crews int) Request {
 		for days := time.Duration(-3); days <= 3; days++ {
 			request.Crews = append(request.Crews, Crew{
 				fmt.Sprint("Crew ", crew, "/", int(days)), station, hours(days*24+7, days*24+19),
-				[]Seat{{paramedic, id("lead")}, {emt, id("mate")}},
+				[]Seat{{paramedic, id("lead"), nil}, {emt, id("mate"), nil}},
 			})
 		}
 		for _, role := range []string{"lead", "mate", "spare", "off", "also off"} {
@@ -43,7 +43,7 @@ func stretchedService(crews int) Request {
 		station := fmt.Sprint("Station ", crew/4)
 		request.Crews = append(request.Crews, Crew{
 			id("Crew"), station, hours(7, 19+time.Duration(crew%3)),
-			[]Seat{{paramedic, id("lead")}, {emt, id("mate")}},
+			[]Seat{{paramedic, id("lead"), nil}, {emt, id("mate"), nil}},
 		})
 		for _, role := range []string{"lead", "mate"} {
 			request.People = append(request.People, Person{ID: id(role), SeniorSince: midnight, Qualifications: paramedic})

@@ -7,7 +7,9 @@ import time
 import /relief { call_order }
 import /src/availability { Reason }
 import /src/calls { Step }
-import /src/request { Agreement, Crew, Period, Person, Place, Priority, Request, Seat, Vacancy }
+import /src/request {
+  Agreement, Cover, Crew, Period, Person, Place, Priority, Request, Seat, Vacancy,
+}
 
 // ---- Requests ----
 
@@ -24,9 +26,17 @@ fn period(node: Node) -> Period {
   Period { start: moment(node.at("Start")), end: moment(node.at("End")) }
 }
 
+fn cover(node: Node) -> Cover {
+  Cover { person: node.at("Person").text(), period: period(node.at("Period")) }
+}
+
 fn seat(node: Node) -> Seat {
   holder = node.at("Holder").text()
-  Seat { needs: texts(node.at("Needs")), holder: if holder == "" { none } else { holder } }
+  Seat {
+    needs: texts(node.at("Needs")),
+    holder: if holder == "" { none } else { holder },
+    covers: list(node.at("Covers"), cover),
+  }
 }
 
 fn crew(node: Node) -> Crew {

@@ -18,17 +18,27 @@ func recordAbsence(request *relief.Request, order relief.Order) {
 
 // recordCover puts a call that everyone has agreed to into the request, ready for the next vacancy.
 func recordCover(request *relief.Request, call relief.Call) {
-	// A seat has one holder for its whole shift, so it can't show a change for only part of that.
+	// A seat has one holder for its whole shift. If it has had cover, that holder may be at work
+	// elsewhere, and their rest is measured from it.
 	isPartial := slices.ContainsFunc(call.Steps, func(step relief.Step) bool {
-		return !contains(step.Period, crewOf(request, step.To.Crew).Shift)
+		crew := crewOf(request, step.To.Crew)
+		return !contains(step.Period, crew.Shift) || len(crew.Seats[step.To.Seat].Covers) > 0
 	})
 	for _, step := range call.Steps {
 		if isPartial {
-			person := personOf(request, step.Person)
-			person.OtherWork = append(person.OtherWork, hoursAsked(step))
+			addCover(request, step)
 		} else {
 			changeSeat(request, step)
 		}
+	}
+}
+
+func addCover(request *relief.Request, step relief.Step) {
+	seat := &crewOf(request, step.To.Crew).Seats[step.To.Seat]
+	seat.Covers = append(seat.Covers, relief.Cover{Person: step.Person, Period: step.Period})
+	if end := hoursAsked(step).End; end.After(step.Period.End) {
+		person := personOf(request, step.Person)
+		person.OtherWork = append(person.OtherWork, relief.Period{Start: step.Period.End, End: end})
 	}
 }
 
