@@ -224,3 +224,24 @@ func TestASeatThatChangesHandsIsAskedAboutInParts(t *testing.T) {
 	d.expectSkip("Gus", relief.Absent, "is the one who is absent")
 	d.expectSkip("Sam", relief.OnLeave, "during the vacancy")
 }
+
+func TestNobodyIsMovedFromASeatThatTheyWillBeAwayFrom(t *testing.T) {
+	for _, answers := range []string{"y", "n n"} {
+		d := newDay(t).withBen()
+		d.hireEMT("Oli")
+		d.hireEMT("Una")
+		d.desk(bens, hours(12, 19), answers)
+		d.expectCalls(sams, hours(7, 9))
+		d.expectSkip("Ben", relief.CrewShort, "before its shift ends")
+	}
+}
+
+func TestNobodyOnTheVacantCrewLeavesASeatThatTheyWillBeAwayFrom(t *testing.T) {
+	d := newDay(t)
+	d.promote("Pat")
+	d.hireEMT("Oli")
+	d.hireEMT("Una")
+	d.desk(pats, hours(12, 19), "y")
+	d.expectCalls(sams, hours(7, 9))
+	d.expectSkip("Pat", relief.CrewShort, "will be away from their own seat")
+}
