@@ -25,6 +25,11 @@ export fn call_order(request: Request) -> CallOrder fails Problem {
     every call in result.calls { rules.is_sound(request, call) }
   }
 
+  // No seat is filled twice, and nobody is moved out of one that they'll be away from.
+  claim if succeeds {
+    every call in result.calls { rules.fills_no_seat_twice(request, call) }
+  }
+
   // A chain starts from a spare if it can, and else by extension. Each seat is backfilled with the
   // fewest moves, and then by whoever ranks first for it.
   claim if succeeds {

@@ -3,7 +3,7 @@
 
 import ./availability { Reason, Source }
 import ./calls { Call, Start, Step, Way }
-import ./request { Agreement, Crew, Period, Person, Place, Priority, Request }
+import ./request { Agreement, Crew, Period, Person, Place, Priority, Request, Seat }
 
 spec fn has_length(period: Period) -> Bool { period.start < period.end }
 
@@ -27,6 +27,12 @@ pub spec fn is_held_by(request: Request, place: Place, person: Int) -> Bool {
   is_seat(request, place)
     and 0 <= person < request.people.size
     and request.crews[place.crew].seats[place.seat].holder == request.people[person].id
+}
+
+// Whoever last agreed to cover the seat at that time, or else its holder.
+pub spec fn due_in(seat: Seat, time: Moment) -> Text? {
+  latest = seat.covers.last_where(cover => is_during(time, cover.period))
+  if latest is some(cover) { cover.person } else { seat.holder }
 }
 
 pub spec fn is_vacant_seat(request: Request, place: Place) -> Bool {
@@ -334,6 +340,27 @@ pub spec fn strips_no_crew(request: Request, steps: [Step]) -> Bool {
           and is_seat(request, place)
           and request.crews[place.crew].id != request.vacancy.crew {
         stays_filled(request, steps, place)
+      }
+    }
+  }
+}
+
+// Whoever is due in a step's seat, at any time in the step, is absent from that very vacancy. Or
+// else they're moved by the next step, and would have been there.
+pub spec fn fills_no_seat_twice(request: Request, call: Call) -> Bool {
+  every at, step in call.steps {
+    is_seat(request, step.to) and every time: Moment {
+      due = due_in(request.crews[step.to.crew].seats[step.to.seat], time)
+      if is_during(time, step.period) and due is some(id) {
+        if call.steps.get(at + 1) is some(next) {
+          next.person < request.people.size
+            and request.people[next.person].id == id
+            and not has_leave(request, next.person, step.period)
+        } else {
+          every person in 0..request.people.size {
+            if request.people[person].id == id { is_absent(request, person) }
+          }
+        }
       }
     }
   }

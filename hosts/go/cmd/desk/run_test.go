@@ -1,6 +1,7 @@
 package main
 
 import (
+	"cmp"
 	"errors"
 	"fmt"
 	"math/rand/v2"
@@ -230,6 +231,20 @@ func (r *run) drawVacancy() (relief.Place, relief.Period) {
 	return relief.Place{Crew: crew.ID, Seat: r.rng.IntN(2)}, period
 }
 
+// drawShortVacancy returns any hours of any seat on the first day, so that few vacancies overlap.
+func (r *run) drawShortVacancy() (relief.Place, relief.Period) {
+	seat, period := r.drawVacancy()
+	all := hoursIn(crewOf(&r.request, seat.Crew).Shift)
+	if all[0] >= 24 {
+		return r.drawShortVacancy()
+	}
+	if r.rng.IntN(4) > 0 {
+		start := []int{all[0], all[r.rng.IntN(len(all))]}[r.rng.IntN(2)]
+		period = hours(start, min(start+1+r.rng.IntN(5), all[len(all)-1]+1))
+	}
+	return seat, period
+}
+
 // vacate checks a vacancy's list against the truth, and has the desk work down it.
 func (r *run) vacate(seat relief.Place, period relief.Period, takesLastCall bool) {
 	r.setVacancy(seat, period)
@@ -256,7 +271,7 @@ func (r *run) vacate(seat relief.Place, period relief.Period, takesLastCall bool
 	r.world.set(sick, period, hourOf{isSick: true})
 	calls := order.Calls
 	for _, call := range calls {
-		if harm := r.world.harm(call, r.request.Agreement); harm != "" {
+		if harm := cmp.Or(r.world.harm(call, r.request.Agreement), r.seatHarm(call)); harm != "" {
 			r.Fatalf("%s: %s", harm, call.Explanation)
 		}
 	}
@@ -268,6 +283,25 @@ func (r *run) vacate(seat relief.Place, period relief.Period, takesLastCall bool
 	} else {
 		r.cover(calls, r.rng.IntN(min(len(calls), 4)))
 	}
+}
+
+// seatHarm says if a call would really put two people in one seat, or move someone who'll be away.
+func (r *run) seatHarm(call relief.Call) string {
+	for i, step := range call.Steps {
+		leaver := ""
+		if i+1 < len(call.Steps) {
+			leaver = call.Steps[i+1].Person
+		}
+		for _, hour := range hoursIn(step.Period) {
+			if due := r.due[step.To][hour]; due != leaver && !r.world[due][hour].isSick {
+				return step.Person + " would share a seat with " + due
+			}
+			if leaver != "" && r.world[leaver][hour].seat != step.To {
+				return leaver + " will be away from the seat that they'd leave"
+			}
+		}
+	}
+	return ""
 }
 
 // leaveUncovered has everyone say no, unless the answers stop first.
@@ -313,7 +347,7 @@ func TestNoCallDoesHarmInARunOfVacancies(t *testing.T) {
 	rng, seen := rand.New(rand.NewPCG(3, 4)), map[any]int{}
 	district := 0
 	defer func() { t.Log("reached district", district, "with", seen) }()
-	for ; district < 9000; district++ {
+	for ; district < 12000; district++ {
 		request, world := drawDays(rng)
 		if district >= 3000 {
 			stagger(rng, &request, world)
@@ -322,9 +356,13 @@ func TestNoCallDoesHarmInARunOfVacancies(t *testing.T) {
 			request.Agreement.MinCallOut = minCallOut * time.Hour
 		}
 		r := run{day{t, request}, rng, world, rotaOf(request), seen}
-		for range 6 {
+		count, draw := 6, r.drawVacancy
+		if district >= 9000 {
+			count, draw = 10, r.drawShortVacancy
+		}
+		for range count {
 			// Moves with overtime come last, so they're seldom reached otherwise.
-			seat, period := r.drawVacancy()
+			seat, period := draw()
 			r.vacate(seat, period, district >= 2000 && district < 3000)
 		}
 	}
