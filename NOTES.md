@@ -26,6 +26,8 @@
    takes any account of extension.
 9. Nobody is called in from off duty for less than the minimum call-out.
 10. With the minimum call-out at zero, no call, skip or explanation takes any account of it.
+11. No call puts anyone in a seat for hours in which someone else has agreed to cover it and is
+    still coming.
 
 ## Other rules
 ### The order
@@ -53,8 +55,10 @@
   ambulance never waits for its own member to come back. Overtime is offered for just those hours,
   unless the minimum call-out is longer. A spare who goes home at 15:00 must be extended to free
   anyone on until 19:00, even for 07:00 to 09:00.
-- A crew that's short, or will be later in its shift, lends nobody. Two half crews are never merged.
-- The vacant crew's own members may change seats, which counts as a move.
+- A crew that's short, or will be later in its shift, lends nobody, not even the member who'll be
+  away. Two half crews are never merged.
+- The vacant crew's own members may change seats, which counts as a move. But nobody is moved out
+  of a seat that they'll be away from later in its shift. They're skipped as "crew short".
 - Distance doesn't count, so any crew in the request may lend to any other. Nobody leaves a seat
   until their backfill has arrived.
 

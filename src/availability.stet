@@ -31,7 +31,8 @@ pub type Reason =
   | on_leave(Period)
   | too_long(Period)  // This is the extended duty.
   | unqualified(Text)
-  | crew_short  // Another seat on their ambulance isn't properly held.
+  // They'll be away from their seat, or another on their ambulance isn't properly held.
+  | crew_short
   | no_backfill
 
 // Someone who is rested for the vacancy, and has no other claim on it. The hours are a rostered
@@ -298,6 +299,17 @@ pub fn obstacle(request: Request, person: Size, place: Place, period: Period) ->
 
 fn leave_during(person: Person, period: Period) -> Period? {
   person.leave.first_where(leave => leave.overlaps(period))
+}
+
+// Tests whether a seat's holder will be on leave, or replaced by cover, at some time in the period.
+pub fn is_holder_away(roster: Roster, place: Place, period: Period) -> Bool {
+  proved require rules.is_seat(roster.request, place)
+
+  seat = roster.request.seat(place)
+  if seat.has_cover(period) { return true }
+
+  id = seat.holder else return false
+  leave_during(roster.request.people[roster.positions[id]], period) is not none
 }
 
 // Tests whether a seat's holder is qualified for it, and will be there for all of the period.

@@ -3,7 +3,8 @@
 part chain_proofs
 
 import ./availability {
-  Candidate, can_extend, is_only_candidate, is_properly_held, is_rested_for, obstacle,
+  Candidate, can_extend, is_holder_away, is_only_candidate, is_properly_held, is_rested_for,
+  obstacle,
 }
 import ./calls { Call, Start, Step }
 import ./ranking { Rank, is_rank_of, lower_rank_is_fair, rank_at }
@@ -45,14 +46,16 @@ pub fn backfill_period(request: Request, place: Place) -> Period {
 }
 
 // Tests whether a backfill would leave this seat's ambulance with a qualified crew. The vacancy's
-// own ambulance is short whatever happens, so its members may always change seats.
+// own ambulance is short whatever happens, so its members may change seats. But nobody leaves a
+// seat that they'll be away from, since those hours are a vacancy of their own, and may have cover.
 pub fn can_lend(roster: Roster, place: Place) -> Bool {
   proved require rules.is_seat(roster.request, place)
   claim result == rules.has_staffed_partners(roster.request, place)
 
+  period = backfill_period(roster.request, place)
+  if is_holder_away(roster, place, period) { return false }
   if place.crew == roster.vacant.crew { return true }
 
-  period = backfill_period(roster.request, place)
   for seat in 0..roster.request.crews[place.crew].seats.size {
     invariant every other: Place {
       if other.crew == place.crew and other.seat < seat and other != place {

@@ -1,5 +1,5 @@
 import ../relief { call_order }
-import ./request { Crew, Person, Seat }
+import ./request { Cover, Crew, Person, Seat }
 import ./samples {
   called, crew, emt, hours, offered, paramedic, reason_for, seat, sick_call, spare,
 }
@@ -108,6 +108,25 @@ test "the sick person's partner can change seats" {
   var request = sick_call([spare(emt("Eve"))])
   request.people[2] = paramedic("Pat")
   expect chains(request) == ["Eve>M1 Pat>M1"]
+}
+
+test "nobody leaves a seat that they'll be away from, even on the vacant crew" {
+  var request = with_m2([spare(emt("Eve")), emt("Oli")])
+  request.people[5] = paramedic("Pat")
+  request.vacancy.period = hours(9, 11)
+  request.people[1].leave = [hours(7, 9), hours(19, 21)]
+  expect called(request) == ["Ben", "Pat"]
+
+  if each(true, false) {
+    request.people[1].leave = [hours(18, 19)]
+    request.people[5].leave = [hours(11, 12)]
+  } else {
+    request.crews[0].seats[1].covers = [Cover { person: "Oli", period: hours(18, 19) }]
+    request.crews[1].seats[1].covers = [Cover { person: "Oli", period: hours(11, 12) }]
+  }
+
+  expect chains(request).is_empty()
+  expect reason_for(request, each("Ben", "Pat")) == :crew_short
 }
 
 test "people who could only replace each other aren't moved" {

@@ -242,7 +242,8 @@ fn why_skipped(roster: Roster, skip: Skip) -> Text {
   }
 }
 
-// A crew that relies on cover lends nobody, even if everyone who is covering is there.
+// A crew that relies on cover lends nobody, even if everyone who is covering is there. The vacant
+// crew is short anyway, so that's never what stops one of its members.
 fn why_not_lent(roster: Roster, person: Size) -> Str {
   proved require person < roster.request.people.size
 
@@ -250,6 +251,7 @@ fn why_not_lent(roster: Roster, person: Size) -> Str {
   for place in roster.seats_held[person] {
     crew = request.crews[place.crew]
     if not crew.shift.contains(request.vacancy.period) { continue }
+    if place.crew == roster.vacant.crew { return "will be away from their own seat" }
 
     period = backfill_period(request, place)
     covers = crew.seats.flat_map(seat => seat.covers).filter(cover => cover.period.overlaps(period))

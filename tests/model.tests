@@ -136,7 +136,9 @@ fn usable_duty(request: Request, person: Person, seat: At, needed: [Int]) -> Dut
   if is_rested { duty } else { none }
 }
 
-pub fn has_sound_partners(request: Request, seat: At, needed: [Int]) -> Bool {
+pub fn may_leave(request: Request, person: Person, seat: At, needed: [Int]) -> Bool {
+  if is_covered(request, seat, needed) { return false }
+  if person.leave.flat_map(hours_in).any(at => needed.has(at)) { return false }
   if seat.0 == vacant(request).0 { return true }
 
   for at, partner_seat in request.crews[seat.0].seats {
@@ -171,7 +173,7 @@ pub fn chains_for(
 
   vacancy = hours_in(request.vacancy.period)
   remaining = duty.hours.filter(at => at >= vacancy[0])
-  if not has_sound_partners(request, left, remaining) { return [] }
+  if not may_leave(request, person, left, remaining) { return [] }
 
   var chains = List<List<Move>>()
   now_used: List<Text> = used + [person.id]
@@ -321,7 +323,7 @@ fn true_reasons(request: Request, person: Person) -> List<Reason> {
 
   // Someone is skipped for want of a move only if they could otherwise have taken the seat.
   if usable_duty(request, person, seat, vacancy) is some(duty) and duty.seat is some(left) {
-    if not has_sound_partners(request, left, duty.hours.filter(at => at >= vacancy[0])) {
+    if not may_leave(request, person, left, duty.hours.filter(at => at >= vacancy[0])) {
       reasons.push(:crew_short)
     } else if chains_for(request, person, seat, vacancy, []).is_empty() {
       reasons.push(:no_backfill)

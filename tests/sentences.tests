@@ -9,7 +9,7 @@ import ./districts {
 }
 import ./model {
   Move, best_chain, chains_for, duties, expected_calls, has_extension, has_overtime,
-  has_no_shift_to_use, has_sound_partners, hours_in, person_of, standing, way_of,
+  has_no_shift_to_use, hours_in, may_leave, person_of, standing, vacant, way_of,
 }
 
 // A call's moves, in the order that they're carried out.
@@ -143,6 +143,7 @@ fn why_not_lent(request: Request, person: Person) -> Text {
   duty = duties(request, person)
     .first_where(each => each.seat is not none and each.hours.has(first_hour))
   seat = duty?.seat else panic("no seat")
+  if seat.0 == vacant(request).0 { return "will be away from their own seat" }
 
   var has_cover = false, is_cover_away = false
   for cover in request.crews[seat.0].seats.flat_map(each => each.covers) {
@@ -272,7 +273,7 @@ fn is_so(request: Request, person: Person, said: Str) -> Bool {
     return all.any(duty => {
       remaining = duty.hours.filter(at => at >= vacancy[0])
       meant = if said.contains("at some point") { remaining[..] } else { vacancy[..1] }
-      duty.seat is some(seat) and not has_sound_partners(request, seat, meant)
+      duty.seat is some(seat) and not may_leave(request, person, seat, meant)
     })
   }
 
@@ -340,6 +341,7 @@ const phrases: List<Text> = [
   "lacks",
   "short of a",
   "short without cover",
+  "their own seat",
   "of 1 move,",
   "of 2 moves",
   "in call 1",
