@@ -245,3 +245,41 @@ func TestNobodyOnTheVacantCrewLeavesASeatThatTheyWillBeAwayFrom(t *testing.T) {
 	d.expectCalls(sams, hours(7, 9))
 	d.expectSkip("Pat", relief.CrewShort, "will be away from their own seat")
 }
+
+func withGilAndIda(t *testing.T) *day {
+	d := newDay(t)
+	d.hireParamedic("Gil", hours(7, 19))
+	d.hireParamedic("Ida")
+	return d
+}
+
+func TestASpareIsStillSpareAfterTheirCover(t *testing.T) {
+	d := withGilAndIda(t)
+	d.desk(sams, hours(7, 9), "y")
+	d.expectCalls(pats, hours(14, 16), "spare: Gil>Medic 1 14-16", "overtime: Ida>Medic 1 14-16 +14-18")
+	d.expectCalls(sams, hours(9, 19), "spare: Gil>Medic 1 9-19", "overtime: Ida>Medic 1 9-19 +9-19")
+	d.expectCalls(pats, hours(8, 10), "overtime: Ida>Medic 1 8-10 +8-12")
+	d.expectSkip("Gil", relief.AlreadyWorking, "at the same time")
+}
+
+func TestASpareIsStillSpareBeforeTheirCover(t *testing.T) {
+	d := withGilAndIda(t)
+	d.desk(pats, hours(14, 16), "y")
+	d.expectCalls(sams, hours(7, 9), "spare: Gil>Medic 1 7-9", "overtime: Ida>Medic 1 7-9 +7-11")
+}
+
+func TestASpareIsStillSpareAfterAShortCrewsWholeShift(t *testing.T) {
+	d := withGilAndIda(t)
+	d.addCrew("Medic 2", hours(7, 11), "Ann", "Bo")
+	d.desk(anns, hours(7, 11), "y")
+	d.expectCalls(sams, hours(12, 19),
+		"spare: Gil>Medic 1 12-19", "overtime: Ann>Medic 1 12-19 +12-19", "overtime: Ida>Medic 1 12-19 +12-19")
+}
+
+func TestWhoeverIsWaitingOutACallOutIsNoSpare(t *testing.T) {
+	d := newDay(t)
+	d.hireParamedic("Ida")
+	d.desk(sams, hours(7, 9), "y")
+	d.expectCalls(sams, hours(9, 11))
+	d.expectSkip("Ida", relief.AlreadyWorking, "at the same time")
+}
