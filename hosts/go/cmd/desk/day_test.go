@@ -272,8 +272,8 @@ func TestASpareIsStillSpareAfterAShortCrewsWholeShift(t *testing.T) {
 	d := withGilAndIda(t)
 	d.addCrew("Medic 2", hours(7, 11), "Ann", "Bo")
 	d.desk(anns, hours(7, 11), "y")
-	d.expectCalls(sams, hours(12, 19),
-		"spare: Gil>Medic 1 12-19", "overtime: Ann>Medic 1 12-19 +12-19", "overtime: Ida>Medic 1 12-19 +12-19")
+	personOf(&d.request, "Ann").Leave = []relief.Period{hours(7, 31)}
+	d.expectCalls(sams, hours(12, 19), "spare: Gil>Medic 1 12-19", "overtime: Ida>Medic 1 12-19 +12-19")
 }
 
 func TestWhoeverIsWaitingOutACallOutIsNoSpare(t *testing.T) {

@@ -218,7 +218,20 @@ type run struct {
 	rng   *rand.Rand
 	world truth
 	due   rota
-	seen  map[any]int // How often each kind of event has come up, in all of the runs.
+	spare map[string][]relief.Period // Each person's spare shifts, as they were rostered.
+	moved map[string][]relief.Period // The shifts that each has been moved from for only a part.
+	seen  map[any]int                // How often each kind of event has come up, in all of the runs.
+}
+
+func newRun(t *testing.T, rng *rand.Rand, request relief.Request, world truth, seen map[any]int) *run {
+	r := &run{
+		day: day{t, request}, rng: rng, world: world, due: rotaOf(request), seen: seen,
+		spare: map[string][]relief.Period{}, moved: map[string][]relief.Period{},
+	}
+	for _, person := range request.People {
+		r.spare[person.ID] = slices.Clone(person.SpareShifts)
+	}
+	return r
 }
 
 // drawVacancy returns any seat, for all or part of its shift.
@@ -276,6 +289,17 @@ func (r *run) vacate(seat relief.Place, period relief.Period, takesLastCall bool
 		}
 	}
 
+	for _, person := range r.request.People {
+		if way := r.wayOwed(person); way != "" {
+			if !slices.ContainsFunc(calls, func(c relief.Call) bool { return c.Person == person.ID && c.Way == way }) {
+				r.Fatalf("%s should be called, as %s", person.ID, way)
+			}
+			if r.hasSatAsSpare(person.ID) {
+				r.seen["again as "+string(way)]++
+			}
+		}
+	}
+
 	if len(calls) == 0 || r.rng.IntN(6) == 0 {
 		r.leaveUncovered()
 	} else if takesLastCall {
@@ -302,6 +326,32 @@ func (r *run) seatHarm(call relief.Call) string {
 		}
 	}
 	return ""
+}
+
+// wayOwed returns a way in which a person really could take the vacant seat, if they must be called.
+func (r *run) wayOwed(person relief.Person) relief.Way {
+	vacancy, id := r.request.Vacancy, person.ID
+	for _, need := range crewOf(&r.request, vacancy.Crew).Seats[vacancy.Seat].Needs {
+		if !slices.Contains(person.Qualifications, need) {
+			return ""
+		}
+	}
+
+	isSpare := slices.ContainsFunc(r.spare[id], func(shift relief.Period) bool { return contains(shift, vacancy.Period) })
+	isSetAside := slices.ContainsFunc(r.moved[id], func(shift relief.Period) bool { return overlaps(shift, vacancy.Period) })
+	isBusy := slices.ContainsFunc(hoursIn(vacancy.Period), func(hour int) bool {
+		return r.world[id][hour] != hourOf{isOnDuty: true}
+	})
+	if isSpare && !isSetAside && !isBusy {
+		return relief.Spare
+	}
+	return ""
+}
+
+func (r *run) hasSatAsSpare(id string) bool {
+	return slices.ContainsFunc(r.spare[id], func(shift relief.Period) bool {
+		return slices.ContainsFunc(hoursIn(shift), func(hour int) bool { return r.world[id][hour].seat.Crew != "" })
+	})
 }
 
 // leaveUncovered has everyone say no, unless the answers stop first.
@@ -333,9 +383,15 @@ func (r *run) cover(calls []relief.Call, at int) {
 			r.seen["lengthened"]++
 		}
 	}
+	isPartial := slices.ContainsFunc(call.Steps, func(step relief.Step) bool {
+		return step.Period != crewOf(&r.request, step.To.Crew).Shift
+	})
 	for i, step := range call.Steps {
 		if step.From != nil {
 			r.world.set(step.Person, call.Steps[i-1].Period, hourOf{isOnDuty: true})
+			if isPartial {
+				r.moved[step.Person] = append(r.moved[step.Person], crewOf(&r.request, step.From.Crew).Shift)
+			}
 		}
 		r.world.set(step.Person, step.Period, hourOf{isOnDuty: true, seat: step.To})
 		r.due.set(step.To, step.Period, step.Person)
@@ -355,7 +411,7 @@ func TestNoCallDoesHarmInARunOfVacancies(t *testing.T) {
 		if district >= 6000 {
 			request.Agreement.MinCallOut = minCallOut * time.Hour
 		}
-		r := run{day{t, request}, rng, world, rotaOf(request), seen}
+		r := newRun(t, rng, request, world, seen)
 		count, draw := 6, r.drawVacancy
 		if district >= 9000 {
 			count, draw = 10, r.drawShortVacancy
@@ -368,7 +424,7 @@ func TestNoCallDoesHarmInARunOfVacancies(t *testing.T) {
 	}
 	for _, kind := range []any{
 		relief.Spare, relief.Moves, relief.Extension, relief.Overtime, relief.MovesWithOvertime,
-		"lengthened", "nobody left", "no answer", "refused", "cover is sick",
+		"lengthened", "nobody left", "no answer", "refused", "cover is sick", "again as spare",
 	} {
 		if seen[kind] < 100 {
 			t.Errorf("the runs seldom reach %v", kind)
