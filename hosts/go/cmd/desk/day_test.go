@@ -283,3 +283,61 @@ func TestWhoeverIsWaitingOutACallOutIsNoSpare(t *testing.T) {
 	d.expectCalls(sams, hours(9, 11))
 	d.expectSkip("Ida", relief.AlreadyWorking, "at the same time")
 }
+
+func TestASpareWhoTookASeatCanBeMoved(t *testing.T) {
+	for _, shift := range []relief.Period{hours(6, 19), hours(7, 20)} {
+		d := newDay(t)
+		d.addCrew("Medic 2", hours(7, 19), "Ann", "Bo")
+		d.hireParamedic("Gil", shift)
+		d.hireEMT("Eve", hours(7, 19))
+		d.desk(pats, hours(7, 19), "y")
+		d.expectCalls(anns, hours(12, 19), "moves: Eve>Medic 1 12-19, Gil>Medic 2 12-19")
+	}
+}
+
+func withGilInPatsSeat(t *testing.T, spareShift, vacancy relief.Period) *day {
+	d := newDay(t)
+	d.addCrew("Night 1", hours(19, 31), "Nia", "Ned")
+	d.hireParamedic("Gil", spareShift)
+	d.desk(pats, vacancy, "y")
+	return d
+}
+
+func TestASpareWhoTookASeatCanBeExtendedWithinTheirWholeDuty(t *testing.T) {
+	for _, vacancy := range []relief.Period{hours(7, 19), hours(12, 19)} {
+		d := withGilInPatsSeat(t, hours(6, 19), vacancy)
+		d.expectCalls(nias, hours(19, 22), "extension: Sam>Night 1 19-22 +19-22", "extension: Gil>Night 1 19-22 +19-22")
+		d.expectCalls(nias, hours(19, 23), "extension: Sam>Night 1 19-23 +19-23")
+		d.expectSkip("Gil", relief.TooLong, "(17h against 16h)")
+	}
+}
+
+func TestTheRestOfASpareShiftIsNoOvertime(t *testing.T) {
+	d := withGilInPatsSeat(t, hours(7, 20), hours(7, 19))
+	d.expectCalls(nias, hours(19, 20), "spare: Gil>Night 1 19-20", "extension: Sam>Night 1 19-20 +19-20")
+	d.expectCalls(nias, hours(19, 22), "extension: Sam>Night 1 19-22 +19-22", "extension: Gil>Night 1 19-22 +20-22")
+}
+
+func TestASpareWhoTookASeatNeedsRestAroundTheirWholeDuty(t *testing.T) {
+	d := withGilInPatsSeat(t, hours(6, 19), hours(7, 19))
+	gil := personOf(&d.request, "Gil")
+	gil.OtherWork = append(gil.OtherWork, hours(-12, -4))
+	d.setVacancy(sams, hours(12, 19))
+	d.expectSkip("Gil", relief.RestBefore, "finishes work 10h before their shift")
+}
+
+func TestWhoeverAgreedToStayOnCanStillBeMoved(t *testing.T) {
+	d := newDay(t).withBen()
+	d.addCrew("Night 1", hours(19, 31), "Nia", "Ned")
+	d.hireEMT("Eve", hours(7, 19))
+	d.desk(nias, hours(19, 21), "n n y")
+	d.expectCalls(sams, hours(12, 19), "moves: Eve>Medic 2 12-19, Ben>Medic 1 12-19")
+}
+
+func TestOtherWorkIsNotJoinedToASpareShift(t *testing.T) {
+	d := newDay(t)
+	d.hireParamedic("Kim", hours(7, 19))
+	personOf(&d.request, "Kim").OtherWork = []relief.Period{hours(-5, 7)}
+	d.expectCalls(sams, hours(7, 19))
+	d.expectSkip("Kim", relief.RestBefore, "finishes work 0h before")
+}
