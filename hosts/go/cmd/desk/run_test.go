@@ -300,6 +300,10 @@ func (r *run) vacate(seat relief.Place, period relief.Period, takesLastCall bool
 		}
 	}
 
+	if at := slices.IndexFunc(order.Skipped, r.isFalselyUnrested); at >= 0 {
+		r.Fatalf("it's one duty, but: %s", order.Skipped[at].Explanation)
+	}
+
 	if len(calls) == 0 || r.rng.IntN(6) == 0 {
 		r.leaveUncovered()
 	} else if takesLastCall {
@@ -345,7 +349,41 @@ func (r *run) wayOwed(person relief.Person) relief.Way {
 	if isSpare && !isSetAside && !isBusy {
 		return relief.Spare
 	}
+	if r.couldBeExtended(id) {
+		return relief.Extension
+	}
 	return ""
+}
+
+// couldBeExtended tests whether someone who is well has a spare shift, or a seat that they hold, at
+// the end of their duty that meets the vacancy, and would really come to no harm by staying for it.
+func (r *run) couldBeExtended(id string) bool {
+	day, period := r.world[id], r.request.Vacancy.Period
+	step := relief.Step{Person: id, Period: period, Overtime: []relief.Period{period}}
+	if r.request.Agreement.MaxExtendedDuty == 0 || len(r.moved[id]) > 0 ||
+		slices.ContainsFunc(day[:], func(then hourOf) bool { return then.isSick }) {
+		return false
+	}
+
+	needed := hoursIn(period)
+	return slices.ContainsFunc([]int{needed[0] - 1, needed[len(needed)-1] + 1}, func(hour int) bool {
+		if hour < 0 || !day[hour].isOnDuty {
+			return false
+		}
+		seat := day[hour].seat
+		isHolder := seat.Crew != "" && crewOf(&r.request, seat.Crew).Seats[seat.Seat].Holder == id
+		isSpare := slices.ContainsFunc(r.spare[id], func(shift relief.Period) bool { return contains(shift, hours(hour, hour+1)) })
+		return (isHolder || isSpare) && r.world.extensionHarm(step) == ""
+	})
+}
+
+// isFalselyUnrested tests whether someone who is really on duty for all of the vacancy is told that
+// they lack rest. Everyone in a run starts out rested, and stays so.
+func (r *run) isFalselyUnrested(skip relief.Skip) bool {
+	isOffDuty := slices.ContainsFunc(hoursIn(r.request.Vacancy.Period), func(hour int) bool {
+		return !r.world[skip.Person][hour].isOnDuty
+	})
+	return !isOffDuty && (skip.Reason == relief.RestBefore || skip.Reason == relief.RestAfter)
 }
 
 func (r *run) hasSatAsSpare(id string) bool {
@@ -424,7 +462,7 @@ func TestNoCallDoesHarmInARunOfVacancies(t *testing.T) {
 	}
 	for _, kind := range []any{
 		relief.Spare, relief.Moves, relief.Extension, relief.Overtime, relief.MovesWithOvertime,
-		"lengthened", "nobody left", "no answer", "refused", "cover is sick", "again as spare",
+		"lengthened", "nobody left", "no answer", "refused", "cover is sick", "again as spare", "again as extension",
 	} {
 		if seen[kind] < 100 {
 			t.Errorf("the runs seldom reach %v", kind)
