@@ -74,6 +74,16 @@
 - Those who moved for part of a shift aren't used again on that shift, and still need rest around
   all of it.
 
+### Unbroken duties
+- Work within one of a person's unbroken duties needs no rest between its parts. Their rest, and the
+  longest extended duty, are judged on all of it, and that's what an explanation calls their shift.
+  The duty counts as work, even in hours when they have no seat.
+- Someone with a spare shift in the duty is spare for all of it, apart from their covers, their other
+  work and the shifts of seats that they hold. They're extended from either end of it, as a spare,
+  and only the hours outside it are overtime.
+- Anyone who holds a seat in the duty may be moved within that seat's shift. If they have no spare
+  shift, they may be extended where the seat's shift and the duty start or end together.
+
 ### Extension
 - The agreement's longest extended duty allows no extension at zero, and is refused if it's
   negative. It doesn't limit rostered shifts or plain overtime.

@@ -50,10 +50,19 @@ pub fn Candidate.is_extended_by(self, period: Period) -> Bool {
   @source is not :off_duty and not @hours.contains(period)
 }
 
-// Returns all of the hours that they'd be on duty for, in the vacant seat or not.
-fn Candidate.duty(self, request: Request) -> Period {
-  vacancy = request.vacancy.period
-  if @source is :off_duty { request.agreement.call_out(vacancy) } else { @hours.joined(vacancy) }
+// Returns the unbroken duty that their shift is part of.
+fn Candidate.own_duty(self, request: Request) -> Period? {
+  proved require @person < request.people.size
+
+  if @source is :off_duty { none } else { request.people[@person].duty_around(@hours) }
+}
+
+// Returns all of the hours that they'd be on duty for, in a seat for the period or not.
+fn Candidate.duty(self, request: Request, period: Period) -> Period {
+  proved require @person < request.people.size
+
+  if @source is :off_duty { return request.agreement.call_out(period) }
+  (@own_duty(request) else @hours).joined(period)
 }
 
 // Returns the overtime that a step for this period would take, in time order.
@@ -66,12 +75,21 @@ pub fn Candidate.overtime_for(self, agreement: Agreement, period: Period) -> Lis
   overtime
 }
 
-// Other work and cover have no source, since nobody can be taken off them.
+// Other work, cover and unbroken duties have no source, since nobody can be taken off them.
 data Work { period: Period, source: Source? }
 
 // A seat is the same work whether it's left or kept.
 fn Work.is_shift_of(self, source: Source) -> Bool {
   if source is :kept_seat(place) { @source == :seat(place) } else { @source == source }
+}
+
+// Tests whether this is the source's shift, or is in the same unbroken duty, and so needs no rest
+// from it. Anyone who has a spare shift is extended from that, so it's only joined to a move.
+fn Work.is_joined_to(self, source: Source, own_duty: Period?) -> Bool {
+  @is_shift_of(source)
+    or (own_duty is some(duty)
+      and duty.contains(@period)
+      and (@source is not some(:spare(_)) or source is :seat(_)))
 }
 
 pub fn as_candidate(roster: Roster, person: Size) -> Candidate fails Reason {
@@ -96,7 +114,7 @@ pub fn as_candidate(roster: Roster, person: Size) -> Candidate fails Reason {
   proof would_work_as_listed(request, all_work, candidate)
   proof no_other_source_is_rested(request, candidate)
 
-  duty = candidate.duty(request)
+  duty = candidate.duty(request, vacancy)
   is_extended = candidate.is_extended_by(vacancy)
 
   // Someone who is at work during the vacancy would have no call-out, so they're told of that work.
@@ -106,7 +124,12 @@ pub fn as_candidate(roster: Roster, person: Size) -> Candidate fails Reason {
     fail :on_leave(leave)
   }
 
-  others = all_work.filter(work => not work.is_shift_of(candidate.source))
+  own_duty = candidate.own_duty(request)
+  if own_duty is not none and work_in_the_way(roster, candidate, vacancy) is some(work) {
+    fail :already_working(Clash { work, hours: duty, is_extended })
+  }
+
+  others = all_work.filter(work => not work.is_joined_to(candidate.source, own_duty))
   proof clear_of_all(request, person, all_work, candidate.source, duty, request.agreement.min_rest)
   if conflict(request, candidate, others) is some(reason) {
     proof listed_clash_is_true(request, all_work, candidate, others, reason)
@@ -122,7 +145,8 @@ pub fn as_candidate(roster: Roster, person: Size) -> Candidate fails Reason {
 fn would_help_as(request: Request, person: Size, all_work: [Work]) -> Candidate {
   proved require request.agreement.max_extended_duty >= 0s
 
-  on_duty(person, all_work, request.vacancy.period)
+  seated_in_duty(request, person, all_work)
+    else on_duty(person, all_work, request.vacancy.period)
     else extendable(request, person, all_work)
     else Candidate { person, source: :off_duty, hours: request.vacancy.period }
 }
@@ -139,12 +163,13 @@ pub fn needs_calling_in(roster: Roster, person: Size) -> Bool {
 fn conflict(request: Request, candidate: Candidate, others: [Work]) -> Reason? {
   spec min_rest = request.agreement.min_rest
   proved require min_rest > 0s
-  claim (result is none)
-    == others.all(work => rules.are_apart(work.period, candidate.duty(request), min_rest))
+  claim (result is none) == others.all(
+    work => rules.are_apart(work.period, candidate.duty(request, request.vacancy.period), min_rest)
+  )
   claim if result is some(reason) { names_clash(reason, request, candidate, others) }
 
   vacancy = request.vacancy.period
-  hours = candidate.duty(request)
+  hours = candidate.duty(request, vacancy)
   is_extended = candidate.is_extended_by(vacancy)
 
   // A shift that only overlaps the end of a call-out covers no part of the vacancy.
@@ -171,20 +196,19 @@ fn work_of(roster: Roster, person: Size) -> List<Work> {
   require person < roster.request.people.size
   claim lists_work(roster.request, person, result)
 
+  who = roster.request.people[person]
   var all_work = List<Work>()
-  for at, period in roster.request.people[person].spare_shifts {
-    all_work.push(Work { period, source: :spare(at) })
+  for at, shift in who.spare_shifts {
+    all_work.push(Work { period: who.spare_hours(shift), source: :spare(at) })
   }
 
   for place in roster.seats_held[person] {
     all_work.push(Work { period: roster.request.crews[place.crew].shift, source: :seat(place) })
   }
 
-  for period in roster.request.people[person].other_work {
-    all_work.push(Work { period, source: none })
-  }
-
+  for period in who.other_work { all_work.push(Work { period, source: none }) }
   for period in roster.hours_covered[person] { all_work.push(Work { period, source: none }) }
+  for period in who.unbroken_duties { all_work.push(Work { period, source: none }) }
 
   // Each direction is much quicker to prove on its own.
   prove every work in all_work { is_work_of(roster.request, person, work) }
@@ -193,6 +217,21 @@ fn work_of(roster: Roster, person: Size) -> List<Work> {
   }
 
   all_work
+}
+
+// A spare who has taken a seat for the vacancy's hours can only help by leaving it.
+fn seated_in_duty(request: Request, person: Size, all_work: [Work]) -> Candidate? {
+  proved require person < request.people.size
+
+  for work in all_work {
+    if work.source is some(:seat(place))
+        and work.period.contains(request.vacancy.period)
+        and request.people[person].duty_around(work.period) is not none {
+      return Candidate { person, source: :seat(place), hours: work.period }
+    }
+  }
+
+  none
 }
 
 // Finds a shift that the person could give up, and that lasts for all of the period.
@@ -217,7 +256,7 @@ fn on_duty(person: Size, all_work: [Work], period: Period) -> Candidate? {
 }
 
 // Finds a shift that the person could come in early for, or stay on after, to cover the vacancy.
-// If they have several, it doesn't matter which, since each would leave no rest from the others.
+// Spare shifts are listed first, and only the first could serve, since it rules out the others.
 fn extendable(request: Request, person: Size, all_work: [Work]) -> Candidate? {
   proved require request.agreement.max_extended_duty >= 0s
   claim if result is some(found) {
@@ -256,10 +295,40 @@ pub fn can_extend(roster: Roster, candidate: Candidate, period: Period) -> Bool 
 
   if candidate.source is :kept_seat(_) and candidate.hours.overlaps(period) { return false }
 
-  duty = candidate.hours.joined(period)
+  duty = candidate.duty(roster.request, period)
   duty.length() <= roster.request.agreement.max_extended_duty
     and leave_during(roster.request.people[candidate.person], duty) is none
     and is_rested_for(roster, candidate, duty)
+    and work_in_the_way(roster, candidate, period) is none
+}
+
+// Finds work that keeps a candidate from a step for the period, though it may need no rest. A spare
+// need only be free for the step, but a seat's holder can't have left it at any time in its shift.
+pub fn work_in_the_way(roster: Roster, candidate: Candidate, period: Period) -> Period? {
+  proved require candidate.person < roster.request.people.size
+
+  // The hours between a seat's shift and the end of its duty aren't theirs to offer.
+  if candidate.source is :kept_seat(_)
+      and candidate.own_duty(roster.request) is some(duty)
+      and duty.overlaps(period) {
+    return duty
+  }
+
+  hours = if candidate.source is :spare(_) { period } else { candidate.hours.joined(period) }
+  work_elsewhere(roster, candidate.person, candidate.source, hours)
+}
+
+// Finds another seat, a cover or other work that a person has during these hours.
+fn work_elsewhere(roster: Roster, person: Size, source: Source, hours: Period) -> Period? {
+  proved require person < roster.request.people.size
+
+  for place in roster.seats_held[person] {
+    shift = Work { period: roster.request.crews[place.crew].shift, source: :seat(place) }
+    if not shift.is_shift_of(source) and shift.period.overlaps(hours) { return shift.period }
+  }
+
+  roster.request.people[person].other_work.first_where(work => work.overlaps(hours))
+    else roster.hours_covered[person].first_where(work => work.overlaps(hours))
 }
 
 // Tests whether a candidate would have their rest before and after a longer duty. It may be asked
@@ -272,16 +341,28 @@ pub fn is_rested_for(roster: Roster, candidate: Candidate, duty: Period) -> Bool
   request = roster.request
   min_rest = request.agreement.min_rest
   who = request.people[candidate.person]
-  for at, period in who.spare_shifts {
-    if candidate.source != :spare(at) and gap_between(period, duty) < min_rest { return false }
+  own_duty = candidate.own_duty(request)
+  for at, shift in who.spare_shifts {
+    work = Work { period: who.spare_hours(shift), source: :spare(at) }
+    if not work.is_joined_to(candidate.source, own_duty)
+        and gap_between(work.period, duty) < min_rest {
+      return false
+    }
   }
 
-  who.other_work.all(work => gap_between(work, duty) >= min_rest)
-    and roster.hours_covered[candidate.person].all(work => gap_between(work, duty) >= min_rest)
+  all_leave_rest(who.other_work, own_duty, duty, min_rest)
+    and all_leave_rest(roster.hours_covered[candidate.person], own_duty, duty, min_rest)
+    and all_leave_rest(who.unbroken_duties, own_duty, duty, min_rest)
     and roster.seats_held[candidate.person].all(place => {
       shift = Work { period: request.crews[place.crew].shift, source: :seat(place) }
-      shift.is_shift_of(candidate.source) or gap_between(shift.period, duty) >= min_rest
+      shift.is_joined_to(candidate.source, own_duty) or gap_between(shift.period, duty) >= min_rest
     })
+}
+
+fn all_leave_rest(periods: [Period], own_duty: Period?, duty: Period, min_rest: Duration) -> Bool {
+  periods.all(work => {
+    gap_between(work, duty) >= min_rest or (own_duty is some(own) and own.contains(work))
+  })
 }
 
 // Says what, if anything, keeps a person from holding a seat for a period.
@@ -324,7 +405,10 @@ pub fn is_properly_held(roster: Roster, place: Place, period: Period) -> Bool {
   all_work = work_of(roster, holder)
   proof clear_of_all(roster.request, holder, all_work, :seat(place), period, 0s)
 
-  obstacle(roster.request, holder, place, period) is none and all_work.all(work => {
-    work.source == :seat(place) or not work.period.overlaps(period)
-  })
+  own_duty = roster.request.people[holder].duty_around(roster.request.crews[place.crew].shift)
+  obstacle(roster.request, holder, place, period) is none
+    and work_elsewhere(roster, holder, :seat(place), period) is none
+    and all_work.all(
+      work => work.is_joined_to(:seat(place), own_duty) or not work.period.overlaps(period)
+    )
 }

@@ -121,7 +121,7 @@ proof fn shift_rules_out(request: Request, chosen: Candidate, other: Source) {
 spec fn names_clash(reason: Reason, request: Request, chosen: Candidate, others: [Work]) -> Bool {
   vacancy = request.vacancy.period
   min_rest = request.agreement.min_rest
-  hours = chosen.duty(request)
+  hours = chosen.duty(request, vacancy)
   is_extended = chosen.is_extended_by(vacancy)
   any work in others {
     period = work.period

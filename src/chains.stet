@@ -4,7 +4,7 @@ part chain_proofs
 
 import ./availability {
   Candidate, can_extend, is_holder_away, is_only_candidate, is_properly_held, is_rested_for,
-  obstacle,
+  obstacle, work_in_the_way,
 }
 import ./calls { Call, Start, Step }
 import ./ranking { Rank, is_rank_of, lower_rank_is_fair, rank_at }
@@ -93,7 +93,8 @@ pub fn can_take(
   // A candidate is only known to be free for the vacancy, which may be shorter. But for someone off
   // duty that includes the minimum call-out, as every step starts when the vacancy does.
   if is_extended { return can_extend(roster, candidate, period) }
-  candidate.source is not :off_duty or is_rested_for(roster, candidate, period)
+  if candidate.source is :off_duty { return is_rested_for(roster, candidate, period) }
+  candidate.source is :seat(_) or work_in_the_way(roster, candidate, period) is none
 }
 
 // Anyone who is let in and can't help is tried in vain for every seat.

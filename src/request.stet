@@ -52,7 +52,19 @@ pub data Person {
 
   // All that was offered in the agreement's counting period, whether it was worked or not.
   overtime_offers: List<Period> = [],
+
+  // Each is the whole of a duty in which they've agreed to take a seat. It's work, and the work
+  // within it needs no rest between its parts.
+  unbroken_duties: List<Period> = [],
 }
+
+// Returns the unbroken duty that a shift is part of. A later one replaces an earlier.
+pub fn Person.duty_around(self, shift: Period) -> Period? {
+  @unbroken_duties.last_where(duty => duty.contains(shift))
+}
+
+// A spare is at hand for all of their duty, including any extension that they've agreed to.
+pub fn Person.spare_hours(self, shift: Period) -> Period { @duty_around(shift) else shift }
 
 // A preference for people based at the station that needs them, or for the members of a group.
 pub type Priority = same_station | group(Text)

@@ -130,6 +130,7 @@ fn has_valid_periods(person: Person) -> Bool {
     and person.other_work.all(is_valid)
     and person.leave.all(is_valid)
     and person.overtime_offers.all(is_valid)
+    and person.unbroken_duties.all(is_valid)
 }
 
 fn is_valid(period: Period) -> Bool { period.start < period.end }

@@ -45,6 +45,7 @@ test "a period ends after it starts" {
     Person { ..emt("Ann"), other_work: [bad] },
     Person { ..emt("Ann"), leave: [bad] },
     Person { ..emt("Ann"), overtime_offers: [bad] },
+    Person { ..emt("Ann"), unbroken_duties: [bad] },
   )
 
   expect Roster(sick_call([ann])) fails :bad_person_period("Ann")

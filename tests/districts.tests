@@ -226,3 +226,46 @@ pub fn covered_district(seed: u64) -> Request {
 
   request
 }
+
+// Puts many shifts in an unbroken duty, which may run on past them. It often has more work in it,
+// such as a spare shift around a seat, or a seat within a spare shift. A few duties fit nothing.
+pub fn unbroken_district(seed: u64) -> Request {
+  var rng = random.new(seed ^ 0x9999)
+  var request = if rng.below(2) == 0 { covered_district(seed) } else { staggered_district(seed) }
+  for edit person in request.people {
+    held = request.crews.filter(crew => crew.seats.any(seat => seat.holder == person.id))
+    for shift in person.spare_shifts + held.map(crew => crew.shift) {
+      if rng.below(2) == 0 { continue }
+
+      before = 1h * pick(edit rng, [0, 0, 1, 3])
+      after = 1h * pick(edit rng, [0, 0, 1, 3])
+      duty = Period { start: shift.start - before, end: shift.end + after }
+      if rng.below(4) == 0 { person.unbroken_duties.push(shift) }
+      person.unbroken_duties.push(duty)
+
+      edges = [
+        Period { ..duty, end: duty.start + 1h },
+        Period { ..duty, start: duty.end - 1h },
+        part_of(edit rng, duty),
+      ]
+
+      part = pick(edit rng, edges)
+      seats = [Seat { needs: [], holder: person.id }]
+      match rng.below(6) {
+        0 => person.other_work.push(part)
+        1 | 2 => person.spare_shifts.push(pick(edit rng, [duty, part]))
+        3 => request.crews.push(Crew {
+          id: "U{request.crews.size}",
+          station: "North",
+          shift: part,
+          seats,
+        })
+        else => {}
+      }
+    }
+
+    person.unbroken_duties.extend(rarely(edit rng, 20))
+  }
+
+  request
+}

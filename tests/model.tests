@@ -8,6 +8,7 @@ import ../src/request { Period, Person, Request }
 import ../src/samples { hour, hours }
 import ./districts {
   brief_district, busy_district, covered_district, district, staggered_district, stretched_district,
+  unbroken_district,
 }
 
 pub fn hours_in(period: Period) -> List<Int> {
@@ -25,7 +26,8 @@ pub data Duty {
   hours: List<Int>,
   is_spare: Bool = false,
   seat: At? = none,
-  added: List<Int> = [],  // Those of the hours that extend a shift.
+  added: List<Int> = [],      // Those of the hours that extend a shift.
+  is_unbroken: Bool = false,  // It's the whole of a duty, whose parts are listed too.
 }
 
 pub data Move { who: Text, to: At, hours: List<Int>, is_overtime: Bool, extra: List<Int> }
@@ -71,9 +73,64 @@ pub fn has_no_shift_to_use(request: Request, person: Person) -> Bool {
     .all(duty => not duty.is_shift_for(vacancy) and duty.extended(request, vacancy) is none)
 }
 
+// Returns the hours of the last unbroken duty that has all of a shift's.
+fn unbroken_hours(person: Person, shift: [Int]) -> List<Int>? {
+  person.unbroken_duties.map(hours_in).last_where(duty => shift.all(at => duty.has(at)))
+}
+
+// Returns all that a person is on duty for, if they work a shift as it is or as it's extended.
+fn whole_duty(person: Person, shift: Duty, worked: Duty) -> Duty {
+  more = (unbroken_hours(person, shift.hours) else []).filter(at => not worked.hours.has(at))
+  Duty { ..worked, hours: (worked.hours + more).sorted() }
+}
+
+// Returns each way in which a person's other duties stop them from working from a shift. Those in
+// the same unbroken duty need no rest, but can have them elsewhere.
+fn hindrances(
+  request: Request,
+  person: Person,
+  shift: Duty,
+  worked: Duty,
+  others: [Duty],
+  needed: [Int],
+) -> List<Reason> {
+  whole = whole_duty(person, shift, worked)
+  unbroken = unbroken_hours(person, shift.hours) else return clashes(request, whole, others)
+  is_extended = not worked.added.is_empty()
+  is_move = shift.seat is not none and not is_extended
+
+  var found = List<Reason>(), separate = List<Duty>()
+  for other in others {
+    is_joined = other.hours.all(at => unbroken.has(at)) and (is_move or not other.is_spare)
+    if not is_joined { separate.push(other) }
+
+    is_elsewhere = if other.is_unbroken {
+      other.hours == unbroken and not shift.is_spare and worked.added.any(at => unbroken.has(at))
+    } else {
+      not other.is_spare
+        and distance(other.hours, if shift.is_spare { needed } else { worked.hours[..] }) == 0
+    }
+
+    if is_elsewhere {
+      clash = Clash { work: period_of(other.hours), hours: period_of(whole.hours), is_extended }
+      found.push(:already_working(clash))
+    }
+  }
+
+  if found.is_empty() { clashes(request, whole, separate) } else { found }
+}
+
 pub fn duties(request: Request, person: Person) -> List<Duty> {
   var all = person.other_work.map(period => Duty { hours: hours_in(period) })
-  for period in person.spare_shifts { all.push(Duty { hours: hours_in(period), is_spare: true }) }
+  for period in person.unbroken_duties {
+    all.push(Duty { hours: hours_in(period), is_unbroken: true })
+  }
+
+  for period in person.spare_shifts {
+    shift = hours_in(period)
+    all.push(Duty { hours: unbroken_hours(person, shift) else shift, is_spare: true })
+  }
+
   for crew_at, crew in request.crews {
     for seat_at, seat in crew.seats {
       if seat.holder == person.id {
@@ -121,19 +178,28 @@ fn usable_duty(request: Request, person: Person, seat: At, needed: [Int]) -> Dut
   if is_sick(request, person) or request.vacancy.declined.has(person.id) { return none }
   if not suits(request, person, seat, needed) { return none }
 
-  var others = duties(request, person), duty = call_out(request, needed)
-  if others.find_where(each => each.is_shift_for(needed)) is some(at) {
-    duty = others.remove(at)
-  } else if others.find_where(each => each.extended(request, needed) is not none) is some(at) {
-    duty = try others.remove(at).extended(request, needed)
-    if is_too_long(request, duty) or not suits(request, person, seat, duty.hours) { return none }
-  } else if not suits(request, person, seat, duty.hours) {
-    return none
+  all = duties(request, person)
+  for at, shift in all {
+    worked = if shift.is_shift_for(needed) {
+      shift
+    } else {
+      shift.extended(request, needed) else continue
+    }
+
+    whole = whole_duty(person, shift, worked)
+    if not worked.added.is_empty()
+        and (is_too_long(request, whole) or not suits(request, person, seat, whole.hours)) {
+      continue
+    }
+
+    others = all[..at] + all[at + 1..]
+    if hindrances(request, person, shift, worked, others, needed).is_empty() { return worked }
   }
 
+  duty = call_out(request, needed)
   rest = request.agreement.min_rest / 1h
-  is_rested = others.all(other => other.hours.all(a => duty.hours.all(b => (a - b).abs() > rest)))
-  if is_rested { duty } else { none }
+  is_rested = all.all(other => other.hours.all(a => duty.hours.all(b => (a - b).abs() > rest)))
+  if is_rested and suits(request, person, seat, duty.hours) { duty } else { none }
 }
 
 pub fn may_leave(request: Request, person: Person, seat: At, needed: [Int]) -> Bool {
@@ -148,7 +214,14 @@ pub fn may_leave(request: Request, person: Person, seat: At, needed: [Int]) -> B
     partner = request.people.first_where(each => partner_seat.holder == each.id) else return false
     if not suits(request, partner, (seat.0, at), needed) { return false }
 
-    busy = duties(request, partner).flat_map(duty => duty.hours)
+    // Being spare or on duty doesn't keep them from a seat that's part of the same duty.
+    unbroken = unbroken_hours(partner, hours_in(request.crews[seat.0].shift)) else []
+    busy = duties(request, partner)
+      .filter(
+        duty => not ((duty.is_spare or duty.is_unbroken)
+          and duty.hours.all(now => unbroken.has(now)))
+      )
+      .flat_map(duty => duty.hours)
     if needed.any(now => busy.count(each => each == now) != 1) { return false }
   }
 
@@ -266,11 +339,18 @@ fn clashes(request: Request, duty: Duty, others: [Duty]) -> List<Reason> {
 }
 
 // Returns each thing that rules out an extended duty. Leave comes before anything else.
-fn bars_to_extension(request: Request, person: Person, duty: Duty, others: [Duty]) -> List<Reason> {
+fn bars_to_extension(
+  request: Request,
+  person: Person,
+  shift: Duty,
+  longer: Duty,
+  others: [Duty],
+) -> List<Reason> {
+  duty = whole_duty(person, shift, longer)
   leave = person.leave.filter(period => distance(hours_in(period), duty.hours) == 0)
   if not leave.is_empty() { return leave.map(period => Reason.on_leave(period)) }
 
-  var found = clashes(request, duty, others)
+  var found = hindrances(request, person, shift, longer, others, hours_in(request.vacancy.period))
   if is_too_long(request, duty) { found.push(:too_long(period_of(duty.hours))) }
   found
 }
@@ -315,9 +395,9 @@ fn true_reasons(request: Request, person: Person) -> List<Reason> {
 
   for at, duty in all {
     if duty.is_shift_for(vacancy) {
-      reasons.extend(clashes(request, duty, all[..at] + all[at + 1..]))
+      reasons.extend(hindrances(request, person, duty, duty, all[..at] + all[at + 1..], vacancy))
     } else if not is_on_duty and duty.extended(request, vacancy) is some(longer) {
-      reasons.extend(bars_to_extension(request, person, longer, all[..at] + all[at + 1..]))
+      reasons.extend(bars_to_extension(request, person, duty, longer, all[..at] + all[at + 1..]))
     }
   }
 
@@ -367,6 +447,7 @@ test "any district gets the model's calls" (seed: u64) {
   _ = compare(staggered_district(seed))
   _ = compare(brief_district(seed))
   _ = compare(covered_district(seed))
+  _ = compare(unbroken_district(seed))
 }
 
 test "the model is met on districts that need long chains" {
@@ -413,6 +494,14 @@ test "the model is met on districts with cover" {
   expect_chains_up_to(3, :extension, kinds)
 }
 
+test "the model is met on districts with unbroken duties" {
+  set_time_limit(120s)
+  var kinds = List<(Way, Int)>()
+  for seed in 0..20_000 { kinds.extend(compare(unbroken_district(u64(seed)))) }
+  expect_chains_up_to(3, :moves, kinds)
+  expect_chains_up_to(3, :extension, kinds)
+}
+
 test "the order of the request's people makes no difference" (seed: u64) {
   request = each(
     district(seed),
@@ -421,6 +510,7 @@ test "the order of the request's people makes no difference" (seed: u64) {
     staggered_district(seed),
     brief_district(seed),
     covered_district(seed),
+    unbroken_district(seed),
   )
   reversed = Request { ..request, people: request.people.reversed() }
   expect call_order(reversed).explanations.reversed() == call_order(request).explanations

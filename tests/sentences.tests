@@ -6,6 +6,7 @@ import ../src/availability { Reason }
 import ../src/request { Period, Person, Request }
 import ./districts {
   brief_district, busy_district, covered_district, district, staggered_district, stretched_district,
+  unbroken_district,
 }
 import ./model {
   Move, best_chain, chains_for, duties, expected_calls, has_extension, has_overtime,
@@ -308,6 +309,7 @@ test "any district's explanations are true" (seed: u64) {
   _ = check_sentences(staggered_district(seed))
   _ = check_sentences(brief_district(seed))
   _ = check_sentences(covered_district(seed))
+  _ = check_sentences(unbroken_district(seed))
 }
 
 const phrases: List<Text> = [
@@ -379,6 +381,7 @@ test "every kind of sentence is checked" {
     said.extend(check_sentences(staggered_district(u64(seed))))
     said.extend(check_sentences(brief_district(u64(seed))))
     said.extend(check_sentences(covered_district(u64(seed))))
+    said.extend(check_sentences(unbroken_district(u64(seed))))
   }
 
   expect phrases.filter(phrase => said.count(text => text.contains(phrase)) < 10) == []

@@ -171,6 +171,7 @@ func (e *encoder) person(p Person) C.relief_Person {
 		other_work:      e.periods(p.OtherWork),
 		leave:           e.periods(p.Leave),
 		overtime_offers: e.periods(p.OvertimeOffers),
+		unbroken_duties: e.periods(p.UnbrokenDuties),
 	}
 }
 

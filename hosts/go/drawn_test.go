@@ -60,6 +60,7 @@ func (d drawer) district() (r Request) {
 			person.Qualifications = skills[:pick(d, 1, 1, 1, 3)]
 			person.SpareShifts = append(few(d, 6, d.period), pick(d, d.shift(), d.shift(), d.shift(), d.period()))
 		}
+		person.UnbrokenDuties = few(d, 5, func() Period { return Period{d.moment(3, 6), d.moment(18, 21)} })
 		r.People = append(r.People, person)
 	}
 	for seated := r.People[:8]; len(seated) > 0; {

@@ -46,6 +46,10 @@ type Person struct {
 	OtherWork      []Period // Recent and coming hours, apart from SpareShifts, and seats and Covers in Crews.
 	Leave          []Period
 	OvertimeOffers []Period // All offered in the agreement's counting period, worked or not.
+
+	// Each is the whole of a duty in which they've agreed to take a seat. It counts as work, and the
+	// work within it needs no rest between its parts. If several contain a shift, the last counts.
+	UnbrokenDuties []Period
 }
 
 // Priority prefers either people based at the station that needs them, or the members of a group.

@@ -59,6 +59,7 @@ fn person(node: Node) -> Person {
     other_work: list(node.at("OtherWork"), period),
     leave: list(node.at("Leave"), period),
     overtime_offers: list(node.at("OvertimeOffers"), period),
+    unbroken_duties: list(node.at("UnbrokenDuties"), period),
   }
 }
 
