@@ -1,9 +1,7 @@
 # Notes
 
 ## Open questions
-- **May someone who is waiting out a call-out be used as a spare?** Here they aren't. If Ida leaves
-  her seat at 09:00 and is at the station until 11:00, the desk records those hours as other work,
-  so she's passed over for a second vacancy in them.
+None.
 
 ## Rules that must always hold
 1. No proposed move leaves another ambulance without a qualified crew, whether the backfill is
@@ -28,6 +26,10 @@
 10. With the minimum call-out at zero, no call, skip or explanation takes any account of it.
 11. No call puts anyone in a seat for hours in which someone else has agreed to cover it and is
     still coming.
+12. A spare who is free, qualified and rested for the vacancy is called, whatever they agreed to
+    earlier. The one exception is during a shift that they've been moved from for only a part.
+13. These rules hold through any run of vacancies, covered or not, if it's recorded as the sample
+    desk does it.
 
 ## Other rules
 ### The order
@@ -105,20 +107,22 @@
   time that the library can hold, some 18,000 years from now.
 - A call-out starts when the step does. If the step is shorter than the minimum, the person stays on
   duty at the station, with no seat, until it's up. That may be after the crew's shift has ended.
+- Someone who is waiting out a call-out isn't used as a spare.
 - The step's period is just the hours in the seat. Its overtime is the whole call-out, as one
   period, whose length plays no part in the order.
 - Someone whose rest or leave rules out the whole call-out is passed over. It's never cut short or
   started earlier to fit.
 
 ### Hours and rest
-- Rest is one minimum gap between any two periods of work, so nobody stays on straight after a
-  shift, except by extension. There's no cap on hours in a week, or on days in a row.
+- Rest is one minimum gap between any two duties, so nobody stays on straight after a shift, except
+  by extension. There's no cap on hours in a week, or on days in a row.
 - Someone whose own roster already breaks their rest isn't used, even as a spare. Their rest is
   measured from their whole shift, however short the vacancy is, and so is the gap that their
   explanation gives.
 - Cover isn't pieced together, so a shift that covers only part of the vacancy rules a person out,
   unless it can be extended. To split the cover, ask about each part. Two shifts that meet aren't
-  joined, so pass unbroken duty as one period.
+  joined, unless the request puts them in one unbroken duty. Two spare shifts never are, so pass
+  those as one period.
 - Leave isn't work, so it needs no rest around it. It doesn't cancel a rostered shift, which still
   counts as work unless the desk takes the person off it.
 
@@ -150,4 +154,5 @@
 - It asks someone off duty for their whole call-out, and counts all of it as the offer.
 - It gives the absent person leave for just the vacancy's hours, before it asks anyone. So that
   stands however the calls end, even if the answers stop. A refused request records nothing.
-- It records a yes to an extension or a call-out so that later lists see the whole duty.
+- It records each yes as an unbroken duty, which takes in the shift that the person helped from and
+  any call-out. It never removes a spare shift.

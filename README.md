@@ -74,7 +74,8 @@ func main() {
 
 [relief.go](hosts/go/relief.go) describes every field. The answer is only as good as the request:
 - **Pass all work near the vacancy,** past and future, or rest can't be protected. Give each period
-  once: as a seat in a crew, a cover, a spare shift or other work.
+  once: as a seat in a crew, a cover, a spare shift or other work. Each needs rest from the others,
+  even if they meet, unless they're within one of the person's `UnbrokenDuties`.
 - **Leave the sick person in their seat,** as its `Holder` or in its `Covers`, which marks them as
   absent. If the seat changes hands during the vacancy, the request is refused, so ask about each
   part. Give anyone else who is off sick some `Leave`. Leave doesn't cancel a shift, so take people
@@ -102,13 +103,13 @@ func main() {
   called for that night's overtime. Record nothing for a request that's refused.
 - **Record a yes before you ask about another vacancy,** as the desk's
   [record.go](hosts/go/cmd/desk/record.go) does, so that later lists see the whole duty:
-  - If every step is for the whole shift of a seat with no `Covers`, put the people in their new seats, and remove any
-    spare shift that overlaps the step. Keep any of the hours that they gave up, and that the new
-    seat lacks, as `OtherWork`. Someone who is extended from a seat keeps that seat too.
-  - Otherwise leave the holders and spare shifts alone, and append each step's person and period to
-    its seat's `Covers`. For those hours, the crews concerned lend nobody.
-  - Either way, add any of a call-out that comes after its step to that person's `OtherWork`, or
-    their rest would be measured from too early.
+  - For each step, append that person's whole duty to their `UnbrokenDuties`. That's the step and
+    any call-out, joined to any spare shift, seat's shift or unbroken duty of theirs that overlaps or
+    meets it. Leave their `SpareShifts` and `OtherWork` alone.
+  - Then, if every step is for its crew's whole shift, make each person their new seat's `Holder`,
+    and clear its `Covers`. Someone who is extended from a seat keeps that seat too.
+  - Otherwise leave the holders alone, and append each step's person and period to its seat's
+    `Covers`. For those hours, the crews concerned lend nobody.
 
 A request for 10,000 people, with 2,000 crews on shift and 6,000 people who could backfill them,
 takes about 0.1 s. The time grows with the seats times the backfills who can't fill them, so it's

@@ -18,57 +18,54 @@ func recordAbsence(request *relief.Request, order relief.Order) {
 
 // recordCover puts a call that everyone has agreed to into the request, ready for the next vacancy.
 func recordCover(request *relief.Request, call relief.Call) {
-	// A seat has one holder for its whole shift. If it has had cover, that holder may be at work
-	// elsewhere, and their rest is measured from it.
+	// This comes first, while those who move still hold their old seats.
+	for _, step := range call.Steps {
+		person := personOf(request, step.Person)
+		person.UnbrokenDuties = append(person.UnbrokenDuties, wholeDuty(request, step))
+	}
+
+	// A seat has one holder for its whole shift, so it only gets a new one if every seat in the call does.
 	isPartial := slices.ContainsFunc(call.Steps, func(step relief.Step) bool {
-		crew := crewOf(request, step.To.Crew)
-		return !contains(step.Period, crew.Shift) || len(crew.Seats[step.To.Seat].Covers) > 0
+		return !contains(step.Period, crewOf(request, step.To.Crew).Shift)
 	})
 	for _, step := range call.Steps {
+		seat := &crewOf(request, step.To.Crew).Seats[step.To.Seat]
 		if isPartial {
-			addCover(request, step)
+			seat.Covers = append(seat.Covers, relief.Cover{Person: step.Person, Period: step.Period})
 		} else {
-			changeSeat(request, step)
+			seat.Holder, seat.Covers = step.Person, nil
 		}
 	}
 }
 
-func addCover(request *relief.Request, step relief.Step) {
-	seat := &crewOf(request, step.To.Crew).Seats[step.To.Seat]
-	seat.Covers = append(seat.Covers, relief.Cover{Person: step.Person, Period: step.Period})
-	if end := hoursAsked(step).End; end.After(step.Period.End) {
-		person := personOf(request, step.Person)
-		person.OtherWork = append(person.OtherWork, relief.Period{Start: step.Period.End, End: end})
+// wholeDuty joins the hours that a person was asked for to the shift or duty that they help from.
+// That's any which overlaps or meets them, since the rest of their work is a full rest away.
+func wholeDuty(request *relief.Request, step relief.Step) relief.Period {
+	person := personOf(request, step.Person)
+	work := slices.Concat(person.SpareShifts, person.UnbrokenDuties)
+	for _, crew := range request.Crews {
+		if slices.ContainsFunc(crew.Seats, func(seat relief.Seat) bool { return seat.Holder == person.ID }) {
+			work = append(work, crew.Shift)
+		}
 	}
-}
 
-// changeSeat keeps any of the person's old shift or call-out that the new seat lacks, as those hours
-// need rest too.
-func changeSeat(request *relief.Request, step relief.Step) {
-	crewOf(request, step.To.Crew).Seats[step.To.Seat].Holder = step.Person
-
-	person, duty := personOf(request, step.Person), hoursAsked(step)
-	spare := slices.IndexFunc(person.SpareShifts, func(p relief.Period) bool { return overlaps(p, step.Period) })
-	if step.From != nil {
-		duty = crewOf(request, step.From.Crew).Shift
-	} else if spare >= 0 {
-		duty = person.SpareShifts[spare]
-		person.SpareShifts = slices.Concat(person.SpareShifts[:spare], person.SpareShifts[spare+1:])
+	duty := hoursAsked(step)
+	for _, period := range work {
+		if period.Start.After(duty.End) || period.End.Before(duty.Start) {
+			continue
+		}
+		if period.Start.Before(duty.Start) {
+			duty.Start = period.Start
+		}
+		if period.End.After(duty.End) {
+			duty.End = period.End
+		}
 	}
-	if duty.Start.Before(step.Period.Start) {
-		person.OtherWork = append(person.OtherWork, relief.Period{Start: duty.Start, End: step.Period.Start})
-	}
-	if duty.End.After(step.Period.End) {
-		person.OtherWork = append(person.OtherWork, relief.Period{Start: step.Period.End, End: duty.End})
-	}
+	return duty
 }
 
 func contains(outer, inner relief.Period) bool {
 	return !outer.Start.After(inner.Start) && !outer.End.Before(inner.End)
-}
-
-func overlaps(a, b relief.Period) bool {
-	return a.Start.Before(b.End) && b.Start.Before(a.End)
 }
 
 func crewOf(request *relief.Request, id string) *relief.Crew {

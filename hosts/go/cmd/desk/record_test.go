@@ -130,11 +130,12 @@ func TestASecondExtensionCountsTheFirst(t *testing.T) {
 	expectOutcome(t, request, hours(21, 23), "Una", relief.Extension)
 	expectOutcome(t, request, hours(21, 24), "Una", relief.TooLong)
 
-	// The hour before her new seat's shift is kept as other work, which is never extended.
+	// The hour before her new seat's shift is part of the same duty.
 	request = lateMorning()
 	personOf(&request, "Una").SpareShifts = []relief.Period{hours(6, 19)}
 	accept(t, &request, "Ben")
-	expectOutcome(t, request, hours(21, 23), "Una", relief.RestBefore)
+	expectOutcome(t, request, hours(21, 22), "Una", relief.Extension)
+	expectOutcome(t, request, hours(21, 23), "Una", relief.TooLong)
 }
 
 func TestWhoeverWasCalledInNeedsRestAfterTheWholeCallOut(t *testing.T) {

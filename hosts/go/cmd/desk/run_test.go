@@ -34,6 +34,10 @@ func hoursIn(period relief.Period) (all []int) {
 	return all
 }
 
+func overlaps(a, b relief.Period) bool {
+	return a.Start.Before(b.End) && b.Start.Before(a.End)
+}
+
 func (world truth) set(id string, period relief.Period, to hourOf) {
 	for _, hour := range hoursIn(period) {
 		world[id][hour] = to
