@@ -7,9 +7,9 @@ import ./src/availability { Candidate, Reason, Source, as_candidate, obstacle }
 import ./src/calls { Call, CallOrder, Skip, Step, Way }
 import ./src/chains {
   Freed, are_all_valid, best_chain_extends_harmlessly, best_chain_offers_fairly, can_lend, free_up,
-  misses_nobody, safe_chains_strip_no_crew,
+  misses_nobody, rested_is_free, safe_chains_strip_no_crew, sound_call_fills_no_seat_twice,
 }
-import ./src/cover_proofs { no_cover_is_missed }
+import ./src/cover_proofs { no_cover_is_missed, no_spare_is_missed }
 import ./src/explain { explain_all }
 import ./src/ranking { sort_calls }
 import ./src/request { Place, Request }
@@ -28,6 +28,15 @@ export fn call_order(request: Request) -> CallOrder fails Problem {
   // No seat is filled twice, and nobody is moved out of one that they'll be away from.
   claim if succeeds {
     every call in result.calls { rules.fills_no_seat_twice(request, call) }
+  }
+
+  // Nobody is put in two places at once, even within one unbroken duty.
+  claim if succeeds {
+    every call in result.calls {
+      every step in call.steps {
+        rules.is_free(request, step.person, step.source, step.period)
+      }
+    }
   }
 
   // A chain starts from a spare if it can, and else by extension. Each seat is backfilled with the
@@ -94,6 +103,17 @@ export fn call_order(request: Request) -> CallOrder fails Problem {
     }
   }
 
+  // A spare who is free, qualified and rested is called, whatever else they've agreed to.
+  claim if succeeds {
+    every person: Size {
+      every at: Size {
+        if rules.is_free_spare(request, person, at) {
+          any call in result.calls { call.person == person and call.way is :spare }
+        }
+      }
+    }
+  }
+
   roster = Roster(request)
   candidates = all_candidates(roster)
 
@@ -126,6 +146,16 @@ export fn call_order(request: Request) -> CallOrder fails Problem {
     no_cover_is_missed(request, calls, skipped, other)
   }
 
+  prove every person: Size {
+    every at: Size {
+      if rules.is_free_spare(request, person, at) {
+        any call in calls { call.person == person and call.way is :spare }
+      }
+    }
+  } by {
+    no_spare_is_missed(request, calls, skipped, person, at)
+  }
+
   explanations = explain_all(roster, by_spare, by_extension, by_overtime, calls, skipped)
   CallOrder { calls, skipped, explanations }
 }
@@ -153,7 +183,7 @@ fn call_for(
   by_overtime: Map<Size, Freed>,
   person: Size,
 ) -> Call fails Reason {
-  proved require person < roster.request.people.size
+  proved require person < roster.request.people.size and rules.makes_sense(roster.request)
   spec max_moves = roster.request.agreement.max_moves
   proved require are_all_valid(roster.request, :spare, by_spare)
   proved require misses_nobody(roster.request, :spare, by_spare, max_moves)
@@ -164,12 +194,14 @@ fn call_for(
   claim if succeeds {
     result.person == person
       and rules.is_sound(roster.request, result)
+      and rules.fills_no_seat_twice(roster.request, result)
       and rules.has_best_chain(roster.request, result)
       and rules.is_harmless_overtime(roster.request, result)
       and rules.is_harmless_extension(roster.request, result)
       and every step in result.steps {
         rules.lists_its_overtime(roster.request, step)
           and rules.is_harmless_call_out(roster.request, step)
+          and rules.is_free(roster.request, step.person, step.source, step.period)
       }
   }
 
@@ -191,12 +223,19 @@ fn call_for(
 
   steps = free.sent_to(roster.request, roster.vacant, period)
   proof safe_chains_strip_no_crew(roster.request, steps)
+  prove every step in steps {
+    rules.is_free(roster.request, step.person, step.source, step.period)
+  } by {
+    rested_is_free(roster.request, step)
+  }
+
   prove if steps.size >= 2 { rules.is_fair_offer(roster.request, steps[0]) } by {
     best_chain_offers_fairly(roster.request, steps)
   }
 
   call = Call { person, way: way_of(steps[0], steps.size > 1), steps }
   proof best_chain_extends_harmlessly(roster.request, call)
+  proof sound_call_fills_no_seat_twice(roster.request, call)
   call
 }
 

@@ -112,6 +112,7 @@ pub fn as_candidate(roster: Roster, person: Size) -> Candidate fails Reason {
   all_work = work_of(roster, person)
   candidate = would_help_as(request, person, all_work)
   proof would_work_as_listed(request, all_work, candidate)
+  proof is_preferred_as_listed(request, all_work, candidate)
   proof no_other_source_is_rested(request, candidate)
 
   duty = candidate.duty(request, vacancy)
@@ -143,7 +144,7 @@ pub fn as_candidate(roster: Roster, person: Size) -> Candidate fails Reason {
 
 // Picks the shift that a person would help from, if they have one, without asking if they're free.
 fn would_help_as(request: Request, person: Size, all_work: [Work]) -> Candidate {
-  proved require request.agreement.max_extended_duty >= 0s
+  proved require request.agreement.max_extended_duty >= 0s and person < request.people.size
 
   seated_in_duty(request, person, all_work)
     else on_duty(person, all_work, request.vacancy.period)
@@ -161,6 +162,7 @@ pub fn needs_calling_in(roster: Roster, person: Size) -> Bool {
 // Finds work that overlaps a candidate's duty in the vacant seat, or else the nearest, if that
 // leaves too little rest.
 fn conflict(request: Request, candidate: Candidate, others: [Work]) -> Reason? {
+  proved require candidate.person < request.people.size
   spec min_rest = request.agreement.min_rest
   proved require min_rest > 0s
   claim (result is none) == others.all(
@@ -212,6 +214,17 @@ fn work_of(roster: Roster, person: Size) -> List<Work> {
 
   // Each direction is much quicker to prove on its own.
   prove every work in all_work { is_work_of(roster.request, person, work) }
+  prove every at, shift in who.spare_shifts {
+    all_work.has(Work { period: rules.duty_around(who, shift) else shift, source: :spare(at) })
+  }
+
+  prove every period in who.other_work { all_work.has(Work { period, source: none }) }
+  prove every period in roster.hours_covered[person] { all_work.has(Work { period, source: none }) }
+  prove every period in who.unbroken_duties { all_work.has(Work { period, source: none }) }
+  prove every place in roster.seats_held[person] {
+    all_work.has(Work { period: roster.request.crews[place.crew].shift, source: :seat(place) })
+  }
+
   prove every work: Work {
     if is_work_of(roster.request, person, work) { all_work.has(work) }
   }
@@ -222,6 +235,14 @@ fn work_of(roster: Roster, person: Size) -> List<Work> {
 // A spare who has taken a seat for the vacancy's hours can only help by leaving it.
 fn seated_in_duty(request: Request, person: Size, all_work: [Work]) -> Candidate? {
   proved require person < request.people.size
+  claim if result is some(found) {
+    found.person == person
+      and found.source is :seat(_)
+      and rules.is_within(request.vacancy.period, found.hours)
+      and all_work.has(Work { period: found.hours, source: found.source })
+  } else {
+    has_no_seat_in_duty(request, person, all_work)
+  }
 
   for work in all_work {
     if work.source is some(:seat(place))
@@ -256,11 +277,13 @@ fn on_duty(person: Size, all_work: [Work], period: Period) -> Candidate? {
 }
 
 // Finds a shift that the person could come in early for, or stay on after, to cover the vacancy.
-// Spare shifts are listed first, and only the first could serve, since it rules out the others.
+// A spare shift comes before a seat in the same duty. Any others would rule each other out.
 fn extendable(request: Request, person: Size, all_work: [Work]) -> Candidate? {
   proved require request.agreement.max_extended_duty >= 0s
   claim if result is some(found) {
-    found.person == person and is_listed_to_extend(request, all_work, found)
+    found.person == person
+      and is_listed_to_extend(request, all_work, found)
+      and (found.source is :spare(_) or has_no_spare_to_extend(request, all_work))
   } else {
     has_none_to_extend(request, all_work)
   }
@@ -269,15 +292,17 @@ fn extendable(request: Request, person: Size, all_work: [Work]) -> Candidate? {
 
   vacancy = request.vacancy.period
   for work in all_work {
-    if not work.period.touches(vacancy) { continue }
-
-    source: Source = match work.source {
-      some(:spare(at)) => :spare(at)
-      some(:seat(place)) if not work.period.overlaps(vacancy) => :kept_seat(place)
-      else => continue
+    if work.source is some(:spare(at)) and work.period.touches(vacancy) {
+      return Candidate { person, source: :spare(at), hours: work.period }
     }
+  }
 
-    return Candidate { person, source, hours: work.period }
+  for work in all_work {
+    if work.source is some(:seat(place))
+        and work.period.touches(vacancy)
+        and not work.period.overlaps(vacancy) {
+      return Candidate { person, source: :kept_seat(place), hours: work.period }
+    }
   }
 
   none
@@ -307,6 +332,11 @@ pub fn can_extend(roster: Roster, candidate: Candidate, period: Period) -> Bool 
 pub fn work_in_the_way(roster: Roster, candidate: Candidate, period: Period) -> Period? {
   proved require candidate.person < roster.request.people.size
 
+  claim if rules.duty_hours(roster.request, candidate.person, candidate.source) == candidate.hours {
+    (result is none)
+      == rules.has_time_for(roster.request, candidate.person, candidate.source, period)
+  }
+
   // The hours between a seat's shift and the end of its duty aren't theirs to offer.
   if candidate.source is :kept_seat(_)
       and candidate.own_duty(roster.request) is some(duty)
@@ -321,6 +351,11 @@ pub fn work_in_the_way(roster: Roster, candidate: Candidate, period: Period) -> 
 // Finds another seat, a cover or other work that a person has during these hours.
 fn work_elsewhere(roster: Roster, person: Size, source: Source, hours: Period) -> Period? {
   proved require person < roster.request.people.size
+  claim (result is none) == rules.is_free(roster.request, person, source, hours)
+  claim if result is some(work) {
+    rules.is_other_work(roster.request, person, source, work)
+      and not rules.are_apart(work, hours, 0s)
+  }
 
   for place in roster.seats_held[person] {
     shift = Work { period: roster.request.crews[place.crew].shift, source: :seat(place) }
@@ -336,7 +371,9 @@ fn work_elsewhere(roster: Roster, person: Size, source: Source, hours: Period) -
 pub fn is_rested_for(roster: Roster, candidate: Candidate, duty: Period) -> Bool {
   proved require candidate.person < roster.request.people.size
   spec rest = roster.request.agreement.min_rest
-  claim result == rules.is_clear(roster.request, candidate.person, candidate.source, duty, rest)
+  claim if rules.duty_hours(roster.request, candidate.person, candidate.source) == candidate.hours {
+    result == rules.is_clear(roster.request, candidate.person, candidate.source, duty, rest)
+  }
 
   request = roster.request
   min_rest = request.agreement.min_rest
@@ -385,6 +422,7 @@ fn leave_during(person: Person, period: Period) -> Period? {
 // Tests whether a seat's holder will be on leave, or replaced by cover, at some time in the period.
 pub fn is_holder_away(roster: Roster, place: Place, period: Period) -> Bool {
   proved require rules.is_seat(roster.request, place)
+  claim result == rules.is_holder_away(roster.request, place, period)
 
   seat = roster.request.seat(place)
   if seat.has_cover(period) { return true }

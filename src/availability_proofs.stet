@@ -10,7 +10,7 @@ spec fn is_work_of(request: Request, person: Size, work: Work) -> Bool {
   match work.source {
     some(:off_duty) | some(:kept_seat(_)) => false
     some(source) => rules.duty_hours(request, person, source) == work.period
-    none => person < request.people.size and request.people[person].other_work.has(work.period)
+    none => rules.is_unrostered(request, person, work.period)
   }
 }
 
@@ -26,12 +26,19 @@ proof fn clear_of_all(
   require person < request.people.size
   require lists_work(request, person, all_work)
   claim rules.is_clear(request, person, source, hours, gap) == every work in all_work {
-    work.is_shift_of(source) or rules.are_apart(work.period, hours, gap)
+    work.is_joined_to(source, rules.own_duty(request, person, source))
+      or rules.are_apart(work.period, hours, gap)
   }
 
   who = request.people[person]
-  prove every period in who.other_work { all_work.has(Work { period, source: none }) }
-  prove every at, period in who.spare_shifts { all_work.has(Work { period, source: :spare(at) }) }
+  prove every period: Period {
+    if rules.is_unrostered(request, person, period) { all_work.has(Work { period, source: none }) }
+  }
+
+  prove every at, shift in who.spare_shifts {
+    all_work.has(Work { period: rules.duty_around(who, shift) else shift, source: :spare(at) })
+  }
+
   prove every place: Place {
     if rules.is_held_by(request, place, person) {
       all_work.has(Work { period: request.crews[place.crew].shift, source: :seat(place) })
@@ -52,6 +59,20 @@ spec fn has_none_to_extend(request: Request, all_work: [Work]) -> Bool {
       some(source) =>
         source is not :spare(_) or not rules.is_extendable(request, source, work.period)
       none => true
+    }
+  }
+}
+
+spec fn has_no_spare_to_extend(request: Request, all_work: [Work]) -> Bool {
+  every work in all_work {
+    if work.source is some(:spare(at)) { not rules.is_extendable(request, :spare(at), work.period) }
+  }
+}
+
+spec fn has_no_seat_in_duty(request: Request, person: Size, all_work: [Work]) -> Bool {
+  person < request.people.size and every work in all_work {
+    if work.source is some(:seat(_)) and rules.is_within(request.vacancy.period, work.period) {
+      rules.duty_around(request.people[person], work.period) is none
     }
   }
 }
@@ -88,12 +109,42 @@ proof fn would_work_as_listed(request: Request, all_work: [Work], chosen: Candid
   }
 }
 
+// A spare shift isn't chosen over a seat that's part of a duty, nor a kept seat over a spare shift.
+spec fn is_preferred(request: Request, chosen: Candidate) -> Bool {
+  every other: Source {
+    if rules.duty_hours(request, chosen.person, other) is some(shift) {
+      (if chosen.source is :spare(_) and other is :seat(_) {
+        not rules.is_within(request.vacancy.period, shift)
+          or rules.own_duty(request, chosen.person, other) is none
+      })
+        and if chosen.source is :kept_seat(_) and other is :spare(_) {
+          not rules.is_extendable(request, other, shift)
+        }
+    }
+  }
+}
+
+proof fn is_preferred_as_listed(request: Request, all_work: [Work], chosen: Candidate) {
+  require lists_work(request, chosen.person, all_work)
+  require if chosen.source is :spare(_) { has_no_seat_in_duty(request, chosen.person, all_work) }
+  require if chosen.source is :kept_seat(_) { has_no_spare_to_extend(request, all_work) }
+  claim is_preferred(request, chosen)
+
+  prove every source: Source {
+    if source is :spare(_) | :seat(_)
+        and rules.duty_hours(request, chosen.person, source) is some(period) {
+      all_work.has(Work { period, source })
+    }
+  }
+}
+
 // Only the chosen source could leave a person rested, since any other would clash with it.
 proof fn no_other_source_is_rested(request: Request, chosen: Candidate) {
   spec vacancy = request.vacancy.period
 
   require request.agreement.min_rest > 0s and vacancy.start < vacancy.end
   require rules.would_work(request, chosen.person, chosen.source, chosen.hours)
+  require is_preferred(request, chosen) and rules.are_sensible_crews(request.crews)
 
   claim every source: Source {
     source == chosen.source or not rules.is_rested(request, chosen.person, source, vacancy)
@@ -109,16 +160,17 @@ proof fn shift_rules_out(request: Request, chosen: Candidate, other: Source) {
   spec vacancy = request.vacancy.period
 
   require request.agreement.min_rest > 0s and vacancy.start < vacancy.end
-  require rules.duty_hours(request, chosen.person, chosen.source) == chosen.hours
-  require (chosen.source is :spare(_) | :seat(_) and rules.is_within(vacancy, chosen.hours))
-    or rules.is_extendable(request, chosen.source, chosen.hours)
-  require other != chosen.source
+  require rules.would_work(request, chosen.person, chosen.source, chosen.hours)
+  require is_preferred(request, chosen) and rules.are_sensible_crews(request.crews)
+  require other != chosen.source and chosen.source is not :off_duty
 
   claim not rules.is_rested(request, chosen.person, other, vacancy)
 }
 
 // This is rules.is_true_clash, said of a list of the person's other work.
 spec fn names_clash(reason: Reason, request: Request, chosen: Candidate, others: [Work]) -> Bool {
+  if chosen.person >= request.people.size { return false }
+
   vacancy = request.vacancy.period
   min_rest = request.agreement.min_rest
   hours = chosen.duty(request, vacancy)
@@ -154,11 +206,14 @@ proof fn listed_clash_is_true(
   reason: Reason,
 ) {
   require chosen.person < request.people.size and lists_work(request, chosen.person, all_work)
-  require others == all_work.filter(work => not work.is_shift_of(chosen.source))
+
+  spec own = rules.own_duty(request, chosen.person, chosen.source)
+
+  require others == all_work.filter(work => not work.is_joined_to(chosen.source, own))
   require rules.duty_hours(request, chosen.person, chosen.source) == chosen.hours
   require names_clash(reason, request, chosen, others)
 
-  spec hours = rules.whole_duty(request, chosen.source, chosen.hours)
+  spec hours = rules.whole_duty(request, chosen.person, chosen.source, chosen.hours)
   claim rules.is_true_clash(request, chosen.person, chosen.source, hours, reason)
 
   if reason is :rest_before(clash) {
@@ -186,6 +241,7 @@ proof fn listed_clash_is_true(
 pub proof fn is_only_candidate(request: Request, a: Candidate, b: Candidate) {
   require request.agreement.min_rest > 0s
     and request.vacancy.period.start < request.vacancy.period.end
+  require rules.are_sensible_crews(request.crews)
   require a.is_valid(request) and b.is_valid(request) and a.person == b.person
   claim a == b
 }

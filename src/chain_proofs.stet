@@ -116,7 +116,7 @@ proof fn is_freed_by(
     rules.rest_of_shift(request, place.crew),
   )
   require mover.candidate.is_valid(request) and mover.candidate.source == :seat(place)
-  require rules.has_staffed_partners(request, place) and rules.is_safe_chain(request, mover.steps)
+  require rules.may_lend(request, place) and rules.is_safe_chain(request, mover.steps)
   require mover.steps
     == backfill.steps + [step_for(request, relief, place, rules.rest_of_shift(request, place.crew))]
   require relief.person != mover.candidate.person
@@ -321,6 +321,7 @@ proof fn chain_ends(
 
   require request.agreement.min_rest > 0s
     and request.vacancy.period.start < request.vacancy.period.end
+  require rules.are_sensible_crews(request.crews)
   require are_all_valid(request, start, freed) and misses_nobody(request, start, freed, moves)
   require has_all_backfills(request, start, freed, backfills, moves)
   require rules.is_backfill_chain(request, start, steps, place)
@@ -367,6 +368,7 @@ proof fn next_chains_end_with_backfills(
 ) {
   require request.agreement.min_rest > 0s
     and request.vacancy.period.start < request.vacancy.period.end
+  require rules.are_sensible_crews(request.crews)
   require are_all_valid(request, start, freed) and misses_nobody(request, start, freed, moves)
   require has_all_backfills(request, start, freed, backfills, moves)
   claim are_chain_ends(request, start, backfills, moves)
@@ -404,6 +406,7 @@ proof fn has_no_chain(
 ) {
   require request.agreement.min_rest > 0s
     and request.vacancy.period.start < request.vacancy.period.end
+  require rules.are_sensible_crews(request.crews)
   require are_all_valid(request, start, freed) and misses_nobody(request, start, freed, moves)
   require has_all_backfills(request, start, freed, [], moves)
   require rules.needs_more_moves(request, start, place, moves)
@@ -423,6 +426,7 @@ proof fn has_no_chain(
 proof fn search_is_over(request: Request, start: Start, freed: Map<Size, Freed>, moves: Int) {
   require request.agreement.min_rest > 0s
     and request.vacancy.period.start < request.vacancy.period.end
+  require rules.are_sensible_crews(request.crews)
   require are_all_valid(request, start, freed) and misses_nobody(request, start, freed, moves)
   require has_all_backfills(request, start, freed, [], moves)
   claim misses_nobody(request, start, freed, request.agreement.max_moves)
@@ -509,4 +513,32 @@ proof fn seat_stays_filled(request: Request, steps: [Step], at: Int, place: Plac
     prove rules.is_within(request.vacancy.period, request.crews[place.crew].shift)
     prove every step in steps { not rules.is_held_by(request, place, step.person) }
   }
+}
+
+// ---- No seat is filled twice ----
+
+pub proof fn sound_call_fills_no_seat_twice(request: Request, call: Call) {
+  require rules.makes_sense(request) and rules.is_sound(request, call)
+  claim rules.fills_no_seat_twice(request, call)
+
+  prove every at in 0..call.steps.size - 1 {
+    every time: Moment {
+      step = call.steps[at]
+      next = call.steps[at + 1]
+      if step.period.start <= time < step.period.end {
+        rules.is_held_by(request, step.to, next.person)
+          and not rules.is_holder_away(request, step.to, step.period)
+      }
+    }
+  } by {
+    prove rules.is_safe_step(request, call.steps[at + 1])
+      and rules.releases(request, call.steps[..at + 1], call.steps[at + 1].source)
+  }
+}
+
+// ---- Nobody is in two places ----
+
+pub proof fn rested_is_free(request: Request, step: Step) {
+  require rules.makes_sense(request) and rules.is_safe_step(request, step)
+  claim rules.is_free(request, step.person, step.source, step.period)
 }

@@ -50,7 +50,7 @@ pub fn backfill_period(request: Request, place: Place) -> Period {
 // seat that they'll be away from, since those hours are a vacancy of their own, and may have cover.
 pub fn can_lend(roster: Roster, place: Place) -> Bool {
   proved require rules.is_seat(roster.request, place)
-  claim result == rules.has_staffed_partners(roster.request, place)
+  claim result == rules.may_lend(roster.request, place)
 
   period = backfill_period(roster.request, place)
   if is_holder_away(roster, place, period) { return false }
@@ -133,15 +133,11 @@ pub fn free_up(roster: Roster, candidates: [Candidate], start: Start) -> Map<Siz
 
   lenders = candidates.filter(each => each.source is :seat(place) and can_lend(roster, place))
   prove every lender in lenders {
-    lender.is_valid(request)
-      and lender.source is :seat(place)
-      and rules.has_staffed_partners(request, place)
+    lender.is_valid(request) and lender.source is :seat(place) and rules.may_lend(request, place)
   }
 
   prove every each in candidates {
-    if each.source is :seat(place) and rules.has_staffed_partners(request, place) {
-      lenders.has(each)
-    }
+    if each.source is :seat(place) and rules.may_lend(request, place) { lenders.has(each) }
   }
 
   for moves in 0..request.agreement.max_moves {

@@ -37,6 +37,20 @@ pub proof fn no_cover_is_missed(request: Request, calls: [Call], skipped: [Skip]
   }
 }
 
+pub proof fn no_spare_is_missed(
+  request: Request,
+  calls: [Call],
+  skipped: [Skip],
+  person: Size,
+  at: Size,
+) {
+  require rules.makes_sense(request) and rules.is_free_spare(request, person, at)
+  require is_listed(calls, skipped, person)
+  require every call in calls { rules.is_sound(request, call) }
+  require every skip in skipped { rules.is_true_reason(request, skip.person, skip.reason) }
+  claim any call in calls { call.person == person and call.way is :spare }
+}
+
 spec fn is_listed(calls: [Call], skipped: [Skip], person: Int) -> Bool {
   calls.count(call => call.person == person) + skipped.count(skip => skip.person == person) == 1
 }

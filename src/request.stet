@@ -1,5 +1,7 @@
 // What the staffing desk passes in.
 
+import ./rules
+
 // From start up to, but not including, end.
 pub data Period { start: Moment, end: Moment }
 
@@ -27,6 +29,8 @@ pub data Seat {
 
 // Returns who is meant to be in the seat. A cover replaces the holder, and any earlier cover.
 pub fn Seat.due_at(self, time: Moment) -> Text? {
+  claim result == rules.due_in(self, time)
+
   latest = @covers.last_where(cover => cover.period.start <= time < cover.period.end)
   if latest is some(cover) { cover.person } else { @holder }
 }
@@ -60,6 +64,8 @@ pub data Person {
 
 // Returns the unbroken duty that a shift is part of. A later one replaces an earlier.
 pub fn Person.duty_around(self, shift: Period) -> Period? {
+  claim result == rules.duty_around(self, shift)
+
   @unbroken_duties.last_where(duty => duty.contains(shift))
 }
 

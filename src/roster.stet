@@ -1,6 +1,6 @@
 // Checks that a request makes sense, and indexes it.
 
-import ./request { Crew, Period, Person, Place, Request, Seat }
+import ./request { Cover, Crew, Period, Person, Place, Request, Seat }
 import ./rules
 
 // Why a request is refused. Guessing at any of these could send out the wrong person.
@@ -65,6 +65,7 @@ pub type Roster {
   claim rules.are_sensible_people(@request.people)
   claim indexes_people(@request.people, @positions)
   claim indexes_seats(@request, @seats_held)
+  claim indexes_covers(@request, @hours_covered)
 
 spec fn indexes_people(people: [Person], positions: Map<Text, Size>) -> Bool {
   (every id, at in positions { at < people.size and people[at].id == id })
@@ -75,6 +76,14 @@ spec fn indexes_seats(request: Request, seats_held: [List<Place>]) -> Bool {
   seats_held.size == request.people.size and every person, places in seats_held {
     every place: Place {
       places.has(place) == rules.is_held_by(request, place, person)
+    }
+  }
+}
+
+spec fn indexes_covers(request: Request, hours_covered: [List<Period>]) -> Bool {
+  hours_covered.size == request.people.size and every person, periods in hours_covered {
+    periods.all(period => period.start < period.end) and every period: Period {
+      periods.has(period) == rules.is_covering(request, person, period)
     }
   }
 }
@@ -98,7 +107,7 @@ pub fn Roster.new(request: Request) -> Roster fails Problem {
   positions = index_people(request.people)
   check_crews(request.crews)
   seats_held = index_seats(request, positions)
-  hours_covered = index_covers(request, positions)
+  check_covers(request, positions)
   for id in request.vacancy.declined {
     if not positions.has(id) { fail :unknown_person(id) }
   }
@@ -106,6 +115,7 @@ pub fn Roster.new(request: Request) -> Roster fails Problem {
   vacant = find_vacant_seat(request)
   if changes_hands(request.seat(vacant), request.vacancy.period) { fail :seat_changes_hands }
 
+  hours_covered = index_covers(request, positions)
   Roster { request, vacant, positions, seats_held, hours_covered }
 }
 
@@ -183,19 +193,43 @@ spec fn indexes_seats_before(
   }
 }
 
-fn index_covers(request: Request, positions: Map<Text, Size>) -> List<List<Period>> fails Problem {
-  var hours_covered = List.filled(request.people.size, List<Period>())
+fn check_covers(request: Request, positions: Map<Text, Size>) fails Problem {
+  proved require indexes_people(request.people, positions)
+  claim succeeds == rules.are_sensible_covers(request)
+
   for crew in request.crews {
     for seat in crew.seats {
       for cover in seat.covers {
-        person = positions.get(cover.person) else fail :unknown_person(cover.person)
+        if not positions.has(cover.person) { fail :unknown_person(cover.person) }
         if not (is_valid(cover.period) and crew.shift.contains(cover.period)) {
           fail :bad_cover_period(crew.id)
         }
-
-        hours_covered[person].push(cover.period)
       }
     }
+  }
+}
+
+fn index_covers(request: Request, positions: Map<Text, Size>) -> List<List<Period>> {
+  proved require indexes_people(request.people, positions) and rules.are_sensible_covers(request)
+  claim indexes_covers(request, result)
+
+  covers = request.crews.flat_map(crew => crew.seats.flat_map(seat => seat.covers))
+  prove every cover in covers { positions.has(cover.person) and is_valid(cover.period) }
+  prove every person, who in request.people {
+    every period: Period {
+      covers.has(Cover { person: who.id, period }) == rules.is_covering(request, person, period)
+    }
+  }
+
+  var hours_covered = List.filled(request.people.size, List<Period>())
+  for at, cover in covers {
+    invariant hours_covered.size == request.people.size and every person, periods in hours_covered {
+      every period: Period {
+        periods.has(period) == covers[..at].has(Cover { person: request.people[person].id, period })
+      }
+    }
+
+    hours_covered[positions[cover.person]].push(cover.period)
   }
 
   hours_covered
@@ -203,14 +237,44 @@ fn index_covers(request: Request, positions: Map<Text, Size>) -> List<List<Perio
 
 // A seat can only change hands as a cover starts or ends.
 fn changes_hands(seat: Seat, period: Period) -> Bool {
-  seat.covers.any(cover => {
+  claim result == not rules.stays_in_same_hands(seat, period)
+
+  changes = seat.covers.any(cover => {
     has_changed_hands(seat, period, cover.period.start)
       or has_changed_hands(seat, period, cover.period.end)
   })
+
+  prove every time: Moment {
+    if not changes and period.start <= time < period.end {
+      rules.due_in(seat, time) == rules.due_in(seat, period.start)
+    }
+  } by {
+    hands_change_at_edges(seat, period, time)
+  }
+
+  changes
 }
 
 fn has_changed_hands(seat: Seat, period: Period, time: Moment) -> Bool {
   period.start <= time < period.end and seat.due_at(time) != seat.due_at(period.start)
+}
+
+// At any time that's no cover's edge, the same covers are in force as a microsecond before.
+proof fn hands_change_at_edges(seat: Seat, period: Period, time: Moment) {
+  require period.start <= time < period.end
+  require every cover in seat.covers {
+    not has_changed_hands(seat, period, cover.period.start)
+      and not has_changed_hands(seat, period, cover.period.end)
+  }
+
+  claim rules.due_in(seat, time) == rules.due_in(seat, period.start)
+  decreases (time - period.start).micros()
+
+  if time > period.start
+      and every cover in seat.covers { time != cover.period.start and time != cover.period.end } {
+    hands_change_at_edges(seat, period, time - 1us)
+    prove rules.due_in(seat, time) == rules.due_in(seat, time - 1us)
+  }
 }
 
 fn find_vacant_seat(request: Request) -> Place fails Problem {

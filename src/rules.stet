@@ -3,7 +3,7 @@
 
 import ./availability { Reason, Source }
 import ./calls { Call, Start, Step, Way }
-import ./request { Agreement, Crew, Period, Person, Place, Priority, Request, Seat }
+import ./request { Agreement, Cover, Crew, Period, Person, Place, Priority, Request, Seat }
 
 spec fn has_length(period: Period) -> Bool { period.start < period.end }
 
@@ -29,6 +29,16 @@ pub spec fn is_held_by(request: Request, place: Place, person: Int) -> Bool {
     and request.crews[place.crew].seats[place.seat].holder == request.people[person].id
 }
 
+// The person has agreed to cover some seat for just this period.
+pub spec fn is_covering(request: Request, person: Int, period: Period) -> Bool {
+  opaque
+  0 <= person < request.people.size and any crew in request.crews {
+    any seat in crew.seats {
+      seat.covers.has(Cover { person: request.people[person].id, period })
+    }
+  }
+}
+
 // Whoever last agreed to cover the seat at that time, or else its holder.
 pub spec fn due_in(seat: Seat, time: Moment) -> Text? {
   latest = seat.covers.last_where(cover => is_during(time, cover.period))
@@ -50,6 +60,7 @@ pub spec fn are_sensible_people(people: [Person]) -> Bool {
       and person.other_work.all(period => has_length(period))
       and person.leave.all(period => has_length(period))
       and person.overtime_offers.all(period => has_length(period))
+      and person.unbroken_duties.all(period => has_length(period))
   }
 }
 
@@ -68,6 +79,26 @@ pub spec fn are_holders_known(request: Request) -> Bool {
     every seat in crew.seats {
       if seat.holder is some(id) { is_known(request, id) }
     }
+  }
+}
+
+pub spec fn are_sensible_covers(request: Request) -> Bool {
+  every crew in request.crews {
+    every seat in crew.seats {
+      every cover in seat.covers {
+        is_known(request, cover.person)
+          and has_length(cover.period)
+          and is_within(cover.period, crew.shift)
+      }
+    }
+  }
+}
+
+// The same person is due in the seat for all of the period, or nobody is.
+pub spec fn stays_in_same_hands(seat: Seat, period: Period) -> Bool {
+  opaque
+  every time: Moment {
+    if is_during(time, period) { due_in(seat, time) == due_in(seat, period.start) }
   }
 }
 
@@ -94,7 +125,13 @@ pub spec fn makes_sense(request: Request) -> Bool {
     and are_sensible_people(request.people)
     and are_sensible_crews(request.crews)
     and are_holders_known(request)
+    and are_sensible_covers(request)
     and is_sensible_vacancy(request)
+    and (every place: Place {
+      if is_vacant_seat(request, place) {
+        stays_in_same_hands(request.crews[place.crew].seats[place.seat], request.vacancy.period)
+      }
+    })
     and every id in request.vacancy.declined { is_known(request, id) }
 }
 
@@ -104,7 +141,58 @@ pub spec fn are_apart(a: Period, b: Period, gap: Duration) -> Bool {
   a.start - b.end >= gap or b.start - a.end >= gap
 }
 
-// All of a person's work, apart from the source's own shift, is at least a gap from the hours.
+// The last of a person's unbroken duties that has all of a shift in it.
+pub spec fn duty_around(who: Person, shift: Period) -> Period? {
+  opaque
+
+  claim if result is some(duty) { is_within(shift, duty) and who.unbroken_duties.has(duty) }
+
+  who.unbroken_duties.last_where(duty => is_within(shift, duty))
+}
+
+// The source's shift, if it's really the person's. A spare's is all of its unbroken duty. For
+// someone off duty, it's the vacancy.
+pub spec fn duty_hours(request: Request, person: Size, source: Source) -> Period? {
+  if person >= request.people.size { return none }
+
+  match source {
+    :spare(at) => {
+      shift = try request.people[person].spare_shifts.get(at)
+      duty_around(request.people[person], shift) else shift
+    }
+    :seat(place) | :kept_seat(place) => if is_held_by(request, place, person) {
+      request.crews[place.crew].shift
+    } else {
+      none
+    }
+    :off_duty => request.vacancy.period
+  }
+}
+
+// The unbroken duty that the source's shift is part of.
+pub spec fn own_duty(request: Request, person: Size, source: Source) -> Period? {
+  if source is :off_duty { return none }
+
+  shift = try duty_hours(request, person, source)
+  duty_around(request.people[person], shift)
+}
+
+pub spec fn is_part_of(work: Period, duty: Period?) -> Bool {
+  duty is some(whole) and is_within(work, whole)
+}
+
+// It's work that nobody can be taken off.
+pub spec fn is_committed(request: Request, person: Size, period: Period) -> Bool {
+  person < request.people.size
+    and (request.people[person].other_work.has(period) or is_covering(request, person, period))
+}
+
+pub spec fn is_other_seat(request: Request, person: Size, source: Source, place: Place) -> Bool {
+  is_held_by(request, place, person) and source != :seat(place) and source != :kept_seat(place)
+}
+
+// All of a person's work, apart from the source's own shift and its unbroken duty, is at least a
+// gap from the hours. A spare shift is only part of the duty of a seat that they leave.
 pub spec fn is_clear(
   request: Request,
   person: Size,
@@ -115,32 +203,48 @@ pub spec fn is_clear(
   if person >= request.people.size { return false }
 
   who = request.people[person]
-  (every work in who.other_work { are_apart(work, hours, gap) })
+  own = own_duty(request, person, source)
+  (every work: Period {
+    if is_committed(request, person, work) or who.unbroken_duties.has(work) {
+      is_part_of(work, own) or are_apart(work, hours, gap)
+    }
+  })
     and (every at, shift in who.spare_shifts {
-      (source is :spare(left) and left == at) or are_apart(shift, hours, gap)
+      spare = duty_around(who, shift) else shift
+      (source is :spare(left) and left == at)
+        or (source is :seat(_) and is_part_of(spare, own))
+        or are_apart(spare, hours, gap)
     })
     and every place: Place {
-      if is_held_by(request, place, person)
-          and source != :seat(place)
-          and source != :kept_seat(place) {
-        are_apart(request.crews[place.crew].shift, hours, gap)
+      if is_other_seat(request, person, source, place) {
+        shift = request.crews[place.crew].shift
+        is_part_of(shift, own) or are_apart(shift, hours, gap)
       }
     }
 }
 
-// The source's shift, if it's really the person's. For someone off duty, it's the vacancy.
-pub spec fn duty_hours(request: Request, person: Size, source: Source) -> Period? {
-  if person >= request.people.size { return none }
-
-  match source {
-    :spare(at) => request.people[person].spare_shifts.get(at)
-    :seat(place) | :kept_seat(place) => if is_held_by(request, place, person) {
-      request.crews[place.crew].shift
-    } else {
-      none
+// The person has no other seat, cover or other work in the hours, whether in the same duty or not.
+pub spec fn is_free(request: Request, person: Size, source: Source, hours: Period) -> Bool {
+  (every work: Period {
+    if is_committed(request, person, work) { are_apart(work, hours, 0s) }
+  })
+    and every place: Place {
+      if is_other_seat(request, person, source, place) {
+        are_apart(request.crews[place.crew].shift, hours, 0s)
+      }
     }
-    :off_duty => request.vacancy.period
-  }
+}
+
+// A spare is free for the period, and a holder for their seat's shift too. If they keep that seat,
+// none of the period is in its unbroken duty.
+pub spec fn has_time_for(request: Request, person: Size, source: Source, period: Period) -> Bool {
+  if source is :spare(_) { return is_free(request, person, source, period) }
+
+  shift = duty_hours(request, person, source) else return false
+  is_free(request, person, source, together(shift, period))
+    and if source is :kept_seat(_) and own_duty(request, person, source) is some(duty) {
+      are_apart(duty, period, 0s)
+    }
 }
 
 pub spec fn has_leave(request: Request, person: Size, period: Period) -> Bool {
@@ -175,7 +279,8 @@ pub spec fn call_out(request: Request, period: Period) -> Period {
 }
 
 // The period starts a call-out, is within the person's shift, or is an extension of it that's
-// allowed. That leaves them their rest before and after, and adds no hours during their leave.
+// allowed. That leaves them their rest around the whole duty, doesn't put them in two places, and
+// adds no hours during their leave.
 pub spec fn is_rested(request: Request, person: Size, source: Source, period: Period) -> Bool {
   rest = request.agreement.min_rest
   if source is :off_duty {
@@ -184,11 +289,13 @@ pub spec fn is_rested(request: Request, person: Size, source: Source, period: Pe
   }
 
   shift = duty_hours(request, person, source) else return false
+  if not has_time_for(request, person, source, period) { return false }
+
+  duty = together(own_duty(request, person, source) else shift, period)
   if is_within(period, shift) {
-    return source is not :kept_seat(_) and is_clear(request, person, source, shift, rest)
+    return source is not :kept_seat(_) and is_clear(request, person, source, duty, rest)
   }
 
-  duty = together(shift, period)
   is_extendable(request, source, shift)
     and (source is :spare(_) or are_apart(shift, period, 0s))
     and duty.end - duty.start <= request.agreement.max_extended_duty
@@ -197,8 +304,10 @@ pub spec fn is_rested(request: Request, person: Size, source: Source, period: Pe
 }
 
 pub spec fn is_absent(request: Request, person: Size) -> Bool {
-  any place: Place {
-    is_vacant_seat(request, place) and is_held_by(request, place, person)
+  person < request.people.size and any place: Place {
+    is_vacant_seat(request, place)
+      and due_in(request.crews[place.crew].seats[place.seat], request.vacancy.period.start)
+        == request.people[person].id
   }
 }
 
@@ -217,12 +326,25 @@ pub spec fn is_fit(request: Request, person: Size, place: Place, period: Period)
     and every leave in who.leave { are_apart(leave, period, 0s) }
 }
 
-// The seat's holder is fit for it, and isn't meant to be anywhere else.
+pub spec fn has_cover(request: Request, place: Place, period: Period) -> Bool {
+  is_seat(request, place) and any cover in request.crews[place.crew].seats[place.seat].covers {
+    not are_apart(cover.period, period, 0s)
+  }
+}
+
+// The seat's holder is fit for it, hasn't been replaced, and isn't meant to be anywhere else.
 pub spec fn is_staffed(request: Request, place: Place, period: Period) -> Bool {
-  any person: Size {
+  not has_cover(request, place, period) and any person: Size {
     is_held_by(request, place, person)
       and is_fit(request, person, place, period)
       and is_clear(request, person, :seat(place), period, 0s)
+      and is_free(request, person, :seat(place), period)
+  }
+}
+
+pub spec fn is_holder_away(request: Request, place: Place, period: Period) -> Bool {
+  has_cover(request, place, period) or any person: Size {
+    is_held_by(request, place, person) and has_leave(request, person, period)
   }
 }
 
@@ -245,8 +367,11 @@ pub spec fn rest_of_shift(request: Request, crew: Size) -> Period {
   }
 }
 
-pub spec fn has_staffed_partners(request: Request, place: Place) -> Bool {
+// The holder would be in the seat for the rest of its shift, and so would the rest of their crew,
+// unless it's the vacant one.
+pub spec fn may_lend(request: Request, place: Place) -> Bool {
   is_seat(request, place)
+    and not is_holder_away(request, place, rest_of_shift(request, place.crew))
     and (request.crews[place.crew].id == request.vacancy.crew or every other: Place {
       if is_seat(request, other) and other.crew == place.crew and other != place {
         is_staffed(request, other, rest_of_shift(request, place.crew))
@@ -261,7 +386,7 @@ pub spec fn releases(request: Request, steps: [Step], source: Source) -> Bool {
   last = steps.last() else return false
   last.to == place
     and last.period == rest_of_shift(request, place.crew)
-    and has_staffed_partners(request, place)
+    and may_lend(request, place)
 }
 
 // Each step is safe, is for a different person, and is made possible by those before it.
@@ -348,6 +473,7 @@ pub spec fn strips_no_crew(request: Request, steps: [Step]) -> Bool {
 // Whoever is due in a step's seat, at any time in the step, is absent from that very vacancy. Or
 // else they're moved by the next step, and would have been there.
 pub spec fn fills_no_seat_twice(request: Request, call: Call) -> Bool {
+  opaque
   every at, step in call.steps {
     is_seat(request, step.to) and every time: Moment {
       due = due_in(request.crews[step.to.crew].seats[step.to.seat], time)
@@ -570,11 +696,13 @@ pub spec fn is_harmless_call_out(request: Request, step: Step) -> Bool {
     and not has_leave(request, step.person, offer)
 }
 
-// A shift and a step make one unbroken duty, which ends within the limit of its start. Each is a
-// full rest away from the person's other work, and clear of their leave.
-pub spec fn is_bearable(request: Request, step: Step, shift: Period) -> Bool {
+// A shift, with all that's already joined to it, and a step make one unbroken duty, which ends
+// within the limit of its start. Each is a full rest away from the person's other work, and clear
+// of their leave.
+pub spec fn is_bearable(request: Request, step: Step, rostered: Period) -> Bool {
   Agreement { min_rest, max_extended_duty, .. } = request.agreement
   period = step.period
+  shift = own_duty(request, step.person, step.source) else rostered
   shift.start <= period.end
     and period.start <= shift.end
     and max(shift.end, period.end) - min(shift.start, period.start) <= max_extended_duty
@@ -611,6 +739,19 @@ pub spec fn is_as_direct(call: Call, other: Call) -> Bool {
   }
 }
 
+// The person's spare hours span the vacancy, they have no seat or other work in it, and they're fit
+// for it. Their whole duty is a full rest away from their other work.
+pub spec fn is_free_spare(request: Request, person: Size, at: Size) -> Bool {
+  vacancy = request.vacancy.period
+  shift = duty_hours(request, person, :spare(at)) else return false
+  duty = own_duty(request, person, :spare(at)) else shift
+  may_be_asked(request, person)
+    and is_within(vacancy, shift)
+    and is_free(request, person, :spare(at), vacancy)
+    and fits_vacant_seat(request, person)
+    and is_clear(request, person, :spare(at), duty, request.agreement.min_rest)
+}
+
 // ---- Why someone is skipped ----
 
 // The period is a spare shift or a seat of the person's, other than the one that they'd help from.
@@ -626,10 +767,15 @@ pub spec fn is_other_shift(request: Request, person: Size, left: Source, period:
   }
 }
 
-pub spec fn is_other_work(request: Request, person: Size, left: Source, period: Period) -> Bool {
+// The period is work of the person's that's no spare shift or seat.
+pub spec fn is_unrostered(request: Request, person: Size, period: Period) -> Bool {
   person < request.people.size
-    and (request.people[person].other_work.has(period)
-      or is_other_shift(request, person, left, period))
+    and (is_committed(request, person, period)
+      or request.people[person].unbroken_duties.has(period))
+}
+
+pub spec fn is_other_work(request: Request, person: Size, left: Source, period: Period) -> Bool {
+  is_unrostered(request, person, period) or is_other_shift(request, person, left, period)
 }
 
 pub spec fn has_spanning_shift(request: Request, person: Size) -> Bool {
@@ -665,16 +811,17 @@ pub spec fn extended_duty(request: Request, person: Size, source: Source) -> Per
   vacancy = request.vacancy.period
   shift = try duty_hours(request, person, source)
   if would_work(request, person, source, shift) and is_extended(request, person, source, vacancy) {
-    together(shift, vacancy)
+    whole_duty(request, person, source, shift)
   } else {
     none
   }
 }
 
 // All of the time that someone would be on duty for, to take the vacant seat from these hours.
-pub spec fn whole_duty(request: Request, source: Source, hours: Period) -> Period {
+pub spec fn whole_duty(request: Request, person: Size, source: Source, hours: Period) -> Period {
   vacancy = request.vacancy.period
-  if source is :off_duty { call_out(request, vacancy) } else { together(hours, vacancy) }
+  if source is :off_duty { return call_out(request, vacancy) }
+  together(own_duty(request, person, source) else hours, vacancy)
 }
 
 // The gap is less than the agreed rest, and none of the person's other work is any nearer.
@@ -707,7 +854,7 @@ pub spec fn is_true_clash(
       and clash.is_extended == is_longer
       and is_other_work(request, person, source, clash.work)
       and (source is not :off_duty
-        or request.people[person].other_work.has(clash.work)
+        or is_unrostered(request, person, clash.work)
         or are_apart(clash.work, request.vacancy.period, 0s))
       and not are_apart(clash.work, hours, 0s)
     :rest_before(clash) => clash.hours == hours
@@ -750,7 +897,13 @@ pub spec fn is_true_reason(request: Request, person: Size, reason: Reason) -> Bo
       and any source: Source {
         duty_hours(request, person, source) is some(hours)
           and would_work(request, person, source, hours)
-          and is_true_clash(request, person, source, whole_duty(request, source, hours), reason)
+          and is_true_clash(
+            request,
+            person,
+            source,
+            whole_duty(request, person, source, hours),
+            reason,
+          )
       }
     :on_leave(leave) => who.leave.has(leave)
       and (not are_apart(leave, vacancy, 0s)
@@ -768,11 +921,11 @@ pub spec fn is_true_reason(request: Request, person: Size, reason: Reason) -> Bo
       is_vacant_seat(request, place) and request.crews[place.crew].seats[place.seat].needs.has(need)
     }
     :crew_short => any place: Place {
-      is_rested(request, person, :seat(place), vacancy) and not has_staffed_partners(request, place)
+      is_rested(request, person, :seat(place), vacancy) and not may_lend(request, place)
     }
     :no_backfill => any place: Place {
       is_rested(request, person, :seat(place), vacancy)
-        and has_staffed_partners(request, place)
+        and may_lend(request, place)
         and needs_more_moves(request, :spare, place, request.agreement.max_moves)
         and needs_more_moves(request, :extension, place, request.agreement.max_moves)
         and needs_more_moves(request, :overtime, place, request.agreement.max_moves)
