@@ -148,23 +148,7 @@ proof fn no_other_source_is_rested(request: Request, chosen: Candidate) {
 
   claim every source: Source {
     source == chosen.source or not rules.is_rested(request, chosen.person, source, vacancy)
-  } by {
-    if source != chosen.source and chosen.source is not :off_duty {
-      shift_rules_out(request, chosen, source)
-    }
   }
-}
-
-// A shift that spans the vacancy, or could be extended to it, leaves no rest for another source.
-proof fn shift_rules_out(request: Request, chosen: Candidate, other: Source) {
-  spec vacancy = request.vacancy.period
-
-  require request.agreement.min_rest > 0s and vacancy.start < vacancy.end
-  require rules.would_work(request, chosen.person, chosen.source, chosen.hours)
-  require is_preferred(request, chosen) and rules.are_sensible_crews(request.crews)
-  require other != chosen.source and chosen.source is not :off_duty
-
-  claim not rules.is_rested(request, chosen.person, other, vacancy)
 }
 
 // This is rules.is_true_clash, said of a list of the person's other work.

@@ -273,7 +273,6 @@ proof fn hands_change_at_edges(seat: Seat, period: Period, time: Moment) {
   if time > period.start
       and every cover in seat.covers { time != cover.period.start and time != cover.period.end } {
     hands_change_at_edges(seat, period, time - 1us)
-    prove rules.due_in(seat, time) == rules.due_in(seat, time - 1us)
   }
 }
 
