@@ -124,6 +124,23 @@ func TestSixThousandSparesWhoWouldNeedExtending(t *testing.T) {
 	}
 }
 
+// Every spare has agreed to cover the last hour of a shift, so none can backfill a crew that's left.
+func TestThreeThousandSparesWhoHaveAgreedToCover(t *testing.T) {
+	const crews = 1000
+	request := staggeredService(crews, hours(7, 21))
+	evening := Crew{ID: "Evening", Shift: hours(18, 19)}
+	for i, person := range request.People {
+		if len(person.OvertimeOffers) == 30 {
+			request.People[i].UnbrokenDuties = person.SpareShifts
+			evening.Seats = append(evening.Seats, Seat{Covers: []Cover{{person.ID, evening.Shift}}})
+		}
+	}
+	request.Crews = append(request.Crews, evening)
+	request.Vacancy.Period = hours(9, 12)
+	request.Vacancy.Declined = append(request.Vacancy.Declined, "Eve")
+	expectQuick(t, request, map[Way]int{Spare: 2, Overtime: 6})
+}
+
 func TestTenThousandPeople(t *testing.T) {
 	const crews = 2000
 	request := largeService(crews)
