@@ -73,16 +73,16 @@ None.
 - A crew lends nobody if it has cover at any time from the start of the vacancy. Its members are
   skipped as "crew short". They're told that it's short if someone who is covering is away, and
   otherwise that it would be short without cover.
-- Those who moved for part of a shift aren't used again on that shift, and still need rest around
-  all of it.
+- Those who moved for part of a shift aren't used again during that shift, and still need rest
+  around all of it.
 
 ### Unbroken duties
 - Work within one of a person's unbroken duties needs no rest between its parts. Their rest, and the
   longest extended duty, are judged on all of it, and that's what an explanation calls their shift.
   The duty counts as work, even in hours when they have no seat.
-- Someone with a spare shift in the duty is spare for all of it, apart from their covers, their other
-  work and the shifts of seats that they hold. They're extended from either end of it, as a spare,
-  and only the hours outside it are overtime.
+- Someone with a spare shift in the duty is spare for all of it, apart from their covers, their
+  other work and the shifts of seats that they hold. They're extended from either end of it, as a
+  spare, and only the hours outside it are overtime.
 - Anyone who holds a seat in the duty may be moved within that seat's shift. If they have no spare
   shift, they may be extended where the seat's shift and the duty start or end together.
 

@@ -104,8 +104,8 @@ func main() {
 - **Record a yes before you ask about another vacancy,** as the desk's
   [record.go](hosts/go/cmd/desk/record.go) does, so that later lists see the whole duty:
   - For each step, append that person's whole duty to their `UnbrokenDuties`. That's the step and
-    any call-out, joined to any spare shift, seat's shift or unbroken duty of theirs that overlaps or
-    meets it. Leave their `SpareShifts` and `OtherWork` alone.
+    any call-out, joined to any spare shift, seat's shift or unbroken duty of theirs that overlaps
+    or meets it. Leave their `SpareShifts` and `OtherWork` alone.
   - Then, if every step is for its crew's whole shift, make each person their new seat's `Holder`,
     and clear its `Covers`. Someone who is extended from a seat keeps that seat too.
   - Otherwise leave the holders alone, and append each step's person and period to its seat's
@@ -115,7 +115,7 @@ A request for 10,000 people, with 2,000 crews on shift and 6,000 people who coul
 takes about 0.1 s. The time grows with the seats times the backfills who can't fill them, so it's
 nearer 0.6 s if each crew also has a seat that needs a qualification that none of them has. If
 the 6,000 are spares who'd each need extending, it takes 0.1 to 0.5 s, or about 1.3 s if their rest
-then rules nearly all of them out.
+then rules nearly all of them out. It's about the same if cover that they've agreed to does.
 
 ## What's proved
 These hold for every answer that the Stet library returns. [src/rules.stet](src/rules.stet) states
@@ -124,9 +124,12 @@ them exactly.
 **Every call is safe.**
 - It fills the vacant seat, with no more moves than the agreement allows. Nobody is in it twice.
 - Everyone in it is qualified for their seat, and has no leave during their step. None of them is
-  the absent person, or has said no.
-- Everyone in it has the agreed rest before and after their duty: their shift, with any extension,
-  or else their call-out.
+  the absent person, who is whoever is due in the vacant seat, or has said no.
+- Nobody in it has another seat, a cover or other work during their step.
+- Everyone in it has the agreed rest before and after their duty: their shift, with its unbroken
+  duty and any extension, or else their call-out.
+- No seat is filled twice. Whoever is due in a step's seat, at any time in the step, is either the
+  absent person or is moved by the next step. Nobody is moved who has leave later in their shift.
 - Any other ambulance that loses someone has a qualified person in every seat, from the start of the
   vacancy to the end of its shift. Each backfill comes before the move that it allows, and is for
   all of those hours.
@@ -136,7 +139,8 @@ them exactly.
 - Nobody is called in from off duty for less than the minimum call-out. Their overtime is one period
   that starts with their step, and lasts as long as the step or the minimum, whichever is longer.
   They have no leave during any of it.
-- Anyone else's overtime is just the part of their step that's outside their shift, in time order.
+- Anyone else's overtime is just the part of their step that's outside their shift, in time order. A
+  spare's shift, here and below, is all of any unbroken duty that it's in.
 - Only two kinds of shift are extended: a spare shift that overlaps or meets the vacancy, and a
   seat's shift that meets it and doesn't overlap the step. The whole duty is within the limit, and
   has no leave in it. With the limit at zero, nobody is extended or skipped as "too long".
@@ -153,6 +157,9 @@ fill, then by the fewest overtime hours offered, then by seniority, and last by 
   by whoever ranks first for it.
 
 **Nobody is overlooked.**
+- A spare whose shift spans the vacancy is called as a spare, if they're qualified and rested, have
+  no seat, cover, other work or leave during it, and aren't absent and haven't said no. The shift of
+  a seat that they hold counts, even once they've been moved from it.
 - If there's a safe way to cover the vacancy, the list has a call by that way or an earlier one.
   That call moves no more people, unless the extra moves avoid an extension or moves with overtime.
 - Each person is either called or skipped, once, and the reason for a skip is true:
@@ -161,17 +168,21 @@ fill, then by the fewest overtime hours offered, then by seniority, and last by 
     leave during the vacancy is never skipped for their other work.
   - A partial shift is theirs, and overlaps the vacancy. They have no shift that spans it, or could
     be extended to it.
-  - Other work is theirs, and overlaps the duty that they'd have.
-  - Rest before or after names their nearest work, which is on that side of the duty and too close.
+  - Other work is theirs, and overlaps the duty that they'd have. They couldn't safely take the seat
+    from any shift, or on overtime.
+  - Rest before or after names their nearest work outside the duty, which is on that side of it and
+    too close.
   - "Too long" names their extended duty, which is over the limit.
-  - "Crew short" means that another seat on their ambulance lacks a free, qualified holder, at some
-    time from the start of the vacancy to the end of their shift.
+  - "Crew short" is about some time from the start of the vacancy to the end of their shift. Either
+    they have leave then, or a seat on their ambulance has cover, or another of its seats lacks a
+    free, qualified holder. On the vacant crew, only their own leave and seat count.
   - "No backfill" means that no spare, extension or overtime could free them within the limit on
     moves.
 
 **Bad requests are refused, and no others.** A request is bad if:
 - an id is repeated or unknown, or a period doesn't end after it starts
-- the vacancy isn't a seat within its crew's shift
+- the vacancy isn't a seat within its crew's shift, or that seat changes hands during it
+- a cover isn't within its crew's shift
 - the rest isn't more than zero
 - the limit on moves, the longest extended duty or the minimum call-out is negative
 - that minimum would end after the last time that the library can hold.
@@ -180,15 +191,16 @@ fill, then by the fewest overtime hours offered, then by seniority, and last by 
 only looks at the items of its list.
 
 ### What the proofs leave out
-- **They're about one request, taken as true.** Recording a yes for the next request is only tested,
-  and can hide cover that's really there. [REVIEWS.md](REVIEWS.md) has the cases.
+- **They're about one request, taken as true.** Recording an absence or a yes for the next request
+  is only tested. An unbroken duty is trusted to be unbroken.
 - **They stop at the values that the Stet library returns.** They don't cover its sentences, how
   long it takes, or the Go package, which refuses a few more requests.
 - **"Safe" means what [NOTES.md](NOTES.md) allows.** Rest is only a gap between duties, so there's
   no cap on hours in a week, and no time for travel.
 - **An empty list doesn't show that nothing would work.** The library never splits the vacancy
   between people, backfills for less than the rest of a shift, borrows from another crew that's
-  short, or uses someone whose own roster already breaks their rest.
+  short or has cover, or uses someone whose own roster already breaks their rest. Nor does it use
+  someone during a shift that they've been moved from, or while they wait out a call-out.
 - **Backfills are only ranked against others for the same seat.** In a chain of two or more moves,
   the movers' ranks choose the route, even if another would give the overtime to someone who has
   been offered less.
@@ -196,11 +208,11 @@ only looks at the items of its list.
   chain, and on "no backfill", leave them out.
 
 ## What's only tested
-- The sentences. On 25,000 generated districts, a slow model works out every word again, including
+- The sentences. On 35,000 generated districts, a slow model works out every word again, including
   the names, hours and call numbers. Those districts use whole hours, so another test reads
   generated lengths of time back from their words, to the microsecond.
 - That the proved rules are the ones that were meant. The same model goes hour by hour and tries
-  every chain. On 90,000 districts it has to give the same calls, and find each skip's reason true.
+  every chain. On 130,000 districts it has to give the same calls, and find each skip's reason true.
 - Which problem a refused request is told of, and which reason a person is given if several are
   true.
 - That a minimum call-out which the vacancy meets changes no call, skip or explanation.
@@ -212,8 +224,11 @@ only looks at the items of its list.
   against each person.
 - That a request for 10,000 people, with 6,000 who could backfill on overtime or by extension, takes
   under two seconds.
-- Recording a yes. Over 9,000 generated runs of vacancies, no later call names anyone who is really
-  sick, unrested or elsewhere, extends a real duty past the limit, or leaves a crew short.
+- The desk's records. In 12,000 generated runs of vacancies, covered or not, each list is checked
+  against what everyone really does, hour by hour. No call names anyone who is sick, unrested or
+  elsewhere, extends a duty past the limit, fills a seat twice or leaves a crew short. The right
+  person is named as absent, every free spare is called, and nobody who is on duty for the vacancy
+  is told that they lack rest.
 
 `stet prove` checks the proofs, and `stet test --scripts` runs all of the tests. A plain `go test`
 skips the comparison with the Stet program, which [test/hosts.sh](test/hosts.sh) builds.

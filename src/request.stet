@@ -76,7 +76,7 @@ pub fn Person.spare_hours(self, shift: Period) -> Period { @duty_around(shift) e
 pub type Priority = same_station | group(Text)
 
 pub data Agreement {
-  min_rest: Duration,               // Between any two periods of work.
+  min_rest: Duration,               // Between any two duties.
   max_moves: Int,                   // How many people one chain may take out of their seats.
   priorities: List<Priority> = [],  // The most important comes first.
 

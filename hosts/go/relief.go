@@ -61,7 +61,7 @@ type Priority struct {
 
 // Agreement holds the terms of the staff agreement.
 type Agreement struct {
-	MinRest    time.Duration // Between any two periods of work. It must be more than zero.
+	MinRest    time.Duration // Between any two duties. It must be more than zero.
 	MaxMoves   int           // How many people one chain may take out of their seats.
 	Priorities []Priority    // The most important comes first.
 
@@ -137,7 +137,8 @@ type Call struct {
 // Reason is why a person can't take the vacant seat.
 type Reason string
 
-// The reasons. Those from PartialShift to TooLong come with a Conflict.
+// The reasons. Those from PartialShift to TooLong come with a Conflict. CrewShort is also given when
+// their crew relies on cover, or they'll be away from their own seat later in its shift.
 const (
 	Absent         Reason = "absent"
 	Declined       Reason = "declined"
