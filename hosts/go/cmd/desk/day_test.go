@@ -121,6 +121,21 @@ func (d *day) expectSkip(id string, want relief.Reason, words string) {
 	}
 }
 
+// expectTold compares the end of a person's explanation for the latest vacancy.
+func (d *day) expectTold(id, ending string) {
+	d.Helper()
+	order, told := orderFor(d.T, d.request), map[string]string{}
+	for _, call := range order.Calls {
+		told[call.Person] = call.Explanation
+	}
+	for _, skip := range order.Skipped {
+		told[skip.Person] = skip.Explanation
+	}
+	if !strings.HasSuffix(told[id], ending) {
+		d.Errorf("%s is told %q, which should end %q", id, told[id], ending)
+	}
+}
+
 func (d *day) expectLeave(id string, want ...relief.Period) {
 	d.Helper()
 	if got := personOf(&d.request, id).Leave; !slices.Equal(got, want) {
@@ -340,4 +355,127 @@ func TestOtherWorkIsNotJoinedToASpareShift(t *testing.T) {
 	personOf(&d.request, "Kim").OtherWork = []relief.Period{hours(-5, 7)}
 	d.expectCalls(sams, hours(7, 19))
 	d.expectSkip("Kim", relief.RestBefore, "finishes work 0h before")
+}
+
+func TestIDsAreComparedAsText(t *testing.T) {
+	d := newDay(t)
+	d.hireParamedic("987")
+	d.hireParamedic("1042")
+	personOf(&d.request, "1042").SeniorSince = personOf(&d.request, "987").SeniorSince
+	d.expectCalls(sams, hours(7, 19), "overtime: 1042>Medic 1 7-19 +7-19", "overtime: 987>Medic 1 7-19 +7-19")
+	d.expectTold("987", "Comes after 1042, who ties on overtime offered (0h) and on seniority, and has the lower id.")
+}
+
+func TestAnOfferThatIsListedTwiceCountsTwice(t *testing.T) {
+	d := newDay(t)
+	d.hireParamedic("Gus")
+	d.hireParamedic("Ida")
+	personOf(&d.request, "Gus").OvertimeOffers = []relief.Period{hours(-48, -42), hours(-48, -42)}
+	personOf(&d.request, "Ida").OvertimeOffers = []relief.Period{hours(-48, -40)}
+	d.expectCalls(sams, hours(7, 19), "overtime: Ida>Medic 1 7-19 +7-19", "overtime: Gus>Medic 1 7-19 +7-19")
+	d.expectTold("Gus", "Comes after Ida, who has been offered less overtime (8h against 12h).")
+}
+
+func TestNobodyIsAbsentFromASeatWithNoHolder(t *testing.T) {
+	d := newDay(t)
+	d.request.People = slices.DeleteFunc(d.request.People, func(person relief.Person) bool { return person.ID == "Sam" })
+	crewOf(&d.request, "Medic 1").Seats[0].Holder = ""
+	d.hireParamedic("Gus")
+	d.hireParamedic("Ida")
+
+	d.expectCalls(sams, hours(12, 19), "overtime: Gus>Medic 1 12-19 +12-19", "overtime: Ida>Medic 1 12-19 +12-19")
+	d.expectSkip("Pat", relief.Unqualified, "paramedic")
+	d.desk(sams, hours(12, 19), "y")
+
+	if err := d.tryDesk(sams, hours(10, 14), "y"); !errors.Is(err, relief.ErrBadRequest) ||
+		!strings.Contains(err.Error(), "the seat changes hands") {
+		t.Errorf("got %v, want a refusal", err)
+	}
+
+	d.expectCalls(sams, hours(7, 12), "overtime: Ida>Medic 1 7-12 +7-12")
+	d.expectSkip("Gus", relief.RestAfter, "starts work again 0h after the vacancy")
+	d.expectSkip("Pat", relief.Unqualified, "paramedic")
+	d.desk(sams, hours(7, 12), "y")
+	for _, person := range d.request.People {
+		d.expectLeave(person.ID)
+	}
+}
+
+func TestACrewThatReliesOnCoverIsShortOnceTheCoverIsAway(t *testing.T) {
+	d := newDay(t)
+	d.addCrew("Medic 2", hours(7, 19), "Ann", "Bo")
+	d.hireEMT("Oli")
+	d.desk(bens, hours(12, 19), "y")
+
+	d.desk(sams, hours(7, 9), "")
+	d.expectSkip("Ann", relief.CrewShort, "is on a crew that would be short without cover")
+
+	d.expectCalls(bens, hours(15, 19))
+	d.expectSkip("Oli", relief.Absent, "is the one who is absent")
+	d.desk(bens, hours(15, 19), "")
+
+	d.setVacancy(sams, hours(7, 9))
+	d.expectSkip("Ann", relief.CrewShort, "is on a crew that's short of a qualified member")
+}
+
+func TestWhoeverMovedForPartOfAShiftIsNotUsedAgainInIt(t *testing.T) {
+	d := newDay(t)
+	d.addCrew("Medic 2", hours(7, 19), "Ann", "Bo")
+	d.hireParamedic("Gil", hours(7, 19))
+	d.hireEMT("Eve", hours(7, 19))
+	d.desk(pats, hours(7, 19), "y")
+	d.expectCalls(anns, hours(7, 9), "moves: Eve>Medic 1 7-19, Gil>Medic 2 7-9")
+	d.desk(anns, hours(7, 9), "y y")
+
+	d.expectCalls(anns, hours(14, 16))
+	d.expectSkip("Gil", relief.AlreadyWorking, "has other work during their shift")
+	d.expectSkip("Eve", relief.AlreadyWorking, "has other work at the same time")
+}
+
+func TestWhoeverWasCalledInIsOnlyExtendedFromAWholeShift(t *testing.T) {
+	withGusInSamsSeat := func(vacancy relief.Period) *day {
+		d := newDay(t)
+		d.addCrew("Night 1", hours(19, 31), "Nia", "Ned")
+		d.hireParamedic("Gus")
+		d.desk(sams, vacancy, "y")
+		sam := personOf(&d.request, "Sam")
+		sam.Leave = append(sam.Leave, hours(19, 31))
+		return d
+	}
+
+	d := withGusInSamsSeat(hours(7, 19))
+	d.expectCalls(nias, hours(19, 21), "extension: Gus>Night 1 19-21 +19-21")
+	d.expectTold("Gus", "Gus has a seat on Medic 1, is qualified and rested, and can be asked to stay on for 2h. "+
+		"Comes first, having been offered 12h of overtime.")
+
+	d = withGusInSamsSeat(hours(12, 19))
+	d.expectCalls(nias, hours(19, 21))
+	d.expectSkip("Gus", relief.RestBefore, "finishes work 0h before the vacancy")
+}
+
+// Una could free Dee, but Car 3 needs no backfill in the one call, so she's in line for nothing.
+func TestOnlyTheMoverOfAnUnusedRouteIsToldWhoCameAhead(t *testing.T) {
+	d := newDay(t)
+	hire := func(id string, qualifications ...string) {
+		d.hireEMT(id)
+		personOf(&d.request, id).Qualifications = qualifications
+	}
+	addCar := func(id, need, holder string) {
+		seats := []relief.Seat{{Needs: []string{need}, Holder: holder}}
+		d.request.Crews = append(d.request.Crews, relief.Crew{ID: id, Shift: hours(7, 19), Seats: seats})
+	}
+	hire("Fay", "EMT", "paramedic", "rescue")
+	hire("Cal", "rescue", "driver")
+	hire("Dee", "rescue", "radio")
+	hire("Oli", "driver")
+	hire("Una", "radio")
+	personOf(&d.request, "Oli").OvertimeOffers = []relief.Period{hours(-65, -53)}
+	addCar("Car 1", "rescue", "Fay")
+	addCar("Car 2", "driver", "Cal")
+	addCar("Car 3", "radio", "Dee")
+
+	d.expectCalls(sams, hours(7, 19), "moves with overtime: Oli>Car 2 7-19 +7-19, Cal>Car 1 7-19, Fay>Medic 1 7-19")
+	d.expectTold("Dee", "As a backfill on Car 1, comes after Cal, "+
+		"who has been offered the same overtime (0h) and is more senior.")
+	d.expectTold("Una", "Una lacks the qualification paramedic, which the vacant seat needs.")
 }
