@@ -1,4 +1,7 @@
 // Works out whether a person is free to be asked, and whether they fit a seat.
+//
+// A person's shift is the spare shift or seat that they'd help from. An unbroken duty is one that
+// the request lists for them. Their whole duty is all that they'd work at a stretch if they helped.
 
 part availability_proofs
 
@@ -35,43 +38,50 @@ pub type Reason =
   | crew_short
   | no_backfill
 
-// Someone who is rested for the vacancy, and has no other claim on it. The hours are a rostered
-// shift that spans the vacancy or can be extended to, or else the vacancy's own.
-pub data Candidate { person: Size, source: Source, hours: Period }
+// A person, and where they'd help from.
+pub data Candidate {
+  person: Size,
+  source: Source,
 
+  // It spans the vacancy, or can be extended to it. A spare's is all of any unbroken duty that it's
+  // in, and someone off duty has none.
+  shift: Period?,
+}
+
+// The candidate may be asked, is rested for the vacancy, and has no other claim on it.
 pub spec fn Candidate.is_valid(self, request: Request) -> Bool {
   rules.may_be_asked(request, @person)
     and not rules.is_away(request, @person)
-    and rules.duty_hours(request, @person, @source) == @hours
+    and rules.shift_of(request, @person, @source) == @shift
     and rules.is_rested(request, @person, @source, request.vacancy.period)
 }
 
 pub fn Candidate.is_extended_by(self, period: Period) -> Bool {
-  @source is not :off_duty and not @hours.contains(period)
+  @shift is some(shift) and not shift.contains(period)
 }
 
 // Returns the unbroken duty that their shift is part of.
-fn Candidate.own_duty(self, request: Request) -> Period? {
+fn Candidate.unbroken_duty(self, request: Request) -> Period? {
   proved require @person < request.people.size
 
-  if @source is :off_duty { none } else { request.people[@person].duty_around(@hours) }
+  request.people[@person].unbroken_duty_around(try @shift)
 }
 
-// Returns all of the hours that they'd be on duty for, in a seat for the period or not.
-fn Candidate.duty(self, request: Request, period: Period) -> Period {
+// Returns all of the hours that they'd be on duty for, if they held a seat for the period.
+fn Candidate.whole_duty(self, request: Request, period: Period) -> Period {
   proved require @person < request.people.size
 
-  if @source is :off_duty { return request.agreement.call_out(period) }
-  (@own_duty(request) else @hours).joined(period)
+  shift = @shift else return request.agreement.call_out(period)
+  (@unbroken_duty(request) else shift).joined(period)
 }
 
 // Returns the overtime that a step for this period would take, in time order.
 pub fn Candidate.overtime_for(self, agreement: Agreement, period: Period) -> List<Period> {
-  if @source is :off_duty { return [agreement.call_out(period)] }
+  shift = @shift else return [agreement.call_out(period)]
 
   var overtime = List<Period>()
-  if period.start < @hours.start { overtime.push(Period { ..period, end: @hours.start }) }
-  if @hours.end < period.end { overtime.push(Period { ..period, start: @hours.end }) }
+  if period.start < shift.start { overtime.push(Period { ..period, end: shift.start }) }
+  if shift.end < period.end { overtime.push(Period { ..period, start: shift.end }) }
   overtime
 }
 
@@ -85,9 +95,9 @@ fn Work.is_shift_of(self, source: Source) -> Bool {
 
 // Tests whether this is the source's shift, or is in the same unbroken duty, and so needs no rest
 // from it. Anyone who has a spare shift is extended from that, so it's only joined to a move.
-fn Work.is_joined_to(self, source: Source, own_duty: Period?) -> Bool {
+fn Work.is_joined_to(self, source: Source, unbroken: Period?) -> Bool {
   @is_shift_of(source)
-    or (own_duty is some(duty)
+    or (unbroken is some(duty)
       and duty.contains(@period)
       and (@source is not some(:spare(_)) or source is :seat(_)))
 }
@@ -111,11 +121,11 @@ pub fn as_candidate(roster: Roster, person: Size) -> Candidate fails Reason {
 
   all_work = work_of(roster, person)
   candidate = would_help_as(request, person, all_work)
-  proof would_work_as_listed(request, all_work, candidate)
+  proof would_help_as_listed(request, all_work, candidate)
   proof is_preferred_as_listed(request, all_work, candidate)
   proof no_other_source_is_rested(request, candidate)
 
-  duty = candidate.duty(request, vacancy)
+  duty = candidate.whole_duty(request, vacancy)
   is_extended = candidate.is_extended_by(vacancy)
 
   // Someone who is at work during the vacancy would have no call-out, so they're told of that work.
@@ -125,12 +135,12 @@ pub fn as_candidate(roster: Roster, person: Size) -> Candidate fails Reason {
     fail :on_leave(leave)
   }
 
-  own_duty = candidate.own_duty(request)
-  if own_duty is not none and work_in_the_way(roster, candidate, vacancy) is some(work) {
+  unbroken = candidate.unbroken_duty(request)
+  if unbroken is not none and work_in_the_way(roster, candidate, vacancy) is some(work) {
     fail :already_working(Clash { work, hours: duty, is_extended })
   }
 
-  others = all_work.filter(work => not work.is_joined_to(candidate.source, own_duty))
+  others = all_work.filter(work => not work.is_joined_to(candidate.source, unbroken))
   proof clear_of_all(request, person, all_work, candidate.source, duty, request.agreement.min_rest)
   if conflict(request, candidate, others) is some(reason) {
     proof listed_clash_is_true(request, all_work, candidate, others, reason)
@@ -149,7 +159,7 @@ fn would_help_as(request: Request, person: Size, all_work: [Work]) -> Candidate 
   seated_in_duty(request, person, all_work)
     else on_duty(person, all_work, request.vacancy.period)
     else extendable(request, person, all_work)
-    else Candidate { person, source: :off_duty, hours: request.vacancy.period }
+    else Candidate { person, source: :off_duty, shift: none }
 }
 
 // Tests whether a person has no shift to help from, and so is judged on a call-out.
@@ -166,12 +176,16 @@ fn conflict(request: Request, candidate: Candidate, others: [Work]) -> Reason? {
   spec min_rest = request.agreement.min_rest
   proved require min_rest > 0s
   claim (result is none) == others.all(
-    work => rules.are_apart(work.period, candidate.duty(request, request.vacancy.period), min_rest)
+    work => rules.are_apart(
+      work.period,
+      candidate.whole_duty(request, request.vacancy.period),
+      min_rest,
+    )
   )
   claim if result is some(reason) { names_clash(reason, request, candidate, others) }
 
   vacancy = request.vacancy.period
-  hours = candidate.duty(request, vacancy)
+  hours = candidate.whole_duty(request, vacancy)
   is_extended = candidate.is_extended_by(vacancy)
 
   // A shift that only overlaps the end of a call-out covers no part of the vacancy.
@@ -215,7 +229,10 @@ fn work_of(roster: Roster, person: Size) -> List<Work> {
   // Each direction is much quicker to prove on its own.
   prove every work in all_work { is_work_of(roster.request, person, work) }
   prove every at, shift in who.spare_shifts {
-    all_work.has(Work { period: rules.duty_around(who, shift) else shift, source: :spare(at) })
+    all_work.has(Work {
+      period: rules.unbroken_duty_around(who, shift) else shift,
+      source: :spare(at),
+    })
   }
 
   prove every period in who.other_work { all_work.has(Work { period, source: none }) }
@@ -238,8 +255,9 @@ fn seated_in_duty(request: Request, person: Size, all_work: [Work]) -> Candidate
   claim if result is some(found) {
     found.person == person
       and found.source is :seat(_)
-      and rules.is_within(request.vacancy.period, found.hours)
-      and all_work.has(Work { period: found.hours, source: found.source })
+      and found.shift is some(shift)
+      and rules.is_within(request.vacancy.period, shift)
+      and all_work.has(Work { period: shift, source: found.source })
   } else {
     has_no_seat_in_duty(request, person, all_work)
   }
@@ -247,8 +265,8 @@ fn seated_in_duty(request: Request, person: Size, all_work: [Work]) -> Candidate
   for work in all_work {
     if work.source is some(:seat(place))
         and work.period.contains(request.vacancy.period)
-        and request.people[person].duty_around(work.period) is not none {
-      return Candidate { person, source: :seat(place), hours: work.period }
+        and request.people[person].unbroken_duty_around(work.period) is not none {
+      return Candidate { person, source: :seat(place), shift: work.period }
     }
   }
 
@@ -259,8 +277,9 @@ fn seated_in_duty(request: Request, person: Size, all_work: [Work]) -> Candidate
 fn on_duty(person: Size, all_work: [Work], period: Period) -> Candidate? {
   claim if result is some(found) {
     found.person == person
-      and rules.is_within(period, found.hours)
-      and all_work.has(Work { period: found.hours, source: found.source })
+      and found.shift is some(shift)
+      and rules.is_within(period, shift)
+      and all_work.has(Work { period: shift, source: found.source })
   } else {
     every work in all_work {
       work.source is none or not rules.is_within(period, work.period)
@@ -269,7 +288,7 @@ fn on_duty(person: Size, all_work: [Work], period: Period) -> Candidate? {
 
   for work in all_work {
     if work.source is some(source) and work.period.contains(period) {
-      return Candidate { person, source, hours: work.period }
+      return Candidate { person, source, shift: work.period }
     }
   }
 
@@ -293,7 +312,7 @@ fn extendable(request: Request, person: Size, all_work: [Work]) -> Candidate? {
   vacancy = request.vacancy.period
   for work in all_work {
     if work.source is some(:spare(at)) and work.period.touches(vacancy) {
-      return Candidate { person, source: :spare(at), hours: work.period }
+      return Candidate { person, source: :spare(at), shift: work.period }
     }
   }
 
@@ -301,7 +320,7 @@ fn extendable(request: Request, person: Size, all_work: [Work]) -> Candidate? {
     if work.source is some(:seat(place))
         and work.period.touches(vacancy)
         and not work.period.overlaps(vacancy) {
-      return Candidate { person, source: :kept_seat(place), hours: work.period }
+      return Candidate { person, source: :kept_seat(place), shift: work.period }
     }
   }
 
@@ -318,9 +337,10 @@ pub fn can_extend(roster: Roster, candidate: Candidate, period: Period) -> Bool 
     result == rules.is_rested(roster.request, candidate.person, candidate.source, period)
   }
 
-  if candidate.source is :kept_seat(_) and candidate.hours.overlaps(period) { return false }
+  shift = candidate.shift else return false
+  if candidate.source is :kept_seat(_) and shift.overlaps(period) { return false }
 
-  duty = candidate.duty(roster.request, period)
+  duty = candidate.whole_duty(roster.request, period)
   duty.length() <= roster.request.agreement.max_extended_duty
     and leave_during(roster.request.people[candidate.person], duty) is none
     and is_rested_for(roster, candidate, duty)
@@ -331,20 +351,25 @@ pub fn can_extend(roster: Roster, candidate: Candidate, period: Period) -> Bool 
 // need only be free for the step, but a seat's holder can't have left it at any time in its shift.
 pub fn work_in_the_way(roster: Roster, candidate: Candidate, period: Period) -> Period? {
   proved require candidate.person < roster.request.people.size
-
-  claim if rules.duty_hours(roster.request, candidate.person, candidate.source) == candidate.hours {
+  claim if rules.shift_of(roster.request, candidate.person, candidate.source) == candidate.shift
+      and candidate.shift is not none {
     (result is none)
       == rules.has_time_for(roster.request, candidate.person, candidate.source, period)
   }
 
   // The hours between a seat's shift and the end of its duty aren't theirs to offer.
   if candidate.source is :kept_seat(_)
-      and candidate.own_duty(roster.request) is some(duty)
+      and candidate.unbroken_duty(roster.request) is some(duty)
       and duty.overlaps(period) {
     return duty
   }
 
-  hours = if candidate.source is :spare(_) { period } else { candidate.hours.joined(period) }
+  hours = if candidate.source is not :spare(_) and candidate.shift is some(shift) {
+    shift.joined(period)
+  } else {
+    period
+  }
+
   work_elsewhere(roster, candidate.person, candidate.source, hours)
 }
 
@@ -371,34 +396,34 @@ fn work_elsewhere(roster: Roster, person: Size, source: Source, hours: Period) -
 pub fn is_rested_for(roster: Roster, candidate: Candidate, duty: Period) -> Bool {
   proved require candidate.person < roster.request.people.size
   spec rest = roster.request.agreement.min_rest
-  claim if rules.duty_hours(roster.request, candidate.person, candidate.source) == candidate.hours {
+  claim if rules.shift_of(roster.request, candidate.person, candidate.source) == candidate.shift {
     result == rules.is_clear(roster.request, candidate.person, candidate.source, duty, rest)
   }
 
   request = roster.request
   min_rest = request.agreement.min_rest
   who = request.people[candidate.person]
-  own_duty = candidate.own_duty(request)
+  unbroken = candidate.unbroken_duty(request)
   for at, shift in who.spare_shifts {
     work = Work { period: who.spare_hours(shift), source: :spare(at) }
-    if not work.is_joined_to(candidate.source, own_duty)
+    if not work.is_joined_to(candidate.source, unbroken)
         and gap_between(work.period, duty) < min_rest {
       return false
     }
   }
 
-  all_leave_rest(who.other_work, own_duty, duty, min_rest)
-    and all_leave_rest(roster.hours_covered[candidate.person], own_duty, duty, min_rest)
-    and all_leave_rest(who.unbroken_duties, own_duty, duty, min_rest)
+  all_leave_rest(who.other_work, unbroken, duty, min_rest)
+    and all_leave_rest(roster.hours_covered[candidate.person], unbroken, duty, min_rest)
+    and all_leave_rest(who.unbroken_duties, unbroken, duty, min_rest)
     and roster.seats_held[candidate.person].all(place => {
       shift = Work { period: request.crews[place.crew].shift, source: :seat(place) }
-      shift.is_joined_to(candidate.source, own_duty) or gap_between(shift.period, duty) >= min_rest
+      shift.is_joined_to(candidate.source, unbroken) or gap_between(shift.period, duty) >= min_rest
     })
 }
 
-fn all_leave_rest(periods: [Period], own_duty: Period?, duty: Period, min_rest: Duration) -> Bool {
+fn all_leave_rest(periods: [Period], unbroken: Period?, duty: Period, min_rest: Duration) -> Bool {
   periods.all(work => {
-    gap_between(work, duty) >= min_rest or (own_duty is some(own) and own.contains(work))
+    gap_between(work, duty) >= min_rest or (unbroken is some(own) and own.contains(work))
   })
 }
 
@@ -443,10 +468,11 @@ pub fn is_properly_held(roster: Roster, place: Place, period: Period) -> Bool {
   all_work = work_of(roster, holder)
   proof clear_of_all(roster.request, holder, all_work, :seat(place), period, 0s)
 
-  own_duty = roster.request.people[holder].duty_around(roster.request.crews[place.crew].shift)
+  unbroken =
+    roster.request.people[holder].unbroken_duty_around(roster.request.crews[place.crew].shift)
   obstacle(roster.request, holder, place, period) is none
     and work_elsewhere(roster, holder, :seat(place), period) is none
     and all_work.all(
-      work => work.is_joined_to(:seat(place), own_duty) or not work.period.overlaps(period)
+      work => work.is_joined_to(:seat(place), unbroken) or not work.period.overlaps(period)
     )
 }

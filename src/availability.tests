@@ -11,9 +11,9 @@ fn working(period: Period) -> Person { Person { ..emt("Ann"), other_work: [perio
 fn by_day(work: Period) -> Clash { Clash { work, hours: day_shift() } }
 
 test "a candidate is off duty, spare or in a seat" {
-  expect consider(emt("Ann")) == Candidate { person: 0, source: :off_duty, hours: day_shift() }
+  expect consider(emt("Ann")) == Candidate { person: 0, source: :off_duty, shift: none }
   expect consider(Person { ..emt("Ann"), spare_shifts: [hours(31, 43), hours(6, 20)] })
-    == Candidate { person: 0, source: :spare(1), hours: hours(6, 20) }
+    == Candidate { person: 0, source: :spare(1), shift: hours(6, 20) }
   expect consider(emt("Ann"), [crew("M2", [seat("emt", "Ann")])]).source
     == :seat(Place { crew: 0, seat: 0 })
 }

@@ -9,7 +9,7 @@ spec fn lists_work(request: Request, person: Size, all_work: [Work]) -> Bool {
 spec fn is_work_of(request: Request, person: Size, work: Work) -> Bool {
   match work.source {
     some(:off_duty) | some(:kept_seat(_)) => false
-    some(source) => rules.duty_hours(request, person, source) == work.period
+    some(source) => rules.shift_of(request, person, source) == work.period
     none => rules.is_unrostered(request, person, work.period)
   }
 }
@@ -26,7 +26,7 @@ proof fn clear_of_all(
   require person < request.people.size
   require lists_work(request, person, all_work)
   claim rules.is_clear(request, person, source, hours, gap) == every work in all_work {
-    work.is_joined_to(source, rules.own_duty(request, person, source))
+    work.is_joined_to(source, rules.unbroken_duty_of(request, person, source))
       or rules.are_apart(work.period, hours, gap)
   }
 
@@ -36,7 +36,10 @@ proof fn clear_of_all(
   }
 
   prove every at, shift in who.spare_shifts {
-    all_work.has(Work { period: rules.duty_around(who, shift) else shift, source: :spare(at) })
+    all_work.has(Work {
+      period: rules.unbroken_duty_around(who, shift) else shift,
+      source: :spare(at),
+    })
   }
 
   prove every place: Place {
@@ -72,34 +75,36 @@ spec fn has_no_spare_to_extend(request: Request, all_work: [Work]) -> Bool {
 spec fn has_no_seat_in_duty(request: Request, person: Size, all_work: [Work]) -> Bool {
   person < request.people.size and every work in all_work {
     if work.source is some(:seat(_)) and rules.is_within(request.vacancy.period, work.period) {
-      rules.duty_around(request.people[person], work.period) is none
+      rules.unbroken_duty_around(request.people[person], work.period) is none
     }
   }
 }
 
 spec fn is_listed_to_extend(request: Request, all_work: [Work], chosen: Candidate) -> Bool {
-  rules.is_extendable(request, chosen.source, chosen.hours) and any work in all_work {
-    work.is_shift_of(chosen.source) and work.period == chosen.hours
-  }
+  shift = chosen.shift else return false
+  rules.is_extendable(request, chosen.source, shift)
+    and any work in all_work { work.is_shift_of(chosen.source) and work.period == shift }
 }
 
-proof fn would_work_as_listed(request: Request, all_work: [Work], chosen: Candidate) {
+proof fn would_help_as_listed(request: Request, all_work: [Work], chosen: Candidate) {
   spec vacancy = request.vacancy.period
 
   require lists_work(request, chosen.person, all_work)
-  require rules.duty_hours(request, chosen.person, chosen.source) == chosen.hours
-  require (chosen.source is :spare(_) | :seat(_) and rules.is_within(vacancy, chosen.hours))
-    or (has_none_to_span(request, all_work)
-      and if chosen.source is :off_duty {
-        has_none_to_extend(request, all_work)
-      } else {
-        rules.is_extendable(request, chosen.source, chosen.hours)
-      })
+  require rules.shift_of(request, chosen.person, chosen.source) == chosen.shift
+  require if chosen.shift is some(shift) {
+    (chosen.source is :spare(_) | :seat(_) and rules.is_within(vacancy, shift))
+      or (has_none_to_span(request, all_work)
+        and rules.is_extendable(request, chosen.source, shift))
+  } else {
+    chosen.source is :off_duty
+      and has_none_to_span(request, all_work)
+      and has_none_to_extend(request, all_work)
+  }
 
-  claim rules.would_work(request, chosen.person, chosen.source, chosen.hours)
+  claim rules.would_help_from(request, chosen.person, chosen.source)
 
   prove every source: Source {
-    if rules.duty_hours(request, chosen.person, source) is some(period) {
+    if rules.shift_of(request, chosen.person, source) is some(period) {
       match source {
         :spare(_) => all_work.has(Work { period, source })
         :seat(place) | :kept_seat(place) => all_work.has(Work { period, source: :seat(place) })
@@ -112,10 +117,10 @@ proof fn would_work_as_listed(request: Request, all_work: [Work], chosen: Candid
 // A spare shift isn't chosen over a seat that's part of a duty, nor a kept seat over a spare shift.
 spec fn is_preferred(request: Request, chosen: Candidate) -> Bool {
   every other: Source {
-    if rules.duty_hours(request, chosen.person, other) is some(shift) {
+    if rules.shift_of(request, chosen.person, other) is some(shift) {
       (if chosen.source is :spare(_) and other is :seat(_) {
         not rules.is_within(request.vacancy.period, shift)
-          or rules.own_duty(request, chosen.person, other) is none
+          or rules.unbroken_duty_of(request, chosen.person, other) is none
       })
         and if chosen.source is :kept_seat(_) and other is :spare(_) {
           not rules.is_extendable(request, other, shift)
@@ -132,7 +137,7 @@ proof fn is_preferred_as_listed(request: Request, all_work: [Work], chosen: Cand
 
   prove every source: Source {
     if source is :spare(_) | :seat(_)
-        and rules.duty_hours(request, chosen.person, source) is some(period) {
+        and rules.shift_of(request, chosen.person, source) is some(period) {
       all_work.has(Work { period, source })
     }
   }
@@ -143,7 +148,7 @@ proof fn no_other_source_is_rested(request: Request, chosen: Candidate) {
   spec vacancy = request.vacancy.period
 
   require request.agreement.min_rest > 0s and vacancy.start < vacancy.end
-  require rules.would_work(request, chosen.person, chosen.source, chosen.hours)
+  require rules.would_help_from(request, chosen.person, chosen.source)
   require is_preferred(request, chosen) and rules.are_sensible_crews(request.crews)
 
   claim every source: Source {
@@ -157,7 +162,7 @@ spec fn names_clash(reason: Reason, request: Request, chosen: Candidate, others:
 
   vacancy = request.vacancy.period
   min_rest = request.agreement.min_rest
-  hours = chosen.duty(request, vacancy)
+  hours = chosen.whole_duty(request, vacancy)
   is_extended = chosen.is_extended_by(vacancy)
   any work in others {
     period = work.period
@@ -191,13 +196,13 @@ proof fn listed_clash_is_true(
 ) {
   require chosen.person < request.people.size and lists_work(request, chosen.person, all_work)
 
-  spec own = rules.own_duty(request, chosen.person, chosen.source)
+  spec own = rules.unbroken_duty_of(request, chosen.person, chosen.source)
 
   require others == all_work.filter(work => not work.is_joined_to(chosen.source, own))
-  require rules.duty_hours(request, chosen.person, chosen.source) == chosen.hours
+  require rules.shift_of(request, chosen.person, chosen.source) == chosen.shift
   require names_clash(reason, request, chosen, others)
 
-  spec hours = rules.whole_duty(request, chosen.person, chosen.source, chosen.hours)
+  spec hours = rules.whole_duty(request, chosen.person, chosen.source)
   claim rules.is_true_clash(request, chosen.person, chosen.source, hours, reason)
 
   if reason is :rest_before(clash) {

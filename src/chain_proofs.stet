@@ -260,10 +260,9 @@ spec fn has_all_backfills(
 
 // The person who fills the seat in a chain's last step.
 spec fn last_in(request: Request, steps: [Step]) -> Candidate {
-  last = steps.last()
-    else return Candidate { person: 0, source: :off_duty, hours: request.vacancy.period }
-  hours = rules.duty_hours(request, last.person, last.source) else last.period
-  Candidate { person: last.person, source: last.source, hours }
+  last = steps.last() else return Candidate { person: 0, source: :off_duty, shift: none }
+  shift = rules.shift_of(request, last.person, last.source)
+  Candidate { person: last.person, source: last.source, shift }
 }
 
 // A chain ends with a backfill, whom the rest of it frees.

@@ -23,7 +23,7 @@ pub fn Freed.sent_to(self, request: Request, place: Place, period: Period) -> Li
   proved require rules.is_sensible_call_out(request)
   proved require could_take(request, start, @candidate, place, period)
   proved require request.vacancy.period.start < request.vacancy.period.end
-  proved require @candidate.hours.start < @candidate.hours.end
+  proved require if @candidate.shift is some(shift) { shift.start < shift.end }
   claim rules.start_of(request, result[0]) == start and has_true_overtime(request, result)
   claim rules.is_safe_chain(request, result) and rules.has_best_backfills(request, start, result)
 
@@ -100,7 +100,7 @@ pub fn can_take(
 // Anyone who is let in and can't help is tried in vain for every seat.
 fn can_start(request: Request, start: Start, candidate: Candidate) -> Bool {
   match start {
-    :spare => candidate.source is :spare(_) and candidate.hours.contains(request.vacancy.period)
+    :spare => candidate.source is :spare(_) and not candidate.is_extended_by(request.vacancy.period)
     :extension =>
       candidate.source is :spare(_) | :kept_seat(_) and request.agreement.max_extended_duty > 0s
     :overtime => candidate.source is :off_duty

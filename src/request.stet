@@ -63,14 +63,14 @@ pub data Person {
 }
 
 // Returns the unbroken duty that a shift is part of. A later one replaces an earlier.
-pub fn Person.duty_around(self, shift: Period) -> Period? {
-  claim result == rules.duty_around(self, shift)
+pub fn Person.unbroken_duty_around(self, shift: Period) -> Period? {
+  claim result == rules.unbroken_duty_around(self, shift)
 
   @unbroken_duties.last_where(duty => duty.contains(shift))
 }
 
 // A spare is at hand for all of their duty, including any extension that they've agreed to.
-pub fn Person.spare_hours(self, shift: Period) -> Period { @duty_around(shift) else shift }
+pub fn Person.spare_hours(self, shift: Period) -> Period { @unbroken_duty_around(shift) else shift }
 
 // A preference for people based at the station that needs them, or for the members of a group.
 pub type Priority = same_station | group(Text)

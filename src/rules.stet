@@ -142,7 +142,7 @@ pub spec fn are_apart(a: Period, b: Period, gap: Duration) -> Bool {
 }
 
 // The last of a person's unbroken duties that has all of a shift in it.
-pub spec fn duty_around(who: Person, shift: Period) -> Period? {
+pub spec fn unbroken_duty_around(who: Person, shift: Period) -> Period? {
   opaque
 
   claim if result is some(duty) { is_within(shift, duty) and who.unbroken_duties.has(duty) }
@@ -150,31 +150,29 @@ pub spec fn duty_around(who: Person, shift: Period) -> Period? {
   who.unbroken_duties.last_where(duty => is_within(shift, duty))
 }
 
-// The source's shift, if it's really the person's. A spare's is all of its unbroken duty. For
-// someone off duty, it's the vacancy.
-pub spec fn duty_hours(request: Request, person: Size, source: Source) -> Period? {
+// The source's shift, if it's really the person's. A spare's is all of any unbroken duty that it's
+// in, and someone off duty has none.
+pub spec fn shift_of(request: Request, person: Size, source: Source) -> Period? {
   if person >= request.people.size { return none }
 
   match source {
     :spare(at) => {
       shift = try request.people[person].spare_shifts.get(at)
-      duty_around(request.people[person], shift) else shift
+      unbroken_duty_around(request.people[person], shift) else shift
     }
     :seat(place) | :kept_seat(place) => if is_held_by(request, place, person) {
       request.crews[place.crew].shift
     } else {
       none
     }
-    :off_duty => request.vacancy.period
+    :off_duty => none
   }
 }
 
 // The unbroken duty that the source's shift is part of.
-pub spec fn own_duty(request: Request, person: Size, source: Source) -> Period? {
-  if source is :off_duty { return none }
-
-  shift = try duty_hours(request, person, source)
-  duty_around(request.people[person], shift)
+pub spec fn unbroken_duty_of(request: Request, person: Size, source: Source) -> Period? {
+  shift = try shift_of(request, person, source)
+  unbroken_duty_around(request.people[person], shift)
 }
 
 pub spec fn is_part_of(work: Period, duty: Period?) -> Bool {
@@ -203,14 +201,14 @@ pub spec fn is_clear(
   if person >= request.people.size { return false }
 
   who = request.people[person]
-  own = own_duty(request, person, source)
+  own = unbroken_duty_of(request, person, source)
   (every work: Period {
     if is_committed(request, person, work) or who.unbroken_duties.has(work) {
       is_part_of(work, own) or are_apart(work, hours, gap)
     }
   })
     and (every at, shift in who.spare_shifts {
-      spare = duty_around(who, shift) else shift
+      spare = unbroken_duty_around(who, shift) else shift
       (source is :spare(left) and left == at)
         or (source is :seat(_) and is_part_of(spare, own))
         or are_apart(spare, hours, gap)
@@ -240,9 +238,9 @@ pub spec fn is_free(request: Request, person: Size, source: Source, hours: Perio
 pub spec fn has_time_for(request: Request, person: Size, source: Source, period: Period) -> Bool {
   if source is :spare(_) { return is_free(request, person, source, period) }
 
-  shift = duty_hours(request, person, source) else return false
+  shift = shift_of(request, person, source) else return false
   is_free(request, person, source, together(shift, period))
-    and if source is :kept_seat(_) and own_duty(request, person, source) is some(duty) {
+    and if source is :kept_seat(_) and unbroken_duty_of(request, person, source) is some(duty) {
       are_apart(duty, period, 0s)
     }
 }
@@ -254,9 +252,7 @@ pub spec fn has_leave(request: Request, person: Size, period: Period) -> Bool {
 
 // The period runs outside the person's own shift.
 pub spec fn is_extended(request: Request, person: Size, source: Source, period: Period) -> Bool {
-  source is not :off_duty
-    and duty_hours(request, person, source) is some(shift)
-    and not is_within(period, shift)
+  shift_of(request, person, source) is some(shift) and not is_within(period, shift)
 }
 
 // It's a spare shift that overlaps or meets the vacancy, or a seat's that only meets it.
@@ -288,10 +284,10 @@ pub spec fn is_rested(request: Request, person: Size, source: Source, period: Pe
       and not has_leave(request, person, call_out(request, period))
   }
 
-  shift = duty_hours(request, person, source) else return false
+  shift = shift_of(request, person, source) else return false
   if not has_time_for(request, person, source, period) { return false }
 
-  duty = together(own_duty(request, person, source) else shift, period)
+  duty = together(unbroken_duty_of(request, person, source) else shift, period)
   if is_within(period, shift) {
     return source is not :kept_seat(_) and is_clear(request, person, source, duty, rest)
   }
@@ -424,15 +420,17 @@ spec fn is_during(time: Moment, period: Period) -> Bool { period.start <= time <
 // their call-out. They're in order, and in as few periods as can be.
 pub spec fn lists_its_overtime(request: Request, step: Step) -> Bool {
   opaque
-  shift = duty_hours(request, step.person, step.source) else return false
+  shift = shift_of(request, step.person, step.source)
+  if shift is none and step.source is not :off_duty { return false }
+
   (every at, part in step.overtime {
     has_length(part) and (at == 0 or step.overtime[at - 1].end < part.start)
   })
     and every time: Moment {
-      is_overtime = if step.source is :off_duty {
-        is_during(time, call_out(request, step.period))
+      is_overtime = if shift is some(own) {
+        is_during(time, step.period) and not is_during(time, own)
       } else {
-        is_during(time, step.period) and not is_during(time, shift)
+        is_during(time, call_out(request, step.period))
       }
 
       (any part in step.overtime { is_during(time, part) }) == is_overtime
@@ -702,7 +700,7 @@ pub spec fn is_harmless_call_out(request: Request, step: Step) -> Bool {
 pub spec fn is_bearable(request: Request, step: Step, rostered: Period) -> Bool {
   Agreement { min_rest, max_extended_duty, .. } = request.agreement
   period = step.period
-  shift = own_duty(request, step.person, step.source) else rostered
+  shift = unbroken_duty_of(request, step.person, step.source) else rostered
   shift.start <= period.end
     and period.start <= shift.end
     and max(shift.end, period.end) - min(shift.start, period.start) <= max_extended_duty
@@ -716,8 +714,7 @@ pub spec fn is_bearable(request: Request, step: Step, rostered: Period) -> Bool 
 // own, and as a backfill is their turn.
 pub spec fn is_harmless_extension(request: Request, call: Call) -> Bool {
   every at, step in call.steps {
-    if step.source is not :off_duty
-        and duty_hours(request, step.person, step.source) is some(shift)
+    if shift_of(request, step.person, step.source) is some(shift)
         and not is_within(step.period, shift) {
       at == 0
         and is_bearable(request, step, shift)
@@ -743,8 +740,8 @@ pub spec fn is_as_direct(call: Call, other: Call) -> Bool {
 // for it. Their whole duty is a full rest away from their other work.
 pub spec fn is_free_spare(request: Request, person: Size, at: Size) -> Bool {
   vacancy = request.vacancy.period
-  shift = duty_hours(request, person, :spare(at)) else return false
-  duty = own_duty(request, person, :spare(at)) else shift
+  shift = shift_of(request, person, :spare(at)) else return false
+  duty = unbroken_duty_of(request, person, :spare(at)) else shift
   may_be_asked(request, person)
     and is_within(vacancy, shift)
     and is_free(request, person, :spare(at), vacancy)
@@ -763,7 +760,7 @@ pub spec fn is_other_shift(request: Request, person: Size, left: Source, period:
       :kept_seat(_) | :off_duty => false
     }
 
-    is_other and duty_hours(request, person, source) == period
+    is_other and shift_of(request, person, source) == period
   }
 }
 
@@ -780,48 +777,43 @@ pub spec fn is_other_work(request: Request, person: Size, left: Source, period: 
 
 pub spec fn has_spanning_shift(request: Request, person: Size) -> Bool {
   any source: Source {
-    source is not :off_duty
-      and duty_hours(request, person, source) is some(shift)
-      and is_within(request.vacancy.period, shift)
+    shift_of(request, person, source) is some(shift) and is_within(request.vacancy.period, shift)
   }
 }
 
 pub spec fn has_extendable_shift(request: Request, person: Size) -> Bool {
   any source: Source {
-    duty_hours(request, person, source) is some(shift) and is_extendable(request, source, shift)
+    shift_of(request, person, source) is some(shift) and is_extendable(request, source, shift)
   }
 }
 
-// The hours are a shift of the person's that spans the vacancy. If they have none, they're one that
-// could be extended to it, or failing that the vacancy's own.
-pub spec fn would_work(request: Request, person: Size, source: Source, hours: Period) -> Bool {
-  if duty_hours(request, person, source) != hours { return false }
-  if source is :spare(_) | :seat(_) and is_within(request.vacancy.period, hours) { return true }
+// The source is a shift of the person's that spans the vacancy. If they have none, it's one that
+// could be extended to it, and failing that they're off duty.
+pub spec fn would_help_from(request: Request, person: Size, source: Source) -> Bool {
+  if source is :off_duty {
+    return not has_spanning_shift(request, person) and not has_extendable_shift(request, person)
+  }
 
-  not has_spanning_shift(request, person)
-    and if source is :off_duty {
-      not has_extendable_shift(request, person)
-    } else {
-      is_extendable(request, source, hours)
-    }
+  shift = shift_of(request, person, source) else return false
+  (source is :spare(_) | :seat(_) and is_within(request.vacancy.period, shift))
+    or (not has_spanning_shift(request, person) and is_extendable(request, source, shift))
 }
 
-// The person's duty in the vacant seat, if it would be by extending the source's shift.
-pub spec fn extended_duty(request: Request, person: Size, source: Source) -> Period? {
+// All of the time that someone would be on duty for, to take the vacant seat from the source.
+pub spec fn whole_duty(request: Request, person: Size, source: Source) -> Period {
   vacancy = request.vacancy.period
-  shift = try duty_hours(request, person, source)
-  if would_work(request, person, source, shift) and is_extended(request, person, source, vacancy) {
-    whole_duty(request, person, source, shift)
+  shift = shift_of(request, person, source) else return call_out(request, vacancy)
+  together(unbroken_duty_of(request, person, source) else shift, vacancy)
+}
+
+// The person's whole duty, if they'd take the vacant seat by extending the source's shift.
+pub spec fn extended_duty(request: Request, person: Size, source: Source) -> Period? {
+  if would_help_from(request, person, source)
+      and is_extended(request, person, source, request.vacancy.period) {
+    whole_duty(request, person, source)
   } else {
     none
   }
-}
-
-// All of the time that someone would be on duty for, to take the vacant seat from these hours.
-pub spec fn whole_duty(request: Request, person: Size, source: Source, hours: Period) -> Period {
-  vacancy = request.vacancy.period
-  if source is :off_duty { return call_out(request, vacancy) }
-  together(own_duty(request, person, source) else hours, vacancy)
 }
 
 // The gap is less than the agreed rest, and none of the person's other work is any nearer.
@@ -895,15 +887,8 @@ pub spec fn is_true_reason(request: Request, person: Size, reason: Reason) -> Bo
     )
       and not is_away(request, person)
       and any source: Source {
-        duty_hours(request, person, source) is some(hours)
-          and would_work(request, person, source, hours)
-          and is_true_clash(
-            request,
-            person,
-            source,
-            whole_duty(request, person, source, hours),
-            reason,
-          )
+        would_help_from(request, person, source)
+          and is_true_clash(request, person, source, whole_duty(request, person, source), reason)
       }
     :on_leave(leave) => who.leave.has(leave)
       and (not are_apart(leave, vacancy, 0s)
@@ -911,7 +896,7 @@ pub spec fn is_true_reason(request: Request, person: Size, reason: Reason) -> Bo
           extended_duty(request, person, source) is some(duty) and not are_apart(leave, duty, 0s)
         })
         or (is_never_rested(request, person)
-          and would_work(request, person, :off_duty, vacancy)
+          and would_help_from(request, person, :off_duty)
           and not are_apart(leave, call_out(request, vacancy), 0s)))
     :too_long(duty) => is_never_rested(request, person)
       and not is_away(request, person)
