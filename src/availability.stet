@@ -8,6 +8,7 @@ part availability_proofs
 import ./request { Agreement, Period, Person, Place, Request }
 import ./roster { Roster }
 import ./rules
+import ./work { Work, lists_work }
 
 // The shift that a person would help from.
 pub type Source =
@@ -85,23 +86,6 @@ pub fn Candidate.overtime_for(self, agreement: Agreement, period: Period) -> Lis
   overtime
 }
 
-// Other work, cover and unbroken duties have no source, since nobody can be taken off them.
-data Work { period: Period, source: Source? }
-
-// A seat is the same work whether it's left or kept.
-fn Work.is_shift_of(self, source: Source) -> Bool {
-  if source is :kept_seat(place) { @source == :seat(place) } else { @source == source }
-}
-
-// Tests whether this is the source's shift, or is in the same unbroken duty, and so needs no rest
-// from it. Anyone who has a spare shift is extended from that, so it's only joined to a move.
-fn Work.is_joined_to(self, source: Source, unbroken: Period?) -> Bool {
-  @is_shift_of(source)
-    or (unbroken is some(duty)
-      and duty.contains(@period)
-      and (@source is not some(:spare(_)) or source is :seat(_)))
-}
-
 pub fn as_candidate(roster: Roster, person: Size) -> Candidate fails Reason {
   proved require person < roster.request.people.size
   claim if succeeds { result.person == person and result.is_valid(roster.request) }
@@ -119,7 +103,7 @@ pub fn as_candidate(roster: Roster, person: Size) -> Candidate fails Reason {
   vacancy = request.vacancy.period
   if leave_during(request.people[person], vacancy) is some(leave) { fail :on_leave(leave) }
 
-  all_work = work_of(roster, person)
+  all_work = roster.work[person]
   candidate = would_help_as(request, person, all_work)
   proof would_help_as_listed(request, all_work, candidate)
   proof is_preferred_as_listed(request, all_work, candidate)
@@ -166,7 +150,7 @@ fn would_help_as(request: Request, person: Size, all_work: [Work]) -> Candidate 
 pub fn needs_calling_in(roster: Roster, person: Size) -> Bool {
   proved require person < roster.request.people.size
 
-  would_help_as(roster.request, person, work_of(roster, person)).source is :off_duty
+  would_help_as(roster.request, person, roster.work[person]).source is :off_duty
 }
 
 // Finds work that overlaps a candidate's duty in the vacant seat, or else the nearest, if that
@@ -191,7 +175,7 @@ fn conflict(request: Request, candidate: Candidate, others: [Work]) -> Reason? {
   // A shift that only overlaps the end of a call-out covers no part of the vacancy.
   if candidate.source is :off_duty
       and others.first_where(work => work.period.overlaps(vacancy)) is some(work) {
-    if work.source is not none { return :partial_shift(work.period) }
+    if work.source() is not none { return :partial_shift(work.period) }
     return :already_working(Clash { work: work.period, hours, is_extended })
   }
 
@@ -208,47 +192,6 @@ fn conflict(request: Request, candidate: Candidate, others: [Work]) -> Reason? {
 
 fn gap_between(a: Period, b: Period) -> Duration { max(a.start - b.end, b.start - a.end) }
 
-fn work_of(roster: Roster, person: Size) -> List<Work> {
-  require person < roster.request.people.size
-  claim lists_work(roster.request, person, result)
-
-  who = roster.request.people[person]
-  var all_work = List<Work>()
-  for at, shift in who.spare_shifts {
-    all_work.push(Work { period: who.spare_hours(shift), source: :spare(at) })
-  }
-
-  for place in roster.seats_held[person] {
-    all_work.push(Work { period: roster.request.crews[place.crew].shift, source: :seat(place) })
-  }
-
-  for period in who.other_work { all_work.push(Work { period, source: none }) }
-  for period in roster.hours_covered[person] { all_work.push(Work { period, source: none }) }
-  for period in who.unbroken_duties { all_work.push(Work { period, source: none }) }
-
-  // Each direction is much quicker to prove on its own.
-  prove every work in all_work { is_work_of(roster.request, person, work) }
-  prove every at, shift in who.spare_shifts {
-    all_work.has(Work {
-      period: rules.unbroken_duty_around(who, shift) else shift,
-      source: :spare(at),
-    })
-  }
-
-  prove every period in who.other_work { all_work.has(Work { period, source: none }) }
-  prove every period in roster.hours_covered[person] { all_work.has(Work { period, source: none }) }
-  prove every period in who.unbroken_duties { all_work.has(Work { period, source: none }) }
-  prove every place in roster.seats_held[person] {
-    all_work.has(Work { period: roster.request.crews[place.crew].shift, source: :seat(place) })
-  }
-
-  prove every work: Work {
-    if is_work_of(roster.request, person, work) { all_work.has(work) }
-  }
-
-  all_work
-}
-
 // A spare who has taken a seat for the vacancy's hours can only help by leaving it.
 fn seated_in_duty(request: Request, person: Size, all_work: [Work]) -> Candidate? {
   proved require person < request.people.size
@@ -257,13 +200,13 @@ fn seated_in_duty(request: Request, person: Size, all_work: [Work]) -> Candidate
       and found.source is :seat(_)
       and found.shift is some(shift)
       and rules.is_within(request.vacancy.period, shift)
-      and all_work.has(Work { period: shift, source: found.source })
+      and all_work.any(work => work.period == shift and work.source() == found.source)
   } else {
     has_no_seat_in_duty(request, person, all_work)
   }
 
   for work in all_work {
-    if work.source is some(:seat(place))
+    if work.kind is :seat(place)
         and work.period.contains(request.vacancy.period)
         and request.people[person].unbroken_duty_around(work.period) is not none {
       return Candidate { person, source: :seat(place), shift: work.period }
@@ -279,15 +222,15 @@ fn on_duty(person: Size, all_work: [Work], period: Period) -> Candidate? {
     found.person == person
       and found.shift is some(shift)
       and rules.is_within(period, shift)
-      and all_work.has(Work { period: shift, source: found.source })
+      and all_work.any(work => work.period == shift and work.source() == found.source)
   } else {
     every work in all_work {
-      work.source is none or not rules.is_within(period, work.period)
+      work.source() is none or not rules.is_within(period, work.period)
     }
   }
 
   for work in all_work {
-    if work.source is some(source) and work.period.contains(period) {
+    if work.source() is some(source) and work.period.contains(period) {
       return Candidate { person, source, shift: work.period }
     }
   }
@@ -311,13 +254,13 @@ fn extendable(request: Request, person: Size, all_work: [Work]) -> Candidate? {
 
   vacancy = request.vacancy.period
   for work in all_work {
-    if work.source is some(:spare(at)) and work.period.touches(vacancy) {
+    if work.kind is :spare(at) and work.period.touches(vacancy) {
       return Candidate { person, source: :spare(at), shift: work.period }
     }
   }
 
   for work in all_work {
-    if work.source is some(:seat(place))
+    if work.kind is :seat(place)
         and work.period.touches(vacancy)
         and not work.period.overlaps(vacancy) {
       return Candidate { person, source: :kept_seat(place), shift: work.period }
@@ -382,17 +325,12 @@ fn work_elsewhere(roster: Roster, person: Size, source: Source, hours: Period) -
       and not rules.are_apart(work, hours, 0s)
   }
 
-  for place in roster.seats_held[person] {
-    shift = Work { period: roster.request.crews[place.crew].shift, source: :seat(place) }
-    if not shift.is_shift_of(source) and shift.period.overlaps(hours) { return shift.period }
-  }
-
-  roster.request.people[person].other_work.first_where(work => work.overlaps(hours))
-    else roster.hours_covered[person].first_where(work => work.overlaps(hours))
+  roster.work[person].first_where(
+    work => work.period.overlaps(hours) and work.is_away_from(source)
+  )?.period
 }
 
-// Tests whether a candidate would have their rest before and after a longer duty. It may be asked
-// for every person and seat, so it doesn't build a list of their work.
+// Tests whether a candidate would have their rest before and after a longer duty.
 pub fn is_rested_for(roster: Roster, candidate: Candidate, duty: Period) -> Bool {
   proved require candidate.person < roster.request.people.size
   spec rest = roster.request.agreement.min_rest
@@ -400,30 +338,10 @@ pub fn is_rested_for(roster: Roster, candidate: Candidate, duty: Period) -> Bool
     result == rules.is_clear(roster.request, candidate.person, candidate.source, duty, rest)
   }
 
-  request = roster.request
-  min_rest = request.agreement.min_rest
-  who = request.people[candidate.person]
-  unbroken = candidate.unbroken_duty(request)
-  for at, shift in who.spare_shifts {
-    work = Work { period: who.spare_hours(shift), source: :spare(at) }
-    if not work.is_joined_to(candidate.source, unbroken)
-        and gap_between(work.period, duty) < min_rest {
-      return false
-    }
-  }
-
-  all_leave_rest(who.other_work, unbroken, duty, min_rest)
-    and all_leave_rest(roster.hours_covered[candidate.person], unbroken, duty, min_rest)
-    and all_leave_rest(who.unbroken_duties, unbroken, duty, min_rest)
-    and roster.seats_held[candidate.person].all(place => {
-      shift = Work { period: request.crews[place.crew].shift, source: :seat(place) }
-      shift.is_joined_to(candidate.source, unbroken) or gap_between(shift.period, duty) >= min_rest
-    })
-}
-
-fn all_leave_rest(periods: [Period], unbroken: Period?, duty: Period, min_rest: Duration) -> Bool {
-  periods.all(work => {
-    gap_between(work, duty) >= min_rest or (unbroken is some(own) and own.contains(work))
+  unbroken = candidate.unbroken_duty(roster.request)
+  roster.work[candidate.person].all(work => {
+    gap_between(work.period, duty) >= roster.request.agreement.min_rest
+      or work.is_joined_to(candidate.source, unbroken)
   })
 }
 
@@ -465,7 +383,7 @@ pub fn is_properly_held(roster: Roster, place: Place, period: Period) -> Bool {
 
   id = roster.request.seat(place).holder else return false
   holder = roster.positions[id]
-  all_work = work_of(roster, holder)
+  all_work = roster.work[holder]
   proof clear_of_all(roster.request, holder, all_work, :seat(place), period, 0s)
 
   unbroken =

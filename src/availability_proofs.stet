@@ -2,18 +2,6 @@
 
 part of availability
 
-spec fn lists_work(request: Request, person: Size, all_work: [Work]) -> Bool {
-  every work: Work { all_work.has(work) == is_work_of(request, person, work) }
-}
-
-spec fn is_work_of(request: Request, person: Size, work: Work) -> Bool {
-  match work.source {
-    some(:off_duty) | some(:kept_seat(_)) => false
-    some(source) => rules.shift_of(request, person, source) == work.period
-    none => rules.is_unrostered(request, person, work.period)
-  }
-}
-
 // The rule about a person's other work can be checked on a list of it.
 proof fn clear_of_all(
   request: Request,
@@ -32,49 +20,52 @@ proof fn clear_of_all(
 
   who = request.people[person]
   prove every period: Period {
-    if rules.is_unrostered(request, person, period) { all_work.has(Work { period, source: none }) }
+    if rules.is_committed(request, person, period) {
+      all_work.has(Work { period, kind: :committed })
+    }
   }
+
+  prove every period in who.unbroken_duties { all_work.has(Work { period, kind: :unbroken_duty }) }
 
   prove every at, shift in who.spare_shifts {
     all_work.has(Work {
       period: rules.unbroken_duty_around(who, shift) else shift,
-      source: :spare(at),
+      kind: :spare(at),
     })
   }
 
   prove every place: Place {
     if rules.is_held_by(request, place, person) {
-      all_work.has(Work { period: request.crews[place.crew].shift, source: :seat(place) })
+      all_work.has(Work { period: request.crews[place.crew].shift, kind: :seat(place) })
     }
   }
 }
 
 spec fn has_none_to_span(request: Request, all_work: [Work]) -> Bool {
   every work in all_work {
-    work.source is none or not rules.is_within(request.vacancy.period, work.period)
+    work.source() is none or not rules.is_within(request.vacancy.period, work.period)
   }
 }
 
 spec fn has_none_to_extend(request: Request, all_work: [Work]) -> Bool {
   every work in all_work {
-    match work.source {
-      some(:seat(place)) => not rules.is_extendable(request, :kept_seat(place), work.period)
-      some(source) =>
-        source is not :spare(_) or not rules.is_extendable(request, source, work.period)
-      none => true
+    match work.kind {
+      :spare(at) => not rules.is_extendable(request, :spare(at), work.period)
+      :seat(place) => not rules.is_extendable(request, :kept_seat(place), work.period)
+      :committed | :unbroken_duty => true
     }
   }
 }
 
 spec fn has_no_spare_to_extend(request: Request, all_work: [Work]) -> Bool {
   every work in all_work {
-    if work.source is some(:spare(at)) { not rules.is_extendable(request, :spare(at), work.period) }
+    if work.kind is :spare(at) { not rules.is_extendable(request, :spare(at), work.period) }
   }
 }
 
 spec fn has_no_seat_in_duty(request: Request, person: Size, all_work: [Work]) -> Bool {
   person < request.people.size and every work in all_work {
-    if work.source is some(:seat(_)) and rules.is_within(request.vacancy.period, work.period) {
+    if work.kind is :seat(_) and rules.is_within(request.vacancy.period, work.period) {
       rules.unbroken_duty_around(request.people[person], work.period) is none
     }
   }
@@ -106,8 +97,8 @@ proof fn would_help_as_listed(request: Request, all_work: [Work], chosen: Candid
   prove every source: Source {
     if rules.shift_of(request, chosen.person, source) is some(period) {
       match source {
-        :spare(_) => all_work.has(Work { period, source })
-        :seat(place) | :kept_seat(place) => all_work.has(Work { period, source: :seat(place) })
+        :spare(at) => all_work.has(Work { period, kind: :spare(at) })
+        :seat(place) | :kept_seat(place) => all_work.has(Work { period, kind: :seat(place) })
         :off_duty => true
       }
     }
@@ -138,7 +129,7 @@ proof fn is_preferred_as_listed(request: Request, all_work: [Work], chosen: Cand
   prove every source: Source {
     if source is :spare(_) | :seat(_)
         and rules.shift_of(request, chosen.person, source) is some(period) {
-      all_work.has(Work { period, source })
+      all_work.any(work => work.period == period and work.source() == source)
     }
   }
 }
@@ -167,7 +158,7 @@ spec fn names_clash(reason: Reason, request: Request, chosen: Candidate, others:
   any work in others {
     period = work.period
     is_partial = chosen.source is :off_duty
-      and work.source is not none
+      and work.source() is not none
       and not rules.are_apart(period, vacancy, 0s)
     match reason {
       :partial_shift(shift) => shift == period and is_partial

@@ -248,7 +248,8 @@ fn why_not_lent(roster: Roster, person: Size) -> Str {
   proved require person < roster.request.people.size
 
   request = roster.request
-  for place in roster.seats_held[person] {
+  for work in roster.work[person] {
+    :seat(place) = work.kind else continue
     crew = request.crews[place.crew]
     if not crew.shift.contains(request.vacancy.period) { continue }
     if place.crew == roster.vacant.crew { return "will be away from their own seat" }
