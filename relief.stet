@@ -3,7 +3,7 @@
 // A panic would leave the desk with no list at all.
 must not panic
 
-import ./src/availability { Candidate, Reason, Source, as_candidate, obstacle }
+import ./src/availability { Candidate, Reason, Source, as_candidate, obstacle, why_unavailable }
 import ./src/calls { Call, CallOrder, Skip, Step, Way }
 import ./src/chains {
   Freed, are_all_valid, best_chain_extends_harmlessly, best_chain_offers_fairly, can_lend, free_up,
@@ -116,20 +116,21 @@ export fn call_order(request: Request) -> CallOrder fails Problem {
 
   roster = Roster(request)
   candidates = all_candidates(roster)
+  available = available_among(roster, candidates)
 
   // The searches are apart, since a chain with overtime or an extension may pass through someone
   // whom a spare could free too, but only by more moves.
-  by_spare = free_up(roster, candidates, :spare)
-  by_extension = free_up(roster, candidates, :extension)
-  by_overtime = free_up(roster, candidates, :overtime)
+  by_spare = free_up(roster, available, :spare)
+  by_extension = free_up(roster, available, :extension)
+  by_overtime = free_up(roster, available, :overtime)
   var calls = List<Call>(), skipped = List<Skip>()
-  for person in 0..request.people.size {
+  for person, candidate in candidates {
     invariant every each in 0..request.people.size {
       calls.count(call => call.person == each) + skipped.count(skip => skip.person == each)
         == if each < person { 1 } else { 0 }
     }
 
-    call = call_for(roster, by_spare, by_extension, by_overtime, person) catch reason {
+    call = call_for(roster, by_spare, by_extension, by_overtime, candidate) catch reason {
       skipped.push(Skip { person, reason })
       continue
     }
@@ -160,20 +161,24 @@ export fn call_order(request: Request) -> CallOrder fails Problem {
   CallOrder { calls, skipped, explanations }
 }
 
+// Returns where each person would help from, by their position.
 fn all_candidates(roster: Roster) -> List<Candidate> {
-  claim every candidate: Candidate { result.has(candidate) == candidate.is_valid(roster.request) }
+  claim are_all_chosen(roster.request, result)
 
-  var candidates = List<Candidate>()
-  for person in 0..roster.request.people.size {
-    invariant every each: Candidate {
-      candidates.has(each) == (each.person < person and each.is_valid(roster.request))
-    }
+  List.filled_by(roster.request.people.size, person => as_candidate(roster, person))
+}
 
-    candidate = as_candidate(roster, person) catch _ { continue }  // call_for reports why.
-    candidates.push(candidate)
+spec fn are_all_chosen(request: Request, candidates: [Candidate]) -> Bool {
+  candidates.size == request.people.size and every person, candidate in candidates {
+    candidate.person == person and candidate.is_chosen(request)
   }
+}
 
-  candidates
+fn available_among(roster: Roster, candidates: [Candidate]) -> List<Candidate> {
+  proved require are_all_chosen(roster.request, candidates)
+  claim every each: Candidate { result.has(each) == each.is_valid(roster.request) }
+
+  candidates.filter(candidate => why_unavailable(roster, candidate) is none)
 }
 
 fn call_for(
@@ -181,9 +186,9 @@ fn call_for(
   by_spare: Map<Size, Freed>,
   by_extension: Map<Size, Freed>,
   by_overtime: Map<Size, Freed>,
-  person: Size,
+  candidate: Candidate,
 ) -> Call fails Reason {
-  proved require person < roster.request.people.size and rules.makes_sense(roster.request)
+  proved require candidate.is_chosen(roster.request) and rules.makes_sense(roster.request)
   spec max_moves = roster.request.agreement.max_moves
   proved require are_all_valid(roster.request, :spare, by_spare)
   proved require misses_nobody(roster.request, :spare, by_spare, max_moves)
@@ -192,7 +197,7 @@ fn call_for(
   proved require are_all_valid(roster.request, :overtime, by_overtime)
   proved require misses_nobody(roster.request, :overtime, by_overtime, max_moves)
   claim if succeeds {
-    result.person == person
+    result.person == candidate.person
       and rules.is_sound(roster.request, result)
       and rules.fills_no_seat_twice(roster.request, result)
       and rules.has_best_chain(roster.request, result)
@@ -205,10 +210,13 @@ fn call_for(
       }
   }
 
-  claim if fails Reason(reason) { rules.is_true_reason(roster.request, person, reason) }
+  claim if fails Reason(reason) {
+    rules.is_true_reason(roster.request, candidate.person, reason)
+  }
 
-  candidate = as_candidate(roster, person)
+  person = candidate.person
   period = roster.request.vacancy.period
+  if why_unavailable(roster, candidate) is some(reason) { fail reason }
   if obstacle(roster.request, person, roster.vacant, period) is some(reason) { fail reason }
 
   free = if candidate.source is :seat(place) {

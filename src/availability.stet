@@ -35,7 +35,8 @@ pub type Reason =
   | on_leave(Period)
   | too_long(Period)  // This is the extended duty.
   | unqualified(Text)
-  // They'll be away from their seat, or another on their ambulance isn't properly held.
+  // They'll be away from their seat, or their ambulance has cover or a seat that's not properly
+  // held.
   | crew_short
   | no_backfill
 
@@ -47,6 +48,16 @@ pub data Candidate {
   // It spans the vacancy, or can be extended to it. A spare's is all of any unbroken duty that it's
   // in, and someone off duty has none.
   shift: Period?,
+}
+
+// It's the source that the person is judged on, and no other could leave them rested.
+pub spec fn Candidate.is_chosen(self, request: Request) -> Bool {
+  @person < request.people.size
+    and rules.shift_of(request, @person, @source) == @shift
+    and rules.would_help_from(request, @person, @source)
+    and every other: Source {
+      other == @source or not rules.is_rested(request, @person, other, request.vacancy.period)
+    }
 }
 
 // The candidate may be asked, is rested for the vacancy, and has no other claim on it.
@@ -86,161 +97,58 @@ pub fn Candidate.overtime_for(self, agreement: Agreement, period: Period) -> Lis
   overtime
 }
 
-pub fn as_candidate(roster: Roster, person: Size) -> Candidate fails Reason {
+// ---- The shift that a person would help from ----
+
+// Picks a person's shift, if they have one that could serve, without asking whether they're free.
+pub fn as_candidate(roster: Roster, person: Size) -> Candidate {
   proved require person < roster.request.people.size
-  claim if succeeds { result.person == person and result.is_valid(roster.request) }
-  claim if fails Reason(reason) { rules.is_true_reason(roster.request, person, reason) }
-  claim every each: Candidate {
-    if each.person == person and each.is_valid(roster.request) { succeeds and result == each }
-  }
+  claim result.person == person and result.is_chosen(roster.request)
 
   request = roster.request
-  id = request.people[person].id
-  if request.seat(roster.vacant).due_at(request.vacancy.period.start) == id { fail :absent }
-  if request.vacancy.declined.has(id) { fail :declined }
-
-  // This comes before any clash, since the roster may still show shifts that the leave replaces.
-  vacancy = request.vacancy.period
-  if leave_during(request.people[person], vacancy) is some(leave) { fail :on_leave(leave) }
-
   all_work = roster.work[person]
-  candidate = would_help_as(request, person, all_work)
+  candidate = spanning_shift(request, person, all_work)
+    else extendable_shift(request, person, all_work)
+    else Candidate { person, source: :off_duty, shift: none }
   proof would_help_as_listed(request, all_work, candidate)
   proof is_preferred_as_listed(request, all_work, candidate)
   proof no_other_source_is_rested(request, candidate)
-
-  duty = candidate.whole_duty(request, vacancy)
-  is_extended = candidate.is_extended_by(vacancy)
-
-  // Someone who is at work during the vacancy would have no call-out, so they're told of that work.
-  is_called_in =
-    candidate.source is :off_duty and not all_work.any(work => work.period.overlaps(vacancy))
-  if (is_extended or is_called_in) and leave_during(request.people[person], duty) is some(leave) {
-    fail :on_leave(leave)
-  }
-
-  unbroken = candidate.unbroken_duty(request)
-  if unbroken is not none and work_in_the_way(roster, candidate, vacancy) is some(work) {
-    fail :already_working(Clash { work, hours: duty, is_extended })
-  }
-
-  others = all_work.filter(work => not work.is_joined_to(candidate.source, unbroken))
-  proof clear_of_all(request, person, all_work, candidate.source, duty, request.agreement.min_rest)
-  if conflict(request, candidate, others) is some(reason) {
-    proof listed_clash_is_true(request, all_work, candidate, others, reason)
-    fail reason
-  }
-
-  if is_extended and duty.length() > request.agreement.max_extended_duty { fail :too_long(duty) }
-
   candidate
-}
-
-// Picks the shift that a person would help from, if they have one, without asking if they're free.
-fn would_help_as(request: Request, person: Size, all_work: [Work]) -> Candidate {
-  proved require request.agreement.max_extended_duty >= 0s and person < request.people.size
-
-  seated_in_duty(request, person, all_work)
-    else on_duty(person, all_work, request.vacancy.period)
-    else extendable(request, person, all_work)
-    else Candidate { person, source: :off_duty, shift: none }
 }
 
 // Tests whether a person has no shift to help from, and so is judged on a call-out.
 pub fn needs_calling_in(roster: Roster, person: Size) -> Bool {
   proved require person < roster.request.people.size
 
-  would_help_as(roster.request, person, roster.work[person]).source is :off_duty
+  as_candidate(roster, person).source is :off_duty
 }
 
-// Finds work that overlaps a candidate's duty in the vacant seat, or else the nearest, if that
-// leaves too little rest.
-fn conflict(request: Request, candidate: Candidate, others: [Work]) -> Reason? {
-  proved require candidate.person < request.people.size
-  spec min_rest = request.agreement.min_rest
-  proved require min_rest > 0s
-  claim (result is none) == others.all(
-    work => rules.are_apart(
-      work.period,
-      candidate.whole_duty(request, request.vacancy.period),
-      min_rest,
-    )
-  )
-  claim if result is some(reason) { names_clash(reason, request, candidate, others) }
-
-  vacancy = request.vacancy.period
-  hours = candidate.whole_duty(request, vacancy)
-  is_extended = candidate.is_extended_by(vacancy)
-
-  // A shift that only overlaps the end of a call-out covers no part of the vacancy.
-  if candidate.source is :off_duty
-      and others.first_where(work => work.period.overlaps(vacancy)) is some(work) {
-    if work.source() is not none { return :partial_shift(work.period) }
-    return :already_working(Clash { work: work.period, hours, is_extended })
-  }
-
-  if others.first_where(work => work.period.overlaps(hours)) is some(work) {
-    return :already_working(Clash { work: work.period, hours, is_extended })
-  }
-
-  nearest = try others.min_by(work => gap_between(work.period, hours))
-  if gap_between(nearest.period, hours) >= request.agreement.min_rest { return none }
-
-  clash = Clash { work: nearest.period, hours, is_extended }
-  if clash.work.end <= hours.start { :rest_before(clash) } else { :rest_after(clash) }
-}
-
-fn gap_between(a: Period, b: Period) -> Duration { max(a.start - b.end, b.start - a.end) }
-
-// A spare who has taken a seat for the vacancy's hours can only help by leaving it.
-fn seated_in_duty(request: Request, person: Size, all_work: [Work]) -> Candidate? {
+// Finds a shift that lasts for all of the vacancy. A spare who has taken a seat for those hours has
+// two, in one unbroken duty, and can only help by leaving the seat.
+fn spanning_shift(request: Request, person: Size, all_work: [Work]) -> Candidate? {
   proved require person < request.people.size
   claim if result is some(found) {
     found.person == person
-      and found.source is :seat(_)
-      and found.shift is some(shift)
-      and rules.is_within(request.vacancy.period, shift)
-      and all_work.any(work => work.period == shift and work.source() == found.source)
+      and is_listed_to_span(request, all_work, found)
+      and (found.source is :seat(_) or has_no_seat_in_duty(request, person, all_work))
   } else {
-    has_no_seat_in_duty(request, person, all_work)
+    has_none_to_span(request, all_work)
   }
 
-  for work in all_work {
-    if work.kind is :seat(place)
-        and work.period.contains(request.vacancy.period)
-        and request.people[person].unbroken_duty_around(work.period) is not none {
-      return Candidate { person, source: :seat(place), shift: work.period }
-    }
-  }
-
-  none
-}
-
-// Finds a shift that the person could give up, and that lasts for all of the period.
-fn on_duty(person: Size, all_work: [Work], period: Period) -> Candidate? {
-  claim if result is some(found) {
-    found.person == person
-      and found.shift is some(shift)
-      and rules.is_within(period, shift)
-      and all_work.any(work => work.period == shift and work.source() == found.source)
-  } else {
-    every work in all_work {
-      work.source() is none or not rules.is_within(period, work.period)
-    }
-  }
-
-  for work in all_work {
-    if work.source() is some(source) and work.period.contains(period) {
-      return Candidate { person, source, shift: work.period }
-    }
-  }
-
-  none
+  who = request.people[person]
+  shifts = all_work.filter(
+    work => work.source() is not none and work.period.contains(request.vacancy.period)
+  )
+  taken_seat = shifts.first_where(
+    work => work.kind is :seat(_) and who.unbroken_duty_around(work.period) is not none
+  )
+  shift = try (taken_seat else shifts.first())
+  Candidate { person, source: try shift.source(), shift: shift.period }
 }
 
 // Finds a shift that the person could come in early for, or stay on after, to cover the vacancy.
-// A spare shift comes before a seat in the same duty. Any others would rule each other out.
-fn extendable(request: Request, person: Size, all_work: [Work]) -> Candidate? {
+// A spare shift comes before a seat in the same unbroken duty. Any others would rule each other
+// out.
+fn extendable_shift(request: Request, person: Size, all_work: [Work]) -> Candidate? {
   proved require request.agreement.max_extended_duty >= 0s
   claim if result is some(found) {
     found.person == person
@@ -270,6 +178,126 @@ fn extendable(request: Request, person: Size, all_work: [Work]) -> Candidate? {
   none
 }
 
+// ---- Whether they're free for the vacancy ----
+
+// Says what, if anything, rules a candidate out of the vacancy's hours, whatever the seat.
+pub fn why_unavailable(roster: Roster, candidate: Candidate) -> Reason? {
+  proved require candidate.is_chosen(roster.request)
+  claim (result is none) == candidate.is_valid(roster.request)
+  claim if result is some(reason) {
+    rules.is_true_reason(roster.request, candidate.person, reason)
+  }
+
+  request = roster.request
+  vacancy = request.vacancy.period
+  id = request.people[candidate.person].id
+  if request.seat(roster.vacant).due_at(vacancy.start) == id { return :absent }
+  if request.vacancy.declined.has(id) { return :declined }
+
+  // This comes before any clash, since the roster may still show shifts that the leave replaces.
+  if leave_in_the_way(roster, candidate) is some(leave) { return :on_leave(leave) }
+  if why_busy(roster, candidate) is some(reason) { return reason }
+  if why_unrested(roster, candidate) is some(reason) { return reason }
+
+  duty = candidate.whole_duty(request, vacancy)
+  if candidate.is_extended_by(vacancy) and duty.length() > request.agreement.max_extended_duty {
+    return :too_long(duty)
+  }
+
+  none
+}
+
+// Finds leave during the vacancy, or else during the extended duty or call-out that it would take.
+fn leave_in_the_way(roster: Roster, candidate: Candidate) -> Period? {
+  proved require candidate.person < roster.request.people.size
+
+  who = roster.request.people[candidate.person]
+  vacancy = roster.request.vacancy.period
+  if leave_during(who, vacancy) is some(leave) { return leave }
+
+  // Someone who is at work during the vacancy would have no call-out, so they're told of that work.
+  is_called_in =
+    candidate.source is :off_duty and work_during(roster, candidate.person, vacancy) is none
+  if not is_called_in and not candidate.is_extended_by(vacancy) { return none }
+  leave_during(who, candidate.whole_duty(roster.request, vacancy))
+}
+
+// Names work that a candidate already has during their whole duty in the vacant seat.
+fn why_busy(roster: Roster, candidate: Candidate) -> Reason? {
+  proved require candidate.is_chosen(roster.request)
+  claim (result is none) == is_free_for_vacancy(roster.request, candidate)
+  claim if result is some(reason) { names_true_clash(roster.request, candidate, reason) }
+
+  request = roster.request
+  vacancy = request.vacancy.period
+  duty = candidate.whole_duty(request, vacancy)
+  unbroken = candidate.unbroken_duty(request)
+  all_work = roster.work[candidate.person]
+  proof clear_of_all(request, candidate.person, all_work, candidate.source, duty, 0s)
+
+  // The first of the work that overlaps the duty is named, unless some matters more.
+  foremost = if candidate.source is :off_duty {
+    work_during(roster, candidate.person, vacancy)  // The rest only overlaps the call-out's end.
+  } else if unbroken is not none {
+    work_in_the_way(roster, candidate, vacancy)  // The search below leaves out this duty's parts.
+  } else {
+    none
+  }
+
+  work = try (foremost else all_work.first_where(
+    each => each.period.overlaps(duty) and not each.is_joined_to(candidate.source, unbroken)
+  ))
+
+  if candidate.source is :off_duty and work.source() is not none and work.period.overlaps(vacancy) {
+    return :partial_shift(work.period)
+  }
+
+  :already_working(candidate.clash_with(request, work))
+}
+
+// Names the work that's nearest to a candidate's whole duty, if it leaves them too little rest.
+fn why_unrested(roster: Roster, candidate: Candidate) -> Reason? {
+  proved require candidate.is_chosen(roster.request)
+    and is_free_for_vacancy(roster.request, candidate)
+  claim (result is none) == has_gap(roster.request, candidate, roster.request.agreement.min_rest)
+  claim if result is some(reason) { names_true_clash(roster.request, candidate, reason) }
+
+  request = roster.request
+  min_rest = request.agreement.min_rest
+  duty = candidate.whole_duty(request, request.vacancy.period)
+  unbroken = candidate.unbroken_duty(request)
+  all_work = roster.work[candidate.person]
+  proof clear_of_all(request, candidate.person, all_work, candidate.source, duty, 0s)
+  proof clear_of_all(request, candidate.person, all_work, candidate.source, duty, min_rest)
+
+  others = all_work.filter(work => not work.is_joined_to(candidate.source, unbroken))
+  nearest = try others.min_by(work => gap_between(work.period, duty))
+  gap = gap_between(nearest.period, duty)
+  proof clear_of_all(request, candidate.person, all_work, candidate.source, duty, gap)
+  if gap >= min_rest { return none }
+
+  clash = candidate.clash_with(request, nearest)
+  if nearest.period.end <= duty.start { :rest_before(clash) } else { :rest_after(clash) }
+}
+
+fn Candidate.clash_with(self, request: Request, work: Work) -> Clash {
+  proved require @person < request.people.size
+
+  vacancy = request.vacancy.period
+  hours = @whole_duty(request, vacancy)
+  Clash { work: work.period, hours, is_extended: @is_extended_by(vacancy) }
+}
+
+fn work_during(roster: Roster, person: Size, period: Period) -> Work? {
+  proved require person < roster.request.people.size
+
+  roster.work[person].first_where(work => work.period.overlaps(period))
+}
+
+fn gap_between(a: Period, b: Period) -> Duration { max(a.start - b.end, b.start - a.end) }
+
+// ---- Whether they could hold a seat, for a step that may outlast the vacancy ----
+
 // Tests whether a candidate's shift may be extended to a period that contains the vacancy.
 pub fn can_extend(roster: Roster, candidate: Candidate, period: Period) -> Bool {
   proved require candidate.person < roster.request.people.size
@@ -292,7 +320,7 @@ pub fn can_extend(roster: Roster, candidate: Candidate, period: Period) -> Bool 
 
 // Finds work that keeps a candidate from a step for the period, though it may need no rest. A spare
 // need only be free for the step, but a seat's holder can't have left it at any time in its shift.
-pub fn work_in_the_way(roster: Roster, candidate: Candidate, period: Period) -> Period? {
+pub fn work_in_the_way(roster: Roster, candidate: Candidate, period: Period) -> Work? {
   proved require candidate.person < roster.request.people.size
   claim if rules.shift_of(roster.request, candidate.person, candidate.source) == candidate.shift
       and candidate.shift is not none {
@@ -304,7 +332,7 @@ pub fn work_in_the_way(roster: Roster, candidate: Candidate, period: Period) -> 
   if candidate.source is :kept_seat(_)
       and candidate.unbroken_duty(roster.request) is some(duty)
       and duty.overlaps(period) {
-    return duty
+    return Work { period: duty, kind: :unbroken_duty }
   }
 
   hours = if candidate.source is not :spare(_) and candidate.shift is some(shift) {
@@ -317,17 +345,11 @@ pub fn work_in_the_way(roster: Roster, candidate: Candidate, period: Period) -> 
 }
 
 // Finds another seat, a cover or other work that a person has during these hours.
-fn work_elsewhere(roster: Roster, person: Size, source: Source, hours: Period) -> Period? {
+fn work_elsewhere(roster: Roster, person: Size, source: Source, hours: Period) -> Work? {
   proved require person < roster.request.people.size
   claim (result is none) == rules.is_free(roster.request, person, source, hours)
-  claim if result is some(work) {
-    rules.is_other_work(roster.request, person, source, work)
-      and not rules.are_apart(work, hours, 0s)
-  }
 
-  roster.work[person].first_where(
-    work => work.period.overlaps(hours) and work.is_away_from(source)
-  )?.period
+  roster.work[person].first_where(work => work.period.overlaps(hours) and work.is_away_from(source))
 }
 
 // Tests whether a candidate would have their rest before and after a longer duty.
@@ -361,6 +383,8 @@ pub fn obstacle(request: Request, person: Size, place: Place, period: Period) ->
 fn leave_during(person: Person, period: Period) -> Period? {
   person.leave.first_where(leave => leave.overlaps(period))
 }
+
+// ---- Whether a seat's own holder will be there ----
 
 // Tests whether a seat's holder will be on leave, or replaced by cover, at some time in the period.
 pub fn is_holder_away(roster: Roster, place: Place, period: Period) -> Bool {

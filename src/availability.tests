@@ -1,10 +1,16 @@
 import ./request { Crew, Person }
 import ./samples { crew, day_shift, emt, hour, hours, seat, sick_call, spare }
 
+fn available(roster: Roster, person: Size) -> Candidate {
+  candidate = as_candidate(roster, person)
+  if why_unavailable(roster, candidate) is some(reason) { fail reason }
+  candidate
+}
+
 // The vacancy is from 7 to 19, and the agreement asks for 11 hours of rest.
 fn consider(person: Person, crews: [Crew] = []) -> Candidate {
   request = sick_call([person], crews)
-  as_candidate(Roster(request), 0)
+  available(Roster(request), 0)
 }
 
 fn working(period: Period) -> Person { Person { ..emt("Ann"), other_work: [period] } }
@@ -22,8 +28,8 @@ test "whoever is sick or has said no isn't asked" {
   var request = sick_call([emt("Ann")])
   request.vacancy.declined = ["Ann"]
   roster = Roster(request)
-  expect as_candidate(roster, 0) fails :declined
-  expect as_candidate(roster, 1) fails :absent
+  expect available(roster, 0) fails :declined
+  expect available(roster, 1) fails :absent
 }
 
 test "exactly the minimum rest is enough, and any less isn't" {
@@ -63,7 +69,7 @@ test "nobody is put in two places at once" {
   expect consider(working(day_shift())) fails Reason.already_working(by_day(day_shift()))
   expect consider(spare(working(hours(10, 12)))) fails Reason.already_working(by_day(hours(10, 12)))
 
-  // The desk gave Ann a seat, and forgot to remove her spare shift.
+  // Ann has a seat and a spare shift, and no unbroken duty joins them.
   expect consider(spare(emt("Ann")), [
     crew("M2", [seat("emt", "Ann")]),
   ]) fails Reason.already_working(by_day(day_shift()))

@@ -71,6 +71,12 @@ spec fn has_no_seat_in_duty(request: Request, person: Size, all_work: [Work]) ->
   }
 }
 
+spec fn is_listed_to_span(request: Request, all_work: [Work], chosen: Candidate) -> Bool {
+  shift = chosen.shift else return false
+  rules.is_within(request.vacancy.period, shift)
+    and any work in all_work { work.source() == chosen.source and work.period == shift }
+}
+
 spec fn is_listed_to_extend(request: Request, all_work: [Work], chosen: Candidate) -> Bool {
   shift = chosen.shift else return false
   rules.is_extendable(request, chosen.source, shift)
@@ -147,74 +153,22 @@ proof fn no_other_source_is_rested(request: Request, chosen: Candidate) {
   }
 }
 
-// This is rules.is_true_clash, said of a list of the person's other work.
-spec fn names_clash(reason: Reason, request: Request, chosen: Candidate, others: [Work]) -> Bool {
-  if chosen.person >= request.people.size { return false }
-
-  vacancy = request.vacancy.period
-  min_rest = request.agreement.min_rest
-  hours = chosen.whole_duty(request, vacancy)
-  is_extended = chosen.is_extended_by(vacancy)
-  any work in others {
-    period = work.period
-    is_partial = chosen.source is :off_duty
-      and work.source() is not none
-      and not rules.are_apart(period, vacancy, 0s)
-    match reason {
-      :partial_shift(shift) => shift == period and is_partial
-      :already_working(clash) => clash == Clash { work: period, hours, is_extended }
-        and not is_partial
-        and not rules.are_apart(period, hours, 0s)
-      :rest_before(clash) => clash == Clash { work: period, hours, is_extended }
-        and is_least_gap(hours.start - period.end, hours, others, min_rest)
-      :rest_after(clash) => clash == Clash { work: period, hours, is_extended }
-        and is_least_gap(period.start - hours.end, hours, others, min_rest)
-      else => false
-    }
-  }
+// The candidate's whole duty in the vacant seat is at least this far from their other work.
+spec fn has_gap(request: Request, chosen: Candidate, gap: Duration) -> Bool {
+  duty = rules.whole_duty(request, chosen.person, chosen.source)
+  rules.is_clear(request, chosen.person, chosen.source, duty, gap)
 }
 
-spec fn is_least_gap(gap: Duration, hours: Period, others: [Work], min_rest: Duration) -> Bool {
-  0s <= gap < min_rest and every work in others { rules.are_apart(work.period, hours, gap) }
+// None of the candidate's work is in the way, though some may be too near.
+spec fn is_free_for_vacancy(request: Request, chosen: Candidate) -> Bool {
+  has_gap(request, chosen, 0s)
+    and (chosen.source is :off_duty
+      or rules.has_time_for(request, chosen.person, chosen.source, request.vacancy.period))
 }
 
-proof fn listed_clash_is_true(
-  request: Request,
-  all_work: [Work],
-  chosen: Candidate,
-  others: [Work],
-  reason: Reason,
-) {
-  require chosen.person < request.people.size and lists_work(request, chosen.person, all_work)
-
-  spec own = rules.unbroken_duty_of(request, chosen.person, chosen.source)
-
-  require others == all_work.filter(work => not work.is_joined_to(chosen.source, own))
-  require rules.shift_of(request, chosen.person, chosen.source) == chosen.shift
-  require names_clash(reason, request, chosen, others)
-
-  spec hours = rules.whole_duty(request, chosen.person, chosen.source)
-  claim rules.is_true_clash(request, chosen.person, chosen.source, hours, reason)
-
-  if reason is :rest_before(clash) {
-    clear_of_all(
-      request,
-      chosen.person,
-      all_work,
-      chosen.source,
-      hours,
-      hours.start - clash.work.end,
-    )
-  } else if reason is :rest_after(clash) {
-    clear_of_all(
-      request,
-      chosen.person,
-      all_work,
-      chosen.source,
-      hours,
-      clash.work.start - hours.end,
-    )
-  }
+spec fn names_true_clash(request: Request, chosen: Candidate, reason: Reason) -> Bool {
+  duty = rules.whole_duty(request, chosen.person, chosen.source)
+  rules.is_true_clash(request, chosen.person, chosen.source, duty, reason)
 }
 
 // A person has at most one way to be free, since two would clash with each other.
