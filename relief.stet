@@ -3,7 +3,9 @@
 // A panic would leave the desk with no list at all.
 must not panic
 
-import ./src/availability { Candidate, Reason, Source, as_candidate, obstacle, why_unavailable }
+import ./src/availability {
+  Candidate, Reason, Source, all_candidates, available_among, obstacle, why_unavailable,
+}
 import ./src/calls { Call, CallOrder, Skip, Step, Way }
 import ./src/chains {
   Freed, are_all_valid, best_chain_extends_harmlessly, best_chain_offers_fairly, can_lend, free_up,
@@ -157,28 +159,9 @@ export fn call_order(request: Request) -> CallOrder fails Problem {
     no_spare_is_missed(request, calls, skipped, person, at)
   }
 
-  explanations = explain_all(roster, by_spare, by_extension, by_overtime, calls, skipped)
+  explanations =
+    explain_all(roster, candidates, by_spare, by_extension, by_overtime, calls, skipped)
   CallOrder { calls, skipped, explanations }
-}
-
-// Returns where each person would help from, by their position.
-fn all_candidates(roster: Roster) -> List<Candidate> {
-  claim are_all_chosen(roster.request, result)
-
-  List.filled_by(roster.request.people.size, person => as_candidate(roster, person))
-}
-
-spec fn are_all_chosen(request: Request, candidates: [Candidate]) -> Bool {
-  candidates.size == request.people.size and every person, candidate in candidates {
-    candidate.person == person and candidate.is_chosen(request)
-  }
-}
-
-fn available_among(roster: Roster, candidates: [Candidate]) -> List<Candidate> {
-  proved require are_all_chosen(roster.request, candidates)
-  claim every each: Candidate { result.has(each) == each.is_valid(roster.request) }
-
-  candidates.filter(candidate => why_unavailable(roster, candidate) is none)
 }
 
 fn call_for(

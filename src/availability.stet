@@ -99,8 +99,21 @@ pub fn Candidate.overtime_for(self, agreement: Agreement, period: Period) -> Lis
 
 // ---- The shift that a person would help from ----
 
+// Returns where each person would help from, by their position.
+pub fn all_candidates(roster: Roster) -> List<Candidate> {
+  claim are_all_chosen(roster.request, result)
+
+  List.filled_by(roster.request.people.size, person => as_candidate(roster, person))
+}
+
+pub spec fn are_all_chosen(request: Request, candidates: [Candidate]) -> Bool {
+  candidates.size == request.people.size and every person, candidate in candidates {
+    candidate.person == person and candidate.is_chosen(request)
+  }
+}
+
 // Picks a person's shift, if they have one that could serve, without asking whether they're free.
-pub fn as_candidate(roster: Roster, person: Size) -> Candidate {
+fn as_candidate(roster: Roster, person: Size) -> Candidate {
   proved require person < roster.request.people.size
   claim result.person == person and result.is_chosen(roster.request)
 
@@ -113,13 +126,6 @@ pub fn as_candidate(roster: Roster, person: Size) -> Candidate {
   proof is_preferred_as_listed(request, all_work, candidate)
   proof no_other_source_is_rested(request, candidate)
   candidate
-}
-
-// Tests whether a person has no shift to help from, and so is judged on a call-out.
-pub fn needs_calling_in(roster: Roster, person: Size) -> Bool {
-  proved require person < roster.request.people.size
-
-  as_candidate(roster, person).source is :off_duty
 }
 
 // Finds a shift that lasts for all of the vacancy. A spare who has taken a seat for those hours has
@@ -179,6 +185,13 @@ fn extendable_shift(request: Request, person: Size, all_work: [Work]) -> Candida
 }
 
 // ---- Whether they're free for the vacancy ----
+
+pub fn available_among(roster: Roster, candidates: [Candidate]) -> List<Candidate> {
+  proved require are_all_chosen(roster.request, candidates)
+  claim every each: Candidate { result.has(each) == each.is_valid(roster.request) }
+
+  candidates.filter(candidate => why_unavailable(roster, candidate) is none)
+}
 
 // Says what, if anything, rules a candidate out of the vacancy's hours, whatever the seat.
 pub fn why_unavailable(roster: Roster, candidate: Candidate) -> Reason? {

@@ -1,7 +1,7 @@
 // Puts each person's place into words. Times are given as lengths, since only the desk knows its
 // time zone.
 
-import ./availability { Clash, Source, needs_calling_in }
+import ./availability { Candidate, Clash, Reason, are_all_chosen }
 import ./calls { Call, Skip, Start, Step, Way }
 import ./chains { Freed, are_all_valid, backfill_period, can_take }
 import ./ranking { Rank, is_known_call, is_known_step, overtime_backfill, rank_of }
@@ -12,17 +12,22 @@ import ./rules
 // Returns an explanation for each person, by their position.
 pub fn explain_all(
   roster: Roster,
+  candidates: [Candidate],
   by_spare: Map<Size, Freed>,
   by_extension: Map<Size, Freed>,
   by_overtime: Map<Size, Freed>,
   calls: [Call],
   skipped: [Skip],
 ) -> List<Text> {
+  proved require are_all_chosen(roster.request, candidates)
   proved require are_all_valid(roster.request, :spare, by_spare)
   proved require are_all_valid(roster.request, :extension, by_extension)
   proved require are_all_valid(roster.request, :overtime, by_overtime)
   proved require every call in calls { is_known_call(roster.request, call) }
-  proved require every skip in skipped { skip.person < roster.request.people.size }
+  proved require every skip in skipped {
+    rules.is_true_reason(roster.request, skip.person, skip.reason)
+  }
+
   claim result.size == roster.request.people.size
 
   request = roster.request
@@ -36,7 +41,8 @@ pub fn explain_all(
   from_extensions = backfills_in(request, calls, :extension)
   from_overtime = backfills_in(request, calls, :moves_with_overtime)
   for skip in skipped {
-    var text = "{name(request, skip.person)} {why_skipped(roster, skip)}."
+    why = why_skipped(roster, candidates[skip.person], skip.reason)
+    var text = "{name(request, skip.person)} {why}."
     if first_calls.get(skip.person) is some(call) {
       text.add(" Is wanted as a backfill, first in call {call + 1}.")
     } else if by_spare.get(skip.person) is some(free)
@@ -208,34 +214,38 @@ fn why_ahead(request: Request, ahead: Size, place: Place, second: Rank) -> Text 
   }
 }
 
-fn why_skipped(roster: Roster, skip: Skip) -> Text {
-  proved require skip.person < roster.request.people.size
+fn why_skipped(roster: Roster, candidate: Candidate, reason: Reason) -> Text {
+  proved require if reason is :crew_short {
+    candidate.source is :seat(place) and rules.is_seat(roster.request, place)
+  }
 
   request = roster.request
   vacancy = request.vacancy.period
   rest = "the {length(request.agreement.min_rest.micros())} of rest that the agreement requires"
-  match skip.reason {
+  is_off_duty = candidate.source is :off_duty
+  match reason {
     :absent => "is the one who is absent"
     :declined => "has already said no, or couldn't be reached"
     :partial_shift(_) => "has a shift that covers only part of the vacancy"
     :already_working(clash) if clash.work.overlaps(vacancy) => "has other work at the same time"
-    :already_working(_) if needs_calling_in(roster, skip.person) =>
-      "has other work during their call-out"
+    :already_working(_) if is_off_duty => "has other work during their call-out"
     :already_working(_) => "has other work during their shift"
     :rest_before(clash) => "finishes work {length((clash.hours.start - clash.work.end).micros())} "
-      + "before {name_hours(roster, skip, clash)}, and wouldn't get {rest} before going on duty"
+      + "before {name_hours(vacancy, is_off_duty, clash)}, and wouldn't get {rest} before going on duty"
     :rest_after(clash) =>
       "starts work again {length((clash.work.start - clash.hours.end).micros())} "
-        + "after {name_hours(roster, skip, clash)}, and wouldn't get {rest} after coming off duty"
+        + "after {name_hours(vacancy, is_off_duty, clash)}, and wouldn't get {rest} after coming off duty"
     :on_leave(leave) if leave.overlaps(vacancy) => "is on leave during the vacancy"
-    :on_leave(_) if needs_calling_in(roster, skip.person) => "is on leave during their call-out"
+    :on_leave(_) if is_off_duty => "is on leave during their call-out"
     :on_leave(_) => "is on leave during the shift that would be extended"
     :too_long(duty) => "would have an extended duty that's too long for the agreement "
       + "({length(duty.length().micros())} against "
       + "{length(request.agreement.max_extended_duty.micros())})"
     :unqualified(need) => "lacks the qualification {need}, which the vacant seat needs"
-    :crew_short => "{why_not_lent(roster, skip.person)} at some point before its shift ends, "
-      + "so can't be moved"
+    :crew_short => {
+      :seat(place) = candidate.source else panic("only a seat's holder is skipped as crew short")
+      "{why_not_lent(roster, place)} at some point before its shift ends, so can't be moved"
+    }
     :no_backfill => "can't be moved, as there's no backfill within the agreement's limit of "
       + request.agreement.max_moves.with_noun("move", "moves")
       + ", leaving aside anyone who could take the vacant seat"
@@ -244,24 +254,19 @@ fn why_skipped(roster: Roster, skip: Skip) -> Text {
 
 // A crew that relies on cover lends nobody, even if everyone who is covering is there. The vacant
 // crew is short anyway, so that's never what stops one of its members.
-fn why_not_lent(roster: Roster, person: Size) -> Str {
-  proved require person < roster.request.people.size
+fn why_not_lent(roster: Roster, place: Place) -> Str {
+  proved require rules.is_seat(roster.request, place)
 
-  request = roster.request
-  for work in roster.work[person] {
-    :seat(place) = work.kind else continue
-    crew = request.crews[place.crew]
-    if not crew.shift.contains(request.vacancy.period) { continue }
-    if place.crew == roster.vacant.crew { return "will be away from their own seat" }
+  if place.crew == roster.vacant.crew { return "will be away from their own seat" }
 
-    period = backfill_period(request, place)
-    covers = crew.seats.flat_map(seat => seat.covers).filter(cover => cover.period.overlaps(period))
-    if not covers.is_empty() and not covers.any(cover => is_away_from(roster, cover, period)) {
-      return "is on a crew that would be short without cover"
-    }
+  period = backfill_period(roster.request, place)
+  seats = roster.request.crews[place.crew].seats
+  covers = seats.flat_map(seat => seat.covers).filter(cover => cover.period.overlaps(period))
+  if covers.is_empty() or covers.any(cover => is_away_from(roster, cover, period)) {
+    "is on a crew that's short of a qualified member"
+  } else {
+    "is on a crew that would be short without cover"
   }
-
-  "is on a crew that's short of a qualified member"
 }
 
 fn is_away_from(roster: Roster, cover: Cover, period: Period) -> Bool {
@@ -272,15 +277,13 @@ fn is_away_from(roster: Roster, cover: Cover, period: Period) -> Bool {
 }
 
 // Rest is measured from a person's shift or call-out, which may be longer than the vacancy.
-fn name_hours(roster: Roster, skip: Skip, clash: Clash) -> Str {
-  proved require skip.person < roster.request.people.size
-
+fn name_hours(vacancy: Period, is_off_duty: Bool, clash: Clash) -> Str {
   if clash.is_extended { return "their extended duty" }
-  if clash.hours == roster.request.vacancy.period { return "the vacancy" }
-  if not needs_calling_in(roster, skip.person) { return "their shift" }
+  if clash.hours == vacancy { return "the vacancy" }
+  if not is_off_duty { return "their shift" }
 
   // The minimum only moves a call-out's end.
-  if skip.reason is :rest_before(_) { "the vacancy" } else { "their call-out" }
+  if clash.work.end <= vacancy.start { "the vacancy" } else { "their call-out" }
 }
 
 // Returns the first call that each person has a step in.
