@@ -8,8 +8,8 @@ import ./src/availability {
 }
 import ./src/calls { Call, CallOrder, Skip, Step, Way }
 import ./src/chains {
-  Freed, are_all_valid, best_chain_extends_harmlessly, best_chain_offers_fairly, can_lend, free_up,
-  misses_nobody, rested_is_free, safe_chains_strip_no_crew, sound_call_fills_no_seat_twice,
+  Chains, Freed, best_chain_extends_harmlessly, best_chain_offers_fairly, can_lend, rested_is_free,
+  safe_chains_strip_no_crew, sound_call_fills_no_seat_twice,
 }
 import ./src/cover_proofs { no_cover_is_missed, no_spare_is_missed }
 import ./src/explain { explain_all }
@@ -118,13 +118,7 @@ export fn call_order(request: Request) -> CallOrder fails Problem {
 
   roster = Roster(request)
   candidates = all_candidates(roster)
-  available = available_among(roster, candidates)
-
-  // The searches are apart, since a chain with overtime or an extension may pass through someone
-  // whom a spare could free too, but only by more moves.
-  by_spare = free_up(roster, available, :spare)
-  by_extension = free_up(roster, available, :extension)
-  by_overtime = free_up(roster, available, :overtime)
+  chains = Chains(roster, available_among(roster, candidates))
   var calls = List<Call>(), skipped = List<Skip>()
   for person, candidate in candidates {
     invariant every each in 0..request.people.size {
@@ -132,7 +126,7 @@ export fn call_order(request: Request) -> CallOrder fails Problem {
         == if each < person { 1 } else { 0 }
     }
 
-    call = call_for(roster, by_spare, by_extension, by_overtime, candidate) catch reason {
+    call = call_for(roster, chains, candidate) catch reason {
       skipped.push(Skip { person, reason })
       continue
     }
@@ -159,26 +153,13 @@ export fn call_order(request: Request) -> CallOrder fails Problem {
     no_spare_is_missed(request, calls, skipped, person, at)
   }
 
-  explanations =
-    explain_all(roster, candidates, by_spare, by_extension, by_overtime, calls, skipped)
+  explanations = explain_all(roster, candidates, chains, calls, skipped)
   CallOrder { calls, skipped, explanations }
 }
 
-fn call_for(
-  roster: Roster,
-  by_spare: Map<Size, Freed>,
-  by_extension: Map<Size, Freed>,
-  by_overtime: Map<Size, Freed>,
-  candidate: Candidate,
-) -> Call fails Reason {
+fn call_for(roster: Roster, chains: Chains, candidate: Candidate) -> Call fails Reason {
   proved require candidate.is_chosen(roster.request) and rules.makes_sense(roster.request)
-  spec max_moves = roster.request.agreement.max_moves
-  proved require are_all_valid(roster.request, :spare, by_spare)
-  proved require misses_nobody(roster.request, :spare, by_spare, max_moves)
-  proved require are_all_valid(roster.request, :extension, by_extension)
-  proved require misses_nobody(roster.request, :extension, by_extension, max_moves)
-  proved require are_all_valid(roster.request, :overtime, by_overtime)
-  proved require misses_nobody(roster.request, :overtime, by_overtime, max_moves)
+  proved require chains.are_best(roster.request)
   claim if succeeds {
     result.person == candidate.person
       and rules.is_sound(roster.request, result)
@@ -204,10 +185,7 @@ fn call_for(
 
   free = if candidate.source is :seat(place) {
     if not can_lend(roster, place) { fail :crew_short }
-    by_spare.get(person)
-      else by_extension.get(person)
-      else by_overtime.get(person)
-      else fail :no_backfill
+    chains.first_for(person) else fail :no_backfill
   } else {
     Freed { candidate, steps: [] }
   }

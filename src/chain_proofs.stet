@@ -26,7 +26,7 @@ pub spec fn Freed.is_valid(self, request: Request, start: Start) -> Bool {
     and every step in @steps { step.person != @candidate.person }
 }
 
-pub spec fn are_all_valid(request: Request, start: Start, freed: Map<Size, Freed>) -> Bool {
+spec fn are_all_valid(request: Request, start: Start, freed: Map<Size, Freed>) -> Bool {
   every person, free in freed {
     free.candidate.person == person
       and free.is_valid(request, start)
@@ -215,7 +215,7 @@ proof fn first_able_is_fair(
 
 // ---- The search misses no chain ----
 
-pub spec fn is_settled(
+spec fn is_settled(
   request: Request,
   start: Start,
   freed: Map<Size, Freed>,
@@ -231,12 +231,7 @@ pub spec fn is_settled(
 }
 
 // Everyone who can be freed within this many moves has been.
-pub spec fn misses_nobody(
-  request: Request,
-  start: Start,
-  freed: Map<Size, Freed>,
-  moves: Int,
-) -> Bool {
+spec fn misses_nobody(request: Request, start: Start, freed: Map<Size, Freed>, moves: Int) -> Bool {
   every candidate: Candidate {
     if candidate.is_valid(request) { is_settled(request, start, freed, candidate, moves) }
   }

@@ -2,6 +2,7 @@
 
 part chain_proofs
 
+import arrays
 import ./availability {
   Candidate, can_extend, is_holder_away, is_only_candidate, is_properly_held, is_rested_for,
   obstacle, work_in_the_way,
@@ -107,9 +108,38 @@ fn can_start(request: Request, start: Start, candidate: Candidate) -> Bool {
   }
 }
 
+// Everyone who can be freed from each start. The searches are apart, since a chain with overtime or
+// an extension may pass through someone whom a spare could free too, but only by more moves.
+pub type Chains { by_start: [Map<Size, Freed>; 3] }
+
+pub fn Chains.new(roster: Roster, available: [Candidate]) -> Chains {
+  proved require every each: Candidate { available.has(each) == each.is_valid(roster.request) }
+  claim result.are_best(roster.request)
+
+  Chains { by_start: arrays.map(Start.all, start => free_up(roster, available, start)) }
+}
+
+// From each start, everyone who can be freed within the limit on moves has their best chain.
+pub spec fn Chains.are_best(self, request: Request) -> Bool {
+  every start: Start {
+    freed = @by_start[Int(start)]
+    are_all_valid(request, start, freed)
+      and misses_nobody(request, start, freed, request.agreement.max_moves)
+  }
+}
+
+pub fn Chains.get(self, start: Start, person: Size) -> read Freed? {
+  @by_start[Int(start)].get(person)
+}
+
+// Returns the person's chain from the earliest start that can free them.
+pub fn Chains.first_for(self, person: Size) -> read Freed? {
+  @get(:spare, person) else @get(:extension, person) else @get(:overtime, person)
+}
+
 // Returns everyone who can be freed by chains with this start, by their position. The search goes
 // outward, one move further in each round, so each person's first chain is their shortest.
-pub fn free_up(roster: Roster, candidates: [Candidate], start: Start) -> Map<Size, Freed> {
+fn free_up(roster: Roster, candidates: [Candidate], start: Start) -> Map<Size, Freed> {
   proved require every each: Candidate { candidates.has(each) == each.is_valid(roster.request) }
   claim are_all_valid(roster.request, start, result)
   claim misses_nobody(roster.request, start, result, roster.request.agreement.max_moves)

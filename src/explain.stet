@@ -3,7 +3,7 @@
 
 import ./availability { Candidate, Clash, Reason, are_all_chosen }
 import ./calls { Call, Skip, Start, Step, Way }
-import ./chains { Freed, are_all_valid, backfill_period, can_take }
+import ./chains { Chains, Freed, backfill_period, can_take }
 import ./ranking { Rank, is_known_call, is_known_step, overtime_backfill, rank_of }
 import ./request { Cover, Period, Place, Priority, Request }
 import ./roster { Roster }
@@ -13,16 +13,12 @@ import ./rules
 pub fn explain_all(
   roster: Roster,
   candidates: [Candidate],
-  by_spare: Map<Size, Freed>,
-  by_extension: Map<Size, Freed>,
-  by_overtime: Map<Size, Freed>,
+  chains: Chains,
   calls: [Call],
   skipped: [Skip],
 ) -> List<Text> {
   proved require are_all_chosen(roster.request, candidates)
-  proved require are_all_valid(roster.request, :spare, by_spare)
-  proved require are_all_valid(roster.request, :extension, by_extension)
-  proved require are_all_valid(roster.request, :overtime, by_overtime)
+  proved require chains.are_best(roster.request)
   proved require every call in calls { is_known_call(roster.request, call) }
   proved require every skip in skipped {
     rules.is_true_reason(roster.request, skip.person, skip.reason)
@@ -45,17 +41,17 @@ pub fn explain_all(
     var text = "{name(request, skip.person)} {why}."
     if first_calls.get(skip.person) is some(call) {
       text.add(" Is wanted as a backfill, first in call {call + 1}.")
-    } else if by_spare.get(skip.person) is some(free)
+    } else if chains.get(:spare, skip.person) is some(free)
         and place_in_line(roster, :spare, from_spares, free) is some(more) {
       text.add(" {more}")
-    } else if by_extension.get(skip.person) is some(free)
+    } else if chains.get(:extension, skip.person) is some(free)
         and place_in_line(roster, :extension, from_extensions, free) is some(more) {
       text.add(" {more}")
-    } else if by_extension.get(skip.person) is some(free)
+    } else if chains.get(:extension, skip.person) is some(free)
         and free.steps.is_empty()
         and place_in_line(roster, :extension, from_spares, free) is some(more) {
       text.add(" {more}")
-    } else if by_overtime.get(skip.person) is some(free)
+    } else if chains.get(:overtime, skip.person) is some(free)
         and place_in_line(roster, :overtime, from_overtime, free) is some(more) {
       text.add(" {more}")
     }
