@@ -7,8 +7,12 @@ import ./request { Period, Place }
 pub type Way = spare | moves | extension | overtime | moves_with_overtime
 
 // Who takes a chain's first step: an unextended spare, someone who is extended, or someone off
-// duty.
-pub type Start = spare | extension | overtime
+// duty. The column gives the way of a call that starts so, and goes on to move someone.
+pub table Start | way_with_moves: Way {
+  spare         | :moves
+  extension     | :extension
+  overtime      | :moves_with_overtime
+}
 
 // One person takes one seat.
 pub data Step {

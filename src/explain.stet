@@ -1,6 +1,7 @@
 // Puts each person's place into words. Times are given as lengths, since only the desk knows its
 // time zone.
 
+import arrays
 import ./availability { Candidate, Clash, Reason, are_all_chosen }
 import ./calls { Call, Skip, Start, Step, Way }
 import ./chains { Chains, Freed, backfill_period, can_take }
@@ -33,26 +34,13 @@ pub fn explain_all(
   }
 
   first_calls = first_call_of_each(calls)
-  from_spares = backfills_in(request, calls, :moves)
-  from_extensions = backfills_in(request, calls, :extension)
-  from_overtime = backfills_in(request, calls, :moves_with_overtime)
+  backfills = arrays.map(Start.all, start => backfills_in(request, calls, start.way_with_moves))
   for skip in skipped {
     why = why_skipped(roster, candidates[skip.person], skip.reason)
     var text = "{name(request, skip.person)} {why}."
     if first_calls.get(skip.person) is some(call) {
       text.add(" Is wanted as a backfill, first in call {call + 1}.")
-    } else if chains.get(:spare, skip.person) is some(free)
-        and place_in_line(roster, :spare, from_spares, free) is some(more) {
-      text.add(" {more}")
-    } else if chains.get(:extension, skip.person) is some(free)
-        and place_in_line(roster, :extension, from_extensions, free) is some(more) {
-      text.add(" {more}")
-    } else if chains.get(:extension, skip.person) is some(free)
-        and free.steps.is_empty()
-        and place_in_line(roster, :extension, from_spares, free) is some(more) {
-      text.add(" {more}")
-    } else if chains.get(:overtime, skip.person) is some(free)
-        and place_in_line(roster, :overtime, from_overtime, free) is some(more) {
+    } else if place_in_line(roster, chains, backfills, skip.person) is some(more) {
       text.add(" {more}")
     }
 
@@ -297,12 +285,12 @@ fn first_call_of_each(calls: [Call]) -> Map<Size, Size> {
 // Who was chosen to fill a seat, in the first call of one way that needs it, which is the shortest.
 data Backfill {
   person: Size,
-  way: Way,
+  place: Place,
   moves: Size,        // How many it takes to free them.
   later_moves: Size,  // How many the call makes once they're in the seat.
 }
 
-fn backfills_in(request: Request, calls: [Call], way: Way) -> Map<Place, Backfill> {
+fn backfills_in(request: Request, calls: [Call], way: Way) -> List<Backfill> {
   proved require every call in calls { is_known_call(request, call) }
   claim are_known_backfills(request, result)
 
@@ -313,50 +301,72 @@ fn backfills_in(request: Request, calls: [Call], way: Way) -> Map<Place, Backfil
     for moves, step in call.steps[..call.steps.size - 1] {
       if not backfills.has(step.to) {
         later_moves = call.steps.size - 1 - moves
-        backfills[step.to] = Backfill { person: step.person, way, moves, later_moves }
+        backfills[step.to] = Backfill { person: step.person, place: step.to, moves, later_moves }
       }
     }
   }
 
-  backfills
+  backfills.values()
 }
 
-// Someone who isn't in any call may still have been passed over as a backfill. The start is that
-// of their own chain.
+// Says whom a person comes after as a backfill, if they're in no call but could have been. The
+// backfills are given for each start.
 fn place_in_line(
   roster: Roster,
-  start: Start,
-  backfills: Map<Place, Backfill>,
-  free: Freed,
+  chains: Chains,
+  backfills: [List<Backfill>; 3],
+  person: Size,
 ) -> Text? {
+  proved require chains.are_best(roster.request)
+  proved require every each in backfills { are_known_backfills(roster.request, each) }
+
+  request = roster.request
+  for start in Start.all {
+    free = chains.get(start, person) else continue
+    ahead = first_replaceable(roster, start, free, backfills[Int(start)]) else continue
+    why = if ahead.moves < free.steps.size {
+      fewer_moves
+    } else {
+      why_ahead(request, ahead.person, ahead.place, rank_of(request, person, ahead.place))
+    }
+
+    return comes_after(request, ahead, why)
+  }
+
+  // Someone whose own shift could be extended to fill a seat lost it to an earlier way, if a chain
+  // from an unextended spare fills it. They're the only ones who are told of another way's calls.
+  extended = try chains.get(:extension, person)
+  if not extended.steps.is_empty() { return none }
+
+  ahead = try first_replaceable(roster, :extension, extended, backfills[Int(Start.spare)])
+  comes_after(request, ahead, why_way_is_ahead(:moves, :extension))
+}
+
+// Finds a backfill whose call would still work with this person, and their chain from this start.
+fn first_replaceable(
+  roster: Roster,
+  start: Start,
+  free: Freed,
+  backfills: [Backfill],
+) -> Backfill? {
   proved require are_known_backfills(roster.request, backfills)
     and free.candidate.person < roster.request.people.size
 
   request = roster.request
-  person = free.candidate.person
-  for place, backfill in backfills {
-    if not can_take(roster, start, free.candidate, place, backfill_period(request, place)) {
-      continue
-    }
+  backfills.first_where(backfill => {
+    place = backfill.place
+    can_take(roster, start, free.candidate, place, backfill_period(request, place))
+      and free.steps.size + backfill.later_moves <= request.agreement.max_moves
+      // Nobody can replace the person who has to move in order to free them.
+      and not free.steps.any(step => step.to == place)
+  })
+}
 
-    if free.steps.size + backfill.later_moves > request.agreement.max_moves { continue }
+fn comes_after(request: Request, backfill: Backfill, why: Str) -> Text {
+  proved require backfill.person < request.people.size and rules.is_seat(request, backfill.place)
 
-    // Nobody can replace the person who has to move in order to free them.
-    if free.steps.any(step => step.to == place) { continue }
-
-    why = if start is :extension and backfill.way is :moves {
-      why_way_is_ahead(:moves, :extension)
-    } else if backfill.moves < free.steps.size {
-      fewer_moves
-    } else {
-      why_ahead(request, backfill.person, place, rank_of(request, person, place))
-    }
-
-    return "As a backfill on {request.crews[place.crew].id}, "
-      + "comes after {name(request, backfill.person)}, {why}."
-  }
-
-  none
+  "As a backfill on {request.crews[backfill.place.crew].id}, "
+    + "comes after {name(request, backfill.person)}, {why}."
 }
 
 // Writes a number of microseconds as "12h" or "7h 30m". Nothing is rounded away.
@@ -371,8 +381,8 @@ fn length(micros: i128) -> Text {
 
 // ---- For the proofs: every person and seat that's named is in the request ----
 
-spec fn are_known_backfills(request: Request, backfills: Map<Place, Backfill>) -> Bool {
-  every place, backfill in backfills {
-    rules.is_seat(request, place) and backfill.person < request.people.size
+spec fn are_known_backfills(request: Request, backfills: [Backfill]) -> Bool {
+  every backfill in backfills {
+    rules.is_seat(request, backfill.place) and backfill.person < request.people.size
   }
 }
