@@ -8,7 +8,7 @@ part availability_proofs
 import ./request { Agreement, Period, Person, Place, Request }
 import ./roster { Roster }
 import ./rules
-import ./work { Work, lists_work }
+import ./work { Work, find_placement, find_work, is_work_of }
 
 // The shift that a person would help from.
 pub type Source =
@@ -117,71 +117,57 @@ fn as_candidate(roster: Roster, person: Size) -> Candidate {
   proved require person < roster.request.people.size
   claim result.person == person and result.is_chosen(roster.request)
 
-  request = roster.request
-  all_work = roster.work[person]
-  candidate = spanning_shift(request, person, all_work)
-    else extendable_shift(request, person, all_work)
+  candidate = spanning_shift(roster, person)
+    else extendable_shift(roster, person)
     else Candidate { person, source: :off_duty, shift: none }
-  proof would_help_as_listed(request, all_work, candidate)
-  proof is_preferred_as_listed(request, all_work, candidate)
-  proof no_other_source_is_rested(request, candidate)
+  proof no_other_source_is_rested(roster.request, candidate)
   candidate
 }
 
 // Finds a shift that lasts for all of the vacancy. A spare who has taken a seat for those hours has
 // two, in one unbroken duty, and can only help by leaving the seat.
-fn spanning_shift(request: Request, person: Size, all_work: [Work]) -> Candidate? {
-  proved require person < request.people.size
+fn spanning_shift(roster: Roster, person: Size) -> Candidate? {
+  proved require person < roster.request.people.size
   claim if result is some(found) {
-    found.person == person
-      and is_listed_to_span(request, all_work, found)
-      and (found.source is :seat(_) or has_no_seat_in_duty(request, person, all_work))
+    found.person == person and is_preferred(roster.request, found)
   } else {
-    has_none_to_span(request, all_work)
+    not rules.has_spanning_shift(roster.request, person)
   }
 
-  who = request.people[person]
-  shifts = all_work.filter(
-    work => work.source() is not none and work.period.contains(request.vacancy.period)
-  )
-  taken_seat = shifts.first_where(
-    work => work.kind is :seat(_) and who.unbroken_duty_around(work.period) is not none
-  )
-  shift = try (taken_seat else shifts.first())
+  vacancy = roster.request.vacancy.period
+  taken_seat = find_work(roster, person, work => {
+    work.kind is :seat(_)
+      and work.period.contains(vacancy)
+      and roster.request.people[person].unbroken_duty_around(work.period) is not none
+  })
+
+  shift = taken_seat
+    else find_work(roster, person, work => work.is_shift() and work.period.contains(vacancy))
+    else return none
   Candidate { person, source: try shift.source(), shift: shift.period }
 }
 
-// Finds a shift that the person could come in early for, or stay on after, to cover the vacancy.
-// A spare shift comes before a seat in the same unbroken duty. Any others would rule each other
-// out.
-fn extendable_shift(request: Request, person: Size, all_work: [Work]) -> Candidate? {
-  proved require request.agreement.max_extended_duty >= 0s
+// Finds a shift that the person could come in early for, or stay on after, to cover the vacancy. A
+// spare shift is found before a seat in the same unbroken duty. Any others rule each other out.
+fn extendable_shift(roster: Roster, person: Size) -> Candidate? {
+  proved require person < roster.request.people.size
+  proved require not rules.has_spanning_shift(roster.request, person)
   claim if result is some(found) {
-    found.person == person
-      and is_listed_to_extend(request, all_work, found)
-      and (found.source is :spare(_) or has_no_spare_to_extend(request, all_work))
+    found.person == person and is_preferred(roster.request, found)
   } else {
-    has_none_to_extend(request, all_work)
+    not rules.has_extendable_shift(roster.request, person)
   }
 
-  if request.agreement.max_extended_duty == 0s { return none }
+  if roster.request.agreement.max_extended_duty == 0s { return none }
 
-  vacancy = request.vacancy.period
-  for work in all_work {
-    if work.kind is :spare(at) and work.period.touches(vacancy) {
-      return Candidate { person, source: :spare(at), shift: work.period }
-    }
-  }
+  vacancy = roster.request.vacancy.period
+  shift = try find_work(roster, person, work => {
+    work.period.touches(vacancy)
+      and (work.kind is :spare(_) or (work.kind is :seat(_) and not work.period.overlaps(vacancy)))
+  })
 
-  for work in all_work {
-    if work.kind is :seat(place)
-        and work.period.touches(vacancy)
-        and not work.period.overlaps(vacancy) {
-      return Candidate { person, source: :kept_seat(place), shift: work.period }
-    }
-  }
-
-  none
+  source: Source = if shift.kind is :seat(place) { :kept_seat(place) } else { try shift.source() }
+  Candidate { person, source, shift: shift.period }
 }
 
 // ---- Whether they're free for the vacancy ----
@@ -244,24 +230,18 @@ fn why_busy(roster: Roster, candidate: Candidate) -> Reason? {
   request = roster.request
   vacancy = request.vacancy.period
   duty = candidate.whole_duty(request, vacancy)
-  unbroken = candidate.unbroken_duty(request)
-  all_work = roster.work[candidate.person]
-  proof clear_of_all(request, candidate.person, all_work, candidate.source, duty, 0s)
 
-  // The first of the work that overlaps the duty is named, unless some matters more.
+  // Of all the work that overlaps the duty, the first is named, unless some matters more.
   foremost = if candidate.source is :off_duty {
-    work_during(roster, candidate.person, vacancy)  // The rest only overlaps the call-out's end.
-  } else if unbroken is not none {
-    work_in_the_way(roster, candidate, vacancy)  // The search below leaves out this duty's parts.
+    work_during(roster, candidate.person, vacancy)  // Any other is only at the call-out's end.
+  } else if candidate.unbroken_duty(request) is not none {
+    work_in_the_way(roster, candidate, vacancy)  // work_near leaves out the parts of that duty.
   } else {
     none
   }
 
-  work = try (foremost else all_work.first_where(
-    each => each.period.overlaps(duty) and not each.is_joined_to(candidate.source, unbroken)
-  ))
-
-  if candidate.source is :off_duty and work.source() is not none and work.period.overlaps(vacancy) {
+  work = try (foremost else work_near(roster, candidate, duty, 0s))
+  if candidate.source is :off_duty and work.is_shift() and work.period.overlaps(vacancy) {
     return :partial_shift(work.period)
   }
 
@@ -276,18 +256,11 @@ fn why_unrested(roster: Roster, candidate: Candidate) -> Reason? {
   claim if result is some(reason) { names_true_clash(roster.request, candidate, reason) }
 
   request = roster.request
-  min_rest = request.agreement.min_rest
   duty = candidate.whole_duty(request, request.vacancy.period)
-  unbroken = candidate.unbroken_duty(request)
-  all_work = roster.work[candidate.person]
-  proof clear_of_all(request, candidate.person, all_work, candidate.source, duty, 0s)
-  proof clear_of_all(request, candidate.person, all_work, candidate.source, duty, min_rest)
-
-  others = all_work.filter(work => not work.is_joined_to(candidate.source, unbroken))
-  nearest = try others.min_by(work => gap_between(work.period, duty))
-  gap = gap_between(nearest.period, duty)
-  proof clear_of_all(request, candidate.person, all_work, candidate.source, duty, gap)
-  if gap >= min_rest { return none }
+  var nearest = try work_near(roster, candidate, duty, request.agreement.min_rest)
+  while work_near(roster, candidate, duty, gap_between(nearest.period, duty)) is some(nearer) {
+    nearest = nearer
+  }
 
   clash = candidate.clash_with(request, nearest)
   if nearest.period.end <= duty.start { :rest_before(clash) } else { :rest_after(clash) }
@@ -300,14 +273,6 @@ fn Candidate.clash_with(self, request: Request, work: Work) -> Clash {
   hours = @whole_duty(request, vacancy)
   Clash { work: work.period, hours, is_extended: @is_extended_by(vacancy) }
 }
-
-fn work_during(roster: Roster, person: Size, period: Period) -> Work? {
-  proved require person < roster.request.people.size
-
-  roster.work[person].first_where(work => work.period.overlaps(period))
-}
-
-fn gap_between(a: Period, b: Period) -> Duration { max(a.start - b.end, b.start - a.end) }
 
 // ---- Whether they could hold a seat, for a step that may outlast the vacancy ----
 
@@ -357,27 +322,11 @@ pub fn work_in_the_way(roster: Roster, candidate: Candidate, period: Period) -> 
   work_elsewhere(roster, candidate.person, candidate.source, hours)
 }
 
-// Finds another seat, a cover or other work that a person has during these hours.
-fn work_elsewhere(roster: Roster, person: Size, source: Source, hours: Period) -> Work? {
-  proved require person < roster.request.people.size
-  claim (result is none) == rules.is_free(roster.request, person, source, hours)
-
-  roster.work[person].first_where(work => work.period.overlaps(hours) and work.is_away_from(source))
-}
-
 // Tests whether a candidate would have their rest before and after a longer duty.
 pub fn is_rested_for(roster: Roster, candidate: Candidate, duty: Period) -> Bool {
   proved require candidate.person < roster.request.people.size
-  spec rest = roster.request.agreement.min_rest
-  claim if rules.shift_of(roster.request, candidate.person, candidate.source) == candidate.shift {
-    result == rules.is_clear(roster.request, candidate.person, candidate.source, duty, rest)
-  }
 
-  unbroken = candidate.unbroken_duty(roster.request)
-  roster.work[candidate.person].all(work => {
-    gap_between(work.period, duty) >= roster.request.agreement.min_rest
-      or work.is_joined_to(candidate.source, unbroken)
-  })
+  work_near(roster, candidate, duty, roster.request.agreement.min_rest) is none
 }
 
 // Says what, if anything, keeps a person from holding a seat for a period.
@@ -420,14 +369,51 @@ pub fn is_properly_held(roster: Roster, place: Place, period: Period) -> Bool {
 
   id = roster.request.seat(place).holder else return false
   holder = roster.positions[id]
-  all_work = roster.work[holder]
-  proof clear_of_all(roster.request, holder, all_work, :seat(place), period, 0s)
+  seated = Candidate {
+    person: holder,
+    source: :seat(place),
+    shift: roster.request.crews[place.crew].shift,
+  }
 
-  unbroken =
-    roster.request.people[holder].unbroken_duty_around(roster.request.crews[place.crew].shift)
   obstacle(roster.request, holder, place, period) is none
     and work_elsewhere(roster, holder, :seat(place), period) is none
-    and all_work.all(
-      work => work.is_joined_to(:seat(place), unbroken) or not work.period.overlaps(period)
-    )
+    and work_near(roster, seated, period, 0s) is none
 }
+
+// ---- Searches of a person's work ----
+
+fn work_during(roster: Roster, person: Size, hours: Period) -> Work? {
+  proved require person < roster.request.people.size
+
+  find_work(roster, person, work => work.period.overlaps(hours))
+}
+
+// Finds another seat, a cover or other work that a person has during these hours.
+fn work_elsewhere(roster: Roster, person: Size, source: Source, hours: Period) -> Work? {
+  proved require person < roster.request.people.size
+  claim (result is none) == rules.is_free(roster.request, person, source, hours)
+
+  find_placement(
+    roster,
+    person,
+    work => work.period.overlaps(hours) and not work.is_shift_of(source),
+  )
+}
+
+// Finds work that's less than a gap from the hours, apart from what's joined to the candidate's
+// shift. With no gap, that's work which overlaps them.
+fn work_near(roster: Roster, candidate: Candidate, hours: Period, gap: Duration) -> Work? {
+  proved require candidate.person < roster.request.people.size
+  claim if rules.shift_of(roster.request, candidate.person, candidate.source) == candidate.shift {
+    (result is none)
+      == rules.is_clear(roster.request, candidate.person, candidate.source, hours, gap)
+  }
+
+  unbroken = candidate.unbroken_duty(roster.request)
+  find_work(roster, candidate.person, work => {
+    gap_between(work.period, hours) < gap and not work.is_joined_to(candidate.source, unbroken)
+  })
+}
+
+// This is negative if they overlap.
+fn gap_between(a: Period, b: Period) -> Duration { max(a.start - b.end, b.start - a.end) }

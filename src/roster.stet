@@ -2,7 +2,6 @@
 
 import ./request { Cover, Crew, Period, Person, Place, Request, Seat }
 import ./rules
-import ./work { Work, list_work, lists_work }
 
 // Why a request is refused. Guessing at any of these could send out the wrong person.
 pub type Problem =
@@ -52,8 +51,11 @@ pub type Roster {
   // Each person's position in the request, by their id.
   pub readonly positions: Map<Text, Size>,
 
-  // Each person's work, by their position.
-  pub readonly work: List<List<Work>>,
+  // The seats that each person holds, by their position.
+  pub readonly seats_held: List<List<Place>>,
+
+  // The hours that each person has agreed to cover, by their position.
+  pub readonly hours_covered: List<List<Period>>,
 }
   claim @request.agreement.min_rest > 0s and @request.agreement.max_moves >= 0
   claim @request.agreement.max_extended_duty >= 0s and rules.is_sensible_call_out(@request)
@@ -62,7 +64,8 @@ pub type Roster {
   claim rules.are_sensible_crews(@request.crews) and rules.are_holders_known(@request)
   claim rules.are_sensible_people(@request.people)
   claim indexes_people(@request.people, @positions)
-  claim indexes_work(@request, @work)
+  claim indexes_seats(@request, @seats_held)
+  claim indexes_covers(@request, @hours_covered)
 
 spec fn indexes_people(people: [Person], positions: Map<Text, Size>) -> Bool {
   (every id, at in positions { at < people.size and people[at].id == id })
@@ -83,11 +86,6 @@ spec fn indexes_covers(request: Request, hours_covered: [List<Period>]) -> Bool 
       periods.has(period) == rules.is_covering(request, person, period)
     }
   }
-}
-
-spec fn indexes_work(request: Request, work: [List<Work>]) -> Bool {
-  work.size == request.people.size
-    and every person, all_work in work { lists_work(request, person, all_work) }
 }
 
 pub fn Roster.new(request: Request) -> Roster fails Problem {
@@ -117,8 +115,8 @@ pub fn Roster.new(request: Request) -> Roster fails Problem {
   vacant = find_vacant_seat(request)
   if changes_hands(request.seat(vacant), request.vacancy.period) { fail :seat_changes_hands }
 
-  work = index_work(request, seats_held, index_covers(request, positions))
-  Roster { request, vacant, positions, work }
+  hours_covered = index_covers(request, positions)
+  Roster { request, vacant, positions, seats_held, hours_covered }
 }
 
 fn index_people(people: [Person]) -> Map<Text, Size> fails Problem {
@@ -235,22 +233,6 @@ fn index_covers(request: Request, positions: Map<Text, Size>) -> List<List<Perio
   }
 
   hours_covered
-}
-
-fn index_work(
-  request: Request,
-  seats_held: [List<Place>],
-  hours_covered: [List<Period>],
-) -> List<List<Work>> {
-  proved require indexes_seats(request, seats_held) and indexes_covers(request, hours_covered)
-  claim indexes_work(request, result)
-
-  var work = List<List<Work>>()
-  for person in 0..request.people.size {
-    work.push(list_work(request, person, seats_held[person], hours_covered[person]))
-  }
-
-  work
 }
 
 // A seat can only change hands as a cover starts or ends.

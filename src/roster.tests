@@ -6,11 +6,8 @@ test "the vacant seat and each person's seats are found" {
   roster = Roster(request)
   expect roster.vacant == Place { crew: 1, seat: 0 }
   expect roster.positions.get("Pat") == 2
-  expect roster.work[0].is_empty()
-  expect roster.work[2] == [
-    Work { period: hours(7, 19), kind: :seat(Place { crew: 0, seat: 0 }) },
-    Work { period: hours(7, 19), kind: :seat(Place { crew: 1, seat: 1 }) },
-  ]
+  expect roster.seats_held[0].is_empty()
+  expect roster.seats_held[2] == [Place { crew: 0, seat: 0 }, Place { crew: 1, seat: 1 }]
 }
 
 test "an id can't be used twice" {
@@ -86,7 +83,7 @@ test "the minimum call-out can't be negative, or end after the last time that th
 test "a cover is by someone who is known, for all or part of the shift" {
   var request = sick_call([emt("Ann")])
   request.crews[0].seats[1].covers = [Cover { person: "Ann", period: hours(7, 19) }]
-  expect Roster(request).work[0] == [Work { period: hours(7, 19), kind: :committed }]
+  expect Roster(request).hours_covered[0] == [hours(7, 19)]
 
   request.crews[0].seats[1].covers[0].period = each(hours(6, 19), hours(7, 20), hours(9, 9))
   expect Roster(request) fails :bad_cover_period("M1")

@@ -1,7 +1,8 @@
-// Puts all of a person's work in one list, which every check of their hours goes through.
+// A person's work, and the one search of it that every check of their hours goes through.
 
 import ./availability { Source }
 import ./request { Period, Place, Request }
+import ./roster { Roster }
 import ./rules
 
 pub type Kind =
@@ -21,6 +22,8 @@ pub fn Work.source(self) -> Source? {
   }
 }
 
+pub fn Work.is_shift(self) -> Bool { @kind is :spare(_) | :seat(_) }
+
 // A seat is the same work whether it's left or kept.
 pub fn Work.is_shift_of(self, source: Source) -> Bool {
   match source {
@@ -39,64 +42,39 @@ pub fn Work.is_joined_to(self, source: Source, unbroken: Period?) -> Bool {
       and (@kind is not :spare(_) or source is :seat(_)))
 }
 
-// Tests whether this has the person somewhere other than the source. Just being on duty doesn't.
-pub fn Work.is_away_from(self, source: Source) -> Bool {
-  @kind is :seat(_) | :committed and not @is_shift_of(source)
-}
+// Finds the first of a person's work that passes a test. The order decides which work a skip names.
+// It may be asked for every person and seat, and a list of Work would take twice as long to search.
+pub fn find_work(roster: Roster, person: Size, test: pure fn(Work) -> Bool) -> Work? {
+  proved require person < roster.request.people.size
 
-// Lists a person's work, given the seats that they hold and the hours that they've agreed to cover.
-// The order matters, since a skip names the first work that's in the way.
-pub fn list_work(request: Request, person: Size, seats: [Place], covers: [Period]) -> List<Work> {
-  proved require person < request.people.size
-  proved require every place: Place { seats.has(place) == rules.is_held_by(request, place, person) }
-  proved require every period: Period {
-    covers.has(period) == rules.is_covering(request, person, period)
-  }
-
-  claim lists_work(request, person, result)
-
-  who = request.people[person]
-  var all_work = List<Work>()
+  who = roster.request.people[person]
   for at, shift in who.spare_shifts {
-    all_work.push(Work { period: who.spare_hours(shift), kind: :spare(at) })
+    work = Work { period: who.spare_hours(shift), kind: :spare(at) }
+    if test(work) { return work }
   }
 
-  for place in seats {
-    all_work.push(Work { period: request.crews[place.crew].shift, kind: :seat(place) })
-  }
-
-  for period in who.other_work { all_work.push(Work { period, kind: :committed }) }
-  for period in covers { all_work.push(Work { period, kind: :committed }) }
-  for period in who.unbroken_duties { all_work.push(Work { period, kind: :unbroken_duty }) }
-
-  // Each direction is much quicker to prove on its own.
-  prove every work in all_work { is_work_of(request, person, work) }
-  prove every at, shift in who.spare_shifts {
-    all_work.has(Work {
-      period: rules.unbroken_duty_around(who, shift) else shift,
-      kind: :spare(at),
-    })
-  }
-
-  prove every place in seats {
-    all_work.has(Work { period: request.crews[place.crew].shift, kind: :seat(place) })
-  }
-
-  prove every period in who.other_work { all_work.has(Work { period, kind: :committed }) }
-  prove every period in covers { all_work.has(Work { period, kind: :committed }) }
-  prove every period in who.unbroken_duties { all_work.has(Work { period, kind: :unbroken_duty }) }
-  prove every work: Work {
-    if is_work_of(request, person, work) { all_work.has(work) }
-  }
-
-  all_work
+  find_placement(roster, person, test) else first_of(who.unbroken_duties, :unbroken_duty, test)
 }
 
-pub spec fn lists_work(request: Request, person: Size, all_work: [Work]) -> Bool {
-  every work: Work { all_work.has(work) == is_work_of(request, person, work) }
+// Searches just the work that has a person in one place: their seats, other work and covers.
+pub fn find_placement(roster: Roster, person: Size, test: pure fn(Work) -> Bool) -> Work? {
+  proved require person < roster.request.people.size
+
+  for place in roster.seats_held[person] {
+    work = Work { period: roster.request.crews[place.crew].shift, kind: :seat(place) }
+    if test(work) { return work }
+  }
+
+  first_of(roster.request.people[person].other_work, :committed, test)
+    else first_of(roster.hours_covered[person], :committed, test)
 }
 
-spec fn is_work_of(request: Request, person: Size, work: Work) -> Bool {
+fn first_of(periods: [Period], kind: Kind, test: pure fn(Work) -> Bool) -> Work? {
+  period = try periods.first_where(each => test(Work { period: each, kind }))
+  Work { period, kind }
+}
+
+pub spec fn is_work_of(request: Request, person: Size, work: Work) -> Bool {
   person < request.people.size and match work.kind {
     :spare(at) => rules.shift_of(request, person, :spare(at)) == work.period
     :seat(place) => rules.shift_of(request, person, :seat(place)) == work.period
