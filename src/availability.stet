@@ -134,11 +134,13 @@ fn spanning_shift(roster: Roster, person: Size) -> Candidate? {
     not rules.has_spanning_shift(roster.request, person)
   }
 
+  proof all_work_is_searched(roster.request, person)
   vacancy = roster.request.vacancy.period
+  who = roster.request.people[person]
   taken_seat = find_work(roster, person, work => {
     work.kind is :seat(_)
       and work.period.contains(vacancy)
-      and roster.request.people[person].unbroken_duty_around(work.period) is not none
+      and who.unbroken_duty_around(work.period) is not none
   })
 
   shift = taken_seat
@@ -160,6 +162,7 @@ fn extendable_shift(roster: Roster, person: Size) -> Candidate? {
 
   if roster.request.agreement.max_extended_duty == 0s { return none }
 
+  proof all_work_is_searched(roster.request, person)
   vacancy = roster.request.vacancy.period
   shift = try find_work(roster, person, work => {
     work.period.touches(vacancy)
@@ -175,6 +178,10 @@ fn extendable_shift(roster: Roster, person: Size) -> Candidate? {
 pub fn available_among(roster: Roster, candidates: [Candidate]) -> List<Candidate> {
   proved require are_all_chosen(roster.request, candidates)
   claim every each: Candidate { result.has(each) == each.is_valid(roster.request) }
+
+  prove every each: Candidate {
+    if each.is_valid(roster.request) { candidates[each.person] == each }
+  }
 
   candidates.filter(candidate => why_unavailable(roster, candidate) is none)
 }
@@ -259,6 +266,9 @@ fn why_unrested(roster: Roster, candidate: Candidate) -> Reason? {
   duty = candidate.whole_duty(request, request.vacancy.period)
   var nearest = try work_near(roster, candidate, duty, request.agreement.min_rest)
   while work_near(roster, candidate, duty, gap_between(nearest.period, duty)) is some(nearer) {
+    invariant is_other_work(request, candidate.person, candidate.source, nearest)
+    invariant 0s <= gap_between(nearest.period, duty) < request.agreement.min_rest
+
     nearest = nearer
   }
 
@@ -392,6 +402,10 @@ fn work_during(roster: Roster, person: Size, hours: Period) -> Work? {
 fn work_elsewhere(roster: Roster, person: Size, source: Source, hours: Period) -> Work? {
   proved require person < roster.request.people.size
   claim (result is none) == rules.is_free(roster.request, person, source, hours)
+  claim if result is some(work) {
+    is_other_work(roster.request, person, source, work)
+      and not rules.are_apart(work.period, hours, 0s)
+  }
 
   find_placement(
     roster,
@@ -409,6 +423,13 @@ fn work_near(roster: Roster, candidate: Candidate, hours: Period, gap: Duration)
       == rules.is_clear(roster.request, candidate.person, candidate.source, hours, gap)
   }
 
+  claim if result is some(work) {
+    is_other_work(roster.request, candidate.person, candidate.source, work)
+      and not work.is_joined_to(candidate.source, candidate.unbroken_duty(roster.request))
+      and not rules.are_apart(work.period, hours, gap)
+  }
+
+  proof all_work_is_searched(roster.request, candidate.person)
   unbroken = candidate.unbroken_duty(roster.request)
   find_work(roster, candidate.person, work => {
     gap_between(work.period, hours) < gap and not work.is_joined_to(candidate.source, unbroken)

@@ -32,6 +32,41 @@ proof fn no_other_source_is_rested(request: Request, chosen: Candidate) {
   }
 }
 
+// It's work of the person's, other than the source's own shift.
+spec fn is_other_work(request: Request, person: Size, source: Source, work: Work) -> Bool {
+  is_work_of(request, person, work) and not work.is_shift_of(source)
+}
+
+// Everything that the rules count as a person's work is a Work of theirs.
+proof fn all_work_is_searched(request: Request, person: Size) {
+  require person < request.people.size
+
+  spec who = request.people[person]
+  claim every at, shift in who.spare_shifts {
+    period = rules.unbroken_duty_around(who, shift) else shift
+    is_work_of(request, person, Work { period, kind: :spare(at) })
+  }
+
+  claim every place: Place {
+    if rules.is_held_by(request, place, person) {
+      is_work_of(request, person, Work {
+        period: request.crews[place.crew].shift,
+        kind: :seat(place),
+      })
+    }
+  }
+
+  claim every period: Period {
+    if rules.is_committed(request, person, period) {
+      is_work_of(request, person, Work { period, kind: :committed })
+    }
+  }
+
+  claim every period in who.unbroken_duties {
+    is_work_of(request, person, Work { period, kind: :unbroken_duty })
+  }
+}
+
 // The candidate's whole duty in the vacant seat is at least this far from their other work.
 spec fn has_gap(request: Request, chosen: Candidate, gap: Duration) -> Bool {
   duty = rules.whole_duty(request, chosen.person, chosen.source)

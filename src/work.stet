@@ -46,6 +46,19 @@ pub fn Work.is_joined_to(self, source: Source, unbroken: Period?) -> Bool {
 // It may be asked for every person and seat, and a list of Work would take twice as long to search.
 pub fn find_work(roster: Roster, person: Size, test: pure fn(Work) -> Bool) -> Work? {
   proved require person < roster.request.people.size
+  claim if result is some(work) { is_work_of(roster.request, person, work) and test(work) }
+  claim if result is none {
+    every work: Work {
+      if is_work_of(roster.request, person, work) { not test(work) }
+    }
+  }
+
+  // Spare shifts come first.
+  claim if result is some(found) and found.kind is not :spare(_) {
+    every work: Work {
+      if work.kind is :spare(_) and is_work_of(roster.request, person, work) { not test(work) }
+    }
+  }
 
   who = roster.request.people[person]
   for at, shift in who.spare_shifts {
