@@ -8,8 +8,8 @@ import ./src/availability {
 }
 import ./src/calls { Call, CallOrder, Skip, Step, Way }
 import ./src/chains {
-  Chains, Freed, best_chain_extends_harmlessly, best_chain_offers_fairly, can_lend, rested_is_free,
-  safe_chains_strip_no_crew, sound_call_fills_no_seat_twice,
+  Chains, Freed, best_chain_offers_fairly, can_lend, rested_is_free, safe_chains_strip_no_crew,
+  safe_step_extends_harmlessly, sound_call_fills_no_seat_twice,
 }
 import ./src/cover_proofs { no_cover_is_missed, no_spare_is_missed }
 import ./src/explain { explain_all }
@@ -18,19 +18,21 @@ import ./src/request { Place, Request }
 import ./src/roster { Problem, Roster }
 import ./src/rules
 
-// Returns whom to call, in order, and why each other person is skipped.
+// Returns whom to call, in order, and why each other person is skipped. The claims follow the
+// numbered rules in NOTES.md, and src/rules.stet defines their terms.
 export fn call_order(request: Request) -> CallOrder fails Problem {
+  // Bad requests are refused, and no others.
   claim succeeds == rules.makes_sense(request)
 
-  // Each call covers the vacancy with rested, qualified people, and strips no other ambulance.
+  // ---- Rules 1 to 3: every call is safe ----
+
+  // It covers the vacancy and strips no other ambulance (1). Everyone in it is rested (2), and is
+  // qualified, has no leave and may be asked (3).
   claim if succeeds {
     every call in result.calls { rules.is_sound(request, call) }
   }
 
-  // No seat is filled twice, and nobody is moved out of one that they'll be away from.
-  claim if succeeds {
-    every call in result.calls { rules.fills_no_seat_twice(request, call) }
-  }
+  // ---- Rule 4: nobody and no seat is booked twice ----
 
   // Nobody is put in two places at once, even within one unbroken duty.
   claim if succeeds {
@@ -41,32 +43,17 @@ export fn call_order(request: Request) -> CallOrder fails Problem {
     }
   }
 
-  // A chain starts from a spare if it can, and else by extension. Each seat is backfilled with the
-  // fewest moves, and then by whoever ranks first for it.
+  // No seat is filled twice, and nobody is moved out of one that they'll be away from.
   claim if succeeds {
-    every call in result.calls { rules.has_best_chain(request, call) }
+    every call in result.calls { rules.fills_no_seat_twice(request, call) }
   }
 
-  // Overtime as a backfill costs nobody their rest, or their turn.
-  claim if succeeds {
-    every call in result.calls { rules.is_harmless_overtime(request, call) }
-  }
+  // ---- Rule 5: extensions and call-outs keep to the agreement ----
 
-  // Nobody is called in for less than the minimum, or stays on for it at the cost of rest or leave.
+  // No extension makes a duty too long, or costs anyone their rest (2) or their leave (3).
   claim if succeeds {
     every call in result.calls {
-      every step in call.steps { rules.is_harmless_call_out(request, step) }
-    }
-  }
-
-  // No extension makes a duty too long, or costs anyone their rest, their leave or their turn.
-  claim if succeeds {
-    every call in result.calls { rules.is_harmless_extension(request, call) }
-  }
-
-  claim if succeeds {
-    every call in result.calls {
-      every step in call.steps { rules.lists_its_overtime(request, step) }
+      every step in call.steps { rules.is_harmless_extension(request, step) }
     }
   }
 
@@ -76,13 +63,44 @@ export fn call_order(request: Request) -> CallOrder fails Problem {
       and every skip in result.skipped { skip.reason is not :too_long(_) }
   }
 
+  // Nobody is called in for less than the minimum, or at the cost of their rest (2) or leave (3).
+  claim if succeeds {
+    every call in result.calls {
+      every step in call.steps { rules.is_harmless_call_out(request, step) }
+    }
+  }
+
+  // A step's overtime is just the hours outside the person's shift, or else their whole call-out.
+  claim if succeeds {
+    every call in result.calls {
+      every step in call.steps { rules.lists_its_overtime(request, step) }
+    }
+  }
+
+  // ---- Rule 6: the order is the agreement's ----
+
+  // Calls go by their way, then by fewest moves, and then by rank.
   claim if succeeds {
     every vacant: Place {
       if rules.is_vacant_seat(request, vacant) { rules.are_in_order(request, vacant, result.calls) }
     }
   }
 
-  // Everyone is called or skipped, once, and the reason for a skip is true.
+  // A chain starts from a spare if it can, and else by extension. Each seat is backfilled with the
+  // fewest moves, and then by whoever ranks first for it.
+  claim if succeeds {
+    every call in result.calls { rules.has_best_chain(request, call) }
+  }
+
+  // Only a call's first step is overtime or an extension, and as a backfill it costs nobody their
+  // turn.
+  claim if succeeds {
+    every call in result.calls { rules.offers_overtime_in_turn(request, call) }
+  }
+
+  // ---- Rule 7: nobody is passed over without a true reason ----
+
+  // Everyone is called or skipped, once.
   claim if succeeds {
     every person in 0..request.people.size {
       result.calls.count(call => call.person == person)
@@ -91,10 +109,15 @@ export fn call_order(request: Request) -> CallOrder fails Problem {
     }
   }
 
-  claim if succeeds { result.explanations.size == request.people.size }
+  // The reason for each skip is true.
   claim if succeeds {
     every skip in result.skipped { rules.is_true_reason(request, skip.person, skip.reason) }
   }
+
+  // Everyone has an explanation. Its words are only tested.
+  claim if succeeds { result.explanations.size == request.people.size }
+
+  // ---- Rule 8: no cover is missed ----
 
   // The ambulance is never left short, or sent to overtime, while there's a safe way not to be.
   claim if succeeds {
@@ -165,10 +188,10 @@ fn call_for(roster: Roster, chains: Chains, candidate: Candidate) -> Call fails 
       and rules.is_sound(roster.request, result)
       and rules.fills_no_seat_twice(roster.request, result)
       and rules.has_best_chain(roster.request, result)
-      and rules.is_harmless_overtime(roster.request, result)
-      and rules.is_harmless_extension(roster.request, result)
+      and rules.offers_overtime_in_turn(roster.request, result)
       and every step in result.steps {
         rules.lists_its_overtime(roster.request, step)
+          and rules.is_harmless_extension(roster.request, step)
           and rules.is_harmless_call_out(roster.request, step)
           and rules.is_free(roster.request, step.person, step.source, step.period)
       }
@@ -198,12 +221,15 @@ fn call_for(roster: Roster, chains: Chains, candidate: Candidate) -> Call fails 
     rested_is_free(roster.request, step)
   }
 
+  prove every step in steps { rules.is_harmless_extension(roster.request, step) } by {
+    safe_step_extends_harmlessly(roster.request, step)
+  }
+
   prove if steps.size >= 2 { rules.is_fair_offer(roster.request, steps[0]) } by {
     best_chain_offers_fairly(roster.request, steps)
   }
 
   call = Call { person, way: way_of(steps[0], steps.size > 1), steps }
-  proof best_chain_extends_harmlessly(roster.request, call)
   proof sound_call_fills_no_seat_twice(roster.request, call)
   call
 }

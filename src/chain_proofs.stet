@@ -460,11 +460,10 @@ pub proof fn best_chain_offers_fairly(request: Request, steps: [Step]) {
 
 // ---- An extension is harmless ----
 
-pub proof fn best_chain_extends_harmlessly(request: Request, call: Call) {
+pub proof fn safe_step_extends_harmlessly(request: Request, step: Step) {
   require request.vacancy.period.start < request.vacancy.period.end
-  require call.steps.size > 0 and rules.is_safe_chain(request, call.steps)
-  require call.steps.size == 1 or rules.is_fair_offer(request, call.steps[0])
-  claim rules.is_harmless_extension(request, call)
+  require rules.is_safe_step(request, step)
+  claim rules.is_harmless_extension(request, step)
 }
 
 // ---- No ambulance is stripped ----

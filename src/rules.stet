@@ -594,7 +594,7 @@ pub spec fn are_in_order(request: Request, vacant: Place, calls: [Call]) -> Bool
   }
 }
 
-// ---- Which chain is chosen ----
+// ---- Which chain is chosen, and whose turn it is ----
 
 pub spec fn fits_vacant_seat(request: Request, person: Size) -> Bool {
   any place: Place {
@@ -669,17 +669,16 @@ pub spec fn is_rival(request: Request, step: Step, other: Step) -> Bool {
     and not fits_vacant_seat(request, other.person)
 }
 
-// A backfill on overtime is the call's only overtime. All of its hours are a full rest away from
-// the person's other work, and it's their turn.
-pub spec fn is_harmless_overtime(request: Request, call: Call) -> Bool {
+// Only a call's first step is overtime or an extension. If that's a backfill, it's their turn.
+pub spec fn offers_overtime_in_turn(request: Request, call: Call) -> Bool {
   every at, step in call.steps {
-    if step.source is :off_duty and call.steps.size > 1 {
-      at == 0
-        and is_clear(request, step.person, :off_duty, step.period, request.agreement.min_rest)
-        and is_fair_offer(request, step)
+    if start_of(request, step) is not :spare {
+      at == 0 and (call.steps.size == 1 or is_fair_offer(request, step))
     }
   }
 }
+
+// ---- The harm that a call-out or an extension must never do ----
 
 // Whoever is called in is offered one period. It starts with their step, covers it, is no shorter
 // than the minimum and no longer than it has to be, and costs them no rest or leave.
@@ -710,19 +709,15 @@ pub spec fn is_bearable(request: Request, step: Step, rostered: Period) -> Bool 
     and not has_leave(request, step.person, period)
 }
 
-// Only a call's first step runs outside a shift. That's bearable, takes nobody from a seat of their
-// own, and as a backfill is their turn.
-pub spec fn is_harmless_extension(request: Request, call: Call) -> Bool {
-  every at, step in call.steps {
-    if shift_of(request, step.person, step.source) is some(shift)
-        and not is_within(step.period, shift) {
-      at == 0
-        and is_bearable(request, step, shift)
-        and (step.source is :spare(_) or are_apart(shift, step.period, 0s))
-        and (call.steps.size == 1 or is_fair_offer(request, step))
-    }
-  }
+// A step that runs outside a shift is bearable, and takes nobody from a seat of their own.
+pub spec fn is_harmless_extension(request: Request, step: Step) -> Bool {
+  shift = shift_of(request, step.person, step.source) else return true
+  is_within(step.period, shift)
+    or (is_bearable(request, step, shift)
+      and (step.source is :spare(_) or are_apart(shift, step.period, 0s)))
 }
+
+// ---- The cover that a list must not miss ----
 
 // The call is by the other's way or an earlier one, and moves no more people. But a chain may be
 // longer than one by extension or with overtime, if that's how it comes by an earlier way.
