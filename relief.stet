@@ -181,8 +181,7 @@ export fn call_order(request: Request) -> CallOrder fails Problem {
 }
 
 fn call_for(roster: Roster, chains: Chains, candidate: Candidate) -> Call fails Reason {
-  proved require candidate.is_chosen(roster.request) and rules.makes_sense(roster.request)
-  proved require chains.are_best(roster.request)
+  proved require candidate.is_chosen(roster.request) and chains.are_best(roster.request)
   claim if succeeds {
     result.person == candidate.person
       and rules.is_sound(roster.request, result)

@@ -24,8 +24,7 @@ spec fn is_preferred(request: Request, chosen: Candidate) -> Bool {
 proof fn no_other_source_is_rested(request: Request, chosen: Candidate) {
   spec vacancy = request.vacancy.period
 
-  require request.agreement.min_rest > 0s and vacancy.start < vacancy.end
-  require is_preferred(request, chosen) and rules.are_sensible_crews(request.crews)
+  require rules.makes_sense(request) and is_preferred(request, chosen)
 
   claim every source: Source {
     source == chosen.source or not rules.is_rested(request, chosen.person, source, vacancy)
@@ -87,9 +86,7 @@ spec fn names_true_clash(request: Request, chosen: Candidate, reason: Reason) ->
 
 // A person has at most one way to be free, since two would clash with each other.
 pub proof fn is_only_candidate(request: Request, a: Candidate, b: Candidate) {
-  require request.agreement.min_rest > 0s
-    and request.vacancy.period.start < request.vacancy.period.end
-  require rules.are_sensible_crews(request.crews)
+  require rules.makes_sense(request)
   require a.is_valid(request) and b.is_valid(request) and a.person == b.person
   claim a == b
 }

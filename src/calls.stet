@@ -1,7 +1,8 @@
 // What the desk gets back. People and crews are given by their positions in the request.
 
 import ./availability { Reason, Source }
-import ./request { Period, Place }
+import ./request { Period, Place, Request }
+import ./rules
 
 // The ways to cover a shift, in the order that they're tried.
 pub type Way = spare | moves | extension | overtime | moves_with_overtime
@@ -38,4 +39,20 @@ pub data CallOrder {
 
   // Why each person is called where they are, or skipped, by their position.
   explanations: List<Text>,
+}
+
+// ---- For the proofs: every person and seat that's named is in the request ----
+
+pub spec fn is_known_step(request: Request, step: Step) -> Bool {
+  step.person < request.people.size and rules.is_seat(request, step.to) and match step.source {
+    :spare(at) => at < request.people[step.person].spare_shifts.size
+    :seat(place) | :kept_seat(place) => rules.is_seat(request, place)
+    :off_duty => true
+  }
+}
+
+pub spec fn is_known_call(request: Request, call: Call) -> Bool {
+  call.person < request.people.size
+    and call.steps.size > 0
+    and every step in call.steps { is_known_step(request, step) }
 }

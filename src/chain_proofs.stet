@@ -264,7 +264,7 @@ spec fn last_in(request: Request, steps: [Step]) -> Candidate {
 proof fn split_chain(request: Request, start: Start, steps: [Step], place: Place) {
   spec last = last_in(request, steps)
 
-  require request.vacancy.period.start < request.vacancy.period.end
+  require rules.makes_sense(request)
   require rules.is_backfill_chain(request, start, steps, place)
 
   claim steps.size > 0 and last.is_valid(request) and is_backfill(request, start, last)
@@ -313,9 +313,7 @@ proof fn chain_ends(
 ) {
   spec last = last_in(request, steps)
 
-  require request.agreement.min_rest > 0s
-    and request.vacancy.period.start < request.vacancy.period.end
-  require rules.are_sensible_crews(request.crews)
+  require rules.makes_sense(request)
   require are_all_valid(request, start, freed) and misses_nobody(request, start, freed, moves)
   require has_all_backfills(request, start, freed, backfills, moves)
   require rules.is_backfill_chain(request, start, steps, place)
@@ -360,9 +358,7 @@ proof fn next_chains_end_with_backfills(
   backfills: [Freed],
   moves: Int,
 ) {
-  require request.agreement.min_rest > 0s
-    and request.vacancy.period.start < request.vacancy.period.end
-  require rules.are_sensible_crews(request.crews)
+  require rules.makes_sense(request)
   require are_all_valid(request, start, freed) and misses_nobody(request, start, freed, moves)
   require has_all_backfills(request, start, freed, backfills, moves)
   claim are_chain_ends(request, start, backfills, moves)
@@ -398,9 +394,7 @@ proof fn has_no_chain(
   steps: [Step],
   place: Place,
 ) {
-  require request.agreement.min_rest > 0s
-    and request.vacancy.period.start < request.vacancy.period.end
-  require rules.are_sensible_crews(request.crews)
+  require rules.makes_sense(request)
   require are_all_valid(request, start, freed) and misses_nobody(request, start, freed, moves)
   require has_all_backfills(request, start, freed, [], moves)
   require rules.needs_more_moves(request, start, place, moves)
@@ -418,9 +412,7 @@ proof fn has_no_chain(
 
 // Once a round has no backfills, no number of moves would free anyone else.
 proof fn search_is_over(request: Request, start: Start, freed: Map<Size, Freed>, moves: Int) {
-  require request.agreement.min_rest > 0s
-    and request.vacancy.period.start < request.vacancy.period.end
-  require rules.are_sensible_crews(request.crews)
+  require rules.makes_sense(request)
   require are_all_valid(request, start, freed) and misses_nobody(request, start, freed, moves)
   require has_all_backfills(request, start, freed, [], moves)
   claim misses_nobody(request, start, freed, request.agreement.max_moves)
@@ -461,16 +453,14 @@ pub proof fn best_chain_offers_fairly(request: Request, steps: [Step]) {
 // ---- An extension is harmless ----
 
 pub proof fn safe_step_extends_harmlessly(request: Request, step: Step) {
-  require request.vacancy.period.start < request.vacancy.period.end
-  require rules.is_safe_step(request, step)
+  require rules.makes_sense(request) and rules.is_safe_step(request, step)
   claim rules.is_harmless_extension(request, step)
 }
 
 // ---- No ambulance is stripped ----
 
 pub proof fn safe_chains_strip_no_crew(request: Request, steps: [Step]) {
-  require request.agreement.min_rest > 0s
-    and request.vacancy.period.start < request.vacancy.period.end
+  require rules.makes_sense(request)
   require rules.is_safe_chain(request, steps)
   claim rules.strips_no_crew(request, steps)
 
@@ -489,8 +479,7 @@ pub proof fn safe_chains_strip_no_crew(request: Request, steps: [Step]) {
 }
 
 proof fn seat_stays_filled(request: Request, steps: [Step], at: Int, place: Place) {
-  require request.agreement.min_rest > 0s
-    and request.vacancy.period.start < request.vacancy.period.end
+  require rules.makes_sense(request)
   require rules.is_safe_chain(request, steps)
   require 0 <= at < steps.size and steps[at].source is :seat(left) and left.crew == place.crew
   require rules.is_seat(request, place) and request.crews[place.crew].id != request.vacancy.crew

@@ -19,11 +19,9 @@ pub data Freed { candidate: Candidate, steps: List<Step> }
 // Returns the steps that end with this person in a seat.
 pub fn Freed.sent_to(self, request: Request, place: Place, period: Period) -> List<Step> {
   spec start = @start(request, period)
-  proved require @is_valid(request, start)
+  proved require rules.makes_sense(request) and @is_valid(request, start)
   proved require rules.is_within(request.vacancy.period, period)
-  proved require rules.is_sensible_call_out(request)
   proved require could_take(request, start, @candidate, place, period)
-  proved require request.vacancy.period.start < request.vacancy.period.end
   proved require if @candidate.shift is some(shift) { shift.start < shift.end }
   claim rules.start_of(request, result[0]) == start and has_true_overtime(request, result)
   claim rules.is_safe_chain(request, result) and rules.has_best_backfills(request, start, result)

@@ -3,9 +3,9 @@
 
 import arrays
 import ./availability { Candidate, Clash, Reason, are_all_chosen }
-import ./calls { Call, Skip, Start, Step, Way }
+import ./calls { Call, Skip, Start, Step, Way, is_known_call, is_known_step }
 import ./chains { Chains, Freed, backfill_period, can_take }
-import ./ranking { Rank, is_known_call, is_known_step, overtime_backfill, rank_of }
+import ./ranking { Rank, overtime_backfill, rank_of }
 import ./request { Cover, Period, Place, Priority, Request }
 import ./roster { Roster }
 import ./rules

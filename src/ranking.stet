@@ -1,6 +1,6 @@
 // The order that the staff agreement puts people in.
 
-import ./calls { Call, Step }
+import ./calls { Call, Step, is_known_call, is_known_step }
 import ./request { Person, Place, Priority, Request }
 import ./rules
 
@@ -109,21 +109,6 @@ pub fn sort_calls(edit calls: List<Call>, request: Request, vacant: Place) {
 }
 
 // ---- For the proofs ----
-
-// Every person and seat that's named is in the request.
-pub spec fn is_known_step(request: Request, step: Step) -> Bool {
-  step.person < request.people.size and rules.is_seat(request, step.to) and match step.source {
-    :spare(at) => at < request.people[step.person].spare_shifts.size
-    :seat(place) | :kept_seat(place) => rules.is_seat(request, place)
-    :off_duty => true
-  }
-}
-
-pub spec fn is_known_call(request: Request, call: Call) -> Bool {
-  call.person < request.people.size
-    and call.steps.size > 0
-    and every step in call.steps { is_known_step(request, step) }
-}
 
 pub spec fn is_rank_of(rank: Rank, person: Person, priorities: [Priority], station: Str) -> Bool {
   rank.offered_micros == rules.overtime_offered(person)

@@ -57,12 +57,8 @@ pub type Roster {
   // The hours that each person has agreed to cover, by their position.
   pub readonly hours_covered: List<List<Period>>,
 }
-  claim @request.agreement.min_rest > 0s and @request.agreement.max_moves >= 0
-  claim @request.agreement.max_extended_duty >= 0s and rules.is_sensible_call_out(@request)
-  claim @request.vacancy.period.start < @request.vacancy.period.end
+  claim rules.makes_sense(@request)
   claim every place: Place { rules.is_vacant_seat(@request, place) == (place == @vacant) }
-  claim rules.are_sensible_crews(@request.crews) and rules.are_holders_known(@request)
-  claim rules.are_sensible_people(@request.people)
   claim indexes_people(@request.people, @positions)
   claim indexes_seats(@request, @seats_held)
   claim indexes_covers(@request, @hours_covered)
