@@ -1,22 +1,7 @@
 import ../relief { call_order }
 import ./request { Cover, Crew, Person, Seat }
 import ./samples {
-  called, crew, emt, hours, offered, paramedic, reason_for, seat, sick_call, spare,
-}
-
-// Gives each call as its steps, such as "Eve>M2 Ben>M1".
-fn chains(request: Request) -> List<Text> {
-  call_order(request).calls.map(call => {
-    call.steps
-      .map(step => "{request.people[step.person].id}>{request.crews[step.to.crew].id}")
-      .join(" ")
-  })
-}
-
-// M2 has two paramedics, and Ben's seat only needs an EMT. Ann, Ben and then the others.
-fn with_m2(others: [Person]) -> Request {
-  m2 = crew("M2", [seat("paramedic", "Ann"), seat("emt", "Ben")])
-  sick_call([paramedic("Ann"), paramedic("Ben")] + others, [m2])
+  called, calls, crew, emt, hours, offered, paramedic, reason_for, seat, sick_call, spare, with_m2,
 }
 
 // Ann needs a driver to replace her. Dan is one, and Eve can replace him.
@@ -27,24 +12,27 @@ fn two_moves() -> Request {
 }
 
 test "a spare EMT frees a paramedic, but not the only one that an ambulance has" {
-  request = with_m2([spare(emt("Eve"))])
-  expect chains(request) == ["Eve>M2 Ben>M1"]
+  request = with_m2(sick_call([spare(emt("Eve"))]))
+  expect calls(request) == ["moves: Eve>M2 7-19, Ben>M1 7-19"]
   expect reason_for(request, "Ann") == :no_backfill
 }
 
 test "moves come after spare staff and before overtime" {
-  request = with_m2([paramedic("Off"), spare(emt("Eve")), spare(offered(paramedic("Cat"), 99))])
-  expect chains(request) == ["Cat>M1", "Eve>M2 Ben>M1", "Off>M1"]
+  request =
+    with_m2(sick_call([paramedic("Off"), spare(emt("Eve")), spare(offered(paramedic("Cat"), 99))]))
+  expect calls(request)
+    == ["spare: Cat>M1 7-19", "moves: Eve>M2 7-19, Ben>M1 7-19", "overtime: Off>M1 7-19 +7-19"]
 }
 
 test "nobody who could go straight to the vacant seat is a backfill" {
-  expect chains(with_m2([each(paramedic("Cat"), spare(paramedic("Cat")))])) == ["Cat>M1"]
+  expect calls(with_m2(sick_call([paramedic("Cat")]))) == ["overtime: Cat>M1 7-19 +7-19"]
+  expect calls(with_m2(sick_call([spare(paramedic("Cat"))]))) == ["spare: Cat>M1 7-19"]
 }
 
 test "a chain is no longer than the agreement allows" {
   var request = two_moves()
   request.agreement.max_moves = each(2, Int.max_value())
-  expect chains(request) == ["Eve>M3 Dan>M2 Ann>M1"]
+  expect calls(request) == ["moves: Eve>M3 7-19, Dan>M2 7-19, Ann>M1 7-19"]
 
   request.agreement.max_moves = each(0, 1)
   expect reason_for(request, "Ann") == :no_backfill
@@ -58,24 +46,24 @@ test "a shorter chain comes first, whatever the hours offered" {
 }
 
 test "the backfill is whoever ranks first, and then the next if they say no" {
-  var request = with_m2([spare(offered(emt("Eve"), 12)), spare(emt("Fay"))])
-  expect chains(request) == ["Fay>M2 Ben>M1"]
+  var request = with_m2(sick_call([spare(offered(emt("Eve"), 12)), spare(emt("Fay"))]))
+  expect calls(request) == ["moves: Fay>M2 7-19, Ben>M1 7-19"]
 
   request.vacancy.declined = ["Fay"]
-  expect chains(request) == ["Eve>M2 Ben>M1"]
+  expect calls(request) == ["moves: Eve>M2 7-19, Ben>M1 7-19"]
 }
 
 test "a backfill's station is compared with that of the seat they fill" {
   fay = Person { ..spare(offered(emt("Fay"), 12)), home_station: "South" }
-  var request = with_m2([spare(emt("Eve")), fay])
+  var request = with_m2(sick_call([spare(emt("Eve")), fay]))
   request.agreement.priorities = [:same_station]
-  expect chains(request) == ["Fay>M2 Ben>M1"]
+  expect calls(request) == ["moves: Fay>M2 7-19, Ben>M1 7-19"]
 }
 
 test "a backfill has to be rested, and able to stay to the end of the shift" {
-  var request = with_m2([spare(emt("Eve"))])
+  var request = with_m2(sick_call([spare(emt("Eve"))]))
   request.crews[0].shift = hours(7, 21)
-  expect chains(request).is_empty()
+  expect calls(request).is_empty()
 
   request.people[2].spare_shifts = [hours(7, 21)]
   expect call_order(request).calls[0].steps.map(step => step.period) == [hours(7, 21), hours(7, 19)]
@@ -86,11 +74,11 @@ test "a backfill has to be rested, and able to stay to the end of the shift" {
     request.people[2].other_work = [hours(31, 43)]
   }
 
-  expect chains(request).is_empty()
+  expect calls(request).is_empty()
 }
 
 test "a crew that's already short lends nobody" {
-  var request = with_m2([spare(emt("Eve"))])
+  var request = with_m2(sick_call([spare(emt("Eve"))]))
   request.vacancy.declined = ["Ann"]  // Or she'd be offered overtime once she has no seat.
   match each(0..5) {
     0 => request.crews[0].seats[0].holder = none
@@ -100,18 +88,18 @@ test "a crew that's already short lends nobody" {
     else => request.people[0].other_work = [hours(12, 14)]
   }
 
-  expect chains(request).is_empty()
+  expect calls(request).is_empty()
   expect reason_for(request, "Ben") == :crew_short
 }
 
 test "the sick person's partner can change seats" {
   var request = sick_call([spare(emt("Eve"))])
   request.people[2] = paramedic("Pat")
-  expect chains(request) == ["Eve>M1 Pat>M1"]
+  expect calls(request) == ["moves: Eve>M1 7-19, Pat>M1 7-19"]
 }
 
 test "nobody leaves a seat that they'll be away from, even on the vacant crew" {
-  var request = with_m2([spare(emt("Eve")), emt("Oli")])
+  var request = with_m2(sick_call([spare(emt("Eve")), emt("Oli")]))
   request.people[5] = paramedic("Pat")
   request.vacancy.period = hours(9, 11)
   request.people[1].leave = [hours(7, 9), hours(19, 21)]
@@ -125,7 +113,7 @@ test "nobody leaves a seat that they'll be away from, even on the vacant crew" {
     request.crews[1].seats[1].covers = [Cover { person: "Oli", period: hours(11, 12) }]
   }
 
-  expect chains(request).is_empty()
+  expect calls(request).is_empty()
   expect reason_for(request, each("Ben", "Pat")) == :crew_short
 }
 
@@ -133,5 +121,5 @@ test "people who could only replace each other aren't moved" {
   crews = [crew("M2", [seat("emt", "Ann")]), crew("M3", [seat("emt", "Dan")])]
   var request = sick_call([paramedic("Ann"), emt("Dan")], crews)
   request.agreement.max_moves = Int.max_value()
-  expect chains(request).is_empty()
+  expect calls(request).is_empty()
 }

@@ -1,6 +1,6 @@
 import ../relief { call_order }
 import ./request { Person, Seat }
-import ./samples { crew, emt, hours, offered, paramedic, seat, senior, sick_call, spare }
+import ./samples { crew, emt, hours, offered, paramedic, seat, senior, sick_call, spare, with_m2 }
 
 test "each call says why it comes after the one before" {
   var request = sick_call([
@@ -134,12 +134,8 @@ test "someone whose two shifts span the vacancy isn't said to be off for part of
 }
 
 test "a crew that will be short this evening isn't said to be short already" {
-  ann = Person { ..paramedic("Ann"), leave: [hours(18, 19)] }
-  var request = sick_call(
-    [ann, paramedic("Ben"), spare(emt("Eve"))],
-    [crew("M2", [seat("paramedic", "Ann"), seat("emt", "Ben")])],
-  )
-
+  var request = with_m2(sick_call([spare(emt("Eve"))]))
+  request.people[0].leave = [hours(18, 19)]
   request.vacancy.period = hours(7, 9)
   expect call_order(request).explanations[1]
     == "Ben is on a crew that's short of a qualified member at some point before its shift ends, "

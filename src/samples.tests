@@ -33,6 +33,16 @@ pub fn sick_call(people: [Person], crews: [Crew] = []) -> Request {
   }
 }
 
+// Adds M2, which has two paramedics, though Ben's seat only needs an EMT. Ann and Ben come first
+// among the people, and M2 comes first among the crews.
+pub fn with_m2(take request: Request, shift: Period = day_shift()) -> Request {
+  m2 = Crew { ..crew("M2", [seat("paramedic", "Ann"), seat("emt", "Ben")]), shift }
+  request.crews.insert(0, m2)
+  request.people.insert(0, paramedic("Ann"))
+  request.people.insert(1, paramedic("Ben"))
+  request
+}
+
 pub fn offered(person: Person, count: Int) -> Person {
   Person { ..person, overtime_offers: person.overtime_offers + [hours(-100, count - 100)] }
 }

@@ -5,7 +5,7 @@ import ../src/availability { Clash }
 import ../src/request { Crew, Period, Person, Request }
 import ../src/samples {
   called, calls, crew, emt, hour, hours, offered, paramedic, reason_for, seat, sick_call, spare,
-  told,
+  told, with_m2,
 }
 
 // The minimum call-out is 4 hours, and the longest extended duty 16. The first person is Ida, a
@@ -137,37 +137,34 @@ test "a shift with the same hours as a call-out isn't said to be one" {
   expect told(request, "Ida") == "Ida is on leave during the shift that would be extended."
 }
 
-// Sam is away from 16:00 to 17:00. M2, the first crew, has two paramedics, and Ben's seat only
-// needs an EMT. The people are Ida, Oli, Ann, Ben and then the others.
-fn with_m2(shift: Period) -> Request {
-  people: List<Person> = [emt("Oli"), paramedic("Ann"), paramedic("Ben")]
-  m2 = Crew { ..crew("M2", [seat("paramedic", "Ann"), seat("emt", "Ben")]), shift }
-  sam_away(hours(16, 17), people, [m2])
+// Sam is away from 16:00 to 17:00, and M2 has this shift. The people are Ann, Ben, Ida and Oli.
+fn short_vacancy(m2_shift: Period) -> Request {
+  with_m2(sam_away(hours(16, 17), [emt("Oli")]), m2_shift)
 }
 
 test "a backfill gets the minimum too, and the mover gets no overtime" {
   ida = "overtime: Ida>M1 16-17 +16-20"
-  short = with_m2(hours(6, 18))
+  short = short_vacancy(hours(6, 18))
   expect calls(short) == [ida, "moves_with_overtime: Oli>M2 16-18 +16-20, Ben>M1 16-17"]
   expect told(short, "Ben").starts_with(
     "Ben can leave a seat on M2 once Oli (on overtime for {minimum}) takes a seat on M2."
   )
 
-  long = with_m2(hours(9, 21))
+  long = short_vacancy(hours(9, 21))
   expect calls(long) == [ida, "moves_with_overtime: Oli>M2 16-21 +16-21, Ben>M1 16-17"]
   expect told(long, "Ben").contains("Oli (on overtime for 5h) takes")
 }
 
 test "a backfill's rest and leave are judged on their whole call-out" {
-  var request = with_m2(hours(6, 18))
-  request.people[1].other_work = [hours(31, 43)]
-  request.people[1].leave = [hours(20, 24)]
+  var request = short_vacancy(hours(6, 18))
+  request.people[3].other_work = [hours(31, 43)]
+  request.people[3].leave = [hours(20, 24)]
   expect called(request) == ["Ida", "Ben"]
 
   if each(true, false) {
-    request.people[1].other_work[0].start -= 1us
+    request.people[3].other_work[0].start -= 1us
   } else {
-    request.people[1].leave[0].start -= 1us
+    request.people[3].leave[0].start -= 1us
   }
 
   expect called(request) == ["Ida"]

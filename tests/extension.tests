@@ -5,6 +5,7 @@ import ../src/availability { Clash }
 import ../src/request { Crew, Period, Person, Request, Seat }
 import ../src/samples {
   calls, crew, emt, hour, hours, offered, paramedic, reason_for, seat, sick_call, spare, told,
+  with_m2,
 }
 
 // The longest extended duty is 16 hours, and Ida is a paramedic who is off duty.
@@ -149,19 +150,15 @@ test "the night paramedic comes in early, unless her shift starts during the vac
     == :partial_shift(hours(18, 30))
 }
 
-// M2, the first crew, runs until 21:00 with two paramedics, and Ben's seat only needs an EMT. The
-// people are Una, Vic, Oli, Ann, Ben and then the others.
+// M2 runs until 21:00. The people are Ann, Ben, Una, Vic, Oli and then the others.
 fn late_lender(others: [Person] = [], crews: [Crew] = []) -> Request {
   people: List<Person> = [
     spare_for(offered(emt("Una"), 12), 7, 19),
     spare_for(offered(emt("Vic"), 24), 9, 21),
     emt("Oli"),
-    paramedic("Ann"),
-    paramedic("Ben"),
   ]
 
-  m2 = Crew { ..crew("M2", [seat("paramedic", "Ann"), seat("emt", "Ben")]), shift: hours(7, 21) }
-  morning(people + others, [m2] + crews)
+  with_m2(morning(people + others, crews), hours(7, 21))
 }
 
 const ben_with_una = "extension: Una>M2 7-21 +19-21, Ben>M1 7-19"
@@ -190,14 +187,14 @@ test "an extension with no moves comes first, but a chain from a plain spare com
 
 test "a backfill's limit, leave and rest are judged on all of the longer duty" {
   var request = late_lender()
-  request.people[0].spare_shifts = [hours(5, 19)]
-  request.people[0].other_work = [hours(32, 44)]
+  request.people[2].spare_shifts = [hours(5, 19)]
+  request.people[2].other_work = [hours(32, 44)]
   expect calls(request) == [ben_with_una, ida]
 
   match each(0..3) {
     0 => request.agreement.max_extended_duty -= 1us
-    1 => request.people[0].leave = [hours(5, 6)]
-    else => request.people[0].other_work[0].start -= 1us
+    1 => request.people[2].leave = [hours(5, 6)]
+    else => request.people[2].other_work[0].start -= 1us
   }
 
   expect calls(request) == [ben_with_vic, ida]
@@ -220,8 +217,8 @@ test "whoever could be extended to the vacant seat is never a backfill" {
 test "chains by extension go by the extended person, before whoever takes the vacant seat" {
   m3 = Crew { ..crew("M3", [seat("emt", "Cal")]), shift: hours(7, 22) }
   var request = late_lender([paramedic("Cal")], [m3])
-  request.people[0].other_work = [hours(32, 44)]
-  request.people[4] = offered(paramedic("Ben"), 48)
+  request.people[2].other_work = [hours(32, 44)]
+  request.people[1] = offered(paramedic("Ben"), 48)
   expect calls(request) == [ben_with_una, "extension: Vic>M3 7-22 +7-9 +21-22, Cal>M1 7-19", ida]
   expect told(request, "Cal").ends_with(
     "Comes after Ben, as that call's overtime is for Una (rather than Vic), "
@@ -239,10 +236,10 @@ test "whoever is passed over as an extended backfill is told who came ahead" {
 
 test "nobody is in line for an extension that they couldn't work" {
   var request = late_lender()
-  request.people[1].spare_shifts = [hours(9, 24)]
+  request.people[3].spare_shifts = [hours(9, 24)]
   request.vacancy.period = hours(7, 10)
   expect told(request, "Vic").ends_with("(17h against 16h).")
 
-  request.people[1].spare_shifts = [hours(4, 10)]
+  request.people[3].spare_shifts = [hours(4, 10)]
   expect told(request, "Vic") == "Vic {lacks}"
 }

@@ -1,33 +1,19 @@
 // Moves with overtime, in which someone off duty takes a chain's first step.
 
-import ../relief { call_order }
 import ../src/request { Crew, Period, Person, Request }
 import ../src/samples {
-  crew, emt, hour, hours, offered, paramedic, reason_for, seat, senior, sick_call, spare, told,
+  calls, crew, emt, hour, hours, offered, paramedic, reason_for, seat, senior, sick_call, spare,
+  told, with_m2,
 }
 
-// M2 has two paramedics, and Ben's seat only needs an EMT. Oli is an EMT who is off duty. The
-// people are Ann, Ben, Oli and then the others, and M2 is the first crew.
+// Oli is an EMT who is off duty. The people are Ann, Ben, Oli and then the others.
 fn morning(others: [Person] = [], crews: [Crew] = []) -> Request {
-  people: List<Person> = [paramedic("Ann"), paramedic("Ben"), offered(emt("Oli"), 12)]
-  m2 = crew("M2", [seat("paramedic", "Ann"), seat("emt", "Ben")])
-  sick_call(people + others, [m2] + crews)
+  people: List<Person> = [offered(emt("Oli"), 12)]
+  with_m2(sick_call(people + others, crews))
 }
 
-// Gives each call as its way and steps, such as "moves: Eve>M2 7-19, Ben>M1 7-19".
-fn calls(request: Request) -> List<Text> {
-  call_order(request).calls.map(call => {
-    steps = call.steps.map(step => {
-      "{request.people[step.person].id}>{request.crews[step.to.crew].id} "
-        + "{(step.period.start - hour(0)) / 1h}-{(step.period.end - hour(0)) / 1h}"
-    })
-
-    "{call.way.name}: {steps.join(", ")}"
-  })
-}
-
-const ben_with_oli = "moves_with_overtime: Oli>M2 7-19, Ben>M1 7-19"
-const ben_with_una = "moves_with_overtime: Una>M2 7-19, Ben>M1 7-19"
+const ben_with_oli = "moves_with_overtime: Oli>M2 7-19 +7-19, Ben>M1 7-19"
+const ben_with_una = "moves_with_overtime: Una>M2 7-19 +7-19, Ben>M1 7-19"
 const lacks = "lacks the qualification paramedic, which the vacant seat needs."
 
 test "an EMT on overtime frees a paramedic" {
@@ -40,7 +26,7 @@ test "an EMT on overtime frees a paramedic" {
 
 test "plain overtime comes first, and the backfill is whoever has been offered least" {
   var request = morning([offered(paramedic("Ida"), 48), emt("Una")])
-  expect calls(request) == ["overtime: Ida>M1 7-19", ben_with_una]
+  expect calls(request) == ["overtime: Ida>M1 7-19 +7-19", ben_with_una]
   expect told(request, "Ben")
     == "Ben can leave a seat on M2 once Una (on overtime for 12h) takes a seat on M2. "
       + "Comes after Ida, as offers of overtime come before moves with overtime."
@@ -55,11 +41,11 @@ test "plain overtime comes first, and the backfill is whoever has been offered l
 test "the overtime runs to the end of the lending crew's shift, and needs rest after that" {
   var request = morning([Person { ..emt("Una"), other_work: [hours(31, 43)] }])
   request.crews[0].shift = hours(7, 21)
-  expect calls(request) == ["moves_with_overtime: Oli>M2 7-21, Ben>M1 7-19"]
+  expect calls(request) == ["moves_with_overtime: Oli>M2 7-21 +7-21, Ben>M1 7-19"]
   expect told(request, "Una") == "Una {lacks}"
 
   request.people[3].other_work = [hours(32, 44)]
-  expect calls(request) == ["moves_with_overtime: Una>M2 7-21, Ben>M1 7-19"]
+  expect calls(request) == ["moves_with_overtime: Una>M2 7-21 +7-21, Ben>M1 7-19"]
 }
 
 test "a seat, a spare shift or leave after the vacancy can rule out the longer overtime" {
@@ -86,7 +72,7 @@ test "calls go by the person on overtime, before whoever takes the vacant seat" 
   var request = with_m3([Person { ..emt("Una"), other_work: [hours(31, 43)] }])
   request.crews[1].shift = hours(7, 21)
   request.people[1] = offered(paramedic("Ben"), 24)
-  expect calls(request) == [ben_with_una, "moves_with_overtime: Oli>M3 7-21, Cal>M1 7-19"]
+  expect calls(request) == [ben_with_una, "moves_with_overtime: Oli>M3 7-21 +7-21, Cal>M1 7-19"]
   expect told(request, "Ben")
     == "Ben can leave a seat on M2 once Una (on overtime for 12h) takes a seat on M2. "
       + "Comes first, with Una having been offered 0h of overtime."
@@ -104,7 +90,7 @@ test "calls go by the person on overtime, before whoever takes the vacant seat" 
 test "with the same person on overtime, whoever takes the vacant seat decides" {
   var request = with_m3()
   request.people[1] = offered(paramedic("Ben"), 24)
-  expect calls(request) == ["moves_with_overtime: Oli>M3 7-19, Cal>M1 7-19", ben_with_oli]
+  expect calls(request) == ["moves_with_overtime: Oli>M3 7-19 +7-19, Cal>M1 7-19", ben_with_oli]
   expect told(request, "Ben")
     .ends_with("Comes after Cal, who has been offered less overtime (0h against 24h).")
 }
@@ -115,7 +101,7 @@ test "the priorities of the person on overtime are judged for each call's seat" 
   request.people[2].home_station = "East"
   request.crews[0].station = "East"
   request.agreement.priorities = [:same_station]
-  expect calls(request) == [ben_with_oli, "moves_with_overtime: Oli>M3 7-19, Cal>M1 7-19"]
+  expect calls(request) == [ben_with_oli, "moves_with_overtime: Oli>M3 7-19 +7-19, Cal>M1 7-19"]
   expect told(request, "Cal").ends_with(
     "Comes after Ben, as that call's overtime is for Oli (on M2 rather than M3), "
       + "who has priority for being based at East."
@@ -146,7 +132,7 @@ test "someone whom a spare can free keeps that chain, though overtime would take
 test "a chain with overtime may pass through someone whom a spare could free" {
   var request = with_spare_driver([paramedic("Fay")], [crew("M4", [seat("rescue", "Fay")])])
   request.people[1].qualifications = ["emt", "rescue"]
-  expect calls(request) == ["moves_with_overtime: Oli>M2 7-19, Ben>M4 7-19, Fay>M1 7-19"]
+  expect calls(request) == ["moves_with_overtime: Oli>M2 7-19 +7-19, Ben>M4 7-19, Fay>M1 7-19"]
 }
 
 test "someone whom overtime could free is told who comes ahead of them for a later seat" {
