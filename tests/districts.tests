@@ -4,6 +4,28 @@ import random
 import ../src/request { Agreement, Cover, Crew, Period, Person, Priority, Request, Seat, Vacancy }
 import ../src/samples { hour, hours }
 
+// Each kind is named for what it adds to a plain district. Later kinds build on earlier ones.
+pub type Kind =
+  | plain
+  | nearby_work
+  | few_spares
+  | shifts_to_extend
+  | minimum_call_out
+  | cover
+  | unbroken_duties
+
+pub fn district(kind: Kind, seed: u64) -> Request {
+  match kind {
+    :plain => plain(seed)
+    :nearby_work => with_nearby_work(seed)
+    :few_spares => with_few_spares(seed)
+    :shifts_to_extend => with_shifts_to_extend(seed)
+    :minimum_call_out => with_minimum_call_out(seed)
+    :cover => with_cover(seed)
+    :unbroken_duties => with_unbroken_duties(seed)
+  }
+}
+
 fn pick<T: Copy>(edit rng: random.Rng, choices: [T]) -> T { choices[rng.below(choices.size)] }
 
 // Returns some work or leave, one time in `odds`.
@@ -15,7 +37,7 @@ fn rarely(edit rng: random.Rng, odds: Int) -> List<Period> {
 }
 
 // Makes a district in which few people can do each job, so that chains are often needed.
-pub fn district(seed: u64) -> Request {
+fn plain(seed: u64) -> Request {
   var rng = random.new(seed)
   skills: List<Text> = ["a", "b", "c", "d"]
   stations: List<Text> = ["North", "South"]
@@ -73,8 +95,8 @@ pub fn district(seed: u64) -> Request {
 
 // Adds what a plain district lacks: several periods of work near the vacancy, shifts that meet or
 // overlap, seats with two needs, short vacancies, and a vacant crew that isn't the first.
-pub fn busy_district(seed: u64) -> Request {
-  var request = district(seed), rng = random.new(~seed)
+fn with_nearby_work(seed: u64) -> Request {
+  var request = plain(seed), rng = random.new(~seed)
   for edit person in request.people {
     if rng.below(3) > 0 { continue }
 
@@ -100,8 +122,8 @@ pub fn busy_district(seed: u64) -> Request {
 
 // Sends most spares home, and qualifies more of the crews for the vacancy, so that several calls
 // often rest on overtime. Some people have work soon after, which only the longer shifts are near.
-pub fn stretched_district(seed: u64) -> Request {
-  var request = district(seed), rng = random.new(~seed)
+fn with_few_spares(seed: u64) -> Request {
+  var request = plain(seed), rng = random.new(~seed)
   back_at = request.vacancy.period.end + request.agreement.min_rest
   for edit person in request.people[..7] {
     if rng.below(5) == 0 { person.qualifications.push_unique("d") }
@@ -127,9 +149,9 @@ pub fn stretched_district(seed: u64) -> Request {
 
 // Allows extension, as a rule, and gives most of the spares and those off duty a shift or a seat
 // near the vacancy. Some have leave or work that only an extended duty would be near.
-pub fn staggered_district(seed: u64) -> Request {
+fn with_shifts_to_extend(seed: u64) -> Request {
   var rng = random.new(seed ^ 0x5555)
-  var request = if rng.below(4) == 0 { busy_district(seed) } else { stretched_district(seed) }
+  var request = if rng.below(4) == 0 { with_nearby_work(seed) } else { with_few_spares(seed) }
   request.agreement.max_extended_duty = 1h * pick(edit rng, [0, 8, 9, 10, 11, 12, 14, 24])
 
   Period { start, end } = request.vacancy.period
@@ -164,9 +186,9 @@ pub fn staggered_district(seed: u64) -> Request {
 
 // Has a minimum call-out, which may outlast the vacancy, some crews' shifts or all of them. Some
 // people have work or leave about when it would end, or about a rest after that.
-pub fn brief_district(seed: u64) -> Request {
+fn with_minimum_call_out(seed: u64) -> Request {
   var rng = random.new(seed ^ 0x3333)
-  var request = if rng.below(3) == 0 { staggered_district(seed) } else { stretched_district(seed) }
+  var request = if rng.below(3) == 0 { with_shifts_to_extend(seed) } else { with_few_spares(seed) }
   request.agreement.min_call_out = 1h * (1 + rng.below(12))
 
   edit vacancy = request.vacancy.period
@@ -197,12 +219,12 @@ fn part_of(edit rng: random.Rng, shift: Period) -> Period {
 }
 
 // Is later in the day, when some seats have cover. Anyone may be covering, so some have clashes.
-pub fn covered_district(seed: u64) -> Request {
+fn with_cover(seed: u64) -> Request {
   var rng = random.new(seed ^ 0x7777)
   var request = match rng.below(3) {
-    0 => district(seed)
-    1 => staggered_district(seed)
-    else => brief_district(seed)
+    0 => plain(seed)
+    1 => with_shifts_to_extend(seed)
+    else => with_minimum_call_out(seed)
   }
 
   vacancy = copy request.vacancy
@@ -229,9 +251,9 @@ pub fn covered_district(seed: u64) -> Request {
 
 // Puts many shifts in an unbroken duty, which may run on past them. It often has more work in it,
 // such as a spare shift around a seat, or a seat within a spare shift. A few duties fit nothing.
-pub fn unbroken_district(seed: u64) -> Request {
+fn with_unbroken_duties(seed: u64) -> Request {
   var rng = random.new(seed ^ 0x9999)
-  var request = if rng.below(2) == 0 { covered_district(seed) } else { staggered_district(seed) }
+  var request = if rng.below(2) == 0 { with_cover(seed) } else { with_shifts_to_extend(seed) }
   for edit person in request.people {
     held = request.crews.filter(crew => crew.seats.any(seat => seat.holder == person.id))
     for shift in person.spare_shifts + held.map(crew => crew.shift) {

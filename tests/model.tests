@@ -6,10 +6,7 @@ import ../src/availability { Clash, Reason }
 import ../src/calls { Way }
 import ../src/request { Period, Person, Request }
 import ../src/samples { hour, hours }
-import ./districts {
-  brief_district, busy_district, covered_district, district, staggered_district, stretched_district,
-  unbroken_district,
-}
+import ./districts { Kind, district }
 
 pub fn hours_in(period: Period) -> List<Int> {
   var all = List<Int>()
@@ -435,89 +432,71 @@ fn compare(request: Request) -> List<(Way, Int)> {
   order.calls.map(call => (call.way, call.steps.size))
 }
 
-fn expect_chains_up_to(most_steps: Int, way: Way, kinds: [(Way, Int)]) {
-  expect kinds.count(kind => kind.1 == 1) >= 10
-  for steps in 2..=most_steps { expect kinds.count(kind => kind == (way, steps)) >= 10 }
+// Compares this many districts of one kind.
+fn compare_many(kind: Kind, count: Int) -> List<(Way, Int)> {
+  var calls = List<(Way, Int)>()
+  for seed in 0..count { calls.extend(compare(district(kind, u64(seed)))) }
+  calls
+}
+
+fn expect_chains_up_to(most_steps: Int, way: Way, calls: [(Way, Int)]) {
+  expect calls.count(call => call.1 == 1) >= 10
+  for steps in 2..=most_steps { expect calls.count(call => call == (way, steps)) >= 10 }
 }
 
 test "any district gets the model's calls" (seed: u64) {
-  _ = compare(district(seed))
-  _ = compare(busy_district(seed))
-  _ = compare(stretched_district(seed))
-  _ = compare(staggered_district(seed))
-  _ = compare(brief_district(seed))
-  _ = compare(covered_district(seed))
-  _ = compare(unbroken_district(seed))
+  for kind in Kind.all { _ = compare(district(kind, seed)) }
 }
 
 test "the model is met on districts that need long chains" {
   set_time_limit(120s)
-  var kinds = List<(Way, Int)>()
-  for seed in 0..20_000 { kinds.extend(compare(district(u64(seed)))) }
-  expect_chains_up_to(4, :moves, kinds)
+  expect_chains_up_to(4, :moves, compare_many(:plain, 20_000))
 }
 
-test "the model is met on busy districts" {
+test "the model is met on districts with nearby work" {
   set_time_limit(120s)
-  var kinds = List<(Way, Int)>()
-  for seed in 0..10_000 { kinds.extend(compare(busy_district(u64(seed)))) }
-  expect_chains_up_to(3, :moves, kinds)
+  expect_chains_up_to(3, :moves, compare_many(:nearby_work, 10_000))
 }
 
 test "the model is met on districts that need overtime" {
   set_time_limit(120s)
-  var kinds = List<(Way, Int)>()
-  for seed in 0..20_000 { kinds.extend(compare(stretched_district(u64(seed)))) }
-  expect_chains_up_to(4, :moves_with_overtime, kinds)
+  expect_chains_up_to(4, :moves_with_overtime, compare_many(:few_spares, 20_000))
 }
 
 test "the model is met on districts that need extensions" {
   set_time_limit(120s)
-  var kinds = List<(Way, Int)>()
-  for seed in 0..20_000 { kinds.extend(compare(staggered_district(u64(seed)))) }
-  expect kinds.count(kind => kind == (:extension, 1)) >= 10
-  expect_chains_up_to(4, :extension, kinds)
+  calls = compare_many(:shifts_to_extend, 20_000)
+  expect calls.count(call => call == (:extension, 1)) >= 10
+  expect_chains_up_to(4, :extension, calls)
 }
 
 test "the model is met on districts with a minimum call-out" {
   set_time_limit(120s)
-  var kinds = List<(Way, Int)>()
-  for seed in 0..20_000 { kinds.extend(compare(brief_district(u64(seed)))) }
-  expect_chains_up_to(4, :moves_with_overtime, kinds)
+  expect_chains_up_to(4, :moves_with_overtime, compare_many(:minimum_call_out, 20_000))
 }
 
 test "the model is met on districts with cover" {
   set_time_limit(120s)
-  var kinds = List<(Way, Int)>()
-  for seed in 0..20_000 { kinds.extend(compare(covered_district(u64(seed)))) }
-  expect_chains_up_to(3, :moves, kinds)
-  expect_chains_up_to(3, :extension, kinds)
+  calls = compare_many(:cover, 20_000)
+  expect_chains_up_to(3, :moves, calls)
+  expect_chains_up_to(3, :extension, calls)
 }
 
 test "the model is met on districts with unbroken duties" {
   set_time_limit(120s)
-  var kinds = List<(Way, Int)>()
-  for seed in 0..20_000 { kinds.extend(compare(unbroken_district(u64(seed)))) }
-  expect_chains_up_to(3, :moves, kinds)
-  expect_chains_up_to(3, :extension, kinds)
+  calls = compare_many(:unbroken_duties, 20_000)
+  expect_chains_up_to(3, :moves, calls)
+  expect_chains_up_to(3, :extension, calls)
 }
 
 test "the order of the request's people makes no difference" (seed: u64) {
-  request = each(
-    district(seed),
-    busy_district(seed),
-    stretched_district(seed),
-    staggered_district(seed),
-    brief_district(seed),
-    covered_district(seed),
-    unbroken_district(seed),
-  )
+  request = district(each(Kind.all), seed)
   reversed = Request { ..request, people: request.people.reversed() }
   expect call_order(reversed).explanations.reversed() == call_order(request).explanations
 }
 
 test "a minimum call-out that the vacancy meets makes no difference" (seed: u64) {
-  request = each(busy_district(seed), stretched_district(seed), staggered_district(seed))
+  request = district(each(:nearby_work, :few_spares, :shifts_to_extend), seed)
   var with_minimum = copy request
   with_minimum.agreement.min_call_out = each(1us, request.vacancy.period.length())
   expect call_order(with_minimum) == call_order(request)
@@ -526,8 +505,8 @@ test "a minimum call-out that the vacancy meets makes no difference" (seed: u64)
 // A blank says that there's no station, so it must rank people as a name that nobody shares would.
 test "nobody gains from a station that's left blank" {
   for seed in 0..2_000 {
-    var blank = district(u64(seed)), named = district(u64(seed))
-    for at, person in district(u64(seed)).people {
+    var blank = district(:plain, u64(seed)), named = district(:plain, u64(seed))
+    for at, person in district(:plain, u64(seed)).people {
       if person.home_station != "South" { continue }
 
       blank.people[at].home_station = ""

@@ -4,10 +4,7 @@
 import ../relief { call_order }
 import ../src/availability { Reason }
 import ../src/request { Period, Person, Request }
-import ./districts {
-  brief_district, busy_district, covered_district, district, staggered_district, stretched_district,
-  unbroken_district,
-}
+import ./districts { Kind, district }
 import ./model {
   Move, best_chain, chains_for, duties, expected_calls, has_extension, has_overtime,
   has_no_shift_to_use, hours_in, may_leave, person_of, standing, vacant, way_of,
@@ -303,13 +300,7 @@ fn check_sentences(request: Request) -> List<Text> {
 }
 
 test "any district's explanations are true" (seed: u64) {
-  _ = check_sentences(district(seed))
-  _ = check_sentences(busy_district(seed))
-  _ = check_sentences(stretched_district(seed))
-  _ = check_sentences(staggered_district(seed))
-  _ = check_sentences(brief_district(seed))
-  _ = check_sentences(covered_district(seed))
-  _ = check_sentences(unbroken_district(seed))
+  for kind in Kind.all { _ = check_sentences(district(kind, seed)) }
 }
 
 const phrases: List<Text> = [
@@ -375,13 +366,7 @@ test "every kind of sentence is checked" {
   set_time_limit(120s)
   var said = List<Text>()
   for seed in 0..5_000 {
-    said.extend(check_sentences(district(u64(seed))))
-    said.extend(check_sentences(busy_district(u64(seed))))
-    said.extend(check_sentences(stretched_district(u64(seed))))
-    said.extend(check_sentences(staggered_district(u64(seed))))
-    said.extend(check_sentences(brief_district(u64(seed))))
-    said.extend(check_sentences(covered_district(u64(seed))))
-    said.extend(check_sentences(unbroken_district(u64(seed))))
+    for kind in Kind.all { said.extend(check_sentences(district(kind, u64(seed)))) }
   }
 
   expect phrases.filter(phrase => said.count(text => text.contains(phrase)) < 10) == []

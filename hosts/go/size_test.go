@@ -33,9 +33,9 @@ func largeService(crews int) Request {
 	return request
 }
 
-// stretchedService has no spares. Each crew could lend a paramedic, and has three EMTs off duty, with
-// 30 offers each, who could backfill any crew. Each EMT ranks ahead of all those before them.
-func stretchedService(crews int) Request {
+// offDutyBackfills adds crews that could each lend a paramedic, and no spares. For each, three EMTs are
+// off duty, with 30 offers each, and could backfill any crew. Each EMT ranks ahead of all before them.
+func offDutyBackfills(crews int) Request {
 	request := sickCall()
 	request.People[2].SpareShifts = nil
 	for crew := range crews {
@@ -84,12 +84,12 @@ func expectQuick(t *testing.T, request Request, want map[Way]int) {
 
 func TestSixThousandPeopleWhoCouldBackfillOnOvertime(t *testing.T) {
 	const crews = 2000
-	expectQuick(t, stretchedService(crews), map[Way]int{Spare: 1, Overtime: 5, MovesWithOvertime: 1 + crews})
+	expectQuick(t, offDutyBackfills(crews), map[Way]int{Spare: 1, Overtime: 5, MovesWithOvertime: 1 + crews})
 }
 
 func TestSixThousandPeopleWhoWouldGetTheMinimumCallOut(t *testing.T) {
 	const crews = 2000
-	request := stretchedService(crews)
+	request := offDutyBackfills(crews)
 	request.Vacancy.Period = hours(17, 19)
 	request.Vacancy.Declined = append(request.Vacancy.Declined, "Eve") // She has no work coming.
 	request.Agreement.MinCallOut = 4 * time.Hour
@@ -100,9 +100,9 @@ func TestSixThousandPeopleWhoWouldGetTheMinimumCallOut(t *testing.T) {
 	expectQuick(t, request, map[Way]int{Spare: 1, Overtime: 6})
 }
 
-// staggeredService makes the stretched service's EMTs spare, for a shift that no crew's lies within.
-func staggeredService(crews int, shift Period) Request {
-	request := stretchedService(crews)
+// spareBackfills makes those EMTs spare for a shift, and allows extension.
+func spareBackfills(crews int, shift Period) Request {
+	request := offDutyBackfills(crews)
 	request.Agreement.MaxExtendedDuty = 16 * time.Hour
 	for i, person := range request.People {
 		if len(person.OvertimeOffers) == 30 {
@@ -115,7 +115,7 @@ func staggeredService(crews int, shift Period) Request {
 func TestSixThousandSparesWhoWouldNeedExtending(t *testing.T) {
 	const crews = 2000
 	for _, shift := range []Period{hours(6, 18), hours(9, 17)} {
-		request := staggeredService(crews, shift)
+		request := spareBackfills(crews, shift)
 		expectQuick(t, request, map[Way]int{Spare: 1, Extension: 2 + crews, Overtime: 5})
 
 		// Now their shifts span the vacancy, and only fall short of the lending crews'.
@@ -127,7 +127,7 @@ func TestSixThousandSparesWhoWouldNeedExtending(t *testing.T) {
 // Every spare has agreed to cover the last hour of a shift, so none can backfill a crew that's left.
 func TestThreeThousandSparesWhoHaveAgreedToCover(t *testing.T) {
 	const crews = 1000
-	request := staggeredService(crews, hours(7, 21))
+	request := spareBackfills(crews, hours(7, 21))
 	evening := Crew{ID: "Evening", Shift: hours(18, 19)}
 	for i, person := range request.People {
 		if len(person.OvertimeOffers) == 30 {
@@ -143,15 +143,5 @@ func TestThreeThousandSparesWhoHaveAgreedToCover(t *testing.T) {
 
 func TestTenThousandPeople(t *testing.T) {
 	const crews = 2000
-	request := largeService(crews)
-	start := time.Now()
-	order := mustOrder(t, request)
-	t.Log("took", time.Since(start))
-
-	counts := map[Way]int{}
-	for _, call := range order.Calls {
-		counts[call.Way]++
-	}
-	expect(t, counts, map[Way]int{Spare: 1, Moves: 1 + crews, Overtime: 5 + 2*crews})
-	expect(t, len(order.Calls)+len(order.Skipped), len(request.People))
+	expectQuick(t, largeService(crews), map[Way]int{Spare: 1, Moves: 1 + crews, Overtime: 5 + 2*crews})
 }
