@@ -110,7 +110,7 @@ func (r *run) drawVacancy() (relief.Place, relief.Period) {
 // drawShortVacancy returns any hours of any seat on the first day, so that few vacancies overlap.
 func (r *run) drawShortVacancy() (relief.Place, relief.Period) {
 	seat, period := r.drawVacancy()
-	all := hoursIn(crewOf(&r.request, seat.Crew).Shift)
+	all := hoursIn(r.crew(seat.Crew).Shift)
 	if all[0] >= 24 {
 		return r.drawShortVacancy()
 	}

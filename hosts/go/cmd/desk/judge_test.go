@@ -142,7 +142,7 @@ func (r *run) seatHarm(call relief.Call) string {
 // wayOwed returns a way in which a person really could take the vacant seat, if they must be called.
 func (r *run) wayOwed(person relief.Person) relief.Way {
 	vacancy, id := r.request.Vacancy, person.ID
-	for _, need := range crewOf(&r.request, vacancy.Crew).Seats[vacancy.Seat].Needs {
+	for _, need := range r.crew(vacancy.Crew).Seats[vacancy.Seat].Needs {
 		if !slices.Contains(person.Qualifications, need) {
 			return ""
 		}
@@ -178,7 +178,7 @@ func (r *run) couldBeExtended(id string) bool {
 			return false
 		}
 		seat := day[hour].seat
-		isHolder := seat.Crew != "" && crewOf(&r.request, seat.Crew).Seats[seat.Seat].Holder == id
+		isHolder := seat.Crew != "" && r.crew(seat.Crew).Seats[seat.Seat].Holder == id
 		isSpare := slices.ContainsFunc(r.spare[id], func(shift relief.Period) bool { return contains(shift, hours(hour, hour+1)) })
 		return (isHolder || isSpare) && r.world.extensionHarm(step) == ""
 	})

@@ -1,150 +1,108 @@
 package main
 
+// These tests record one yes, and check what the next list makes of it.
+
 import (
-	"slices"
 	"testing"
-	"time"
 
 	"relief"
 )
 
-// hours counts from midnight on the day of the sample.
-func hours(start, end int) relief.Period {
-	at := func(hour int) time.Time { return time.Date(2027, 1, 7, hour, 0, 0, 0, time.UTC) }
-	return relief.Period{Start: at(start), End: at(end)}
-}
-
-func orderFor(t *testing.T, request relief.Request) relief.Order {
-	t.Helper()
-	order, err := relief.CallOrder(request)
-	if err != nil {
-		t.Fatal(err)
-	}
-	return order
-}
-
-// accept records that everyone in this person's call has said yes.
-func accept(t *testing.T, request *relief.Request, id string) {
-	t.Helper()
-	order := orderFor(t, *request)
-	at := slices.IndexFunc(order.Calls, func(call relief.Call) bool { return call.Person == id })
-	recordAbsence(request, order)
-	recordCover(request, order.Calls[at])
-}
-
-// withEmptySeat asks about an empty seat on one more ambulance.
-func withEmptySeat(request relief.Request, need string, shift relief.Period) relief.Request {
-	extra := relief.Crew{ID: "Medic 3", Shift: shift, Seats: []relief.Seat{{Needs: []string{need}}}}
-	request.Crews = append(slices.Clone(request.Crews), extra)
-	request.Vacancy = relief.Vacancy{Crew: extra.ID, Period: shift}
-	return request
-}
-
-func expectCalled(t *testing.T, request relief.Request, need string, shift relief.Period, want ...string) {
-	t.Helper()
-	var got []string
-	for _, call := range orderFor(t, withEmptySeat(request, need, shift)).Calls {
-		got = append(got, call.Person)
-	}
-	if !slices.Equal(got, want) {
-		t.Errorf("called %v, want %v", got, want)
-	}
-}
-
 func TestTheEndOfASpareShiftStillNeedsRest(t *testing.T) {
-	request := sickCall()
-	personOf(&request, "Eve").SpareShifts = []relief.Period{hours(7, 23)}
-	accept(t, &request, "Ben")
-	expectCalled(t, request, "EMT", hours(30, 42), "Ann", "Sam", "Kim", "Ben", "Ida", "Pat", "Gus")
+	d := sampleDay(t)
+	d.person("Eve").SpareShifts = []relief.Period{hours(7, 23)}
+	d.accept("Ben")
+	car := d.addCar("Car", hours(30, 42), "EMT", "")
+	d.expectOvertime(car, hours(30, 42), "Ann", "Sam", "Kim", "Ben", "Ida", "Pat", "Gus")
 }
 
 func TestWhoeverWasCoveredIsStillSick(t *testing.T) {
-	request := sickCall()
-	accept(t, &request, "Ben")
-	expectCalled(t, request, "paramedic", hours(7, 19), "Ida", "Gus")
+	d := sampleDay(t)
+	d.accept("Ben")
+	d.expectOvertime(d.addCar("Car", hours(7, 19), "paramedic", ""), hours(7, 19), "Ida", "Gus")
 }
 
 func TestWhoeverCoveredAMorningIsNotMovedInTheAfternoon(t *testing.T) {
-	request := sickCall()
-	request.Crews[0].Seats[0].Needs = []string{"EMT"}
-	request.Vacancy.Period = hours(7, 13)
-	accept(t, &request, "Ida")
-	personOf(&request, "Sam").Leave = []relief.Period{hours(7, 19)}
-	expectCalled(t, request, "paramedic", hours(13, 19), "Ben", "Kim", "Gus")
+	d := sampleDay(t)
+	d.crew("Medic 1").Seats[0].Needs = []string{"EMT"}
+	d.setVacancy(sams, hours(7, 13))
+	d.accept("Ida")
+	d.person("Sam").Leave = []relief.Period{hours(7, 19)}
+	d.expectCalls(d.addCar("Car", hours(13, 19), "paramedic", ""), hours(13, 19),
+		"moves: Eve>Medic 2 13-19, Ben>Car 13-19", "overtime: Kim>Car 13-19 +13-19", "overtime: Gus>Car 13-19 +13-19")
 }
 
 func TestACrewThatWasMadeUpCanLendAgain(t *testing.T) {
-	request := sickCall()
-	accept(t, &request, "Ben")
-	ida := personOf(&request, "Ida")
+	d := sampleDay(t)
+	d.accept("Ben")
+	ida := d.person("Ida")
 	ida.Qualifications, ida.SpareShifts = []string{"EMT"}, []relief.Period{hours(7, 19)}
-	personOf(&request, "Eve").Qualifications = []string{"EMT", "paramedic"}
-	personOf(&request, "Pat").Qualifications = []string{"EMT", "paramedic"}
-	expectCalled(t, request, "paramedic", hours(7, 19), "Pat", "Eve", "Gus")
+	d.promote("Eve")
+	d.promote("Pat")
+	d.expectCalls(d.addCar("Car", hours(7, 19), "paramedic", ""), hours(7, 19),
+		"moves: Ida>Medic 1 7-19, Pat>Car 7-19", "moves: Ida>Medic 2 7-19, Eve>Car 7-19", "overtime: Gus>Car 7-19 +7-19")
 }
 
 func TestABackfillOnOvertimeNeedsRestAfterTheLendingShift(t *testing.T) {
 	for _, vacancy := range []relief.Period{hours(7, 19), hours(9, 13)} {
-		request := overtimeMorning()
-		request.Vacancy.Period = vacancy
-		request.Crews[1].Shift = hours(7, 21)
-		accept(t, &request, "Ben")
-		expectCalled(t, request, "EMT", hours(31, 43), "Sam", "Pat")
-		expectCalled(t, request, "EMT", hours(32, 44), "Ann", "Sam", "Ben", "Pat", "Oli")
-	}
-}
-
-// expectOutcome compares the way that a person is called for an EMT's seat, or why they're skipped.
-func expectOutcome(t *testing.T, request relief.Request, shift relief.Period, id string, want any) {
-	t.Helper()
-	order, err := relief.CallOrder(withEmptySeat(request, "EMT", shift))
-	if err != nil {
-		t.Fatal(err)
-	}
-	outcomes := map[string]any{}
-	for _, call := range order.Calls {
-		outcomes[call.Person] = call.Way
-	}
-	for _, skip := range order.Skipped {
-		outcomes[skip.Person] = skip.Reason
-	}
-	if outcomes[id] != want {
-		t.Errorf("%s got %v, want %v", id, outcomes[id], want)
+		d := overtimeMorning(t)
+		d.crew("Medic 2").Shift = hours(7, 21)
+		d.setVacancy(sams, vacancy)
+		d.accept("Ben")
+		car := d.addCar("Car", hours(31, 44), "EMT", "")
+		d.expectOvertime(car, hours(31, 43), "Sam", "Pat")
+		d.expectOvertime(car, hours(32, 44), "Sam", "Pat", "Ann", "Ben", "Oli")
 	}
 }
 
 func TestWhoeverStayedOnNeedsRestAfterTheWholeDuty(t *testing.T) {
 	for _, vacancy := range []relief.Period{hours(7, 19), hours(9, 13)} {
-		request := lateMorning()
-		request.Vacancy.Period = vacancy
-		request.Vacancy.Declined = []string{"Vic"}
-		accept(t, &request, "Ben")
-		expectOutcome(t, request, hours(31, 43), "Una", relief.RestBefore)
-		expectOutcome(t, request, hours(32, 44), "Una", relief.Overtime)
+		d := lateMorning(t)
+		d.setVacancy(sams, vacancy)
+		d.request.Vacancy.Declined = []string{"Vic"}
+		d.accept("Ben")
+		car := d.addCar("Car", hours(31, 44), "EMT", "")
+		d.setVacancy(car, hours(31, 43))
+		d.expectSkip("Una", relief.RestBefore, "finishes work 10h before")
+		d.expectOvertime(car, hours(32, 44), "Sam", "Pat", "Ann", "Ben", "Ida", "Oli", "Una", "Vic")
 	}
 }
 
 func TestASecondExtensionCountsTheFirst(t *testing.T) {
-	request := lateMorning()
-	accept(t, &request, "Ben")
-	expectOutcome(t, request, hours(21, 23), "Una", relief.Extension)
-	expectOutcome(t, request, hours(21, 24), "Una", relief.TooLong)
+	d := lateMorning(t)
+	d.accept("Ben")
+	car := d.addCar("Car", hours(21, 24), "EMT", "")
+	d.expectCalls(car, hours(21, 23),
+		"extension: Ann>Car 21-23 +21-23", "extension: Una>Car 21-23 +21-23", "extension: Vic>Car 21-23 +21-23",
+		"overtime: Sam>Car 21-23 +21-23", "overtime: Ida>Car 21-23 +21-23", "overtime: Oli>Car 21-23 +21-23")
+	d.setVacancy(car, hours(21, 24))
+	d.expectSkip("Una", relief.TooLong, "(17h against 16h)")
 
 	// The hour before her new seat's shift is part of the same duty.
-	request = lateMorning()
-	personOf(&request, "Una").SpareShifts = []relief.Period{hours(6, 19)}
-	accept(t, &request, "Ben")
-	expectOutcome(t, request, hours(21, 22), "Una", relief.Extension)
-	expectOutcome(t, request, hours(21, 23), "Una", relief.TooLong)
+	d = lateMorning(t)
+	d.person("Una").SpareShifts = []relief.Period{hours(6, 19)}
+	d.accept("Ben")
+	car = d.addCar("Car", hours(21, 23), "EMT", "")
+	d.expectCalls(car, hours(21, 22),
+		"extension: Ann>Car 21-22 +21-22", "extension: Una>Car 21-22 +21-22", "extension: Vic>Car 21-22 +21-22",
+		"overtime: Sam>Car 21-22 +21-22", "overtime: Ida>Car 21-22 +21-22", "overtime: Oli>Car 21-22 +21-22")
+	d.setVacancy(car, hours(21, 23))
+	d.expectSkip("Una", relief.TooLong, "(17h against 16h)")
 }
 
 func TestWhoeverWasCalledInNeedsRestAfterTheWholeCallOut(t *testing.T) {
-	for _, shift := range []relief.Period{hours(7, 19), hours(7, 9)} {
-		request := withSamLate(sickCall())
-		request.Crews[0].Shift = shift
-		accept(t, &request, "Ida")
-		expectOutcome(t, request, hours(10, 14), "Ida", relief.AlreadyWorking)
-		expectOutcome(t, request, hours(21, 33), "Ida", relief.RestBefore)
-		expectOutcome(t, request, hours(22, 34), "Ida", relief.Overtime)
+	for shift, rested := range map[relief.Period][]string{
+		hours(7, 19): {"Kim", "Ida", "Gus"},
+		hours(7, 9):  {"Sam", "Kim", "Ida", "Pat", "Gus"},
+	} {
+		d := sampleDay(t).withSamLate()
+		d.crew("Medic 1").Shift = shift
+		d.accept("Ida")
+		car := d.addCar("Car", hours(10, 34), "EMT", "")
+		d.setVacancy(car, hours(10, 14))
+		d.expectSkip("Ida", relief.AlreadyWorking, "at the same time")
+		d.setVacancy(car, hours(21, 33))
+		d.expectSkip("Ida", relief.RestBefore, "finishes work 10h before")
+		d.expectOvertime(car, hours(22, 34), rested...)
 	}
 }

@@ -29,7 +29,7 @@ type run struct {
 func newRun(t *testing.T, rng *rand.Rand, kind kind, seen map[any]int) *run {
 	request, world := kind.drawDistrict(rng)
 	r := &run{
-		day: day{t, request}, kind: kind, rng: rng, world: world, due: rotaOf(request), seen: seen,
+		day: day{T: t, request: request}, kind: kind, rng: rng, world: world, due: rotaOf(request), seen: seen,
 		spare: map[string][]relief.Period{}, moved: map[string][]relief.Period{},
 	}
 	for _, person := range request.People {
@@ -52,7 +52,7 @@ func (r *run) vacate(seat relief.Place, period relief.Period) {
 
 	sick := due[0]
 	r.world.set(sick, period, hourOf{isSick: true})
-	if sick != crewOf(&r.request, seat.Crew).Seats[seat.Seat].Holder {
+	if sick != r.crew(seat.Crew).Seats[seat.Seat].Holder {
 		r.seen["cover is sick"]++
 	}
 

@@ -18,14 +18,6 @@ type hourOf struct {
 // truth follows everyone hour by hour, apart from the request that the desk keeps.
 type truth map[string]*[72]hourOf
 
-func hoursIn(period relief.Period) (all []int) {
-	midnight := hours(0, 0).Start
-	for hour := period.Start.Sub(midnight).Hours(); hour < period.End.Sub(midnight).Hours(); hour++ {
-		all = append(all, int(hour))
-	}
-	return all
-}
-
 func overlaps(a, b relief.Period) bool {
 	return a.Start.Before(b.End) && b.Start.Before(a.End)
 }
@@ -93,13 +85,13 @@ func (r *run) carryOut(call relief.Call) {
 		}
 	}
 	isPartial := slices.ContainsFunc(call.Steps, func(step relief.Step) bool {
-		return step.Period != crewOf(&r.request, step.To.Crew).Shift
+		return step.Period != r.crew(step.To.Crew).Shift
 	})
 	for i, step := range call.Steps {
 		if step.From != nil {
 			r.world.set(step.Person, call.Steps[i-1].Period, hourOf{isOnDuty: true})
 			if isPartial {
-				r.moved[step.Person] = append(r.moved[step.Person], crewOf(&r.request, step.From.Crew).Shift)
+				r.moved[step.Person] = append(r.moved[step.Person], r.crew(step.From.Crew).Shift)
 			}
 		}
 		r.world.set(step.Person, step.Period, hourOf{isOnDuty: true, seat: step.To})
