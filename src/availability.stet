@@ -35,8 +35,8 @@ pub type Reason =
   | on_leave(Period)
   | too_long(Period)  // This is the extended duty.
   | unqualified(Text)
-  // They'll be away from their seat, or their ambulance has cover or a seat that's not properly
-  // held.
+  // At some time before their shift ends, they'll be away from their seat, or their ambulance will
+  // rely on cover, or another of its seats will lack a free and qualified holder.
   | crew_short
   | no_backfill
 
@@ -238,11 +238,13 @@ fn why_busy(roster: Roster, candidate: Candidate) -> Reason? {
   vacancy = request.vacancy.period
   duty = candidate.whole_duty(request, vacancy)
 
-  // Of all the work that overlaps the duty, the first is named, unless some matters more.
+  // work_near finds the first work that overlaps the duty, but two kinds of person need more.
   foremost = if candidate.source is :off_duty {
-    work_during(roster, candidate.person, vacancy)  // Any other is only at the call-out's end.
+    // Work during the vacancy matters more than work that only overlaps the end of the call-out.
+    work_during(roster, candidate.person, vacancy)
   } else if candidate.unbroken_duty(request) is not none {
-    work_in_the_way(roster, candidate, vacancy)  // work_near leaves out the parts of that duty.
+    // work_near leaves out the parts of an unbroken duty, which can still have them elsewhere.
+    work_in_the_way(roster, candidate, vacancy)
   } else {
     none
   }
@@ -316,7 +318,7 @@ pub fn work_in_the_way(roster: Roster, candidate: Candidate, period: Period) -> 
       == rules.has_time_for(roster.request, candidate.person, candidate.source, period)
   }
 
-  // The hours between a seat's shift and the end of its duty aren't theirs to offer.
+  // The hours between a seat's shift and the end of its unbroken duty aren't theirs to offer.
   if candidate.source is :kept_seat(_)
       and candidate.unbroken_duty(roster.request) is some(duty)
       and duty.overlaps(period) {
@@ -332,7 +334,7 @@ pub fn work_in_the_way(roster: Roster, candidate: Candidate, period: Period) -> 
   work_elsewhere(roster, candidate.person, candidate.source, hours)
 }
 
-// Tests whether a candidate would have their rest before and after a longer duty.
+// Tests whether a candidate would have their rest before and after a duty of these hours.
 pub fn is_rested_for(roster: Roster, candidate: Candidate, duty: Period) -> Bool {
   proved require candidate.person < roster.request.people.size
 
@@ -407,11 +409,9 @@ fn work_elsewhere(roster: Roster, person: Size, source: Source, hours: Period) -
       and not rules.are_apart(work.period, hours, 0s)
   }
 
-  find_placement(
-    roster,
-    person,
-    work => work.period.overlaps(hours) and not work.is_shift_of(source),
-  )
+  find_placement(roster, person, work => {
+    work.period.overlaps(hours) and not work.is_shift_of(source)
+  })
 }
 
 // Finds work that's less than a gap from the hours, apart from what's joined to the candidate's

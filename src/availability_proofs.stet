@@ -1,4 +1,4 @@
-// Why the one shift that a person is judged on is the only one that they could help from.
+// Why a person need only be judged on one shift, and why searching their work settles the rules.
 
 part of availability
 

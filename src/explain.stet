@@ -215,10 +215,12 @@ fn why_skipped(roster: Roster, candidate: Candidate, reason: Reason) -> Text {
     :already_working(_) if is_off_duty => "has other work during their call-out"
     :already_working(_) => "has other work during their shift"
     :rest_before(clash) => "finishes work {length((clash.hours.start - clash.work.end).micros())} "
-      + "before {name_hours(vacancy, is_off_duty, clash)}, and wouldn't get {rest} before going on duty"
+      + "before {name_hours(vacancy, is_off_duty, clash)}, "
+      + "and wouldn't get {rest} before going on duty"
     :rest_after(clash) =>
       "starts work again {length((clash.work.start - clash.hours.end).micros())} "
-        + "after {name_hours(vacancy, is_off_duty, clash)}, and wouldn't get {rest} after coming off duty"
+        + "after {name_hours(vacancy, is_off_duty, clash)}, "
+        + "and wouldn't get {rest} after coming off duty"
     :on_leave(leave) if leave.overlaps(vacancy) => "is on leave during the vacancy"
     :on_leave(_) if is_off_duty => "is on leave during their call-out"
     :on_leave(_) => "is on leave during the shift that would be extended"
@@ -310,7 +312,7 @@ fn backfills_in(request: Request, calls: [Call], way: Way) -> List<Backfill> {
 }
 
 // Says whom a person comes after as a backfill, if they're in no call but could have been. The
-// backfills are given for each start.
+// backfills are given for each start, and a person is only compared with those from their own.
 fn place_in_line(
   roster: Roster,
   chains: Chains,
@@ -333,8 +335,8 @@ fn place_in_line(
     return comes_after(request, ahead, why)
   }
 
-  // Someone whose own shift could be extended to fill a seat lost it to an earlier way, if a chain
-  // from an unextended spare fills it. They're the only ones who are told of another way's calls.
+  // The one exception is someone who could be extended to fill a seat in a call by moves. That call
+  // covers in a different way, so they're told that it's the way which put them behind.
   extended = try chains.get(:extension, person)
   if not extended.steps.is_empty() { return none }
 

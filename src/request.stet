@@ -69,7 +69,8 @@ pub fn Person.unbroken_duty_around(self, shift: Period) -> Period? {
   @unbroken_duties.last_where(duty => duty.contains(shift))
 }
 
-// A spare is at hand for all of their duty, including any extension that they've agreed to.
+// A spare is at hand for all of their unbroken duty, including any extension that they've agreed
+// to.
 pub fn Person.spare_hours(self, shift: Period) -> Period { @unbroken_duty_around(shift) else shift }
 
 // A preference for people based at the station that needs them, or for the members of a group.

@@ -9,7 +9,7 @@ pub type Kind =
   | spare(Size)  // A position among their spare shifts.
   | seat(Place)
   | committed      // Other work or a cover, which nobody can be taken off.
-  | unbroken_duty  // The whole of one. Its parts are listed too.
+  | unbroken_duty  // The whole of one. Its parts are work too.
 
 pub data Work { period: Period, kind: Kind }
 
@@ -43,7 +43,7 @@ pub fn Work.is_joined_to(self, source: Source, unbroken: Period?) -> Bool {
 }
 
 // Finds the first of a person's work that passes a test. The order decides which work a skip names.
-// It may be asked for every person and seat, and a list of Work would take twice as long to search.
+// It may be asked for every person and seat, so it reads the request and builds no list.
 pub fn find_work(roster: Roster, person: Size, test: pure fn(Work) -> Bool) -> Work? {
   proved require person < roster.request.people.size
   claim if result is some(work) { is_work_of(roster.request, person, work) and test(work) }

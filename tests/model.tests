@@ -1,5 +1,5 @@
 // Compares the library with a slow model, which works hour by hour and tries every chain. The model
-// is written from SPEC.md and NOTES.md, and must call nothing of the library's.
+// is written from SPEC.md, README.md and NOTES.md, and must call nothing of the library's.
 
 import ../relief { call_order }
 import ../src/availability { Clash, Reason }

@@ -60,7 +60,8 @@ func stopped() error {
 	return fmt.Errorf("relief: the library stopped: %s", C.GoString(C.relief_stopped()))
 }
 
-// encoder copies a request into C's memory. It refuses only what the library's types can't hold.
+// encoder copies a request into C's memory. It refuses what the library's types can't hold, and
+// times and IDs that were left unset.
 type encoder struct {
 	blocks []unsafe.Pointer
 	where  string // The part of the request that's being copied.

@@ -20,7 +20,8 @@ var (
 	paramedic = []string{"emt", "paramedic"}
 )
 
-// sickCall has someone for every reason and for the first three ways, and uses every field.
+// sickCall has calls by spare staff, moves and overtime, and someone for every reason but TooLong.
+// It has no extension, minimum call-out, cover or unbroken duty.
 func sickCall() Request {
 	people := []Person{
 		{ID: "Sam"},

@@ -1,6 +1,6 @@
 package main
 
-// These tests check whom the desk asks, in what order and for which hours, and the offers that it counts.
+// These tests check whom the desk asks, in what order and for which hours, and what it counts.
 
 import (
 	"testing"
