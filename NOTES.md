@@ -40,6 +40,10 @@
 - Each person gets one chain within the limit: their shortest from an unextended spare, or else
   their shortest by extension, or else their shortest with overtime. Each seat in it is filled with
   the fewest moves, and then by whoever ranks first for that seat.
+- A backfill holds the seat from the start of the vacancy to the end of that crew's shift, so the
+  ambulance never waits for its own member to come back.
+- A step's overtime is the one or two periods outside an extended shift, in time order, or else the
+  whole call-out of someone off duty, as one period. Spares and movers have none.
 - A crew lends nobody if it's short, or has cover, at any time from the start of the vacancy to the
   end of its shift. That includes the member who'll be away, and two half crews are never merged.
 - The vacant crew's own members may change seats, which counts as a move. But nobody is moved out
@@ -73,8 +77,10 @@
 ### Call-outs
 - The minimum call-out applies to anyone who is called in from off duty, for the vacant seat or as a
   backfill. It doesn't apply to spares, movers or people who are extended.
-- A call-out starts when its step does, and may end after the crew's shift. Someone whose rest or
-  leave rules out any of it is passed over. It's never cut short or started earlier to fit.
+- A call-out starts when its step does. If the step is shorter than the minimum, the person stays on
+  at the station, with no seat, until it's up. That may be after the crew's shift has ended.
+- Someone whose rest or leave rules out any of a call-out is passed over. It's never cut short or
+  started earlier to fit.
 
 ### Explanations
 - A call with a backfill on overtime says who that is and for how long. A call by extension says who
@@ -104,7 +110,8 @@
 
 ### Refusals
 - A request is refused if an id is repeated or unknown, a period doesn't end after it starts, the
-  vacancy isn't a seat within its crew's shift, or a cover isn't within its crew's shift.
+  vacancy isn't a seat within its crew's shift, that seat changes hands during it, or a cover isn't
+  within its crew's shift.
 - It's refused if the agreement's rest isn't more than zero, or its limit on moves, longest extended
   duty or minimum call-out is negative. So is a minimum that would end after the last time that the
   library can hold, some 18,000 years from now.
