@@ -20,7 +20,7 @@ pub proof fn no_cover_is_missed(request: Request, calls: [Call], skipped: [Skip]
   // The first person in the chain who fits the vacant seat could go straight there.
   spec steps = other.steps
   spec start = rules.start_of(request, steps[0])
-  prove rules.fits_vacant_seat(request, steps[steps.size - 1].person)
+  prove rules.fits_vacant_seat(request, steps[steps.size - 1].person)  // So there is one.
   if steps.find_where(step => rules.fits_vacant_seat(request, step.person)) is some(at) {
     spec step = steps[at]
     prove is_listed(calls, skipped, step.person)
