@@ -310,7 +310,7 @@ pub fn can_extend(roster: Roster, candidate: Candidate, period: Period) -> Bool 
 
 // Finds work that keeps a candidate from a step for the period, though it may need no rest. A spare
 // need only be free for the step, but a seat's holder can't have left it at any time in its shift.
-pub fn work_in_the_way(roster: Roster, candidate: Candidate, period: Period) -> Work? {
+pub inline fn work_in_the_way(roster: Roster, candidate: Candidate, period: Period) -> Work? {
   proved require candidate.person < roster.request.people.size
   claim if rules.shift_of(roster.request, candidate.person, candidate.source) == candidate.shift
       and candidate.shift is not none {
@@ -401,7 +401,7 @@ fn work_during(roster: Roster, person: Size, hours: Period) -> Work? {
 }
 
 // Finds another seat, a cover or other work that a person has during these hours.
-fn work_elsewhere(roster: Roster, person: Size, source: Source, hours: Period) -> Work? {
+inline fn work_elsewhere(roster: Roster, person: Size, source: Source, hours: Period) -> Work? {
   proved require person < roster.request.people.size
   claim (result is none) == rules.is_free(roster.request, person, source, hours)
   claim if result is some(work) {
@@ -416,7 +416,7 @@ fn work_elsewhere(roster: Roster, person: Size, source: Source, hours: Period) -
 
 // Finds work that's less than a gap from the hours, apart from what's joined to the candidate's
 // shift. With no gap, that's work which overlaps them.
-fn work_near(roster: Roster, candidate: Candidate, hours: Period, gap: Duration) -> Work? {
+inline fn work_near(roster: Roster, candidate: Candidate, hours: Period, gap: Duration) -> Work? {
   proved require candidate.person < roster.request.people.size
   claim if rules.shift_of(roster.request, candidate.person, candidate.source) == candidate.shift {
     (result is none)

@@ -43,8 +43,9 @@ pub fn Work.is_joined_to(self, source: Source, unbroken: Period?) -> Bool {
 }
 
 // Finds the first of a person's work that passes a test. The order decides which work a skip names.
-// It may be asked for every person and seat, so it reads the request and builds no list.
-pub fn find_work(roster: Roster, person: Size, test: pure fn(Work) -> Bool) -> Work? {
+// It may be asked for every person and seat, so it builds no list, and is inlined along with the
+// searches that use it.
+pub inline fn find_work(roster: Roster, person: Size, test: pure fn(Work) -> Bool) -> Work? {
   proved require person < roster.request.people.size
   claim if result is some(work) { is_work_of(roster.request, person, work) and test(work) }
   claim if result is none {
@@ -70,7 +71,7 @@ pub fn find_work(roster: Roster, person: Size, test: pure fn(Work) -> Bool) -> W
 }
 
 // Searches just the work that has a person in one place: their seats, other work and covers.
-pub fn find_placement(roster: Roster, person: Size, test: pure fn(Work) -> Bool) -> Work? {
+pub inline fn find_placement(roster: Roster, person: Size, test: pure fn(Work) -> Bool) -> Work? {
   proved require person < roster.request.people.size
 
   for place in roster.seats_held[person] {
@@ -82,7 +83,7 @@ pub fn find_placement(roster: Roster, person: Size, test: pure fn(Work) -> Bool)
     else first_of(roster.hours_covered[person], :committed, test)
 }
 
-fn first_of(periods: [Period], kind: Kind, test: pure fn(Work) -> Bool) -> Work? {
+inline fn first_of(periods: [Period], kind: Kind, test: pure fn(Work) -> Bool) -> Work? {
   period = try periods.first_where(each => test(Work { period: each, kind }))
   Work { period, kind }
 }
