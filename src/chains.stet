@@ -2,7 +2,6 @@
 
 part chain_proofs
 
-import arrays
 import ./availability {
   Candidate, can_extend, is_holder_away, is_only_candidate, is_properly_held, is_rested_for,
   obstacle, work_in_the_way,
@@ -108,13 +107,13 @@ fn can_start(request: Request, start: Start, candidate: Candidate) -> Bool {
 
 // Everyone who can be freed from each start. The searches are apart, since a chain with overtime or
 // an extension may pass through someone whom a spare could free too, but only by more moves.
-pub type Chains { by_start: [Map<Size, Freed>; 3] }
+pub type Chains { by_start: List<Map<Size, Freed>> } where by_start.size == Start.all.size
 
 pub fn Chains.new(roster: Roster, available: [Candidate]) -> Chains {
   proved require every each: Candidate { available.has(each) == each.is_valid(roster.request) }
   claim result.are_best(roster.request)
 
-  Chains { by_start: arrays.map(Start.all, start => free_up(roster, available, start)) }
+  Chains { by_start: Start.all.map(start => free_up(roster, available, start)) }
 }
 
 // From each start, everyone who can be freed within the limit on moves has their best chain.

@@ -1,7 +1,6 @@
 // Puts each person's place into words. Times are given as lengths, since only the desk knows its
 // time zone.
 
-import arrays
 import ./availability { Candidate, Clash, Reason, are_all_chosen }
 import ./calls { Call, Skip, Start, Step, Way, is_known_call, is_known_step }
 import ./chains { Chains, Freed, backfill_period, can_take }
@@ -34,7 +33,7 @@ pub fn explain_all(
   }
 
   first_calls = first_call_of_each(calls)
-  backfills = arrays.map(Start.all, start => backfills_in(request, calls, start.way_with_moves))
+  backfills = Start.all.map(start => backfills_in(request, calls, start.way_with_moves))
   for skip in skipped {
     why = why_skipped(roster, candidates[skip.person], skip.reason)
     var text = "{name(request, skip.person)} {why}."
@@ -316,10 +315,11 @@ fn backfills_in(request: Request, calls: [Call], way: Way) -> List<Backfill> {
 fn place_in_line(
   roster: Roster,
   chains: Chains,
-  backfills: [List<Backfill>; 3],
+  backfills: [List<Backfill>],
   person: Size,
 ) -> Text? {
   proved require chains.are_best(roster.request)
+  proved require backfills.size == Start.all.size
   proved require every each in backfills { are_known_backfills(roster.request, each) }
 
   request = roster.request
