@@ -73,6 +73,17 @@ pub inline fn find_work(roster: Roster, person: Size, test: pure fn(Work) -> Boo
 // Searches just the work that has a person in one place: their seats, other work and covers.
 pub inline fn find_placement(roster: Roster, person: Size, test: pure fn(Work) -> Bool) -> Work? {
   proved require person < roster.request.people.size
+  claim if result is some(work) {
+    work.kind is :seat(_) | :committed and is_work_of(roster.request, person, work) and test(work)
+  }
+
+  claim if result is none {
+    every work: Work {
+      if work.kind is :seat(_) | :committed and is_work_of(roster.request, person, work) {
+        not test(work)
+      }
+    }
+  }
 
   for place in roster.seats_held[person] {
     work = Work { period: roster.request.crews[place.crew].shift, kind: :seat(place) }
